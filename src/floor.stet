@@ -1,0 +1,107 @@
+// One floor of the drawing: its squares, the names of its rooms and the posters on its walls.
+import graph
+import ./geometry { Area, Direction, Point }
+
+// Stairs with the same letter are one staircase, on whichever floors they are.
+pub type Letter = u8 where 'A' <= it <= 'Z'
+
+pub type Tile =
+  | outside
+  | floor
+  | wall
+  | door
+  | one_way_door(Direction)  // It opens only for someone who walks in this direction.
+  | stairs(Letter)
+  | elevator
+  | exit
+
+// The reader stands on a square of floor, and faces the wall that the poster hangs on.
+pub data Poster { reader: Point, facing: Direction }
+
+pub fn Poster.wall(self) -> Point { @reader.step(@facing) }
+
+pub type Floor {
+  pub name: Text,
+  // Squares that aren't here are outside, so a drawing can grow in any direction.
+  pub readonly tiles: Map<Point, Tile> = Map(),
+  // Each room's name is written on one of its squares.
+  pub readonly labels: Map<Point, Text> = Map(),
+  pub readonly posters: List<Poster> = [],
+}
+
+pub fn Floor.new(name: Str) -> Floor { Floor { name } }
+
+pub fn Floor.tile(self, point: Point) -> Tile { @tiles.get(point) else :outside }
+
+// The squares with the same tile that join this one side by side. For floor, that's a room.
+pub fn Floor.patch(self, start: Point) -> Set<Point> {
+  tile = @tile(start)
+  graph.reachable([start], point => point.neighbors().filter(next => @tiles.get(next) == tile))
+}
+
+// Names and posters go when the floor or the wall that they're on does.
+pub fn Floor.paint(edit self, squares: [(Point, Tile)]) {
+  for (point, tile) in squares {
+    if tile is :outside { _ = @tiles.swap_remove(point) } else { @tiles[point] = tile }
+  }
+
+  @posters = @posters.filter(poster => @can_hang(poster))
+  for point in @labels.keys() {
+    if @tile(point) is not :floor { _ = @labels.swap_remove(point) }
+  }
+}
+
+// Stairs that touch are one staircase, so new stairs give their letter to any that they join.
+pub fn Floor.fill(edit self, area: Area, tile: Tile) {
+  points = if tile is :stairs(_) {
+    graph
+      .reachable(area.points(), point => {
+        point.neighbors().filter(next => @tile(next) is :stairs(_))
+      })
+      .keys()
+  } else {
+    area.points()
+  }
+
+  @paint(points.map(point => (point, tile)))
+}
+
+// Draws walls around floor. Doors, stairs and the like stay, so that rooms can share a wall.
+pub fn Floor.draw_room(edit self, area: Area) {
+  plain = area.points().filter(point => @tile(point) is :outside | :floor | :wall)
+  @paint(plain.map(point => (point, if area.has_on_edge(point) { Tile.wall } else { Tile.floor })))
+}
+
+pub fn Floor.can_hang(self, poster: Poster) -> Bool {
+  @tile(poster.reader) is :floor and @tile(poster.wall()) is :wall
+}
+
+pub fn Floor.hang(edit self, poster: Poster) {
+  require @can_hang(poster)
+
+  @posters.push_unique(poster)
+}
+
+pub fn Floor.take_down(edit self, poster: Poster) { @posters.retain(other => other != poster) }
+
+// Writes a name on a square. A room that has several, as when two were joined, shows them all.
+pub fn Floor.label(edit self, point: Point, name: Str) {
+  require @tile(point) is :floor
+
+  @labels[point] = name
+}
+
+pub fn Floor.clear_room_name(edit self, point: Point) {
+  room = @patch(point)
+  @labels.retain((labeled, _) => not room.has(labeled))
+}
+
+// A copy to start another storey from. Its exits are walled up, since they'd open onto thin air.
+pub fn Floor.next_storey(self, name: Str) -> Floor {
+  var storey = Floor { name, tiles: @tiles }
+  for point, tile in @tiles {
+    if tile is :exit { storey.tiles[point] = :wall }
+  }
+
+  storey
+}

@@ -1,0 +1,60 @@
+// Squares and directions on the drawing, where x grows to the east and y to the south.
+
+pub table Direction | dx: Int | dy: Int {
+  north             | 0       | -1
+  east              | 1       | 0
+  south             | 0       | 1
+  west              | -1      | 0
+}
+
+// The direction on the right of someone who faces this way.
+pub table right_of(facing: Direction) -> Direction {
+  :north => :east
+  :east  => :south
+  :south => :west
+  :west  => :north
+}
+
+pub fn opposite(direction: Direction) -> Direction { right_of(right_of(direction)) }
+
+pub data Point { x: Int, y: Int }
+
+pub fn Point.step(self, direction: Direction) -> Point {
+  Point { x: @x + direction.dx, y: @y + direction.dy }
+}
+
+pub fn Point.neighbors(self) -> List<Point> { Direction.all.map(direction => @step(direction)) }
+
+// The number of steps between two squares, if nothing is in the way.
+pub fn Point.steps_to(self, other: Point) -> Int { (@x - other.x).abs() + (@y - other.y).abs() }
+
+// A rectangle of squares, which includes all four of its edges.
+pub data Area { left: Int, top: Int, right: Int, bottom: Int }
+
+pub fn Area.between(a: Point, b: Point) -> Area {
+  Area { left: min(a.x, b.x), top: min(a.y, b.y), right: max(a.x, b.x), bottom: max(a.y, b.y) }
+}
+
+// The smallest area that holds all of the points, or none if there aren't any.
+pub fn Area.around(points: [Point]) -> Area? {
+  xs = points.map(point => point.x)
+  ys = points.map(point => point.y)
+  Area { left: try xs.min(), top: try ys.min(), right: try xs.max(), bottom: try ys.max() }
+}
+
+pub fn Area.width(self) -> Int { @right - @left + 1 }
+pub fn Area.height(self) -> Int { @bottom - @top + 1 }
+
+pub fn Area.has_on_edge(self, point: Point) -> Bool {
+  point.x == @left or point.x == @right or point.y == @top or point.y == @bottom
+}
+
+// Its squares, in reading order.
+pub fn Area.points(self) -> List<Point> {
+  var points = List<Point>()
+  for y in @top..=@bottom {
+    for x in @left..=@right { points.push(Point { x, y }) }
+  }
+
+  points
+}
