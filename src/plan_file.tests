@@ -1,0 +1,49 @@
+import ./samples { example_plan, linden_court, sketch }
+
+expect encode(linden_court()).bytes == example_plan
+expect decode(encode(Building.new())) == Building.new()
+
+test "a drawing reads back the same" (
+  squares: List<(Bool, u8, u8, Tile)>,
+  name: Text,
+  limit: Length,
+) {
+  var building = Building { ..sketch(["#", "#"]), name, limit }
+  for (is_upstairs, x, y, tile) in squares {
+    point = Point { x: Int(x) + 1, y }
+    building.floors[if is_upstairs { 1 } else { 0 }].edit_value(floor => {
+      floor.fill(Area.between(point, point), tile)
+    })
+  }
+
+  expect decode(encode(building)) == building
+}
+
+test "floors stay lined up when one reaches further north and west" {
+  var building = sketch(["A", "A"])
+  building.floors[0].edit_value(floor => floor.paint([(Point { x: -2, y: -1 }, :wall)]))
+  expect decode(encode(building)) == sketch(["#|  A", "|  A"])
+}
+
+fn refusal(floors: Str) -> Text {
+  measures = `"limit_metres":30,"square_metres":1,"flight_metres":8`
+  _ = decode("\{{measures},\"floors\":[{floors}]}") catch e { return e.reason }
+  "accepted"
+}
+
+test "a plan that can't be right is refused, with the place" {
+  expect refusal("") == "it has no floors"
+  expect refusal(`{"name":"G","rows":["#?"]}`) == "G, x 1, y 0: the symbol is unknown"
+  expect refusal(`{"name":"G","rows":["AB"]}`)
+    == "G, x 0, y 0: stairs that touch have different letters"
+  expect refusal(`{"name":"G","rows":["#"],"rooms":[{"x":0,"y":0,"name":"Hall"}]}`)
+    == "G, x 0, y 0: a name isn't in a room"
+  expect refusal(`{"name":"G","rows":[".#"],"posters":[{"x":0,"y":0,"facing":"west"}]}`)
+    == "G, x 0, y 0: a poster's reader isn't in a room, facing a wall"
+}
+
+test "a damaged plan is read or refused" (position: u16, byte: u8) {
+  var contents = copy example_plan
+  contents[Int(position) % contents.size] = byte
+  _ = decode(contents) catch _ {}
+}
