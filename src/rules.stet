@@ -1,0 +1,58 @@
+// What a route has to be, for the claims. This is written from the spec, in coordinates, and shares
+// nothing with the code that finds routes but looking up a square's tile.
+import ./building { Building, Spot }
+import ./geometry { Direction }
+
+// `to` is the next square from `from` in this direction, on the same floor.
+spec fn heads(from: Spot, to: Spot, direction: Direction) -> Bool {
+  to.level == from.level and match direction {
+    :north => to.point.x == from.point.x and to.point.y == from.point.y - 1
+    :south => to.point.x == from.point.x and to.point.y == from.point.y + 1
+    :east => to.point.y == from.point.y and to.point.x == from.point.x + 1
+    :west => to.point.y == from.point.y and to.point.x == from.point.x - 1
+  }
+}
+
+spec fn is_flight(building: Building, from: Spot, to: Spot) -> Bool {
+  to.point == from.point
+    and (to.level == from.level + 1 or to.level == from.level - 1)
+    and building.tile(from) is :stairs(_)
+    and building.tile(to) == building.tile(from)
+}
+
+pub spec fn is_one_step(building: Building, from: Spot, to: Spot) -> Bool {
+  heads(from, to, :north)
+    or heads(from, to, :south)
+    or heads(from, to, :east)
+    or heads(from, to, :west)
+    or is_flight(building, from, to)
+}
+
+// A one-way door is entered and left only in the direction that it opens for.
+pub spec fn respects_locks(building: Building, from: Spot, to: Spot) -> Bool {
+  (if building.tile(to) is :one_way_door(way) { heads(from, to, way) } else { true })
+    and (if building.tile(from) is :one_way_door(way) { heads(from, to, way) } else { true })
+}
+
+pub spec fn is_safe_walk(building: Building, spots: [Spot]) -> Bool {
+  (every spot in spots { building.tile(spot) is not :elevator | :wall | :outside })
+    and every i in 1..spots.size {
+      is_one_step(building, spots[i - 1], spots[i])
+        and respects_locks(building, spots[i - 1], spots[i])
+    }
+}
+
+pub spec fn is_escape(building: Building, start: Spot, spots: [Spot]) -> Bool {
+  spots.size > 0
+    and spots[0] == start
+    and building.tile(spots[spots.size - 1]) is :exit
+    and is_safe_walk(building, spots)
+}
+
+pub spec fn share_no_staircase(building: Building, first: [Spot], second: [Spot]) -> Bool {
+  every a in first {
+    every b in second {
+      if building.tile(a) is :stairs(_) { building.tile(b) != building.tile(a) }
+    }
+  }
+}
