@@ -1,6 +1,8 @@
 // Buildings for the other tests.
-import ./building { Building, Spot }
-import ./geometry { Point }
+import random
+import ./building { Building, Length, Spot }
+import ./floor { Tile }
+import ./geometry { Area, Direction, Point }
 import ./plan_file
 
 pub fn spot(level: Int, x: Int, y: Int) -> Spot { Spot { level, point: Point { x, y } } }
@@ -19,3 +21,30 @@ pub fn sketch(pictures: [Str]) -> Building {
 pub const example_plan: [u8] = embed "../examples/linden-court/plan.json"
 
 pub fn linden_court() -> Building { plan_file.decode(example_plan) }
+
+// Up to four small floors, with a staircase in most corners and obstacles scattered between them.
+pub fn random_building(seed: u64) -> Building {
+  var rng = random.new(seed)
+  var building = sketch(List.filled(1 + rng.below(4), "A...B|.....|.....|C...D"[..]))
+  building.flight = [Length(0.5), 3, 8][rng.below(3)]
+  for level in 0..building.floors.size {
+    var squares = List<(Point, Tile)>()
+    for point in Area { left: 0, top: 0, right: 4, bottom: 3 }.points() {
+      tile: Tile = match rng.below(40) {
+        0..=6 => :wall
+        7 | 8 => :elevator
+        9 => :outside
+        10 | 11 => :door
+        12..=14 => :one_way_door(Direction.all[rng.below(4)])
+        15..=18 if level == 0 or rng.below(10) == 0 => :exit
+        else => continue
+      }
+
+      squares.push((point, tile))
+    }
+
+    building.floors[level].edit_value(floor => floor.paint(squares))
+  }
+
+  building
+}

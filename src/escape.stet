@@ -1,0 +1,132 @@
+// Finds two separate ways out. Routes are separate if they share no staircase. From a place that
+// can be left without any stairs, they also have to end at different exits.
+import ./building { Building, Spot }
+import ./floor { Letter }
+import ./rules
+import ./walking { Passage, Route, Router }
+
+pub type Escape = trapped | one_way(Route) | two_ways(Route, Route)
+
+pub fn Escape.routes(self) -> List<Route> {
+  match self {
+    :trapped => []
+    :one_way(only) => [only]
+    :two_ways(first, second) => [first, second]
+  }
+}
+
+pub spec fn Escape.is_sound(self, building: Building, start: Spot) -> Bool {
+  match self {
+    :trapped => true
+    :one_way(only) => rules.is_escape(building, start, only.spots)
+    :two_ways(first, second) => rules.is_escape(building, start, first.spots)
+      and rules.is_escape(building, start, second.spots)
+      and rules.share_no_staircase(building, first.spots, second.spots)
+  }
+}
+
+// The shortest route that keeps out of the closed passages.
+data Candidate { closed: List<Passage>, route: Route }
+data Pair { first: Candidate, second: Candidate }
+
+// The first route is the shortest that leaves a second, and the second is the shortest that's left.
+//
+// The shortest route of all may use both staircases, so it isn't enough to look for one that avoids
+// it. Both routes start as that one. Whenever they share a passage, one or the other has to give it
+// up, and both choices are tried, the shortest first.
+pub fn find(edit router: Router, start: Spot) -> Escape {
+  claim identical(router.building, old router.building)
+  claim result.is_sound(router.building, start)
+
+  shortest = router.shortest_route(start) else return :trapped
+  needs_two_exits = router.distance(start, every_staircase) is not none
+  unrestricted = Candidate { closed: [], route: shortest }
+  var pairs: List<Pair> = [Pair { first: unrestricted, second: unrestricted }]
+  while pairs.find_min_by(pair => (pair.first.route.length, pair.second.route.length))
+      is some(best) {
+    invariant identical(router.building, old router.building)
+    invariant every pair in pairs { pair.leads_out(router.building, start) }
+
+    pair = pairs.remove(best)
+    var shared = shared_staircases(router.building, pair.first.route, pair.second.route)
+    exit = router.exit_of(pair.first.route)
+    if needs_two_exits and exit == router.exit_of(pair.second.route) { shared.push(exit) }
+    if shared.is_empty() { return :two_ways(pair.first.route, pair.second.route) }
+
+    pairs.append(fewest_choices(edit router, start, pair, shared))
+  }
+
+  :one_way(shortest)
+}
+
+const every_staircase: List<Passage> =
+  List.filled_by(26, index => Passage.staircase(u8('A' + index)))
+
+spec fn Pair.leads_out(self, building: Building, start: Spot) -> Bool {
+  rules.is_escape(building, start, @first.route.spots)
+    and rules.is_escape(building, start, @second.route.spots)
+}
+
+// A route uses a staircase if it steps on it at all, even just to cross it.
+fn staircases(building: Building, route: Route) -> List<Letter> {
+  claim every spot in route.spots {
+    if building.tile(spot) is :stairs(letter) { result.has(letter) }
+  }
+
+  var letters = List<Letter>()
+  for spot in route.spots {
+    if building.tile(spot) is :stairs(letter) { letters.push_unique(letter) }
+  }
+
+  letters
+}
+
+fn shared_staircases(building: Building, first: Route, second: Route) -> List<Passage> {
+  claim if result.is_empty() {
+    rules.share_no_staircase(building, first.spots, second.spots)
+  }
+
+  others = staircases(building, second)
+  staircases(building, first)
+    .filter(letter => others.has(letter))
+    .map(letter => Passage.staircase(letter))
+}
+
+// Settling the passage with the fewest choices ends the search at once if there's no way around it.
+fn fewest_choices(edit router: Router, start: Spot, pair: Pair, shared: [Passage]) -> List<Pair> {
+  proved require pair.leads_out(router.building, start)
+  claim identical(router.building, old router.building)
+  claim every choice in result { choice.leads_out(router.building, start) }
+
+  var fewest = choices(edit router, start, pair, shared[0])
+  for passage in shared[1..] {
+    others = choices(edit router, start, pair, passage)
+    if others.size < fewest.size { fewest = others }
+  }
+
+  fewest
+}
+
+// The pairs in which one of the two routes gives up the passage.
+fn choices(edit router: Router, start: Spot, pair: Pair, passage: Passage) -> List<Pair> {
+  proved require pair.leads_out(router.building, start)
+  claim identical(router.building, old router.building)
+  claim every choice in result { choice.leads_out(router.building, start) }
+
+  var pairs = List<Pair>()
+  if detour(edit router, start, pair.second, passage) is some(second) {
+    pairs.push(Pair { ..pair, second })
+  }
+
+  if detour(edit router, start, pair.first, passage) is some(first) {
+    pairs.push(Pair { ..pair, first })
+  }
+
+  pairs
+}
+
+fn detour(edit router: Router, start: Spot, candidate: Candidate, passage: Passage) -> Candidate? {
+  closed = candidate.closed + [passage]
+  route = try router.shortest_route(start, closed)
+  Candidate { closed, route }
+}
