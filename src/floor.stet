@@ -33,6 +33,10 @@ pub fn Floor.new(name: Str) -> Floor { Floor { name } }
 
 pub fn Floor.tile(self, point: Point) -> Tile { @tiles.get(point) else :outside }
 
+pub fn Floor.points_in_reading_order(self) -> List<Point> {
+  @tiles.keys().sorted_by(point => (point.y, point.x))
+}
+
 // The squares with the same tile that join this one side by side. For floor, that's a room.
 pub fn Floor.patch(self, start: Point) -> Set<Point> {
   tile = @tile(start)
@@ -84,7 +88,12 @@ pub fn Floor.hang(edit self, poster: Poster) {
 
 pub fn Floor.take_down(edit self, poster: Poster) { @posters.retain(other => other != poster) }
 
-// Writes a name on a square. A room that has several, as when two were joined, shows them all.
+// A room that has several names, as when two were joined, goes by them all.
+pub fn Floor.room_name(self, room: Set<Point>) -> Text? {
+  names = @labels.filter_map((point, name) => if room.has(point) { name } else { none })
+  if names.is_empty() { none } else { names.join(" / ") }
+}
+
 pub fn Floor.label(edit self, point: Point, name: Str) {
   require @tile(point) is :floor
 

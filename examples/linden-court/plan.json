@@ -36,6 +36,11 @@
           "name": "Boiler"
         },
         {
+          "x": 10,
+          "y": 7,
+          "name": "Passage"
+        },
+        {
           "x": 6,
           "y": 12,
           "name": "Workshop"

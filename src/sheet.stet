@@ -1,0 +1,102 @@
+// What one poster shows, already turned for its reader. The screen and the page both draw this.
+import ./building { Building, Metres, Spot }
+import ./directions
+import ./escape
+import ./floor { Floor, Letter, Poster, Tile }
+import ./geometry { Point }
+import ./survey
+import ./turning { page_direction, page_point }
+import ./walking { Route, Router }
+
+pub table Rank | title: Str {
+  first        | "First route"
+  second       | "Second route"
+}
+
+// An unbroken part of a route on one floor.
+pub data Stretch { rank: Rank, points: List<Point> }
+
+// One floor, in the page's coordinates.
+pub data Plan { floor: Floor, stretches: List<Stretch> }
+
+pub data Instructions { rank: Rank, length: Metres, sentences: List<Text> }
+
+pub data Sheet {
+  building_name: Text,
+  landing: Letter?,
+  here: Plan,          // The reader is at its (0, 0).
+  onward: List<Plan>,  // the other floors that the routes walk across
+  instructions: List<Instructions>,
+}
+
+// Every poster in the building, from the lowest floor up.
+pub fn all(edit router: Router) -> List<Sheet> {
+  var sheets = List<Sheet>()
+  for level, floor in copy router.building.floors {
+    for poster in floor.posters { sheets.push(Sheet.new(edit router, level, poster)) }
+  }
+
+  sheets
+}
+
+fn Sheet.new(edit router: Router, level: Size, poster: Poster) -> Sheet {
+  routes = escape.find(edit router, Spot { level, point: poster.reader }).routes()
+  building = router.building
+  Sheet {
+    building_name: building.name,
+    landing: survey.landing_of(building.floors[level].value, poster),
+    here: Plan.new(building, level, poster, routes),
+    onward: levels_walked(building, routes)
+      .filter(other => other != level)
+      .map(other => Plan.new(building, other, poster, routes)),
+    instructions: List.filled_by(routes.size, index => Instructions {
+      rank: Rank.all[index],
+      length: routes[index].length,
+      sentences: directions.describe(building, routes[index], poster.facing),
+    }),
+  }
+}
+
+pub fn Sheet.place(self) -> Text {
+  if @landing is some(letter) {
+    "{@here.floor.name}, by stair {Char(letter)}"
+  } else {
+    @here.floor.name
+  }
+}
+
+// A floor that the routes only pass on the stairs isn't worth a plan.
+fn levels_walked(building: Building, routes: [Route]) -> List<Int> {
+  var levels = List<Int>()
+  for spot in routes.flat_map(route => route.spots) {
+    if building.tile(spot) is not :stairs(_) { levels.push_unique(spot.level) }
+  }
+
+  levels
+}
+
+fn Plan.new(building: Building, level: Int, poster: Poster, routes: [Route]) -> Plan {
+  var stretches = List<Stretch>()
+  for index, route in routes {
+    for spots in route.spots.chunks_by(spot => spot.level) {
+      if spots[0].level != level { continue }
+      points = spots.map(spot => page_point(poster, spot.point))
+      stretches.push(Stretch { rank: Rank.all[index], points })
+    }
+  }
+
+  Plan { floor: page_floor(poster, building.floors[level].value), stretches }
+}
+
+fn page_floor(poster: Poster, floor: Floor) -> Floor {
+  var turned = Floor.new(floor.name)
+  turned.paint(
+    floor.tiles.map((point, tile) => (page_point(poster, point), page_tile(poster, tile)))
+  )
+  for point, name in floor.labels { turned.label(page_point(poster, point), name) }
+  turned
+}
+
+fn page_tile(poster: Poster, tile: Tile) -> Tile {
+  if tile is :one_way_door(way) { :one_way_door(page_direction(poster, way)) } else { tile }
+}

@@ -1,0 +1,81 @@
+import ./geometry { Direction }
+import ./samples { linden_court, random_building, sketch }
+
+fn at(x: Int, y: Int) -> Point { Point { x, y } }
+
+fn sheet_at(pictures: [Str], level: Size, reader: Point, facing: Direction) -> Sheet {
+  var router = Router.new(sketch(pictures))
+  Sheet.new(edit router, level, Poster { reader, facing })
+}
+
+test "one corridor gives the same poster, whichever way it was drawn" {
+  (picture, reader, facing) = each(
+    ("####|%.>*", at(1, 1), Direction.north),
+    ("%#|.#|v#|*#", at(0, 1), Direction.east),
+    ("*<.%|####", at(2, 0), Direction.south),
+    ("#*|#^|#.|#%", at(1, 2), Direction.west),
+  )
+  sheet = sheet_at([picture], 0, reader, facing)
+  expect sheet.here.floor.tile(at(0, -1)) == :wall and sheet.here.floor.tile(at(-1, 0)) == :elevator
+  expect sheet.here.floor.tile(at(1, 0)) == :one_way_door(:east)
+  expect sheet.here.stretches == [Stretch { rank: :first, points: [at(0, 0), at(1, 0), at(2, 0)] }]
+  expect sheet.instructions[0].sentences == ["Turn right.", "Walk 2 m to the exit."]
+}
+
+test "a poster upstairs has both routes, and the floor that they leave by" {
+  sheet = sheet_at(["A*.B", "A..B", "A..B|####"], 2, at(1, 0), :south)
+  expect sheet.place() == "Floor 2, by stair A"
+  expect sheet.onward.map(plan => plan.floor.name) == ["Floor 0"]
+  expect sheet.instructions.map(route => route.sentences.join(" ")) == [
+    "Turn right. Walk 1 m to stair A. Go down 2 floors, to Floor 0. Walk 1 m to the exit.",
+    "Turn left. Walk 2 m to stair B. Go down 2 floors, to Floor 0. Walk 2 m to the exit.",
+  ]
+}
+
+test "the example's cellar poster sends its reader up" {
+  var router = Router.new(linden_court())
+  sheets = all(edit router)
+  expect sheets.map(sheet => sheet.instructions.size) == [1, 2, 2, 2, 2, 2, 1]
+  expect sheets[0].instructions[0].sentences.has("Go up 1 floor, to Ground floor.")
+}
+
+// This follows the lines across the turned plans, as a reader would.
+test "the routes on a poster start at its mark, and keep the rules on its own plans" (
+  seed: u64,
+  facing: Direction,
+) {
+  building = random_building(seed)
+  level = building.floors.size - 1
+  var router = Router.new(building)
+  for reader in building.floors[level].tiles.keys() {
+    poster = Poster { reader, facing }
+    if not building.floors[level].can_hang(poster) { continue }
+    sheet = Sheet.new(edit router, level, poster)
+    expect sheet.here.floor.tile(at(0, -1)) == :wall
+
+    var stairs_taken_by = Map<Letter, Rank>(), finished = Set<Rank>()
+    for plan in [sheet.here] + sheet.onward {
+      for stretch in plan.stretches {
+        for index, point in stretch.points {
+          match plan.floor.tile(point) {
+            :one_way_door(way) => {
+              expect stretch.points[index - 1].step(way) == point
+              expect stretch.points[index + 1] == point.step(way)
+            }
+            :stairs(letter) =>
+              expect stairs_taken_by.get_or_insert(letter, stretch.rank) == stretch.rank
+            :exit => finished.add(stretch.rank)
+            tile => expect tile is :floor | :door
+          }
+        }
+      }
+    }
+
+    for route in sheet.instructions {
+      expect finished.has(route.rank)
+      expect sheet.here.stretches.any(
+        stretch => stretch.rank == route.rank and stretch.points[0] == at(0, 0)
+      )
+    }
+  }
+}

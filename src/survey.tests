@@ -1,0 +1,83 @@
+import ./building { Length }
+import ./samples { linden_court, random_building, sketch, spot }
+
+fn survey_of(building: Building) -> Survey {
+  var router = Router.new(building)
+  Survey.new(edit router)
+}
+
+fn findings(building: Building) -> List<Text> {
+  survey_of(building).findings.map(finding => "{finding.spot.level}: {finding.problem.describe()}")
+}
+
+// These distances were counted by hand.
+test "the example has a cellar with one staircase, and rooms behind a one-way door" {
+  expect findings(linden_court()) == [
+    "0: Laundry has only one way out",
+    "0: Boiler has only one way out",
+    "0: Passage has only one way out",
+    "0: Workshop has only one way out",
+    "3: Guest room has only one way out",
+    "3: East landing has only one way out",
+    "3: Library has only one way out",
+    "0: Laundry is up to 53 m from an exit",
+    "0: Boiler is up to 59 m from an exit",
+    "0: Passage is up to 56 m from an exit",
+    "0: Workshop is up to 56 m from an exit",
+    "2: Flat 1 is up to 46 m from an exit",
+    "2: Corridor is up to 43 m from an exit",
+    "2: Flat 3 is up to 53 m from an exit",
+    "2: Flat 4 is up to 41 m from an exit",
+    "3: Flat 5 is up to 56 m from an exit",
+    "3: Guest room is up to 42 m from an exit",
+    "3: Corridor is up to 51 m from an exit",
+    "3: Flat 6 is up to 61 m from an exit",
+    "3: Library is up to 49 m from an exit",
+  ]
+}
+
+test "a place exactly at the limit isn't shaded, and one with no way out is" {
+  building = Building { ..sketch(["*..+.#."]), limit: 2 }
+  expect survey_of(building).shaded == Set.of([spot(0, 3, 0), spot(0, 4, 0), spot(0, 6, 0)])
+  expect findings(building)[0] == "0: An unnamed room has no way out"
+}
+
+test "stairs that don't line up are pointed out" {
+  expect findings(sketch(["A.*", ".A"])).has("1: Stair A has no stairs directly above or below")
+}
+
+test "a poster counts for the nearest staircase that opens onto its room" {
+  floor = sketch(["A+....B|##+####|##.####"]).floors[0].value
+  expect landing_of(floor, Poster { reader: Point { x: 2, y: 0 }, facing: :south }) == 'A'
+  expect landing_of(floor, Poster { reader: Point { x: 4, y: 0 }, facing: :south }) == 'B'
+  expect landing_of(floor, Poster { reader: Point { x: 2, y: 2 }, facing: :west }) is none
+}
+
+test "each landing needs a poster" {
+  var building = sketch(["A.*|.#*|...", "A.#"])
+  expect findings(building).count(line => line.ends_with("has no poster")) == 2
+  building.floors[1].edit_value(floor => floor.hang(Poster {
+    reader: Point { x: 1, y: 0 },
+    facing: :east,
+  }))
+
+  expect findings(building).filter(line => line.ends_with("has no poster"))
+    == ["0: The landing of stair A has no poster"]
+}
+
+test "every square has the ways out and the shading that its own routes give" (
+  seed: u64,
+  limit: u8,
+) {
+  building = Building { ..random_building(seed), limit: Length(1) * (1 + Int(limit) % 20) }
+  survey = survey_of(building)
+  var router = Router.new(building)
+  for level, floor in building.floors {
+    for point in floor.tiles.keys().filter(point => floor.tile(point) is :floor) {
+      start = Spot { level, point }
+      expect survey.ways.get(start) == Ways.all[escape.find(edit router, start).routes().size]
+      is_near = router.shortest_route(start) is some(route) and route.length <= building.limit
+      expect survey.shaded.has(start) != is_near
+    }
+  }
+}
