@@ -25,8 +25,10 @@ pub fn Point.step(self, direction: Direction) -> Point {
 
 pub fn Point.neighbors(self) -> List<Point> { Direction.all.map(direction => @step(direction)) }
 
-// The number of steps between two squares, if nothing is in the way.
-pub fn Point.steps_to(self, other: Point) -> Int { (@x - other.x).abs() + (@y - other.y).abs() }
+// Returns none unless the squares are side by side.
+pub fn Point.direction_to(self, other: Point) -> Direction? {
+  Direction.all.first_where(direction => @step(direction) == other)
+}
 
 // A rectangle of squares, which includes all four of its edges.
 pub data Area { left: Int, top: Int, right: Int, bottom: Int }
@@ -44,6 +46,10 @@ pub fn Area.around(points: [Point]) -> Area? {
 
 pub fn Area.width(self) -> Int { @right - @left + 1 }
 pub fn Area.height(self) -> Int { @bottom - @top + 1 }
+
+pub fn Area.has(self, point: Point) -> Bool {
+  @left <= point.x <= @right and @top <= point.y <= @bottom
+}
 
 pub fn Area.has_on_edge(self, point: Point) -> Bool {
   point.x == @left or point.x == @right or point.y == @top or point.y == @bottom

@@ -3,7 +3,7 @@ import ./building { Building, Metres, Spot }
 import ./directions
 import ./escape
 import ./floor { Floor, Letter, Poster, Tile }
-import ./geometry { Point }
+import ./geometry { Area, Point }
 import ./survey
 import ./turning { page_direction, page_point }
 import ./walking { Route, Router }
@@ -18,6 +18,10 @@ pub data Stretch { rank: Rank, points: List<Point> }
 
 // One floor, in the page's coordinates.
 pub data Plan { floor: Floor, stretches: List<Stretch> }
+
+pub fn Plan.area(self) -> Area {
+  Area.around(@floor.tiles.keys()) else panic("a poster or a route is on this floor")
+}
 
 pub data Instructions { rank: Rank, length: Metres, sentences: List<Text> }
 

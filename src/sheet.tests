@@ -19,17 +19,32 @@ test "one corridor gives the same poster, whichever way it was drawn" {
   expect sheet.here.floor.tile(at(0, -1)) == :wall and sheet.here.floor.tile(at(-1, 0)) == :elevator
   expect sheet.here.floor.tile(at(1, 0)) == :one_way_door(:east)
   expect sheet.here.stretches == [Stretch { rank: :first, points: [at(0, 0), at(1, 0), at(2, 0)] }]
-  expect sheet.instructions[0].sentences == ["Turn right.", "Walk 2 m to the exit."]
+  expect sheet.instructions[0].sentences == ["Turn right.", "Follow the line 2 m to the exit."]
 }
 
 test "a poster upstairs has both routes, and the floor that they leave by" {
   sheet = sheet_at(["A*.B", "A..B", "A..B|####"], 2, at(1, 0), :south)
   expect sheet.place() == "Floor 2, by stair A"
   expect sheet.onward.map(plan => plan.floor.name) == ["Floor 0"]
-  expect sheet.instructions.map(route => route.sentences.join(" ")) == [
-    "Turn right. Walk 1 m to stair A. Go down 2 floors, to Floor 0. Walk 1 m to the exit.",
-    "Turn left. Walk 2 m to stair B. Go down 2 floors, to Floor 0. Walk 2 m to the exit.",
+  expect sheet.instructions.map(route => route.sentences) == [
+    [
+      "Turn right.",
+      "Follow the line 1 m to stair A.",
+      "Go down 2 floors, to Floor 0.",
+      "Follow the line 1 m to the exit.",
+    ],
+    [
+      "Turn left.",
+      "Follow the line 2 m to stair B.",
+      "Go down 2 floors, to Floor 0.",
+      "Follow the line 2 m to the exit.",
+    ],
   ]
+}
+
+test "a step back from the wall isn't called turning around" {
+  expect sheet_at(["#|.|...*"], 0, at(0, 1), :north).instructions[0].sentences[0] == "Turn right."
+  expect sheet_at(["#|.|.|.*"], 0, at(0, 1), :north).instructions[0].sentences[0] == "Turn around."
 }
 
 test "the example's cellar poster sends its reader up" {

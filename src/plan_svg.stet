@@ -1,0 +1,253 @@
+// Draws one turned floor as SVG, with its routes.
+import markup
+import unicode
+import unicode/wrapping
+import ./floor { Floor, Tile }
+import ./geometry { Area, Direction, Point, right_of }
+import ./sheet { Plan, Rank, Stretch }
+
+pub const green = "#007a3d"
+const blue = "#0b57c2"
+pub const red = "#d1111c"
+pub const ink = "#22272b"
+
+// The side of a square, in the plan's own units.
+const side = 1000
+
+// The dashes tell the routes apart in black and white too.
+pub fn route_color(rank: Rank) -> Str {
+  if rank is :first { green } else { blue }
+}
+
+pub fn route_line(rank: Rank, points: [Point], width: Int) -> Html {
+  path = points.map(point => "{point.x},{point.y}").join(" ")
+  (thickness, dashes) = match rank {
+    :first => (width * 3 / 2, "none")
+    :second => (width, "{width * 2} {width}")
+  }
+
+  """
+    <polyline points='{path}' fill='none' stroke='{route_color(rank)}' stroke-width='{thickness}'
+      stroke-dasharray='{dashes}' stroke-linejoin='round'/>
+    """
+}
+
+pub fn arrow(at: Point, heading: Direction, size: Int, color: Str) -> Html {
+  right = right_of(heading)
+  corners = [(size, 0), (-size, size), (-size, -size)].map(((ahead, across)) => {
+    "{at.x + ahead * heading.dx + across * right.dx},{at.y + ahead * heading.dy + across * right.dy}"
+  })
+
+  "<polygon points='{corners.join(" ")}' fill='{color}'/>"
+}
+
+pub fn reader_mark(at: Point, radius: Int) -> Html {
+  ahead = arrow(Point { ..at, y: at.y - radius / 8 }, :north, radius * 2 / 5, "white")
+  """
+    <circle cx='{at.x}' cy='{at.y}' r='{radius}' fill='{red}'
+      stroke='white' stroke-width='{radius / 4}'/>{ahead}
+    """
+}
+
+table tile_color(tile: Tile) -> Str {
+  :outside                  => "none"
+  :floor                    => "#f7f5ee"
+  :wall                     => "#4a5158"
+  :door or :one_way_door(_) => "#f0d9a8"
+  :stairs(_)                => "#bfe5cc"
+  :elevator                 => "#dcdcdc"
+  :exit                     => "#35c06f"
+}
+
+// A square with its top left corner here.
+pub fn tile_symbol(tile: Tile, at: Point, size: Int) -> Html {
+  detail: Html = match tile {
+    :one_way_door(way) =>
+      arrow(Point { x: at.x + size / 2, y: at.y + size / 2 }, way, size * 2 / 5, ink)
+    :stairs(_) =>
+      stroke("M{at.x} {at.y + size / 4}h{size}m0 {size / 2}h-{size}", "#6aa982", size / 14)
+    :elevator => stroke("M{at.x} {at.y}l{size} {size}m0 -{size}l-{size} {size}", red, size / 16)
+    :outside | :floor | :wall | :door | :exit => ""
+  }
+
+  """
+    <rect x='{at.x}' y='{at.y}' width='{size}' height='{size}' fill='{tile_color(tile)}'
+      shape-rendering='crispEdges'/>{detail}
+    """
+}
+
+fn stroke(path: Str, color: Str, width: Int) -> Html {
+  "<path d='{path}' stroke='{color}' stroke-width='{width}'/>"
+}
+
+// Fits the plan into `frame`, which is in tenths of a millimetre.
+pub fn draw(plan: Plan, frame: Area, has_reader: Bool) -> Html {
+  drawn = plan.area()
+
+  // Marks keep their size on paper, whatever the scale. This is a millimetre in the plan's units.
+  mm = max(drawn.width() * side * 10 / frame.width(), drawn.height() * side * 10 / frame.height())
+  mark = if has_reader { mm } else { mm * 3 / 4 }
+
+  var parts =
+    [plain_squares(plan.floor, :floor), plain_squares(plan.floor, :wall)] + symbols(plan.floor)
+  for point, name in plan.floor.labels {
+    parts.append(room_name(plan.floor, point, name, mark * 3))
+  }
+
+  for stretch in plan.stretches { parts.push(draw_stretch(stretch, mark)) }
+  parts.append(signs(plan, mark))
+  if has_reader {
+    reader = center(Point { x: 0, y: 0 })
+    parts.push(caption(plan, reader, "YOU ARE HERE", mark * 4, red))
+    parts.push(reader_mark(reader, mark * 3))
+  }
+
+  view = "{drawn.left * side} {drawn.top * side} {drawn.width() * side} {drawn.height() * side}"
+  "<svg x='{frame.left}' y='{frame.top}' width='{frame.width()}' height='{frame.height()}' viewBox='{view}' overflow='visible'>{parts}</svg>\n"
+}
+
+fn center(square: Point) -> Point {
+  Point { x: square.x * side + side / 2, y: square.y * side + side / 2 }
+}
+
+// One path for all of them leaves no seams between the squares.
+fn plain_squares(floor: Floor, kind: Tile) -> Html {
+  var path = ""
+  for point, tile in floor.tiles {
+    if tile == kind {
+      path.add("M{point.x * side} {point.y * side}h{side}v{side}h-{side}z")
+    }
+  }
+
+  "<path d='{path}' fill='{tile_color(kind)}'/>"
+}
+
+fn symbols(floor: Floor) -> List<Html> {
+  floor.tiles.filter_map((point, tile) => {
+    if tile is :floor | :wall { return none }
+    tile_symbol(tile, Point { x: point.x * side, y: point.y * side }, side)
+  })
+}
+
+// A name is wrapped to fit between the walls, since a wide room becomes a narrow one when it's
+// turned.
+fn room_name(floor: Floor, point: Point, name: Str, size: Int) -> List<Html> {
+  var reach = 1
+  while [-reach, reach].all(dx => floor.tile(Point { ..point, x: point.x + dx }) is :floor) {
+    reach += 1
+  }
+
+  width = F64((2 * reach - 1) * side)
+  lines = wrapping.at_spaces(name, width, text => F64(unicode.display_width(text) * size / 2))
+  at = center(point)
+  List.filled_by(lines.size, index => {
+    words(
+      Point { ..at, y: at.y + (2 * index + 1 - lines.size) * size / 2 },
+      lines[index],
+      size,
+      ink,
+    )
+  })
+}
+
+fn draw_stretch(stretch: Stretch, mark: Int) -> Html {
+  points = stretch.points
+  var drawing = route_line(stretch.rank, points.map(center), mark)
+  squares_apart = (mark * 20).ceil_div(side)
+  for index in 1..points.size {
+    if (points.size - 1 - index) % squares_apart != 0 { continue }
+    heading = points[index - 1].direction_to(points[index]) else panic("a route has no gaps")
+    drawing.add(arrow(center(points[index]), heading, mark * 2, route_color(stretch.rank)))
+  }
+
+  drawing
+}
+
+// A letter on each staircase, and a sign beside each exit.
+fn signs(plan: Plan, mark: Int) -> List<Html> {
+  var parts = List<Html>(), signed = Set<Point>()
+  for point, tile in plan.floor.tiles {
+    if tile is not :stairs(_) | :exit or signed.has(point) { continue }
+    patch = plan.floor.patch(point).keys()
+    signed.extend(patch)
+    middle = center(sign_square(plan, patch))
+    parts.push(match tile {
+      :stairs(letter) => badge(middle, "{Char(letter)}", mark * 3, ink)
+      else => caption(plan, middle, "EXIT", mark * 3, green)
+    })
+  }
+
+  parts
+}
+
+// The square nearest the middle of a patch, leaving out those under a route if it can.
+fn sign_square(plan: Plan, patch: [Point]) -> Point {
+  area = Area.around(patch) else panic("a patch holds its first square")
+  patch.min_by(
+    point => (
+      plan.stretches.any(stretch => stretch.points.has(point)),
+      (2 * point.x - area.left - area.right).abs() + (2 * point.y - area.top - area.bottom).abs(),
+    )
+  ) else panic("a patch holds its first square")
+}
+
+fn words(at: Point, text: Str, size: Int, color: Str) -> Html {
+  "<text x='{at.x}' y='{at.y + size * 7 / 20}' font-size='{size}' text-anchor='middle' fill='{color}'>{text}</text>"
+}
+
+fn badge_area(at: Point, text: Str, size: Int) -> Area {
+  (half_width, half_height) = ((unicode.display_width(text) + 1) * size * 7 / 20, size * 7 / 10)
+  Area {
+    left: at.x - half_width,
+    top: at.y - half_height,
+    right: at.x + half_width,
+    bottom: at.y + half_height,
+  }
+}
+
+fn badge(at: Point, text: Str, size: Int, color: Str) -> Html {
+  area = badge_area(at, text, size)
+  """
+    <rect x='{area.left}' y='{area.top}' width='{area.width()}' height='{area.height()}'
+      rx='{size / 4}' fill='{color}'/><g font-weight='bold'>{words(at, text, size, "white")}</g>
+    """
+}
+
+// A badge beside `target`, on the side where it hides the least and stays on the page.
+fn caption(plan: Plan, target: Point, text: Str, size: Int, color: Str) -> Html {
+  extent = badge_area(target, text, size)
+  places = Direction.all.map(way => Point {
+    x: target.x + way.dx * (extent.width() / 2 + size),
+    y: target.y + way.dy * (extent.height() / 2 + size),
+  })
+
+  drawn = plan.area()
+  margin = size * 9 / 2
+  on_page = places.filter(place => {
+    area = badge_area(place, text, size)
+    place.x == target.x
+      or (drawn.left * side - margin <= area.left
+        and area.right <= (drawn.right + 1) * side + margin)
+  })
+
+  best = on_page.min_by(place => hidden_by(plan, badge_area(place, text, size)))
+    else panic("the places above and below are always kept")
+  badge(best, text, size, color)
+}
+
+// How many squares of route, and then how many of anything else worth seeing, an area covers.
+fn hidden_by(plan: Plan, area: Area) -> (Int, Int) {
+  covered = Area {
+    left: area.left.floor_div(side),
+    top: area.top.floor_div(side),
+    right: area.right.floor_div(side),
+    bottom: area.bottom.floor_div(side),
+  }
+
+  (
+    plan.stretches.sum(stretch => stretch.points.count(point => covered.has(point))),
+    plan.floor.tiles.count(
+      (point, tile) => covered.has(point) and (tile != :floor or plan.floor.labels.has(point))
+    ),
+  )
+}

@@ -1,0 +1,169 @@
+// Lays the posters out as A4 pages, in one HTML file for a browser to print. Lengths are in tenths
+// of a millimetre.
+import markup
+import unicode
+import ./floor { Tile }
+import ./geometry { Area, Point }
+import ./plan_svg { green, ink, red }
+import ./sheet { Instructions, Plan, Sheet }
+
+const plans_area = Area { left: 100, top: 480, right: 2000, bottom: 2100 }
+const full_width = 1800
+const column_width = 900
+
+pub fn document(sheets: [Sheet]) -> Text {
+  html: Html = """
+    <!doctype html>
+    <html lang="en"><head><meta charset="utf-8"><title>Escape posters</title><style>
+    @page \{ size: A4; margin: 0 }
+    body \{ margin: 0 }
+    body > svg \{ display: block; width: 210mm; height: 296mm; margin: auto; break-inside: avoid }
+    body > svg + svg \{ break-before: page }
+    </style></head><body>
+    {sheets.map(page)}</body></html>
+
+    """
+  html.into_text()
+}
+
+fn page(sheet: Sheet) -> Html {
+  """
+    <svg viewBox="0 0 2100 2970" font-family="Helvetica, Arial, sans-serif">
+    <rect width="2100" height="2970" fill="white"/>
+    {header(sheet)}
+    {plans(sheet)}
+    {routes(sheet)}
+    {legend()}
+    </svg>
+
+    """
+}
+
+// One line of text, which is made smaller if it would otherwise be wider than `width`.
+fn line(x: Int, y: Int, text: Str, size: Int, width: Int, color: Str = ink) -> Html {
+  fitted = min(size, width * 5 / (3 * max(unicode.display_width(text), 1)))
+  "<text x='{x}' y='{y}' font-size='{fitted}' fill='{color}'>{text}</text>"
+}
+
+fn bold(text: Html) -> Html { "<g font-weight='bold'>{text}</g>" }
+
+fn header(sheet: Sheet) -> List<Html> {
+  place = [sheet.building_name, sheet.place()].filter(part => not part.is_empty()).join(" · ")
+  [
+    "<rect x='100' y='100' width='1900' height='270' rx='20' fill='{green}'/>",
+    bold(line(150, 240, "ESCAPE PLAN", 130, full_width, "white")),
+    line(150, 330, place, 62, full_width, "white"),
+    plan_svg.arrow(Point { x: 130, y: 425 }, :north, 20, ink),
+    line(175, 442, "Up on this plan is straight ahead of you.", 46, full_width),
+  ]
+}
+
+// The reader's floor gets most of the room. The others go below a wide plan, or beside a tall one.
+fn plans(sheet: Sheet) -> List<Html> {
+  if sheet.onward.is_empty() { return [titled_plan(sheet.here, plans_area, true)] }
+
+  drawn = sheet.here.area()
+  is_wide = drawn.width() > drawn.height()
+  var parts: List<Html> = [titled_plan(sheet.here, band(plans_area, is_wide, 0, 3, 5), true)]
+  rest = band(plans_area, is_wide, 3, 5, 5)
+
+  // They're in as many rows as keeps them from getting thin.
+  rows = (sheet.onward.size / 4).isqrt() + 1
+  per_row = sheet.onward.size.ceil_div(rows)
+  for index, plan in sheet.onward {
+    (row, column) = (index / per_row, index % per_row)
+    frame = band(band(rest, is_wide, row, row + 1, rows), not is_wide, column, column + 1, per_row)
+    parts.push(titled_plan(plan, frame, false))
+  }
+
+  parts
+}
+
+// Cuts an area into `count` equal rows or columns, and returns those in `from..to`.
+fn band(area: Area, is_row: Bool, from: Int, to: Int, count: Int) -> Area {
+  if is_row {
+    Area {
+      ..area,
+      top: area.top + area.height() * from / count,
+      bottom: area.top + area.height() * to / count,
+    }
+  } else {
+    Area {
+      ..area,
+      left: area.left + area.width() * from / count,
+      right: area.left + area.width() * to / count,
+    }
+  }
+}
+
+fn titled_plan(plan: Plan, frame: Area, has_reader: Bool) -> Html {
+  title = if has_reader { "This floor: {plan.floor.name}" } else { "Then: {plan.floor.name}" }
+  margin = min(min(frame.width(), frame.height()) / 5, 120)
+  inner = Area {
+    left: frame.left + margin,
+    top: frame.top + margin * 3 / 2,
+    right: frame.right - margin,
+    bottom: frame.bottom - margin * 3 / 4,
+  }
+
+  heading = bold(line(frame.left + 10, frame.top + margin / 2, title, margin / 3, frame.width()))
+  "{heading}{plan_svg.draw(plan, inner, has_reader)}"
+}
+
+fn routes(sheet: Sheet) -> List<Html> {
+  match sheet.instructions {
+    [] => warning(110, "No way out from here", "Do not put this poster up. Check the plan.")
+    [only] => route_column(110, only)
+      + warning(1080, "No second route", "There is only one way out from here.")
+    [first, second, ..] => route_column(110, first) + route_column(1080, second)
+  }
+}
+
+fn warning(x: Int, title: Str, detail: Str) -> List<Html> {
+  [bold(line(x, 2200, title, 58, column_width, red)), line(x, 2280, detail, 46, column_width)]
+}
+
+fn route_column(x: Int, route: Instructions) -> List<Html> {
+  title = "{route.rank.title}, {route.length.to_int(:up)} m"
+  var parts: List<Html> = [
+    plan_svg.route_line(route.rank, [Point { x, y: 2180 }, Point { x: x + 110, y: 2180 }], 10),
+    bold(line(x + 140, 2200, title, 58, column_width - 140, plan_svg.route_color(route.rank))),
+  ]
+
+  for index, sentence in route.sentences {
+    spacing = min(68, 400 / route.sentences.size)
+    parts.push(
+      line(
+        x,
+        2210 + (index + 1) * spacing,
+        "{index + 1}. {sentence}",
+        spacing * 5 / 8,
+        column_width,
+      )
+    )
+  }
+
+  parts
+}
+
+fn legend() -> List<Html> {
+  var parts: List<Html> = [
+    plan_svg.reader_mark(Point { x: 135, y: 2685 }, 28),
+    line(180, 2697, "You", 34, column_width),
+    "<rect x='100' y='2760' width='1900' height='110' rx='20' fill='{red}'/>",
+    bold(line(150, 2835, "In a fire, never use the elevator.", 58, full_width, "white")),
+  ]
+
+  for (x, tile, meaning) in [
+    (300, Tile.exit, "Exit"),
+    (490, :stairs('A'), "Stairs"),
+    (720, :door, "Door"),
+    (930, :one_way_door(:east), "Door that opens only this way"),
+    (1580, :elevator, "Elevator"),
+  ] {
+    parts.push(plan_svg.tile_symbol(tile, Point { x, y: 2660 }, 50))
+    parts.push(line(x + 68, 2697, meaning, 34, column_width))
+  }
+
+  parts
+}

@@ -1,0 +1,57 @@
+import ./building { Building }
+import ./floor { Poster }
+import ./geometry { Direction }
+import ./samples { linden_court, random_building, sketch }
+import ./walking { Router }
+
+fn printed(building: Building) -> Text {
+  var router = Router.new(building)
+  document(sheet.all(edit router))
+}
+
+fn with_poster(picture: Str, x: Int, y: Int, facing: Direction) -> Building {
+  var building = sketch([picture])
+  building.floors[0].edit_value(floor => floor.hang(Poster { reader: Point { x, y }, facing }))
+  building
+}
+
+test "each poster is a page with its own mark and routes" {
+  html = printed(linden_court())
+  expect html.count(each("ESCAPE PLAN", "YOU ARE HERE", "First route")) == 7
+  expect html.count("Second route") == 5 and html.count("No second route") == 2
+  expect html.contains("Linden Court · Floor 2, by stair A") and html.contains("Second route, 54 m")
+}
+
+test "for a reader who faces south, the wall is above the mark and an exit in the east is left" {
+  html = printed(with_poster(".>*|#", 0, 0, :south))
+  expect html.contains("<circle cx='500' cy='500'")
+  expect html.contains("<path d='M0 -1000h1000v1000h-1000z' fill='#4a5158'/>")
+  expect html.contains("<polyline points='500,500 -500,500 -1500,500'")
+  expect html.contains("<polygon points='-900,500 -100,100 -100,900'")  // the door's arrow
+  expect html.contains("Turn left.")
+}
+
+test "a poster with no way out says so" {
+  html = printed(with_poster(".<*|#", 0, 0, :south))
+  expect html.contains("No way out from here") and not html.contains("<polyline")
+}
+
+test "a name can't add markup" {
+  html = printed(Building { ..linden_court(), name: "<script>&" })
+  expect html.contains("&lt;script&gt;&amp;") and not html.contains("<script>")
+}
+
+test "any poster in any building can be printed" (seed: u64, facing: Direction, name: Text) {
+  var building = Building { ..random_building(seed), name }
+  for edit frozen in building.floors {
+    frozen.edit_value(
+      floor => for reader in floor.tiles.keys() {
+        if not floor.can_hang(Poster { reader, facing }) { continue }
+        floor.hang(Poster { reader, facing })
+        floor.label(reader, name)
+      }
+    )
+  }
+
+  expect printed(building).count("<svg viewBox") == building.floors.sum(floor => floor.posters.size)
+}
