@@ -47,6 +47,10 @@ pub fn Area.around(points: [Point]) -> Area? {
 pub fn Area.width(self) -> Int { @right - @left + 1 }
 pub fn Area.height(self) -> Int { @bottom - @top + 1 }
 
+pub fn Area.middle(self) -> Point {
+  Point { x: (@left + @right).floor_div(2), y: (@top + @bottom).floor_div(2) }
+}
+
 pub fn Area.has(self, point: Point) -> Bool {
   @left <= point.x <= @right and @top <= point.y <= @bottom
 }

@@ -1,0 +1,60 @@
+// What each key does on the drawing.
+import extra/tui { Key }
+import ./app { App }
+import ./floor { Letter }
+import ./geometry { Direction }
+
+const leap = 5
+
+// Returns the direction of a key that moves, and how many squares it moves by.
+fn movement(key: Key) -> (Direction, Int)? {
+  match key {
+    :up | :char('k') => (:north, 1)
+    :right | :char('l') => (:east, 1)
+    :down | :char('j') => (:south, 1)
+    :left | :char('h') => (:west, 1)
+    :char('K') => (:north, leap)
+    :char('L') => (:east, leap)
+    :char('J') => (:south, leap)
+    :char('H') => (:west, leap)
+    else => none
+  }
+}
+
+pub fn press(edit app: App, key: Key) {
+  app.notice.clear()
+  if key is :escape { return app.cancel() }
+  match app.mode {
+    :drawing => draw(edit app, key)
+    :choosing_letter => choose_letter(edit app, key)
+  }
+}
+
+fn draw(edit app: App, key: Key) {
+  if movement(key) is some((direction, squares)) { return app.move_cursor(direction, squares) }
+  match key {
+    :char(' ') => app.toggle_selection()
+    :char('r') => app.draw_room()
+    :char('w') => app.draw(:wall)
+    :char('f') => app.draw(:floor)
+    :char('d') => app.draw(:door)
+    :char('o') => app.draw_one_way_door()
+    :char('e') => app.draw(:exit)
+    :char('s') => app.mode = :choosing_letter
+    :char('v') => app.draw(:elevator)
+    :char('x') | :delete | :backspace => app.draw(:outside)
+    :char('u') => app.undo()
+    :char('U') => app.redo()
+    else => {}
+  }
+}
+
+fn choose_letter(edit app: App, key: Key) {
+  choice: Letter? = match key {
+    :enter => app.suggested_letter()
+    :char(char) => Letter.of("{char}".upper_ascii()[0])
+    else => none
+  }
+
+  if choice is some(letter) { app.draw(:stairs(letter)) }
+}
