@@ -7,11 +7,13 @@ pub type Mode = drawing | choosing_letter
 
 pub type App {
   pub readonly building: Building,
+  pub readonly revision: Int = 0,  // It goes up whenever the building changes.
   pub readonly cursor: Spot,
   pub readonly home: Point,  // The screen is centered here, so it stays still as the drawing grows.
   pub readonly corner: Point? = none,  // The selection reaches from here to the cursor.
   pub mode: Mode = :drawing,
   pub notice: Text = "",  // It's shown until the next key.
+  pub save_problem: Text? = none,
   past: List<Frozen<Version>> = [],
   undone: List<Frozen<Version>> = [],
 }
@@ -59,6 +61,7 @@ fn App.change(edit self, take building: Building) {
 
 fn App.show(edit self, version: Version) {
   @building = version.building
+  @revision += 1
 
   // The floor that the cursor was on may be the one that has just gone.
   @go_to(Spot { ..version.cursor, level: min(version.cursor.level, @building.floors.size - 1) })

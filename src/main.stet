@@ -1,42 +1,107 @@
-// escape-posters
+// escape-posters FOLDER
 //
-// Shows a screen on the terminal until the user quits.
+// Runs the editor on the terminal, and keeps the building's files in FOLDER.
 import cli
 import io
 import screen_io { ScreenIo }
+import system
 import terminal
 import extra/term_ui as ui
 import ./app { App }
 import ./building { Building }
+import ./plan_file
 import ./view
 
-// Draws a building, and prints its escape posters.
-data Options is cli.Cli {}
+// Draws a building and its escape posters. FOLDER holds plan.json and posters.html, and is made if
+// it's missing.
+data Options { folder: cli.File }
+
+Options is cli.Cli { folder as "FOLDER" }
+
+const save_interval = 250ms
 
 // How long the program has to finish after a signal such as SIGTERM.
 const time_to_stop = 5s
 
-// Takes over the terminal, runs the view until it ends, and then puts the terminal back.
-fn run_on_screen(edit app: App) -> ui.Ending {
+type Failure { message: LogLine }
+type State { app: App, saved_revision: Int = 0 }
+
+fn load(folder: Path) -> Building {
+  contents = io.read("{folder}/plan.json") catch e {
+    if e.reason is :missing { return Building.new() }
+    fail Failure { message: "can't read the plan: {e}" }
+  }
+
+  plan_file.decode(contents) catch e {
+    fail Failure { message: "plan.json isn't a valid plan: {system.unquoted_line(e.reason)}" }
+  }
+}
+
+fn State.is_saved(self) -> Bool { @saved_revision == @app.revision }
+
+fn State.save(edit self, folder: Path) {
+  io.save("{folder}/plan.json", plan_file.encode(@app.building))
+  @saved_revision = @app.revision
+  @app.save_problem = none
+}
+
+// After a failure, drawing goes on under a warning, and the save is tried again.
+fn autosave(folder: Path, edit state: State) {
+  if not state.is_saved() and ui.every("save", save_interval) {
+    state.save(folder) catch e { state.app.save_problem = "{e}" }
+  }
+}
+
+fn run_on_screen(folder: Path, edit state: State) -> ui.Ending {
+  options = ui.Options { uses_mouse: false, uses_alt: false }
   (ending, received) = terminal.full_screen(time_to_stop, screen => with ScreenIo = screen.io() {
-    ui.run(edit app, (edit draft, edit provider) => with ui.View = edit provider {
-      view.show(edit draft)
+    ui.run(edit state, options, (edit draft, edit provider) => with ui.View = edit provider {
+      view.show(edit draft.app)
+      autosave(folder, edit draft)
     })
-  })
+  }) catch e {
+    fail Failure { message: "can't use the terminal: {e}" }
+  }
 
   // If a signal stopped the program, it exits by that signal once main has returned.
   if received is some(signal) { Signals.exit_with_signal(signal) }
   ending
 }
 
-fn main() -> u8 {
-  _ = cli.read<Options>("escape-posters") catch e { return cli.report(e) }
-  var app = App.new(Building.new())
-  ending = run_on_screen(edit app) catch e {
-    return io.report(1, "escape-posters: can't use the terminal: {e}")
+// Two editors on one plan would save over each other's work.
+fn lock(folder: Path) -> io.Lock {
+  {
+    io.make_folders(folder)
+    io.lock("{folder}/", 0s)
+  } catch e {
+    if e.reason is :busy {
+      fail Failure { message: "that plan is already open in another window" }
+    }
+
+    fail Failure { message: "can't use the folder: {e}" }
+  }
+}
+
+fn run(folder: Path) -> ui.Ending {
+  _lock = lock(folder)
+  var state = State { app: App.new(load(folder)) }
+  ending = run_on_screen(folder, edit state)
+  if not state.is_saved() {
+    state.save(folder) catch e {
+      Console.print(plan_file.encode(state.app.building))
+      fail Failure { message: "can't save the plan, so it's printed above: {e}" }
+    }
   }
 
-  // Save the user's work however it ended, but act on what they chose only after a quit.
+  ending
+}
+
+pub fn main() -> u8 {
+  options = cli.read<Options>("escape-posters") catch e { return cli.report(e) }
+  ending = run(options.folder.path()) catch failure {
+    return io.report(1, "escape-posters: {failure.message}")
+  }
+
   match ending {
     :quit => 0
     :interrupted => 130  // as a shell reports Ctrl-C

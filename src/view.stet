@@ -23,6 +23,10 @@ pub fn show(edit app: App) {
 }
 
 fn prompt(app: App) {
+  if app.save_problem is some(problem) {
+    ui.label("NOT SAVED: {problem}", style: Style { color: :red, reverse: true, bold: true })
+  }
+
   if not app.notice.is_empty() {
     ui.label(app.notice, style: Style { color: :yellow, bold: true })
   } else if question(app) is some(text) {
