@@ -1,9 +1,12 @@
 // The editor's state, and what the user can do to it. It knows nothing of the screen or the disk.
 import ./building { Building, Spot }
+import ./escape { Escape }
 import ./floor { Floor, Letter, Tile }
 import ./geometry { Area, Direction, Point, opposite, right_of }
+import ./survey { Survey }
+import ./walking { Router }
 
-pub type Mode = drawing | choosing_letter
+pub type Mode = drawing | choosing_letter | listing_findings(selected: Size)
 
 pub type App {
   pub readonly building: Building,
@@ -11,9 +14,12 @@ pub type App {
   pub readonly cursor: Spot,
   pub readonly home: Point,  // The screen is centered here, so it stays still as the drawing grows.
   pub readonly corner: Point? = none,  // The selection reaches from here to the cursor.
+  pub readonly survey: Frozen<Survey>,
+  pub readonly escape: Escape,  // from the cursor
   pub mode: Mode = :drawing,
   pub notice: Text = "",  // It's shown until the next key.
   pub save_problem: Text? = none,
+  router: Router,
   past: List<Frozen<Version>> = [],
   undone: List<Frozen<Version>> = [],
 }
@@ -25,7 +31,16 @@ pub fn App.new(take building: Building) -> App {
   drawn = Area.around(building.floors.flat_map(floor => floor.tiles.keys()))
   home = drawn?.middle() else Point { x: 0, y: 0 }
   ground = building.floors.find_where(floor => floor.tiles.any((_, tile) => tile is :exit))
-  App { building, cursor: Spot { level: ground else 0, point: home }, home }
+  cursor = Spot { level: ground else 0, point: home }
+  var router = Router.new(building)
+  App {
+    building,
+    cursor,
+    home,
+    survey: Frozen.of(Survey.new(edit router)),
+    escape: escape.find(edit router, cursor),
+    router,
+  }
 }
 
 pub fn App.floor(self) -> read Floor { @building.floors[@cursor.level].value }
@@ -42,6 +57,7 @@ pub fn App.go_to(edit self, spot: Spot) {
   require 0 <= spot.level < @building.floors.size
 
   @cursor = spot
+  @escape = escape.find(edit @router, spot)
 }
 
 pub fn App.move_cursor(edit self, direction: Direction, squares: Int) {
@@ -62,6 +78,8 @@ fn App.change(edit self, take building: Building) {
 fn App.show(edit self, version: Version) {
   @building = version.building
   @revision += 1
+  @router = Router.new(@building)
+  @survey = Frozen.of(Survey.new(edit @router))
 
   // The floor that the cursor was on may be the one that has just gone.
   @go_to(Spot { ..version.cursor, level: min(version.cursor.level, @building.floors.size - 1) })

@@ -68,7 +68,7 @@ spec fn Pair.leads_out(self, building: Building, start: Spot) -> Bool {
 }
 
 // A route uses a staircase if it steps on it at all, even just to cross it.
-fn staircases(building: Building, route: Route) -> List<Letter> {
+pub fn staircases(building: Building, route: Route) -> List<Letter> {
   claim every spot in route.spots {
     if building.tile(spot) is :stairs(letter) { result.has(letter) }
   }

@@ -1,7 +1,10 @@
 // How squares look on the terminal. Each is two columns wide, and can be told without its color.
+import unicode
 import extra/tui { Frame, Run, Style }
-import ./floor { Tile }
+import ./floor { Floor, Tile }
 import ./geometry { Area, Direction, Point }
+import ./sheet { Rank, Stretch }
+import ./survey { Ways }
 
 pub table arrow(direction: Direction) -> Str {
   :north => "↑"
@@ -23,6 +26,24 @@ pub fn of_tile(tile: Tile) -> Run {
   }
 
   Run { text, style }
+}
+
+// A square of floor, marked by its room's ways out and shaded if it's beyond the limit.
+pub fn of_floor(ways: Ways, is_shaded: Bool) -> Run {
+  rest = if is_shaded { "░" } else { " " }
+  match ways {
+    :two_ways => if is_shaded {
+      Run { text: "░░", style: Style { color: :magenta } }
+    } else {
+      of_tile(:floor)
+    }
+    :one_way => Run { text: "1{rest}", style: Style { color: :yellow, dim: true } }
+    :no_way => Run { text: "!{rest}", style: Style { color: :red } }
+  }
+}
+
+pub fn route_style(rank: Rank) -> Style {
+  Style { color: if rank is :first { :green } else { :numbered(33) }, bold: true }
 }
 
 // The part of a floor that a frame shows. `origin` is the square in its top left corner.
@@ -60,5 +81,29 @@ pub fn Window.area(self, frame: Frame) -> Area {
     top: @origin.y,
     right: @origin.x + frame.columns / 2 - 1,
     bottom: @origin.y + frame.rows - 1,
+  }
+}
+
+// The first route is arrows, and the second is dots beside them. Doors and stairs stay in sight.
+pub fn Window.put_routes(self, edit frame: Frame, floor: Floor, stretches: [Stretch]) {
+  for stretch in stretches {
+    style = route_style(stretch.rank)
+    for index in 1..stretch.points.size {
+      point = stretch.points[index - 1]
+      if floor.tile(point) is not :floor { continue }
+      heading = point.direction_to(stretch.points[index]) else panic("a route has no gaps")
+      match stretch.rank {
+        :first => @put(edit frame, point, Run { text: arrow(heading), style })
+        :second => @put(edit frame, point, Run { text: "•", style }, shift: 1)
+      }
+    }
+  }
+}
+
+// A name is cut short if it would hide a wall or a door.
+pub fn Window.put_names(self, edit frame: Frame, floor: Floor) {
+  for point, name in floor.labels {
+    text = unicode.truncate(name, 2 * floor.width_around(point))
+    @put(edit frame, point, Run { text }, shift: 1 - (unicode.display_width(text) + 1) / 2)
   }
 }

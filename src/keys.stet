@@ -27,6 +27,7 @@ pub fn press(edit app: App, key: Key) {
   match app.mode {
     :drawing => draw(edit app, key)
     :choosing_letter => choose_letter(edit app, key)
+    :listing_findings(_) => {}  // A dialog takes its own keys.
   }
 }
 
@@ -43,6 +44,7 @@ fn draw(edit app: App, key: Key) {
     :char('s') => app.mode = :choosing_letter
     :char('v') => app.draw(:elevator)
     :char('x') | :delete | :backspace => app.draw(:outside)
+    :char('c') => app.mode = :listing_findings(0)
     :char('u') => app.undo()
     :char('U') => app.redo()
     else => {}

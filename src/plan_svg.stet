@@ -132,12 +132,7 @@ fn symbols(floor: Floor) -> List<Html> {
 // A name is wrapped to fit between the walls, since a wide room becomes a narrow one when it's
 // turned.
 fn room_name(floor: Floor, point: Point, name: Str, size: Int) -> List<Html> {
-  var reach = 1
-  while [-reach, reach].all(dx => floor.tile(Point { ..point, x: point.x + dx }) is :floor) {
-    reach += 1
-  }
-
-  width = F64((2 * reach - 1) * side)
+  width = F64(floor.width_around(point) * side)
   lines = wrapping.at_spaces(name, width, text => F64(unicode.display_width(text) * size / 2))
   at = center(point)
   List.filled_by(lines.size, index => {

@@ -80,16 +80,25 @@ fn levels_walked(building: Building, routes: [Route]) -> List<Int> {
 }
 
 fn Plan.new(building: Building, level: Int, poster: Poster, routes: [Route]) -> Plan {
+  Plan {
+    floor: page_floor(poster, building.floors[level].value),
+    stretches: stretches_on(level, routes).map(stretch => {
+      Stretch { rank: stretch.rank, points: stretch.points.map(point => page_point(poster, point)) }
+    }),
+  }
+}
+
+// The parts of the routes that are on one floor, in the drawing's coordinates.
+pub fn stretches_on(level: Int, routes: [Route]) -> List<Stretch> {
   var stretches = List<Stretch>()
   for index, route in routes {
     for spots in route.spots.chunks_by(spot => spot.level) {
       if spots[0].level != level { continue }
-      points = spots.map(spot => page_point(poster, spot.point))
-      stretches.push(Stretch { rank: Rank.all[index], points })
+      stretches.push(Stretch { rank: Rank.all[index], points: spots.map(spot => spot.point) })
     }
   }
 
-  Plan { floor: page_floor(poster, building.floors[level].value), stretches }
+  stretches
 }
 
 fn page_floor(poster: Poster, floor: Floor) -> Floor {

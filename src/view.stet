@@ -2,17 +2,24 @@
 import extra/term_ui as ui
 import extra/tui { Style }
 import ./app { App }
+import ./building { show_metres }
+import ./dialogs
+import ./escape
 import ./floor_view
+import ./glyphs
 import ./keys
+import ./walking { Route }
 
 // This runs again after every key or timer, so it changes the state only inside a handler.
 pub fn show(edit app: App) {
-  ui.panel(
-    app.floor().name,
-    height: :fill,
-    () => ui.canvas((edit frame) => floor_view.draw(edit frame, app)),
-  )
+  ui.panel(title(app), height: :fill, () => {
+    ui.canvas((edit frame) => floor_view.draw(edit frame, app))
+    legend(app)
+  })
+
+  ui.label(status(app))
   prompt(app)
+  dialogs.show(edit app)
 
   if app.mode is :drawing and ui.is_pressed(:char('q')) { ui.quit() }
   ui.on_event(event => {
@@ -20,6 +27,47 @@ pub fn show(edit app: App) {
     keys.press(edit app, key)
     true
   })
+}
+
+fn title(app: App) -> Text {
+  floor = "{app.floor().name} ({app.cursor.level + 1} of {app.building.floors.size})"
+  problems = app.survey.findings.size.with_noun("problem", "problems")
+  [app.building.name, floor, problems].filter(part => not part.is_empty()).join(" · ")
+}
+
+fn legend(app: App) {
+  entries: List<(tui.Run, Text)> = [
+    (tui.Run { text: "→", style: glyphs.route_style(:first) }, " first route"),
+    (tui.Run { text: "•", style: glyphs.route_style(:second) }, " second"),
+    (glyphs.of_floor(:one_way, false), "one way out"),
+    (glyphs.of_floor(:no_way, false), "no way out"),
+    (glyphs.of_floor(:two_ways, true), " beyond {show_metres(app.building.limit)}"),
+  ]
+
+  runs = entries.flat_map(((glyph, meaning)) => [glyph, tui.Run { text: "{meaning}   " }])
+  ui.styled_text(runs, wraps: false)
+}
+
+// Describes the routes from the cursor.
+fn status(app: App) -> Text {
+  match (app.building.tile(app.cursor), app.escape) {
+    (:outside, _) if app.floor().tiles.is_empty() =>
+      "To begin, press r, move to the far corner of a room, and press r again."
+    (:outside, _) => "Outside"
+    (:wall, _) => "Wall"
+    (:exit, _) => "Exit"
+    (:elevator, _) => "Elevator. No route uses it."
+    (_, :trapped) => "No way out from here."
+    (_, :one_way(only)) => "Only one way out: {summary(app, only)}."
+    (_, :two_ways(first, second)) =>
+      "Two ways out: {summary(app, first)}, or {summary(app, second)}."
+  }
+}
+
+fn summary(app: App, route: Route) -> Text {
+  letters = escape.staircases(app.building, route).map(letter => "{Char(letter)}")
+  way = if letters.is_empty() { "on this floor" } else { "by stair {letters.join(" and ")}" }
+  "{show_metres(route.length)} {way}"
 }
 
 fn prompt(app: App) {
@@ -32,7 +80,7 @@ fn prompt(app: App) {
   } else if question(app) is some(text) {
     ui.label(text, style: Style { color: :cyan, bold: true })
   } else {
-    hints("arrows move, Space select, u undo, q quit")
+    hints("arrows move, Space select, c check, u undo, q quit")
   }
 
   hints("r room, w wall, f floor, d door, o one-way door, s stairs, e exit, x erase")

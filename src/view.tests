@@ -22,7 +22,7 @@ fn screen_after(typed: Str) -> Text { play(typed, Building.new()).1 }
 test "a room is drawn from corner to corner, and its doors one by one" {
   expect drawn("rLjjrkehvhhhsahd").floors[0].tiles
     == sketch(["######|+A..%*|######"]).floors[0].tiles
-  expect screen_after("rLjjrkehvhhhsahd").contains("[]≡A· · ><EX")
+  expect screen_after("rLjjrkehvhhhsahd").contains("[]░A!░!░><EX")
   expect screen_after("rlr").contains("A room needs 3 by 3 squares")
 }
 
@@ -48,7 +48,27 @@ test "changes are undone and redone one at a time" {
   expect screen_after("wudU").contains("nothing to redo")
 }
 
-const all_keys = "hjklHJKL rwfdoesvxuUabX<>nmpPt?\r\t\x1b1"
+test "the routes from the cursor follow each move and each change" {
+  corridor = sketch(["*.....*"])
+  expect play("l", corridor).1.contains("EX·•·•·•· → EX")
+  expect play("l", corridor).1.contains("Two ways out: 2 m on this floor, or 4 m on this floor.")
+  expect play("wl", corridor).1.contains("Only one way out: 2 m on this floor.")
+  expect play("wul", corridor).1.contains("Two ways out")
+}
+
+test "rooms are marked by their ways out, and shaded beyond the limit" {
+  building = Building { ..sketch(["*....#..||*.....*|||||#"]), limit: 2 }
+  expect play("", building).1.contains(each("EX1 1 1░1░██!░!░", "EX· · ░░· · EX", "beyond 2 m"))
+}
+
+test "the check lists the problems, and Enter goes to one" {
+  expect play("c", linden_court()).1.contains("Cellar: Laundry has only one way out")
+  (app, screen) = play("c\x1b[B\r", linden_court())
+  expect app.cursor.level == 0 and screen.contains("Only one way out: 59 m by stair A.")
+  expect play("c\r", sketch(["*.*"])).0.mode == :drawing
+}
+
+const all_keys = "hjklHJKL rwfdoesvxuUabX<>nmpPc?\r\t\x1b1"
 
 test "whatever is typed, the screen is drawn and it can all be undone" (choices: List<u8>) {
   var typed = ""
