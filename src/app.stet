@@ -1,12 +1,27 @@
 // The editor's state, and what the user can do to it. It knows nothing of the screen or the disk.
-import ./building { Building, Spot }
+import unicode
+import ./building { Building, End, Spot, parse_length, show_metres }
 import ./escape { Escape }
 import ./floor { Floor, Letter, Tile }
 import ./geometry { Area, Direction, Point, opposite, right_of }
 import ./survey { Survey }
 import ./walking { Router }
 
-pub type Mode = drawing | choosing_letter | listing_findings(selected: Size)
+pub type Mode =
+  | drawing
+  | choosing_letter
+  | listing_findings(selected: Size)
+  | choosing_field
+  | typing(Field, Text)
+
+pub table Field | title: Str {
+  room_name     | "Room name"
+  floor_name    | "Floor name"
+  building_name | "Building name"
+  limit         | "Longest walk to an exit"
+  square        | "Side of one square"
+  flight        | "Walk on the stairs, for each floor"
+}
 
 pub type App {
   pub readonly building: Building,
@@ -29,9 +44,11 @@ data Version { building: Building, cursor: Spot }
 
 pub fn App.new(take building: Building) -> App {
   drawn = Area.around(building.floors.flat_map(floor => floor.tiles.keys()))
-  home = drawn?.middle() else Point { x: 0, y: 0 }
+
+  // On an empty plan the cursor starts toward the top left, with room to draw.
+  home = drawn?.middle() else Point { x: 15, y: 6 }
   ground = building.floors.find_where(floor => floor.tiles.any((_, tile) => tile is :exit))
-  cursor = Spot { level: ground else 0, point: home }
+  cursor = Spot { level: ground else 0, point: drawn?.middle() else Point { x: 0, y: 0 } }
   var router = Router.new(building)
   App {
     building,
@@ -155,4 +172,75 @@ pub fn App.suggested_letter(self) -> Letter? {
   }
 
   none
+}
+
+pub fn App.visit_floor(edit self, toward: End) {
+  level = @cursor.level + if toward is :top { 1 } else { -1 }
+  if level < 0 {
+    return @notice.add("This is the lowest floor. Press b to add one below.")
+  }
+
+  if level == @building.floors.size {
+    return @notice.add("This is the top floor. Press a to add one above.")
+  }
+
+  @go_to(Spot { ..@cursor, level })
+}
+
+pub fn App.add_floor(edit self, end: End) {
+  var building = @building
+  level = building.add_floor(end, @cursor.level)
+  @notice.add(
+    "{building.floors[level].name} is a copy of {@floor().name}, with its exits walled up."
+  )
+  @change(building)
+  @go_to(Spot { ..@cursor, level })
+}
+
+pub fn App.remove_floor(edit self) {
+  if @building.floors.size == 1 { return @notice.add("A building needs at least one floor.") }
+  var building = @building
+  removed = building.floors.remove(@cursor.level)
+  @change(building)
+  @notice.add("{removed.name} was removed. Press u to bring it back.")
+}
+
+pub fn App.value_of(self, field: Field) -> Text {
+  match field {
+    :room_name => @floor().room_name(@floor().patch(@cursor.point)) else ""
+    :floor_name => @floor().name
+    :building_name => @building.name
+    :limit => show_metres(@building.limit)
+    :square => show_metres(@building.square)
+    :flight => show_metres(@building.flight)
+  }
+}
+
+// A name is there to be edited, but a length is typed afresh.
+pub fn App.start_typing(edit self, field: Field) {
+  if field is :room_name and @building.tile(@cursor) is not :floor {
+    return @notice.add("Move into a room to name it.")
+  }
+
+  @mode = :typing(field, if field is :limit | :square | :flight { "" } else { @value_of(field) })
+}
+
+// A value that's refused leaves its field open, with a notice.
+pub fn App.set(edit self, field: Field, typed: Str) {
+  @notice.clear()
+  text = unicode.trim(typed)
+  point = @cursor.point
+  match (field, parse_length(text)) {
+    (:room_name, _) => @change_floor((edit floor) => {
+      floor.clear_room_name(point)
+      if not text.is_empty() { floor.label(point, text) }
+    })
+    (:floor_name, _) if text.is_empty() => @notice.add("The posters need a name for each floor.")
+    (:floor_name, _) => @change_floor((edit floor) => floor.name = text)
+    (:building_name, _) => @change(Building { ..@building, name: text })
+    (:limit, some(limit)) => @change(Building { ..@building, limit })
+    (:square, some(square)) => @change(Building { ..@building, square })
+    (:flight, some(flight)) => @change(Building { ..@building, flight })
+    (_, none) => @notice.add("Type metres, from 0.01 to 1000000, as in 12.5.")
+  }
 }

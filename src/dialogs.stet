@@ -1,10 +1,12 @@
 // The boxes that open over the drawing.
 import extra/term_ui as ui
-import ./app { App }
+import ./app { App, Field }
 
 pub fn show(edit app: App) {
   match app.mode {
     :listing_findings(selected) => findings(edit app, selected)
+    :choosing_field => field_menu(edit app)
+    :typing(field, typed) => field_input(edit app, field, typed)
     :drawing | :choosing_letter => {}
   }
 }
@@ -25,6 +27,40 @@ fn findings(edit app: App, selected: Size) {
     }
 
     if ui.is_pressed(:escape, help: "close") { app.cancel() }
+    ui.key_help()
+  })
+}
+
+const menu: [(Char, Field); 5] = [
+  ('l', :limit),
+  ('s', :square),
+  ('w', :flight),
+  ('f', :floor_name),
+  ('b', :building_name),
+]
+
+fn field_menu(edit app: App) {
+  ui.dialog("menu", "Measures and names", width: :fixed(66), () => {
+    for (key, field) in menu {
+      ui.label(" {key}  {field.title.pad_end(36)}{app.value_of(field)}")
+      if ui.is_pressed(:char(key)) { app.start_typing(field) }
+    }
+
+    if ui.is_pressed(:escape, help: "close") { app.cancel() }
+    ui.key_help()
+  })
+}
+
+fn field_input(edit app: App, field: Field, take typed: Text) {
+  ui.dialog(field.name, field.title, () => {
+    is_entered = ui.text_input("value", edit typed, placeholder: app.value_of(field))
+    app.mode = :typing(field, typed)
+    if is_entered { app.set(field, typed) }
+    if ui.is_pressed(:escape, help: "cancel") {
+      app.notice.clear()
+      app.cancel()
+    }
+
     ui.key_help()
   })
 }

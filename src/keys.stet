@@ -27,7 +27,7 @@ pub fn press(edit app: App, key: Key) {
   match app.mode {
     :drawing => draw(edit app, key)
     :choosing_letter => choose_letter(edit app, key)
-    :listing_findings(_) => {}  // A dialog takes its own keys.
+    :listing_findings(_) | :choosing_field | :typing(_, _) => {}  // A dialog takes its own keys.
   }
 }
 
@@ -44,6 +44,13 @@ fn draw(edit app: App, key: Key) {
     :char('s') => app.mode = :choosing_letter
     :char('v') => app.draw(:elevator)
     :char('x') | :delete | :backspace => app.draw(:outside)
+    :char('>') | :page_up => app.visit_floor(:top)
+    :char('<') | :page_down => app.visit_floor(:bottom)
+    :char('a') => app.add_floor(:top)
+    :char('b') => app.add_floor(:bottom)
+    :char('X') => app.remove_floor()
+    :char('n') => app.start_typing(:room_name)
+    :char('m') => app.mode = :choosing_field
     :char('c') => app.mode = :listing_findings(0)
     :char('u') => app.undo()
     :char('U') => app.redo()

@@ -80,7 +80,7 @@ fn prompt(app: App) {
   } else if question(app) is some(text) {
     ui.label(text, style: Style { color: :cyan, bold: true })
   } else {
-    hints("arrows move, Space select, c check, u undo, q quit")
+    hints("arrows move, Space select, <> floors, m measures, c check, u undo, q quit")
   }
 
   hints("r room, w wall, f floor, d door, o one-way door, s stairs, e exit, x erase")

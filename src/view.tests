@@ -68,6 +68,32 @@ test "the check lists the problems, and Enter goes to one" {
   expect play("c\r", sketch(["*.*"])).0.mode == :drawing
 }
 
+test "floors are added, visited and removed" {
+  house = sketch(["A.*|...|B.."])
+  expect play("a", house).1
+    .contains(each("Floor 1 (2 of 2)", "12 m by stair A, or 14 m by stair B"))
+  expect play("ab><<", house).1.contains(each("Basement 1 (1 of 3)", "This is the lowest floor"))
+  expect play("aXX", house).0.building == house and play("aXu", house).0.cursor.level == 1
+  expect play("aXuU", house).0.building == house
+}
+
+test "the measures are set from a menu, which refuses what isn't a length" {
+  building = drawn("ml12.5\rms0.5\rmw7\rmbQuay House\r")
+  expect building
+    == Building { ..Building.new(), name: "Quay House", limit: 12.5, square: 0.5, flight: 7 }
+  (app, screen) = play("ml{each("0", "quit", "")}\r", Building.new())
+  expect app.building.limit == 30
+    and app.mode is :typing(:limit, _)
+    and screen.contains("Type metres")
+}
+
+test "a room has one name, wherever in it that was typed" {
+  expect drawn("rLJrhknHall\rhnway\r").floors[0].labels.values() == ["Hallway"]
+  expect drawn("rLJrhknHall\rhn\x15\r").floors[0].labels.is_empty()
+  expect screen_after("n").contains("Move into a room")
+  expect drawn("mf\x15\rStreet\r").floors[0].name == "Street"
+}
+
 const all_keys = "hjklHJKL rwfdoesvxuUabX<>nmpPc?\r\t\x1b1"
 
 test "whatever is typed, the screen is drawn and it can all be undone" (choices: List<u8>) {
