@@ -2,8 +2,9 @@
 import unicode
 import ./building { Building, End, Spot, parse_length, show_metres }
 import ./escape { Escape }
-import ./floor { Floor, Letter, Tile }
+import ./floor { Floor, Letter, Poster, Tile }
 import ./geometry { Area, Direction, Point, opposite, right_of }
+import ./sheet { Sheet }
 import ./survey { Survey }
 import ./walking { Router }
 
@@ -12,6 +13,8 @@ pub type Mode =
   | choosing_letter
   | listing_findings(selected: Size)
   | choosing_field
+  | choosing_wall
+  | previewing(sheets: Frozen<List<Sheet>>, shown: Size)
   | typing(Field, Text)
 
 pub table Field | title: Str {
@@ -108,6 +111,15 @@ fn App.change_floor(edit self, change: fn(edit Floor)) {
   @change(building)
 }
 
+fn App.repaint(edit self, paint: fn(edit Floor)) {
+  posters = @floor().posters.size
+  @change_floor(paint)
+  lost = posters - @floor().posters.size
+  if lost > 0 {
+    @notice.add("That took down {lost.with_noun("poster", "posters")}. Press u to undo.")
+  }
+}
+
 pub fn App.undo(edit self) {
   version = @past.pop() else return @notice.add("There's nothing to undo.")
   @undone.push(Frozen.of(Version { building: @building, cursor: version.cursor }))
@@ -124,7 +136,7 @@ pub fn App.redo(edit self) {
 
 pub fn App.draw(edit self, tile: Tile) {
   area = @selection()
-  @change_floor((edit floor) => floor.fill(area, tile))
+  @repaint((edit floor) => floor.fill(area, tile))
 }
 
 // The first press marks one corner, and the second draws the room.
@@ -135,7 +147,7 @@ pub fn App.draw_room(edit self) {
     return @notice.add("A room needs 3 by 3 squares, counting its walls.")
   }
 
-  @change_floor((edit floor) => floor.draw_room(area))
+  @repaint((edit floor) => floor.draw_room(area))
 }
 
 // A new door opens across its wall. Drawing it again turns it to the next way that makes sense.
@@ -244,3 +256,41 @@ pub fn App.set(edit self, field: Field, typed: Str) {
     (_, none) => @notice.add("Type metres, from 0.01 to 1000000, as in 12.5.")
   }
 }
+
+pub fn App.start_poster(edit self) {
+  if not Direction.all.any(facing => @floor().can_hang(Poster { reader: @cursor.point, facing })) {
+    return @notice.add("Move to where the reader stands: on floor, next to a wall.")
+  }
+
+  @mode = :choosing_wall
+}
+
+pub fn App.toggle_poster(edit self, facing: Direction) {
+  poster = Poster { reader: @cursor.point, facing }
+  if not @floor().can_hang(poster) {
+    return @notice.add("There's no wall there. Try another arrow, or Esc.")
+  }
+
+  if @floor().posters.has(poster) {
+    @change_floor((edit floor) => floor.take_down(poster))
+    @notice.add("The poster was taken down.")
+  } else {
+    @change_floor((edit floor) => floor.hang(poster))
+    @notice.add("The poster is up. Press Enter to see it.")
+  }
+}
+
+// Opens the posters at the one that's nearest the cursor.
+pub fn App.preview(edit self) {
+  sheets = @sheets()
+  nearest = sheets.find_min_by(page => {
+    between = Area.between(page.reader.point, @cursor.point)
+    ((page.reader.level - @cursor.level).abs(), between.width() + between.height())
+  }) else return @notice.add(no_posters)
+
+  @mode = :previewing(Frozen.of(sheets), nearest)
+}
+
+pub fn App.sheets(edit self) -> List<Sheet> { sheet.all(edit @router) }
+
+pub const no_posters = "There are no posters yet. Move next to a wall, and press p."

@@ -7,7 +7,7 @@ pub fn show(edit app: App) {
     :listing_findings(selected) => findings(edit app, selected)
     :choosing_field => field_menu(edit app)
     :typing(field, typed) => field_input(edit app, field, typed)
-    :drawing | :choosing_letter => {}
+    :drawing | :choosing_letter | :choosing_wall | :previewing(_, _) => {}
   }
 }
 

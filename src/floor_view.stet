@@ -27,6 +27,10 @@ pub fn draw(edit frame: Frame, app: App) {
 
 fn square(app: App, point: Point) -> Run {
   spot = Spot { ..app.cursor, point }
+  if app.floor().posters.first_where(poster => poster.wall() == point) is some(poster) {
+    return glyphs.of_poster(poster.facing)
+  }
+
   is_shaded = app.survey.shaded.has(spot)
   if app.survey.ways.get(spot) is some(ways) { return glyphs.of_floor(ways, is_shaded) }
 

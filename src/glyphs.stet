@@ -42,6 +42,11 @@ pub fn of_floor(ways: Ways, is_shaded: Bool) -> Run {
   }
 }
 
+pub const reader_style = Style { color: :red, reverse: true, bold: true }
+
+// The arrow is the way that its reader faces.
+pub fn of_poster(facing: Direction) -> Run { Run { text: "P{arrow(facing)}", style: reader_style } }
+
 pub fn route_style(rank: Rank) -> Style {
   Style { color: if rank is :first { :green } else { :numbered(33) }, bold: true }
 }
@@ -63,6 +68,18 @@ fn first_shown(count: Size, middle: Int, focus: Int) -> Int {
   half = max(count / 2, 1)
   if focus < first { return first - (first - focus).round_up(half) }
   first + max(focus - (first + count - 1), 0).round_up(half)
+}
+
+// Shows all of `drawn` if it fits, and otherwise as much as it can around `focus`.
+pub fn Window.fitted(frame: Frame, drawn: Area, focus: Point) -> Window {
+  x = first_fitted(frame.columns / 2, drawn.left, drawn.width(), focus.x)
+  y = first_fitted(frame.rows, drawn.top, drawn.height(), focus.y)
+  Window { origin: Point { x, y } }
+}
+
+fn first_fitted(count: Size, start: Int, length: Int, focus: Int) -> Int {
+  if length <= count { return start - (count - length) / 2 }
+  (focus - count / 2).clamp(start, start + length - count)
 }
 
 // The column and row at which a square starts.

@@ -27,6 +27,12 @@ pub fn press(edit app: App, key: Key) {
   match app.mode {
     :drawing => draw(edit app, key)
     :choosing_letter => choose_letter(edit app, key)
+    :choosing_wall => if movement(key) is some((facing, _)) { app.toggle_poster(facing) }
+    :previewing(sheets, shown) => if movement(key) is some((way, _)) {
+      app.mode = :previewing(sheets, (shown + way.dx + way.dy).floor_mod(sheets.value.size))
+    } else if key is :enter {
+      app.cancel()
+    }
     :listing_findings(_) | :choosing_field | :typing(_, _) => {}  // A dialog takes its own keys.
   }
 }
@@ -51,6 +57,8 @@ fn draw(edit app: App, key: Key) {
     :char('X') => app.remove_floor()
     :char('n') => app.start_typing(:room_name)
     :char('m') => app.mode = :choosing_field
+    :char('p') => app.start_poster()
+    :enter => app.preview()
     :char('c') => app.mode = :listing_findings(0)
     :char('u') => app.undo()
     :char('U') => app.redo()

@@ -10,6 +10,7 @@ import extra/term_ui as ui
 import ./app { App }
 import ./building { Building }
 import ./plan_file
+import ./poster_page
 import ./view
 
 // Draws a building and its escape posters. FOLDER holds plan.json and posters.html, and is made if
@@ -52,11 +53,36 @@ fn autosave(folder: Path, edit state: State) {
   }
 }
 
+fn print_posters(folder: Path, edit editor: App) {
+  sheets = editor.sheets()
+  if sheets.is_empty() {
+    editor.notice = app.no_posters
+    return
+  }
+
+  io.save("{folder}/posters.html", poster_page.document(sheets)) catch e {
+    editor.notice = "The posters weren't written: {e}"
+    return
+  }
+
+  count = sheets.size.with_noun("poster", "posters")
+  editor.notice = "Wrote {count} to posters.html in the plan's folder. Print it from a browser.\n"
+  trapped = sheets.count(sheet => sheet.instructions.is_empty())
+  if trapped > 0 {
+    editor.notice.add("{trapped.with_noun("poster has", "posters have")} no way out. ")
+  }
+
+  bare = editor.survey.findings.count(finding => finding.problem is :landing_has_no_poster(_))
+  if bare > 0 {
+    editor.notice.add("{bare.with_noun("landing has", "landings have")} no poster.")
+  }
+}
+
 fn run_on_screen(folder: Path, edit state: State) -> ui.Ending {
   options = ui.Options { uses_mouse: false, uses_alt: false }
   (ending, received) = terminal.full_screen(time_to_stop, screen => with ScreenIo = screen.io() {
     ui.run(edit state, options, (edit draft, edit provider) => with ui.View = edit provider {
-      view.show(edit draft.app)
+      view.show(edit draft.app, (edit editor) => print_posters(folder, edit editor))
       autosave(folder, edit draft)
     })
   }) catch e {

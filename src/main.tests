@@ -40,6 +40,22 @@ test "the plan is saved and the terminal is put back after SIGTERM" {
   expect Terminal.mode is :normal and Signals.exit_signal == :term and has_saved("#")
 }
 
+test "P writes the posters of the drawing as it is now" {
+  run_as_written()
+  Stdin.after(1s, "rLjjrkehhhpkPlwhhsaP")
+  Stdin.after(2s, "q")
+  expect main() == 0
+  expect io.read_text("house/posters.html").contains("No way out from here")
+  expect Stdout.out.contains("1 poster has no way out.")
+}
+
+test "it says so if the posters can't be written" {
+  Fs.free_bytes = 0
+  Stdin.after(1s, "rLjjrkehhhpkP")
+  Stdin.after(2s, "q")
+  expect main() == 1 and Stdout.out.contains("The posters weren't written")
+}
+
 test "a plan that can't be saved is printed at the end" {
   Fs.free_bytes = 0
   Stdin.after(1s, "wldle")

@@ -124,7 +124,7 @@ fn warning(x: Int, title: Str, detail: Str) -> List<Html> {
 }
 
 fn route_column(x: Int, route: Instructions) -> List<Html> {
-  title = "{route.rank.title}, {route.length.to_int(:up)} m"
+  title = route.heading()
   var parts: List<Html> = [
     plan_svg.route_line(route.rank, [Point { x, y: 2180 }, Point { x: x + 110, y: 2180 }], 10),
     bold(line(x + 140, 2200, title, 58, column_width - 140, plan_svg.route_color(route.rank))),

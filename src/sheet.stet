@@ -25,8 +25,11 @@ pub fn Plan.area(self) -> Area {
 
 pub data Instructions { rank: Rank, length: Metres, sentences: List<Text> }
 
+pub fn Instructions.heading(self) -> Text { "{@rank.title}, {@length.to_int(:up)} m" }
+
 pub data Sheet {
   building_name: Text,
+  reader: Spot,  // on the drawing
   landing: Letter?,
   here: Plan,          // The reader is at its (0, 0).
   onward: List<Plan>,  // the other floors that the routes walk across
@@ -44,10 +47,12 @@ pub fn all(edit router: Router) -> List<Sheet> {
 }
 
 fn Sheet.new(edit router: Router, level: Size, poster: Poster) -> Sheet {
-  routes = escape.find(edit router, Spot { level, point: poster.reader }).routes()
+  reader = Spot { level, point: poster.reader }
+  routes = escape.find(edit router, reader).routes()
   building = router.building
   Sheet {
     building_name: building.name,
+    reader,
     landing: survey.landing_of(building.floors[level].value, poster),
     here: Plan.new(building, level, poster, routes),
     onward: levels_walked(building, routes)

@@ -8,20 +8,30 @@ import ./escape
 import ./floor_view
 import ./glyphs
 import ./keys
+import ./poster_view
 import ./walking { Route }
 
 // This runs again after every key or timer, so it changes the state only inside a handler.
-pub fn show(edit app: App) {
-  ui.panel(title(app), height: :fill, () => {
-    ui.canvas((edit frame) => floor_view.draw(edit frame, app))
-    legend(app)
-  })
+pub fn show(edit app: App, print: fn(edit App)) {
+  if app.mode is :previewing(sheets, shown) {
+    poster_view.show(sheets.value, shown)
+  } else {
+    ui.panel(title(app), height: :fill, () => {
+      ui.canvas((edit frame) => floor_view.draw(edit frame, app))
+      legend(app)
+    })
 
-  ui.label(status(app))
+    ui.label(status(app))
+  }
+
   prompt(app)
   dialogs.show(edit app)
 
-  if app.mode is :drawing and ui.is_pressed(:char('q')) { ui.quit() }
+  if app.mode is :drawing | :previewing(_, _) {
+    if ui.is_pressed(:char('q')) { ui.quit() }
+    if ui.is_pressed(:char('P')) { print(edit app) }
+  }
+
   ui.on_event(event => {
     :key(key, :plain) = event else return false
     keys.press(edit app, key)
@@ -75,16 +85,23 @@ fn prompt(app: App) {
     ui.label("NOT SAVED: {problem}", style: Style { color: :red, reverse: true, bold: true })
   }
 
-  if not app.notice.is_empty() {
-    ui.label(app.notice, style: Style { color: :yellow, bold: true })
-  } else if question(app) is some(text) {
-    ui.label(text, style: Style { color: :cyan, bold: true })
-  } else {
-    hints("arrows move, Space select, <> floors, m measures, c check, u undo, q quit")
-  }
-
-  hints("r room, w wall, f floor, d door, o one-way door, s stairs, e exit, x erase")
+  // This is always two rows, so that the drawing doesn't jump.
+  ui.column(height: :fixed(2), () => {
+    if not app.notice.is_empty() {
+      ui.text(app.notice, style: Style { color: :yellow, bold: true })
+    } else if app.mode is :previewing(_, _) {
+      hints("←→ other posters, P print them all, Esc back, q quit")
+    } else if question(app) is some(text) {
+      ui.label(text, style: Style { color: :cyan, bold: true })
+      if app.mode is :drawing { hints(drawing_hints) }
+    } else {
+      hints("Space select, <> floors, m measures, c check, p poster, P print, q quit")
+      hints(drawing_hints)
+    }
+  })
 }
+
+const drawing_hints = "r room, w wall, f floor, d door, o one-way, s stairs, e exit, x erase"
 
 // Each hint is a key, a space and what the key does.
 fn hints(list: Str) {
@@ -102,6 +119,10 @@ fn question(app: App) -> Text? {
   if app.mode is :choosing_letter {
     enter = app.suggested_letter().map(letter => ", or Enter for {Char(letter)}") else ""
     return "Which staircase? Press its letter{enter}. Esc cancels."
+  }
+
+  if app.mode is :choosing_wall {
+    return "Press the arrow toward the wall, to hang a poster or take it down."
   }
 
   if app.corner is none { return none }

@@ -5,7 +5,9 @@ import ./samples { linden_court, sketch, spot }
 const escape_key = "\x1b"
 
 fn render(edit session: ui.Session, edit app: App) -> tui.Frame {
-  session.render((edit provider) => with ui.View = edit provider { show(edit app) })
+  session.render((edit provider) => with ui.View = edit provider {
+    show(edit app, _ => {})
+  })
 }
 
 // Returns the state, and the text on the screen, after these keys are typed.
@@ -92,6 +94,23 @@ test "a room has one name, wherever in it that was typed" {
   expect drawn("rLJrhknHall\rhn\x15\r").floors[0].labels.is_empty()
   expect screen_after("n").contains("Move into a room")
   expect drawn("mf\x15\rStreet\r").floors[0].name == "Street"
+}
+
+// A corridor with an exit at its east end, and the cursor in the middle.
+const corridor_keys = "rLjjrkehh"
+
+test "a poster is hung on the wall that the reader faces, and taken down the same way" {
+  expect screen_after("{corridor_keys}pj").contains("██████P↓████")
+  expect screen_after("{corridor_keys}pl").contains("There's no wall there")
+  expect screen_after("{corridor_keys}pjjd").contains("That took down 1 poster")
+  expect drawn("{corridor_keys}pjpj") == drawn(corridor_keys)
+  expect screen_after("p").contains("next to a wall") and screen_after("\r").contains("no posters")
+}
+
+test "posters on opposite walls are turned opposite ways" {
+  both = "{corridor_keys}pkpj\r"
+  expect screen_after(both).contains(each("Poster 1 of 2", "██· · /\\→ EX", "Turn right."))
+  expect screen_after("{both}l").contains(each("Poster 2 of 2", "EX← /\\· · ██", "Turn left."))
 }
 
 const all_keys = "hjklHJKL rwfdoesvxuUabX<>nmpPc?\r\t\x1b1"

@@ -1,0 +1,43 @@
+// Shows a poster on the terminal, turned as it will be printed.
+import extra/term_ui as ui
+import extra/tui { Frame, Run, Style }
+import ./geometry { Point }
+import ./glyphs { Window }
+import ./sheet { Plan, Sheet }
+
+const reader = Point { x: 0, y: 0 }
+const reader_mark = Run { text: `/\`, style: glyphs.reader_style }
+
+pub fn show(sheets: [Sheet], index: Size) {
+  shown = sheets[index]
+  ui.panel("Poster {index + 1} of {sheets.size} · {shown.place()}", height: :fill, () => {
+    ui.row(height: :fill, gap: 1, () => {
+      ui.canvas((edit frame) => draw(edit frame, shown.here))
+      ui.column(width: :fixed(34), () => instructions(shown))
+    })
+  })
+}
+
+fn draw(edit frame: Frame, plan: Plan) {
+  window = Window.fitted(frame, plan.area(), reader)
+  for point, tile in plan.floor.tiles { window.put(edit frame, point, glyphs.of_tile(tile)) }
+  window.put_names(edit frame, plan.floor)
+  window.put_routes(edit frame, plan.floor, plan.stretches)
+  window.put(edit frame, reader.step(:north), glyphs.of_poster(:north))
+  window.put(edit frame, reader, reader_mark)
+}
+
+fn instructions(shown: Sheet) {
+  ui.styled_text([reader_mark, Run { text: " You are here. Up is ahead." }])
+  for route in shown.instructions {
+    ui.label("")
+    ui.label(route.heading(), style: glyphs.route_style(route.rank))
+    for sentence in route.sentences { ui.text(sentence) }
+  }
+
+  if shown.instructions.size < 2 {
+    warning = if shown.instructions.is_empty() { "No way out from here" } else { "No second route" }
+    ui.label("")
+    ui.label(warning, style: Style { color: :red, bold: true })
+  }
+}
