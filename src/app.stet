@@ -14,6 +14,7 @@ pub type Mode =
   | listing_findings(selected: Size)
   | choosing_field
   | choosing_wall
+  | reading_help
   | previewing(sheets: Frozen<List<Sheet>>, shown: Size)
   | typing(Field, Text)
 

@@ -7,6 +7,7 @@ pub fn show(edit app: App) {
     :listing_findings(selected) => findings(edit app, selected)
     :choosing_field => field_menu(edit app)
     :typing(field, typed) => field_input(edit app, field, typed)
+    :reading_help => help(edit app)
     :drawing | :choosing_letter | :choosing_wall | :previewing(_, _) => {}
   }
 }
@@ -61,6 +62,32 @@ fn field_input(edit app: App, field: Field, take typed: Text) {
       app.cancel()
     }
 
+    ui.key_help()
+  })
+}
+
+const help_text = """
+  arrows, hjkl  move (HJKL by 5)      < >    the floor below, above
+  Space  start a selection to fill    a b    copy this floor to the
+  r      room, from corner to corner         top, to the bottom
+  w  ██  wall                         X      remove this floor
+  f  ·   floor                        n      name this room
+  d  []  door                         m      limit, scale and names
+  o  →→  one-way door (again turns)   c      check: list the problems
+  s  ≡A  stairs, and then a letter    p      hang or take down a poster
+  v  ><  elevator                     Enter  look at the posters
+  e  EX  exit                         P      print them
+  x      erase                        u U    undo, redo
+
+  A one-way door lets people through only along its arrow. Stairs lead
+  to stairs with the same letter directly above or below. To hang a
+  poster, stand where its reader will. The plan is saved as you go.
+  """
+
+fn help(edit app: App) {
+  ui.dialog("help", "Keys", width: :fixed(76), () => {
+    for line in help_text.lines() { ui.label(line) }
+    if ui.is_pressed(:escape, help: "close") or ui.is_pressed(:char('?')) { app.mode = :drawing }
     ui.key_help()
   })
 }

@@ -33,7 +33,8 @@ pub fn press(edit app: App, key: Key) {
     } else if key is :enter {
       app.cancel()
     }
-    :listing_findings(_) | :choosing_field | :typing(_, _) => {}  // A dialog takes its own keys.
+    // A dialog takes its own keys.
+    :listing_findings(_) | :choosing_field | :typing(_, _) | :reading_help => {}
   }
 }
 
@@ -60,6 +61,7 @@ fn draw(edit app: App, key: Key) {
     :char('p') => app.start_poster()
     :enter => app.preview()
     :char('c') => app.mode = :listing_findings(0)
+    :char('?') => app.mode = :reading_help
     :char('u') => app.undo()
     :char('U') => app.redo()
     else => {}

@@ -101,7 +101,8 @@ fn prompt(app: App) {
   })
 }
 
-const drawing_hints = "r room, w wall, f floor, d door, o one-way, s stairs, e exit, x erase"
+const drawing_hints =
+  "r room, w wall, f floor, d door, o one-way, s stairs, e exit, x erase, ? help"
 
 // Each hint is a key, a space and what the key does.
 fn hints(list: Str) {

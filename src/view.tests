@@ -113,6 +113,11 @@ test "posters on opposite walls are turned opposite ways" {
   expect screen_after("{both}l").contains(each("Poster 2 of 2", "EX← /\\· · ██", "Turn left."))
 }
 
+test "the help fits on the screen, and keeps a selection" {
+  expect screen_after("?").contains(each("take down a poster", "saved as you go."))
+  expect drawn(" l?d{escape_key}w") == drawn(" lw")
+}
+
 const all_keys = "hjklHJKL rwfdoesvxuUabX<>nmpPc?\r\t\x1b1"
 
 test "whatever is typed, the screen is drawn and it can all be undone" (choices: List<u8>) {
