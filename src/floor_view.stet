@@ -10,12 +10,9 @@ pub fn draw(edit frame: Frame, app: App) {
   window = Window.new(frame, app.home, app.cursor.point)
   shown = window.area(frame).points()
   for point in shown { window.put(edit frame, point, square(app, point)) }
-  window.put_names(edit frame, app.floor())
-  window.put_routes(
-    edit frame,
-    app.floor(),
-    sheet.stretches_on(app.cursor.level, app.escape.routes()),
-  )
+  stretches = sheet.stretches_on(app.cursor.level, app.escape.routes())
+  window.put_names(edit frame, app.floor(), stretches)
+  window.put_routes(edit frame, app.floor(), stretches)
 
   selection = app.selection()
   for point in shown.filter(point => selection.has(point)) {

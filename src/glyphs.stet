@@ -117,10 +117,20 @@ pub fn Window.put_routes(self, edit frame: Frame, floor: Floor, stretches: [Stre
   }
 }
 
-// A name is cut short if it would hide a wall or a door.
-pub fn Window.put_names(self, edit frame: Frame, floor: Floor) {
+// A name is cut short if it would hide a wall or a door, and left out if a route runs through it.
+pub fn Window.put_names(self, edit frame: Frame, floor: Floor, stretches: [Stretch]) {
   for point, name in floor.labels {
-    text = unicode.truncate(name, 2 * floor.width_around(point))
-    @put(edit frame, point, Run { text }, shift: 1 - (unicode.display_width(text) + 1) / 2)
+    room = 2 * floor.width_around(point)
+    text = if unicode.display_width(name) + 2 <= room {
+      " {name} "
+    } else {
+      unicode.truncate(name, room)
+    }
+
+    columns = unicode.display_width(text)
+    reach = (columns + 1) / 4
+    covered = Area { left: point.x - reach, top: point.y, right: point.x + reach, bottom: point.y }
+    if stretches.any(stretch => stretch.points.any(step => covered.has(step))) { continue }
+    @put(edit frame, point, Run { text }, shift: 1 - (columns + 1) / 2)
   }
 }

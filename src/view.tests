@@ -96,6 +96,12 @@ test "a room has one name, wherever in it that was typed" {
   expect drawn("mf\x15\rStreet\r").floors[0].name == "Street"
 }
 
+test "a name gives way to a route" {
+  corridor = sketch(["*........"])
+  expect play("nHall\rhh", corridor).1.contains("EX← 1  Hall 1 ")
+  expect play("nHall\rll", corridor).1.contains("EX← ← ← ← ← 1 ")
+}
+
 // A corridor with an exit at its east end, and the cursor in the middle.
 const corridor_keys = "rLjjrkehh"
 
