@@ -110,13 +110,15 @@ fn center(square: Point) -> Point {
   Point { x: square.x * side + side / 2, y: square.y * side + side / 2 }
 }
 
-// One path for all of them leaves no seams between the squares.
+// Each row of them is one rectangle, and they're all in one path, which leaves no seams.
 fn plain_squares(floor: Floor, kind: Tile) -> Html {
   var path = ""
   for point, tile in floor.tiles {
-    if tile == kind {
-      path.add("M{point.x * side} {point.y * side}h{side}v{side}h-{side}z")
-    }
+    if tile != kind or floor.tile(point.step(:west)) == kind { continue }
+    var end = point
+    while floor.tile(end) == kind { end = end.step(:east) }
+    width = (end.x - point.x) * side
+    path.add("M{point.x * side} {point.y * side}h{width}v{side}h-{width}z")
   }
 
   "<path d='{path}' fill='{tile_color(kind)}'/>"
