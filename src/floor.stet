@@ -28,6 +28,16 @@ pub type Floor {
   pub readonly labels: Map<Point, Text> = Map(),
   pub readonly posters: List<Poster> = [],
 }
+  // Whatever is redrawn, a poster's reader stands on floor, with a wall straight ahead.
+  claim every poster in @posters { hangs_on_wall(@tiles, poster) }
+
+spec fn hangs_on_wall(tiles: Map<Point, Tile>, poster: Poster) -> Bool {
+  tiles.get(poster.reader) == :floor and any point, tile in tiles {
+    tile == :wall
+      and point.x == poster.reader.x + poster.facing.dx
+      and point.y == poster.reader.y + poster.facing.dy
+  }
+}
 
 pub fn Floor.new(name: Str) -> Floor { Floor { name } }
 
@@ -45,11 +55,15 @@ pub fn Floor.patch(self, start: Point) -> Set<Point> {
 
 // Names and posters go when the floor or the wall that they're on does.
 pub fn Floor.paint(edit self, squares: [(Point, Tile)]) {
+  posters = replace(edit @posters, [])
   for (point, tile) in squares {
     if tile is :outside { _ = @tiles.swap_remove(point) } else { @tiles[point] = tile }
   }
 
-  @posters = @posters.filter(poster => @can_hang(poster))
+  for poster in posters {
+    if @can_hang(poster) { @hang(poster) }
+  }
+
   for point in @labels.keys() {
     if @tile(point) is not :floor { _ = @labels.swap_remove(point) }
   }
