@@ -35,7 +35,9 @@ pub fn route_line(rank: Rank, points: [Point], width: Int) -> Html {
 pub fn arrow(at: Point, heading: Direction, size: Int, color: Str) -> Html {
   right = right_of(heading)
   corners = [(size, 0), (-size, size), (-size, -size)].map(((ahead, across)) => {
-    "{at.x + ahead * heading.dx + across * right.dx},{at.y + ahead * heading.dy + across * right.dy}"
+    x = at.x + ahead * heading.dx + across * right.dx
+    y = at.y + ahead * heading.dy + across * right.dy
+    "{x},{y}"
   })
 
   "<polygon points='{corners.join(" ")}' fill='{color}'/>"
@@ -103,7 +105,10 @@ pub fn draw(plan: Plan, frame: Area, has_reader: Bool) -> Html {
   }
 
   view = "{drawn.left * side} {drawn.top * side} {drawn.width() * side} {drawn.height() * side}"
-  "<svg x='{frame.left}' y='{frame.top}' width='{frame.width()}' height='{frame.height()}' viewBox='{view}' overflow='visible'>{parts}</svg>\n"
+  """
+    <svg x='{frame.left}' y='{frame.top}' width='{frame.width()}' height='{frame.height()}'
+      viewBox='{view}' overflow='visible'>{parts}</svg>
+    """
 }
 
 fn center(square: Point) -> Point {
@@ -189,7 +194,10 @@ fn sign_square(plan: Plan, patch: [Point]) -> Point {
 }
 
 fn words(at: Point, text: Str, size: Int, color: Str) -> Html {
-  "<text x='{at.x}' y='{at.y + size * 7 / 20}' font-size='{size}' text-anchor='middle' fill='{color}'>{text}</text>"
+  """
+    <text x='{at.x}' y='{at.y + size * 7 / 20}' font-size='{size}' text-anchor='middle'
+      fill='{color}'>{text}</text>
+    """
 }
 
 fn badge_area(at: Point, text: Str, size: Int) -> Area {

@@ -128,5 +128,5 @@ fn question(app: App) -> Text? {
 
   if app.corner is none { return none }
   area = app.selection()
-  "{area.width()} by {area.height()} squares. Move to the far corner, and press what to draw. Esc cancels."
+  "{area.width()} by {area.height()} squares. Move, then press what to draw. Esc cancels."
 }
