@@ -44,7 +44,6 @@ pub fn find(edit router: Router, start: Spot) -> Escape {
   var pairs: List<Pair> = [Pair { first: unrestricted, second: unrestricted }]
   while pairs.find_min_by(pair => (pair.first.route.length, pair.second.route.length))
       is some(best) {
-    invariant identical(router.building, old router.building)
     invariant every pair in pairs { pair.leads_out(router.building, start) }
 
     pair = pairs.remove(best)
