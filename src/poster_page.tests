@@ -31,6 +31,10 @@ test "for a reader who faces south, the wall is above the mark and an exit in th
   expect html.contains("Turn left.")
 }
 
+test "a poster beside a door is printed with the turn toward it" {
+  expect printed(with_poster("###..|####+|*....", 3, 0, :south)).contains("1. Turn left.")
+}
+
 test "a poster with no way out says so" {
   html = printed(with_poster(".<*|#", 0, 0, :south))
   expect html.contains("No way out from here") and not html.contains("<polyline")

@@ -42,9 +42,53 @@ test "a poster upstairs has both routes, and the floor that they leave by" {
   ]
 }
 
-test "a step back from the wall isn't called turning around" {
-  expect sheet_at(["#|.|...*"], 0, at(0, 1), :north).instructions[0].sentences[0] == "Turn right."
-  expect sheet_at(["#|.|.|.*"], 0, at(0, 1), :north).instructions[0].sentences[0] == "Turn around."
+// Each route's length and first sentence.
+fn openings(sheet: Sheet) -> List<Text> {
+  sheet.instructions.map(route => "{route.length.to_int(:up)} m: {route.sentences[0]}")
+}
+
+fn openings_facing_north(picture: Str, reader: Point) -> List<Text> {
+  openings(sheet_at([picture], 0, reader, :north))
+}
+
+// On Linden Court's Floor 1.
+fn openings_facing_south(reader: Point) -> List<Text> {
+  var router = Router.new(linden_court())
+  openings(Sheet.new(edit router, 2, Poster { reader, facing: :south }))
+}
+
+test "a poster beside a door says to turn toward it" {
+  expect openings_facing_south(at(9, 4)) == ["39 m: Turn left.", "50 m: Turn left."]
+  expect openings_facing_south(at(11, 4)) == ["39 m: Turn right.", "50 m: Turn right."]
+}
+
+test "a first step to one side names that side, wherever the line goes afterwards" {
+  expect openings_facing_north("#######|#.....#|#.###.#|#.###.#|#.###.#|#*###*#", at(2, 1))
+    == ["5 m: Turn left.", "7 m: Turn right."]
+}
+
+test "one or two steps back from the wall aren't called turning around" {
+  expect openings_facing_north("#|.|...*", at(0, 1)) == ["4 m: Turn right."]
+  expect openings_facing_north("#|.|.|.*", at(0, 1)) == ["3 m: Turn right."]
+  expect openings_facing_north("###|#.#|#.#|#.*|###", at(1, 1)) == ["3 m: Turn right."]
+}
+
+test "the example's poster across the corridor from a staircase names each route's side" {
+  expect openings_facing_south(at(3, 8)) == ["42 m: Turn right.", "45 m: Turn left."]
+}
+
+test "three steps back are turning around" {
+  expect openings_facing_north("########|#.######|#.######|#.######|#......*|########", at(1, 1))
+    == ["9 m: Turn around."]
+}
+
+test "stepping back into a door, stairs or an exit is turning around" {
+  expect openings_facing_north("#######|#.....#|###+###|*.....#|#######", at(3, 1))
+    == ["5 m: Turn around."]
+  expect openings_facing_north("#|.|{each("+", "A")}*", at(0, 1)) == ["2 m: Turn around."]
+  expect openings_facing_north("#|.|.|{each("+", "A")}*", at(0, 1)) == ["3 m: Turn around."]
+  expect openings_facing_north("#|.|v|.*", at(0, 1)) == ["3 m: Turn around."]
+  expect openings_facing_north("#|.|*", at(0, 1)) == ["1 m: Turn around."]
 }
 
 test "the example's cellar poster sends its reader up" {

@@ -119,6 +119,10 @@ test "posters on opposite walls are turned opposite ways" {
   expect screen_after("{both}l").contains(each("Poster 2 of 2", "EX← /\\· · ██", "Turn left."))
 }
 
+test "a poster beside a door is previewed with the turn toward it" {
+  expect play("klpj\r", sketch(["###..|####+|*...."])).1.contains("Turn left.")
+}
+
 test "the help fits on the screen, and keeps a selection" {
   expect screen_after("?").contains(each("take down a poster", "saved as you go."))
   expect drawn(" l?d{escape_key}w") == drawn(" lw")
