@@ -1,11 +1,23 @@
 // Puts a route into words, for someone who starts out facing a poster.
 import ./building { Building, Spot }
-import ./floor { Tile }
+import ./floor { Poster, Tile }
 import ./geometry { Direction, opposite, right_of }
+import ./rules
 import ./walking { Move, Route }
 
 // A route's sentences alternate between a walk on one floor and a run of stairs.
-pub fn describe(building: Building, route: Route, facing: Direction) -> List<Text> {
+pub fn describe(building: Building, route: Route, poster: Poster) -> List<Text> {
+  proved require rules.is_escape_from_poster(building, poster, route.spots)
+
+  // The first sentence is a turn, and never sends the reader away from the route's line.
+  claim result.size > 0 and match result[0] {
+    "Turn left." => rules.first_goes_to(:left, route.spots, poster.facing)
+    "Turn right." => rules.first_goes_to(:right, route.spots, poster.facing)
+    "Turn around." => rules.starts_straight_back(route.spots, poster.facing)
+    else => false
+  }
+
+  facing = poster.facing
   var sentences = List<Text>(), done = 0
   if first_heading(route, facing) is some(heading) { sentences.push(first_turn(facing, heading)) }
   for leg in route.moves.chunks_by(move => if move is :walk(_) { none } else { some(move) }) {

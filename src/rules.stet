@@ -1,6 +1,7 @@
 // What a route has to be, for the claims. This is written from the spec, in coordinates, and shares
 // nothing with the code that finds routes but looking up a square's tile.
 import ./building { Building, Spot }
+import ./floor { Poster }
 import ./geometry { Direction }
 
 // `to` is the next square from `from` in this direction, on the same floor.
@@ -49,10 +50,43 @@ pub spec fn is_escape(building: Building, start: Spot, spots: [Spot]) -> Bool {
     and is_safe_walk(building, spots)
 }
 
+// The escape starts where the poster's reader stands, which is on floor with a wall straight ahead.
+pub spec fn is_escape_from_poster(building: Building, poster: Poster, spots: [Spot]) -> Bool {
+  spots.size > 0
+    and spots[0].point == poster.reader
+    and is_escape(building, spots[0], spots)
+    and building.tile(spots[0]) is :floor
+    and building.tile(Spot { level: spots[0].level, point: poster.wall() }) is :wall
+}
+
 pub spec fn share_no_staircase(building: Building, first: [Spot], second: [Spot]) -> Bool {
   every a in first {
     every b in second {
       if building.tile(a) is :stairs(_) { building.tile(b) != building.tile(a) }
     }
   }
+}
+
+pub type Side = left | right
+
+// How many squares to the right of someone at `from` another spot is. It's negative on their left.
+spec fn squares_to_right(from: Spot, facing: Direction, to: Spot) -> Int {
+  match facing {
+    :north => to.point.x - from.point.x
+    :south => from.point.x - to.point.x
+    :east => to.point.y - from.point.y
+    :west => from.point.y - to.point.y
+  }
+}
+
+// The walk's first step to either side is to this one, for someone who starts out facing this way.
+pub spec fn first_goes_to(side: Side, spots: [Spot], facing: Direction) -> Bool {
+  any i in 1..spots.size {
+    squares_to_right(spots[0], facing, spots[i]) == (if side is :right { 1 } else { -1 })
+      and every j in 0..i { squares_to_right(spots[0], facing, spots[j]) == 0 }
+  }
+}
+
+pub spec fn starts_straight_back(spots: [Spot], facing: Direction) -> Bool {
+  spots.size > 1 and heads(spots[1], spots[0], facing)
 }

@@ -47,6 +47,10 @@ pub fn all(edit router: Router) -> List<Sheet> {
 }
 
 fn Sheet.new(edit router: Router, level: Size, poster: Poster) -> Sheet {
+  proved require level < router.building.floors.size
+  proved require router.building.floors[level].can_hang(poster)
+  claim identical(router.building, old router.building)
+
   reader = Spot { level, point: poster.reader }
   routes = escape.find(edit router, reader).routes()
   building = router.building
@@ -61,7 +65,7 @@ fn Sheet.new(edit router: Router, level: Size, poster: Poster) -> Sheet {
     instructions: List.filled_by(routes.size, index => Instructions {
       rank: Rank.all[index],
       length: routes[index].length,
-      sentences: directions.describe(building, routes[index], poster.facing),
+      sentences: directions.describe(building, routes[index], poster),
     }),
   }
 }

@@ -98,6 +98,45 @@ test "the example's cellar poster sends its reader up" {
   expect sheets[0].instructions[0].sentences.has("Go up 1 floor, to Ground floor.")
 }
 
+// The README's rule, read off the plan as it's drawn, where the reader is at (0, 0) and up is
+// ahead.
+fn turn_on_plan(plan: Plan, rank: Rank) -> Text {
+  line = plan.stretches.first_where(stretch => stretch.rank == rank) else panic("it has no line")
+  for steps_back in 0..=2 {
+    way_back = List.filled_by(steps_back + 1, y => at(0, y))
+    if way_back.any(point => plan.floor.tile(point) != :floor) { continue }
+    start = line.points.first_items(steps_back + 2)
+    if start == way_back + [at(-1, steps_back)] { return "Turn left." }
+    if start == way_back + [at(1, steps_back)] { return "Turn right." }
+  }
+
+  "Turn around."
+}
+
+fn expect_turns_match_lines(building: Building, level: Size, facing: Direction) {
+  var router = Router.new(building)
+  for reader in building.floors[level].tiles.keys() {
+    poster = Poster { reader, facing }
+    if not building.floors[level].can_hang(poster) { continue }
+    sheet = Sheet.new(edit router, level, poster)
+    for route in sheet.instructions {
+      expect route.sentences[0] == turn_on_plan(sheet.here, route.rank)
+    }
+  }
+}
+
+test "wherever a poster hangs in the example, its first sentences match its lines" {
+  building = linden_court()
+  expect_turns_match_lines(building, each(0..building.floors.size), each(Direction.all))
+}
+
+test "wherever a poster hangs in any building, its first sentences match its lines" (seed: u64) {
+  building = random_building(seed)
+  for level in 0..building.floors.size {
+    for facing in Direction.all { expect_turns_match_lines(building, level, facing) }
+  }
+}
+
 // This follows the lines across the turned plans, as a reader would.
 test "the routes on a poster start at its mark, and keep the rules on its own plans" (
   seed: u64,
