@@ -1,26 +1,24 @@
 // Puts a route into words, for someone who starts out facing a poster.
 import ./building { Building, Spot }
 import ./floor { Poster, Tile }
-import ./geometry { Direction, opposite, right_of }
 import ./rules
+import ./turning { page_point }
 import ./walking { Move, Route }
+
+const max_steps_back = 2
 
 // A route's sentences alternate between a walk on one floor and a run of stairs.
 pub fn describe(building: Building, route: Route, poster: Poster) -> List<Text> {
   proved require rules.is_escape_from_poster(building, poster, route.spots)
 
   // The first sentence is a turn, and never sends the reader away from the route's line.
-  claim result.size > 0 and match result[0] {
-    "Turn left." => rules.first_goes_to(:left, route.spots, poster.facing)
-    "Turn right." => rules.first_goes_to(:right, route.spots, poster.facing)
-    "Turn around." => rules.starts_straight_back(route.spots, poster.facing)
-    else => false
-  }
+  claim result.size > 0 and rules.is_true_turn(result[0], route.spots, poster.facing)
 
-  facing = poster.facing
-  var sentences = List<Text>(), done = 0
-  if first_heading(route, facing) is some(heading) { sentences.push(first_turn(facing, heading)) }
+  var sentences: List<Text> = [first_turn(building, route, poster)], done = 0
+  spec turn = sentences[0]
   for leg in route.moves.chunks_by(move => if move is :walk(_) { none } else { some(move) }) {
+    invariant sentences.size > 0 and sentences[0] == turn
+
     done += leg.size
     sentences.push(describe_leg(building, leg, route.spots[done]))
   }
@@ -38,21 +36,20 @@ fn describe_leg(building: Building, leg: [Move], end: Spot) -> Text {
   }
 }
 
-// The way that most of the first few steps go, so that a step back from the wall doesn't decide it.
-// It's never straight ahead, where the poster is.
-fn first_heading(route: Route, facing: Direction) -> Direction? {
-  var headings = List<Direction>()
-  for move in route.moves.first_items(5) {
-    :walk(heading) = move else break
-    if heading != facing { headings.push(heading) }
+// Follows the line from the reader's mark to its first step to one side. Only a short way back
+// from the wall, on plain floor, may come before that.
+fn first_turn(building: Building, route: Route, poster: Poster) -> Text {
+  proved require rules.is_escape_from_poster(building, poster, route.spots)
+  claim rules.is_true_turn(result, route.spots, poster.facing)
+
+  for spot in route.spots[1..].first_items(max_steps_back + 1) {
+    to_right = page_point(poster, spot.point).x
+    if to_right < 0 { return "Turn left." }
+    if to_right > 0 { return "Turn right." }
+    if building.tile(spot) is not :floor { break }
   }
 
-  headings.min_by(heading => -headings.count(other => other == heading))
-}
-
-fn first_turn(facing: Direction, heading: Direction) -> Text {
-  if heading == opposite(facing) { return "Turn around." }
-  if heading == right_of(facing) { "Turn right." } else { "Turn left." }
+  "Turn around."
 }
 
 fn landmark(tile: Tile) -> Text {

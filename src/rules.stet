@@ -67,7 +67,7 @@ pub spec fn share_no_staircase(building: Building, first: [Spot], second: [Spot]
   }
 }
 
-pub type Side = left | right
+type Side = left | right
 
 // How many squares to the right of someone at `from` another spot is. It's negative on their left.
 spec fn squares_to_right(from: Spot, facing: Direction, to: Spot) -> Int {
@@ -80,13 +80,22 @@ spec fn squares_to_right(from: Spot, facing: Direction, to: Spot) -> Int {
 }
 
 // The walk's first step to either side is to this one, for someone who starts out facing this way.
-pub spec fn first_goes_to(side: Side, spots: [Spot], facing: Direction) -> Bool {
+spec fn first_goes_to(side: Side, spots: [Spot], facing: Direction) -> Bool {
   any i in 1..spots.size {
     squares_to_right(spots[0], facing, spots[i]) == (if side is :right { 1 } else { -1 })
       and every j in 0..i { squares_to_right(spots[0], facing, spots[j]) == 0 }
   }
 }
 
-pub spec fn starts_straight_back(spots: [Spot], facing: Direction) -> Bool {
+spec fn starts_straight_back(spots: [Spot], facing: Direction) -> Bool {
   spots.size > 1 and heads(spots[1], spots[0], facing)
+}
+
+pub spec fn is_true_turn(sentence: Str, spots: [Spot], facing: Direction) -> Bool {
+  match sentence {
+    "Turn left." => first_goes_to(:left, spots, facing)
+    "Turn right." => first_goes_to(:right, spots, facing)
+    "Turn around." => starts_straight_back(spots, facing)
+    else => false
+  }
 }
