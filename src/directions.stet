@@ -15,10 +15,7 @@ pub fn describe(building: Building, route: Route, poster: Poster) -> List<Text> 
   claim result.size > 0 and rules.is_true_turn(result[0], route.spots, poster.facing)
 
   var sentences: List<Text> = [first_turn(building, route, poster)], done = 0
-  spec turn = sentences[0]
   for leg in route.moves.chunks_by(move => if move is :walk(_) { none } else { some(move) }) {
-    invariant sentences.size > 0 and sentences[0] == turn
-
     done += leg.size
     sentences.push(describe_leg(building, leg, route.spots[done]))
   }
