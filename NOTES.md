@@ -1,9 +1,7 @@
 # Notes
 
 ## Open questions
-- **May two routes end at the same exit, or share a door or a corridor?** The spec only asks for a different staircase, so they may. A flat with one door onto a corridor with two staircases has two ways out.
-- **What is a second route from a place that needs no stairs?** It ends at a different exit, and still shares no staircase with the first.
-- **What if the shortest route uses both staircases?** The first route is then the shortest one that leaves a second. Shading still goes by the shortest walk of all.
+None.
 
 ## Rules that must always hold
 1. No route uses an elevator.
@@ -13,8 +11,13 @@
 5. A poster's routes start where its reader stands, and can be walked to an exit.
 6. A room is marked as having one way out just when it has no two separate routes, and a place is shaded just when its shortest walk out is over the limit.
 7. My drawing isn't lost, and a plan that can't be read isn't overwritten.
+8. A poster never says to turn to one side when its line first goes to the other.
+9. A poster says "Turn around." only when its line starts straight back from the wall.
 
 ## Other rules
+- Two routes may share a door, a corridor or an exit. A flat with one door onto a corridor with two staircases has two ways out.
+- From a place that needs no stairs, the second route ends at another exit, and still shares no staircase with the first.
+- The first route is the shortest that leaves a second, which matters if the shortest of all uses both staircases. Shading goes by the shortest walk of all.
 - A new plan has a limit of 30 m, squares of 1 m and 8 m of walking for each floor of stairs. Each can be from 0.01 m to 1,000,000 m, in whole centimetres.
 - Walks go from square to square at right angles, never diagonally, and end at the first exit. Posters round their lengths up to whole metres.
 - A staircase is all the stairs with one letter, from A to Z. Stairs that touch on a floor take the same letter. A route uses a staircase if it steps on it, so draw an enclosed stairwell as stairs throughout.
