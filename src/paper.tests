@@ -1,0 +1,168 @@
+// Reads posters.html back as a person would read the paper: by its shapes, its words and its
+// legend. It calls none of the code that turns or draws a poster.
+import html
+import ./floor { Tile }
+import ./geometry { Area, Direction, Point }
+
+// An SVG element, with the words in it.
+pub data Shape { tag: html.Tag, words: Text = "" }
+
+pub fn Shape.value(self, name: Str) -> Text { @tag.get(name) else panic("it has no {name}") }
+pub fn Shape.number(self, name: Str) -> Int { numbers(@value(name))[0] }
+pub fn Shape.corner(self) -> Point { Point { x: @number("x"), y: @number("y") } }
+
+pub fn Shape.points(self) -> List<Point> {
+  numbers(@value("points")).chunks(2).map(pair => Point { x: pair[0], y: pair[1] })
+}
+
+fn numbers(text: Str) -> List<Int> {
+  text.split_in(ascii_set(" ,Mhvz"))
+    .filter(word => not word.is_empty())
+    .map(word => word.to_int() else panic("{word} isn't a number"))
+}
+
+// The middle of a triangle's base is behind its tip.
+pub fn Shape.heading(self) -> Direction {
+  [tip, a, b] = @points() else panic("an arrow has three corners")
+  way = ((2 * tip.x - a.x - b.x).sign(), (2 * tip.y - a.y - b.y).sign())
+  Direction.all.first_where(heading => (heading.dx, heading.dy) == way) else panic("it's askew")
+}
+
+// `frame` is its place on the page, and `view` is the part of its own units that's in the frame.
+pub data PrintedPlan { title: Text, frame: Area, view: Area, shapes: List<Shape> = [] }
+
+// `shapes` are those that aren't in a plan.
+pub data Page { shapes: List<Shape> = [], plans: List<PrintedPlan> = [] }
+
+fn rectangle(left: Int, top: Int, width: Int, height: Int) -> Area {
+  Area { left, top, right: left + width - 1, bottom: top + height - 1 }
+}
+
+pub fn read_pages(document: Str) -> List<Page> {
+  var pages = List<Page>(), depth = 0, is_in_text = false
+  for token in html.tokens(document) {
+    match token {
+      :start(tag) => {
+        // These would move a shape from where its coordinates say, or hide it.
+        for name in ["transform", "style", "display", "opacity", "preserveaspectratio"] {
+          expect tag.get(name) is none
+        }
+
+        is_in_text = tag.name == "text"
+        if tag.name == "svg" { depth += 1 }
+        if depth > 0 { add_shape(edit pages, depth, Shape { tag }) }
+      }
+      :text(words) => if is_in_text {
+        edit shapes = pages[pages.size - 1].open_shapes(depth)
+        shapes[shapes.size - 1].words.add(words)
+      }
+      :end(name) => {
+        is_in_text = false
+        if name == "svg" { depth -= 1 }
+      }
+      :comment(_) => {}
+    }
+  }
+
+  pages
+}
+
+fn Page.open_shapes(self, depth: Int) -> edit List<Shape> {
+  if depth == 1 { @shapes } else { @plans[@plans.size - 1].shapes }
+}
+
+// An outer svg is a page, and an inner one is a plan, whose title comes just before it.
+fn add_shape(edit pages: List<Page>, depth: Int, shape: Shape) {
+  if shape.tag.name != "svg" { return pages[pages.size - 1].open_shapes(depth).push(shape) }
+  if depth == 1 { return pages.push(Page {}) }
+
+  edit page = pages[pages.size - 1]
+  [left, top, width, height] = numbers(shape.value("viewbox")) else panic("a view has four sides")
+  at = shape.corner()
+  page.plans.push(PrintedPlan {
+    title: page.shapes[page.shapes.size - 1].words,
+    frame: rectangle(at.x, at.y, shape.number("width"), shape.number("height")),
+    view: rectangle(left, top, width, height),
+  })
+}
+
+pub fn PrintedPlan.all(self, name: Str) -> List<Shape> {
+  @shapes.filter(shape => shape.tag.name == name)
+}
+
+const side = 1000
+const ink = "#22272b"
+
+// The square of a plan that a point is in.
+pub fn square_at(point: Point) -> Point {
+  Point { x: point.x.floor_div(side), y: point.y.floor_div(side) }
+}
+
+// The square that a triangle's middle is in.
+pub fn Shape.square(self) -> Point {
+  square_at((Area.around(@points()) else panic("it has corners")).middle())
+}
+
+// The nearest shape of this kind before the one with these words, such as a symbol in the legend.
+pub fn Page.symbol_for(self, words: Str, name: Str) -> Shape {
+  at = @shapes.find_where(shape => shape.words == words) else panic("it doesn't say {words}")
+  @shapes[..at].last_where(shape => shape.tag.name == name) else panic("{words} has no symbol")
+}
+
+// The plan's squares, going by the legend's colors. Walls are dark, and floor is pale.
+pub fn Page.squares(self, plan: PrintedPlan) -> Map<Point, Tile> {
+  var squares = Map<Point, Tile>()
+  for path in plan.all("path").filter(path => path.tag.get("fill") is not none) {
+    tile: Tile = if path.value("fill") < "#8" { :wall } else { :floor }
+    for row in numbers(path.value("d")).chunks(5) {
+      expect row[4] == -row[2]
+      for x in row[0]..row[0] + row[2] by side {
+        for y in row[1]..row[1] + row[3] by side { squares[square_at(Point { x, y })] = tile }
+      }
+    }
+  }
+
+  // Stairs have this letter until the signs have been read.
+  legend = Map.of(
+    [("Exit", Tile.exit), ("Stairs", :stairs('Z')), ("Door", :door), ("Elevator", :elevator)],
+    ((meaning, tile)) => (@symbol_for(meaning, "rect").value("fill"), tile),
+  )
+  expect legend.size == 4
+  for symbol in plan.all("rect").filter(rect => rect.tag.get("rx") is none) {
+    expect symbol.number("width") == side and symbol.number("height") == side
+    squares[square_at(symbol.corner())] = legend[symbol.value("fill")]
+  }
+
+  for arrow in plan.all("polygon").filter(arrow => arrow.value("fill") == ink) {
+    expect squares[arrow.square()] == :door
+    squares[arrow.square()] = :one_way_door(arrow.heading())
+  }
+
+  for (at, words) in plan.signs() {
+    if words.size == 1 { letter_stairs(edit squares, at, words[0]) }
+  }
+
+  squares
+}
+
+// A letter names all the stairs that join the square that it's on.
+fn letter_stairs(edit squares: Map<Point, Tile>, at: Point, letter: u8) {
+  expect squares[at] == :stairs('Z')
+  squares[at] = :stairs(letter)
+  for next in at.neighbors() {
+    if squares.get(next) == :stairs('Z') { letter_stairs(edit squares, next, letter) }
+  }
+}
+
+// The words of one color, with the square that each line of them is centered on.
+fn PrintedPlan.words(self, color: Str) -> List<(Point, Text)> {
+  @all("text").filter(text => text.value("fill") == color).map(text => {
+    (
+      square_at(Point { x: text.number("x"), y: text.number("y") - text.number("font-size") / 3 }),
+      text.words,
+    )
+  })
+}
+
+pub fn PrintedPlan.signs(self) -> List<(Point, Text)> { @words("white") }
+pub fn PrintedPlan.room_names(self) -> List<(Point, Text)> { @words(ink) }
