@@ -166,3 +166,17 @@ fn PrintedPlan.words(self, color: Str) -> List<(Point, Text)> {
 
 pub fn PrintedPlan.signs(self) -> List<(Point, Text)> { @words("white") }
 pub fn PrintedPlan.room_names(self) -> List<(Point, Text)> { @words(ink) }
+
+// A line's color, and whether it's dashed.
+pub fn Shape.stroke(self) -> (Text, Bool) {
+  (@value("stroke"), @value("stroke-dasharray") != "none")
+}
+
+// The words under the plans, in the left or the right half of the page, from the top down.
+pub fn Page.column(self, index: Int) -> List<Text> {
+  @shapes
+    .filter(shape => shape.tag.name == "text" and 2150 < shape.number("y") < 2650)
+    .filter(text => text.number("x") / 1050 == index)
+    .sorted_by(text => text.number("y"))
+    .map(text => text.words)
+}

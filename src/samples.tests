@@ -46,5 +46,6 @@ pub fn random_building(seed: u64) -> Building {
     building.floors[level].edit_value(floor => floor.paint(squares))
   }
 
+  building.square = [Length(1), 0.35, 2.5][rng.below(3)]
   building
 }
