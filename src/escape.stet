@@ -18,9 +18,9 @@ pub fn Escape.routes(self) -> List<Route> {
 pub spec fn Escape.is_sound(self, building: Building, start: Spot) -> Bool {
   match self {
     :trapped => true
-    :one_way(only) => rules.is_escape(building, start, only.spots)
-    :two_ways(first, second) => rules.is_escape(building, start, first.spots)
-      and rules.is_escape(building, start, second.spots)
+    :one_way(only) => rules.is_route(building, start, only)
+    :two_ways(first, second) => rules.is_route(building, start, first)
+      and rules.is_route(building, start, second)
       and rules.share_no_staircase(building, first.spots, second.spots)
   }
 }
@@ -62,8 +62,7 @@ const every_staircase: List<Passage> =
   List.filled_by(26, index => Passage.staircase(u8('A' + index)))
 
 spec fn Pair.leads_out(self, building: Building, start: Spot) -> Bool {
-  rules.is_escape(building, start, @first.route.spots)
-    and rules.is_escape(building, start, @second.route.spots)
+  rules.is_route(building, start, @first.route) and rules.is_route(building, start, @second.route)
 }
 
 // A route uses a staircase if it steps on it at all, even just to cross it.

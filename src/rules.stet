@@ -3,6 +3,7 @@
 import ./building { Building, Spot }
 import ./floor { Poster }
 import ./geometry { Direction }
+import ./walking { Move, Route }
 
 // `to` is the next square from `from` in this direction, on the same floor.
 spec fn heads(from: Spot, to: Spot, direction: Direction) -> Bool {
@@ -21,7 +22,7 @@ spec fn is_flight(building: Building, from: Spot, to: Spot) -> Bool {
     and building.tile(to) == building.tile(from)
 }
 
-pub spec fn is_one_step(building: Building, from: Spot, to: Spot) -> Bool {
+spec fn is_one_step(building: Building, from: Spot, to: Spot) -> Bool {
   heads(from, to, :north)
     or heads(from, to, :south)
     or heads(from, to, :east)
@@ -30,17 +31,27 @@ pub spec fn is_one_step(building: Building, from: Spot, to: Spot) -> Bool {
 }
 
 // A one-way door is entered and left only in the direction that it opens for.
-pub spec fn respects_locks(building: Building, from: Spot, to: Spot) -> Bool {
+spec fn respects_locks(building: Building, from: Spot, to: Spot) -> Bool {
   (if building.tile(to) is :one_way_door(way) { heads(from, to, way) } else { true })
     and (if building.tile(from) is :one_way_door(way) { heads(from, to, way) } else { true })
 }
 
+pub spec fn can_stand(building: Building, spot: Spot) -> Bool {
+  building.tile(spot) is not :elevator | :wall | :outside
+}
+
+// No step leads on from an exit, since a walk ends at the first one.
+pub spec fn can_step(building: Building, from: Spot, to: Spot) -> Bool {
+  can_stand(building, from)
+    and can_stand(building, to)
+    and building.tile(from) is not :exit
+    and is_one_step(building, from, to)
+    and respects_locks(building, from, to)
+}
+
 pub spec fn is_safe_walk(building: Building, spots: [Spot]) -> Bool {
-  (every spot in spots { building.tile(spot) is not :elevator | :wall | :outside })
-    and every i in 1..spots.size {
-      is_one_step(building, spots[i - 1], spots[i])
-        and respects_locks(building, spots[i - 1], spots[i])
-    }
+  (every spot in spots { can_stand(building, spot) })
+    and every i in 1..spots.size { can_step(building, spots[i - 1], spots[i]) }
 }
 
 pub spec fn is_escape(building: Building, start: Spot, spots: [Spot]) -> Bool {
@@ -48,6 +59,35 @@ pub spec fn is_escape(building: Building, start: Spot, spots: [Spot]) -> Bool {
     and spots[0] == start
     and building.tile(spots[spots.size - 1]) is :exit
     and is_safe_walk(building, spots)
+}
+
+pub spec fn step_centimetres(building: Building, from: Spot, to: Spot) -> Int {
+  if to.level == from.level { building.square.units } else { building.flight.units }
+}
+
+pub spec fn centimetres(building: Building, spots: [Spot]) -> Int {
+  if spots.size < 2 { return 0 }
+  last = spots.size - 1
+  centimetres(building, spots[..last]) + step_centimetres(building, spots[last - 1], spots[last])
+}
+
+pub spec fn is_move(move: Move, from: Spot, to: Spot) -> Bool {
+  match move {
+    :down => to.point == from.point and to.level == from.level - 1
+    :up => to.point == from.point and to.level == from.level + 1
+    :walk(direction) => heads(from, to, direction)
+  }
+}
+
+pub spec fn are_moves(moves: [Move], spots: [Spot]) -> Bool {
+  moves.size == spots.size - 1 and every i, move in moves { is_move(move, spots[i], spots[i + 1]) }
+}
+
+// The route is an escape, and its moves and its length are those of its own squares.
+pub spec fn is_route(building: Building, start: Spot, route: Route) -> Bool {
+  is_escape(building, start, route.spots)
+    and are_moves(route.moves, route.spots)
+    and route.length.units == centimetres(building, route.spots)
 }
 
 // The escape starts where the poster's reader stands, which is on floor with a wall straight ahead.

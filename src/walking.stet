@@ -35,10 +35,7 @@ fn can_cross(tile: Tile, direction: Direction) -> Bool {
 // Returns where the move leads, or none if it can't be made. A walk ends at its first exit.
 fn try_move(building: Building, from: Spot, move: Move) -> Spot? {
   claim if result is some(to) {
-    rules.is_one_step(building, from, to)
-      and rules.respects_locks(building, from, to)
-      and building.tile(from) is not :elevator | :wall | :outside
-      and building.tile(to) is not :elevator | :wall | :outside
+    rules.can_step(building, from, to) and rules.is_move(move, from, to)
   }
 
   to = after_move(from, move)
@@ -148,23 +145,25 @@ pub fn Router.distance(edit self, from: Spot, closed: [Passage] = []) -> Metres?
 
 pub fn Router.shortest_route(edit self, start: Spot, closed: [Passage] = []) -> Route? {
   claim identical(@building, old @building)
-  claim if result is some(route) { rules.is_escape(@building, start, route.spots) }
+  claim if result is some(route) { rules.is_route(@building, start, route) }
 
   if @building.tile(start) is :elevator | :wall | :outside { return none }
-  length = try @distance(start, closed)
   walks = @walks(closed)
-  var spots: List<Spot> = [start], moves = List<Move>(), here = start
+  if @network.centimetres_left(walks.value, start) is none { return none }
+  var spots: List<Spot> = [start], moves = List<Move>(), here = start, walked = 0
   while @building.tile(here) != :exit {
     invariant spots.size > 0 and spots[0] == start and spots[spots.size - 1] == here
-    invariant rules.is_safe_walk(@building, spots)
+    invariant rules.is_safe_walk(@building, spots) and rules.are_moves(moves, spots)
+    invariant walked == rules.centimetres(@building, spots)
 
     (move, next) = @next_step(walks.value, here, moves.last())
     moves.push(move)
     spots.push(next)
+    walked += centimetres(@building, move)
     here = next
   }
 
-  Route { spots, moves, length }
+  Route { spots, moves, length: Metres.units(walked) }
 }
 
 // The next move of a shortest route. It carries straight on if it can, so routes don't zigzag.
