@@ -1,9 +1,10 @@
 // Puts a route into words, for someone who starts out facing a poster.
 import ./building { Building, Spot }
 import ./floor { Poster, Tile }
+import ./network { Move }
 import ./rules
 import ./turning { page_point }
-import ./walking { Move, Route }
+import ./walking { Route }
 
 const max_steps_back = 2
 

@@ -2,8 +2,9 @@
 // can be left without any stairs, they also have to end at different exits.
 import ./building { Building, Spot }
 import ./floor { Letter }
+import ./network { Passage }
 import ./rules
-import ./walking { Passage, Route, Router }
+import ./walking { Route, Router }
 
 pub type Escape = trapped | one_way(Route) | two_ways(Route, Route)
 

@@ -3,7 +3,8 @@
 import ./building { Building, Spot }
 import ./floor { Poster }
 import ./geometry { Direction }
-import ./walking { Move, Route }
+import ./network { Move }
+import ./walking { Route }
 
 // `to` is the next square from `from` in this direction, on the same floor.
 spec fn heads(from: Spot, to: Spot, direction: Direction) -> Bool {
