@@ -1,5 +1,6 @@
 // Where a person can walk, and how far each square is from an exit.
-import graph
+part proofs/network
+
 import ./building { Building, Spot }
 import ./floor { Letter, Tile }
 import ./geometry { Direction }
@@ -42,6 +43,10 @@ pub fn try_move(building: Building, from: Spot, move: Move) -> Spot? {
     rules.can_step(building, from, to) and rules.is_move(move, from, to)
   }
 
+  claim every to: Spot {
+    if rules.can_step(building, from, to) and rules.is_move(move, from, to) { result == to }
+  }
+
   to = after_move(from, move)
   (here, there) = (building.tile(from), building.tile(to))
   is_allowed = match move {
@@ -56,71 +61,242 @@ pub fn centimetres(building: Building, move: Move) -> u32 {
   u32(if move is :walk(_) { building.square.units } else { building.flight.units })
 }
 
+// A step to some node, from the node `from`.
+data Arrival { from: Size, centimetres: u32 }
+
 // The building as a graph, with a node for each square that a person can stand on.
 pub type Network {
-  nodes: Map<Spot, Size> = Map(),
-  passages: List<Passage?> = [],          // the staircase or exit that each node is part of
-  arrivals: List<List<graph.Step>> = [],  // for each node, the nodes that lead to it
+  pub readonly building: Building,
+  nodes: Map<Spot, Size>,
+  spots: ProofOnly<List<Spot>>,   // each node's square
+  passages: List<Passage?>,       // the staircase or exit that each node is part of
+  arrivals: List<List<Arrival>>,  // for each node, the steps that lead to it
+}
+  claim @passages.size == @spots.size and @arrivals.size == @spots.size
+  claim numbers_every_spot(@building, @nodes, @spots)
+  claim every node in 0..@spots.size { fits(@passages[node], @building.tile(@spots[node])) }
+  claim has_only_real_steps(@building, @nodes, @spots, @arrivals)
+  claim every from, node in @nodes { has_steps_from(@building, @nodes, @arrivals, from, node) }
+
+pub fn Network.new(take building: Building) -> Network {
+  claim identical(result.building, old building)
+
+  spots = standing_spots(building)
+  exit_names = name_exits(building, spots)
+  passages = spots.map(spot => passage_at(building, exit_names, spot))
+  var nodes = Map<Spot, Size>()
+  for node, spot in spots {
+    invariant every known, number in nodes { number < spots.size and spots[number] == known }
+    invariant every done in spots[..node] { nodes.has(done) }
+
+    nodes[spot] = node
+  }
+
+  var arrivals = List.filled(spots.size, List<Arrival>())
+  for from, node in nodes {
+    invariant arrivals.size == spots.size
+    invariant has_only_real_steps(building, nodes, spots, arrivals)
+    invariant every done, number in nodes {
+      _rest.has(done) or has_steps_from(building, nodes, arrivals, done, number)
+    }
+
+    add_steps(edit arrivals, building, nodes, from, node)
+  }
+
+  Network { building, nodes, spots: proof_only(spots), passages, arrivals }
 }
 
-pub fn Network.new(building: Building) -> Network {
-  var network = Network {}
-  for level, floor in building.floors {
-    for point, tile in floor.tiles {
-      spot = Spot { level, point }
-      match tile {
-        :outside | :wall | :elevator => {}
-        :floor | :door | :one_way_door(_) => network.add_node(spot, none)
-        :stairs(letter) => network.add_node(spot, :staircase(letter))
-        :exit => if not network.nodes.has(spot) {
-          for part in floor.patch(point) {
-            network.add_node(Spot { level, point: part }, :exit(spot))
-          }
-        }
+// Records each step that can be taken from one node.
+fn add_steps(
+  edit arrivals: List<List<Arrival>>,
+  building: Building,
+  nodes: Map<Spot, Size>,
+  from: Spot,
+  node: Size,
+) {
+  claim arrivals.size == old arrivals.size
+  claim every target in 0..arrivals.size {
+    every arrival in (old arrivals)[target] { arrivals[target].has(arrival) }
+  }
+
+  claim every target in 0..arrivals.size {
+    every arrival in arrivals[target] {
+      (old arrivals)[target].has(arrival) or any to, number in nodes {
+        number == target
+          and rules.can_step(building, from, to)
+          and arrival.from == node
+          and arrival.centimetres == rules.step_centimetres(building, from, to)
       }
     }
   }
 
-  for from, node in network.nodes {
-    for move in all_moves {
-      to = try_move(building, from, move) else continue
-      target = network.nodes.get(to) else panic("a move ends where a person can stand")
-      network.arrivals[target].push(graph.Step { to: node, cost: centimetres(building, move) })
+  claim has_steps_from(building, nodes, arrivals, from, node)
+
+  for index, move in all_moves {
+    invariant every to, target in nodes {
+      if rules.can_step(building, from, to)
+          and any done in all_moves[..index] { rules.is_move(done, from, to) } {
+        target < arrivals.size and any arrival in arrivals[target] {
+          arrival.from == node and arrival.centimetres == rules.step_centimetres(building, from, to)
+        }
+      }
+    }
+
+    to = try_move(building, from, move) else continue
+    target = nodes.get(to) else panic("a move ends where a person can stand")
+    arrivals[target].push(Arrival { from: node, centimetres: centimetres(building, move) })
+  }
+
+  prove every to: Spot {
+    if rules.can_step(building, from, to) {
+      any move in all_moves { rules.is_move(move, from, to) }
+    }
+  }
+}
+
+fn standing_spots(building: Building) -> List<Spot> {
+  claim every spot in result { rules.can_stand(building, spot) }
+  claim every spot: Spot {
+    if rules.can_stand(building, spot) { result.has(spot) }
+  }
+
+  var spots = List<Spot>()
+  for level, floor in building.floors {
+    invariant every spot: Spot {
+      if spot.level < level and rules.can_stand(building, spot) { spots.has(spot) }
+    }
+
+    for point, tile in floor.tiles {
+      invariant every spot: Spot {
+        if rules.can_stand(building, spot)
+            and (spot.level < level or (spot.level == level and not _rest.has(spot.point))) {
+          spots.has(spot)
+        }
+      }
+
+      if tile is not :outside | :wall | :elevator { spots.push(Spot { level, point }) }
     }
   }
 
-  network
+  spots
 }
 
-fn Network.add_node(edit self, spot: Spot, passage: Passage?) {
-  @nodes[spot] = @passages.size
-  @passages.push(passage)
-  @arrivals.push([])
+// Gives each exit square the name of its exit.
+fn name_exits(building: Building, spots: [Spot]) -> Map<Spot, Spot> {
+  var names = Map<Spot, Spot>()
+  for spot in spots {
+    if building.tile(spot) is not :exit or names.has(spot) { continue }
+    for point in building.floors[spot.level].patch(spot.point) {
+      names[Spot { ..spot, point }] = spot
+    }
+  }
+
+  names
+}
+
+fn passage_at(building: Building, exit_names: Map<Spot, Spot>, spot: Spot) -> Passage? {
+  match building.tile(spot) {
+    :stairs(letter) => :staircase(letter)
+    :exit => :exit(exit_names[spot])
+    else => none
+  }
+}
+
+pub fn Network.passage(self, spot: Spot) -> Passage? {
+  claim fits(result, @building.tile(spot))
+
+  @passages[try @nodes.get(spot)]
+}
+
+pub spec fn Network.is_open(self, closed: [Passage], spot: Spot) -> Bool {
+  if @passage(spot) is some(passage) { not closed.has(passage) } else { true }
+}
+
+// For each node, the centimetres from there to an exit, or none if there's no way.
+pub type Walks { left: List<Int?> }
+
+pub fn Network.centimetres_left(self, walks: Walks, spot: Spot) -> Int? {
+  try walks.left.get(try @nodes.get(spot))
 }
 
 // Measures every node's walk, by searching backward from all the open exits at once.
-pub fn Network.measure(self, closed: [Passage]) -> graph.ShortestPaths {
+pub fn Network.measure(self, closed: [Passage]) -> Walks {
+  claim @is_measured(closed, result)
+
   is_closed = @passages.map(passage => passage is some(part_of) and closed.has(part_of))
-  var exits = List<graph.Step>()
-  for node, passage in @passages {
-    if passage is some(:exit(_)) and not is_closed[node] {
-      exits.push(graph.Step { to: node, cost: 0 })
+  is_goal = List.filled_by(
+    @passages.size,
+    node => @passages[node] is some(:exit(_)) and not is_closed[node],
+  )
+  Walks { left: search(@arrivals, is_goal, is_closed) }
+}
+
+// Dijkstra's search. It's written out because graph.Search isn't proved to find the least costs.
+fn search(arrivals: [List<Arrival>], is_goal: [Bool], is_closed: [Bool]) -> List<Int?> {
+  proved require is_goal.size == arrivals.size and is_closed.size == arrivals.size
+  proved require every node in 0..arrivals.size {
+    every arrival in arrivals[node] { arrival.from < arrivals.size }
+  }
+
+  claim is_justified(arrivals, is_goal, is_closed, result)
+  claim every node in 0..arrivals.size { is_settled(arrivals, is_closed, result, node) }
+
+  var left: List<Int?> = is_goal.map(is_exit => if is_exit { some(0) } else { none })
+  var queue = Heap<(Int, Size)>()
+  for node, is_exit in is_goal {
+    invariant every done in 0..node {
+      if is_goal[done] { queue.items().has((0, done)) }
+    }
+
+    if is_exit { queue.push((0, node), (a, b) => a.0 < b.0) }
+  }
+
+  while queue.pop((a, b) => a.0 < b.0) is some((rest, node)) {
+    invariant is_justified(arrivals, is_goal, is_closed, left)
+    invariant every other in 0..arrivals.size {
+      is_settled(arrivals, is_closed, left, other) or is_queued(queue.items(), left, other)
+    }
+
+    if left[node] != rest { continue }
+    for index, arrival in arrivals[node] {
+      invariant is_justified(arrivals, is_goal, is_closed, left) and left[node] == rest
+      invariant every other in 0..arrivals.size {
+        other == node
+          or is_settled(arrivals, is_closed, left, other)
+          or is_queued(queue.items(), left, other)
+      }
+
+      invariant every done in arrivals[node][..index] { is_relaxed(is_closed, left, done, rest) }
+
+      total = rest + arrival.centimetres
+      if is_closed[arrival.from] or (left[arrival.from] is some(known) and known <= total) {
+        continue
+      }
+
+      left[arrival.from] = total
+      queue.push((total, arrival.from), (a, b) => a.0 < b.0)
     }
   }
 
-  var search = graph.Search.new(@passages.size)
-  search.start(exits)
-  while search.next() is some((node, _)) {
-    for step in @arrivals[node] {
-      if not is_closed[step.to] { _ = search.relax(step) }
+  left
+}
+
+// The walk leads out from `start`, and keeps out of the closed passages.
+pub spec fn Network.allows(self, closed: [Passage], start: Spot, spots: [Spot]) -> Bool {
+  rules.is_escape(@building, start, spots) and every spot in spots { @is_open(closed, spot) }
+}
+
+// No walk that's allowed is shorter than `least`. If that's none, no walk is allowed at all.
+pub spec fn Network.has_none_shorter(self, closed: [Passage], start: Spot, least: Int?) -> Bool {
+  every walk: rules.Walk {
+    if @allows(closed, start, walk.spots) {
+      least is some(total) and total <= rules.centimetres(@building, walk.spots)
     }
   }
-
-  search.paths
 }
 
-pub fn Network.centimetres_left(self, walks: graph.ShortestPaths, spot: Spot) -> Int? {
-  walks.cost(try @nodes.get(spot))
+pub spec fn Network.has_walk_within(self, closed: [Passage], start: Spot, most: Int) -> Bool {
+  any walk: rules.Walk {
+    @allows(closed, start, walk.spots) and rules.centimetres(@building, walk.spots) <= most
+  }
 }
-
-pub fn Network.passage(self, spot: Spot) -> Passage? { @passages[try @nodes.get(spot)] }

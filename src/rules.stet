@@ -37,6 +37,9 @@ spec fn respects_locks(building: Building, from: Spot, to: Spot) -> Bool {
     and (if building.tile(from) is :one_way_door(way) { heads(from, to, way) } else { true })
 }
 
+// Any squares in any order, for claims about every walk that there could be.
+pub spec data Walk { spots: List<Spot> }
+
 pub spec fn can_stand(building: Building, spot: Spot) -> Bool {
   building.tile(spot) is not :elevator | :wall | :outside
 }

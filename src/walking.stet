@@ -1,7 +1,6 @@
 // A person's shortest route to an exit.
-import graph
 import ./building { Building, Metres, Spot }
-import ./network { Move, Network, Passage, all_moves, centimetres, try_move }
+import ./network { Move, Network, Passage, Walks, all_moves, centimetres, try_move }
 import ./rules
 
 // `moves[i]` leads from `spots[i]` to the next spot.
@@ -10,9 +9,13 @@ pub data Route { spots: List<Spot>, moves: List<Move>, length: Metres }
 // Finds routes in one version of a building. It remembers its searches, and is cheap to copy.
 pub type Router {
   pub readonly building: Building,
-  network: Frozen<Network>,
-  walks_by_closed: Map<List<Passage>, Frozen<graph.ShortestPaths>> = Map(),
+  pub readonly network: Frozen<Network>,
+  walks_by_closed: Map<List<Passage>, Frozen<Walks>> = Map(),
 }
+  claim identical(@network.building, @building)
+
+  // No search that it remembers is out of date.
+  claim every closed, walks in @walks_by_closed { @network.is_measured(closed, walks.value) }
 
 pub fn Router.new(take building: Building) -> Router {
   claim identical(result.building, old building)
@@ -21,42 +24,52 @@ pub fn Router.new(take building: Building) -> Router {
   Router { building, network }
 }
 
-fn Router.walks(edit self, closed: [Passage]) -> Frozen<graph.ShortestPaths> {
+fn Router.walks(edit self, closed: [Passage]) -> Frozen<Walks> {
+  claim @network.is_measured(closed, result.value)
+
   @walks_by_closed.get_or_insert_by(closed, () => Frozen.of(@network.measure(closed)))
 }
 
 // The shortest walk to an exit that uses none of the closed passages, if there is one.
 pub fn Router.distance(edit self, from: Spot, closed: [Passage] = []) -> Metres? {
+  claim @network.has_none_shorter(closed, from, result?.units)
+  claim if result is some(length) { @network.has_walk_within(closed, from, length.units) }
+
   walks = @walks(closed)
+  proof network.is_shortest(@network.value, closed, walks.value, from)
   Metres.units(try @network.centimetres_left(walks.value, from))
 }
 
 pub fn Router.shortest_route(edit self, start: Spot, closed: [Passage] = []) -> Route? {
   claim identical(@building, old @building)
   claim if result is some(route) { rules.is_route(@building, start, route) }
+  claim if result is some(route) { @network.allows(closed, start, route.spots) }
+  claim @network.has_none_shorter(closed, start, result?.length.units)
 
-  if @building.tile(start) is :elevator | :wall | :outside { return none }
   walks = @walks(closed)
-  if @network.centimetres_left(walks.value, start) is none { return none }
-  var spots: List<Spot> = [start], moves = List<Move>(), here = start, walked = 0
+  proof network.is_shortest(@network.value, closed, walks.value, start)
+  total = try @network.centimetres_left(walks.value, start)
+  var spots: List<Spot> = [start], moves = List<Move>(), here = start
   while @building.tile(here) != :exit {
     invariant spots.size > 0 and spots[0] == start and spots[spots.size - 1] == here
     invariant rules.is_safe_walk(@building, spots) and rules.are_moves(moves, spots)
-    invariant walked == rules.centimetres(@building, spots)
+    invariant every spot in spots { @network.is_open(closed, spot) }
+    invariant @network.centimetres_left(walks.value, here) is some(rest)
+      and rules.centimetres(@building, spots) + rest == total
 
     (move, next) = @next_step(walks.value, here, moves.last())
     moves.push(move)
     spots.push(next)
-    walked += centimetres(@building, move)
     here = next
   }
 
-  Route { spots, moves, length: Metres.units(walked) }
+  Route { spots, moves, length: Metres.units(total) }
 }
 
 // The next move of a shortest route. It carries straight on if it can, so routes don't zigzag.
-fn Router.next_step(self, walks: graph.ShortestPaths, from: Spot, previous: Move?) -> (Move, Spot) {
+fn Router.next_step(self, walks: Walks, from: Spot, previous: Move?) -> (Move, Spot) {
   claim try_move(@building, from, result.0) == result.1
+  claim @step_closer(walks, from, result.0) == result.1
 
   if previous is some(move) and @step_closer(walks, from, move) is some(to) { return (move, to) }
   for move in all_moves {
@@ -66,7 +79,7 @@ fn Router.next_step(self, walks: graph.ShortestPaths, from: Spot, previous: Move
   panic("a square that was reached from an exit has a step that leads back toward it")
 }
 
-fn Router.step_closer(self, walks: graph.ShortestPaths, from: Spot, move: Move) -> Spot? {
+fn Router.step_closer(self, walks: Walks, from: Spot, move: Move) -> Spot? {
   to = try try_move(@building, from, move)
   rest = try @network.centimetres_left(walks, to)
   if @network.centimetres_left(walks, from) == rest + centimetres(@building, move) {

@@ -1,0 +1,205 @@
+// The definitions and lemmas that show why the network's measures are the shortest walks.
+part of network
+
+// The passage is the one that a square with this tile is part of.
+spec fn fits(passage: Passage?, tile: Tile) -> Bool {
+  match tile {
+    :stairs(letter) => passage == :staircase(letter)
+    :exit => passage is some(:exit(_))
+    else => passage is none
+  }
+}
+
+spec fn numbers_every_spot(building: Building, nodes: Map<Spot, Size>, spots: [Spot]) -> Bool {
+  (every spot, node in nodes { node < spots.size and spots[node] == spot })
+    and every spot: Spot { nodes.has(spot) == rules.can_stand(building, spot) }
+}
+
+spec fn has_only_real_steps(
+  building: Building,
+  nodes: Map<Spot, Size>,
+  spots: [Spot],
+  arrivals: [List<Arrival>],
+) -> Bool {
+  arrivals.size == spots.size and every node in 0..arrivals.size {
+    every arrival in arrivals[node] {
+      arrival.from < spots.size
+        and nodes.get(spots[node]) == node
+        and rules.can_step(building, spots[arrival.from], spots[node])
+        and arrival.centimetres
+          == rules.step_centimetres(building, spots[arrival.from], spots[node])
+    }
+  }
+}
+
+// No step from this square is missing from the graph.
+spec fn has_steps_from(
+  building: Building,
+  nodes: Map<Spot, Size>,
+  arrivals: [List<Arrival>],
+  from: Spot,
+  node: Size,
+) -> Bool {
+  every to, target in nodes {
+    if rules.can_step(building, from, to) {
+      target < arrivals.size and any arrival in arrivals[target] {
+        arrival.from == node and arrival.centimetres == rules.step_centimetres(building, from, to)
+      }
+    }
+  }
+}
+
+spec fn is_queued(queue: [(Int, Size)], left: [Int?], node: Int) -> Bool {
+  any entry in queue { entry.1 == node and left[node] == entry.0 }
+}
+
+spec fn is_relaxed(is_closed: [Bool], left: [Int?], arrival: Arrival, rest: Int) -> Bool {
+  is_closed[arrival.from]
+    or (left[arrival.from] is some(known) and known <= rest + arrival.centimetres)
+}
+
+// No step to this node would give another node a shorter walk.
+spec fn is_settled(arrivals: [List<Arrival>], is_closed: [Bool], left: [Int?], node: Int) -> Bool {
+  if left[node] is some(rest) {
+    every arrival in arrivals[node] { is_relaxed(is_closed, left, arrival, rest) }
+  }
+}
+
+// Each goal is at 0, and each other length is at least a step more than a neighbor's.
+spec fn is_justified(
+  arrivals: [List<Arrival>],
+  is_goal: [Bool],
+  is_closed: [Bool],
+  left: [Int?],
+) -> Bool {
+  left.size == arrivals.size and every node in 0..arrivals.size {
+    if is_goal[node] {
+      left[node] == 0
+    } else if left[node] is some(total) {
+      total >= 0 and not is_closed[node] and any next in 0..arrivals.size {
+        any arrival in arrivals[next] {
+          arrival.from == node and left[next] is some(rest) and rest + arrival.centimetres <= total
+        }
+      }
+    }
+  }
+}
+
+// Open exits are at 0, no step is a shortcut, and every other measured square has a step toward an
+// exit. `is_shortest` shows that this makes each length the least.
+pub spec fn Network.is_measured(self, closed: [Passage], walks: Walks) -> Bool {
+  (every spot: Spot {
+    if @building.tile(spot) is :exit and @is_open(closed, spot) {
+      @centimetres_left(walks, spot) == 0
+    }
+  })
+    and (every from: Spot {
+      every to: Spot {
+        if rules.can_step(@building, from, to)
+            and @is_open(closed, from)
+            and @centimetres_left(walks, to) is some(rest) {
+          @centimetres_left(walks, from) is some(total)
+            and total <= rest + rules.step_centimetres(@building, from, to)
+        }
+      }
+    })
+    and every from: Spot {
+      if @centimetres_left(walks, from) is some(total) {
+        total >= 0
+          and rules.can_stand(@building, from)
+          and @is_open(closed, from)
+          and (@building.tile(from) is :exit or any to: Spot {
+            rules.can_step(@building, from, to)
+              and @centimetres_left(walks, to) is some(rest)
+              and rest + rules.step_centimetres(@building, from, to) <= total
+          })
+      }
+    }
+}
+
+// What was measured for a square is the length of its shortest walk out.
+pub proof fn is_shortest(network: Network, closed: [Passage], walks: Walks, start: Spot) {
+  require network.is_measured(closed, walks)
+  claim network.has_none_shorter(closed, start, network.centimetres_left(walks, start))
+  claim if network.centimetres_left(walks, start) is some(total) {
+    network.has_walk_within(closed, start, total)
+  }
+
+  prove every walk: rules.Walk {
+    if network.allows(closed, start, walk.spots) {
+      network.centimetres_left(walks, start) is some(total)
+        and total <= rules.centimetres(network.building, walk.spots)
+    }
+  } by {
+    no_walk_is_shorter(network, closed, walks, walk.spots, 0)
+  }
+
+  if network.centimetres_left(walks, start) is some(total) {
+    walk_can_be_finished(network, closed, walks, [start], total, total)
+  }
+}
+
+// `rest` is what was measured for the walk's last square.
+proof fn no_walk_is_shorter(
+  network: Network,
+  closed: [Passage],
+  walks: Walks,
+  spots: [Spot],
+  rest: Int,
+) {
+  require network.is_measured(closed, walks)
+  require spots.size > 0 and rules.is_safe_walk(network.building, spots)
+  require every spot in spots { network.is_open(closed, spot) }
+  require network.centimetres_left(walks, spots[spots.size - 1]) == rest
+  decreases spots.size
+  claim network.centimetres_left(walks, spots[0]) is some(total)
+    and total <= rules.centimetres(network.building, spots) + rest
+
+  last = spots.size - 1
+  if last > 0 {
+    prove rules.can_step(network.building, spots[last - 1], spots[last])
+    if network.centimetres_left(walks, spots[last - 1]) is some(before) {
+      no_walk_is_shorter(network, closed, walks, spots[..last], before)
+    }
+  }
+}
+
+// Each step toward an exit leaves less to walk, so following them gets there.
+proof fn walk_can_be_finished(
+  network: Network,
+  closed: [Passage],
+  walks: Walks,
+  spots: [Spot],
+  rest: Int,
+  total: Int,
+) {
+  require network.is_measured(closed, walks)
+  require spots.size > 0 and rules.is_safe_walk(network.building, spots)
+  require every spot in spots { network.is_open(closed, spot) }
+  require network.centimetres_left(walks, spots[spots.size - 1]) == rest
+  require rules.centimetres(network.building, spots) + rest <= total
+  decreases rest
+  claim network.has_walk_within(closed, spots[0], total)
+
+  here = spots[spots.size - 1]
+  if network.building.tile(here) is :exit {
+    prove network.allows(closed, spots[0], rules.Walk { spots }.spots)
+  } else {
+    prove every to: Spot {
+      if rules.can_step(network.building, here, to)
+          and network.centimetres_left(walks, to) is some(after)
+          and after + rules.step_centimetres(network.building, here, to) <= rest {
+        network.has_walk_within(closed, spots[0], total)
+      }
+    } by {
+      walk_can_be_finished(
+        network,
+        closed,
+        walks,
+        spots + [to],
+        network.centimetres_left(walks, to) else 0,
+        total,
+      )
+    }
+  }
+}
