@@ -22,7 +22,7 @@ pub spec fn Escape.is_sound(self, building: Building, start: Spot) -> Bool {
     :one_way(only) => rules.is_route(building, start, only)
     :two_ways(first, second) => rules.is_route(building, start, first)
       and rules.is_route(building, start, second)
-      and rules.share_no_staircase(building, first.spots, second.spots)
+      and rules.are_two_ways(building, start, first.spots, second.spots)
   }
 }
 
@@ -40,7 +40,7 @@ pub fn find(edit router: Router, start: Spot) -> Escape {
   claim result.is_sound(router.building, start)
 
   shortest = router.shortest_route(start) else return :trapped
-  needs_two_exits = router.distance(start, every_staircase) is not none
+  needs_two_exits = has_level_exit(edit router, start)
   unrestricted = Candidate { closed: [], route: shortest }
   var pairs: List<Pair> = [Pair { first: unrestricted, second: unrestricted }]
   while pairs.find_min_by(pair => (pair.first.route.length, pair.second.route.length))
@@ -51,12 +51,29 @@ pub fn find(edit router: Router, start: Spot) -> Escape {
     var shared = shared_staircases(router.building, pair.first.route, pair.second.route)
     exit = router.exit_of(pair.first.route)
     if needs_two_exits and exit == router.exit_of(pair.second.route) { shared.push(exit) }
+    proof network.tells_exits_apart(
+      router.network.value,
+      pair.first.route.end(),
+      pair.second.route.end(),
+    )
     if shared.is_empty() { return :two_ways(pair.first.route, pair.second.route) }
 
     pairs.append(fewest_choices(edit router, start, pair, shared))
   }
 
   :one_way(shortest)
+}
+
+// Whether the place can be left without stepping on any stairs.
+fn has_level_exit(edit router: Router, start: Spot) -> Bool {
+  claim result != rules.needs_stairs(router.building, start)
+
+  prove every letter: Letter { every_staircase[letter - 'A'] == :staircase(letter) }
+  prove every spot: Spot {
+    router.network.is_open(every_staircase, spot) == (router.building.tile(spot) is not :stairs(_))
+  }
+
+  router.distance(start, every_staircase) is not none
 }
 
 const every_staircase: List<Passage> =

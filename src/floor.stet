@@ -1,6 +1,6 @@
 // One floor of the drawing: its squares, the names of its rooms and the posters on its walls.
 import graph
-import ./geometry { Area, Direction, Point }
+import ./geometry { Area, Direction, Point, is_beside }
 
 // Stairs with the same letter are one staircase, on whichever floors they are.
 pub type Letter = u8 where 'A' <= it <= 'Z'
@@ -49,8 +49,56 @@ pub fn Floor.points_in_reading_order(self) -> List<Point> {
 
 // The squares with the same tile that join this one side by side. For floor, that's a room.
 pub fn Floor.patch(self, start: Point) -> Set<Point> {
+  claim result.has(start)
+  claim every point in result { @tile(point) == @tile(start) }
+  claim every point in result { @has_all_beside(result, point, @tile(start)) }
+  claim spreads_from(start, result.keys())
+
   tile = @tile(start)
-  graph.reachable([start], point => point.neighbors().filter(next => @tiles.get(next) == tile))
+  var patch = Set.of([start]), found: List<Point> = [start], done = 0
+  while done < found.size {
+    invariant 0 <= done <= found.size and patch.keys() == found and patch.has(start)
+    invariant every point in found { @tile(point) == tile }
+    invariant spreads_from(start, found)
+    invariant every point in found[..done] { @has_all_beside(patch, point, tile) }
+
+    here = found[done]
+    neighbors = here.neighbors()
+    for index, next in neighbors {
+      invariant done < found.size
+        and found[done] == here
+        and patch.keys() == found
+        and patch.has(start)
+      invariant every point in found { @tile(point) == tile }
+      invariant spreads_from(start, found)
+      invariant every point in found[..done] { @has_all_beside(patch, point, tile) }
+      invariant every seen in neighbors[..index] {
+        if @tiles.get(seen) == tile { patch.has(seen) }
+      }
+
+      if @tiles.get(next) == tile and not patch.has(next) {
+        patch.add(next)
+        found.push(next)
+      }
+    }
+
+    done += 1
+  }
+
+  patch
+}
+
+spec fn Floor.has_all_beside(self, patch: Set<Point>, point: Point, tile: Tile) -> Bool {
+  every next: Point {
+    if is_beside(point, next) and @tiles.get(next) == tile { patch.has(next) }
+  }
+}
+
+// Each point but the start is beside an earlier one.
+pub spec fn spreads_from(start: Point, points: [Point]) -> Bool {
+  every at, point in points {
+    point == start or any earlier in 0..at { is_beside(points[earlier], point) }
+  }
 }
 
 // Names and posters go when the floor or the wall that they're on does.

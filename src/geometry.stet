@@ -23,7 +23,16 @@ pub fn Point.step(self, direction: Direction) -> Point {
   Point { x: @x + direction.dx, y: @y + direction.dy }
 }
 
-pub fn Point.neighbors(self) -> List<Point> { Direction.all.map(direction => @step(direction)) }
+pub spec fn is_beside(a: Point, b: Point) -> Bool {
+  (b.x == a.x and (b.y == a.y - 1 or b.y == a.y + 1))
+    or (b.y == a.y and (b.x == a.x - 1 or b.x == a.x + 1))
+}
+
+pub fn Point.neighbors(self) -> List<Point> {
+  claim every other: Point { result.has(other) == is_beside(self, other) }
+
+  Direction.all.map(direction => @step(direction))
+}
 
 // Returns none unless the squares are side by side.
 pub fn Point.direction_to(self, other: Point) -> Direction? {

@@ -2,8 +2,8 @@
 part proofs/network
 
 import ./building { Building, Spot }
-import ./floor { Letter, Tile }
-import ./geometry { Direction }
+import ./floor { Letter, Tile, spreads_from }
+import ./geometry { Direction, Point, is_beside }
 import ./rules
 
 pub type Move = down | up | walk(Direction)
@@ -68,7 +68,8 @@ data Arrival { from: Size, centimetres: u32 }
 pub type Network {
   pub readonly building: Building,
   nodes: Map<Spot, Size>,
-  spots: ProofOnly<List<Spot>>,   // each node's square
+  spots: ProofOnly<List<Spot>>,  // each node's square
+  exit_names: ProofOnly<Map<Spot, Spot>>,
   passages: List<Passage?>,       // the staircase or exit that each node is part of
   arrivals: List<List<Arrival>>,  // for each node, the steps that lead to it
 }
@@ -77,6 +78,12 @@ pub type Network {
   claim every node in 0..@spots.size { fits(@passages[node], @building.tile(@spots[node])) }
   claim has_only_real_steps(@building, @nodes, @spots, @arrivals)
   claim every from, node in @nodes { has_steps_from(@building, @nodes, @arrivals, from, node) }
+  claim names_each_exit(@building, @exit_names)
+  claim every spot, node in @nodes {
+    if @building.tile(spot) is :exit {
+      @exit_names.get(spot) is some(name) and @passages[node] == :exit(name)
+    }
+  }
 
 pub fn Network.new(take building: Building) -> Network {
   claim identical(result.building, old building)
@@ -103,7 +110,14 @@ pub fn Network.new(take building: Building) -> Network {
     add_steps(edit arrivals, building, nodes, from, node)
   }
 
-  Network { building, nodes, spots: proof_only(spots), passages, arrivals }
+  Network {
+    building,
+    nodes,
+    spots: proof_only(spots),
+    exit_names: proof_only(exit_names),
+    passages,
+    arrivals,
+  }
 }
 
 // Records each step that can be taken from one node.
@@ -183,15 +197,46 @@ fn standing_spots(building: Building) -> List<Spot> {
 
 // Gives each exit square the name of its exit.
 fn name_exits(building: Building, spots: [Spot]) -> Map<Spot, Spot> {
+  claim names_each_exit(building, result)
+
   var names = Map<Spot, Spot>()
   for spot in spots {
+    invariant names_each_exit(building, names)
+
     if building.tile(spot) is not :exit or names.has(spot) { continue }
-    for point in building.floors[spot.level].patch(spot.point) {
-      names[Spot { ..spot, point }] = spot
-    }
+    name_exit(edit names, building, spot)
   }
 
   names
+}
+
+fn name_exit(edit names: Map<Spot, Spot>, building: Building, name: Spot) {
+  proved require building.tile(name) is :exit and names_each_exit(building, names)
+  claim names_each_exit(building, names)
+
+  patch = building.floors[name.level].patch(name.point)
+  proof patch_is_one_exit(building, name, patch.keys(), patch.size)
+  prove every point in patch { is_same_exit(building, Spot { ..name, point }, name) }
+  prove every a: Spot {
+    every b: Spot {
+      if rules.exits_touch(building, a, b) and a.level == name.level {
+        patch.has(a.point) == patch.has(b.point)
+      }
+    }
+  }
+
+  for point in patch {
+    invariant every spot: Spot {
+      names.get(spot)
+        == if spot.level == name.level and patch.has(spot.point) and not _rest.has(spot.point) {
+          some(name)
+        } else {
+          (old names).get(spot)
+        }
+    }
+
+    names[Spot { ..name, point }] = name
+  }
 }
 
 fn passage_at(building: Building, exit_names: Map<Spot, Spot>, spot: Spot) -> Passage? {

@@ -2,7 +2,7 @@
 // nothing with the code that finds routes but looking up a square's tile.
 import ./building { Building, Spot }
 import ./floor { Poster }
-import ./geometry { Direction }
+import ./geometry { Direction, is_beside }
 import ./network { Move }
 import ./walking { Route }
 
@@ -109,6 +109,48 @@ pub spec fn share_no_staircase(building: Building, first: [Spot], second: [Spot]
       if building.tile(a) is :stairs(_) { building.tile(b) != building.tile(a) }
     }
   }
+}
+
+// The squares include all of each exit that they include any of. Exit squares that touch are one
+// exit.
+pub spec fn has_whole_exits(building: Building, squares: [Spot]) -> Bool {
+  every a in squares {
+    every b: Spot {
+      if exits_touch(building, a, b) { squares.has(b) }
+    }
+  }
+}
+
+pub spec fn exits_touch(building: Building, a: Spot, b: Spot) -> Bool {
+  building.tile(a) is :exit
+    and building.tile(b) is :exit
+    and a.level == b.level
+    and is_beside(a.point, b.point)
+}
+
+pub spec fn are_different_exits(building: Building, a: Spot, b: Spot) -> Bool {
+  any squares: List<Spot> {
+    has_whole_exits(building, squares) and squares.has(a) and not squares.has(b)
+  }
+}
+
+pub spec fn has_no_stairs(building: Building, spots: [Spot]) -> Bool {
+  every spot in spots { building.tile(spot) is not :stairs(_) }
+}
+
+pub spec fn needs_stairs(building: Building, start: Spot) -> Bool {
+  every walk: Walk {
+    if is_escape(building, start, walk.spots) { not has_no_stairs(building, walk.spots) }
+  }
+}
+
+// Two ways out share no staircase. Where no stairs are needed, they also end at different exits.
+pub spec fn are_two_ways(building: Building, start: Spot, first: [Spot], second: [Spot]) -> Bool {
+  is_escape(building, start, first)
+    and is_escape(building, start, second)
+    and share_no_staircase(building, first, second)
+    and (needs_stairs(building, start)
+      or are_different_exits(building, first[first.size - 1], second[second.size - 1]))
 }
 
 type Side = left | right

@@ -6,6 +6,8 @@ import ./rules
 // `moves[i]` leads from `spots[i]` to the next spot.
 pub data Route { spots: List<Spot>, moves: List<Move>, length: Metres }
 
+pub fn Route.end(self) -> Spot { @spots[@spots.size - 1] }
+
 // Finds routes in one version of a building. It remembers its searches, and is cheap to copy.
 pub type Router {
   pub readonly building: Building,
@@ -90,5 +92,7 @@ fn Router.step_closer(self, walks: Walks, from: Spot, move: Move) -> Spot? {
 }
 
 pub fn Router.exit_of(self, route: Route) -> Passage {
-  @network.passage(route.spots[route.spots.size - 1]) else panic("a route ends at an exit")
+  claim @network.passage(route.end()) == result
+
+  @network.passage(route.end()) else panic("a route ends at an exit")
 }

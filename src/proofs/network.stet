@@ -203,3 +203,63 @@ proof fn walk_can_be_finished(
     }
   }
 }
+
+spec fn is_same_exit(building: Building, a: Spot, b: Spot) -> Bool {
+  opaque
+  every squares: List<Spot> {
+    if rules.has_whole_exits(building, squares) { squares.has(a) == squares.has(b) }
+  }
+}
+
+// An exit square's name is a square of its own exit, and the squares that touch it have that name.
+spec fn names_each_exit(building: Building, names: Map<Spot, Spot>) -> Bool {
+  (every spot, name in names { is_same_exit(building, spot, name) }) and every a: Spot {
+    every b: Spot {
+      if rules.exits_touch(building, a, b) { names.get(a) == names.get(b) }
+    }
+  }
+}
+
+proof fn patch_is_one_exit(building: Building, start: Spot, points: [Point], count: Int) {
+  require 0 <= count <= points.size
+  require every point in points { building.tile(Spot { ..start, point }) is :exit }
+  require spreads_from(start.point, points)
+
+  decreases count
+  claim every at in 0..count {
+    is_same_exit(building, Spot { ..start, point: points[at] }, start)
+  }
+
+  if count > 0 {
+    patch_is_one_exit(building, start, points, count - 1)
+    spec last = Spot { ..start, point: points[count - 1] }
+    prove every earlier in 0..count - 1 {
+      if is_beside(points[earlier], last.point) {
+        rules.exits_touch(building, Spot { ..start, point: points[earlier] }, last)
+          and rules.exits_touch(building, last, Spot { ..start, point: points[earlier] })
+      }
+    }
+  }
+}
+
+// Two exit squares are in the same passage just when they're in the same exit.
+pub proof fn tells_exits_apart(network: Network, a: Spot, b: Spot) {
+  require network.building.tile(a) is :exit and network.building.tile(b) is :exit
+  claim (network.passage(a) != network.passage(b))
+    == rules.are_different_exits(network.building, a, b)
+
+  // These steps keep the search short.
+  prove network.exit_names.get(a) is some(name) and network.passage(a) == :exit(name)
+  prove network.exit_names.get(b) is some(name) and network.passage(b) == :exit(name)
+
+  names_tell_exits_apart(network.building, network.exit_names, a, b)
+}
+
+proof fn names_tell_exits_apart(building: Building, names: Map<Spot, Spot>, a: Spot, b: Spot) {
+  require names_each_exit(building, names) and names.has(a) and names.has(b)
+  claim (names.get(a) != names.get(b)) == rules.are_different_exits(building, a, b)
+
+  spec namesakes = names.keys().filter(spot => names.get(spot) == names.get(a))
+  prove every spot: Spot { namesakes.has(spot) == (names.get(spot) == names.get(a)) }
+  prove rules.has_whole_exits(building, namesakes)
+}
