@@ -1,9 +1,11 @@
 // Finds two separate ways out. Routes are separate if they share no staircase. From a place that
 // can be left without any stairs, they also have to end at different exits.
+part proofs/escape
+
 import ./building { Building, Spot }
 import ./floor { Letter }
-import ./network { Passage }
-import ./rules
+import ./network { Network, Passage }
+import ./rules { Walk }
 import ./walking { Route, Router }
 
 pub type Escape = trapped | one_way(Route) | two_ways(Route, Route)
@@ -16,13 +18,17 @@ pub fn Escape.routes(self) -> List<Route> {
   }
 }
 
+// It has as many ways out as the place has, and they're the shortest.
 pub spec fn Escape.is_sound(self, building: Building, start: Spot) -> Bool {
   match self {
-    :trapped => true
+    :trapped => rules.has_no_way_out(building, start)
     :one_way(only) => rules.is_route(building, start, only)
+      and rules.is_shortest(building, start, only.spots)
+      and not rules.has_two_ways_out(building, start)
     :two_ways(first, second) => rules.is_route(building, start, first)
       and rules.is_route(building, start, second)
       and rules.are_two_ways(building, start, first.spots, second.spots)
+      and rules.are_shortest_two(building, start, first.spots, second.spots)
   }
 }
 
@@ -45,8 +51,18 @@ pub fn find(edit router: Router, start: Spot) -> Escape {
   var pairs: List<Pair> = [Pair { first: unrestricted, second: unrestricted }]
   while pairs.find_min_by(pair => (pair.first.route.length, pair.second.route.length))
       is some(best) {
-    invariant every pair in pairs { pair.leads_out(router.building, start) }
+    invariant every pair in pairs { pair.is_shortest(router.network.value, start) }
 
+    // However the place can be left in two ways, a pair that's still to be tried allows it.
+    invariant every a: Walk {
+      every b: Walk {
+        if rules.are_two_ways(router.building, start, a.spots, b.spots) {
+          any pair in pairs { pair.allows(router.network.value, start, a, b) }
+        }
+      }
+    }
+
+    proof best_is_shortest(router.network.value, start, pairs, best)
     pair = pairs.remove(best)
     var shared = shared_staircases(router.building, pair.first.route, pair.second.route)
     exit = router.exit_of(pair.first.route)
@@ -58,6 +74,7 @@ pub fn find(edit router: Router, start: Spot) -> Escape {
     )
     if shared.is_empty() { return :two_ways(pair.first.route, pair.second.route) }
 
+    proof only_one_can_use(router.network.value, start, shared)
     pairs.append(fewest_choices(edit router, start, pair, shared))
   }
 
@@ -79,10 +96,6 @@ fn has_level_exit(edit router: Router, start: Spot) -> Bool {
 const every_staircase: List<Passage> =
   List.filled_by(26, index => Passage.staircase(u8('A' + index)))
 
-spec fn Pair.leads_out(self, building: Building, start: Spot) -> Bool {
-  rules.is_route(building, start, @first.route) and rules.is_route(building, start, @second.route)
-}
-
 // A route uses a staircase if it steps on it at all, even just to cross it.
 pub fn staircases(building: Building, route: Route) -> List<Letter> {
   claim every spot in route.spots {
@@ -102,6 +115,8 @@ fn shared_staircases(building: Building, first: Route, second: Route) -> List<Pa
     rules.share_no_staircase(building, first.spots, second.spots)
   }
 
+  claim every passage in result { passage is :staircase(_) }
+
   others = staircases(building, second)
   staircases(building, first)
     .filter(letter => others.has(letter))
@@ -110,9 +125,12 @@ fn shared_staircases(building: Building, first: Route, second: Route) -> List<Pa
 
 // Settling the passage with the fewest choices ends the search at once if there's no way around it.
 fn fewest_choices(edit router: Router, start: Spot, pair: Pair, shared: [Passage]) -> List<Pair> {
-  proved require pair.leads_out(router.building, start)
+  proved require pair.is_shortest(router.network.value, start)
   claim identical(router.building, old router.building)
-  claim every choice in result { choice.leads_out(router.building, start) }
+  claim every choice in result { choice.is_shortest(router.network.value, start) }
+  claim any passage in shared {
+    pair.is_split_into(result, router.network.value, start, passage)
+  }
 
   var fewest = choices(edit router, start, pair, shared[0])
   for passage in shared[1..] {
@@ -125,9 +143,10 @@ fn fewest_choices(edit router: Router, start: Spot, pair: Pair, shared: [Passage
 
 // The pairs in which one of the two routes gives up the passage.
 fn choices(edit router: Router, start: Spot, pair: Pair, passage: Passage) -> List<Pair> {
-  proved require pair.leads_out(router.building, start)
+  proved require pair.is_shortest(router.network.value, start)
   claim identical(router.building, old router.building)
-  claim every choice in result { choice.leads_out(router.building, start) }
+  claim every choice in result { choice.is_shortest(router.network.value, start) }
+  claim pair.is_split_into(result, router.network.value, start, passage)
 
   var pairs = List<Pair>()
   if detour(edit router, start, pair.second, passage) is some(second) {
@@ -142,6 +161,14 @@ fn choices(edit router: Router, start: Spot, pair: Pair, passage: Passage) -> Li
 }
 
 fn detour(edit router: Router, start: Spot, candidate: Candidate, passage: Passage) -> Candidate? {
+  claim if result is some(other) { other.is_shortest(router.network.value, start) }
+  claim every walk: Walk {
+    if router.network.allows(candidate.closed, start, walk.spots)
+        and not passes(router.network.value, walk, passage) {
+      result is some(other) and router.network.allows(other.closed, start, walk.spots)
+    }
+  }
+
   closed = candidate.closed + [passage]
   route = try router.shortest_route(start, closed)
   Candidate { closed, route }

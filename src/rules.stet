@@ -153,6 +153,42 @@ pub spec fn are_two_ways(building: Building, start: Spot, first: [Spot], second:
       or are_different_exits(building, first[first.size - 1], second[second.size - 1]))
 }
 
+pub spec fn has_no_way_out(building: Building, start: Spot) -> Bool {
+  every walk: Walk { not is_escape(building, start, walk.spots) }
+}
+
+pub spec fn has_two_ways_out(building: Building, start: Spot) -> Bool {
+  any first: Walk {
+    any second: Walk { are_two_ways(building, start, first.spots, second.spots) }
+  }
+}
+
+pub spec fn is_shortest(building: Building, start: Spot, spots: [Spot]) -> Bool {
+  every other: Walk {
+    if is_escape(building, start, other.spots) {
+      centimetres(building, spots) <= centimetres(building, other.spots)
+    }
+  }
+}
+
+// The first is the shortest that leaves a second, and the second is the shortest that's left.
+pub spec fn are_shortest_two(
+  building: Building,
+  start: Spot,
+  first: [Spot],
+  second: [Spot],
+) -> Bool {
+  every a: Walk {
+    every b: Walk {
+      if are_two_ways(building, start, a.spots, b.spots) {
+        centimetres(building, first) < centimetres(building, a.spots)
+          or (centimetres(building, first) == centimetres(building, a.spots)
+            and centimetres(building, second) <= centimetres(building, b.spots))
+      }
+    }
+  }
+}
+
 type Side = left | right
 
 // How many squares to the right of someone at `from` another spot is. It's negative on their left.

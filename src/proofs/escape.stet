@@ -1,0 +1,92 @@
+// The definitions and lemmas that show why the search for two ways out misses none.
+part of escape
+
+spec fn Candidate.is_shortest(self, map: Network, start: Spot) -> Bool {
+  rules.is_route(map.building, start, @route)
+    and map.has_none_shorter(@closed, start, @route.length.units)
+}
+
+spec fn Pair.is_shortest(self, map: Network, start: Spot) -> Bool {
+  @first.is_shortest(map, start) and @second.is_shortest(map, start)
+}
+
+spec fn Pair.allows(self, map: Network, start: Spot, a: Walk, b: Walk) -> Bool {
+  map.allows(@first.closed, start, a.spots) and map.allows(@second.closed, start, b.spots)
+}
+
+spec fn passes(map: Network, walk: Walk, passage: Passage) -> Bool {
+  any spot in walk.spots { map.passage(spot) == passage }
+}
+
+// One of the choices allows any two walks that the pair does, unless both use the passage.
+spec fn Pair.is_split_into(
+  self,
+  choices: [Pair],
+  map: Network,
+  start: Spot,
+  passage: Passage,
+) -> Bool {
+  every a: Walk {
+    every b: Walk {
+      if @allows(map, start, a, b) and not (passes(map, a, passage) and passes(map, b, passage)) {
+        any choice in choices { choice.allows(map, start, a, b) }
+      }
+    }
+  }
+}
+
+// Two ways out never both use a staircase, nor an exit where no stairs are needed.
+proof fn only_one_can_use(map: Network, start: Spot, shared: [Passage]) {
+  require every passage in shared {
+    passage is :staircase(_) or not rules.needs_stairs(map.building, start)
+  }
+
+  claim every passage in shared {
+    every a: Walk {
+      every b: Walk {
+        if rules.are_two_ways(map.building, start, a.spots, b.spots) {
+          not (passes(map, a, passage) and passes(map, b, passage))
+        }
+      }
+    }
+  } by {
+    if rules.are_two_ways(map.building, start, a.spots, b.spots) {
+      two_ways_differ(map, start, a, b, passage)
+    }
+  }
+}
+
+proof fn two_ways_differ(map: Network, start: Spot, a: Walk, b: Walk, passage: Passage) {
+  require passage is :staircase(_) or not rules.needs_stairs(map.building, start)
+  require rules.are_two_ways(map.building, start, a.spots, b.spots)
+  claim not (passes(map, a, passage) and passes(map, b, passage))
+
+  network.tells_exits_apart(map, a.spots[a.spots.size - 1], b.spots[b.spots.size - 1])
+  prove every i in 0..a.spots.size - 1 { rules.can_step(map.building, a.spots[i], a.spots[i + 1]) }
+  prove every i in 0..b.spots.size - 1 { rules.can_step(map.building, b.spots[i], b.spots[i + 1]) }
+}
+
+proof fn best_is_shortest(map: Network, start: Spot, pairs: [Pair], best: Int) {
+  require 0 <= best < pairs.size
+  require every pair in pairs { pair.is_shortest(map, start) }
+  require every pair in pairs {
+    pairs[best].first.route.length < pair.first.route.length
+      or (pairs[best].first.route.length == pair.first.route.length
+        and pairs[best].second.route.length <= pair.second.route.length)
+  }
+
+  require every a: Walk {
+    every b: Walk {
+      if rules.are_two_ways(map.building, start, a.spots, b.spots) {
+        any pair in pairs { pair.allows(map, start, a, b) }
+      }
+    }
+  }
+
+  claim rules.are_shortest_two(
+    map.building,
+    start,
+    pairs[best].first.route.spots,
+    pairs[best].second.route.spots,
+  )
+}
