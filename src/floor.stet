@@ -103,6 +103,15 @@ pub spec fn spreads_from(start: Point, points: [Point]) -> Bool {
 
 // Names and posters go when the floor or the wall that they're on does.
 pub fn Floor.paint(edit self, squares: [(Point, Tile)]) {
+  claim @name == old @name
+  claim every point: Point {
+    if squares.any(square => square.0 == point) {
+      squares.has((point, @tile(point)))
+    } else {
+      @tile(point) == (old self).tile(point)
+    }
+  }
+
   posters = replace(edit @posters, [])
   for (point, tile) in squares {
     if tile is :outside { _ = @tiles.swap_remove(point) } else { @tiles[point] = tile }

@@ -4,6 +4,8 @@ import ./directions
 import ./escape
 import ./floor { Floor, Letter, Poster, Tile }
 import ./geometry { Area, Point }
+import ./poster_rules
+import ./rules
 import ./survey
 import ./turning { page_direction, page_point }
 import ./walking { Route, Router }
@@ -38,6 +40,24 @@ pub data Sheet {
 
 // Every poster in the building, from the lowest floor up.
 pub fn all(edit router: Router) -> List<Sheet> {
+  claim identical(router.building, old router.building)
+  claim result.size == router.building.floors.sum(floor => floor.posters.size)
+  claim every level, floor in router.building.floors {
+    every poster in floor.posters {
+      any sheet in result {
+        poster_rules.is_sheet_of(sheet, router.building, level, poster)
+      }
+    }
+  }
+
+  claim every sheet in result {
+    any level, floor in router.building.floors {
+      any poster in floor.posters {
+        poster_rules.is_sheet_of(sheet, router.building, level, poster)
+      }
+    }
+  }
+
   var sheets = List<Sheet>()
   for level, floor in copy router.building.floors {
     for poster in floor.posters { sheets.push(Sheet.new(edit router, level, poster)) }
@@ -50,6 +70,7 @@ fn Sheet.new(edit router: Router, level: Size, poster: Poster) -> Sheet {
   proved require level < router.building.floors.size
   proved require router.building.floors[level].can_hang(poster)
   claim identical(router.building, old router.building)
+  claim poster_rules.is_sheet_of(result, router.building, level, poster)
 
   reader = Spot { level, point: poster.reader }
   routes = escape.find(edit router, reader).routes()
@@ -59,15 +80,31 @@ fn Sheet.new(edit router: Router, level: Size, poster: Poster) -> Sheet {
     reader,
     landing: survey.landing_of(building.floors[level].value, poster),
     here: Plan.new(building, level, poster, routes),
-    onward: levels_walked(building, routes)
-      .filter(other => other != level)
-      .map(other => Plan.new(building, other, poster, routes)),
-    instructions: List.filled_by(routes.size, index => Instructions {
-      rank: Rank.all[index],
-      length: routes[index].length,
-      sentences: directions.describe(building, routes[index], poster),
-    }),
+    onward: onward_plans(building, level, poster, routes),
+    instructions: instructions(building, poster, routes),
   }
+}
+
+fn onward_plans(building: Building, level: Int, poster: Poster, routes: [Route]) -> List<Plan> {
+  claim poster_rules.are_onward_plans(result, building, level, poster, routes)
+
+  levels_walked(building, routes)
+    .filter(other => other != level)
+    .map(other => Plan.new(building, other, poster, routes))
+}
+
+fn instructions(building: Building, poster: Poster, routes: [Route]) -> List<Instructions> {
+  proved require every route in routes {
+    rules.is_escape_from_poster(building, poster, route.spots)
+  }
+
+  claim poster_rules.are_instructions(result, poster, routes)
+
+  List.filled_by(routes.size, index => Instructions {
+    rank: Rank.all[index],
+    length: routes[index].length,
+    sentences: directions.describe(building, routes[index], poster),
+  })
 }
 
 pub fn Sheet.place(self) -> Text {
@@ -80,15 +117,23 @@ pub fn Sheet.place(self) -> Text {
 
 // A floor that the routes only pass on the stairs isn't worth a plan.
 fn levels_walked(building: Building, routes: [Route]) -> List<Int> {
+  claim every level: Int {
+    result.has(level) == poster_rules.is_walked(building, level, routes)
+  }
+
   var levels = List<Int>()
-  for spot in routes.flat_map(route => route.spots) {
-    if building.tile(spot) is not :stairs(_) { levels.push_unique(spot.level) }
+  for route in routes {
+    for spot in route.spots {
+      if building.tile(spot) is not :stairs(_) { levels.push_unique(spot.level) }
+    }
   }
 
   levels
 }
 
 fn Plan.new(building: Building, level: Int, poster: Poster, routes: [Route]) -> Plan {
+  claim poster_rules.is_plan_of(result, building, level, poster, routes)
+
   Plan {
     floor: page_floor(poster, building.floors[level].value),
     stretches: stretches_on(level, routes).map(stretch => {
@@ -99,18 +144,32 @@ fn Plan.new(building: Building, level: Int, poster: Poster, routes: [Route]) -> 
 
 // The parts of the routes that are on one floor, in the drawing's coordinates.
 pub fn stretches_on(level: Int, routes: [Route]) -> List<Stretch> {
+  claim poster_rules.shows_routes(unturned, result, level, routes)
+
   var stretches = List<Stretch>()
   for index, route in routes {
-    for spots in route.spots.chunks_by(spot => spot.level) {
-      if spots[0].level != level { continue }
-      stretches.push(Stretch { rank: Rank.all[index], points: spots.map(spot => spot.point) })
+    for start, spot in route.spots {
+      if spot.level != level or (start > 0 and route.spots[start - 1].level == level) { continue }
+      stretches.push(Stretch { rank: Rank.all[index], points: points_on_floor(route, start) })
     }
   }
 
   stretches
 }
 
+// To a reader at the origin who faces north, the page's coordinates are the drawing's.
+const unturned = Poster { reader: Point { x: 0, y: 0 }, facing: :north }
+
+// The route's squares from `start` until it ends or leaves that floor.
+fn points_on_floor(route: Route, start: Size) -> List<Point> {
+  rest = route.spots[start..]
+  count = rest.find_where(spot => spot.level != rest[0].level) else rest.size
+  rest[..count].map(spot => spot.point)
+}
+
 fn page_floor(poster: Poster, floor: Floor) -> Floor {
+  claim poster_rules.shows_floor(poster, result, floor)
+
   var turned = Floor.new(floor.name)
   turned.paint(
     floor.tiles.map((point, tile) => (page_point(poster, point), page_tile(poster, tile)))

@@ -1,0 +1,161 @@
+// What a poster has to show, for the claims. This shares nothing with the code that turns one.
+import ./building { Building }
+import ./escape { Escape }
+import ./floor { Floor, Poster, Tile }
+import ./geometry { Direction, Point }
+import ./rules
+import ./sheet { Instructions, Plan, Sheet, Stretch }
+import ./walking { Route }
+
+// Going `x` squares right and `y` down on the page is going `east` and `south` on the drawing, for
+// a reader who faces this way. Up is ahead, and right is their right.
+spec fn means(facing: Direction, x: Int, y: Int, east: Int, south: Int) -> Bool {
+  (ahead, right) = (-y, x)
+  match facing {
+    :north => ahead == -south and right == east
+    :east => ahead == east and right == south
+    :south => ahead == south and right == -east
+    :west => ahead == -east and right == -south
+  }
+}
+
+// A square of the page stands for a point of the drawing. The reader is at the page's (0, 0).
+pub spec fn stands_for(poster: Poster, square: Point, point: Point) -> Bool {
+  means(poster.facing, square.x, square.y, point.x - poster.reader.x, point.y - poster.reader.y)
+}
+
+pub spec fn shows_tile(poster: Poster, shown: Tile, tile: Tile) -> Bool {
+  if tile is :one_way_door(way) {
+    shown is :one_way_door(arrow) and means(poster.facing, arrow.dx, arrow.dy, way.dx, way.dy)
+  } else {
+    shown == tile
+  }
+}
+
+// Every square of the floor is there, in its place for this reader, and nothing else is.
+pub spec fn shows_floor(poster: Poster, shown: Floor, floor: Floor) -> Bool {
+  shown.name == floor.name
+    and (every point, tile in floor.tiles {
+      any square: Point {
+        stands_for(poster, square, point) and shows_tile(poster, shown.tile(square), tile)
+      }
+    })
+    and every square: Point {
+      shown.tile(square) is :outside
+        or any point, _ in floor.tiles { stands_for(poster, square, point) }
+    }
+}
+
+// The route comes onto this floor at its spot number `start`, or begins there.
+pub spec fn arrives(route: Route, level: Int, start: Int) -> Bool {
+  0 <= start < route.spots.size
+    and route.spots[start].level == level
+    and (start == 0 or route.spots[start - 1].level != level)
+}
+
+// The route stays on this floor for `count` spots from `start`, and no more.
+pub spec fn stays(route: Route, level: Int, start: Int, count: Int) -> Bool {
+  arrives(route, level, start)
+    and 0 < count <= route.spots.size - start
+    and (every i in 0..count { route.spots[start + i].level == level })
+    and (start + count == route.spots.size or route.spots[start + count].level != level)
+}
+
+pub spec fn traces(poster: Poster, stretch: Stretch, route: Route, level: Int, start: Int) -> Bool {
+  stays(route, level, start, stretch.points.size) and every i, square in stretch.points {
+    stands_for(poster, square, route.spots[start + i].point)
+  }
+}
+
+// Each part of a route on this floor has a line of that route's rank, and there are no other lines.
+pub spec fn shows_routes(
+  poster: Poster,
+  stretches: [Stretch],
+  level: Int,
+  routes: [Route],
+) -> Bool {
+  (every index, route in routes {
+    every start in 0..route.spots.size {
+      if arrives(route, level, start) {
+        any stretch in stretches {
+          Int(stretch.rank) == index and traces(poster, stretch, route, level, start)
+        }
+      }
+    }
+  })
+    and every stretch in stretches {
+      Int(stretch.rank) < routes.size and any start: Int {
+        traces(poster, stretch, routes[Int(stretch.rank)], level, start)
+      }
+    }
+}
+
+pub spec fn is_plan_of(
+  plan: Plan,
+  building: Building,
+  level: Int,
+  poster: Poster,
+  routes: [Route],
+) -> Bool {
+  opaque
+  0 <= level < building.floors.size
+    and shows_floor(poster, plan.floor, building.floors[level].value)
+    and shows_routes(poster, plan.stretches, level, routes)
+}
+
+// A route steps off the stairs on this floor.
+pub spec fn is_walked(building: Building, level: Int, routes: [Route]) -> Bool {
+  any route in routes {
+    any spot in route.spots {
+      spot.level == level and building.tile(spot) is not :stairs(_)
+    }
+  }
+}
+
+// There's a plan of each floor that's walked, apart from the reader's own, and of no other.
+pub spec fn are_onward_plans(
+  plans: [Plan],
+  building: Building,
+  level: Int,
+  poster: Poster,
+  routes: [Route],
+) -> Bool {
+  opaque
+  (every other: Int {
+    if other != level and is_walked(building, other, routes) {
+      any plan in plans { is_plan_of(plan, building, other, poster, routes) }
+    }
+  })
+    and every plan in plans {
+      any other: Int {
+        other != level
+          and is_walked(building, other, routes)
+          and is_plan_of(plan, building, other, poster, routes)
+      }
+    }
+}
+
+pub spec fn are_instructions(
+  instructions: [Instructions],
+  poster: Poster,
+  routes: [Route],
+) -> Bool {
+  opaque
+  instructions.size == routes.size and every index, told in instructions {
+    Int(told.rank) == index
+      and told.length == routes[index].length
+      and told.sentences.size > 0
+      and rules.is_true_turn(told.sentences[0], routes[index].spots, poster.facing)
+  }
+}
+
+// The sheet shows the ways out from where this poster's reader stands, turned for that reader.
+pub spec fn is_sheet_of(sheet: Sheet, building: Building, level: Int, poster: Poster) -> Bool {
+  opaque
+  sheet.reader.level == level and sheet.reader.point == poster.reader and any ways: Escape {
+    ways.is_sound(building, sheet.reader)
+      and is_plan_of(sheet.here, building, level, poster, ways.routes())
+      and are_onward_plans(sheet.onward, building, level, poster, ways.routes())
+      and are_instructions(sheet.instructions, poster, ways.routes())
+  }
+}
