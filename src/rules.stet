@@ -163,6 +163,13 @@ pub spec fn has_two_ways_out(building: Building, start: Spot) -> Bool {
   }
 }
 
+pub spec fn is_within_limit(building: Building, start: Spot) -> Bool {
+  any walk: Walk {
+    is_escape(building, start, walk.spots)
+      and centimetres(building, walk.spots) <= building.limit.units
+  }
+}
+
 pub spec fn is_shortest(building: Building, start: Spot, spots: [Spot]) -> Bool {
   every other: Walk {
     if is_escape(building, start, other.spots) {

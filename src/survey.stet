@@ -1,9 +1,12 @@
 // Goes through a whole building, and finds what the cooperative should look at.
+part proofs/survey
+
 import graph
 import ./building { Building, Metres, Spot, show_metres }
 import ./escape
-import ./floor { Floor, Letter, Poster }
-import ./geometry { Point }
+import ./floor { Floor, Letter, Poster, spreads_from }
+import ./geometry { Point, is_beside }
+import ./rules { Walk }
 import ./walking { Router }
 
 pub type Ways = no_way | one_way | two_ways
@@ -41,21 +44,53 @@ pub type Survey {
   pub readonly shaded: Set<Spot> = Set(),
 }
 
+pub spec fn Ways.are_those_from(self, building: Building, spot: Spot) -> Bool {
+  opaque
+  (self is :no_way) == rules.has_no_way_out(building, spot)
+    and (self is :two_ways) == rules.has_two_ways_out(building, spot)
+}
+
+// Every square of floor is marked with the ways out that it has, and a place is shaded just when no
+// walk out from it is within the limit.
+pub spec fn Survey.is_true_of(self, building: Building) -> Bool {
+  opaque
+  every spot: Spot {
+    (if building.tile(spot) is :floor {
+      @ways.get(spot) is some(ways) and ways.are_those_from(building, spot)
+    })
+      and (if rules.can_stand(building, spot) {
+        @shaded.has(spot) != rules.is_within_limit(building, spot)
+      })
+  }
+}
+
 // `walk` is none for a place with no way out.
 pub fn is_beyond_limit(building: Building, walk: Metres?) -> Bool {
   if walk is some(length) { length > building.limit } else { true }
 }
 
 pub fn Survey.new(edit router: Router) -> Survey {
+  claim identical(router.building, old router.building)
+  claim result.is_true_of(router.building)
+
   building = router.building
   var survey = Survey {}
   for level, floor in building.floors {
-    for point in floor.points_in_reading_order() {
-      spot = Spot { level, point }
-      tile = floor.tile(point)
-      if tile is :wall | :elevator { continue }
-      if is_beyond_limit(building, router.distance(spot)) { survey.shaded.add(spot) }
-      if tile is :floor and not survey.ways.has(spot) { survey.add_room(edit router, spot) }
+    invariant identical(router.building, building) and survey.has_no_mistake(building)
+    invariant every spot: Spot {
+      if spot.level < level { survey.covers(building, spot) }
+    }
+
+    points = floor.points_in_reading_order()
+    for index, point in points {
+      invariant identical(router.building, building) and survey.has_no_mistake(building)
+      invariant every spot: Spot {
+        if spot.level < level or (spot.level == level and points[..index].has(spot.point)) {
+          survey.covers(building, spot)
+        }
+      }
+
+      survey.add_square(edit router, Spot { level, point })
     }
 
     survey.add_landings(building, level)
@@ -65,18 +100,43 @@ pub fn Survey.new(edit router: Router) -> Survey {
   survey
 }
 
+fn Survey.add_square(edit self, edit router: Router, spot: Spot) {
+  proved require @has_no_mistake(router.building)
+  claim identical(router.building, old router.building)
+  claim @has_no_mistake(router.building) and @covers(router.building, spot)
+  claim every other: Spot {
+    if (old self).covers(router.building, other) { @covers(router.building, other) }
+  }
+
+  tile = router.building.tile(spot)
+  if tile is :wall | :elevator { return }
+  if is_too_far(edit router, spot) { @shaded.add(spot) }
+  if tile is :floor and not @ways.has(spot) { @add_room(edit router, spot) }
+}
+
+fn is_too_far(edit router: Router, spot: Spot) -> Bool {
+  claim result != rules.is_within_limit(router.building, spot)
+
+  walk = router.distance(spot)
+  is_beyond_limit(router.building, walk)
+}
+
 // A room can be crossed without a door or stairs, so all its squares have as many ways out.
 fn Survey.add_room(edit self, edit router: Router, start: Spot) {
+  proved require router.building.tile(start) is :floor
+  claim identical(router.building, old router.building) and identical(@shaded, old @shaded)
+  claim @ways.has(start) and every spot, _ in old @ways { @ways.has(spot) }
+  claim every spot, ways in @ways {
+    (old @ways).get(spot) == ways or ways.are_those_from(router.building, spot)
+  }
+
   floor = router.building.floors[start.level]
   points = floor.patch(start.point)
   name = floor.room_name(points) else "An unnamed room"
   spots = points.map(point => Spot { ..start, point })
-  ways: Ways = match escape.find(edit router, start) {
-    :trapped => :no_way
-    :one_way(_) => :one_way
-    :two_ways(_, _) => :two_ways
-  }
-
+  ways = count_ways(edit router, start)
+  proof room_has_same_ways(router.building, start, points.keys(), points.size, ways)
+  prove every spot in spots { ways.are_those_from(router.building, spot) }
   for spot in spots { @ways[spot] = ways }
   if ways is :no_way { return @report(start, :no_way_out(name)) }
 
@@ -85,6 +145,27 @@ fn Survey.add_room(edit self, edit router: Router, start: Spot) {
   if ways is :one_way { @report(spots[farthest], :one_way_out(name)) }
   if is_beyond_limit(router.building, walks[farthest]) {
     @report(spots[farthest], :too_far(name, walks[farthest]))
+  }
+}
+
+fn count_ways(edit router: Router, start: Spot) -> Ways {
+  claim result.are_those_from(router.building, start)
+
+  match escape.find(edit router, start) {
+    :trapped => :no_way
+    :one_way(only) => {
+      prove rules.is_escape(router.building, start, Walk { spots: only.spots }.spots)
+      :one_way
+    }
+    :two_ways(first, second) => {
+      prove rules.are_two_ways(
+        router.building,
+        start,
+        Walk { spots: first.spots }.spots,
+        Walk { spots: second.spots }.spots,
+      )
+      :two_ways
+    }
   }
 }
 

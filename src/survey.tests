@@ -81,3 +81,28 @@ test "every square has the ways out and the shading that its own routes give" (
     }
   }
 }
+
+test "the list has each room's problems, once, with its longest walk" (seed: u64, limit: u8) {
+  building = Building { ..random_building(seed), limit: Length(1) * (1 + Int(limit) % 20) }
+  found = survey_of(building).findings
+  var router = Router.new(building)
+  name = "An unnamed room"
+  for level, floor in building.floors {
+    for point in floor.tiles.keys().filter(point => floor.tile(point) is :floor) {
+      room = floor.patch(point).map(part => Spot { level, point: part })
+      var expected: List<Problem> = match escape.find(edit router, Spot { level, point }) {
+        :trapped => [:no_way_out(name)]
+        :one_way(_) => [:one_way_out(name)]
+        :two_ways(_, _) => []
+      }
+
+      walks = room.filter_map(spot => router.distance(spot))
+      if walks.max() is some(longest) and longest > building.limit {
+        expected.push(:too_far(name, longest))
+      }
+
+      expect found.filter(finding => room.has(finding.spot)).map(finding => finding.problem)
+        == expected
+    }
+  }
+}
