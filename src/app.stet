@@ -4,6 +4,7 @@ import ./building { Building, End, Spot, parse_length, show_metres }
 import ./escape { Escape }
 import ./floor { Floor, Letter, Poster, Tile }
 import ./geometry { Area, Direction, Point, opposite, right_of }
+import ./poster_rules
 import ./sheet { Sheet }
 import ./survey { Survey }
 import ./walking { Router }
@@ -42,6 +43,15 @@ pub type App {
   past: List<Frozen<Version>> = [],
   undone: List<Frozen<Version>> = [],
 }
+  // The marks, the shading and the routes are those of the drawing as it is now.
+  claim identical(@router.building, @building)
+  claim @survey.is_true_of(@building) and @escape.is_sound(@building, @cursor)
+
+  // The drawing never changes unless its revision does, which is how main knows to save it.
+  claim every method {
+    @revision > old @revision
+      or (@revision == old @revision and identical(@building, old @building))
+  }
 
 // `cursor` is where the change was made, so that undoing it can be seen.
 data Version { building: Building, cursor: Spot }
@@ -103,7 +113,8 @@ fn App.show(edit self, version: Version) {
   @survey = Frozen.of(Survey.new(edit @router))
 
   // The floor that the cursor was on may be the one that has just gone.
-  @go_to(Spot { ..version.cursor, level: min(version.cursor.level, @building.floors.size - 1) })
+  @cursor = Spot { ..version.cursor, level: min(version.cursor.level, @building.floors.size - 1) }
+  @escape = escape.find(edit @router, @cursor)
 }
 
 fn App.change_floor(edit self, change: fn(edit Floor)) {
@@ -292,6 +303,10 @@ pub fn App.preview(edit self) {
   @mode = :previewing(Frozen.of(sheets), nearest)
 }
 
-pub fn App.sheets(edit self) -> List<Sheet> { sheet.all(edit @router) }
+pub fn App.sheets(edit self) -> List<Sheet> {
+  claim poster_rules.are_sheets_of(result, @building)
+
+  sheet.all(edit @router)
+}
 
 pub const no_posters = "There are no posters yet. Move next to a wall, and press p."

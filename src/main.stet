@@ -11,6 +11,7 @@ import ./app { App }
 import ./building { Building }
 import ./plan_file
 import ./poster_page
+import ./poster_rules
 import ./view
 
 // Draws a building and its escape posters. FOLDER holds plan.json and posters.html, and is made if
@@ -54,6 +55,10 @@ fn autosave(folder: Path, edit state: State) {
 }
 
 fn print_posters(folder: Path, edit editor: App) {
+  claim before poster_page.document(printed) {
+    poster_rules.are_sheets_of(printed, (old editor).building)
+  }
+
   sheets = editor.sheets()
   if sheets.is_empty() {
     editor.notice = app.no_posters

@@ -159,3 +159,18 @@ pub spec fn is_sheet_of(sheet: Sheet, building: Building, level: Int, poster: Po
       and are_instructions(sheet.instructions, poster, ways.routes())
   }
 }
+
+// Every poster has its sheet, and there are no others.
+pub spec fn are_sheets_of(sheets: [Sheet], building: Building) -> Bool {
+  sheets.size == building.floors.sum(floor => floor.posters.size)
+    and (every level, floor in building.floors {
+      every poster in floor.posters {
+        any sheet in sheets { is_sheet_of(sheet, building, level, poster) }
+      }
+    })
+    and every sheet in sheets {
+      any level, floor in building.floors {
+        any poster in floor.posters { is_sheet_of(sheet, building, level, poster) }
+      }
+    }
+}

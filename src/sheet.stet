@@ -41,22 +41,7 @@ pub data Sheet {
 // Every poster in the building, from the lowest floor up.
 pub fn all(edit router: Router) -> List<Sheet> {
   claim identical(router.building, old router.building)
-  claim result.size == router.building.floors.sum(floor => floor.posters.size)
-  claim every level, floor in router.building.floors {
-    every poster in floor.posters {
-      any sheet in result {
-        poster_rules.is_sheet_of(sheet, router.building, level, poster)
-      }
-    }
-  }
-
-  claim every sheet in result {
-    any level, floor in router.building.floors {
-      any poster in floor.posters {
-        poster_rules.is_sheet_of(sheet, router.building, level, poster)
-      }
-    }
-  }
+  claim poster_rules.are_sheets_of(result, router.building)
 
   var sheets = List<Sheet>()
   for level, floor in copy router.building.floors {
