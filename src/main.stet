@@ -28,7 +28,15 @@ const time_to_stop = 5s
 type Failure { message: LogLine }
 type State { app: App, saved_revision: Int = 0 }
 
+// Nothing is written until the folder is ours alone, and its plan has been read or found missing.
+claim before io.save(_, _) { io.lock returned _ and load returned _ }
+claim never uses files except [io.make_folders, io.lock, io.read, io.save]
+
 fn load(folder: Path) -> Building {
+  claim if succeeds {
+    plan_file.decode returned _ or io.read failed io.Error { reason: :missing, .. }
+  }
+
   contents = io.read("{folder}/plan.json") catch e {
     if e.reason is :missing { return Building.new() }
     fail Failure { message: "can't read the plan: {e}" }
@@ -42,6 +50,9 @@ fn load(folder: Path) -> Building {
 fn State.is_saved(self) -> Bool { @saved_revision == @app.revision }
 
 fn State.save(edit self, folder: Path) {
+  // A drawing counts as saved only once it has been written.
+  claim if succeeds { io.save returned _ } else { @saved_revision == old @saved_revision }
+
   io.save("{folder}/plan.json", plan_file.encode(@app.building))
   @saved_revision = @app.revision
   @app.save_problem = none

@@ -2,7 +2,7 @@
 import sockets { FakeSignals }
 import system { FakeDisk, FakeEnv, FakeLog, FakeStdin, FakeStdout }
 import unix { FakeTerminal }
-import ./samples { sketch }
+import ./samples { example_plan, sketch }
 
 with Env = FakeEnv { vars: Map(), arguments: ["house"] },
   Fs, Disk, FileInfo, FileControl = FakeDisk.new(),
@@ -73,4 +73,37 @@ test "a file that isn't a plan is left alone" {
 test "it says so if there's no terminal" {
   Terminal.attached = false
   expect main() == 1 and Log.lines.any(line => line.contains("can't use the terminal"))
+}
+
+test "a plan that can't be read is left alone" {
+  Fs.files["house/plan.json"] = copy example_plan
+  Fs.denied = ["house/plan.json"]
+  Stdin.after(1s, "wq")
+  expect main() == 1 and Log.lines.any(line => line.contains("can't read the plan"))
+  expect Fs.files["house/plan.json"] == example_plan
+}
+
+test "each kind of change is saved, even if it's the only one" {
+  run_as_written()
+  Fs.files["house/plan.json"] = copy plan_file.encode(sketch(["###|..*"])).bytes
+  (keys, saved) = each(
+    ("jnHall\r"[..], `"Hall"`[..]),
+    ("jpk", `"north"`),
+    ("a", `"Floor 1"`),
+    ("b", `"Basement 1"`),
+    ("mf!\r", `"Floor 0!"`),
+    ("mbQuay\r", `"Quay"`),
+    ("ml12\r", `"limit_metres": 12.00`),
+    ("ms2\r", `"square_metres": 2.00`),
+    ("mw3\r", `"flight_metres": 3.00`),
+  )
+  Stdin.after(1s, "{keys}q")
+  expect main() == 0 and io.read_text("house/plan.json").contains(saved)
+}
+
+test "undoing a change that was already saved is saved too" {
+  run_as_written()
+  Stdin.after(1s, "wld")
+  Stdin.after(2s, "uq")
+  expect main() == 0 and has_saved("#")
 }

@@ -47,3 +47,23 @@ test "a damaged plan is read or refused" (position: u16, byte: u8) {
   contents[Int(position) % contents.size] = byte
   _ = decode(contents) catch _ {}
 }
+
+// A room of one square, with its top left corner here.
+fn closet(corner: Point, facing: Direction, name: Str) -> Building {
+  var floor = Floor.new(name)
+  middle = Point { x: corner.x + 1, y: corner.y + 1 }
+  floor.draw_room(Area.between(corner, Point { x: corner.x + 2, y: corner.y + 2 }))
+  floor.label(middle, name)
+  floor.hang(Poster { reader: middle, facing })
+  Building { floors: [Frozen.of(floor)], limit: 12.5, square: 0.35, flight: 7 }
+}
+
+test "names, posters and measures read back, wherever the drawing starts" (
+  x: i8,
+  y: i8,
+  facing: Direction,
+  name: Text,
+) {
+  expect decode(encode(closet(Point { x, y }, facing, name)))
+    == closet(Point { x: 0, y: 0 }, facing, name)
+}
