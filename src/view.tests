@@ -123,6 +123,56 @@ test "a poster beside a door is previewed with the turn toward it" {
   expect play("klpj\r", sketch(["###..|####+|*...."])).1.contains("Turn left.")
 }
 
+// Stair A is through a door, and stair B through a one-way door.
+const two_stairs: List<Str> = ["|A*....B", "#######|A..#..B|##+#^##|%.....#|#######"]
+
+// The rows are on the screen one below the other, and lined up.
+fn expect_picture(screen: Str, rows: [Str]) {
+  lines = screen.lines()
+  top = lines.find_where(line => line.contains(rows[0])) else panic("a row is missing")
+  indent = lines[top].cut_text(rows[0]).0.char_count()
+  for index, row in rows {
+    expect lines[top + index].char_list()[indent..][..row.char_count()] == row.char_list()
+  }
+}
+
+test "the editor shows both routes, and the room that has only one" {
+  building = sketch(two_stairs)
+  expect_picture(play(">j", building).1, [
+    "≡A← ← ██1•1•≡B",
+    "████[]██↑↑████",
+    "><· ↑ · ·•· ██",
+  ])
+}
+
+test "a preview turns its stairs, doors and both routes, and gives each route its own words" {
+  screen = play(">jpj\r", sketch(two_stairs)).1
+  expect_picture(screen, [
+    "██████P↑██████",
+    "██· ·•/\\↓ · ><",
+    "████↓↓██[]████",
+    "≡B·•·•██→ → ≡A",
+  ])
+  expect_picture(screen, [
+    "First route, 14 m",
+    "Turn right.",
+    "Follow the line 5 m to stair A.",
+    "Go down 1 floor, to Floor 0.",
+    "Follow the line 1 m to the exit.",
+    " ",
+    "Second route, 18 m",
+    "Turn left.",
+    "Follow the line 5 m to stair B.",
+    "Go down 1 floor, to Floor 0.",
+    "Follow the line 5 m to the exit.",
+  ])
+}
+
+test "a preview says so if there's one way out, or none" {
+  expect screen_after("{corridor_keys}pk\r").contains("No second route")
+  expect screen_after("rLjjrkhhpk\r").contains("No way out from here")
+}
+
 test "the help fits on the screen, and keeps a selection" {
   expect screen_after("?").contains(each("take down a poster", "saved as you go."))
   expect drawn(" l?d{escape_key}w") == drawn(" lw")
