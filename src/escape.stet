@@ -51,6 +51,7 @@ pub fn find(edit router: Router, start: Spot) -> Escape {
   var pairs: List<Pair> = [Pair { first: unrestricted, second: unrestricted }]
   while pairs.find_min_by(pair => (pair.first.route.length, pair.second.route.length))
       is some(best) {
+    // Each route is the shortest that its closed passages allow.
     invariant every pair in pairs { pair.is_shortest(router.network.value, start) }
 
     // However the place can be left in two ways, a pair that's still to be tried allows it.
@@ -85,7 +86,6 @@ pub fn find(edit router: Router, start: Spot) -> Escape {
 fn has_level_exit(edit router: Router, start: Spot) -> Bool {
   claim result != rules.needs_stairs(router.building, start)
 
-  prove every letter: Letter { every_staircase[letter - 'A'] == :staircase(letter) }
   prove every spot: Spot {
     router.network.is_open(every_staircase, spot) == (router.building.tile(spot) is not :stairs(_))
   }

@@ -69,7 +69,6 @@ pub fn Floor.patch(self, start: Point) -> Set<Point> {
         and found[done] == here
         and patch.keys() == found
         and patch.has(start)
-      invariant every point in found { @tile(point) == tile }
       invariant spreads_from(start, found)
       invariant every point in found[..done] { @has_all_beside(patch, point, tile) }
       invariant every seen in neighbors[..index] {

@@ -160,12 +160,6 @@ fn add_steps(
     target = nodes.get(to) else panic("a move ends where a person can stand")
     arrivals[target].push(Arrival { from: node, centimetres: centimetres(building, move) })
   }
-
-  prove every to: Spot {
-    if rules.can_step(building, from, to) {
-      any move in all_moves { rules.is_move(move, from, to) }
-    }
-  }
 }
 
 fn standing_spots(building: Building) -> List<Spot> {
@@ -176,10 +170,6 @@ fn standing_spots(building: Building) -> List<Spot> {
 
   var spots = List<Spot>()
   for level, floor in building.floors {
-    invariant every spot: Spot {
-      if spot.level < level and rules.can_stand(building, spot) { spots.has(spot) }
-    }
-
     for point, tile in floor.tiles {
       invariant every spot: Spot {
         if rules.can_stand(building, spot)
@@ -201,8 +191,6 @@ fn name_exits(building: Building, spots: [Spot]) -> Map<Spot, Spot> {
 
   var names = Map<Spot, Spot>()
   for spot in spots {
-    invariant names_each_exit(building, names)
-
     if building.tile(spot) is not :exit or names.has(spot) { continue }
     name_exit(edit names, building, spot)
   }
@@ -297,6 +285,7 @@ fn search(arrivals: [List<Arrival>], is_goal: [Bool], is_closed: [Bool]) -> List
   }
 
   while queue.pop((a, b) => a.0 < b.0) is some((rest, node)) {
+    // Each length is that of a real walk, and a node that could shorten another's is in the queue.
     invariant is_justified(arrivals, is_goal, is_closed, left)
     invariant every other in 0..arrivals.size {
       is_settled(arrivals, is_closed, left, other) or is_queued(queue.items(), left, other)

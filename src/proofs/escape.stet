@@ -62,8 +62,6 @@ proof fn two_ways_differ(map: Network, start: Spot, a: Walk, b: Walk, passage: P
   claim not (passes(map, a, passage) and passes(map, b, passage))
 
   network.tells_exits_apart(map, a.spots[a.spots.size - 1], b.spots[b.spots.size - 1])
-  prove every i in 0..a.spots.size - 1 { rules.can_step(map.building, a.spots[i], a.spots[i + 1]) }
-  prove every i in 0..b.spots.size - 1 { rules.can_step(map.building, b.spots[i], b.spots[i + 1]) }
 }
 
 proof fn best_is_shortest(map: Network, start: Spot, pairs: [Pair], best: Int) {

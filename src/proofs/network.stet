@@ -157,7 +157,6 @@ proof fn no_walk_is_shorter(
 
   last = spots.size - 1
   if last > 0 {
-    prove rules.can_step(network.building, spots[last - 1], spots[last])
     if network.centimetres_left(walks, spots[last - 1]) is some(before) {
       no_walk_is_shorter(network, closed, walks, spots[..last], before)
     }
@@ -182,9 +181,7 @@ proof fn walk_can_be_finished(
   claim network.has_walk_within(closed, spots[0], total)
 
   here = spots[spots.size - 1]
-  if network.building.tile(here) is :exit {
-    prove network.allows(closed, spots[0], rules.Walk { spots }.spots)
-  } else {
+  if network.building.tile(here) is not :exit {
     prove every to: Spot {
       if rules.can_step(network.building, here, to)
           and network.centimetres_left(walks, to) is some(after)
@@ -230,16 +227,7 @@ proof fn patch_is_one_exit(building: Building, start: Spot, points: [Point], cou
     is_same_exit(building, Spot { ..start, point: points[at] }, start)
   }
 
-  if count > 0 {
-    patch_is_one_exit(building, start, points, count - 1)
-    spec last = Spot { ..start, point: points[count - 1] }
-    prove every earlier in 0..count - 1 {
-      if is_beside(points[earlier], last.point) {
-        rules.exits_touch(building, Spot { ..start, point: points[earlier] }, last)
-          and rules.exits_touch(building, last, Spot { ..start, point: points[earlier] })
-      }
-    }
-  }
+  if count > 0 { patch_is_one_exit(building, start, points, count - 1) }
 }
 
 // Two exit squares are in the same passage just when they're in the same exit.
@@ -248,9 +236,10 @@ pub proof fn tells_exits_apart(network: Network, a: Spot, b: Spot) {
   claim (network.passage(a) != network.passage(b))
     == rules.are_different_exits(network.building, a, b)
 
-  // These steps keep the search short.
-  prove network.exit_names.get(a) is some(name) and network.passage(a) == :exit(name)
-  prove network.exit_names.get(b) is some(name) and network.passage(b) == :exit(name)
+  // Each square's passage is its exit's name.
+  prove every spot in [a, b] {
+    network.exit_names.get(spot) is some(name) and network.passage(spot) == :exit(name)
+  }
 
   names_tell_exits_apart(network.building, network.exit_names, a, b)
 }

@@ -52,8 +52,6 @@ proof fn two_ways_extend(building: Building, a: Spot, b: Spot, first: Walk, seco
   claim rules.has_two_ways_out(building, a)
 
   neighbor_has_a_way(building, b, a)
-  escape_extends(building, a, b, first)
-  escape_extends(building, a, b, second)
   prove rules.are_two_ways(building, a, led_in(a, first).spots, led_in(a, second).spots)
 }
 
@@ -79,7 +77,7 @@ proof fn neighbor_has_same_ways(building: Building, a: Spot, b: Spot, ways: Ways
   neighbor_has_a_way(building, a, b)
   neighbor_has_a_way(building, b, a)
   neighbor_has_two_ways(building, a, b)
-  neighbor_has_two_ways(building, b, a)
+  neighbor_has_two_ways(building, b, a)  // Either square can be reached from the other.
 }
 
 // The first `count` squares of a room have as many ways out as the one that it was found from.
