@@ -189,6 +189,8 @@ fn expect_page(page: Page, building: Building, level: Size, poster: Poster, rout
     expect_floor(page, plan, poster, building.floors[levels[index]].value)
   }
 
+  place = building.floors[level].name
+  expect page.shapes.any(text => text.words.split_text(" · ").last()?.cut(',').0 == place)
   expect_routes(page, building, levels, poster, routes)
   expect_mark(page)
   expect_room_for_plans(page)
