@@ -44,19 +44,41 @@ Each route's directions begin with a turn, on the printed page and in the previe
 Only the first turn is put into words. After that, the reader follows the line.
 
 ## What's proved
-- Every route that the search returns starts where it was asked to, goes one square or one flight at a time, stays out of walls, and ends at an exit.
-- No such route enters an elevator, or passes a one-way door except along its arrow.
-- A second route never steps on a staircase that the first one steps on.
+The proofs hold for every drawing. They say what an answer is, and not that the program never crashes or hangs before it has one. They use the definitions in `src/rules.stet` and `src/poster_rules.stet`.
+
+**Routes**
+- Every route starts where it was asked to, goes one square or one flight at a time, stays out of walls, and ends at the first exit that it steps on.
+- No route enters an elevator, or passes a one-way door except along its arrow.
+- A second route never steps on a staircase that the first one steps on. From a place that needs no stairs, they end at different exits.
+- A place gets no route only if no walk leads out, and just one only if it has no two separate ones.
+- A lone route is the shortest. Of two, the first is the shortest that leaves a second, and the second is the shortest that's left.
+- A route's length, and the moves that its sentences are made from, are those of its own squares.
+
+**The editor**
+- Every square of floor is counted as having the ways out that it really has. A place is counted as beyond the limit just when no walk out is within it.
+- Those counts, the routes from the cursor and the posters that `P` lays out are always for the drawing as it is now.
 - Every poster's reader stands on floor, with a wall straight ahead.
-- The turn that posters use puts straight ahead up on the page, never mirrors the plan, and turns arrows with it.
+
+**Posters**
+- Each poster gets one sheet, with the routes from where its reader stands.
+- A sheet has a plan of the reader's floor, and of each other floor where a route steps off the stairs. Each plan has all of that floor's squares and no others, with up straight ahead of the reader and right on their right. One-way doors turn with it.
+- A plan's lines are just the parts of the routes on that floor, turned the same way, each marked as first or second like its route's length and directions.
 - A route's directions begin with one of the three turns. They name a side only if the route's first sideways step is to that side, and say "Turn around." only if it starts straight back from the wall.
+
+**Saving**
+- No file is written until the folder is locked, and the plan has been read or found to be missing.
+- Every change to the drawing gives it a new revision number, and a save that fails doesn't count that revision as saved.
 - Each kind of square is saved as a symbol that reads back as the same kind.
 
 ## What's only tested
-- That routes are found whenever they exist, and are the shortest. They're compared with an exhaustive search on random buildings.
-- The distances, the marks on rooms, the shading and the list of problems.
-- Whether a route that starts back from the wall gets a side or "Turn around." The whole rule is compared with the turned plan, wherever a poster can hang in the example and in random buildings.
-- The sentences after the first, and putting the routes and their words on the page and the screen, turned for the reader.
-- The keys, undo, loading and saving, and a tower of 20 floors in the built program.
+The proofs stop at what a sheet or the screen has to show. Drawing it is only tested.
 
-How a browser breaks `posters.html` into pages isn't tested.
+- **The printed page.** Tests read `posters.html` back and compare it with the drawing: each plan's squares, stair letters and room names, the reader's mark, each route's lines, color, dashes and arrowheads, and every sentence. They do that for the example, and for a poster on every wall of random buildings. They count the exit signs, but don't check where those go.
+- **The words.** Whether a route that starts back from the wall gets a side or "Turn around.", the sentences after the first, the rounding of lengths, and which landing a poster is on.
+- **The screen.** Its marks, shading, routes and preview are compared with a few fixed pictures. The list of problems is compared with each room's routes in random buildings.
+- **Keeping the drawing.** That a whole plan reads back the same, that each change is saved soon and at the end, and that a kill, a power cut or a failing disk leaves the old drawing or the new one.
+- The keys, undo, and a tower of 20 floors in the built program.
+
+The routes are also compared with an exhaustive search on random buildings, which checks the definitions that the proofs use.
+
+No test opens a browser. So how it breaks `posters.html` into pages isn't tested, nor whether a sign covers something or small print can be read.
