@@ -167,6 +167,23 @@ fn PrintedPlan.words(self, color: Str) -> List<(Point, Text)> {
 pub fn PrintedPlan.signs(self) -> List<(Point, Text)> { @words("white") }
 pub fn PrintedPlan.room_names(self) -> List<(Point, Text)> { @words(ink) }
 
+// The rounded box behind each sign's words.
+pub fn PrintedPlan.boxes(self) -> List<(Area, Text)> {
+  var boxes = List<(Area, Text)>()
+  for index, box in @shapes {
+    if box.tag.get("rx") is none { continue }
+    at = box.corner()
+    text = @shapes[index..].first_where(shape => shape.tag.name == "text") else panic("it's blank")
+    boxes.push((rectangle(at.x, at.y, box.number("width"), box.number("height")), text.words))
+  }
+
+  boxes
+}
+
+pub fn are_apart(a: Area, b: Area) -> Bool {
+  a.right < b.left or b.right < a.left or a.bottom < b.top or b.bottom < a.top
+}
+
 // A line's color, and whether it's dashed.
 pub fn Shape.stroke(self) -> (Text, Bool) {
   (@value("stroke"), @value("stroke-dasharray") != "none")

@@ -4,7 +4,7 @@ import ./building { Building, Spot }
 import ./escape
 import ./floor { Floor, Poster, Tile }
 import ./geometry { Area, Direction, Point }
-import ./paper { Page, PrintedPlan, Shape, read_pages, square_at }
+import ./paper { Page, PrintedPlan, Shape, are_apart, read_pages, square_at }
 import ./poster_page
 import ./samples { linden_court, random_building, sketch }
 import ./sheet
@@ -242,4 +242,24 @@ test "so do those of a route that comes back to its floor, or crosses a wide sta
   expect_true_posters(
     with_every_poster(sketch(each(["#.A#B.*"[..], "  A.B"], ["*.A#", "  AAA", "   #A.#"])))
   )
+}
+
+// The reader's own plan, on a poster that's added to the example.
+fn example_plan_from(level: Size, x: Int, y: Int, facing: Direction) -> PrintedPlan {
+  var building = linden_court()
+  poster = Poster { reader: Point { x, y }, facing }
+  building.floors[level].edit_value(floor => floor.hang(poster))
+  var router = Router.new(building)
+  sheets = sheet.all(edit router).filter(one => one.reader == Spot { level, point: poster.reader })
+  read_pages(poster_page.document(sheets))[0].plans[0]
+}
+
+test "the words YOU ARE HERE don't hide the exit or the staircase that a route leads to" {
+  (plan, goal) = each(
+    (example_plan_from(1, 32, 10, :east), "EXIT"[..]),
+    (example_plan_from(0, 5, 4, :south), "A"),
+  )
+  [(here, _)] = plan.boxes().filter(((_, words)) => words == "YOU ARE HERE") else panic("it's once")
+  expect plan.boxes().any(((_, words)) => words == goal)
+  expect plan.boxes().all(((box, words)) => words != goal or are_apart(box, here))
 }
