@@ -98,6 +98,10 @@ pub fn square_at(point: Point) -> Point {
   Point { x: point.x.floor_div(side), y: point.y.floor_div(side) }
 }
 
+pub fn middle_of(square: Point) -> Point {
+  Point { x: square.x * side + side / 2, y: square.y * side + side / 2 }
+}
+
 // The square that a triangle's middle is in.
 pub fn Shape.square(self) -> Point {
   square_at((Area.around(@points()) else panic("it has corners")).middle())
@@ -178,6 +182,24 @@ pub fn PrintedPlan.boxes(self) -> List<(Area, Text)> {
   }
 
   boxes
+}
+
+// Where an area of the plan is on the page. The view is as large as fits, in the frame's middle.
+pub fn PrintedPlan.on_page(self, area: Area) -> Area {
+  is_wide = @view.width() * @frame.height() > @view.height() * @frame.width()
+  (printed, units) = if is_wide {
+    (@frame.width(), @view.width())
+  } else {
+    (@frame.height(), @view.height())
+  }
+
+  (from, to) = (@view.middle(), @frame.middle())
+  Area {
+    left: to.x + (area.left - from.x) * printed / units,
+    top: to.y + (area.top - from.y) * printed / units,
+    right: to.x + (area.right - from.x) * printed / units,
+    bottom: to.y + (area.bottom - from.y) * printed / units,
+  }
 }
 
 pub fn are_apart(a: Area, b: Area) -> Bool {

@@ -4,7 +4,7 @@ import ./building { Building, Spot }
 import ./escape
 import ./floor { Floor, Poster, Tile }
 import ./geometry { Area, Direction, Point }
-import ./paper { Page, PrintedPlan, Shape, are_apart, read_pages, square_at }
+import ./paper { Page, PrintedPlan, Shape, are_apart, middle_of, read_pages, square_at }
 import ./poster_page
 import ./samples { linden_court, random_building, sketch }
 import ./sheet
@@ -76,6 +76,43 @@ fn expect_room_for_plans(page: Page) {
     expect 0 < frame.left < frame.right < 2100 and 450 < frame.top < frame.bottom < 2150
     for other in page.plans[..index].map(earlier => earlier.frame) {
       expect other.right < frame.left or other.bottom < frame.top or frame.right < other.left
+    }
+  }
+}
+
+// What a reader needs to see on a plan, apart from its signs: their mark, the routes and the exits.
+fn vital_areas(page: Page, plan: PrintedPlan) -> List<Area> {
+  var areas = plan.all("circle").map(mark => {
+    (x, y, radius) = (mark.number("cx"), mark.number("cy"), mark.number("r"))
+    Area { left: x - radius, top: y - radius, right: x + radius, bottom: y + radius }
+  })
+
+  for line in plan.all("polyline") {
+    points = line.points()
+    for index in 1..points.size { areas.push(Area.between(points[index - 1], points[index])) }
+  }
+
+  for square, tile in page.squares(plan) {
+    if tile is :exit {
+      areas.push(Area.between(middle_of(square), middle_of(square)))
+    }
+  }
+
+  areas
+}
+
+// Each sign is on the paper, and hides no other sign, no other plan and nothing vital on its own.
+fn expect_signs_hide_nothing(page: Page) {
+  for plan in page.plans {
+    var needed = vital_areas(page, plan)
+    for (box, _) in plan.boxes() {
+      expect needed.all(area => are_apart(box, area))
+      needed.push(box)
+
+      printed = plan.on_page(box)
+      expect 50 < printed.left and printed.right < 2050
+      expect 450 < printed.top and printed.bottom < 2150
+      expect page.plans.all(other => other.frame == plan.frame or are_apart(printed, other.frame))
     }
   }
 }
@@ -194,6 +231,7 @@ fn expect_page(page: Page, building: Building, level: Size, poster: Poster, rout
   expect_routes(page, building, levels, poster, routes)
   expect_mark(page)
   expect_room_for_plans(page)
+  expect_signs_hide_nothing(page)
 }
 
 fn expect_true_posters(building: Building) {
@@ -230,6 +268,16 @@ test "the example's posters show the drawing as their readers see it" {
 
 test "so does a poster on any wall of any building" (seed: u64) {
   expect_true_posters(with_every_poster(random_building(seed)))
+}
+
+// Signs keep their size on paper, so a distant wall, which shrinks the plan, crowds them together.
+test "so does one whose plans are printed at any scale" (seed: u64, x: i8, y: i8) {
+  var building = random_building(seed)
+  for edit frozen in building.floors {
+    frozen.edit_value(floor => floor.paint([(Point { x, y }, :wall)]))
+  }
+
+  expect_true_posters(with_every_poster(building))
 }
 
 test "so do the posters of a route that changes staircases on every floor" {
