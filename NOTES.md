@@ -13,6 +13,7 @@
 7. My drawing isn't lost, and a plan that can't be read isn't overwritten.
 8. A poster never says to turn to one side when its line first goes to the other.
 9. A poster says "Turn around." only when its line starts straight back from the wall.
+10. No sign on a printed plan hides a route, an exit, the reader's mark or another sign.
 
 ## Other rules
 - Two routes may share a door, a corridor or an exit. A flat with one door onto a corridor with two staircases has two ways out.
@@ -27,5 +28,6 @@
 - A poster or a room's name goes when the wall or the floor that it's on is redrawn as something else.
 - A staircase has one landing on each floor that it's on. A poster counts for the nearest staircase that opens onto its room, directly or through a door.
 - A poster also shows each other floor where one of its routes steps off the stairs, turned the same way.
+- A sign that would hide something moves aside, and a thin line joins it to what it names. It may still cover a wall, a door that no route uses or a room's name.
 - A poster with one route says so. One with none is still printed, and says not to put it up.
 - Only one editor can have a folder open. If the plan can't be saved at the end, it's printed on the terminal instead. Undo lasts until the program ends.

@@ -73,7 +73,7 @@ The proofs hold for every drawing. They say what an answer is, and not that the 
 ## What's only tested
 The proofs stop at what a sheet or the screen has to show. Drawing it is only tested.
 
-- **The printed page.** Tests read `posters.html` back and compare it with the drawing: each plan's squares, stair letters and room names, the reader's mark, each route's lines, color, dashes and arrowheads, and every sentence. They do that for the example, and for a poster on every wall of random buildings. They count the exit signs, but don't check where those go.
+- **The printed page.** Tests read `posters.html` back and compare it with the drawing: each plan's squares, stair letters and room names, the reader's mark, each route's lines, color, dashes and arrowheads, and every sentence. They check that each sign points to what it names, and hides no route, exit, mark or other sign. They do that for the example, and for a poster on every wall of random buildings, at many scales.
 - **The words.** Whether a route that starts back from the wall gets a side or "Turn around.", the sentences after the first, the rounding of lengths, and which landing a poster is on.
 - **The screen.** Its marks, shading, routes and preview are compared with a few fixed pictures. The list of problems is compared with each room's routes in random buildings.
 - **Keeping the drawing.** That a whole plan reads back the same, that each change is saved soon and at the end, and that a kill, a power cut or a failing disk leaves the old drawing or the new one.
@@ -81,4 +81,4 @@ The proofs stop at what a sheet or the screen has to show. Drawing it is only te
 
 The routes are also compared with an exhaustive search on random buildings, which checks the definitions that the proofs use.
 
-No test opens a browser. So how it breaks `posters.html` into pages isn't tested, nor whether a sign covers something or small print can be read.
+No test opens a browser. So how it breaks `posters.html` into pages isn't tested, nor whether small print can be read.

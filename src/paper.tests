@@ -149,7 +149,7 @@ pub fn Page.squares(self, plan: PrintedPlan) -> Map<Point, Tile> {
   squares
 }
 
-// A letter names all the stairs that join the square that it's on.
+// A letter names all the stairs that join the square that it points to.
 fn letter_stairs(edit squares: Map<Point, Tile>, at: Point, letter: u8) {
   expect squares[at] == :stairs('Z')
   squares[at] = :stairs(letter)
@@ -158,18 +158,25 @@ fn letter_stairs(edit squares: Map<Point, Tile>, at: Point, letter: u8) {
   }
 }
 
-// The words of one color, with the square that each line of them is centered on.
-fn PrintedPlan.words(self, color: Str) -> List<(Point, Text)> {
-  @all("text").filter(text => text.value("fill") == color).map(text => {
+// Each sign's words, with the square that its pointer leads to.
+pub fn PrintedPlan.signs(self) -> List<(Point, Text)> {
+  @boxes().map(((box, words)) => {
+    [pointer] = @all("line").filter(line => box.has(line.end("1"))) else panic("it has no pointer")
+    (square_at(pointer.end("2")), words)
+  })
+}
+
+fn Shape.end(self, which: Str) -> Point { Point { x: @number("x{which}"), y: @number("y{which}") } }
+
+// Each line of a room's name, with the square that it's centered on.
+pub fn PrintedPlan.room_names(self) -> List<(Point, Text)> {
+  @all("text").filter(text => text.value("fill") == ink).map(text => {
     (
       square_at(Point { x: text.number("x"), y: text.number("y") - text.number("font-size") / 3 }),
       text.words,
     )
   })
 }
-
-pub fn PrintedPlan.signs(self) -> List<(Point, Text)> { @words("white") }
-pub fn PrintedPlan.room_names(self) -> List<(Point, Text)> { @words(ink) }
 
 // The rounded box behind each sign's words.
 pub fn PrintedPlan.boxes(self) -> List<(Area, Text)> {
@@ -178,7 +185,9 @@ pub fn PrintedPlan.boxes(self) -> List<(Area, Text)> {
     if box.tag.get("rx") is none { continue }
     at = box.corner()
     text = @shapes[index..].first_where(shape => shape.tag.name == "text") else panic("it's blank")
-    boxes.push((rectangle(at.x, at.y, box.number("width"), box.number("height")), text.words))
+    area = rectangle(at.x, at.y, box.number("width"), box.number("height"))
+    expect area.has(text.corner()) and text.value("fill") == "white"
+    boxes.push((area, text.words))
   }
 
   boxes

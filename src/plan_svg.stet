@@ -5,6 +5,7 @@ import unicode/wrapping
 import ./floor { Floor, Tile }
 import ./geometry { Area, Direction, Point, right_of }
 import ./sheet { Plan, Rank, Stretch }
+import ./signboard { Signboard }
 
 pub const green = "#007a3d"
 const blue = "#0b57c2"
@@ -82,8 +83,8 @@ fn stroke(path: Str, color: Str, width: Int) -> Html {
   "<path d='{path}' stroke='{color}' stroke-width='{width}'/>"
 }
 
-// Fits the plan into `frame`, which is in tenths of a millimetre.
-pub fn draw(plan: Plan, frame: Area, has_reader: Bool) -> Html {
+// Fits the plan into `frame`, and its signs into `room`. Both are in tenths of a millimetre.
+pub fn draw(plan: Plan, frame: Area, room: Area, has_reader: Bool) -> Html {
   drawn = plan.area()
 
   // Marks keep their size on paper, whatever the scale. This is a millimetre in the plan's units.
@@ -96,13 +97,18 @@ pub fn draw(plan: Plan, frame: Area, has_reader: Bool) -> Html {
     parts.append(room_name(plan.floor, point, name, mark * 3))
   }
 
-  for stretch in plan.stretches { parts.push(draw_stretch(stretch, mark)) }
-  parts.append(signs(plan, mark))
-  if has_reader {
-    reader = center(Point { x: 0, y: 0 })
-    parts.push(caption(plan, reader, "YOU ARE HERE", mark * 4, red))
-    parts.push(reader_mark(reader, mark * 3))
+  // `room` in the plan's units. The plan is in the middle of its frame.
+  corner = Point {
+    x: (2 * drawn.left + drawn.width()) * side / 2 - frame.middle().x * mm / 10,
+    y: (2 * drawn.top + drawn.height()) * side / 2 - frame.middle().y * mm / 10,
   }
+
+  placed = signs(plan, scaled(room, mm).moved(corner.x, corner.y), mark, has_reader)
+
+  parts.append(placed.map(pointer))
+  for stretch in plan.stretches { parts.push(draw_stretch(stretch, mark)) }
+  parts.append(placed.map(badge))
+  if has_reader { parts.push(reader_mark(reader, mark * 3)) }
 
   view = "{drawn.left * side} {drawn.top * side} {drawn.width() * side} {drawn.height() * side}"
   """
@@ -110,6 +116,18 @@ pub fn draw(plan: Plan, frame: Area, has_reader: Bool) -> Html {
       viewBox='{view}' overflow='visible'>{parts}</svg>
     """
 }
+
+// From tenths of a millimetre to the plan's units.
+fn scaled(area: Area, mm: Int) -> Area {
+  Area {
+    left: area.left * mm / 10,
+    top: area.top * mm / 10,
+    right: area.right * mm / 10,
+    bottom: area.bottom * mm / 10,
+  }
+}
+
+const reader = center(Point { x: 0, y: 0 })
 
 fn center(square: Point) -> Point {
   Point { x: square.x * side + side / 2, y: square.y * side + side / 2 }
@@ -165,21 +183,54 @@ fn draw_stretch(stretch: Stretch, mark: Int) -> Html {
   drawing
 }
 
-// A letter on each staircase, and a sign beside each exit.
-fn signs(plan: Plan, mark: Int) -> List<Html> {
-  var parts = List<Html>(), signed = Set<Point>()
+// Words in a colored box, which name the point `target`.
+data Sign { text: Text, size: Int, color: Text, target: Point, box: Area }
+
+// It starts out centered on its target.
+fn Sign.new(text: Str, size: Int, color: Str, target: Point) -> Sign {
+  (half_width, half_height) = ((unicode.display_width(text) + 1) * size * 7 / 20, size * 7 / 10)
+  box = Area { left: -half_width, top: -half_height, right: half_width, bottom: half_height }
+  Sign { text, size, color, target, box: box.moved(target.x, target.y) }
+}
+
+// A sign for each staircase, each exit and the reader, all clear of each other and of the routes.
+fn signs(plan: Plan, room: Area, mark: Int, has_reader: Bool) -> List<Sign> {
+  var all = List<Sign>(), signed = Set<Point>()
   for point, tile in plan.floor.tiles {
     if tile is not :stairs(_) | :exit or signed.has(point) { continue }
     patch = plan.floor.patch(point).keys()
     signed.extend(patch)
     middle = center(sign_square(plan, patch))
-    parts.push(match tile {
-      :stairs(letter) => badge(middle, "{Char(letter)}", mark * 3, ink)
-      else => caption(plan, middle, "EXIT", mark * 3, green)
+    all.push(match tile {
+      :stairs(letter) => Sign.new("{Char(letter)}", mark * 3, ink, middle)
+      else => Sign.new("EXIT", mark * 3, green, middle)
     })
   }
 
-  parts
+  if has_reader { all.push(Sign.new("YOU ARE HERE", mark * 4, red, reader)) }
+  var board = Signboard { room, taken: kept_in_sight(plan, mark, has_reader) }
+  for edit sign in all {
+    sign.box = board.place(sign.box, sign.size, area => hidden_by(plan, area))
+  }
+
+  all
+}
+
+// The reader's mark, the routes with their arrowheads, and the middle of each square of an exit.
+fn kept_in_sight(plan: Plan, mark: Int, has_reader: Bool) -> List<Area> {
+  var areas = plan.floor.tiles.filter_map((point, tile) => {
+    if tile is :exit { Area.between(center(point), center(point)).grown(mark) } else { none }
+  })
+
+  for stretch in plan.stretches {
+    points = stretch.points.map(center)
+    for index in 1..points.size {
+      areas.push(Area.between(points[index - 1], points[index]).grown(mark * 2))
+    }
+  }
+
+  if has_reader { areas.push(Area.between(reader, reader).grown(mark * 7 / 2)) }
+  areas
 }
 
 // The square nearest the middle of a patch, leaving out those under a route if it can.
@@ -200,47 +251,25 @@ fn words(at: Point, text: Str, size: Int, color: Str) -> Html {
     """
 }
 
-fn badge_area(at: Point, text: Str, size: Int) -> Area {
-  (half_width, half_height) = ((unicode.display_width(text) + 1) * size * 7 / 20, size * 7 / 10)
-  Area {
-    left: at.x - half_width,
-    top: at.y - half_height,
-    right: at.x + half_width,
-    bottom: at.y + half_height,
-  }
-}
-
-fn badge(at: Point, text: Str, size: Int, color: Str) -> Html {
-  area = badge_area(at, text, size)
+fn badge(sign: Sign) -> Html {
+  box = sign.box
   """
-    <rect x='{area.left}' y='{area.top}' width='{area.width()}' height='{area.height()}'
-      rx='{size / 4}' fill='{color}'/><g font-weight='bold'>{words(at, text, size, "white")}</g>
+    <rect x='{box.left}' y='{box.top}' width='{box.width()}' height='{box.height()}'
+      rx='{sign.size / 4}' fill='{sign.color}'/>
+    <g font-weight='bold'>{words(box.middle(), sign.text, sign.size, "white")}</g>
     """
 }
 
-// A badge beside `target`, on the side where it hides the least and stays on the page.
-fn caption(plan: Plan, target: Point, text: Str, size: Int, color: Str) -> Html {
-  extent = badge_area(target, text, size)
-  places = Direction.all.map(way => Point {
-    x: target.x + way.dx * (extent.width() / 2 + size),
-    y: target.y + way.dy * (extent.height() / 2 + size),
-  })
-
-  drawn = plan.area()
-  margin = size * 9 / 2
-  on_page = places.filter(place => {
-    area = badge_area(place, text, size)
-    place.x == target.x
-      or (drawn.left * side - margin <= area.left
-        and area.right <= (drawn.right + 1) * side + margin)
-  })
-
-  best = on_page.min_by(place => hidden_by(plan, badge_area(place, text, size)))
-    else panic("the places above and below are always kept")
-  badge(best, text, size, color)
+// A thin line from the nearest point of a sign to what it names.
+fn pointer(sign: Sign) -> Html {
+  (box, to) = (sign.box, sign.target)
+  """
+    <line x1='{to.x.clamp(box.left, box.right)}' y1='{to.y.clamp(box.top, box.bottom)}'
+      x2='{to.x}' y2='{to.y}' stroke='{ink}' stroke-width='{sign.size / 8}'/>
+    """
 }
 
-// How many squares of route, and then how many of anything else worth seeing, an area covers.
+// How many rooms' names, and then how many squares other than plain floor, an area covers.
 fn hidden_by(plan: Plan, area: Area) -> (Int, Int) {
   covered = Area {
     left: area.left.floor_div(side),
@@ -250,9 +279,7 @@ fn hidden_by(plan: Plan, area: Area) -> (Int, Int) {
   }
 
   (
-    plan.stretches.sum(stretch => stretch.points.count(point => covered.has(point))),
-    plan.floor.tiles.count(
-      (point, tile) => covered.has(point) and (tile != :floor or plan.floor.labels.has(point))
-    ),
+    plan.floor.labels.count((point, _) => covered.has(point)),
+    plan.floor.tiles.count((point, tile) => covered.has(point) and tile != :floor),
   )
 }

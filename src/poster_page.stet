@@ -107,7 +107,8 @@ fn titled_plan(plan: Plan, frame: Area, has_reader: Bool) -> Html {
   }
 
   heading = bold(line(frame.left + 10, frame.top + margin / 2, title, margin / 3, frame.width()))
-  "{heading}{plan_svg.draw(plan, inner, has_reader)}"
+  below_heading = Area { ..frame, top: frame.top + margin * 2 / 3 }
+  "{heading}{plan_svg.draw(plan, inner, below_heading, has_reader)}"
 }
 
 fn routes(sheet: Sheet) -> List<Html> {

@@ -47,6 +47,11 @@ fn expect_floor(page: Page, plan: PrintedPlan, poster: Poster, floor: Floor) {
   doorways =
     Set.of(exits.map(point => floor.patch(point).keys().map(part => (part.x, part.y)).min()))
   expect plan.signs().count(((_, words)) => words == "EXIT") == doorways.size
+  for exit in exits {
+    expect plan.signs().any(((square, words)) => {
+      words == "EXIT" and floor.patch(exit).has(meant(poster, square))
+    })
+  }
 
   // A name may be wrapped onto the squares above and below its own.
   names = plan.room_names()
@@ -64,6 +69,7 @@ fn expect_mark(page: Page) {
   [mark] = page.plans[0].all("circle") else panic("there isn't just one mark")
   expect square_at(Point { x: mark.number("cx"), y: mark.number("cy") }) == Point { x: 0, y: 0 }
   expect mark.value("fill") == page.symbol_for("You", "circle").value("fill")
+  expect page.plans[0].signs().has((Point { x: 0, y: 0 }, "YOU ARE HERE"))
   expect page.plans[0].shapes.last()?.heading() == :north
   expect page.symbol_for("Up on this plan is straight ahead of you.", "polygon").heading() == :north
   expect page.plans[1..].all(plan => plan.all("circle").is_empty())
