@@ -317,3 +317,18 @@ test "the words YOU ARE HERE don't hide the exit or the staircase that a route l
   expect plan.boxes().any(((_, words)) => words == goal)
   expect plan.boxes().all(((box, words)) => words != goal or are_apart(box, here))
 }
+
+test "a floor has a plan if the directions say to follow the line across its stairs" {
+  var building = sketch(["*.AA", "  AAAAAA", "      AA..|         #"])
+  building.floors[2].edit_value(floor => floor.hang(Poster {
+    reader: Point { x: 9, y: 0 },
+    facing: :south,
+  }))
+
+  var router = Router.new(building)
+  [page] = read_pages(poster_page.document(sheet.all(edit router))) else panic("it has one poster")
+  expect page.column(0)[3..5]
+    == ["3. Go down 1 floor, to Floor 1.", "4. Follow the line 4 m to stair A."]
+  expect page.plans.map(plan => plan.title)
+    == ["This floor: Floor 2", "Then: Floor 1", "Then: Floor 0"]
+}
