@@ -103,11 +103,11 @@ pub spec fn is_plan_of(
     and shows_routes(poster, plan.stretches, level, routes)
 }
 
-// A route steps off the stairs on this floor.
-pub spec fn is_walked(building: Building, level: Int, routes: [Route]) -> Bool {
+// A route takes a step on this floor, so there's a line to follow, even if it's only across stairs.
+pub spec fn is_walked(level: Int, routes: [Route]) -> Bool {
   any route in routes {
-    any spot in route.spots {
-      spot.level == level and building.tile(spot) is not :stairs(_)
+    any i in 1..route.spots.size {
+      route.spots[i - 1].level == level and route.spots[i].level == level
     }
   }
 }
@@ -122,14 +122,14 @@ pub spec fn are_onward_plans(
 ) -> Bool {
   opaque
   (every other: Int {
-    if other != level and is_walked(building, other, routes) {
+    if other != level and is_walked(other, routes) {
       any plan in plans { is_plan_of(plan, building, other, poster, routes) }
     }
   })
     and every plan in plans {
       any other: Int {
         other != level
-          and is_walked(building, other, routes)
+          and is_walked(other, routes)
           and is_plan_of(plan, building, other, poster, routes)
       }
     }

@@ -219,8 +219,10 @@ fn expect_routes(page: Page, building: Building, levels: [Int], poster: Poster, 
 fn expect_page(page: Page, building: Building, level: Size, poster: Poster, routes: [Route]) {
   var levels: List<Int> = [level]
   for route in routes {
-    for spot in route.spots {
-      if building.tile(spot) is not :stairs(_) { levels.push_unique(spot.level) }
+    // Every step that isn't a flight has to be on some plan.
+    for index in 1..route.spots.size {
+      (from, to) = (route.spots[index - 1], route.spots[index])
+      if from.point != to.point { levels.push_unique(to.level) }
     }
   }
 
@@ -281,6 +283,24 @@ test "so does one whose plans are printed at any scale" (seed: u64, x: i8, y: i8
   var building = random_building(seed)
   for edit frozen in building.floors {
     frozen.edit_value(floor => floor.paint([(Point { x, y }, :wall)]))
+  }
+
+  expect_true_posters(with_every_poster(building))
+}
+
+// Each staircase shifts between its corner and the square beside it, by way of floors that have
+// both.
+test "so does one in a building whose flights don't line up" (seed: u64, shifts: [u8; 4]) {
+  var building = random_building(seed)
+  for level in 0..building.floors.size {
+    for index, (corner, beside, y) in [(0, 1, 0), (4, 3, 0), (0, 1, 3), (4, 3, 3)] {
+      phase = (level + Int(shifts[index])) % 4
+      stairs = Tile.stairs(u8('A' + index))
+      building.floors[level].edit_value(floor => floor.paint([
+        (Point { x: corner, y }, if phase == 0 { Tile.wall } else { stairs }),
+        (Point { x: beside, y }, if phase == 2 { Tile.wall } else { stairs }),
+      ]))
+    }
   }
 
   expect_true_posters(with_every_poster(building))

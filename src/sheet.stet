@@ -102,9 +102,7 @@ pub fn Sheet.place(self) -> Text {
 
 // A floor that the routes only pass on the stairs isn't worth a plan.
 fn levels_walked(building: Building, routes: [Route]) -> List<Int> {
-  claim every level: Int {
-    result.has(level) == poster_rules.is_walked(building, level, routes)
-  }
+  claim every level: Int { result.has(level) == poster_rules.is_walked(level, routes) }
 
   var levels = List<Int>()
   for route in routes {
