@@ -1,7 +1,7 @@
 # Notes
 
 ## Open questions
-- Should a poster show a floor where its route only crosses a wide staircase? Today it doesn't, though the directions say to follow the line there, as in "Follow the line 2 m to stair A."
+None.
 
 ## Rules that must always hold
 1. No route uses an elevator.
@@ -27,7 +27,7 @@
 - A copied floor has its exits walled up, and no names or posters.
 - A poster or a room's name goes when the wall or the floor that it's on is redrawn as something else.
 - A staircase has one landing on each floor that it's on. A poster counts for the nearest staircase that opens onto its room, directly or through a door.
-- A poster also shows each other floor where one of its routes steps off the stairs, turned the same way.
+- A poster also shows each other floor where one of its routes takes a step, even if it only crosses the stairs, turned the same way.
 - A sign that would hide something moves aside, and a thin line joins it to what it names. It may still cover a wall, a door that no route uses or a room's name.
 - A poster with one route says so. One with none is still printed, and says not to put it up.
 - Only one editor can have a folder open. If the plan can't be saved at the end, it's printed on the terminal instead. Undo lasts until the program ends.

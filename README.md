@@ -61,7 +61,7 @@ The proofs hold for every drawing. They say what an answer is, and not that the 
 
 **Posters**
 - Each poster gets one sheet, with the routes from where its reader stands.
-- A sheet has a plan of the reader's floor, and of each other floor where a route steps off the stairs. Each plan has all of that floor's squares and no others, with up straight ahead of the reader and right on their right. One-way doors turn with it.
+- A sheet has a plan of the reader's floor, and of each other floor where a route takes a step. Each plan has all of that floor's squares and no others, with up straight ahead of the reader and right on their right. One-way doors turn with it.
 - A plan's lines are just the parts of the routes on that floor, turned the same way, each marked as first or second like its route's length and directions.
 - A route's directions begin with one of the three turns. They name a side only if the route's first sideways step is to that side, and say "Turn around." only if it starts straight back from the wall.
 

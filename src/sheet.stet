@@ -73,7 +73,7 @@ fn Sheet.new(edit router: Router, level: Size, poster: Poster) -> Sheet {
 fn onward_plans(building: Building, level: Int, poster: Poster, routes: [Route]) -> List<Plan> {
   claim poster_rules.are_onward_plans(result, building, level, poster, routes)
 
-  levels_walked(building, routes)
+  levels_walked(routes)
     .filter(other => other != level)
     .map(other => Plan.new(building, other, poster, routes))
 }
@@ -100,14 +100,15 @@ pub fn Sheet.place(self) -> Text {
   }
 }
 
-// A floor that the routes only pass on the stairs isn't worth a plan.
-fn levels_walked(building: Building, routes: [Route]) -> List<Int> {
+// A floor that the routes only pass, from one flight straight to the next, isn't worth a plan.
+fn levels_walked(routes: [Route]) -> List<Int> {
   claim every level: Int { result.has(level) == poster_rules.is_walked(level, routes) }
 
   var levels = List<Int>()
   for route in routes {
-    for spot in route.spots {
-      if building.tile(spot) is not :stairs(_) { levels.push_unique(spot.level) }
+    for index in 1..route.spots.size {
+      level = route.spots[index].level
+      if route.spots[index - 1].level == level { levels.push_unique(level) }
     }
   }
 
