@@ -79,6 +79,13 @@ test "floors are added, visited and removed" {
   expect play("aXuU", house).0.building == house
 }
 
+test "a new floor isn't numbered lower than the one that it's put on" {
+  expect drawn("amf\x15Floor 2\ra").floors.map(floor => floor.name)
+    == ["Ground floor", "Floor 2", "Floor 3"]
+  expect drawn("bb>Xb").floors.map(floor => floor.name)
+    == ["Basement 3", "Basement 2", "Ground floor"]
+}
+
 test "the measures are set from a menu, which refuses what isn't a length" {
   building = drawn("ml12.5\rms0.5\rmw7\rmbQuay House\r")
   expect building
