@@ -11,3 +11,25 @@ test "new floors go on the top or the bottom, with names of their own" {
   expect building.tile(spot(0, 0, 0)) == :wall and building.tile(spot(1, 0, 0)) == :exit
   expect building.tile(spot(each(-1, 4), 2, 0)) == :outside
 }
+
+test "numbers go up away from the ground, whatever floors are added and removed" (
+  steps: List<(End?, u8)>,
+) {
+  var building = Building.new()
+  for (end, choice) in steps {
+    level = Int(choice) % building.floors.size
+    if end is some(where_to) {
+      _ = building.add_floor(where_to, level)
+    } else if building.floors.size > 1 {
+      _ = building.floors.remove(level)
+    }
+
+    heights = building.floors.map(floor => match floor.name.cut(' ') {
+      ("Floor", some(number)) => number.to_int() else panic("it's a number")
+      ("Basement", some(number)) => -(number.to_int() else panic("it's a number"))
+      else => 0
+    })
+
+    for index in 1..heights.size { expect heights[index - 1] < heights[index] }
+  }
+}
