@@ -24,7 +24,7 @@ None.
 - A staircase is all the stairs with one letter, from A to Z. Stairs that touch on a floor take the same letter. A route uses a staircase if it steps on it, so draw an enclosed stairwell as stairs throughout.
 - Exit squares that touch are one exit. An exit may be on any floor, and a route may go up.
 - A room is floor that can be crossed without a door or stairs. A place with no way out is shaded too. Doors aren't shaded.
-- A copied floor has its exits walled up, and no names or posters.
+- A copied floor has its exits walled up, and no room names or posters. It's called Floor N on top, or Basement N below, with the number after the highest that's in use.
 - A poster or a room's name goes when the wall or the floor that it's on is redrawn as something else.
 - A staircase has one landing on each floor that it's on. A poster counts for the nearest staircase that opens onto its room, directly or through a door.
 - A poster also shows each other floor where one of its routes takes a step, even if it only crosses the stairs, turned the same way.

@@ -39,8 +39,8 @@ pub fn Building.add_floor(edit self, end: End, model: Size) -> Size {
     :bottom => (0, "Basement")
   }
 
-  var number = 1
-  while @floors.any(floor => floor.name == "{kind} {number}") { number += 1 }
-  @floors.insert(level, Frozen.of(@floors[model].next_storey("{kind} {number}")))
+  numbers = @floors.filter_map(floor => (try floor.name.strip_prefix("{kind} ")).parse_digits(10))
+  name = "{kind} {i128(numbers.max() else 0) + 1}"
+  @floors.insert(level, Frozen.of(@floors[model].next_storey(name)))
   level
 }
