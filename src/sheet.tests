@@ -3,9 +3,15 @@ import ./samples { linden_court, random_building, sketch }
 
 fn at(x: Int, y: Int) -> Point { Point { x, y } }
 
+fn sheet_in(building: Building, level: Size, poster: Poster) -> Sheet {
+  require level < building.floors.size and building.floors[level].can_hang(poster)
+
+  var router = Router.new(building)
+  Sheet.new(edit router, level, poster)
+}
+
 fn sheet_at(pictures: [Str], level: Size, reader: Point, facing: Direction) -> Sheet {
-  var router = Router.new(sketch(pictures))
-  Sheet.new(edit router, level, Poster { reader, facing })
+  sheet_in(sketch(pictures), level, Poster { reader, facing })
 }
 
 test "one corridor gives the same poster, whichever way it was drawn" {
@@ -53,8 +59,7 @@ fn openings_facing_north(picture: Str, reader: Point) -> List<Text> {
 
 // On Linden Court's Floor 1.
 fn openings_facing_south(reader: Point) -> List<Text> {
-  var router = Router.new(linden_court())
-  openings(Sheet.new(edit router, 2, Poster { reader, facing: :south }))
+  openings(sheet_in(linden_court(), 2, Poster { reader, facing: :south }))
 }
 
 test "a poster beside a door says to turn toward it" {
