@@ -44,15 +44,15 @@ Each route's directions begin with a turn, on the printed page and in the previe
 Only the first turn is put into words. After that, the reader follows the line.
 
 ## What's proved
-The proofs hold for every drawing. They say what an answer is, and not that the program never crashes or hangs before it has one. They use the definitions in `src/rules.stet` and `src/poster_rules.stet`.
+The proofs hold for every drawing. They say what an answer is, and not that the program never crashes or hangs before it has one. They use the definitions in `src/rules.stet` and `src/poster_rules.stet`, and trust a few small helpers, such as the one that looks up a square.
 
 **Routes**
 - Every route starts where it was asked to, goes one square or one flight at a time, stays out of walls, and ends at the first exit that it steps on.
 - No route enters an elevator, or passes a one-way door except along its arrow.
-- A second route never steps on a staircase that the first one steps on. From a place that needs no stairs, they end at different exits.
+- A second route never steps on a staircase that the first one steps on. From a place that needs no stairs, they end at different exits. From any other place they may share an exit, and any two may share a door or a corridor.
 - A place gets no route only if no walk leads out, and just one only if it has no two separate ones.
 - A lone route is the shortest. Of two, the first is the shortest that leaves a second, and the second is the shortest that's left.
-- A route's length, and the moves that its sentences are made from, are those of its own squares.
+- A route's length is the sum of its steps and its flights.
 
 **The editor**
 - Every square of floor is counted as having the ways out that it really has. A place is counted as beyond the limit just when no walk out is within it.
@@ -64,19 +64,20 @@ The proofs hold for every drawing. They say what an answer is, and not that the 
 - A sheet has a plan of the reader's floor, and of each other floor where a route takes a step. Each plan has all of that floor's squares and no others, with up straight ahead of the reader and right on their right. One-way doors turn with it.
 - A plan's lines are just the parts of the routes on that floor, turned the same way, each marked as first or second like its route's length and directions.
 - A route's directions begin with one of the three turns. They name a side only if the route's first sideways step is to that side, and say "Turn around." only if it starts straight back from the wall.
+- A sign is never placed on an earlier sign, or on anything in its plan's list of what to keep in sight. Making that list is only tested.
 
 **Saving**
-- No file is written until the folder is locked, and the plan has been read or found to be missing.
-- Every change to the drawing gives it a new revision number, and a save that fails doesn't count that revision as saved.
+- No file is written until the folder is locked, and the plan has been read or found to be missing. That's done once, at the start, so a `plan.json` that another program changes while the editor is open gets overwritten.
+- Every change marks the drawing as needing a save, and a save that fails leaves it marked.
 - Each kind of square is saved as a symbol that reads back as the same kind.
 
 ## What's only tested
 The proofs stop at what a sheet or the screen has to show. Drawing it is only tested.
 
 - **The printed page.** Tests read `posters.html` back and compare it with the drawing: each plan's squares, stair letters and room names, the reader's mark, each route's lines, color, dashes and arrowheads, and every sentence. They check that each sign points to what it names, and hides no route, exit, mark or other sign. They do that for the example, and for a poster on every wall of random buildings, at many scales.
-- **The words.** Whether a route that starts back from the wall gets a side or "Turn around.", the sentences after the first, the rounding of lengths, and which landing a poster is on.
+- **The words.** Whether a route that starts back from the wall gets a side or "Turn around.", the sentences after the first, the rounding of lengths, which landing a poster is on, and the numbers of new floors.
 - **The screen.** Its marks, shading, routes and preview are compared with a few fixed pictures. The list of problems is compared with each room's routes in random buildings.
-- **Keeping the drawing.** That a whole plan reads back the same, that each change is saved soon and at the end, and that a kill, a power cut or a failing disk leaves the old drawing or the new one.
+- **Keeping the drawing.** That a whole plan reads back the same, that each change is saved soon and at the end, that a second editor is kept out, and that a kill, a power cut or a failing disk leaves the old drawing or the new one.
 - The keys, undo, and a tower of 20 floors in the built program.
 
 The routes are also compared with an exhaustive search on random buildings, which checks the definitions that the proofs use.
