@@ -1,7 +1,12 @@
 # Notes
 
 ## Open questions
-None.
+- Should a tie go to the route that leaves the reader's floor soonest? Today a route carries straight on if that's no longer. So in a long block whose exits are at the ends, a poster beside stair D can send its reader 39 m along the corridor, past C and B, to stair A, though D is just as short.
+- Should two staircases that lead to the same exit count as two ways out? Today they do, so the floor above a hall with one exit isn't marked, though the hall is.
+- What should happen if another program changes plan.json while the editor is open, as a shared folder might? Today the next change overwrites it without a warning. The editor could instead stop saving, or keep both.
+- Should `P` remove posters.html when the plan has no posters left? Today it says that there are none, and leaves the old pages there.
+- Should `P` warn about a poster that's hard to read, or use larger paper? Today everything shrinks to fit A4. Directions that change stairs on seven floors are 1.5 mm high, and on a plan 100 squares long the reader's mark hides an exit that's next to it, though not its sign.
+- Should a room's name be moved to the middle of its room? Today it's centered on the square where it was typed, so one typed in a corner is printed partly on the dark wall.
 
 ## Rules that must always hold
 1. No route uses an elevator.
