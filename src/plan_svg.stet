@@ -97,7 +97,7 @@ pub fn draw(plan: Plan, frame: Area, room: Area, has_reader: Bool) -> Html {
     parts.append(room_name(plan.floor, point, name, mark * 3))
   }
 
-  // `room` in the plan's units. The plan is in the middle of its frame.
+  // The page's top left corner, in the plan's units. The plan is in the middle of its frame.
   corner = Point {
     x: (2 * drawn.left + drawn.width()) * side / 2 - frame.middle().x * mm / 10,
     y: (2 * drawn.top + drawn.height()) * side / 2 - frame.middle().y * mm / 10,
