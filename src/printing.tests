@@ -6,7 +6,7 @@ import ./floor { Floor, Poster, Tile }
 import ./geometry { Area, Direction, Point }
 import ./paper { Page, PrintedPlan, Shape, are_apart, middle_of, read_pages, square_at }
 import ./poster_page
-import ./samples { linden_court, random_building, sketch }
+import ./samples { block, linden_court, random_building, sketch }
 import ./sheet
 import ./walking { Route, Router }
 
@@ -351,4 +351,47 @@ test "a floor has a plan if the directions say to follow the line across its sta
     == ["3. Go down 1 floor, to Floor 1.", "4. Follow the line 4 m to stair A."]
   expect page.plans.map(plan => plan.title)
     == ["This floor: Floor 2", "Then: Floor 1", "Then: Floor 0"]
+}
+
+// Both columns of directions, on a poster on the south wall of the block's corridor.
+fn directions_in_block(level: Size, x: Int) -> List<Text> {
+  var building = block()
+  poster = Poster { reader: Point { x, y: 2 }, facing: :south }
+  building.floors[level].edit_value(floor => floor.hang(poster))
+  var router = Router.new(building)
+  [page] = read_pages(poster_page.document(sheet.all(edit router))) else panic("it has one poster")
+  page.column(0) + page.column(1)
+}
+
+test "a poster doesn't send its reader past stairs that are just as short a way" {
+  expect directions_in_block(1, 22) == [
+    "First route, 32 m",
+    "1. Turn right.",
+    "2. Follow the line 2 m to stair C.",
+    "3. Go down 1 floor, to Ground.",
+    "4. Follow the line 22 m to the exit.",
+    "Second route, 32 m",
+    "1. Turn right.",
+    "2. Follow the line 12 m to stair B.",
+    "3. Go down 1 floor, to Ground.",
+    "4. Follow the line 12 m to the exit.",
+  ]
+  expect directions_in_block(2, 31) == [
+    "First route, 49 m",
+    "1. Turn around.",
+    "2. Follow the line 1 m to stair D.",
+    "3. Go down 2 floors, to Ground.",
+    "4. Follow the line 32 m to the exit.",
+    "Second route, 49 m",
+    "1. Turn right.",
+    "2. Follow the line 11 m to stair C.",
+    "3. Go down 2 floors, to Ground.",
+    "4. Follow the line 22 m to the exit.",
+  ]
+}
+
+test "a shorter route still comes before nearer stairs" {
+  words = directions_in_block(1, 10)
+  expect words[0] == "First route, 20 m" and words[2] == "2. Follow the line 10 m to stair A."
+  expect words[5] == "Second route, 22 m" and words[7] == "2. Follow the line 2 m to stair B."
 }

@@ -22,6 +22,16 @@ pub const example_plan: [u8] = embed "../examples/linden-court/plan.json"
 
 pub fn linden_court() -> Building { plan_file.decode(example_plan) }
 
+// Three floors, each with a corridor past four staircases. The one exit is at the west end.
+pub fn block() -> Building {
+  (wall, stairs) = ("#".repeat(33), "#A#########B#########C#########D#")
+  floors = [("Ground", "*"), ("First", "#"), ("Second", "#")].map(((name, west_end)) => {
+    Frozen.of(plan_file.parse_floor(name, [wall, stairs, "{west_end}{".".repeat(31)}#", wall]))
+  })
+
+  Building { floors }
+}
+
 // Up to four small floors, with a staircase in most corners and obstacles scattered between them.
 pub fn random_building(seed: u64) -> Building {
   var rng = random.new(seed)

@@ -1,6 +1,6 @@
 // A Session runs the view with no terminal.
 import ./building { Building }
-import ./samples { linden_court, sketch, spot }
+import ./samples { block, linden_court, sketch, spot }
 
 const escape_key = "\x1b"
 
@@ -172,6 +172,22 @@ test "a preview turns its stairs, doors and both routes, and gives each route it
     "Follow the line 5 m to stair B.",
     "Go down 1 floor, to Floor 0.",
     "Follow the line 5 m to the exit.",
+  ])
+}
+
+test "the screen and the preview take the nearest of the stairs that are as short a way" {
+  to_reader = ">Llj"  // (22, 2), on First
+  expect play(to_reader, block()).1.contains("Two ways out: 32 m by stair C, or 32 m by stair B.")
+  expect_picture(play("{to_reader}pj\r", block()).1, [
+    "First route, 32 m",
+    "Turn right.",
+    "Follow the line 2 m to stair C.",
+    "Go down 1 floor, to Ground.",
+    "Follow the line 22 m to the exit.",
+    " ",
+    "Second route, 32 m",
+    "Turn right.",
+    "Follow the line 12 m to stair B.",
   ])
 }
 
