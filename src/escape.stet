@@ -18,17 +18,20 @@ pub fn Escape.routes(self) -> List<Route> {
   }
 }
 
-// It has as many ways out as the place has, and they're the shortest.
+// It has as many ways out as the place has. They're the shortest, and of those that are as short,
+// they get off the floor soonest.
 pub spec fn Escape.is_sound(self, building: Building, start: Spot) -> Bool {
   match self {
     :trapped => rules.has_no_way_out(building, start)
     :one_way(only) => rules.is_route(building, start, only)
       and rules.is_shortest(building, start, only.spots)
+      and rules.leaves_soonest(building, start, only.spots)
       and not rules.has_two_ways_out(building, start)
     :two_ways(first, second) => rules.is_route(building, start, first)
       and rules.is_route(building, start, second)
       and rules.are_two_ways(building, start, first.spots, second.spots)
       and rules.are_shortest_two(building, start, first.spots, second.spots)
+      and rules.two_leave_soonest(building, start, first.spots, second.spots)
   }
 }
 

@@ -67,33 +67,42 @@ fn model_steps(building: Building, from: Spot) -> List<(Spot, Metres)> {
   steps
 }
 
-data ModelRoute { allowed_stairs: Int, exit: Spot, length: Metres }
+data ModelRoute { allowed_stairs: Int, exit: Spot, length: Metres, before_flight: Metres }
 
-// The shortest walk to each exit square, for each set of the staircases A to D, given as bits.
+// The shortest walk to each exit square, for each set of the staircases A to D, given as bits. Of
+// walks that are as short, it's the one that goes least far before a flight.
 fn model_routes(building: Building, start: Spot) -> List<ModelRoute> {
   var routes = List<ModelRoute>()
   for allowed_stairs in 0..16 {
-    var best = Map<Spot, Metres>(), pending = Deque<(Spot, Metres)>()
-    pending.push_back((start, 0))
-    while pending.pop_front() is some((here, length)) {
+    var best = Map<Spot, (Metres, Metres)>(), pending = Deque<(Spot, Metres, Metres)>()
+    pending.push_back((start, 0, 0))
+    while pending.pop_front() is some((here, length, before_flight)) {
       if building.tile(here) is :stairs(letter) and ((allowed_stairs >> (letter - 'A')) & 1) == 0 {
         continue
       }
 
-      if best.get(here) is some(known) and known <= length { continue }
-      best[here] = length
-      for (to, cost) in model_steps(building, here) { pending.push_back((to, length + cost)) }
+      if best.get(here) is some(known) and known <= (length, before_flight) { continue }
+      best[here] = (length, before_flight)
+      for (to, cost) in model_steps(building, here) {
+        has_no_flight = before_flight == length and to.level == here.level
+        pending.push_back(
+          (to, length + cost, if has_no_flight { length + cost } else { before_flight })
+        )
+      }
     }
 
-    for exit, length in best {
-      if building.tile(exit) is :exit { routes.push(ModelRoute { allowed_stairs, exit, length }) }
+    for exit, (length, before_flight) in best {
+      if building.tile(exit) is :exit {
+        routes.push(ModelRoute { allowed_stairs, exit, length, before_flight })
+      }
     }
   }
 
   routes
 }
 
-fn model_lengths(building: Building, start: Spot) -> List<Metres> {
+// The routes' lengths, and then how far each goes before a flight.
+fn model_measures(building: Building, start: Spot) -> List<Metres> {
   routes = model_routes(building, start)
   needs_stairs = routes.all(route => route.allowed_stairs != 0)
   var pairs = List<List<Metres>>()
@@ -102,16 +111,17 @@ fn model_lengths(building: Building, start: Spot) -> List<Metres> {
     for b in routes {
       is_same_exit = a.exit.level == b.exit.level and doorway.has(b.exit.point)
       if (a.allowed_stairs & b.allowed_stairs) == 0 and (needs_stairs or not is_same_exit) {
-        pairs.push([a.length, b.length])
+        pairs.push([a.length, b.length, a.before_flight, b.before_flight])
       }
     }
   }
 
-  shortest = routes.map(route => route.length).min() else return []
-  pairs.min() else [shortest]
+  (length, before_flight) =
+    routes.map(route => (route.length, route.before_flight)).min() else return []
+  pairs.min() else [length, before_flight]
 }
 
-test "the routes are as many and as short as a search of every set of staircases finds" (
+test "the routes are as many, as short and as soon off the floor as a full search finds" (
   seed: u64,
 ) {
   building = random_building(seed)
@@ -121,7 +131,12 @@ test "the routes are as many and as short as a search of every set of staircases
       if tile is not :floor { continue }
       start = Spot { level, point }
       routes = find(edit router, start).routes()
-      expect routes.map(route => route.length) == model_lengths(building, start)
+      before_flight = routes.map(route => {
+        building.square
+          * (route.moves.find_where(move => move is :up | :down) else route.moves.size)
+      })
+
+      expect routes.map(route => route.length) + before_flight == model_measures(building, start)
       for route in routes {
         flights = route.moves.count(move => move is :up | :down)
         expect route.length

@@ -75,6 +75,16 @@ pub spec fn centimetres(building: Building, spots: [Spot]) -> Int {
   centimetres(building, spots[..last]) + step_centimetres(building, spots[last - 1], spots[last])
 }
 
+pub spec fn is_level(spots: [Spot]) -> Bool {
+  every spot in spots { spot.level == spots[0].level }
+}
+
+// How far a walk goes before its first flight, or to its end if it has no flight.
+pub spec fn steps_before_flight(spots: [Spot]) -> Int {
+  if spots.size < 2 { return 0 }
+  steps_before_flight(spots[..spots.size - 1]) + if is_level(spots) { 1 } else { 0 }
+}
+
 pub spec fn is_move(move: Move, from: Spot, to: Spot) -> Bool {
   match move {
     :down => to.point == from.point and to.level == from.level - 1
@@ -191,6 +201,37 @@ pub spec fn are_shortest_two(
         centimetres(building, first) < centimetres(building, a.spots)
           or (centimetres(building, first) == centimetres(building, a.spots)
             and centimetres(building, second) <= centimetres(building, b.spots))
+      }
+    }
+  }
+}
+
+// No escape that's as short gets off the floor sooner.
+pub spec fn leaves_soonest(building: Building, start: Spot, spots: [Spot]) -> Bool {
+  every other: Walk {
+    if is_escape(building, start, other.spots)
+        and centimetres(building, other.spots) == centimetres(building, spots) {
+      steps_before_flight(spots) <= steps_before_flight(other.spots)
+    }
+  }
+}
+
+// Of all the two ways out with these lengths, none has a first that gets off the floor sooner, or a
+// first that's as soon and a second that's sooner.
+pub spec fn two_leave_soonest(
+  building: Building,
+  start: Spot,
+  first: [Spot],
+  second: [Spot],
+) -> Bool {
+  every a: Walk {
+    every b: Walk {
+      if are_two_ways(building, start, a.spots, b.spots)
+          and centimetres(building, a.spots) == centimetres(building, first)
+          and centimetres(building, b.spots) == centimetres(building, second) {
+        steps_before_flight(first) < steps_before_flight(a.spots)
+          or (steps_before_flight(first) == steps_before_flight(a.spots)
+            and steps_before_flight(second) <= steps_before_flight(b.spots))
       }
     }
   }
