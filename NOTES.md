@@ -1,7 +1,6 @@
 # Notes
 
 ## Open questions
-- Should a tie go to the route that leaves the reader's floor soonest? Today a route carries straight on if that's no longer. So in a long block whose exits are at the ends, a poster beside stair D can send its reader 39 m along the corridor, past C and B, to stair A, though D is just as short.
 - Should two staircases that lead to the same exit count as two ways out? Today they do, so the floor above a hall with one exit isn't marked, though the hall is.
 - What should happen if another program changes plan.json while the editor is open, as a shared folder might? Today the next change overwrites it without a warning. The editor could instead stop saving, or keep both.
 - Should `P` remove posters.html when the plan has no posters left? Today it says that there are none, and leaves the old pages there.
@@ -19,11 +18,13 @@
 8. A poster never says to turn to one side when its line first goes to the other.
 9. A poster says "Turn around." only when its line starts straight back from the wall.
 10. No sign on a printed plan hides a route, an exit, the reader's mark or another sign.
+11. Of routes that are as short, I'm given the one that gets me off my floor soonest.
 
 ## Other rules
 - Two routes may share a door, a corridor or an exit. A flat with one door onto a corridor with two staircases has two ways out.
 - From a place that needs no stairs, the second route ends at another exit, and still shares no staircase with the first.
 - The first route is the shortest that leaves a second, which matters if the shortest of all uses both staircases. Shading goes by the shortest walk of all.
+- Of the choices with those lengths, the first route walks least before its first flight, or before its exit if it has no flight, and then the second does. A lone route does too. After that, a route carries straight on, or stays on its stairs, if that's no longer.
 - A new plan has a limit of 30 m, squares of 1 m and 8 m of walking for each floor of stairs. Each can be from 0.01 m to 1,000,000 m, in whole centimetres.
 - Walks go from square to square at right angles, never diagonally, and end at the first exit. Posters round their lengths up to whole metres.
 - A staircase is all the stairs with one letter, from A to Z. Stairs that touch on a floor take the same letter. A route uses a staircase if it steps on it, so draw an enclosed stairwell as stairs throughout.

@@ -52,6 +52,7 @@ The proofs hold for every drawing. They say what an answer is, and not that the 
 - A second route never steps on a staircase that the first one steps on. From a place that needs no stairs, they end at different exits. From any other place they may share an exit, and any two may share a door or a corridor.
 - A place gets no route only if no walk leads out, and just one only if it has no two separate ones.
 - A lone route is the shortest. Of two, the first is the shortest that leaves a second, and the second is the shortest that's left.
+- Of all the choices with those lengths, a lone or first route takes the fewest steps before its first flight, or before its exit if it has no flight. The second takes the fewest that this leaves.
 - A route's length is the sum of its steps and its flights.
 
 **The editor**
@@ -78,6 +79,7 @@ The proofs stop at what a sheet or the screen has to show. Drawing it is only te
 - **The words.** Whether a route that starts back from the wall gets a side or "Turn around.", the sentences after the first, the rounding of lengths, which landing a poster is on, and the numbers of new floors.
 - **The screen.** Its marks, shading, routes and preview are compared with a few fixed pictures. The list of problems is compared with each room's routes in random buildings.
 - **Keeping the drawing.** That a whole plan reads back the same, that each change is saved soon and at the end, that a second editor is kept out, and that a kill, a power cut or a failing disk leaves the old drawing or the new one.
+- That a route carries straight on where nothing else decides.
 - The keys, undo, and a tower of 20 floors in the built program.
 
 The routes are also compared with an exhaustive search on random buildings, which checks the definitions that the proofs use.

@@ -2,7 +2,7 @@
 // can be left without any stairs, they also have to end at different exits.
 part proofs/escape
 
-import ./building { Building, Spot }
+import ./building { Building, Metres, Spot }
 import ./floor { Letter }
 import ./network { Network, Passage }
 import ./rules { Walk }
@@ -39,11 +39,17 @@ pub spec fn Escape.is_sound(self, building: Building, start: Spot) -> Bool {
 data Candidate { closed: List<Passage>, route: Route }
 data Pair { first: Candidate, second: Candidate }
 
+// The least is the best. Both lengths come before how soon either route leaves the floor.
+fn Pair.rank(self) -> (Metres, Metres, Int, Int) {
+  (first, second) = (@first.route, @second.route)
+  (first.length, second.length, first.steps_before_flight, second.steps_before_flight)
+}
+
 // The first route is the shortest that leaves a second, and the second is the shortest that's left.
 //
 // The shortest route of all may use both staircases, so it isn't enough to look for one that avoids
 // it. Both routes start as that one. Whenever they share a passage, one or the other has to give it
-// up, and both choices are tried, the shortest first.
+// up, and both choices are tried, the best first.
 pub fn find(edit router: Router, start: Spot) -> Escape {
   claim identical(router.building, old router.building)
   claim result.is_sound(router.building, start)
@@ -52,8 +58,7 @@ pub fn find(edit router: Router, start: Spot) -> Escape {
   needs_two_exits = has_level_exit(edit router, start)
   unrestricted = Candidate { closed: [], route: shortest }
   var pairs: List<Pair> = [Pair { first: unrestricted, second: unrestricted }]
-  while pairs.find_min_by(pair => (pair.first.route.length, pair.second.route.length))
-      is some(best) {
+  while pairs.find_min_by(pair => pair.rank()) is some(best) {
     // Each route is the shortest that its closed passages allow.
     invariant every pair in pairs { pair.is_shortest(router.network.value, start) }
 

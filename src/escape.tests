@@ -1,4 +1,3 @@
-import ./building { Metres }
 import ./geometry { Direction, Point }
 import ./samples { random_building, sketch, spot }
 

@@ -8,7 +8,7 @@ import ./rules
 
 pub type Move = down | up | walk(Direction)
 
-// Of two equally short routes, the one that takes the stairs sooner wins.
+// Where several moves are as good and none carries straight on, a route takes the first of these.
 pub const all_moves: [Move; 6] = [
   :down,
   :up,
@@ -62,7 +62,7 @@ pub fn centimetres(building: Building, move: Move) -> u32 {
 }
 
 // A step to some node, from the node `from`.
-data Arrival { from: Size, centimetres: u32 }
+data Arrival { from: Size, centimetres: u32, is_flight: Bool }
 
 // The building as a graph, with a node for each square that a person can stand on.
 pub type Network {
@@ -139,7 +139,7 @@ fn add_steps(
         number == target
           and rules.can_step(building, from, to)
           and arrival.from == node
-          and arrival.centimetres == rules.step_centimetres(building, from, to)
+          and arrival.is_step(building, from, to)
       }
     }
   }
@@ -151,14 +151,18 @@ fn add_steps(
       if rules.can_step(building, from, to)
           and any done in all_moves[..index] { rules.is_move(done, from, to) } {
         target < arrivals.size and any arrival in arrivals[target] {
-          arrival.from == node and arrival.centimetres == rules.step_centimetres(building, from, to)
+          arrival.from == node and arrival.is_step(building, from, to)
         }
       }
     }
 
     to = try_move(building, from, move) else continue
     target = nodes.get(to) else panic("a move ends where a person can stand")
-    arrivals[target].push(Arrival { from: node, centimetres: centimetres(building, move) })
+    arrivals[target].push(Arrival {
+      from: node,
+      centimetres: centimetres(building, move),
+      is_flight: move is :up | :down,
+    })
   }
 }
 
@@ -245,10 +249,28 @@ pub spec fn Network.is_open(self, closed: [Passage], spot: Spot) -> Bool {
   if @passage(spot) is some(passage) { not closed.has(passage) } else { true }
 }
 
-// For each node, the centimetres from there to an exit, or none if there's no way.
-pub type Walks { left: List<Int?> }
+// What walks to an exit are compared by. One with no flight counts all its steps as before one.
+pub data Cost { centimetres: Int, steps_before_flight: Int }
 
-pub fn Network.centimetres_left(self, walks: Walks, spot: Spot) -> Int? {
+// The shorter walk is better. Of two that are as short, it's the one that leaves the floor sooner.
+pub fn Cost.is_at_most(self, other: Cost) -> Bool {
+  (@centimetres, @steps_before_flight) <= (other.centimetres, other.steps_before_flight)
+}
+
+// The cost of the same walk, with one more step or flight at its start.
+pub fn Cost.from_step_back(self, length: u32, is_flight: Bool) -> Cost {
+  Cost {
+    centimetres: @centimetres + length,
+    steps_before_flight: if is_flight { 0 } else { @steps_before_flight + 1 },
+  }
+}
+
+const at_exit = Cost { centimetres: 0, steps_before_flight: 0 }
+
+// For each node, the cost of the best walk from there to an exit, or none if there's no way.
+pub type Walks { left: List<Cost?> }
+
+pub fn Network.cost_left(self, walks: Walks, spot: Spot) -> Cost? {
   try walks.left.get(try @nodes.get(spot))
 }
 
@@ -265,26 +287,26 @@ pub fn Network.measure(self, closed: [Passage]) -> Walks {
 }
 
 // Dijkstra's search. It's written out because graph.Search isn't proved to find the least costs.
-fn search(arrivals: [List<Arrival>], is_goal: [Bool], is_closed: [Bool]) -> List<Int?> {
+fn search(arrivals: [List<Arrival>], is_goal: [Bool], is_closed: [Bool]) -> List<Cost?> {
   proved require is_goal.size == arrivals.size and is_closed.size == arrivals.size
   proved require every node in 0..arrivals.size {
-    every arrival in arrivals[node] { arrival.from < arrivals.size }
+    every arrival in arrivals[node] { arrival.from < arrivals.size and arrival.centimetres > 0 }
   }
 
   claim is_justified(arrivals, is_goal, is_closed, result)
   claim every node in 0..arrivals.size { is_settled(arrivals, is_closed, result, node) }
 
-  var left: List<Int?> = is_goal.map(is_exit => if is_exit { some(0) } else { none })
-  var queue = Heap<(Int, Size)>()
+  var left: List<Cost?> = is_goal.map(is_exit => if is_exit { some(at_exit) } else { none })
+  var queue = Heap<(Cost, Size)>()
   for node, is_exit in is_goal {
     invariant every done in 0..node {
-      if is_goal[done] { queue.items().has((0, done)) }
+      if is_goal[done] { queue.items().has((at_exit, done)) }
     }
 
-    if is_exit { queue.push((0, node), (a, b) => a.0 < b.0) }
+    if is_exit { queue.push((at_exit, node), is_nearer) }
   }
 
-  while queue.pop((a, b) => a.0 < b.0) is some((rest, node)) {
+  while queue.pop(is_nearer) is some((rest, node)) {
     // Each length is that of a real walk, and a node that could shorten another's is in the queue.
     invariant is_justified(arrivals, is_goal, is_closed, left)
     invariant every other in 0..arrivals.size {
@@ -302,18 +324,21 @@ fn search(arrivals: [List<Arrival>], is_goal: [Bool], is_closed: [Bool]) -> List
 
       invariant every done in arrivals[node][..index] { is_relaxed(is_closed, left, done, rest) }
 
-      total = rest + arrival.centimetres
-      if is_closed[arrival.from] or (left[arrival.from] is some(known) and known <= total) {
+      total = rest.from_step_back(arrival.centimetres, arrival.is_flight)
+      if is_closed[arrival.from]
+          or (left[arrival.from] is some(known) and known.is_at_most(total)) {
         continue
       }
 
       left[arrival.from] = total
-      queue.push((total, arrival.from), (a, b) => a.0 < b.0)
+      queue.push((total, arrival.from), is_nearer)
     }
   }
 
   left
 }
+
+fn is_nearer(a: (Cost, Size), b: (Cost, Size)) -> Bool { a.0.centimetres < b.0.centimetres }
 
 // The walk leads out from `start`, and keeps out of the closed passages.
 pub spec fn Network.allows(self, closed: [Passage], start: Spot, spots: [Spot]) -> Bool {
@@ -325,6 +350,21 @@ pub spec fn Network.has_none_shorter(self, closed: [Passage], start: Spot, least
   every walk: rules.Walk {
     if @allows(closed, start, walk.spots) {
       least is some(total) and total <= rules.centimetres(@building, walk.spots)
+    }
+  }
+}
+
+// No walk that's allowed and has this length leaves its floor in fewer steps.
+pub spec fn Network.has_none_sooner(
+  self,
+  closed: [Passage],
+  start: Spot,
+  length: Int,
+  steps: Int,
+) -> Bool {
+  every walk: rules.Walk {
+    if @allows(closed, start, walk.spots) and rules.centimetres(@building, walk.spots) == length {
+      steps <= rules.steps_before_flight(walk.spots)
     }
   }
 }

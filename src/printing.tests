@@ -348,7 +348,7 @@ test "a floor has a plan if the directions say to follow the line across its sta
   var router = Router.new(building)
   [page] = read_pages(poster_page.document(sheet.all(edit router))) else panic("it has one poster")
   expect page.column(0)[3..5]
-    == ["3. Go down 1 floor, to Floor 1.", "4. Follow the line 4 m to stair A."]
+    == ["3. Go down 1 floor, to Floor 1.", "4. Follow the line 5 m to stair A."]
   expect page.plans.map(plan => plan.title)
     == ["This floor: Floor 2", "Then: Floor 1", "Then: Floor 0"]
 }

@@ -97,11 +97,12 @@ pub spec fn are_moves(moves: [Move], spots: [Spot]) -> Bool {
   moves.size == spots.size - 1 and every i, move in moves { is_move(move, spots[i], spots[i + 1]) }
 }
 
-// The route is an escape, and its moves and its length are those of its own squares.
+// The route is an escape, and its moves and its measures are those of its own squares.
 pub spec fn is_route(building: Building, start: Spot, route: Route) -> Bool {
   is_escape(building, start, route.spots)
     and are_moves(route.moves, route.spots)
     and route.length.units == centimetres(building, route.spots)
+    and route.steps_before_flight == steps_before_flight(route.spots)
 }
 
 // The escape starts where the poster's reader stands, which is on floor with a wall straight ahead.

@@ -43,3 +43,10 @@ test "a route across a room turns once" {
   route = router.shortest_route(spot(0, 0, 0)) else panic("there's a way")
   expect route.moves == [:walk(:south), :walk(:south), :walk(:east), :walk(:east), :walk(:east)]
 }
+
+test "a route turns off for stairs that are as short a way, but only on its first floor" {
+  var router = Router.new(sketch(["*A.B", " A.B.C", " A.B.C."]))
+  route = router.shortest_route(spot(2, 6, 0)) else panic("there's a way")
+  west = Move.walk(:west)
+  expect route.moves == [west, :down, west, west, west, west, :down, west]
+}

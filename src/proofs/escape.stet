@@ -4,6 +4,7 @@ part of escape
 spec fn Candidate.is_shortest(self, map: Network, start: Spot) -> Bool {
   rules.is_route(map.building, start, @route)
     and map.has_none_shorter(@closed, start, @route.length.units)
+    and map.has_none_sooner(@closed, start, @route.length.units, @route.steps_before_flight)
 }
 
 spec fn Pair.is_shortest(self, map: Network, start: Spot) -> Bool {
@@ -67,12 +68,7 @@ proof fn two_ways_differ(map: Network, start: Spot, a: Walk, b: Walk, passage: P
 proof fn best_is_shortest(map: Network, start: Spot, pairs: [Pair], best: Int) {
   require 0 <= best < pairs.size
   require every pair in pairs { pair.is_shortest(map, start) }
-  require every pair in pairs {
-    pairs[best].first.route.length < pair.first.route.length
-      or (pairs[best].first.route.length == pair.first.route.length
-        and pairs[best].second.route.length <= pair.second.route.length)
-  }
-
+  require every pair in pairs { pairs[best].rank() <= pair.rank() }
   require every a: Walk {
     every b: Walk {
       if rules.are_two_ways(map.building, start, a.spots, b.spots) {
@@ -82,6 +78,12 @@ proof fn best_is_shortest(map: Network, start: Spot, pairs: [Pair], best: Int) {
   }
 
   claim rules.are_shortest_two(
+    map.building,
+    start,
+    pairs[best].first.route.spots,
+    pairs[best].second.route.spots,
+  )
+  claim rules.two_leave_soonest(
     map.building,
     start,
     pairs[best].first.route.spots,

@@ -15,6 +15,11 @@ spec fn numbers_every_spot(building: Building, nodes: Map<Spot, Size>, spots: [S
     and every spot: Spot { nodes.has(spot) == rules.can_stand(building, spot) }
 }
 
+spec fn Arrival.is_step(self, building: Building, from: Spot, to: Spot) -> Bool {
+  @centimetres == rules.step_centimetres(building, from, to)
+    and @is_flight == (to.level != from.level)
+}
+
 spec fn has_only_real_steps(
   building: Building,
   nodes: Map<Spot, Size>,
@@ -26,8 +31,7 @@ spec fn has_only_real_steps(
       arrival.from < spots.size
         and nodes.get(spots[node]) == node
         and rules.can_step(building, spots[arrival.from], spots[node])
-        and arrival.centimetres
-          == rules.step_centimetres(building, spots[arrival.from], spots[node])
+        and arrival.is_step(building, spots[arrival.from], spots[node])
     }
   }
 }
@@ -43,23 +47,31 @@ spec fn has_steps_from(
   every to, target in nodes {
     if rules.can_step(building, from, to) {
       target < arrivals.size and any arrival in arrivals[target] {
-        arrival.from == node and arrival.centimetres == rules.step_centimetres(building, from, to)
+        arrival.from == node and arrival.is_step(building, from, to)
       }
     }
   }
 }
 
-spec fn is_queued(queue: [(Int, Size)], left: [Int?], node: Int) -> Bool {
+spec fn is_queued(queue: [(Cost, Size)], left: [Cost?], node: Int) -> Bool {
   any entry in queue { entry.1 == node and left[node] == entry.0 }
 }
 
-spec fn is_relaxed(is_closed: [Bool], left: [Int?], arrival: Arrival, rest: Int) -> Bool {
-  is_closed[arrival.from]
-    or (left[arrival.from] is some(known) and known <= rest + arrival.centimetres)
+// It would be no better to take this step or flight, and then a walk that costs `rest`.
+spec fn Cost.has_no_shortcut(self, length: Int, is_flight: Bool, rest: Cost) -> Bool {
+  @centimetres < rest.centimetres + length
+    or (@centimetres == rest.centimetres + length
+      and @steps_before_flight <= if is_flight { 0 } else { rest.steps_before_flight + 1 })
 }
 
-// No step to this node would give another node a shorter walk.
-spec fn is_settled(arrivals: [List<Arrival>], is_closed: [Bool], left: [Int?], node: Int) -> Bool {
+spec fn is_relaxed(is_closed: [Bool], left: [Cost?], arrival: Arrival, rest: Cost) -> Bool {
+  is_closed[arrival.from]
+    or (left[arrival.from] is some(known)
+      and known.has_no_shortcut(arrival.centimetres, arrival.is_flight, rest))
+}
+
+// No step to this node would give another node a better walk.
+spec fn is_settled(arrivals: [List<Arrival>], is_closed: [Bool], left: [Cost?], node: Int) -> Bool {
   if left[node] is some(rest) {
     every arrival in arrivals[node] { is_relaxed(is_closed, left, arrival, rest) }
   }
@@ -70,19 +82,31 @@ spec fn is_justified(
   arrivals: [List<Arrival>],
   is_goal: [Bool],
   is_closed: [Bool],
-  left: [Int?],
+  left: [Cost?],
 ) -> Bool {
   left.size == arrivals.size and every node in 0..arrivals.size {
     if is_goal[node] {
-      left[node] == 0
+      left[node] == at_exit
     } else if left[node] is some(total) {
-      total >= 0 and not is_closed[node] and any next in 0..arrivals.size {
+      total.centimetres >= 0 and not is_closed[node] and any next in 0..arrivals.size {
         any arrival in arrivals[next] {
-          arrival.from == node and left[next] is some(rest) and rest + arrival.centimetres <= total
+          arrival.from == node
+            and left[next] is some(rest)
+            and rest.centimetres + arrival.centimetres <= total.centimetres
         }
       }
     }
   }
+}
+
+spec fn Network.centimetres_left(self, walks: Walks, spot: Spot) -> Int? {
+  @cost_left(walks, spot)?.centimetres
+}
+
+// The steps before the first flight, of a walk that goes on from its last square at this cost.
+pub spec fn steps_before_flight(spots: [Spot], rest: Cost) -> Int {
+  rules.steps_before_flight(spots)
+    + if rules.is_level(spots) { rest.steps_before_flight } else { 0 }
 }
 
 // Open exits are at 0, no step is a shortcut, and every other measured square has a step toward an
@@ -90,16 +114,20 @@ spec fn is_justified(
 pub spec fn Network.is_measured(self, closed: [Passage], walks: Walks) -> Bool {
   (every spot: Spot {
     if @building.tile(spot) is :exit and @is_open(closed, spot) {
-      @centimetres_left(walks, spot) == 0
+      @cost_left(walks, spot) == at_exit
     }
   })
     and (every from: Spot {
       every to: Spot {
         if rules.can_step(@building, from, to)
             and @is_open(closed, from)
-            and @centimetres_left(walks, to) is some(rest) {
-          @centimetres_left(walks, from) is some(total)
-            and total <= rest + rules.step_centimetres(@building, from, to)
+            and @cost_left(walks, to) is some(rest) {
+          @cost_left(walks, from) is some(total)
+            and total.has_no_shortcut(
+              rules.step_centimetres(@building, from, to),
+              to.level != from.level,
+              rest,
+            )
         }
       }
     })
@@ -117,7 +145,8 @@ pub spec fn Network.is_measured(self, closed: [Passage], walks: Walks) -> Bool {
     }
 }
 
-// What was measured for a square is the length of its shortest walk out.
+// What was measured for a square is the length of its shortest walk out, and no walk of that length
+// leaves the floor sooner than was measured.
 pub proof fn is_shortest(network: Network, closed: [Passage], walks: Walks, start: Spot) {
   require network.is_measured(closed, walks)
   claim network.has_none_shorter(closed, start, network.centimetres_left(walks, start))
@@ -125,13 +154,17 @@ pub proof fn is_shortest(network: Network, closed: [Passage], walks: Walks, star
     network.has_walk_within(closed, start, total)
   }
 
+  claim if network.cost_left(walks, start) is some(total) {
+    network.has_none_sooner(closed, start, total.centimetres, total.steps_before_flight)
+  }
+
   prove every walk: rules.Walk {
     if network.allows(closed, start, walk.spots) {
-      network.centimetres_left(walks, start) is some(total)
-        and total <= rules.centimetres(network.building, walk.spots)
+      network.cost_left(walks, start) is some(total)
+        and total.is_no_worse_than(network.building, walk.spots, at_exit)
     }
   } by {
-    no_walk_is_shorter(network, closed, walks, walk.spots, 0)
+    no_walk_is_better(network, closed, walks, walk.spots, at_exit)
   }
 
   if network.centimetres_left(walks, start) is some(total) {
@@ -139,26 +172,33 @@ pub proof fn is_shortest(network: Network, closed: [Passage], walks: Walks, star
   }
 }
 
+// It would be no better to take this walk, and then one that costs `rest`.
+spec fn Cost.is_no_worse_than(self, building: Building, spots: [Spot], rest: Cost) -> Bool {
+  length = rules.centimetres(building, spots) + rest.centimetres
+  @centimetres < length
+    or (@centimetres == length and @steps_before_flight <= steps_before_flight(spots, rest))
+}
+
 // `rest` is what was measured for the walk's last square.
-proof fn no_walk_is_shorter(
+proof fn no_walk_is_better(
   network: Network,
   closed: [Passage],
   walks: Walks,
   spots: [Spot],
-  rest: Int,
+  rest: Cost,
 ) {
   require network.is_measured(closed, walks)
   require spots.size > 0 and rules.is_safe_walk(network.building, spots)
   require every spot in spots { network.is_open(closed, spot) }
-  require network.centimetres_left(walks, spots[spots.size - 1]) == rest
+  require network.cost_left(walks, spots[spots.size - 1]) == rest
   decreases spots.size
-  claim network.centimetres_left(walks, spots[0]) is some(total)
-    and total <= rules.centimetres(network.building, spots) + rest
+  claim network.cost_left(walks, spots[0]) is some(total)
+    and total.is_no_worse_than(network.building, spots, rest)
 
   last = spots.size - 1
   if last > 0 {
-    if network.centimetres_left(walks, spots[last - 1]) is some(before) {
-      no_walk_is_shorter(network, closed, walks, spots[..last], before)
+    if network.cost_left(walks, spots[last - 1]) is some(before) {
+      no_walk_is_better(network, closed, walks, spots[..last], before)
     }
   }
 }
