@@ -1,9 +1,14 @@
 // These tests run whole copies of the program on one simulated machine.
+import file_details
 import tasks
 import extra/tui
-import server/scenarios { HostProcess, becomes_true, main_host, read_file, start_command }
+import server/scenarios {
+  HostProcess, becomes_true, main_host, read_file, start_command, write_file,
+}
+import ./floor { Tile }
 import ./main
 import ./plan_file
+import ./samples { example_plan, spot }
 
 fn screen(editor: HostProcess) -> Text {
   var pane = tui.Pane.new(80, 24, 0)
@@ -74,5 +79,80 @@ test "a kill, a power cut or a failing disk leaves the old drawing or the new on
     })
 
     expect saved_row() == `"#*"` or (exit_code != 0 and saved_row() == `"#"`)
+  })
+}
+
+fn open_example() -> HostProcess {
+  write_file("house/plan.json", example_plan)
+  editor = start_command("house", has_terminal: true)
+  expect becomes_true(1s, () => screen(editor).contains("Linden Court"))
+  editor
+}
+
+// What the plan has where the cursor starts in the example, and some squares east of there.
+fn saved_tile(east: Int) -> Tile {
+  saved = read_file("house/plan.json") else panic("the plan is there")
+  plan_file.decode(saved).tile(spot(1, 16 + east, 7))
+}
+
+test "a plan that another program wrote is kept beside the drawing" with scenarios {
+  scenarios.run(main.main, autostart: false, () => {
+    editor = open_example()
+    editor.type_text("d")
+    expect becomes_true(1s, () => saved_tile(0) == :door)
+    _ = tasks.sleep(1s)
+    expect read_file("house/plan-other-1.json") is none
+
+    write_file("house/plan.json", "shopping list")
+    editor.type_text("lw")
+    _ = tasks.sleep(1s)
+    expect read_file("house/plan-other-1.json") == "shopping list"
+    expect saved_tile(0) == :door and saved_tile(1) == :wall
+    expect screen(editor).contains("plan.json was changed by another program")
+
+    // The next key doesn't clear the message, since it may come before the message has been read.
+    editor.type_text("lw")
+    _ = tasks.sleep(1s)
+    expect saved_tile(2) == :wall and read_file("house/plan-other-2.json") is none
+    expect screen(editor).contains("plan-other-1.json")
+
+    write_file("house/plan.json", "second list")
+    editor.type_text("lwq")
+    expect editor.wait_for_exit(1s) == 0 and saved_tile(3) == :wall
+    expect read_file("house/plan-other-1.json") == "shopping list"
+    expect read_file("house/plan-other-2.json") == "second list"
+    expect screen(editor).contains("plan-other-1.json")
+    expect screen(editor).contains("plan-other-2.json")
+  })
+}
+
+test "a plan that another program wrote stays if there's nothing to save" with scenarios {
+  scenarios.run(main.main, autostart: false, () => {
+    editor = open_example()
+    write_file("house/plan.json", "shopping list")
+    _ = tasks.sleep(1s)
+    editor.type_text("lq")
+    expect editor.wait_for_exit(1s) == 0
+    expect read_file("house/plan.json") == "shopping list"
+    expect read_file("house/plan-other-1.json") is none
+  })
+}
+
+test "a plan that's replaced by a file that can't be read is left alone" with scenarios {
+  scenarios.run(main.main, autostart: false, () => {
+    editor = open_example()
+    write_file("house/plan.json", "private list")
+
+    // It may still be written, so only the failure to read it can protect it.
+    main_host().edit_disk(disk => with Fs, Disk, FileInfo, FileControl = edit disk {
+      file_details.chmod("house/plan.json", 0o200)
+    })
+
+    press(editor, "d", "NOT SAVED")
+    editor.type_text("q")
+    expect editor.wait_for_exit(1s) == 1
+    expect editor.terminal_output().contains(`"#...............+................*"`)
+    expect read_file("house/plan.json") == "private list"
+    expect read_file("house/plan-other-1.json") is none
   })
 }
