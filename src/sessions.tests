@@ -5,6 +5,7 @@ import extra/tui
 import server/scenarios {
   HostProcess, becomes_true, main_host, read_file, start_command, write_file,
 }
+import ./building { Building }
 import ./floor { Tile }
 import ./main
 import ./plan_file
@@ -154,5 +155,82 @@ test "a plan that's replaced by a file that can't be read is left alone" with sc
     expect editor.terminal_output().contains(`"#...............+................*"`)
     expect read_file("house/plan.json") == "private list"
     expect read_file("house/plan-other-1.json") is none
+  })
+}
+
+// What may happen while the editor is open. `fail_once` lets that many disk operations through.
+type Event =
+  | draw
+  | pause
+  | replace_plan
+  | remove_plan
+  | fill_disk
+  | free_disk
+  | fail_once(Operations)
+
+type Operations = Int where 0 <= it <= 30
+
+// Each copy's name and contents.
+fn copies() -> Map<Text, List<u8>> {
+  main_host().edit_disk(disk => Map.of_pairs(disk.files.filter_map((path, contents) => {
+    ("plan-other-{try path.cut_text("plan-other-").1}", contents)
+  })))
+}
+
+test "whatever happens to the plan and the disk, nobody's work is lost" (events: List<Event>)
+    with scenarios {
+  scenarios.run(main.main, autostart: false, () => {
+    editor = start_command("house", has_terminal: true)
+    press(editor, "w", "Wall")
+    var walls = 1, theirs = List<Text>(), withdrawn = List<Text>()
+    for index, event in events {
+      // It isn't the editor's doing if the other program replaces or removes its own file.
+      if event is :replace_plan | :remove_plan and read_file("house/plan.json") is some(before) {
+        withdrawn.push(before)
+      }
+
+      match event {
+        :draw => {
+          editor.type_text("lw")
+          walls += 1
+        }
+        :pause => _ = tasks.sleep(600ms)
+        :replace_plan => {
+          // Every other one is a plan that could be opened.
+          theirs.push(
+            if index % 2 == 0 {
+              "list {index}"
+            } else {
+              plan_file.encode(Building { ..Building.new(), name: "{index}" })
+            }
+          )
+          write_file("house/plan.json", theirs[theirs.size - 1])
+        }
+        :remove_plan => main_host().edit_disk(disk => _ = disk.files.swap_remove("house/plan.json"))
+        :fill_disk => main_host().edit_disk(disk => disk.free_bytes = 0)
+        :free_disk => main_host().edit_disk(disk => disk.free_bytes = 1_000_000)
+        :fail_once(after) => main_host().edit_disk(disk => disk.failing_calls = [after])
+      }
+
+      _ = tasks.sleep(101ms)
+    }
+
+    editor.type_text("lwq")
+    exit_code = editor.wait_for_exit(5s)
+    row = "\"{"#".repeat(walls + 1)}\""
+    expect (exit_code == 0 and saved_row() == row)
+      or (exit_code == 1 and editor.terminal_output().contains(row))
+
+    kept = copies().values()
+    for text in theirs.filter(text => not withdrawn.has(text)) {
+      expect kept.has(copy text.bytes) or read_file("house/plan.json") == text
+    }
+
+    // The editor never takes its own drawing for another program's.
+    expect kept.all(contents => theirs.any(text => text.bytes == contents))
+    for contents in kept {
+      expect copies()
+        .any((name, held) => held == contents and editor.terminal_output().contains(name))
+    }
   })
 }
