@@ -2,7 +2,6 @@
 
 ## Open questions
 - Should two staircases that lead to the same exit count as two ways out? Today they do, so the floor above a hall with one exit isn't marked, though the hall is.
-- What should happen if another program changes plan.json while the editor is open, as a shared folder might? Today the next change overwrites it without a warning. The editor could instead stop saving, or keep both.
 - Should `P` remove posters.html when the plan has no posters left? Today it says that there are none, and leaves the old pages there.
 - Should `P` warn about a poster that's hard to read, or use larger paper? Today everything shrinks to fit A4. Directions that change stairs on seven floors are 1.5 mm high, and on a plan 100 squares long the reader's mark hides an exit that's next to it, though not its sign.
 - Should a room's name be moved to the middle of its room? Today it's centered on the square where it was typed, so one typed in a corner is printed partly on the dark wall.
@@ -19,6 +18,7 @@
 9. A poster says "Turn around." only when its line starts straight back from the wall.
 10. No sign on a printed plan hides a route, an exit, the reader's mark or another sign.
 11. Of routes that are as short, I'm given the one that gets me off my floor soonest.
+12. A plan.json that another program wrote isn't overwritten until a copy of it is kept.
 
 ## Other rules
 - Two routes may share a door, a corridor or an exit. A flat with one door onto a corridor with two staircases has two ways out.
@@ -37,3 +37,4 @@
 - A sign that would hide something moves aside, and a thin line joins it to what it names. It may still cover a wall, a door that no route uses or a room's name.
 - A poster with one route says so. One with none is still printed, and says not to put it up.
 - Only one editor can have a folder open. If the plan can't be saved at the end, it's printed on the terminal instead. Undo lasts until the program ends.
+- The screen names the latest copy of another program's plan.json until the program ends. One change gets one copy, however often the save after it has to be tried again. If the disk fails just as a copy is finished, it's made again, so there may be two.

@@ -39,6 +39,7 @@ pub type App {
   pub mode: Mode = :drawing,
   pub notice: Text = "",  // It's shown until the next key.
   pub save_problem: Text? = none,
+  pub kept_copies: List<Text> = [],  // the files that hold what other programs wrote to plan.json
   router: Router,
   past: List<Frozen<Version>> = [],
   undone: List<Frozen<Version>> = [],
@@ -310,3 +311,7 @@ pub fn App.sheets(edit self) -> List<Sheet> {
 }
 
 pub const no_posters = "There are no posters yet. Move next to a wall, and press p."
+
+pub fn describe_copy(name: Str) -> Text {
+  "plan.json was changed by another program. Its version is in {name}."
+}

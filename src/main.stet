@@ -26,36 +26,101 @@ const save_interval = 250ms
 const time_to_stop = 5s
 
 type Failure { message: LogLine }
-type State { app: App, saved_revision: Int = 0 }
+
+type State {
+  app: App,
+  saved_revision: Int = 0,
+  last_seen: List<u8>?,          // what plan.json held when it was last read or written
+  last_tried: List<u8>? = none,  // A save that failed may have written this all the same.
+}
 
 // Nothing is written until the folder is ours alone, and its plan has been read or found missing.
 claim before io.save(_, _) { io.lock returned _ and load returned _ }
-claim never uses files except [io.make_folders, io.lock, io.read, io.save]
+claim before io.save_new(_, _) { io.lock returned _ and load returned _ }
+claim never uses files except [io.make_folders, io.lock, io.read, io.save, io.save_new]
 
-fn load(folder: Path) -> Building {
+// Returns none if there's no plan.json.
+fn read_plan(folder: Path) -> List<u8>? {
+  claim if succeeds {
+    if result is some(found) {
+      any io.read(_, _) returned contents { contents == found }
+    } else {
+      io.read failed io.Error { reason: :missing, .. }
+    }
+  }
+
+  io.read("{folder}/plan.json") catch io.Error { reason: :missing, .. } { return none }
+}
+
+fn load(folder: Path) -> State {
   claim if succeeds {
     plan_file.decode returned _ or io.read failed io.Error { reason: :missing, .. }
   }
 
-  contents = io.read("{folder}/plan.json") catch e {
-    if e.reason is :missing { return Building.new() }
-    fail Failure { message: "can't read the plan: {e}" }
-  }
-
-  plan_file.decode(contents) catch e {
+  found = read_plan(folder) catch e { fail Failure { message: "can't read the plan: {e}" } }
+  contents = found else return State { app: App.new(Building.new()), last_seen: none }
+  building = plan_file.decode(contents) catch e {
     fail Failure { message: "plan.json isn't a valid plan: {system.unquoted_line(e.reason)}" }
   }
+
+  State { app: App.new(building), last_seen: contents }
 }
 
 fn State.is_saved(self) -> Bool { @saved_revision == @app.revision }
+
+// There's nothing in the file, or nothing new, or a copy of it has just been kept.
+spec fn State.can_spare(self, file: List<u8>?) -> Bool {
+  file is none
+    or file == @last_seen
+    or file == @last_tried
+    or any io.save_new(_, kept) returned _ { file is some(contents) and contents == kept }
+}
 
 fn State.save(edit self, folder: Path) {
   // A drawing counts as saved only once it has been written.
   claim if succeeds { io.save returned _ } else { @saved_revision == old @saved_revision }
 
-  io.save("{folder}/plan.json", plan_file.encode(@app.building))
+  // plan.json is read first, and what it holds is overwritten only if that loses nothing.
+  claim before io.save(_, _) {
+    last read_plan returned found and (old self).can_spare(found)
+  }
+
+  // Nothing counts as seen until it has been copied, apart from the editor's own drawing.
+  claim every known in [@last_seen, @last_tried] {
+    (old self).can_spare(known)
+      or (known is some(contents) and contents == plan_file.encode(@app.building).bytes)
+  }
+
+  found = read_plan(folder)
+  if found is some(contents) and found != @last_seen and found != @last_tried {
+    keep_copy(folder, contents, edit @app.kept_copies)
+  }
+
+  drawing = plan_file.encode(@app.building).into_bytes()
+  (@last_seen, @last_tried) = (found, drawing)
+  io.save("{folder}/plan.json", drawing)
+  @last_seen = @last_tried.take()
   @saved_revision = @app.revision
   @app.save_problem = none
+}
+
+// Saves another program's plan.json under the first name that's free, and adds that to `names`.
+fn keep_copy(folder: Path, contents: [u8], edit names: List<Text>) {
+  var number = 0
+  loop {
+    number += 1
+    name = "plan-other-{number}.json"
+    io.save_new("{folder}/{name}", contents) catch e {
+      if e.reason is :exists { continue }
+
+      // If only its last sync failed, the copy is there, though it can't be relied on.
+      is_there = (io.read("{folder}/{name}") == contents) catch _ { false }
+      if is_there { names.push_unique(name) }
+      fail e
+    }
+
+    return names.push(name)
+  }
 }
 
 // After a failure, drawing goes on under a warning, and the save is tried again.
@@ -126,16 +191,22 @@ fn lock(folder: Path) -> io.Lock {
 
 fn run(folder: Path) -> ui.Ending {
   _lock = lock(folder)
-  var state = State { app: App.new(load(folder)) }
+  var state = load(folder)
   ending = run_on_screen(folder, edit state)
   if not state.is_saved() {
     state.save(folder) catch e {
       Console.print(plan_file.encode(state.app.building))
+      name_copies(state.app)
       fail Failure { message: "can't save the plan, so it's printed above: {e}" }
     }
   }
 
+  name_copies(state.app)
   ending
+}
+
+fn name_copies(editor: App) {
+  for name in editor.kept_copies { Console.print(app.describe_copy(name)) }
 }
 
 pub fn main() -> u8 {

@@ -13,7 +13,7 @@ with Env = FakeEnv { vars: Map(), arguments: ["house"] },
   Terminal = FakeTerminal.new()
 
 fn has_saved(picture: Str) -> Bool {
-  load("house").floors[0].tiles == sketch([picture]).floors[0].tiles
+  load("house").app.building.floors[0].tiles == sketch([picture]).floors[0].tiles
 }
 
 test "q saves and quits, and the drawing is there the next time" {

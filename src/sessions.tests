@@ -1,9 +1,10 @@
 // These tests run whole copies of the program on one simulated machine.
 import file_details
+import sim
 import tasks
 import extra/tui
 import server/scenarios {
-  HostProcess, becomes_true, main_host, read_file, start_command, write_file,
+  HostProcess, becomes_true, main_host, read_file, read_file_bytes, start_command, write_file,
 }
 import ./building { Building }
 import ./floor { Tile }
@@ -173,12 +174,22 @@ type Operations = Int where 0 <= it <= 30
 // Each copy's name and contents.
 fn copies() -> Map<Text, List<u8>> {
   main_host().edit_disk(disk => Map.of_pairs(disk.files.filter_map((path, contents) => {
-    ("plan-other-{try path.cut_text("plan-other-").1}", contents)
+    ("plan-other-{try path.cut_text("/plan-other-").1}", contents)
   })))
+}
+
+// A change that's made during a save may be missed, as README.md says.
+fn wait_until_between_saves() {
+  loop {
+    before = main_host().edit_disk(disk => disk.changes_tried)
+    _ = tasks.sleep(101ms)
+    if main_host().edit_disk(disk => disk.changes_tried) == before { return }
+  }
 }
 
 test "whatever happens to the plan and the disk, nobody's work is lost" (events: List<Event>)
     with scenarios {
+  sim.set_max_delay(0ms)  // Otherwise a save may have begun without yet touching the disk.
   scenarios.run(main.main, autostart: false, () => {
     editor = start_command("house", has_terminal: true)
     press(editor, "w", "Wall")
@@ -212,7 +223,7 @@ test "whatever happens to the plan and the disk, nobody's work is lost" (events:
         :fail_once(after) => main_host().edit_disk(disk => disk.failing_calls = [after])
       }
 
-      _ = tasks.sleep(101ms)
+      wait_until_between_saves()
     }
 
     editor.type_text("lwq")
@@ -220,6 +231,7 @@ test "whatever happens to the plan and the disk, nobody's work is lost" (events:
     row = "\"{"#".repeat(walls + 1)}\""
     expect (exit_code == 0 and saved_row() == row)
       or (exit_code == 1 and editor.terminal_output().contains(row))
+    expect exit_code == 0 or events.any(event => event is :fill_disk | :fail_once(_))
 
     kept = copies().values()
     for text in theirs.filter(text => not withdrawn.has(text)) {
@@ -232,5 +244,78 @@ test "whatever happens to the plan and the disk, nobody's work is lost" (events:
       expect copies()
         .any((name, held) => held == contents and editor.terminal_output().contains(name))
     }
+  })
+}
+
+test "a copy takes the lowest number that's free, and is made once however long the save fails"
+    with scenarios {
+  scenarios.run(main.main, autostart: false, () => {
+    editor = open_example()
+    write_file("house/plan-other-1.json", "one")
+    write_file("house/plan-other-3.json", "three")
+    write_file("house/plan.json", [u8(0xff), 0, '\r'])
+
+    // First there's no room for the copy, and then only for the copy.
+    main_host().edit_disk(disk => disk.free_bytes = 0)
+    press(editor, "d", "NOT SAVED")
+    expect copies().size == 2 and not screen(editor).contains("another program")
+    main_host().edit_disk(disk => disk.free_bytes = 100)
+    _ = tasks.sleep(2s)
+    expect screen(editor).contains("NOT SAVED") and screen(editor).contains("plan-other-2.json")
+    expect read_file_bytes("house/plan.json") == [0xff, 0, '\r']
+
+    main_host().edit_disk(disk => disk.free_bytes = 1_000_000)
+    expect becomes_true(1s, () => not screen(editor).contains("NOT SAVED"))
+    expect saved_tile(0) == :door and copies().size == 3
+    expect copies()["plan-other-2.json"] == [0xff, 0, '\r']
+    expect copies()["plan-other-1.json"] == "one" and copies()["plan-other-3.json"] == "three"
+  })
+}
+
+test "a plan that has gone missing is saved again with no copy" with scenarios {
+  scenarios.run(main.main, autostart: false, () => {
+    editor = open_example()
+    main_host().edit_disk(disk => _ = disk.files.swap_remove("house/plan.json"))
+    editor.type_text("dq")
+    expect editor.wait_for_exit(1s) == 0 and saved_tile(0) == :door and copies().is_empty()
+  })
+}
+
+test "a save that fails at any point isn't taken for another program's change" with scenarios {
+  scenarios.run(main.main, autostart: false, () => {
+    editor = open_example()
+    main_host().edit_disk(disk => disk.failing_changes = [each(0..8)])
+    editor.type_text("d")
+    _ = tasks.sleep(1s)
+    expect saved_tile(0) == :door and copies().is_empty()
+  })
+}
+
+test "every copy is named, even one that the disk failed to finish" with scenarios {
+  scenarios.run(main.main, autostart: false, () => {
+    editor = open_example()
+    write_file("house/plan.json", "shopping list")
+    main_host().edit_disk(disk => disk.failing_changes = [each(0..8)])
+    editor.type_text("d")
+    _ = tasks.sleep(1s)
+    editor.type_text("q")
+    expect editor.wait_for_exit(1s) == 0 and not copies().is_empty()
+    expect copies().all((name, held) => held == "shopping list" and screen(editor).contains(name))
+  })
+}
+
+test "a kill, a power cut or a failing disk never loses another program's plan" with scenarios {
+  scenarios.run(main.main, autostart: false, () => {
+    editor = open_example()
+    write_file("house/plan.json", "shopping list")
+    simulate(() => {
+      editor.type_text("d")
+      _ = tasks.sleep(1s)
+      editor.type_text("q")
+      _ = editor.wait_for_exit(60s)
+    })
+
+    expect read_file("house/plan.json") == "shopping list"
+      or copies().any((_, held) => held == "shopping list")
   })
 }

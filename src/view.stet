@@ -1,7 +1,7 @@
 // The screen: the floor that's being drawn, and below it what the keys do now.
 import extra/term_ui as ui
 import extra/tui { Style }
-import ./app { App }
+import ./app { App, describe_copy }
 import ./building { show_metres }
 import ./dialogs
 import ./escape
@@ -83,6 +83,11 @@ fn summary(app: App, route: Route) -> Text {
 fn prompt(app: App) {
   if app.save_problem is some(problem) {
     ui.label("NOT SAVED: {problem}", style: Style { color: :red, reverse: true, bold: true })
+  }
+
+  // This isn't a notice, since a save comes between keys and the next one would clear it unread.
+  if app.kept_copies.last() is some(name) {
+    ui.label(describe_copy(name), style: Style { color: :yellow, reverse: true, bold: true })
   }
 
   // This is always two rows, so that the drawing doesn't jump.
