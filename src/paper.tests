@@ -178,6 +178,58 @@ pub fn PrintedPlan.room_names(self) -> List<(Point, Text)> {
   })
 }
 
+// The widths of the characters from space to ~ in DejaVu Sans, in hundredths of the font's size.
+// It's among the widest fonts that a browser may use in place of Helvetica.
+const character_widths: List<Int> = [
+  32, 41, 46, 84, 64, 96, 78, 28, 40, 40, 50, 84, 32, 37, 32, 34, 64, 64, 64, 64, 64, 64, 64, 64,
+  64, 64, 34, 34, 84, 84, 84, 54, 100, 69, 69, 70, 78, 64, 58, 78, 76, 30, 30, 66, 56, 87, 75, 79,
+  61, 79, 70, 64, 62, 74, 69, 99, 69, 62, 69, 40, 34, 40, 84, 50, 50, 62, 64, 55, 64, 62, 36, 64,
+  64, 28, 28, 58, 28, 98, 64, 62, 64, 64, 42, 53, 40, 64, 60, 82, 60, 60, 53, 64, 34, 64, 84,
+]
+
+// The width of some words, in hundredths of the font's size.
+pub fn width_of(words: Str) -> Int {
+  words.char_list().sum(char => character_widths.get(Int(char) - 32) else 100)
+}
+
+// The area that a room's name takes up, on however many lines, or none if it isn't there whole.
+pub fn PrintedPlan.room_name(self, name: Str) -> Area? {
+  lines = @all("text").filter(text => text.value("fill") == ink)
+  for start in 0..lines.size {
+    var said = List<Text>(), corners = List<Point>()
+    for line in lines[start..] {
+      expect line.value("text-anchor") == "middle"
+      (at, size) = (line.corner(), line.number("font-size"))
+      reach = width_of(line.words) * size / 200
+      corners.push(Point { x: at.x - reach, y: at.y - size * 4 / 5 })
+      corners.push(Point { x: at.x + reach, y: at.y + size / 4 })
+      said.push(line.words)
+      if said.join(" ") == name { return Area.around(corners) }
+      if not name.starts_with(said.join(" ")) { break }
+    }
+  }
+
+  none
+}
+
+// All that the routes' lines and arrowheads cover.
+pub fn PrintedPlan.route_areas(self) -> List<Area> {
+  var areas = List<Area>()
+  for line in @all("polyline") {
+    points = line.points()
+    for index in 1..points.size {
+      areas.push(
+        Area.between(points[index - 1], points[index]).grown(line.number("stroke-width") / 2)
+      )
+    }
+
+    arrowheads = @all("polygon").filter(arrow => arrow.value("fill") == line.value("stroke"))
+    areas.append(arrowheads.filter_map(arrow => Area.around(arrow.points())))
+  }
+
+  areas
+}
+
 // The rounded box behind each sign's words.
 pub fn PrintedPlan.boxes(self) -> List<(Area, Text)> {
   var boxes = List<(Area, Text)>()

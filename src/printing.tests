@@ -323,9 +323,7 @@ fn example_plan_from(level: Size, x: Int, y: Int, facing: Direction) -> PrintedP
   var building = linden_court()
   poster = Poster { reader: Point { x, y }, facing }
   building.floors[level].edit_value(floor => floor.hang(poster))
-  var router = Router.new(building)
-  sheets = sheet.all(edit router).filter(one => one.reader == Spot { level, point: poster.reader })
-  read_pages(poster_page.document(sheets))[0].plans[0]
+  page_of(building, level, poster).plans[0]
 }
 
 test "the words YOU ARE HERE don't hide the exit or the staircase that a route leads to" {
@@ -394,4 +392,49 @@ test "a shorter route still comes before nearer stairs" {
   words = directions_in_block(1, 10)
   expect words[0] == "First route, 20 m" and words[2] == "2. Follow the line 10 m to stair A."
   expect words[5] == "Second route, 22 m" and words[7] == "2. Follow the line 2 m to stair B."
+}
+
+// Whether an area of a plan lies wholly in the room that has this point of the drawing.
+fn is_in_room(area: Area, poster: Poster, floor: Floor, point: Point) -> Bool {
+  room = floor.patch(point)
+  squares = Area.between(
+    square_at(Point { x: area.left, y: area.top }),
+    square_at(Point { x: area.right, y: area.bottom }),
+  )
+  squares.points().all(square => room.has(meant(poster, square)))
+}
+
+fn page_of(building: Building, level: Size, poster: Poster) -> Page {
+  var router = Router.new(building)
+  sheets = sheet.all(edit router).filter(one => one.reader == Spot { level, point: poster.reader })
+  read_pages(poster_page.document(sheets))[0]
+}
+
+test "a name that's typed in a corner, or on a route, is printed clear of it in its own room" {
+  var building = linden_court()
+  for (point, name) in [
+    (Point { x: 11, y: 14 }, "Playroom"),
+    (Point { x: 5, y: 1 }, "Dining room"),
+  ] {
+    building.floors[1].edit_value(floor => {
+      floor.clear_room_name(point)
+      floor.label(point, name)
+    })
+  }
+
+  poster = Poster { reader: Point { x: 28, y: 6 }, facing: :north }
+  plan = page_of(building, 1, poster).plans[0]
+  ground = building.floors[1].value
+  for point, name in ground.labels {
+    area = plan.room_name(name) else panic("{name} is printed")
+    expect is_in_room(area, poster, ground, point)
+    expect plan.route_areas().all(route => are_apart(area, route))
+  }
+}
+
+test "no route strikes through the name of a narrow corridor" {
+  page = page_of(linden_court(), 3, Poster { reader: Point { x: 1, y: 7 }, facing: :west })
+  area = page.plans[0].room_name(each("Corridor", "East landing")) else panic("it's printed")
+  expect page.plans[0].route_areas().all(route => are_apart(area, route))
+  expect page.column(0)[0] == "First route, 49 m" and page.column(1)[0] == "Second route, 54 m"
 }
