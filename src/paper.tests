@@ -11,6 +11,10 @@ pub fn Shape.value(self, name: Str) -> Text { @tag.get(name) else panic("it has 
 pub fn Shape.number(self, name: Str) -> Int { numbers(@value(name))[0] }
 pub fn Shape.corner(self) -> Point { Point { x: @number("x"), y: @number("y") } }
 
+pub fn Shape.area(self) -> Area {
+  rectangle(@number("x"), @number("y"), @number("width"), @number("height"))
+}
+
 pub fn Shape.points(self) -> List<Point> {
   numbers(@value("points")).chunks(2).map(pair => Point { x: pair[0], y: pair[1] })
 }
@@ -132,7 +136,7 @@ pub fn Page.squares(self, plan: PrintedPlan) -> Map<Point, Tile> {
     ((meaning, tile)) => (@symbol_for(meaning, "rect").value("fill"), tile),
   )
   expect legend.size == 4
-  for symbol in plan.all("rect").filter(rect => rect.tag.get("rx") is none) {
+  for symbol in plan.all("rect").filter(rect => rect.tag.get("shape-rendering") is not none) {
     expect symbol.number("width") == side and symbol.number("height") == side
     squares[square_at(symbol.corner())] = legend[symbol.value("fill")]
   }
@@ -166,16 +170,8 @@ pub fn PrintedPlan.signs(self) -> List<(Point, Text)> {
   })
 }
 
-fn Shape.end(self, which: Str) -> Point { Point { x: @number("x{which}"), y: @number("y{which}") } }
-
-// Each line of a room's name, with the square that it's centered on.
-pub fn PrintedPlan.room_names(self) -> List<(Point, Text)> {
-  @all("text").filter(text => text.value("fill") == ink).map(text => {
-    (
-      square_at(Point { x: text.number("x"), y: text.number("y") - text.number("font-size") / 3 }),
-      text.words,
-    )
-  })
+pub fn Shape.end(self, which: Str) -> Point {
+  Point { x: @number("x{which}"), y: @number("y{which}") }
 }
 
 // The widths of the characters from space to ~ in DejaVu Sans, in hundredths of the font's size.
@@ -212,6 +208,36 @@ pub fn PrintedPlan.room_name(self, name: Str) -> Area? {
   none
 }
 
+// What's printed behind a name to set it off, if anything is. It's light, and hides every thin
+// line.
+pub fn PrintedPlan.background(self, name: Area) -> Area? {
+  at = try @shapes.find_where(shape => {
+    shape.tag.name == "rect"
+      and shape.tag.get("stroke") is not none
+      and shape.area().has(name.middle())
+  })
+
+  expect @shapes[at].value("fill") > "#e" and @shapes[at..].all(shape => shape.tag.name != "line")
+  @shapes[at].area()
+}
+
+// Whether a thin line runs through an area.
+pub fn Shape.crosses(self, area: Area) -> Bool {
+  (from, to) = (@end("1"), @end("2"))
+  sides = [
+    (area.left, area.top),
+    (area.right, area.top),
+    (area.left, area.bottom),
+    (area.right, area.bottom),
+  ].map(((x, y)) => ((to.x - from.x) * (y - from.y) - (to.y - from.y) * (x - from.x)).sign())
+  not are_apart(Area.between(from, to), area) and sides.sum().abs() < 4
+}
+
+// The reader's mark, if it's on this plan.
+pub fn PrintedPlan.marks(self) -> List<Shape> {
+  @all("circle").filter(circle => circle.value("fill") != ink)
+}
+
 // All that the routes' lines and arrowheads cover.
 pub fn PrintedPlan.route_areas(self) -> List<Area> {
   var areas = List<Area>()
@@ -235,9 +261,8 @@ pub fn PrintedPlan.boxes(self) -> List<(Area, Text)> {
   var boxes = List<(Area, Text)>()
   for index, box in @shapes {
     if box.tag.get("rx") is none { continue }
-    at = box.corner()
     text = @shapes[index..].first_where(shape => shape.tag.name == "text") else panic("it's blank")
-    area = rectangle(at.x, at.y, box.number("width"), box.number("height"))
+    area = box.area()
     expect area.has(text.corner()) and text.value("fill") == "white"
     boxes.push((area, text.words))
   }
@@ -265,6 +290,13 @@ pub fn PrintedPlan.on_page(self, area: Area) -> Area {
 
 pub fn are_apart(a: Area, b: Area) -> Bool {
   a.right < b.left or b.right < a.left or a.bottom < b.top or b.bottom < a.top
+}
+
+pub fn is_within(inner: Area, outer: Area) -> Bool {
+  outer.left <= inner.left
+    and inner.right <= outer.right
+    and outer.top <= inner.top
+    and inner.bottom <= outer.bottom
 }
 
 // A line's color, and whether it's dashed.

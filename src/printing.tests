@@ -1,10 +1,13 @@
 // These tests print a building's posters, read them back from the page, and compare them with the
 // drawing. They call none of the code that turns a poster or puts it into words.
+import random
 import ./building { Building, Spot }
 import ./escape
 import ./floor { Floor, Poster, Tile }
 import ./geometry { Area, Direction, Point }
-import ./paper { Page, PrintedPlan, Shape, are_apart, middle_of, read_pages, square_at }
+import ./paper {
+  Page, PrintedPlan, Shape, are_apart, is_within, middle_of, read_pages, square_at, width_of,
+}
 import ./poster_page
 import ./samples { block, linden_court, random_building, sketch }
 import ./sheet
@@ -52,27 +55,17 @@ fn expect_floor(page: Page, plan: PrintedPlan, poster: Poster, floor: Floor) {
       words == "EXIT" and floor.patch(exit).has(meant(poster, square))
     })
   }
-
-  // A name may be wrapped onto the squares above and below its own.
-  names = plan.room_names()
-  expect names.map(((_, words)) => words).join(" ") == floor.labels.values().join(" ")
-  for point, name in floor.labels {
-    expect names.any(((square, words)) => {
-      name.contains(words)
-        and [-1, 0, 1].any(dy => meant(poster, Point { ..square, y: square.y + dy }) == point)
-    })
-  }
 }
 
 // The reader's mark is on their own floor alone, and points up the page.
 fn expect_mark(page: Page) {
-  [mark] = page.plans[0].all("circle") else panic("there isn't just one mark")
+  [mark] = page.plans[0].marks() else panic("there isn't just one mark")
   expect square_at(Point { x: mark.number("cx"), y: mark.number("cy") }) == Point { x: 0, y: 0 }
   expect mark.value("fill") == page.symbol_for("You", "circle").value("fill")
   expect page.plans[0].signs().has((Point { x: 0, y: 0 }, "YOU ARE HERE"))
   expect page.plans[0].shapes.last()?.heading() == :north
   expect page.symbol_for("Up on this plan is straight ahead of you.", "polygon").heading() == :north
-  expect page.plans[1..].all(plan => plan.all("circle").is_empty())
+  expect page.plans[1..].all(plan => plan.marks().is_empty())
 }
 
 // The plans are between the heading and the directions, and none covers another.
@@ -88,7 +81,7 @@ fn expect_room_for_plans(page: Page) {
 
 // What a reader needs to see on a plan, apart from its signs: their mark, the routes and the exits.
 fn vital_areas(page: Page, plan: PrintedPlan) -> List<Area> {
-  var areas = plan.all("circle").map(mark => {
+  var areas = plan.marks().map(mark => {
     (x, y, radius) = (mark.number("cx"), mark.number("cy"), mark.number("r"))
     Area { left: x - radius, top: y - radius, right: x + radius, bottom: y + radius }
   })
@@ -121,6 +114,80 @@ fn expect_signs_hide_nothing(page: Page) {
       expect page.plans.all(other => other.frame == plan.frame or are_apart(printed, other.frame))
     }
   }
+}
+
+// Whether an area of a plan lies wholly in the room that has this point of the drawing.
+fn is_in_room(area: Area, poster: Poster, floor: Floor, point: Point) -> Bool {
+  room = floor.patch(point)
+  squares = Area.between(
+    square_at(Point { x: area.left, y: area.top }),
+    square_at(Point { x: area.right, y: area.bottom }),
+  )
+  squares.points().all(square => room.has(meant(poster, square)))
+}
+
+// Each name is in its own room, or on a background with a line into that room. It's clear of all
+// that a reader needs and of the other names, and is left out only if there's no place for it.
+fn expect_readable_names(page: Page, plan: PrintedPlan, poster: Poster, floor: Floor) {
+  if floor.labels.is_empty() { return }
+  var taken = vital_areas(page, plan) + plan.route_areas() + plan.boxes().map(((box, _)) => box)
+  for square, tile in page.squares(plan) {
+    if tile is :exit {
+      taken.push(Area.between(middle_of(square), middle_of(square)).grown(499))
+    }
+  }
+
+  var left_out = List<Text>()
+  for point, name in floor.labels {
+    letters = plan.room_name(name) else {
+      left_out.push(name)
+      continue
+    }
+
+    background = plan.background(letters)
+    area = background else letters
+    expect is_within(letters, area) and taken.all(other => are_apart(area, other))
+    taken.push(area)
+    expect_on_own_part_of_page(page, plan, area)
+    expect background is not none or plan.all("line").all(line => not line.crosses(letters))
+    if is_in_room(area, poster, floor, point) { continue }
+
+    expect background is not none and plan.all("line").any(line => {
+      area.has(line.end("1"))
+        and not area.has(line.end("2"))
+        and is_in_room(Area.between(line.end("2"), line.end("2")), poster, floor, point)
+    })
+  }
+
+  for name in left_out { expect not has_place_for(plan, name, taken) }
+}
+
+fn expect_on_own_part_of_page(page: Page, plan: PrintedPlan, name: Area) {
+  printed = plan.on_page(name)
+  expect is_within(printed, Area { left: 50, top: 450, right: 2050, bottom: 2150 })
+  for other in page.plans.filter(other => other.frame != plan.frame) {
+    expect are_apart(printed, other.frame)
+    expect other.boxes().all(((box, _)) => are_apart(printed, other.on_page(box)))
+  }
+}
+
+// Whether the name would fit somewhere on the plan, with a wide margin around it.
+fn has_place_for(plan: PrintedPlan, name: Str, taken: [Area]) -> Bool {
+  size = plan.all("text").map(text => text.number("font-size")).min() else panic("it has a sign")
+  needed = Area { left: 0, top: 0, right: width_of(name) * size / 80, bottom: size }.grown(size)
+  lines = plan.all("line")
+  for x in plan.view.left..plan.view.right by size {
+    for y in plan.view.top..plan.view.bottom by size {
+      place = needed.moved(x, y)
+      if is_within(place, plan.view)
+          and taken.all(area => are_apart(place, area))
+          and lines.all(line => not line.crosses(place)) {
+        return true
+      }
+    }
+  }
+
+  false
 }
 
 // A route's lines are those that are drawn like the sample beside its heading.
@@ -232,6 +299,7 @@ fn expect_page(page: Page, building: Building, level: Size, poster: Poster, rout
 
   for index, plan in page.plans {
     expect_floor(page, plan, poster, building.floors[levels[index]].value)
+    expect_readable_names(page, plan, poster, building.floors[levels[index]].value)
   }
 
   place = building.floors[level].name
@@ -288,6 +356,39 @@ test "so does one whose plans are printed at any scale" (seed: u64, x: i8, y: i8
   expect_true_posters(with_every_poster(building))
 }
 
+const room_names: List<Text> = [
+  "Hall",
+  "East landing",
+  "WWW MMM",
+  "Fahrradabstellraum",
+  "Store for bins and the garden's tools",
+  "洗濯室 <&>",
+]
+
+// Names about one square of floor in `spacing`, so some rooms get several names.
+fn with_names(take building: Building, seed: u64, spacing: Int) -> Building {
+  var rng = random.new(seed)
+  for edit frozen in building.floors {
+    frozen.edit_value(
+      floor => for index, point in floor.tiles.keys() {
+        if floor.tile(point) is not :floor or rng.below(spacing) > 0 { continue }
+        floor.label(point, "{index} {room_names[rng.below(room_names.size)]}")
+      }
+    )
+  }
+
+  building
+}
+
+test "so does one with any names, typed anywhere, at any scale" (seed: u64, x: i8, y: i8) {
+  var building = with_names(random_building(seed), seed, 3)
+  for edit frozen in building.floors {
+    frozen.edit_value(floor => floor.paint([(Point { x, y }, :wall)]))
+  }
+
+  expect_true_posters(with_every_poster(building))
+}
+
 // Each staircase shifts between its corner and the square beside it, by way of floors that have
 // both.
 test "so does one in a building whose flights don't line up" (seed: u64, shifts: [u8; 4]) {
@@ -316,6 +417,12 @@ test "so do those of a route that comes back to its floor, or crosses a wide sta
   expect_true_posters(
     with_every_poster(sketch(each(["#.A#B.*"[..], "  A.B"], ["*.A#", "  AAA", "   #A.#"])))
   )
+}
+
+fn page_of(building: Building, level: Size, poster: Poster) -> Page {
+  var router = Router.new(building)
+  sheets = sheet.all(edit router).filter(one => one.reader == Spot { level, point: poster.reader })
+  read_pages(poster_page.document(sheets))[0]
 }
 
 // The reader's own plan, on a poster that's added to the example.
@@ -392,22 +499,6 @@ test "a shorter route still comes before nearer stairs" {
   words = directions_in_block(1, 10)
   expect words[0] == "First route, 20 m" and words[2] == "2. Follow the line 10 m to stair A."
   expect words[5] == "Second route, 22 m" and words[7] == "2. Follow the line 2 m to stair B."
-}
-
-// Whether an area of a plan lies wholly in the room that has this point of the drawing.
-fn is_in_room(area: Area, poster: Poster, floor: Floor, point: Point) -> Bool {
-  room = floor.patch(point)
-  squares = Area.between(
-    square_at(Point { x: area.left, y: area.top }),
-    square_at(Point { x: area.right, y: area.bottom }),
-  )
-  squares.points().all(square => room.has(meant(poster, square)))
-}
-
-fn page_of(building: Building, level: Size, poster: Poster) -> Page {
-  var router = Router.new(building)
-  sheets = sheet.all(edit router).filter(one => one.reader == Spot { level, point: poster.reader })
-  read_pages(poster_page.document(sheets))[0]
 }
 
 test "a name that's typed in a corner, or on a route, is printed clear of it in its own room" {
