@@ -56,6 +56,8 @@ pub fn Area.around(points: [Point]) -> Area? {
 pub fn Area.width(self) -> Int { @right - @left + 1 }
 pub fn Area.height(self) -> Int { @bottom - @top + 1 }
 
+pub fn Area.is_empty(self) -> Bool { @right < @left or @bottom < @top }
+
 pub fn Area.middle(self) -> Point {
   Point { x: (@left + @right).floor_div(2), y: (@top + @bottom).floor_div(2) }
 }

@@ -1,5 +1,5 @@
 // Finds a place for each sign on a plan, where it hides nothing that has to be seen.
-import ./geometry { Area }
+import ./geometry { Area, Point }
 
 // `taken` is what has to stay in sight, which includes the signs that have been placed.
 pub data Signboard { room: Area, taken: List<Area> }
@@ -55,4 +55,57 @@ fn slid_into(room: Area, sign: Area) -> Area {
     max(room.left - sign.left, 0) - max(sign.right - room.right, 0),
     max(room.top - sign.top, 0) - max(sign.bottom - room.bottom, 0),
   )
+}
+
+// Every way to move a box to a free place in the room, as areas whose points are (dx, dy).
+pub fn Signboard.free_moves(self, box: Area) -> List<Area> {
+  claim every moves in result { not moves.is_empty() }
+  claim every move: Point { result.any(moves => moves.has(move)) == @is_free(box, move) }
+
+  in_room = Area {
+    left: @room.left - box.left,
+    top: @room.top - box.top,
+    right: @room.right - box.right,
+    bottom: @room.bottom - box.bottom,
+  }
+
+  without(in_room, @taken.map(area => Area {
+    left: area.left - box.right,
+    top: area.top - box.bottom,
+    right: area.right - box.left,
+    bottom: area.bottom - box.top,
+  }))
+}
+
+// After this move, the box is inside the room and wholly to one side of each thing that's taken.
+spec fn Signboard.is_free(self, box: Area, move: Point) -> Bool {
+  (left, right) = (box.left + move.x, box.right + move.x)
+  (top, bottom) = (box.top + move.y, box.bottom + move.y)
+  @room.left <= left
+    and right <= @room.right
+    and @room.top <= top
+    and bottom <= @room.bottom
+    and every area in @taken {
+      right < area.left or area.right < left or bottom < area.top or area.bottom < top
+    }
+}
+
+// What's left of an area when the holes have been cut out of it.
+fn without(area: Area, holes: [Area]) -> List<Area> {
+  claim every piece in result { not piece.is_empty() }
+  claim every point: Point {
+    result.any(piece => piece.has(point))
+      == (area.has(point) and not holes.any(hole => hole.has(point)))
+  }
+
+  if area.is_empty() { return [] }
+  inside = holes.filter(hole => hole.overlaps(area))
+
+  // Holes tend to be listed in order along a route or a wall, so the middle one divides them best.
+  hole = inside.get(inside.size / 2) else return [area]
+  (left, right) = (max(area.left, hole.left), min(area.right, hole.right))
+  without(Area { ..area, right: left - 1 }, inside)
+    + without(Area { ..area, left: right + 1 }, inside)
+    + without(Area { left, right, top: area.top, bottom: hole.top - 1 }, inside)
+    + without(Area { left, right, top: hole.bottom + 1, bottom: area.bottom }, inside)
 }

@@ -16,3 +16,11 @@ test "signs that can't all fit in the room still get places of their own" {
   for _ in 0..20 { _ = board.place(sign, 3, _ => (0, 0)) }
   expect Set.of(board.taken.flat_map(area => area.points())).size == 20 * 15
 }
+
+test "the free moves include a gap that's only just wide enough, and nothing else" {
+  room = Area { left: 0, top: 0, right: 20, bottom: 2 }
+  west = Area { ..room, right: 9 }
+  expect Signboard { room, taken: [west, Area { ..room, left: 15 }] }.free_moves(sign)
+    == [Area { left: 12, top: 1, right: 12, bottom: 1 }]
+  expect Signboard { room, taken: [west, Area { ..room, left: 14 }] }.free_moves(sign).is_empty()
+}
