@@ -4,7 +4,6 @@
 - Should two staircases that lead to the same exit count as two ways out? Today they do, so the floor above a hall with one exit isn't marked, though the hall is.
 - Should `P` remove posters.html when the plan has no posters left? Today it says that there are none, and leaves the old pages there.
 - Should `P` warn about a poster that's hard to read, or use larger paper? Today everything shrinks to fit A4. Directions that change stairs on seven floors are 1.5 mm high, and on a plan 100 squares long the reader's mark hides an exit that's next to it, though not its sign.
-- Should a room's name be moved to the middle of its room? Today it's centered on the square where it was typed, so one typed in a corner is printed partly on the dark wall.
 
 ## Rules that must always hold
 1. No route uses an elevator.
@@ -19,6 +18,7 @@
 10. No sign on a printed plan hides a route, an exit, the reader's mark or another sign.
 11. Of routes that are as short, I'm given the one that gets me off my floor soonest.
 12. A plan.json that another program wrote isn't overwritten until a copy of it is kept.
+13. No room's name is printed straight on a wall, or under or over a route or a sign.
 
 ## Other rules
 - Two routes may share a door, a corridor or an exit. A flat with one door onto a corridor with two staircases has two ways out.
@@ -34,7 +34,10 @@
 - A poster or a room's name goes when the wall or the floor that it's on is redrawn as something else.
 - A staircase has one landing on each floor that it's on. A poster counts for the nearest staircase that opens onto its room, directly or through a door.
 - A poster also shows each other floor where one of its routes takes a step, even if it only crosses the stairs, turned the same way.
-- A sign that would hide something moves aside, and a thin line joins it to what it names. It may still cover a wall, a door that no route uses or a room's name.
+- A sign that would hide something moves aside, and a thin line joins it to what it names. It may still cover a wall, or a door that no route uses.
+- On the page, a room's name stays where it was typed if it's clear there, and otherwise moves to the nearest clear place in its room. Clear means off the routes, the exits, the reader's mark, the signs, their lines and the other names. Signs are placed first. The screen and plan.json keep each name where it was typed.
+- A name that doesn't fit in its room goes in a white box, with a thin line to a dot in the room. The box is beside the drawing if there's a place nearby, and may otherwise cover walls and other rooms. Only on a crowded plan do such lines cross or pass behind other names, and only on a full one does a box cover stairs or a door.
+- A name is wrapped only at spaces, and never shrunk. It's left out only if its plan has no clear place for it.
 - A poster with one route says so. One with none is still printed, and says not to put it up.
 - Only one editor can have a folder open. If the plan can't be saved at the end, it's printed on the terminal instead. Undo lasts until the program ends.
 - The screen names the latest copy of another program's plan.json until the program ends. One change gets one copy, however often the save after it has to be tried again. If the disk fails just as a copy is finished, it's made again, so there may be two.

@@ -68,6 +68,7 @@ The proofs hold for every drawing. They say what an answer is, and not that the 
 - A plan's lines are just the parts of the routes on that floor, turned the same way, each marked as first or second like its route's length and directions.
 - A route's directions begin with one of the three turns. They name a side only if the route's first sideways step is to that side, and say "Turn around." only if it starts straight back from the wall.
 - A sign is never placed on an earlier sign, or on anything in its plan's list of what to keep in sight. Making that list is only tested.
+- The search for somewhere to move a room's name finds every place that's inside its bounds and clear of its list, and no other. Making those bounds and lists, measuring a name and choosing among the places are only tested.
 
 **Saving**
 - No file is written until the folder is locked, and the plan has been read or found to be missing.
@@ -78,7 +79,7 @@ The proofs hold for every drawing. They say what an answer is, and not that the 
 ## What's only tested
 The proofs stop at what a sheet or the screen has to show. Drawing it is only tested.
 
-- **The printed page.** Tests read `posters.html` back and compare it with the drawing: each plan's squares, stair letters and room names, the reader's mark, each route's lines, color, dashes and arrowheads, and every sentence. They check that each sign points to what it names, and hides no route, exit, mark or other sign. They do that for the example, and for a poster on every wall of random buildings, at many scales.
+- **The printed page.** Tests read `posters.html` back and compare it with the drawing: each plan's squares, stair letters and room names, the reader's mark, each route's lines, color, dashes and arrowheads, and every sentence. They check that each sign points to what it names, and hides no route, exit, mark or other sign. They check that each room's name is in its room or has a line into it, is clear of all those and of other names, and is left out only from a full plan. They do that for the example, and for a poster on every wall of random buildings, at many scales.
 - **The words.** Whether a route that starts back from the wall gets a side or "Turn around.", the sentences after the first, the rounding of lengths, which landing a poster is on, and the numbers of new floors.
 - **The screen.** Its marks, shading, routes and preview are compared with a few fixed pictures. The list of problems is compared with each room's routes in random buildings.
 - **Keeping the drawing.** That a whole plan reads back the same, that each change is saved soon and at the end, that a second editor is kept out, and that a kill, a power cut or a failing disk leaves the old drawing or the new one. That another program's plan survives those too, and that its copies are numbered and named.
@@ -87,4 +88,4 @@ The proofs stop at what a sheet or the screen has to show. Drawing it is only te
 
 The routes are also compared with an exhaustive search on random buildings, which checks the definitions that the proofs use.
 
-No test opens a browser. So how it breaks `posters.html` into pages isn't tested, nor whether small print can be read.
+No test opens a browser. So how it breaks `posters.html` into pages isn't tested, nor whether small print can be read. Names are measured for a wide font, DejaVu Sans, and only roughly outside ASCII.

@@ -42,6 +42,8 @@ pub fn Point.direction_to(self, other: Point) -> Direction? {
 // A rectangle of squares, which includes all four of its edges.
 pub data Area { left: Int, top: Int, right: Int, bottom: Int }
 
+pub fn Area.at(point: Point) -> Area { Area.between(point, point) }
+
 pub fn Area.between(a: Point, b: Point) -> Area {
   Area { left: min(a.x, b.x), top: min(a.y, b.y), right: max(a.x, b.x), bottom: max(a.y, b.y) }
 }
@@ -66,8 +68,21 @@ pub fn Area.has(self, point: Point) -> Bool {
   @left <= point.x <= @right and @top <= point.y <= @bottom
 }
 
+pub fn Area.nearest_to(self, point: Point) -> Point {
+  Point { x: point.x.clamp(@left, @right), y: point.y.clamp(@top, @bottom) }
+}
+
 pub fn Area.overlaps(self, other: Area) -> Bool {
   @left <= other.right and other.left <= @right and @top <= other.bottom and other.top <= @bottom
+}
+
+pub fn Area.shared_with(self, other: Area) -> Area {
+  Area {
+    left: max(@left, other.left),
+    top: max(@top, other.top),
+    right: min(@right, other.right),
+    bottom: min(@bottom, other.bottom),
+  }
 }
 
 pub fn Area.moved(self, dx: Int, dy: Int) -> Area {

@@ -2,6 +2,7 @@
 import sockets { FakeSignals }
 import system { FakeDisk, FakeEnv, FakeLog, FakeStdin, FakeStdout }
 import unix { FakeTerminal }
+import ./geometry { Point }
 import ./samples { example_plan, sketch }
 
 with Env = FakeEnv { vars: Map(), arguments: ["house"] },
@@ -106,4 +107,12 @@ test "undoing a change that was already saved is saved too" {
   Stdin.after(1s, "wld")
   Stdin.after(2s, "uq")
   expect main() == 0 and has_saved("#")
+}
+
+test "a name that's moved on the page is saved where it was typed" {
+  run_as_written()
+  Fs.files["house/plan.json"] = copy example_plan
+  Stdin.after(1s, "HJjjn\x15Playroom\rPq")
+  expect main() == 0 and io.read_text("house/posters.html").contains("Playroom")
+  expect load("house").app.building.floors[1].labels[Point { x: 11, y: 14 }] == "Playroom"
 }

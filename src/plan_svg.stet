@@ -1,9 +1,9 @@
 // Draws one turned floor as SVG, with its routes.
 import markup
 import unicode
-import unicode/wrapping
 import ./floor { Floor, Tile }
 import ./geometry { Area, Direction, Point, right_of }
+import ./room_names { Name }
 import ./sheet { Plan, Rank, Stretch }
 import ./signboard { Signboard }
 
@@ -13,7 +13,7 @@ pub const red = "#d1111c"
 pub const ink = "#22272b"
 
 // The side of a square, in the plan's own units.
-const side = 1000
+pub const side = 1000
 
 // The dashes tell the routes apart in black and white too.
 pub fn route_color(rank: Rank) -> Str {
@@ -93,9 +93,6 @@ pub fn draw(plan: Plan, frame: Area, room: Area, has_reader: Bool) -> Html {
 
   var parts =
     [plain_squares(plan.floor, :floor), plain_squares(plan.floor, :wall)] + symbols(plan.floor)
-  for point, name in plan.floor.labels {
-    parts.append(room_name(plan.floor, point, name, mark * 3))
-  }
 
   // The page's top left corner, in the plan's units. The plan is in the middle of its frame.
   corner = Point {
@@ -103,9 +100,20 @@ pub fn draw(plan: Plan, frame: Area, room: Area, has_reader: Bool) -> Html {
     y: (2 * drawn.top + drawn.height()) * side / 2 - frame.middle().y * mm / 10,
   }
 
-  placed = signs(plan, scaled(room, mm).moved(corner.x, corner.y), mark, has_reader)
+  var board = Signboard {
+    room: scaled(room, mm).moved(corner.x, corner.y),
+    taken: kept_in_sight(plan, mark, has_reader),
+  }
 
-  parts.append(placed.map(pointer))
+  placed = signs(plan, edit board, mark, has_reader)
+  board.taken.append(
+    placed.flat_map(sign => room_names.pointer_areas(sign.box, sign.target, sign.size))
+  )
+  names = room_names.place(plan.floor, mark * 3, board, placed.map(sign => sign.box))
+
+  parts.append(placed.map(sign => pointer(sign.box, sign.target, sign.size)))
+  parts.append(names.filter_map(line_into_room))
+  parts.append(names.map(room_name))
   for stretch in plan.stretches { parts.push(draw_stretch(stretch, mark)) }
   parts.append(placed.map(badge))
   if has_reader { parts.push(reader_mark(reader, mark * 3)) }
@@ -129,7 +137,7 @@ fn scaled(area: Area, mm: Int) -> Area {
 
 const reader = center(Point { x: 0, y: 0 })
 
-fn center(square: Point) -> Point {
+pub fn center(square: Point) -> Point {
   Point { x: square.x * side + side / 2, y: square.y * side + side / 2 }
 }
 
@@ -154,20 +162,31 @@ fn symbols(floor: Floor) -> List<Html> {
   })
 }
 
-// A name is wrapped to fit between the walls, since a wide room becomes a narrow one when it's
-// turned.
-fn room_name(floor: Floor, point: Point, name: Str, size: Int) -> List<Html> {
-  width = F64(floor.width_around(point) * side)
-  lines = wrapping.at_spaces(name, width, text => F64(unicode.display_width(text) * size / 2))
-  at = center(point)
-  List.filled_by(lines.size, index => {
-    words(
-      Point { ..at, y: at.y + (2 * index + 1 - lines.size) * size / 2 },
-      lines[index],
-      size,
-      ink,
-    )
+// Even in its room a name has a background, so that on a crowded plan a thin line passes behind it.
+fn room_name(name: Name) -> Html {
+  (box, at, size) = (name.box, name.box.middle(), name.size)
+  (fill, border): (Str, Str) = if name.target is none {
+    (tile_color(:floor), "none")
+  } else {
+    ("#ffffff", ink)
+  }
+
+  lines = List.filled_by(name.lines.size, index => {
+    y = at.y + (2 * index + 1 - name.lines.size) * size / 2
+    words(Point { ..at, y }, name.lines[index], size, ink)
   })
+
+  """
+    <rect x='{box.left}' y='{box.top}' width='{box.width()}' height='{box.height()}'
+      fill='{fill}' stroke='{border}' stroke-width='{size / 16}'/>{lines}
+    """
+}
+
+// The dot shows which of the rooms along the line is meant.
+fn line_into_room(name: Name) -> Html? {
+  to = try name.target
+  dot: Html = "<circle cx='{to.x}' cy='{to.y}' r='{name.size / 6}' fill='{ink}'/>"
+  "{pointer(name.box, to, name.size * 2 / 3)}{dot}"
 }
 
 fn draw_stretch(stretch: Stretch, mark: Int) -> Html {
@@ -194,7 +213,7 @@ fn Sign.new(text: Str, size: Int, color: Str, target: Point) -> Sign {
 }
 
 // A sign for each staircase, each exit and the reader, all clear of each other and of the routes.
-fn signs(plan: Plan, room: Area, mark: Int, has_reader: Bool) -> List<Sign> {
+fn signs(plan: Plan, edit board: Signboard, mark: Int, has_reader: Bool) -> List<Sign> {
   var all = List<Sign>(), signed = Set<Point>()
   for point, tile in plan.floor.tiles {
     if tile is not :stairs(_) | :exit or signed.has(point) { continue }
@@ -208,7 +227,6 @@ fn signs(plan: Plan, room: Area, mark: Int, has_reader: Bool) -> List<Sign> {
   }
 
   if has_reader { all.push(Sign.new("YOU ARE HERE", mark * 4, red, reader)) }
-  var board = Signboard { room, taken: kept_in_sight(plan, mark, has_reader) }
   for edit sign in all {
     sign.box = board.place(sign.box, sign.size, area => hidden_by(plan, area))
   }
@@ -260,12 +278,12 @@ fn badge(sign: Sign) -> Html {
     """
 }
 
-// A thin line from the nearest point of a sign to what it names.
-fn pointer(sign: Sign) -> Html {
-  (box, to) = (sign.box, sign.target)
+// A thin line from the nearest point of a box to what it names.
+fn pointer(box: Area, to: Point, size: Int) -> Html {
+  from = box.nearest_to(to)
   """
-    <line x1='{to.x.clamp(box.left, box.right)}' y1='{to.y.clamp(box.top, box.bottom)}'
-      x2='{to.x}' y2='{to.y}' stroke='{ink}' stroke-width='{sign.size / 8}'/>
+    <line x1='{from.x}' y1='{from.y}' x2='{to.x}' y2='{to.y}'
+      stroke='{ink}' stroke-width='{size / 8}'/>
     """
 }
 

@@ -45,6 +45,12 @@ test "a name can't add markup" {
   expect html.contains("&lt;script&gt;&amp;") and not html.contains("<script>")
 }
 
+test "a name with nothing to see, as a plan edited by hand may have, doesn't stop the printing" {
+  var building = with_poster("..*|#", 0, 0, :south)
+  building.floors[0].edit_value(floor => floor.label(Point { x: 1, y: 0 }, each("", " ", "\n")))
+  expect printed(building).contains("First route")
+}
+
 test "any poster in any building can be printed" (seed: u64, facing: Direction, name: Text) {
   var building = Building { ..random_building(seed), name }
   for edit frozen in building.floors {

@@ -527,5 +527,48 @@ test "no route strikes through the name of a narrow corridor" {
   page = page_of(linden_court(), 3, Poster { reader: Point { x: 1, y: 7 }, facing: :west })
   area = page.plans[0].room_name(each("Corridor", "East landing")) else panic("it's printed")
   expect page.plans[0].route_areas().all(route => are_apart(area, route))
+  expect page.plans[0].all("line").all(line => not line.crosses(area))
   expect page.column(0)[0] == "First route, 49 m" and page.column(1)[0] == "Second route, 54 m"
+}
+
+test "a name that's clear where it was typed stays there" {
+  poster = Poster { reader: Point { x: 28, y: 6 }, facing: :north }
+  (name, x, y) = each(("Playroom"[..], 6, 12), ("Dining room", 10, 2), ("Kitchen", 22, 2))
+  area = page_of(linden_court(), 1, poster).plans[0].room_name(name) else panic("it's printed")
+  expect area.middle().x == middle_of(Point { x: x - 28, y: y - 6 }).x
+  expect meant(poster, square_at(area.middle())) == Point { x, y }
+}
+
+// A corridor with an exit, and below it some rooms of one square each. Every room has this name
+// after its number.
+fn row_of_cupboards(count: Int, name: Str) -> Building {
+  var building = sketch([
+    "{"##".repeat(count)}|*{"..".repeat(count)}|{"#+".repeat(count)}|{"#.".repeat(count)}#",
+  ])
+  building.floors[0].edit_value(floor => {
+    floor.hang(Poster { reader: Point { x: 2 * count - 1, y: 1 }, facing: :north })
+    floor.label(Point { x: 2 * count - 1, y: 1 }, "Corridor")
+    for index in 0..count {
+      floor.label(Point { x: 2 * index + 1, y: 3 }, "{index} {name}")
+    }
+  })
+
+  building
+}
+
+test "names too wide for their rooms are all set aside, with no line through any of them" {
+  building = row_of_cupboards(12, "Storeroom")
+  expect_true_posters(building)
+  plan = page_of(building, 0, building.floors[0].posters[0]).plans[0]
+  for _, name in building.floors[0].labels {
+    area = plan.room_name(name) else panic("{name} is printed")
+    expect plan.all("line").all(line => not line.crosses(area))
+  }
+}
+
+test "names are left out only once the plan is full" {
+  building = row_of_cupboards(40, "W".repeat(40))
+  expect_true_posters(building)
+  plan = page_of(building, 0, building.floors[0].posters[0]).plans[0]
+  expect 15 <= building.floors[0].labels.count((_, name) => plan.room_name(name) is not none) < 41
 }

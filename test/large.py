@@ -17,7 +17,13 @@ def floor(level):
     middle = corridor.replace("#", "*") if level == 0 else corridor
     rows = [wall, *[north] * 17, doors, corridor, middle, corridor, doors, *[south] * 17, wall]
     posters = [{"x": room * 5 + 3, "y": 19, "facing": "north"} for room in STAIRS]
-    return {"name": f"Floor {level}", "rows": rows, "posters": posters}
+    rooms = [{"x": room * 5 + 2, "y": 30, "name": f"Flat {room}"} for room in range(20)]
+    rooms += [
+        {"x": room * 5 + 1, "y": 1, "name": f"Storeroom {room}"}
+        for room in range(20)
+        if room not in STAIRS
+    ]
+    return {"name": f"Floor {level}", "rows": rows, "rooms": rooms, "posters": posters}
 
 
 def screen():
@@ -70,3 +76,6 @@ texts = [" ".join(ElementTree.fromstring(page).itertext()) for page in pages]
 assert len(texts) == FLOORS * 4 and all("YOU ARE HERE" in text for text in texts)
 assert all("No second route" in text for text in texts[:4])
 assert all("Second route" in text for text in texts[4:])
+for page, text in zip(pages, texts):
+    plans = page.count("<svg x=")
+    assert text.count("Flat") == 20 * plans and text.count("Storeroom") == 16 * plans

@@ -1,0 +1,243 @@
+// Finds a place for each room's name on a printed plan, after its signs have had theirs. Lengths
+// are in the plan's own units.
+import unicode
+import unicode/wrapping
+import ./floor { Floor, Tile }
+import ./geometry { Area, Direction, Point }
+import ./plan_svg { center, side }
+import ./signboard { Signboard }
+
+// A name that's set aside has a `target` in its room, for a thin line to lead to.
+pub data Name { lines: List<Text>, size: Int, box: Area, target: Point? = none }
+
+type Layout {
+  floor: read Floor,
+  size: Int,  // of the letters
+  board: Signboard,
+  signs: List<Area>,
+  placed: List<Name> = [],
+}
+
+// `board` has what no name may cover, which includes the `signs`. Names that can stay where they
+// were typed go first, and those that have to leave their rooms go last.
+pub fn place(floor: Floor, size: Int, take board: Signboard, take signs: List<Area>) -> List<Name> {
+  board.taken.append(areas_of(floor, tile => tile is :exit))
+  var layout = Layout { floor, size, board, signs }
+  var waiting = floor.labels.filter_map((point, name) => if name.is_blank() { none } else { point })
+  waiting.retain(point => not layout.add(layout.where_typed(point)))
+  waiting.retain(point => not layout.add(layout.moved_in_room(point)))
+  if waiting.is_empty() { return layout.placed }
+
+  drawing = areas_of(floor, _ => true).map(area => area.grown(size / 2))
+  details = areas_of(floor, tile => tile is not :floor | :wall)
+    + waiting.map(point => Area.at(center(point)).grown(size / 2))
+  for point in waiting { _ = layout.add(layout.set_aside(point, drawing, details)) }
+  layout.placed
+}
+
+// Returns whether there was a name to add.
+fn Layout.add(edit self, found: Name?) -> Bool {
+  name = found else return false
+  @board.taken.push(name.box)
+  if name.target is some(target) { @board.taken.push(Area.at(target).grown(@size / 4)) }
+  @placed.push(name)
+  true
+}
+
+fn Layout.where_typed(self, point: Point) -> Name? {
+  @wrappings(point, center(point)).first_where(name => {
+    is_on_floor(@floor, name.box) and @board.taken.all(area => not area.overlaps(name.box))
+  })
+}
+
+fn Layout.moved_in_room(self, point: Point) -> Name? {
+  room = board_for_room(@floor, point, @board.taken)
+  for name in @wrappings(point, center(point)) {
+    if nearest_free(room, name.box) is some(box) { return Name { ..name, box } }
+  }
+
+  none
+}
+
+// Best is a place beside the drawing, then one close to the room, and then any other from which the
+// line crosses no words or lines. Failing those, the line may cross other lines, and then pass
+// behind words, and at last the name may hide `details` too.
+fn Layout.set_aside(self, point: Point, drawing: [Area], details: [Area]) -> Name? {
+  words = @signs + @placed.map(name => name.box)
+  lines = @placed.flat_map(name => name.line_areas())
+  (in_the_way, off_drawing, off_details) = (words + lines, drawing + lines, details + lines)
+
+  // A route may fill a narrow room, and then the line has to end beside it or under it.
+  targets = @targets(point, @board.taken) else @targets(point, words) else [center(point)]
+  for (avoided, reach) in [(off_drawing[..], 12 * @size), (off_details[..], 2 * @size)] {
+    for target in targets {
+      if @place_aside(point, target, avoided, in_the_way, reach) is some(name) { return name }
+    }
+  }
+
+  anywhere = @board.room.width() + @board.room.height()
+  last_resort = try @place_aside(point, targets[0], [], [], anywhere)
+  @place_aside(point, targets[0], off_details, in_the_way, anywhere)
+    else @place_aside(point, targets[0], off_details, words, anywhere)
+    else @place_aside(point, targets[0], details, [], anywhere)
+    else last_resort
+}
+
+// Where a line into the room could end, clear of what's `taken`: near where the name was typed,
+// near the room's middle, or halfway from there to each side. It's none if there's no such place.
+fn Layout.targets(self, point: Point, taken: [Area]) -> List<Point>? {
+  board = board_for_room(@floor, point, taken)
+  (middle, dx, dy) = (board.room.middle(), board.room.width() / 4, board.room.height() / 4)
+  around = Direction.all.map(way => Point { x: middle.x + way.dx * dx, y: middle.y + way.dy * dy })
+  var targets = List<Point>()
+  for wanted in [center(point), middle] + around {
+    dot = try nearest_free(board, Area.at(wanted).grown(@size / 4))
+    targets.push_unique(dot.middle())
+  }
+
+  targets
+}
+
+// The nearest free place within `reach` of the target that's also clear of what's `avoided`, and
+// whose line misses what's `in_the_way`.
+fn Layout.place_aside(
+  self,
+  point: Point,
+  target: Point,
+  avoided: [Area],
+  in_the_way: [Area],
+  reach: Int,
+) -> Name? {
+  gap = Area.at(target).grown(@size / 2)
+  var board = Signboard { room: @board.room, taken: @board.taken + avoided + [gap] }
+
+  // From a place that isn't the nearest, the line may get past what's in its way.
+  detours = Area.at(still)
+    .grown(8)
+    .points()
+    .map(step => Point { x: step.x * 2 * @size, y: step.y * 2 * @size })
+  for name in @wrappings(point, target) {
+    padded = name.box.grown(@size / 5)
+    board.room =
+      @board.room.shared_with(padded.grown(reach + max(padded.width(), padded.height()) / 2))
+
+    free = board.free_moves(padded)
+    moves = free.map(area => area.nearest_to(still))
+      + detours.filter(move => free.any(area => area.has(move)))
+    places = moves
+      .map(move => padded.moved(move.x, move.y))
+      .filter(box => distance(box.nearest_to(target), target) <= reach)
+      .sorted_by(box => (distance(box.nearest_to(target), target), distance(box.middle(), target)))
+    if places.first_where(box => not crosses(box, target, @size, in_the_way)) is some(box) {
+      return Name { ..name, box, target }
+    }
+  }
+
+  none
+}
+
+fn crosses(box: Area, target: Point, size: Int, areas: [Area]) -> Bool {
+  whole = Area.between(box.nearest_to(target), target).grown(size / 8)
+  line = pointer_areas(box, target, size)
+  areas.any(area => area.overlaps(whole) and line.any(part => part.overlaps(area)))
+}
+
+fn Name.line_areas(self) -> List<Area> {
+  @target.map(target => pointer_areas(@box, target, @size)) else []
+}
+
+// Small areas that together cover the thin line from a box to its target.
+pub fn pointer_areas(box: Area, target: Point, size: Int) -> List<Area> {
+  from = box.nearest_to(target)
+  (dx, dy) = (target.x - from.x, target.y - from.y)
+  count = min(dx.abs(), dy.abs()) * 2 / size + 1
+  ends = List.filled_by(count + 1, index => Point {
+    x: from.x + dx * index / count,
+    y: from.y + dy * index / count,
+  })
+
+  List.filled_by(count, index => Area.between(ends[index], ends[index + 1]).grown(size / 8))
+}
+
+const still = Point { x: 0, y: 0 }
+
+fn nearest_free(board: Signboard, box: Area) -> Area? {
+  moves = board.free_moves(box).map(area => area.nearest_to(still))
+  move = try moves.min_by(other => distance(still, other))
+  box.moved(move.x, move.y)
+}
+
+fn distance(a: Point, b: Point) -> Int { (a.x - b.x).abs() + (a.y - b.y).abs() }
+
+// The name that was typed at `point`, centered on `at`, on one line and then on more and more.
+fn Layout.wrappings(self, point: Point, at: Point) -> List<Name> {
+  var names = List<Name>(), limit = F64.infinity()
+  loop {
+    lines = wrapping.at_spaces(@floor.labels[point], limit, text => F64(width_of(text)))
+    width = lines.map(width_of).max() else return names
+    if F64(width) > limit { return names }
+
+    (half_width, half_height) = ((width + 20) * @size / 200, (lines.size * 10 + 3) * @size / 20)
+    box = Area { left: -half_width, top: -half_height, right: half_width, bottom: half_height }
+    names.push(Name { lines, size: @size, box: box.moved(at.x, at.y) })
+    limit = F64(width * 9 / 10 - 1)
+  }
+}
+
+// In hundredths of the font's size. The browser chooses the font, so this errs on the wide side.
+fn width_of(text: Str) -> Int {
+  text.char_list().sum(char => match char {
+    ' ' | '\'' | ',' | '.' | 'I' | 'i' | 'j' | 'l' => 32
+    '(' | ')' | '-' | '/' | 'f' | 'r' | 't' => 42
+    '%' | '@' | 'M' | 'W' | 'm' | 'w' => 102
+    '0'..='9' | 'a'..='z' => 64
+    '!'..='~' => 84
+    else => 90 + 20 * unicode.display_width("{char}")
+  })
+}
+
+// A board on which every free place is inside the room that has this square.
+fn board_for_room(floor: Floor, point: Point, taken: [Area]) -> Signboard {
+  room = floor.patch(point)
+  bounds = Area.around(room.keys()) else panic("a room holds the square that it was found from")
+  others = rows_of(bounds.points().filter(square => not room.has(square)))
+  Signboard { room: covered_by(bounds), taken: others + taken }
+}
+
+fn is_on_floor(floor: Floor, box: Area) -> Bool {
+  for y in box.top.floor_div(side)..=box.bottom.floor_div(side) {
+    for x in box.left.floor_div(side)..=box.right.floor_div(side) {
+      if floor.tile(Point { x, y }) is not :floor { return false }
+    }
+  }
+
+  true
+}
+
+fn areas_of(floor: Floor, is_wanted: fn(Tile) -> Bool) -> List<Area> {
+  squares = floor.tiles.filter_map((point, tile) => if is_wanted(tile) { point } else { none })
+  rows_of(squares.sorted_by(point => (point.y, point.x)))
+}
+
+// What some squares cover, given in reading order. Those that are side by side make one area.
+fn rows_of(squares: [Point]) -> List<Area> {
+  var rows = List<Area>()
+  for square in squares {
+    if rows.last() is some(row) and row.top == square.y and row.right + 1 == square.x {
+      rows[rows.size - 1].right = square.x
+    } else {
+      rows.push(Area.at(square))
+    }
+  }
+
+  rows.map(covered_by)
+}
+
+fn covered_by(squares: Area) -> Area {
+  Area {
+    left: squares.left * side,
+    top: squares.top * side,
+    right: (squares.right + 1) * side - 1,
+    bottom: (squares.bottom + 1) * side - 1,
+  }
+}
