@@ -572,3 +572,28 @@ test "names are left out only once the plan is full" {
   plan = page_of(building, 0, building.floors[0].posters[0]).plans[0]
   expect 15 <= building.floors[0].labels.count((_, name) => plan.room_name(name) is not none) < 41
 }
+
+// The route crosses each of 30 floors to the next flight, so their plans are tiny. Every other one
+// has more signs than it has room for, and the rest have names that are set aside.
+test "no name is printed under a sign that has spilled over from another plan" {
+  many_stairs = "B#C#D#E#F#G#H#I#J#K#L#M#N#O#P#Q#R#S#T#U#V#W#X#Y#Z"
+  pictures = List.filled_by(31, level => {
+    crossing = "{" ".repeat(2 * level)}{if level == 0 { "*" } else { "A" }}.A"
+    "{crossing}|{"#".repeat(63)}|{if level % 2 == 0 { "........" } else { many_stairs }}"
+  })
+
+  var building = sketch(pictures.map(picture => picture[..]))
+  for level in 0..31 by 2 {
+    building.floors[level].edit_value(
+      floor => for x in 0..8 { floor.label(Point { x, y: 2 }, "{x} Store") }
+    )
+  }
+
+  poster = Poster { reader: Point { x: 61, y: 0 }, facing: :south }
+  building.floors[30].edit_value(floor => floor.hang(poster))
+  page = page_of(building, 30, poster)
+  expect page.plans.size == 31
+  for index, plan in page.plans {
+    expect_readable_names(page, plan, poster, building.floors[30 - index].value)
+  }
+}
