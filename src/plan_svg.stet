@@ -83,16 +83,25 @@ fn stroke(path: Str, color: Str, width: Int) -> Html {
   "<path d='{path}' stroke='{color}' stroke-width='{width}'/>"
 }
 
+// A plan whose signs have been placed. Its names wait until every plan on the page has got that
+// far.
+pub type SignedPlan {
+  plan: read Plan,
+  view: Area,  // what the frame shows, in the plan's units
+  frame: Area,
+  has_reader: Bool,
+  mark: Int,  // the width of a route's line
+  signs: List<Sign>,
+  board: Signboard,
+}
+
 // Fits the plan into `frame`, and its signs into `room`. Both are in tenths of a millimetre.
-pub fn draw(plan: Plan, frame: Area, room: Area, has_reader: Bool) -> Html {
+pub fn SignedPlan.new(plan: Plan, frame: Area, room: Area, has_reader: Bool) -> SignedPlan {
   drawn = plan.area()
 
   // Marks keep their size on paper, whatever the scale. This is a millimetre in the plan's units.
   mm = max(drawn.width() * side * 10 / frame.width(), drawn.height() * side * 10 / frame.height())
   mark = if has_reader { mm } else { mm * 3 / 4 }
-
-  var parts =
-    [plain_squares(plan.floor, :floor), plain_squares(plan.floor, :wall)] + symbols(plan.floor)
 
   // The page's top left corner, in the plan's units. The plan is in the middle of its frame.
   corner = Point {
@@ -101,7 +110,7 @@ pub fn draw(plan: Plan, frame: Area, room: Area, has_reader: Bool) -> Html {
   }
 
   var board = Signboard {
-    room: scaled(room, mm).moved(corner.x, corner.y),
+    room: scaled(room, mm, 10).moved(corner.x, corner.y),
     taken: kept_in_sight(plan, mark, has_reader),
   }
 
@@ -109,29 +118,68 @@ pub fn draw(plan: Plan, frame: Area, room: Area, has_reader: Bool) -> Html {
   board.taken.append(
     placed.flat_map(sign => room_names.pointer_areas(sign.box, sign.target, sign.size))
   )
-  names = room_names.place(plan.floor, mark * 3, board, placed.map(sign => sign.box))
+  SignedPlan { plan, view: covered_by(drawn), frame, has_reader, mark, signs: placed, board }
+}
 
-  parts.append(placed.map(sign => pointer(sign.box, sign.target, sign.size)))
+// Where its signs and routes reach out of its own part of the page, as they may on a tiny plan.
+pub fn SignedPlan.spills(self) -> List<Area> {
+  ((units, printed), from, to) = (@scale(), @view.middle(), @frame.middle())
+  outside = @board.taken.filter(area => area.shared_with(@board.room) != area)
+
+  // They're grown to allow for rounding.
+  outside.map(
+    area => scaled(area.moved(-from.x, -from.y), printed, units).moved(to.x, to.y).grown(3)
+  )
+}
+
+// `spills` are those of all the plans on the page.
+pub fn SignedPlan.draw(self, spills: [Area]) -> Html {
+  ((units, printed), from, to) = (@scale(), @frame.middle(), @view.middle())
+  intruding = spills
+    .map(area => scaled(area.moved(-from.x, -from.y), units, printed).moved(to.x, to.y))
+    .filter(area => area.overlaps(@board.room))
+  board = Signboard { room: @board.room, taken: @board.taken + intruding }
+  plan = @plan
+  names = room_names.place(plan.floor, @mark * 3, board, @signs.map(sign => sign.box))
+
+  var parts =
+    [plain_squares(plan.floor, :floor), plain_squares(plan.floor, :wall)] + symbols(plan.floor)
+  parts.append(@signs.map(sign => pointer(sign.box, sign.target, sign.size)))
   parts.append(names.filter_map(line_into_room))
   parts.append(names.map(room_name))
-  for stretch in plan.stretches { parts.push(draw_stretch(stretch, mark)) }
-  parts.append(placed.map(badge))
-  if has_reader { parts.push(reader_mark(reader, mark * 3)) }
+  for stretch in plan.stretches { parts.push(draw_stretch(stretch, @mark)) }
+  parts.append(@signs.map(badge))
+  if @has_reader { parts.push(reader_mark(reader, @mark * 3)) }
 
-  view = "{drawn.left * side} {drawn.top * side} {drawn.width() * side} {drawn.height() * side}"
+  view = "{@view.left} {@view.top} {@view.width()} {@view.height()}"
   """
-    <svg x='{frame.left}' y='{frame.top}' width='{frame.width()}' height='{frame.height()}'
+    <svg x='{@frame.left}' y='{@frame.top}' width='{@frame.width()}' height='{@frame.height()}'
       viewBox='{view}' overflow='visible'>{parts}</svg>
     """
 }
 
-// From tenths of a millimetre to the plan's units.
-fn scaled(area: Area, mm: Int) -> Area {
+// The exact scale, as a length in the plan's units and the same in tenths of a millimetre.
+fn SignedPlan.scale(self) -> (Int, Int) {
+  is_wide = @view.width() * @frame.height() > @view.height() * @frame.width()
+  if is_wide { (@view.width(), @frame.width()) } else { (@view.height(), @frame.height()) }
+}
+
+fn scaled(area: Area, times: Int, over: Int) -> Area {
   Area {
-    left: area.left * mm / 10,
-    top: area.top * mm / 10,
-    right: area.right * mm / 10,
-    bottom: area.bottom * mm / 10,
+    left: area.left * times / over,
+    top: area.top * times / over,
+    right: area.right * times / over,
+    bottom: area.bottom * times / over,
+  }
+}
+
+// What some squares cover, in the plan's units.
+pub fn covered_by(squares: Area) -> Area {
+  Area {
+    left: squares.left * side,
+    top: squares.top * side,
+    right: (squares.right + 1) * side - 1,
+    bottom: (squares.bottom + 1) * side - 1,
   }
 }
 

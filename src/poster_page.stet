@@ -4,7 +4,7 @@ import markup
 import unicode
 import ./floor { Tile }
 import ./geometry { Area, Point }
-import ./plan_svg { green, ink, red }
+import ./plan_svg { SignedPlan, green, ink, red }
 import ./sheet { Instructions, Plan, Sheet }
 
 const plans_area = Area { left: 100, top: 480, right: 2000, bottom: 2100 }
@@ -58,13 +58,21 @@ fn header(sheet: Sheet) -> List<Html> {
   ]
 }
 
-// The reader's floor gets most of the room. The others go below a wide plan, or beside a tall one.
 fn plans(sheet: Sheet) -> List<Html> {
+  titled = titled_plans(sheet)
+  spills = titled.flat_map(((_, plan)) => plan.spills())
+  titled.map(((heading, plan)) => "{heading}{plan.draw(spills)}")
+}
+
+// The reader's floor gets most of the room. The others go below a wide plan, or beside a tall one.
+fn titled_plans(sheet: Sheet) -> List<(Html, SignedPlan)> {
   if sheet.onward.is_empty() { return [titled_plan(sheet.here, plans_area, true)] }
 
   drawn = sheet.here.area()
   is_wide = drawn.width() > drawn.height()
-  var parts: List<Html> = [titled_plan(sheet.here, band(plans_area, is_wide, 0, 3, 5), true)]
+  var parts: List<(Html, SignedPlan)> = [
+    titled_plan(sheet.here, band(plans_area, is_wide, 0, 3, 5), true),
+  ]
   rest = band(plans_area, is_wide, 3, 5, 5)
 
   // They're in as many rows as keeps them from getting thin.
@@ -96,7 +104,7 @@ fn band(area: Area, is_row: Bool, from: Int, to: Int, count: Int) -> Area {
   }
 }
 
-fn titled_plan(plan: Plan, frame: Area, has_reader: Bool) -> Html {
+fn titled_plan(plan: Plan, frame: Area, has_reader: Bool) -> (Html, SignedPlan) {
   title = if has_reader { "This floor: {plan.floor.name}" } else { "Then: {plan.floor.name}" }
   margin = min(min(frame.width(), frame.height()) / 5, 120)
   inner = Area {
@@ -108,7 +116,7 @@ fn titled_plan(plan: Plan, frame: Area, has_reader: Bool) -> Html {
 
   heading = bold(line(frame.left + 10, frame.top + margin / 2, title, margin / 3, frame.width()))
   below_heading = Area { ..frame, top: frame.top + margin * 2 / 3 }
-  "{heading}{plan_svg.draw(plan, inner, below_heading, has_reader)}"
+  (heading, SignedPlan.new(plan, inner, below_heading, has_reader))
 }
 
 fn routes(sheet: Sheet) -> List<Html> {

@@ -4,7 +4,7 @@ import unicode
 import unicode/wrapping
 import ./floor { Floor, Tile }
 import ./geometry { Area, Direction, Point }
-import ./plan_svg { center, side }
+import ./plan_svg { center, covered_by, side }
 import ./signboard { Signboard }
 
 // A name that's set aside has a `target` in its room, for a thin line to lead to.
@@ -231,13 +231,4 @@ fn rows_of(squares: [Point]) -> List<Area> {
   }
 
   rows.map(covered_by)
-}
-
-fn covered_by(squares: Area) -> Area {
-  Area {
-    left: squares.left * side,
-    top: squares.top * side,
-    right: (squares.right + 1) * side - 1,
-    bottom: (squares.bottom + 1) * side - 1,
-  }
 }
