@@ -319,3 +319,34 @@ test "a kill, a power cut or a failing disk never loses another program's plan" 
       or copies().any((_, held) => held == "shopping list")
   })
 }
+
+// Draws a corridor with an exit, and leaves the cursor next to its north wall.
+const corridor_keys = "rLjjrkehh"
+
+test "P removes the old posters once the last one has been taken down" with scenarios {
+  scenarios.run(main.main, autostart: false, () => {
+    editor = start_command("house", has_terminal: true)
+    press(editor, "{corridor_keys}pkP", "Wrote 1 poster")
+    press(editor, "pk", "taken down")
+    expect read_file("house/posters.html") is not none
+    editor.type_text("P")
+    expect becomes_true(1s, () => read_file("house/posters.html") is none)
+    expect becomes_true(1s, () => screen(editor).contains("posters.html was removed"))
+    press(editor, "P", "There are no posters yet. Move next to a wall, and press p.")
+  })
+}
+
+test "P says why if the old posters can't be removed" with scenarios {
+  scenarios.run(main.main, autostart: false, () => {
+    write_file("house/posters.html", "old routes")
+    editor = start_command("house", has_terminal: true)
+    press(editor, "w", "Wall")
+    _ = tasks.sleep(1s)
+    main_host().edit_disk(disk => with Fs, Disk, FileInfo, FileControl = edit disk {
+      file_details.chmod("house", 0o500)
+    })
+
+    press(editor, "P", "posters.html couldn't be removed")
+    expect screen(editor).contains("denied") and read_file("house/posters.html") == "old routes"
+  })
+}
