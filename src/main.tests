@@ -116,3 +116,28 @@ test "a name that's moved on the page is saved where it was typed" {
   expect main() == 0 and io.read_text("house/posters.html").contains("Playroom")
   expect load("house").app.building.floors[1].labels[Point { x: 11, y: 14 }] == "Playroom"
 }
+
+// Keys that hang or take down a poster, wall one in, add or remove a floor, undo, redo or print.
+const poster_keys: List<Text> = ["pk", "pj", "l", "h", "w", "a", "X", "u", "U", "P"]
+
+test "after P, the folder has the posters of the drawing as it is, and no others" (
+  choices: List<u8>,
+) {
+  run_as_written()
+  Fs.files["house/plan.json"] = copy plan_file.encode(sketch(["#####|....*|#####"])).bytes
+  Fs.files["house/posters.html"] = copy "from an earlier day".bytes
+  for index, choice in choices {
+    Stdin.after(1s * (2 * index + 1), poster_keys[Int(choice) % poster_keys.size])
+    Stdin.after(1s * (2 * index + 2), "\x1b")  // in case there was no wall to choose
+  }
+
+  Stdin.after(1s * (2 * choices.size + 1), "Pq")
+  expect main() == 0
+  var editor = load("house").app
+  sheets = editor.sheets()
+  if sheets.is_empty() {
+    expect not io.exists("house/posters.html")
+  } else {
+    expect io.read_text("house/posters.html") == poster_page.document(sheets)
+  }
+}
