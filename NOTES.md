@@ -2,7 +2,6 @@
 
 ## Open questions
 - Should two staircases that lead to the same exit count as two ways out? Today they do, so the floor above a hall with one exit isn't marked, though the hall is.
-- Should `P` remove posters.html when the plan has no posters left? Today it says that there are none, and leaves the old pages there.
 - Should `P` warn about a poster that's hard to read, or use larger paper? Today everything shrinks to fit A4. Directions that change stairs on seven floors are 1.5 mm high, and on a plan 100 squares long the reader's mark hides an exit that's next to it, though not its sign.
 
 ## Rules that must always hold

@@ -6,7 +6,7 @@ Draw a building's floors and stairs in the terminal, find the rooms with only on
     cp -r examples/linden-court tmp/
     tmp/main tmp/linden-court
 
-The argument is a folder for one building, which is made if it's missing. The drawing is saved there as `plan.json` as you go. `P` writes `posters.html` beside it, with an A4 page for each poster, to print from a browser. Press `P` again after any change.
+The argument is a folder for one building, which is made if it's missing. The drawing is saved there as `plan.json` as you go. `P` writes `posters.html` beside it, with an A4 page for each poster, to print from a browser. Press `P` again after any change. If no poster is left, it removes that file.
 
 If another program changes `plan.json` while the editor is open, the next save first keeps that version, byte for byte, as `plan-other-N.json`, with the lowest N from 1 that's free. The screen says so, and each copy is named again when you quit. If the file can't be read or copied, it's left alone, and the screen says NOT SAVED. A change that's made during the save itself, between its look at the file and its write, may be missed and overwritten.
 
@@ -71,8 +71,9 @@ The proofs hold for every drawing. They say what an answer is, and not that the 
 - The search for somewhere to move a room's name finds every place that's inside its bounds and clear of its list, and no other. Making those bounds and lists, measuring a name and choosing among the places are only tested.
 
 **Saving**
-- No file is written until the folder is locked, and the plan has been read or found to be missing.
+- No file is written or removed until the folder is locked, and the plan has been read or found to be missing.
 - Each save reads the file first. It writes only if that's missing, holds what the editor last read, wrote or tried to write, or has just been copied to a new file. The files' names are only tested.
+- `P` removes a file only if the drawing has no posters.
 - Every change marks the drawing as needing a save, and a save that fails leaves it marked.
 - Each kind of square is saved as a symbol that reads back as the same kind.
 
@@ -83,6 +84,7 @@ The proofs stop at what a sheet or the screen has to show. Drawing it is only te
 - **The words.** Whether a route that starts back from the wall gets a side or "Turn around.", the sentences after the first, the rounding of lengths, which landing a poster is on, and the numbers of new floors.
 - **The screen.** Its marks, shading, routes and preview are compared with a few fixed pictures. The list of problems is compared with each room's routes in random buildings.
 - **Keeping the drawing.** That a whole plan reads back the same, that each change is saved soon and at the end, that a second editor is kept out, and that a kill, a power cut or a failing disk leaves the old drawing or the new one. That another program's plan survives those too, and that its copies are numbered and named.
+- That after `P`, `posters.html` has the drawing's posters, or is gone if it has none.
 - That a route carries straight on where nothing else decides.
 - The keys, undo, and a tower of 20 floors in the built program.
 

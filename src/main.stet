@@ -34,10 +34,20 @@ type State {
   last_tried: List<u8>? = none,  // A save that failed may have written this all the same.
 }
 
-// Nothing is written until the folder is ours alone, and its plan has been read or found missing.
+// No file is changed until the folder is ours alone, and its plan has been read or found missing.
 claim before io.save(_, _) { io.lock returned _ and load returned _ }
 claim before io.save_new(_, _) { io.lock returned _ and load returned _ }
-claim never uses files except [io.make_folders, io.lock, io.read, io.save, io.save_new]
+claim before io.remove(_, _) { io.lock returned _ and load returned _ }
+
+claim never uses files except [
+  io.make_folders,
+  io.lock,
+  io.read,
+  io.exists,
+  io.save,
+  io.save_new,
+  io.remove,
+]
 
 // Returns none if there's no plan.json.
 fn read_plan(folder: Path) -> List<u8>? {
@@ -135,9 +145,13 @@ fn print_posters(folder: Path, edit editor: App) {
     poster_rules.are_sheets_of(printed, (old editor).building)
   }
 
+  claim before io.remove(_, _) {
+    (old editor).building.floors.sum(floor => floor.posters.size) == 0
+  }
+
   sheets = editor.sheets()
   if sheets.is_empty() {
-    editor.notice = app.no_posters
+    editor.notice = remove_old_posters(folder)
     return
   }
 
@@ -157,6 +171,18 @@ fn print_posters(folder: Path, edit editor: App) {
   if bare > 0 {
     editor.notice.add("{bare.with_noun("landing has", "landings have")} no poster.")
   }
+}
+
+// Returns what to tell the user.
+fn remove_old_posters(folder: Path) -> Text {
+  {
+    if not io.exists("{folder}/posters.html") { return app.no_posters }
+    io.remove("{folder}/posters.html")
+  } catch e {
+    return "There are no posters, but the old posters.html couldn't be removed:\n{e.reason}"
+  }
+
+  "There are no posters, so the old posters.html was removed."
 }
 
 fn run_on_screen(folder: Path, edit state: State) -> ui.Ending {
