@@ -1,8 +1,7 @@
 # Notes
 
 ## Open questions
-- Should two staircases that lead to the same exit count as two ways out? Today they do, so the floor above a hall with one exit isn't marked, though the hall is.
-- Should `P` warn about a poster that's hard to read, or use larger paper? Today everything shrinks to fit A4. Directions that change stairs on seven floors are 1.5 mm high, and on a plan 100 squares long the reader's mark hides an exit that's next to it, though not its sign.
+None.
 
 ## Rules that must always hold
 1. No route uses an elevator.
@@ -20,7 +19,7 @@
 13. No room's name is printed straight on a wall, or under or over a route or a sign.
 
 ## Other rules
-- Two routes may share a door, a corridor or an exit. A flat with one door onto a corridor with two staircases has two ways out.
+- Two routes may share a door, a corridor or an exit. A flat with one door onto a corridor with two staircases has two ways out, even if both lead to one exit.
 - From a place that needs no stairs, the second route ends at another exit, and still shares no staircase with the first.
 - The first route is the shortest that leaves a second, which matters if the shortest of all uses both staircases. Shading goes by the shortest walk of all.
 - Of the choices with those lengths, the first route walks least before its first flight, or before its exit if it has no flight, and then the second does. A lone route does too. After that, a route carries straight on, or stays on its stairs, if that's no longer.

@@ -36,6 +36,14 @@ That draws a hall, an exit, two staircases, a floor above and a poster there, an
 
 [NOTES.md](NOTES.md) says what counts as a second route, and how distances are measured. The program doesn't know your fire code.
 
+## When a poster is hard to read
+Everything shrinks to fit one A4 page, with no warning, so look at each page before you put it up. Watch for these:
+
+- **A route that changes stairs often.** Its directions are 4 mm high with one or two runs of stairs, 2.5 mm with four and 1.5 mm with seven. Each floor that it crosses also adds a plan, which makes the other floors' plans smaller. With dozens of them, one plan's signs can spill onto the next.
+- **A long floor.** On a plan 100 squares long, a square is under 2 mm wide, and the reader's mark hides an exit that's next to it, though not its sign. Drawing with larger squares helps.
+- **Many small rooms with names.** Names don't shrink, so they're set aside, and can cover much of the plan. Once it's full, the rest are left out. Short names help.
+- **A long name for the building or a floor,** which shrinks its whole line.
+
 ## The turn on a poster
 Each route's directions begin with a turn, on the printed page and in the preview. Follow the route's line from the reader's mark:
 
