@@ -44,6 +44,7 @@ claim never uses files except [
   io.lock,
   io.read,
   io.exists,
+  io.stat,
   io.save,
   io.save_new,
   io.remove,
@@ -59,7 +60,10 @@ fn read_plan(folder: Path) -> List<u8>? {
     }
   }
 
-  io.read("{folder}/plan.json") catch io.Error { reason: :missing, .. } { return none }
+  // Reading a pipe would wait for as long as nobody writes to it.
+  path: Path = "{folder}/plan.json"
+  if io.stat(path)?.kind == :pipe { fail io.error(path, :not_file) }
+  io.read(path) catch io.Error { reason: :missing, .. } { return none }
 }
 
 fn load(folder: Path) -> State {

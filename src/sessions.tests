@@ -350,3 +350,15 @@ test "P says why if the old posters can't be removed" with scenarios {
     expect screen(editor).contains("denied") and read_file("house/posters.html") == "old routes"
   })
 }
+
+test "a pipe in place of the plan doesn't keep a save waiting" with scenarios {
+  scenarios.run(main.main, autostart: false, () => {
+    editor = start_command("house", has_terminal: true)
+    press(editor, "l", "To begin")
+    main_host().edit_disk(disk => with Fs, Disk, FileInfo, FileControl = edit disk {
+      file_details.make_pipe("house/plan.json", 0o600)
+    })
+
+    press(editor, "d", "NOT SAVED")
+  })
+}
