@@ -1,7 +1,7 @@
 # Notes
 
 ## Open questions
-None.
+- What should a poster do when its route crosses dozens of floors, each with many staircases? Today a sign with no place left by its own tiny plan spills toward the next plan. Names keep clear of it, but that plan's routes and signs don't, which can break rule 10. Such a poster could leave out the letters of staircases that no route uses.
 
 ## Rules that must always hold
 1. No route uses an elevator.

@@ -75,7 +75,7 @@ The proofs hold for every drawing. They say what an answer is, and not that the 
 - A sheet has a plan of the reader's floor, and of each other floor where a route takes a step. Each plan has all of that floor's squares and no others, with up straight ahead of the reader and right on their right. One-way doors turn with it.
 - A plan's lines are just the parts of the routes on that floor, turned the same way, each marked as first or second like its route's length and directions.
 - A route's directions begin with one of the three turns. They name a side only if the route's first sideways step is to that side, and say "Turn around." only if it starts straight back from the wall.
-- A sign is never placed on an earlier sign, or on anything in its plan's list of what to keep in sight. Making that list is only tested.
+- A sign is never placed on an earlier sign of its plan, or on anything in its plan's list of what to keep in sight. Making that list is only tested.
 - The search for somewhere to move a room's name finds every place that's inside its bounds and clear of its list, and no other. Making those bounds and lists, measuring a name and choosing among the places are only tested.
 
 **Saving**
