@@ -117,6 +117,12 @@ test "a name that's moved on the page is saved where it was typed" {
   expect load("house").app.building.floors[1].labels[Point { x: 11, y: 14 }] == "Playroom"
 }
 
+// Each page's shapes and values. A plan that's opened again may list its squares in another order.
+fn pieces(document: Str) -> List<List<Text>> {
+  document.split_text("<svg viewBox")
+    .map(page => page.split_in(ascii_set("<M'")).map(piece => "{piece}").sorted())
+}
+
 // Keys that hang or take down a poster, wall one in, add or remove a floor, undo, redo or print.
 const poster_keys: List<Text> = ["pk", "pj", "l", "h", "w", "a", "X", "u", "U", "P"]
 
@@ -138,6 +144,6 @@ test "after P, the folder has the posters of the drawing as it is, and no others
   if sheets.is_empty() {
     expect not io.exists("house/posters.html")
   } else {
-    expect io.read_text("house/posters.html") == poster_page.document(sheets)
+    expect pieces(io.read_text("house/posters.html")) == pieces(poster_page.document(sheets))
   }
 }
