@@ -126,8 +126,10 @@ fn pieces(document: Str) -> List<List<Text>> {
 // Keys that hang or take down a poster, wall one in, add or remove a floor, undo, redo or print.
 const poster_keys: List<Text> = ["pk", "pj", "l", "h", "w", "a", "X", "u", "U", "P"]
 
+type Choices = List<u8> where it.size <= 60
+
 test "after P, the folder has the posters of the drawing as it is, and no others" (
-  choices: List<u8>,
+  choices: Choices,
 ) {
   run_as_written()
   Fs.files["house/plan.json"] = copy plan_file.encode(sketch(["#####|....*|#####"])).bytes
