@@ -1,7 +1,7 @@
 # Notes
 
 ## Open questions
-- What should a poster do when its route crosses dozens of floors, each with many staircases? Today a sign with no place left by its own tiny plan spills toward the next plan. Names keep clear of it, but that plan's routes and signs don't, which can break rule 10. Such a poster could leave out the letters of staircases that no route uses.
+None.
 
 ## Rules that must always hold
 1. No route uses an elevator.
@@ -13,10 +13,12 @@
 7. My drawing isn't lost, and a plan that can't be read isn't overwritten.
 8. A poster never says to turn to one side when its line first goes to the other.
 9. A poster says "Turn around." only when its line starts straight back from the wall.
-10. No sign on a printed plan hides a route, an exit, the reader's mark or another sign.
+10. No sign hides a route, an exit, the reader's mark or another sign, anywhere on its page.
 11. Of routes that are as short, I'm given the one that gets me off my floor soonest.
 12. A plan.json that another program wrote isn't overwritten until a copy of it is kept.
 13. No room's name is printed straight on a wall, or under or over a route or a sign.
+14. A poster's words never send me to equipment that I can't walk to, and come back from, on that floor.
+15. Each symbol marks its equipment's true place on the turned plan.
 
 ## Other rules
 - Two routes may share a door, a corridor or an exit. A flat with one door onto a corridor with two staircases has two ways out, even if both lead to one exit.
@@ -28,11 +30,19 @@
 - A staircase is all the stairs with one letter, from A to Z. Stairs that touch on a floor take the same letter. A route uses a staircase if it steps on it, so draw an enclosed stairwell as stairs throughout.
 - Exit squares that touch are one exit. An exit may be on any floor, and a route may go up.
 - A room is floor that can be crossed without a door or stairs. A place with no way out is shaded too. Doors aren't shaded.
-- A copied floor has its exits walled up, and no room names or posters. It's called Floor N on top, or Basement N below, with the number after the highest that's in use.
+- A copied floor has its exits walled up, and no room names, posters or equipment. It's called Floor N on top, or Basement N below, with the number after the highest that's in use.
 - A poster or a room's name goes when the wall or the floor that it's on is redrawn as something else.
+- A square of floor or stairs holds at most one extinguisher, fire alarm or first aid kit, which goes when the square becomes anything else. A saved plan with equipment elsewhere is refused. Equipment changes no route.
+- Equipment is in reach if I can walk there and back by the routes' rules, with no flight and without stepping on an exit. The way back may differ. Its distance is the shortest such walk there.
+- A poster names the nearest of each kind that's in reach, rounded up to whole metres, with its room or staircase. A tie goes to the square that's highest on the page, and then leftmost.
+- The emergency number and the assembly point have up to 60 characters each. Every poster prints those that are set, even one with no route. Plans shrink to make room, and directions don't.
+- While the longest walk to an extinguisher is set, each room with none in reach, or with a square whose nearest is beyond it, is a problem. These come after the rooms that are too far from an exit, and shade nothing. That limit and the two texts start blank.
 - A staircase has one landing on each floor that it's on. A poster counts for the nearest staircase that opens onto its room, directly or through a door.
 - A poster also shows each other floor where one of its routes takes a step, even if it only crosses the stairs, turned the same way.
 - A sign that would hide something moves aside, and a thin line joins it to what it names. It may still cover a wall, or a door that no route uses.
+- The plan of the reader's floor has a symbol for all its equipment, in reach or not, and the key has just those kinds. Symbols are upright, at least 5 mm across, and differ in black and white. They're signs, placed after the others.
+- No sign spills onto another plan. A plan with no room for all its signs leaves out the letters of staircases that no route uses, and then any sign that still has no place. `P` says how many posters lack a sign.
+- No arrowhead is printed on a one-way door.
 - On the page, a room's name stays where it was typed if it's clear there, and otherwise moves to the nearest clear place in its room. Clear means off the routes, the exits, the reader's mark, the signs, their lines and the other names. Signs are placed first. The screen and plan.json keep each name where it was typed.
 - A name that doesn't fit in its room goes in a white box, with a thin line to a dot in the room. The box is beside the drawing if there's a place nearby, and may otherwise cover walls and other rooms. Only on a crowded plan do such lines cross or pass behind other names, and only on a full one does a box cover stairs or a door.
 - A name is wrapped only at spaces, and never shrunk. It's left out only if its plan has no clear place for it.
