@@ -1,4 +1,4 @@
-// One floor of the drawing: its squares, the names of its rooms and the posters on its walls.
+// One floor of the drawing: its squares, the names of its rooms, its equipment and its posters.
 import graph
 import ./geometry { Area, Direction, Point, is_beside }
 
@@ -15,6 +15,13 @@ pub type Tile =
   | elevator
   | exit
 
+// A poster names them in this order.
+pub table Equipment | title: Str {
+  extinguisher      | "Extinguisher"
+  fire_alarm        | "Fire alarm"
+  first_aid_kit     | "First aid kit"
+}
+
 // The reader stands on a square of floor, and faces the wall that the poster hangs on.
 pub data Poster { reader: Point, facing: Direction }
 
@@ -27,9 +34,13 @@ pub type Floor {
   // Each room's name is written on one of its squares.
   pub readonly labels: Map<Point, Text> = Map(),
   pub readonly posters: List<Poster> = [],
+  pub readonly equipment: Map<Point, Equipment> = Map(),
 }
   // Whatever is redrawn, a poster's reader stands on floor, with a wall straight ahead.
   claim every poster in @posters { hangs_on_wall(@tiles, poster) }
+
+  // Equipment is only ever on floor or stairs.
+  claim every point, _ in @equipment { @tiles.get(point) is some(:floor | :stairs(_)) }
 
 spec fn hangs_on_wall(tiles: Map<Point, Tile>, poster: Poster) -> Bool {
   tiles.get(poster.reader) == :floor and any point, tile in tiles {
@@ -100,7 +111,7 @@ pub spec fn spreads_from(start: Point, points: [Point]) -> Bool {
   }
 }
 
-// Names and posters go when the floor or the wall that they're on does.
+// Names, posters and equipment go when the floor or the wall that they're on does.
 pub fn Floor.paint(edit self, squares: [(Point, Tile)]) {
   claim @name == old @name
   claim every point: Point {
@@ -112,12 +123,17 @@ pub fn Floor.paint(edit self, squares: [(Point, Tile)]) {
   }
 
   posters = replace(edit @posters, [])
+  equipment = replace(edit @equipment, Map())
   for (point, tile) in squares {
     if tile is :outside { _ = @tiles.swap_remove(point) } else { @tiles[point] = tile }
   }
 
   for poster in posters {
     if @can_hang(poster) { @hang(poster) }
+  }
+
+  for point, kind in equipment {
+    if @can_equip(point) { @equip(point, kind) }
   }
 
   for point in @labels.keys() {
@@ -157,6 +173,17 @@ pub fn Floor.hang(edit self, poster: Poster) {
 }
 
 pub fn Floor.take_down(edit self, poster: Poster) { @posters.retain(other => other != poster) }
+
+pub fn Floor.can_equip(self, point: Point) -> Bool { @tile(point) is :floor | :stairs(_) }
+
+// It replaces whatever equipment is there.
+pub fn Floor.equip(edit self, point: Point, kind: Equipment) {
+  require @can_equip(point)
+
+  @equipment[point] = kind
+}
+
+pub fn Floor.unequip(edit self, point: Point) { @equipment.retain((other, _) => other != point) }
 
 // A room that has several names, as when two were joined, goes by them all.
 pub fn Floor.room_name(self, room: Set<Point>) -> Text? {

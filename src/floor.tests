@@ -54,3 +54,16 @@ test "a copied storey has the stairs but not the exits" {
   above = floor.next_storey("Floor 1")
   expect above.tile(at(0, 1)) == :wall and above.tile(at(1, 1)) == :stairs('A')
 }
+
+test "equipment stays on floor or stairs, and goes when its square becomes anything else" (
+  tile: Tile,
+  kind: Equipment,
+) {
+  var floor = one_room()
+  floor.equip(at(1, 1), kind)
+  floor.equip(at(2, 2), kind)
+  floor.fill(square(1, 1), tile)
+  expect floor.equipment.has(at(1, 1)) == (tile is :floor | :stairs(_))
+  expect floor.equipment[at(2, 2)] == kind
+  expect floor.next_storey("Floor 1").equipment.is_empty()
+}

@@ -1,7 +1,7 @@
 // The saved plan. It's JSON in which each floor is a picture, so that people can read it too.
 import json { Json }
 import ./building { Building, Length }
-import ./floor { Floor, Letter, Poster, Tile }
+import ./floor { Equipment, Floor, Letter, Poster, Tile }
 import ./geometry { Area, Direction, Point }
 
 data SavedPlan {
@@ -18,10 +18,12 @@ data SavedFloor {
   rows: List<Text>,
   rooms: List<SavedRoom> = [],
   posters: List<SavedPoster> = [],
+  equipment: List<SavedEquipment>? = none,  // It's left out if there's none.
 }
 
 data SavedRoom { x: Size, y: Size, name: Text }
 data SavedPoster { x: Size, y: Size, facing: Direction }
+data SavedEquipment { x: Size, y: Size, kind: Equipment }
 
 SavedPlan is Json { is_saved = true }
 
@@ -85,6 +87,12 @@ fn encode_floor(floor: Floor, origin: Point) -> SavedFloor {
     rows[y][x] = symbol(tile)
   }
 
+  equipment = floor.equipment.map((at, kind) => SavedEquipment {
+    x: at.x - origin.x,
+    y: at.y - origin.y,
+    kind,
+  })
+
   SavedFloor {
     name: floor.name,
     rows: rows.map(row => row.utf8_lossy()),
@@ -98,6 +106,7 @@ fn encode_floor(floor: Floor, origin: Point) -> SavedFloor {
       y: poster.reader.y - origin.y,
       facing: poster.facing,
     }),
+    equipment: if equipment.is_empty() { none } else { equipment },
   }
 }
 
@@ -130,6 +139,16 @@ fn decode_floor(saved: SavedFloor) -> Floor {
     }
 
     floor.hang(poster)
+  }
+
+  for entry in saved.equipment else [] {
+    point = Point { x: entry.x, y: entry.y }
+    if not floor.can_equip(point) {
+      fail invalid(floor, point, "equipment isn't on floor or stairs")
+    }
+
+    if floor.equipment.has(point) { fail invalid(floor, point, "it has equipment twice") }
+    floor.equip(point, entry.kind)
   }
 
   floor

@@ -42,6 +42,16 @@ test "a plan that can't be right is refused, with the place" {
     == "G, x 0, y 0: a poster's reader isn't in a room, facing a wall"
 }
 
+test "equipment is refused off floor and stairs, or twice on one square" {
+  kit = `{"x":0,"y":0,"kind":"first_aid_kit"}`
+  row = each("#", "+", ">", "*", "%", " ", "")
+  expect refusal(`{"name":"G","rows":["` + row + `"],"equipment":[` + kit + "]}")
+    == "G, x 0, y 0: equipment isn't on floor or stairs"
+  expect refusal(`{"name":"G","rows":["A"],"equipment":[` + kit + "]}") == "accepted"
+  expect refusal(`{"name":"G","rows":["."],"equipment":[` + "{kit},{kit}]}")
+    == "G, x 0, y 0: it has equipment twice"
+}
+
 test "a damaged plan is read or refused" (position: u16, byte: u8) {
   var contents = copy example_plan
   contents[Int(position) % contents.size] = byte
@@ -49,21 +59,23 @@ test "a damaged plan is read or refused" (position: u16, byte: u8) {
 }
 
 // A room of one square, with its top left corner here.
-fn closet(corner: Point, facing: Direction, name: Str) -> Building {
+fn closet(corner: Point, facing: Direction, name: Str, kind: Equipment) -> Building {
   var floor = Floor.new(name)
   middle = Point { x: corner.x + 1, y: corner.y + 1 }
   floor.draw_room(Area.between(corner, Point { x: corner.x + 2, y: corner.y + 2 }))
   floor.label(middle, name)
+  floor.equip(middle, kind)
   floor.hang(Poster { reader: middle, facing })
   Building { floors: [Frozen.of(floor)], limit: 12.5, square: 0.35, flight: 7 }
 }
 
-test "names, posters and measures read back, wherever the drawing starts" (
+test "names, posters, equipment and measures read back, wherever the drawing starts" (
   x: i8,
   y: i8,
   facing: Direction,
   name: Text,
+  kind: Equipment,
 ) {
-  expect decode(encode(closet(Point { x, y }, facing, name)))
-    == closet(Point { x: 0, y: 0 }, facing, name)
+  expect decode(encode(closet(Point { x, y }, facing, name, kind)))
+    == closet(Point { x: 0, y: 0 }, facing, name, kind)
 }
