@@ -2,7 +2,7 @@
 import unicode
 import ./building { Building, End, Spot, parse_length, show_metres }
 import ./escape { Escape }
-import ./floor { Floor, Letter, Poster, Tile }
+import ./floor { Equipment, Floor, Letter, Poster, Tile }
 import ./geometry { Area, Direction, Point, opposite, right_of }
 import ./poster_rules
 import ./sheet { Sheet }
@@ -12,6 +12,7 @@ import ./walking { Router }
 pub type Mode =
   | drawing
   | choosing_letter
+  | choosing_equipment
   | listing_findings(selected: Size)
   | choosing_field
   | choosing_wall
@@ -267,6 +268,21 @@ pub fn App.set(edit self, field: Field, typed: Str) {
     (:square, some(square)) => @change(Building { ..@building, square })
     (:flight, some(flight)) => @change(Building { ..@building, flight })
     (_, none) => @notice.add("Type metres, from 0.01 to 1000000, as in 12.5.")
+  }
+}
+
+// The same kind again removes it, and another kind replaces it.
+pub fn App.toggle_equipment(edit self, kind: Equipment) {
+  point = @cursor.point
+  if not @floor().can_equip(point) {
+    @cancel()
+    return @notice.add("Equipment needs floor or stairs. Move there, and press i again.")
+  }
+
+  if @floor().equipment.get(point) == kind {
+    @change_floor((edit floor) => floor.unequip(point))
+  } else {
+    @change_floor((edit floor) => floor.equip(point, kind))
   }
 }
 

@@ -8,7 +8,7 @@ pub fn show(edit app: App) {
     :choosing_field => field_menu(edit app)
     :typing(field, typed) => field_input(edit app, field, typed)
     :reading_help => help(edit app)
-    :drawing | :choosing_letter | :choosing_wall | :previewing(_, _) => {}
+    :drawing | :choosing_letter | :choosing_equipment | :choosing_wall | :previewing(_, _) => {}
   }
 }
 
@@ -78,10 +78,12 @@ const help_text = """
   v  ><  elevator                     Enter  look at the posters
   e  EX  exit                         P      print them
   x      erase                        u U    undo, redo
+  i e  FE  extinguisher   i a  AL  fire alarm   i f  ++  first aid kit
 
   A one-way door lets people through only along its arrow. Stairs lead
   to stairs with the same letter directly above or below. To hang a
-  poster, stand where its reader will. The plan is saved as you go.
+  poster, stand where its reader will. To remove equipment, place the
+  same kind again. The plan is saved as you go.
   """
 
 fn help(edit app: App) {

@@ -191,14 +191,15 @@ pub fn Floor.room_name(self, room: Set<Point>) -> Text? {
   if names.is_empty() { none } else { names.join(" / ") }
 }
 
-// The number of squares in the widest row of floor that's centered on this one.
+// The number of squares in the widest row of bare floor that's centered on this one.
 pub fn Floor.width_around(self, point: Point) -> Int {
   var reach = 1
-  while [-reach, reach].all(dx => @tile(Point { ..point, x: point.x + dx }) is :floor) {
-    reach += 1
-  }
-
+  while [-reach, reach].all(dx => @is_bare(Point { ..point, x: point.x + dx })) { reach += 1 }
   2 * reach - 1
+}
+
+fn Floor.is_bare(self, point: Point) -> Bool {
+  @tile(point) is :floor and not @equipment.has(point)
 }
 
 pub fn Floor.label(edit self, point: Point, name: Str) {

@@ -13,6 +13,7 @@ pub fn draw(edit frame: Frame, app: App) {
   stretches = sheet.stretches_on(app.cursor.level, app.escape.routes())
   window.put_names(edit frame, app.floor(), stretches)
   window.put_routes(edit frame, app.floor(), stretches)
+  window.put_equipment(edit frame, app.floor())
 
   selection = app.selection()
   for point in shown.filter(point => selection.has(point)) {
@@ -27,6 +28,8 @@ fn square(app: App, point: Point) -> Run {
   if app.floor().posters.first_where(poster => poster.wall() == point) is some(poster) {
     return glyphs.of_poster(poster.facing)
   }
+
+  if app.floor().equipment.get(point) is some(kind) { return glyphs.of_equipment(kind) }
 
   is_shaded = app.survey.shaded.has(spot)
   if app.survey.ways.get(spot) is some(ways) { return glyphs.of_floor(ways, is_shaded) }

@@ -1,7 +1,7 @@
 // How squares look on the terminal. Each is two columns wide, and can be told without its color.
 import unicode
 import extra/tui { Frame, Run, Style }
-import ./floor { Floor, Tile }
+import ./floor { Equipment, Floor, Tile }
 import ./geometry { Area, Direction, Point }
 import ./sheet { Rank, Stretch }
 import ./survey { Ways }
@@ -39,6 +39,14 @@ pub fn of_floor(ways: Ways, is_shaded: Bool) -> Run {
     }
     :one_way => Run { text: "1{rest}", style: Style { color: :yellow, dim: true } }
     :no_way => Run { text: "!{rest}", style: Style { color: :red } }
+  }
+}
+
+pub fn of_equipment(kind: Equipment) -> Run {
+  match kind {
+    :extinguisher => Run { text: "FE", style: Style { color: :red, bold: true } }
+    :fire_alarm => Run { text: "AL", style: Style { color: :red, bold: true } }
+    :first_aid_kit => Run { text: "++", style: Style { color: :green, bold: true } }
   }
 }
 
@@ -117,7 +125,12 @@ pub fn Window.put_routes(self, edit frame: Frame, floor: Floor, stretches: [Stre
   }
 }
 
-// A name is cut short if it would hide a wall or a door, and left out if a route runs through it.
+pub fn Window.put_equipment(self, edit frame: Frame, floor: Floor) {
+  for point, kind in floor.equipment { @put(edit frame, point, of_equipment(kind)) }
+}
+
+// A name is cut short if it would hide a wall, a door or equipment, and left out if a route runs
+// through it.
 pub fn Window.put_names(self, edit frame: Frame, floor: Floor, stretches: [Stretch]) {
   for point, name in floor.labels {
     room = 2 * floor.width_around(point)

@@ -27,6 +27,7 @@ pub fn press(edit app: App, key: Key) {
   match app.mode {
     :drawing => draw(edit app, key)
     :choosing_letter => choose_letter(edit app, key)
+    :choosing_equipment => choose_equipment(edit app, key)
     :choosing_wall => if movement(key) is some((facing, _)) { app.toggle_poster(facing) }
     :previewing(sheets, shown) => if movement(key) is some((way, _)) {
       app.mode = :previewing(sheets, (shown + way.dx + way.dy).floor_mod(sheets.value.size))
@@ -49,6 +50,8 @@ fn draw(edit app: App, key: Key) {
     :char('o') => app.draw_one_way_door()
     :char('e') => app.draw(:exit)
     :char('s') => app.mode = :choosing_letter
+    // Even where it can't go, this waits for the kind, whose key would otherwise draw something.
+    :char('i') => app.mode = :choosing_equipment
     :char('v') => app.draw(:elevator)
     :char('x') | :delete | :backspace => app.draw(:outside)
     :char('>') | :page_up => app.visit_floor(:top)
@@ -76,4 +79,13 @@ fn choose_letter(edit app: App, key: Key) {
   }
 
   if choice is some(letter) { app.draw(:stairs(letter)) }
+}
+
+fn choose_equipment(edit app: App, key: Key) {
+  match key {
+    :char('e') => app.toggle_equipment(:extinguisher)
+    :char('a') => app.toggle_equipment(:fire_alarm)
+    :char('f') => app.toggle_equipment(:first_aid_kit)
+    else => {}
+  }
 }

@@ -90,6 +90,7 @@ test "each kind of change is saved, even if it's the only one" {
   (keys, saved) = each(
     ("jnHall\r"[..], `"Hall"`[..]),
     ("jpk", `"north"`),
+    ("jia", `"fire_alarm"`),
     ("a", `"Floor 1"`),
     ("b", `"Basement 1"`),
     ("mf!\r", `"Floor 0!"`),

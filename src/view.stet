@@ -21,7 +21,8 @@ pub fn show(edit app: App, print: fn(edit App)) {
       legend(app)
     })
 
-    ui.label(status(app))
+    equipment = app.floor().equipment.get(app.cursor.point).map(kind => "{kind.title}. ") else ""
+    ui.label("{equipment}{status(app)}")
   }
 
   prompt(app)
@@ -125,6 +126,10 @@ fn question(app: App) -> Text? {
   if app.mode is :choosing_letter {
     enter = app.suggested_letter().map(letter => ", or Enter for {Char(letter)}") else ""
     return "Which staircase? Press its letter{enter}. Esc cancels."
+  }
+
+  if app.mode is :choosing_equipment {
+    return "Press e for an extinguisher, a for an alarm or f for first aid. Esc cancels."
   }
 
   if app.mode is :choosing_wall {

@@ -109,6 +109,40 @@ test "a name gives way to a route" {
   expect play("nHall\rll", corridor).1.contains("EX← ← ← ← ← 1 ")
 }
 
+// The keys that move from where the cursor starts in the example to a square of that floor.
+fn keys_to(x: Int, y: Int) -> Text { "HHHhKkk{"l".repeat(x)}{"j".repeat(y)}" }
+
+test "equipment needs floor or stairs, and its key draws nothing elsewhere" {
+  (app, screen) = play("{each(keys_to(0, 0), keys_to(10, 5))}ie", linden_court())
+  expect app.building == linden_court() and app.mode == :drawing
+  expect screen.contains("Equipment needs floor or stairs")
+  expect play("{keys_to(1, 4)}if", linden_court()).0.floor().equipment.values() == [:first_aid_kit]
+}
+
+// Each floor's equipment after these keys are typed at (12, 6) in the example.
+fn equipment_after(typed: Str) -> List<Text> {
+  building = play("{keys_to(12, 6)}{typed}", linden_court()).0.building
+  building.floors.flat_map(
+    floor => floor.equipment.map((at, kind) => "{floor.name} {at.x} {at.y} {kind.title}")
+  )
+}
+
+test "equipment is placed, replaced, removed and undone, and isn't copied" {
+  expect equipment_after("ie") == ["Ground floor 12 6 Extinguisher"]
+  expect equipment_after(each("ieia", "ieiaa", "ieiaa<<<wu", "iaieu", "ixa"))
+    == ["Ground floor 12 6 Fire alarm"]
+  expect equipment_after(each("ieiaa<<<w", "ieiaa<<<wuia", "i{escape_key}f")).is_empty()
+}
+
+test "the screen marks each kind of equipment, even on a route, and names the one at the cursor" {
+  corridor = sketch(["*........"])
+  expect play("hhielialifll", corridor).1.contains("EX← FEAL++← ")
+  (key, title) = each(("e"[..], "Extinguisher"[..]), ("a", "Fire alarm"), ("f", "First aid kit"))
+  expect play("i{key}", corridor).1.contains("{title}. Only one way out: 4 m on this floor.")
+  expect not play("i{key}l", corridor).1.contains(title)
+  expect play("nKitchen\rllieHl", corridor).1.contains("Kitch…FE")
+}
+
 // A corridor with an exit at its east end, and the cursor in the middle.
 const corridor_keys = "rLjjrkehh"
 
@@ -197,11 +231,12 @@ test "a preview says so if there's one way out, or none" {
 }
 
 test "the help fits on the screen, and keeps a selection" {
-  expect screen_after("?").contains(each("take down a poster", "saved as you go."))
+  expect screen_after("?")
+    .contains(each("take down a poster", "i f  ++  first aid kit", "saved as you go."))
   expect drawn(" l?d{escape_key}w") == drawn(" lw")
 }
 
-const all_keys = "hjklHJKL rwfdoesvxuUabX<>nmpPc?\r\t\x1b1"
+const all_keys = "hjklHJKL rwfdoesvxuUabX<>nmipPc?\r\t\x1b1"
 
 test "whatever is typed, the screen is drawn and it can all be undone" (choices: List<u8>) {
   var typed = ""
