@@ -312,3 +312,13 @@ pub fn Page.column(self, index: Int) -> List<Text> {
     .sorted_by(text => text.number("y"))
     .map(text => text.words)
 }
+
+// The sentences about equipment, from the top down.
+pub fn Page.equipment_sentences(self) -> List<Text> {
+  @shapes
+    .filter(
+      text => text.words.cut(':') is ("Extinguisher" | "Fire alarm" | "First aid kit", some(_))
+    )
+    .sorted_by(text => text.number("y"))
+    .map(text => text.words)
+}

@@ -5,11 +5,12 @@ import unicode
 import ./floor { Tile }
 import ./geometry { Area, Point }
 import ./plan_svg { SignedPlan, green, ink, red }
+import ./room_names { width_of }
 import ./sheet { Instructions, Plan, Sheet }
 
-const plans_area = Area { left: 100, top: 480, right: 2000, bottom: 2100 }
 const full_width = 1800
 const column_width = 900
+const sentence_spacing = 58
 
 pub fn document(sheets: [Sheet]) -> Text {
   html: Html = """
@@ -26,12 +27,15 @@ pub fn document(sheets: [Sheet]) -> Text {
   html.into_text()
 }
 
+// The plans give up room for the words about equipment, so that the directions keep theirs.
 fn page(sheet: Sheet) -> Html {
+  sentences = sheet.equipment_sentences()
+  bottom = 2100 - sentences.size * sentence_spacing
   """
     <svg viewBox="0 0 2100 2970" font-family="Helvetica, Arial, sans-serif">
     <rect width="2100" height="2970" fill="white"/>
     {header(sheet)}
-    {plans(sheet)}
+    {plans(sheet, Area { left: 100, top: 480, right: 2000, bottom })}{equipment(sentences, bottom)}
     {routes(sheet)}
     {legend()}
     </svg>
@@ -44,6 +48,9 @@ fn line(x: Int, y: Int, text: Str, size: Int, width: Int, color: Str = ink) -> H
   fitted = min(size, width * 5 / (3 * max(unicode.display_width(text), 1)))
   "<text x='{x}' y='{y}' font-size='{fitted}' fill='{color}'>{text}</text>"
 }
+
+// The largest size at which the text fits across the page, even in wide, bold letters.
+fn largest_size(text: Str) -> Int { full_width * 100 / (width_of(text) * 6 / 5) }
 
 fn bold(text: Html) -> Html { "<g font-weight='bold'>{text}</g>" }
 
@@ -58,14 +65,14 @@ fn header(sheet: Sheet) -> List<Html> {
   ]
 }
 
-fn plans(sheet: Sheet) -> List<Html> {
-  titled = titled_plans(sheet)
+fn plans(sheet: Sheet, plans_area: Area) -> List<Html> {
+  titled = titled_plans(sheet, plans_area)
   spills = titled.flat_map(((_, plan)) => plan.spills())
   titled.map(((heading, plan)) => "{heading}{plan.draw(spills)}")
 }
 
 // The reader's floor gets most of the room. The others go below a wide plan, or beside a tall one.
-fn titled_plans(sheet: Sheet) -> List<(Html, SignedPlan)> {
+fn titled_plans(sheet: Sheet, plans_area: Area) -> List<(Html, SignedPlan)> {
   if sheet.onward.is_empty() { return [titled_plan(sheet.here, plans_area, true)] }
 
   drawn = sheet.here.area()
@@ -117,6 +124,13 @@ fn titled_plan(plan: Plan, frame: Area, has_reader: Bool) -> (Html, SignedPlan) 
   heading = bold(line(frame.left + 10, frame.top + margin / 2, title, margin / 3, frame.width()))
   below_heading = Area { ..frame, top: frame.top + margin * 2 / 3 }
   (heading, SignedPlan.new(plan, inner, below_heading, has_reader))
+}
+
+fn equipment(sentences: [Text], top: Int) -> List<Html> {
+  List.filled_by(sentences.size, index => {
+    text = sentences[index]
+    line(110, top + (index + 1) * sentence_spacing, text, min(42, largest_size(text)), full_width)
+  })
 }
 
 fn routes(sheet: Sheet) -> List<Html> {

@@ -1,6 +1,7 @@
 // Shows a poster on the terminal, turned as it will be printed.
 import extra/term_ui as ui
 import extra/tui { Frame, Run, Style }
+import ./floor { Equipment }
 import ./geometry { Point }
 import ./glyphs { Window }
 import ./sheet { Plan, Sheet }
@@ -12,8 +13,16 @@ pub fn show(sheets: [Sheet], index: Size) {
   shown = sheets[index]
   ui.panel("Poster {index + 1} of {sheets.size} · {shown.place()}", height: :fill, () => {
     ui.row(height: :fill, gap: 1, () => {
-      ui.canvas((edit frame) => draw(edit frame, shown.here))
-      ui.column(width: :fixed(34), () => instructions(shown))
+      // These words take their room from the plan, and not from the directions.
+      ui.column(width: :fill, height: :fill, () => {
+        ui.canvas((edit frame) => draw(edit frame, shown.here))
+        for sentence in shown.equipment_sentences() { ui.text(sentence) }
+      })
+
+      ui.column(width: :fixed(34), () => {
+        instructions(shown)
+        key(shown.equipment_kinds())
+      })
     })
   })
 }
@@ -23,6 +32,7 @@ fn draw(edit frame: Frame, plan: Plan) {
   for point, tile in plan.floor.tiles { window.put(edit frame, point, glyphs.of_tile(tile)) }
   window.put_names(edit frame, plan.floor, plan.stretches)
   window.put_routes(edit frame, plan.floor, plan.stretches)
+  window.put_equipment(edit frame, plan.floor)
   window.put(edit frame, reader.step(:north), glyphs.of_poster(:north))
   window.put(edit frame, reader, reader_mark)
 }
@@ -39,5 +49,12 @@ fn instructions(shown: Sheet) {
     warning = if shown.instructions.is_empty() { "No way out from here" } else { "No second route" }
     ui.label("")
     ui.label(warning, style: Style { color: :red, bold: true })
+  }
+}
+
+fn key(kinds: [Equipment]) {
+  if not kinds.is_empty() { ui.label("") }
+  for kind in kinds {
+    ui.styled_text([glyphs.of_equipment(kind), Run { text: " {kind.title}" }])
   }
 }

@@ -1,15 +1,18 @@
 // These tests print a building's posters, read them back from the page, and compare them with the
 // drawing. They call none of the code that turns a poster or puts it into words.
 import random
-import ./building { Building, Spot }
+import ./building { Building, Length, Spot }
 import ./escape
-import ./floor { Floor, Poster, Tile }
+import ./floor { Equipment, Floor, Poster, Tile }
 import ./geometry { Area, Direction, Point }
 import ./paper {
   Page, PrintedPlan, Shape, are_apart, is_within, middle_of, read_pages, square_at, width_of,
 }
 import ./poster_page
-import ./samples { block, linden_court, random_building, sketch }
+import ./reach_model
+import ./samples {
+  block, equipped, equipped_court, linden_court, random_building, sketch, with_equipment,
+}
 import ./sheet
 import ./walking { Route, Router }
 
@@ -283,6 +286,38 @@ fn expect_routes(page: Page, building: Building, levels: [Int], poster: Poster, 
   }
 }
 
+// How far down the page a square of the drawing is, and how far to the right.
+fn reading_order(poster: Poster, point: Point) -> (Int, Int) {
+  (east, south) = (point.x - poster.reader.x, point.y - poster.reader.y)
+  (dx, dy) = (poster.facing.dx, poster.facing.dy)
+  (-(east * dx + south * dy), south * dx - east * dy)
+}
+
+// What the poster has to say about equipment, going by the slow model.
+fn sentences_for(building: Building, floor: Floor, poster: Poster) -> List<Text> {
+  if floor.equipment.is_empty() { return [] }
+  model = reach_model.Walks.new(floor)
+  [
+    (Equipment.extinguisher, "Extinguisher"),
+    (:fire_alarm, "Fire alarm"),
+    (:first_aid_kit, "First aid kit"),
+  ].filter_map(((wanted, title)) => {
+    (steps, point) = try floor.equipment
+      .filter_map((at, kind) => {
+        if kind == wanted { (try model.in_reach(poster.reader, at), at) } else { none }
+      })
+      .min_by(((count, at)) => (count, reading_order(poster, at)))
+    if point == poster.reader { return "{title}: right here." }
+    place: Text = match (floor.tile(point), floor.room_name(floor.patch(point))) {
+      (:stairs(letter), _) => ", on stair {Char(letter)}"
+      (_, some(name)) => ", in {name}"
+      (_, none) => ""
+    }
+
+    "{title}: {(steps * building.square.units + 99) / 100} m away{place}."
+  })
+}
+
 fn expect_page(page: Page, building: Building, level: Size, poster: Poster, routes: [Route]) {
   var levels: List<Int> = [level]
   for route in routes {
@@ -305,6 +340,7 @@ fn expect_page(page: Page, building: Building, level: Size, poster: Poster, rout
   place = building.floors[level].name
   expect page.shapes.any(text => text.words.split_text(" · ").last()?.cut(',').0 == place)
   expect_routes(page, building, levels, poster, routes)
+  expect page.equipment_sentences() == sentences_for(building, building.floors[level].value, poster)
   expect_mark(page)
   expect_room_for_plans(page)
   expect_signs_hide_nothing(page)
@@ -384,6 +420,17 @@ test "so does one with any names, typed anywhere, at any scale" (seed: u64, x: i
   var building = with_names(random_building(seed), seed, 3)
   for edit frozen in building.floors {
     frozen.edit_value(floor => floor.paint([(Point { x, y }, :wall)]))
+  }
+
+  expect_true_posters(with_every_poster(building))
+}
+
+test "so does one with any equipment, at any scale" (seed: u64, x: i8, y: i8, is_shrunk: Bool) {
+  var building = with_equipment(with_names(random_building(seed), seed, 12), seed, 3)
+  for edit frozen in building.floors {
+    if is_shrunk {
+      frozen.edit_value(floor => floor.paint([(Point { x, y }, :wall)]))
+    }
   }
 
   expect_true_posters(with_every_poster(building))
@@ -596,4 +643,55 @@ test "no name is printed under a sign that has spilled over from another plan" {
   for index, plan in page.plans {
     expect_readable_names(page, plan, poster, building.floors[30 - index].value)
   }
+}
+
+// The page of the example's poster whose reader stands here, once every page has been checked.
+fn checked_page(building: Building, level: Size, x: Int, y: Int) -> Page {
+  expect_true_posters(building)
+  poster = building.floors[level].posters.first_where(one => one.reader == Point { x, y })
+  page_of(building, level, poster else panic("there's a poster there"))
+}
+
+test "a poster names the nearest equipment of each kind on its own floor" {
+  building = equipped_court()
+  expect checked_page(building, 1, 28, 6).equipment_sentences() == [
+    "Extinguisher: 15 m away, in Kitchen.",
+    "Fire alarm: 5 m away, in Hall.",
+    "First aid kit: 35 m away, in Playroom.",
+  ]
+  expect checked_page(building, 1, 1, 7).equipment_sentences() == [
+    "Extinguisher: 12 m away, in Hall.",
+    "Fire alarm: 31 m away, in Hall.",
+    "First aid kit: 17 m away, in Playroom.",
+  ]
+}
+
+test "a poster doesn't send its reader through a door that they can't come back through" {
+  building = equipped(linden_court(), 3, :extinguisher, [(20, 7)])
+  expect checked_page(building, 3, 1, 7).equipment_sentences().is_empty()
+  expect checked_page(building, 3, 29, 8).equipment_sentences()
+    == ["Extinguisher: 10 m away, in East landing."]
+
+  page = checked_page(equipped(building, 3, :extinguisher, [(15, 1)]), 3, 1, 7)
+  expect page.equipment_sentences() == ["Extinguisher: 20 m away, in Flat 5."]
+  expect page.column(0)[0] == "First route, 49 m" and page.column(1)[0] == "Second route, 54 m"
+}
+
+test "the distance to equipment is the walk there, rounded up, whichever way leads back" {
+  (way, square, metres) = each(
+    (Direction.north, Length(1), 15),
+    (Direction.south, Length(1), 39),
+    (Direction.south, Length(0.75), 30),
+  )
+  var building = Building { ..equipped(linden_court(), 1, :extinguisher, [(26, 1)]), square }
+  building.floors[1].edit_value(floor => floor.paint([(Point { x: 22, y: 5 }, :one_way_door(way))]))
+  expect checked_page(building, 1, 28, 6).equipment_sentences()
+    == ["Extinguisher: {metres} m away, in Kitchen."]
+}
+
+test "a tie goes to what's higher on the page, and equipment may be on stairs or right here" {
+  (count, words) =
+    each((2, "12 m away, in Playroom"[..]), (3, "5 m away, on stair A"), (4, "right here"))
+  building = equipped(linden_court(), 1, :extinguisher, [(10, 4), (6, 14), (1, 4), (1, 7)][..count])
+  expect checked_page(building, 1, 1, 7).equipment_sentences() == ["Extinguisher: {words}."]
 }

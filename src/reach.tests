@@ -1,4 +1,3 @@
-import ./geometry { Point }
 import ./reach_model
 import ./samples { random_building, sketch, spot }
 

@@ -185,7 +185,7 @@ fn Layout.wrappings(self, point: Point, at: Point) -> List<Name> {
 }
 
 // In hundredths of the font's size. The browser chooses the font, so this errs on the wide side.
-fn width_of(text: Str) -> Int {
+pub fn width_of(text: Str) -> Int {
   text.char_list().sum(char => match char {
     ' ' | '\'' | ',' | '.' | 'I' | 'i' | 'j' | 'l' => 32
     '(' | ')' | '-' | '/' | 'f' | 'r' | 't' => 42

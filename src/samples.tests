@@ -1,7 +1,7 @@
 // Buildings for the other tests.
 import random
 import ./building { Building, Length, Spot }
-import ./floor { Tile }
+import ./floor { Equipment, Tile }
 import ./geometry { Area, Direction, Point }
 import ./plan_file
 
@@ -21,6 +21,40 @@ pub fn sketch(pictures: [Str]) -> Building {
 pub const example_plan: [u8] = embed "../examples/linden-court/plan.json"
 
 pub fn linden_court() -> Building { plan_file.decode(example_plan) }
+
+pub fn equipped(
+  take building: Building,
+  level: Size,
+  kind: Equipment,
+  squares: [(Int, Int)],
+) -> Building {
+  for (x, y) in squares {
+    building.floors[level].edit_value(floor => floor.equip(Point { x, y }, kind))
+  }
+
+  building
+}
+
+// The example, with all three kinds of equipment on Ground floor.
+pub fn equipped_court() -> Building {
+  building = equipped(linden_court(), 1, :extinguisher, [(12, 6), (26, 1)])
+  equipped(equipped(building, 1, :fire_alarm, [(32, 7)]), 1, :first_aid_kit, [(1, 14)])
+}
+
+// Puts equipment on about one square in `spacing` of those that can have it.
+pub fn with_equipment(take building: Building, seed: u64, spacing: Int) -> Building {
+  var rng = random.new(seed)
+  for edit frozen in building.floors {
+    frozen.edit_value(
+      floor => for point in floor.tiles.keys() {
+        if not floor.can_equip(point) or rng.below(spacing) > 0 { continue }
+        floor.equip(point, Equipment.all[rng.below(3)])
+      }
+    )
+  }
+
+  building
+}
 
 // Three floors, each with a corridor past four staircases. The one exit is at the west end.
 pub fn block() -> Building {

@@ -2,9 +2,10 @@
 import ./building { Building, Metres, Spot }
 import ./directions
 import ./escape
-import ./floor { Floor, Letter, Poster, Tile }
+import ./floor { Equipment, Floor, Letter, Poster, Tile }
 import ./geometry { Area, Point }
 import ./poster_rules
+import ./reach
 import ./rules
 import ./survey
 import ./turning { page_direction, page_point }
@@ -29,6 +30,9 @@ pub data Instructions { rank: Rank, length: Metres, sentences: List<Text> }
 
 pub fn Instructions.heading(self) -> Text { "{@rank.title}, {@length.to_int(:up)} m" }
 
+// The equipment of one kind that the reader is sent to, at this square of the page.
+pub data Nearest { kind: Equipment, square: Point, steps: Int, walk: Metres }
+
 pub data Sheet {
   building_name: Text,
   reader: Spot,  // on the drawing
@@ -36,6 +40,7 @@ pub data Sheet {
   here: Plan,          // The reader is at its (0, 0).
   onward: List<Plan>,  // the other floors that the routes walk across
   instructions: List<Instructions>,
+  nearest: List<Nearest>,  // for each kind that has one in reach
 }
 
 // Every poster in the building, from the lowest floor up.
@@ -67,6 +72,7 @@ fn Sheet.new(edit router: Router, level: Size, poster: Poster) -> Sheet {
     here: Plan.new(building, level, poster, routes),
     onward: onward_plans(building, level, poster, routes),
     instructions: instructions(building, poster, routes),
+    nearest: nearest_equipment(building, level, poster),
   }
 }
 
@@ -90,6 +96,39 @@ fn instructions(building: Building, poster: Poster, routes: [Route]) -> List<Ins
     length: routes[index].length,
     sentences: directions.describe(building, routes[index], poster),
   })
+}
+
+// A tie goes to the square that's highest on the page, and then leftmost.
+fn nearest_equipment(building: Building, level: Size, poster: Poster) -> List<Nearest> {
+  equipment = building.floors[level].equipment
+  if equipment.is_empty() { return [] }
+  in_reach = reach.squares(building, Spot { level, point: poster.reader })
+  choices = equipment.filter_map((point, kind) => {
+    steps = try in_reach.get(Spot { level, point })
+    Nearest { kind, square: page_point(poster, point), steps, walk: building.square * steps }
+  })
+
+  Equipment.all.filter_map(kind => {
+    choices
+      .filter(choice => choice.kind == kind)
+      .min_by(choice => (choice.steps, choice.square.y, choice.square.x))
+  })
+}
+
+pub fn Sheet.equipment_sentences(self) -> List<Text> {
+  floor = @here.floor
+  @nearest.map(nearest => {
+    if nearest.steps == 0 { return "{nearest.kind.title}: right here." }
+    away = "{nearest.kind.title}: {nearest.walk.to_int(:up)} m away"
+    if floor.tile(nearest.square) is :stairs(letter) { return "{away}, on stair {Char(letter)}." }
+    room = floor.room_name(floor.patch(nearest.square)) else ""
+    if room.is_blank() { "{away}." } else { "{away}, in {room}." }
+  })
+}
+
+// The kinds that are on the reader's floor, in reach or not.
+pub fn Sheet.equipment_kinds(self) -> List<Equipment> {
+  Equipment.all.filter(kind => @here.floor.equipment.any((_, other) => other == kind))
 }
 
 pub fn Sheet.place(self) -> Text {
@@ -159,6 +198,7 @@ fn page_floor(poster: Poster, floor: Floor) -> Floor {
     floor.tiles.map((point, tile) => (page_point(poster, point), page_tile(poster, tile)))
   )
   for point, name in floor.labels { turned.label(page_point(poster, point), name) }
+  for point, kind in floor.equipment { turned.equip(page_point(poster, point), kind) }
   turned
 }
 

@@ -1,6 +1,6 @@
 // A Session runs the view with no terminal.
 import ./building { Building }
-import ./samples { block, linden_court, sketch, spot }
+import ./samples { block, equipped_court, linden_court, sketch, spot }
 
 const escape_key = "\x1b"
 
@@ -223,6 +223,21 @@ test "the screen and the preview take the nearest of the stairs that are as shor
     "Turn right.",
     "Follow the line 12 m to stair B.",
   ])
+}
+
+test "a preview shows the equipment, its key and its sentences, beside all the directions" {
+  expect play("LL\r", equipped_court()).1.contains(
+    each(
+      "· · · FE· ██≡B",
+      "→•→ → → ALEX",
+      "++ First aid kit",
+      "Extinguisher: 15 m away, in Kitchen.",
+      "Fire alarm: 5 m away, in Hall.",
+      "First aid kit: 35 m away, in Playroom.",
+      "Follow the line 19 m to the exit.",
+    )
+  )
+  expect not play(">\r", equipped_court()).1.contains("Extinguisher")
 }
 
 test "a preview says so if there's one way out, or none" {
