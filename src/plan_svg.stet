@@ -147,7 +147,7 @@ pub fn SignedPlan.draw(self, spills: [Area]) -> Html {
   parts.append(@signs.map(sign => pointer(sign.box, sign.target, sign.size)))
   parts.append(names.filter_map(line_into_room))
   parts.append(names.map(room_name))
-  for stretch in plan.stretches { parts.push(draw_stretch(stretch, @mark)) }
+  for stretch in plan.stretches { parts.push(draw_stretch(plan.floor, stretch, @mark)) }
   parts.append(@signs.map(badge))
   if @has_reader { parts.push(reader_mark(reader, @mark * 3)) }
 
@@ -180,6 +180,15 @@ pub fn covered_by(squares: Area) -> Area {
     top: squares.top * side,
     right: (squares.right + 1) * side - 1,
     bottom: (squares.bottom + 1) * side - 1,
+  }
+}
+
+fn squares_under(area: Area) -> Area {
+  Area {
+    left: area.left.floor_div(side),
+    top: area.top.floor_div(side),
+    right: area.right.floor_div(side),
+    bottom: area.bottom.floor_div(side),
   }
 }
 
@@ -237,12 +246,19 @@ fn line_into_room(name: Name) -> Html? {
   "{pointer(name.box, to, name.size * 2 / 3)}{dot}"
 }
 
-fn draw_stretch(stretch: Stretch, mark: Int) -> Html {
+// An arrowhead that would be on a one-way door moves back to where the line is clear of them.
+fn draw_stretch(floor: Floor, stretch: Stretch, mark: Int) -> Html {
   points = stretch.points
   var drawing = route_line(stretch.rank, points.map(center), mark)
   squares_apart = (mark * 20).ceil_div(side)
-  for index in 1..points.size {
-    if (points.size - 1 - index) % squares_apart != 0 { continue }
+  doors =
+    floor.tiles.filter_map((point, tile) => if tile is :one_way_door(_) { point } else { none })
+  var clear: Size? = none  // the last square since the last arrowhead that could have one
+  for step in 1..points.size {
+    covered = squares_under(Area.at(center(points[step])).grown(mark * 2))
+    if not doors.any(door => covered.has(door)) { clear = step }
+    if (points.size - 1 - step) % squares_apart != 0 { continue }
+    index = clear.take() else continue
     heading = points[index - 1].direction_to(points[index]) else panic("a route has no gaps")
     drawing.add(arrow(center(points[index]), heading, mark * 2, route_color(stretch.rank)))
   }
@@ -337,13 +353,7 @@ fn pointer(box: Area, to: Point, size: Int) -> Html {
 
 // How many rooms' names, and then how many squares other than plain floor, an area covers.
 fn hidden_by(plan: Plan, area: Area) -> (Int, Int) {
-  covered = Area {
-    left: area.left.floor_div(side),
-    top: area.top.floor_div(side),
-    right: area.right.floor_div(side),
-    bottom: area.bottom.floor_div(side),
-  }
-
+  covered = squares_under(area)
   (
     plan.floor.labels.count((point, _) => covered.has(point)),
     plan.floor.tiles.count((point, tile) => covered.has(point) and tile != :floor),

@@ -205,7 +205,7 @@ fn expect_lines(plan: PrintedPlan, sample: Shape, poster: Poster, level: Int, ro
   lines = plan.all("polyline").filter(line => line.stroke() == sample.stroke())
   expect lines.map(line => line.points().map(point => meant(poster, square_at(point)))) == runs
 
-  // Each arrowhead is on a step of the route and points along it, and each line ends with one.
+  // Each arrowhead is on a step of the route and points along it.
   arrowheads = plan.all("polygon")
     .filter(arrow => arrow.value("fill") == sample.value("stroke"))
     .map(arrow => (meant(poster, arrow.square()), meant_way(poster, arrow.heading())))
@@ -215,8 +215,21 @@ fn expect_lines(plan: PrintedPlan, sample: Shape, poster: Poster, level: Int, ro
     })
   }
 
-  for run in runs.filter(run => run.size > 1) {
-    expect arrowheads.any(((point, _)) => point == run.last())
+  // None is on a one-way door. Each line ends with one, unless it would be on such a door there.
+  doors = plan.all("polygon")
+    .filter(arrow => arrow.value("fill") == "#22272b")
+    .map(arrow => Area.at(middle_of(arrow.square())).grown(500))
+  for arrow in plan.all("polygon").filter(arrow => arrow.value("fill") == sample.value("stroke")) {
+    area = Area.around(arrow.points()) else panic("it has corners")
+    expect doors.all(door => are_apart(area, door.grown(-1)))
+  }
+
+  for line in lines.filter(line => line.points().size > 1) {
+    end = line.points()[line.points().size - 1]
+    width = line.number("stroke-width")
+    reach = 2 * if line.stroke().1 { width } else { (2 * width).ceil_div(3) }
+    expect arrowheads.any(((point, _)) => point == meant(poster, square_at(end)))
+      or doors.any(door => not are_apart(Area.at(end).grown(reach), door))
   }
 }
 
@@ -694,4 +707,12 @@ test "a tie goes to what's higher on the page, and equipment may be on stairs or
     each((2, "12 m away, in Playroom"[..]), (3, "5 m away, on stair A"), (4, "right here"))
   building = equipped(linden_court(), 1, :extinguisher, [(10, 4), (6, 14), (1, 4), (1, 7)][..count])
   expect checked_page(building, 1, 1, 7).equipment_sentences() == ["Extinguisher: {words}."]
+}
+
+test "an arrowhead that would be on a one-way door moves back along its line" {
+  var building = sketch(["{"#".repeat(60)}|{".".repeat(58)}>*"])
+  poster = Poster { reader: Point { x: 0, y: 1 }, facing: :north }
+  building.floors[0].edit_value(floor => floor.hang(poster))
+  arrows = checked_page(building, 0, 0, 1).plans[0].all("polygon")
+  expect arrows.map(arrow => arrow.square().x).filter(x => x > 52) == [58, 56]
 }
