@@ -68,6 +68,10 @@ pub fn Area.has(self, point: Point) -> Bool {
   @left <= point.x <= @right and @top <= point.y <= @bottom
 }
 
+pub fn Area.holds(self, other: Area) -> Bool {
+  @left <= other.left and other.right <= @right and @top <= other.top and other.bottom <= @bottom
+}
+
 pub fn Area.nearest_to(self, point: Point) -> Point {
   Point { x: point.x.clamp(@left, @right), y: point.y.clamp(@top, @bottom) }
 }

@@ -159,7 +159,8 @@ fn print_posters(folder: Path, edit editor: App) {
     return
   }
 
-  io.save("{folder}/posters.html", poster_page.document(sheets)) catch e {
+  document = poster_page.document(sheets)
+  io.save("{folder}/posters.html", document.html) catch e {
     editor.notice = "The posters weren't written: {e}"
     return
   }
@@ -169,6 +170,10 @@ fn print_posters(folder: Path, edit editor: App) {
   trapped = sheets.count(sheet => sheet.instructions.is_empty())
   if trapped > 0 {
     editor.notice.add("{trapped.with_noun("poster has", "posters have")} no way out. ")
+  }
+
+  if document.crowded > 0 {
+    editor.notice.add("{document.crowded.with_noun("poster lacks", "posters lack")} a sign. ")
   }
 
   bare = editor.survey.findings.count(finding => finding.problem is :landing_has_no_poster(_))

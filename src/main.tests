@@ -3,7 +3,7 @@ import sockets { FakeSignals }
 import system { FakeDisk, FakeEnv, FakeLog, FakeStdin, FakeStdout }
 import unix { FakeTerminal }
 import ./geometry { Point }
-import ./samples { example_plan, sketch }
+import ./samples { crowded_tower, example_plan, sketch }
 
 with Env = FakeEnv { vars: Map(), arguments: ["house"] },
   Fs, Disk, FileInfo, FileControl = FakeDisk.new(),
@@ -48,6 +48,16 @@ test "P writes the posters of the drawing as it is now" {
   expect main() == 0
   expect io.read_text("house/posters.html").contains("No way out from here")
   expect Stdout.out.contains("1 poster has no way out.")
+}
+
+test "P says how many posters lack a sign" {
+  run_as_written()
+  (top, lacks_sign) = each((2, false), (30, true))
+  Fs.files["house/plan.json"] = copy plan_file.encode(crowded_tower(top)).bytes
+  var editor = load("house").app
+  print_posters("house", edit editor)
+  expect editor.notice.starts_with("Wrote 1 poster")
+  expect editor.notice.contains("1 poster lacks a sign.") == lacks_sign
 }
 
 test "it says so if the posters can't be written" {
@@ -147,6 +157,6 @@ test "after P, the folder has the posters of the drawing as it is, and no others
   if sheets.is_empty() {
     expect not io.exists("house/posters.html")
   } else {
-    expect pieces(io.read_text("house/posters.html")) == pieces(poster_page.document(sheets))
+    expect pieces(io.read_text("house/posters.html")) == pieces(poster_page.document(sheets).html)
   }
 }

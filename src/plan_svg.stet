@@ -1,7 +1,7 @@
 // Draws one turned floor as SVG, with its routes.
 import markup
 import unicode
-import ./floor { Floor, Tile }
+import ./floor { Floor, Letter, Tile }
 import ./geometry { Area, Direction, Point, right_of }
 import ./room_names { Name }
 import ./sheet { Plan, Rank, Stretch }
@@ -83,20 +83,19 @@ fn stroke(path: Str, color: Str, width: Int) -> Html {
   "<path d='{path}' stroke='{color}' stroke-width='{width}'/>"
 }
 
-// A plan whose signs have been placed. Its names wait until every plan on the page has got that
-// far.
-pub type SignedPlan {
+// A plan that has its place on the page. Its signs and names wait until every plan has, so that
+// they can keep clear of the others' routes.
+pub type FramedPlan {
   plan: read Plan,
   view: Area,  // what the frame shows, in the plan's units
   frame: Area,
   has_reader: Bool,
   mark: Int,  // the width of a route's line
-  signs: List<Sign>,
   board: Signboard,
 }
 
 // Fits the plan into `frame`, and its signs into `room`. Both are in tenths of a millimetre.
-pub fn SignedPlan.new(plan: Plan, frame: Area, room: Area, has_reader: Bool) -> SignedPlan {
+pub fn FramedPlan.new(plan: Plan, frame: Area, room: Area, has_reader: Bool) -> FramedPlan {
   drawn = plan.area()
 
   // Marks keep their size on paper, whatever the scale. This is a millimetre in the plan's units.
@@ -109,22 +108,18 @@ pub fn SignedPlan.new(plan: Plan, frame: Area, room: Area, has_reader: Bool) -> 
     y: (2 * drawn.top + drawn.height()) * side / 2 - frame.middle().y * mm / 10,
   }
 
-  var board = Signboard {
+  board = Signboard {
     room: scaled(room, mm, 10).moved(corner.x, corner.y),
     taken: kept_in_sight(plan, mark, has_reader),
   }
 
-  placed = signs(plan, edit board, mark, has_reader)
-  board.taken.append(
-    placed.flat_map(sign => room_names.pointer_areas(sign.box, sign.target, sign.size))
-  )
-  SignedPlan { plan, view: covered_by(drawn), frame, has_reader, mark, signs: placed, board }
+  FramedPlan { plan, view: covered_by(drawn), frame, has_reader, mark, board }
 }
 
-// Where its signs and routes reach out of its own part of the page, as they may on a tiny plan.
-pub fn SignedPlan.spills(self) -> List<Area> {
+// Where its routes and exits reach out of its own part of the page, as they may on a tiny plan.
+pub fn FramedPlan.spills(self) -> List<Area> {
   ((units, printed), from, to) = (@scale(), @view.middle(), @frame.middle())
-  outside = @board.taken.filter(area => area.shared_with(@board.room) != area)
+  outside = @board.taken.filter(area => not @board.room.holds(area))
 
   // They're grown to allow for rounding.
   outside.map(
@@ -132,34 +127,68 @@ pub fn SignedPlan.spills(self) -> List<Area> {
   )
 }
 
-// `spills` are those of all the plans on the page.
-pub fn SignedPlan.draw(self, spills: [Area]) -> Html {
+pub data Drawing { html: Html, lacks_sign: Bool }
+
+// `spills` are those of all the plans on the page, and `used` are the staircases of its routes.
+pub fn FramedPlan.draw(self, spills: [Area], used: [Letter]) -> Drawing {
   ((units, printed), from, to) = (@scale(), @frame.middle(), @view.middle())
   intruding = spills
     .map(area => scaled(area.moved(-from.x, -from.y), units, printed).moved(to.x, to.y))
     .filter(area => area.overlaps(@board.room))
   board = Signboard { room: @board.room, taken: @board.taken + intruding }
   plan = @plan
-  names = room_names.place(plan.floor, @mark * 3, board, @signs.map(sign => sign.box))
+  wanted = signs(plan, @mark, @has_reader, used)
+  var layout = @lay_out(board, wanted)
+  if layout.signs.size < wanted.size {
+    needed = wanted.filter(sign => sign.need is not :unused_staircase)
+    layout = @lay_out(board, needed.sorted_by(sign => Int(sign.need)))
+  }
+
+  names = room_names.place(plan.floor, @mark * 3, layout.board, layout.signs.map(sign => sign.box))
 
   var parts =
     [plain_squares(plan.floor, :floor), plain_squares(plan.floor, :wall)] + symbols(plan.floor)
-  parts.append(@signs.map(sign => pointer(sign.box, sign.target, sign.size)))
+  parts.append(layout.signs.map(sign => pointer(sign.box, sign.target, sign.size)))
   parts.append(names.filter_map(line_into_room))
   parts.append(names.map(room_name))
   for stretch in plan.stretches { parts.push(draw_stretch(plan.floor, stretch, @mark)) }
-  parts.append(@signs.map(badge))
+  parts.append(layout.signs.map(badge))
   if @has_reader { parts.push(reader_mark(reader, @mark * 3)) }
 
   view = "{@view.left} {@view.top} {@view.width()} {@view.height()}"
-  """
+  html: Html = """
     <svg x='{@frame.left}' y='{@frame.top}' width='{@frame.width()}' height='{@frame.height()}'
       viewBox='{view}' overflow='visible'>{parts}</svg>
     """
+  Drawing { html, lacks_sign: layout.signs.size < wanted.size }
+}
+
+// The signs that found a place. `board` has them and their lines.
+data Layout { signs: List<Sign>, board: Signboard }
+
+// Places the signs in turn, all clear of each other and of the routes.
+fn FramedPlan.lay_out(self, take board: Signboard, wanted: [Sign]) -> Layout {
+  var placed = List<Sign>(), too_large = List<(Int, Int)>()
+  for sign in wanted {
+    // A search that fails is slow, and would fail again.
+    size = (sign.box.width(), sign.box.height())
+    if too_large.has(size) { continue }
+    box = board.place(sign.box, sign.size, area => hidden_by(@plan, area)) else {
+      too_large.push(size)
+      continue
+    }
+
+    placed.push(Sign { ..sign, box })
+  }
+
+  board.taken.append(
+    placed.flat_map(sign => room_names.pointer_areas(sign.box, sign.target, sign.size))
+  )
+  Layout { signs: placed, board }
 }
 
 // The exact scale, as a length in the plan's units and the same in tenths of a millimetre.
-fn SignedPlan.scale(self) -> (Int, Int) {
+fn FramedPlan.scale(self) -> (Int, Int) {
   is_wide = @view.width() * @frame.height() > @view.height() * @frame.width()
   if is_wide { (@view.width(), @frame.width()) } else { (@view.height(), @frame.height()) }
 }
@@ -266,33 +295,38 @@ fn draw_stretch(floor: Floor, stretch: Stretch, mark: Int) -> Html {
   drawing
 }
 
+// On a plan with no room for all its signs, they're placed in this order, and the last kind isn't.
+type Need = reader | on_route | off_route | unused_staircase
+
 // Words in a colored box, which name the point `target`.
-data Sign { text: Text, size: Int, color: Text, target: Point, box: Area }
+data Sign { text: Text, size: Int, color: Text, target: Point, box: Area, need: Need }
 
 // It starts out centered on its target.
-fn Sign.new(text: Str, size: Int, color: Str, target: Point) -> Sign {
+fn Sign.new(text: Str, size: Int, color: Str, target: Point, need: Need) -> Sign {
   (half_width, half_height) = ((unicode.display_width(text) + 1) * size * 7 / 20, size * 7 / 10)
   box = Area { left: -half_width, top: -half_height, right: half_width, bottom: half_height }
-  Sign { text, size, color, target, box: box.moved(target.x, target.y) }
+  Sign { text, size, color, target, box: box.moved(target.x, target.y), need }
 }
 
-// A sign for each staircase, each exit and the reader, all clear of each other and of the routes.
-fn signs(plan: Plan, edit board: Signboard, mark: Int, has_reader: Bool) -> List<Sign> {
+// A sign for each staircase, each exit and the reader.
+fn signs(plan: Plan, mark: Int, has_reader: Bool, used: [Letter]) -> List<Sign> {
   var all = List<Sign>(), signed = Set<Point>()
   for point, tile in plan.floor.tiles {
     if tile is not :stairs(_) | :exit or signed.has(point) { continue }
     patch = plan.floor.patch(point).keys()
     signed.extend(patch)
     middle = center(sign_square(plan, patch))
+    is_on_route = plan.stretches.any(stretch => stretch.points.any(step => patch.has(step)))
+    need: Need = if is_on_route { :on_route } else { :off_route }
     all.push(match tile {
-      :stairs(letter) => Sign.new("{Char(letter)}", mark * 3, ink, middle)
-      else => Sign.new("EXIT", mark * 3, green, middle)
+      :stairs(letter) if used.has(letter) => Sign.new("{Char(letter)}", mark * 3, ink, middle, need)
+      :stairs(letter) => Sign.new("{Char(letter)}", mark * 3, ink, middle, :unused_staircase)
+      else => Sign.new("EXIT", mark * 3, green, middle, need)
     })
   }
 
-  if has_reader { all.push(Sign.new("YOU ARE HERE", mark * 4, red, reader)) }
-  for edit sign in all {
-    sign.box = board.place(sign.box, sign.size, area => hidden_by(plan, area))
+  if has_reader {
+    all.push(Sign.new("YOU ARE HERE", mark * 4, red, reader, :reader))
   }
 
   all

@@ -4,7 +4,7 @@ import markup
 import unicode
 import ./floor { Tile }
 import ./geometry { Area, Point }
-import ./plan_svg { SignedPlan, green, ink, red }
+import ./plan_svg { Drawing, FramedPlan, green, ink, red }
 import ./room_names { width_of }
 import ./sheet { Instructions, Plan, Sheet }
 
@@ -12,7 +12,11 @@ const full_width = 1800
 const column_width = 900
 const sentence_spacing = 58
 
-pub fn document(sheets: [Sheet]) -> Text {
+// `crowded` is the number of posters that lack a sign.
+pub data Document { html: Text, crowded: Size }
+
+pub fn document(sheets: [Sheet]) -> Document {
+  pages = sheets.map(page)
   html: Html = """
     <!doctype html>
     <html lang="en"><head><meta charset="utf-8"><title>Escape posters</title><style>
@@ -21,26 +25,28 @@ pub fn document(sheets: [Sheet]) -> Text {
     body > svg \{ display: block; width: 210mm; height: 296mm; margin: auto; break-inside: avoid }
     body > svg + svg \{ break-before: page }
     </style></head><body>
-    {sheets.map(page)}</body></html>
+    {pages.map(one => one.html)}</body></html>
 
     """
-  html.into_text()
+  Document { html: html.into_text(), crowded: pages.count(one => one.lacks_sign) }
 }
 
 // The plans give up room for the words about equipment, so that the directions keep theirs.
-fn page(sheet: Sheet) -> Html {
+fn page(sheet: Sheet) -> Drawing {
   sentences = sheet.equipment_sentences()
   bottom = 2100 - sentences.size * sentence_spacing
-  """
+  drawn = plans(sheet, Area { left: 100, top: 480, right: 2000, bottom })
+  html: Html = """
     <svg viewBox="0 0 2100 2970" font-family="Helvetica, Arial, sans-serif">
     <rect width="2100" height="2970" fill="white"/>
     {header(sheet)}
-    {plans(sheet, Area { left: 100, top: 480, right: 2000, bottom })}{equipment(sentences, bottom)}
+    {drawn.map(plan => plan.html)}{equipment(sentences, bottom)}
     {routes(sheet)}
     {legend()}
     </svg>
 
     """
+  Drawing { html, lacks_sign: drawn.any(plan => plan.lacks_sign) }
 }
 
 // One line of text, which is made smaller if it would otherwise be wider than `width`.
@@ -65,19 +71,22 @@ fn header(sheet: Sheet) -> List<Html> {
   ]
 }
 
-fn plans(sheet: Sheet, plans_area: Area) -> List<Html> {
+fn plans(sheet: Sheet, plans_area: Area) -> List<Drawing> {
   titled = titled_plans(sheet, plans_area)
   spills = titled.flat_map(((_, plan)) => plan.spills())
-  titled.map(((heading, plan)) => "{heading}{plan.draw(spills)}")
+  titled.map(((heading, plan)) => {
+    drawing = plan.draw(spills, sheet.staircases)
+    Drawing { ..drawing, html: "{heading}{drawing.html}" }
+  })
 }
 
 // The reader's floor gets most of the room. The others go below a wide plan, or beside a tall one.
-fn titled_plans(sheet: Sheet, plans_area: Area) -> List<(Html, SignedPlan)> {
+fn titled_plans(sheet: Sheet, plans_area: Area) -> List<(Html, FramedPlan)> {
   if sheet.onward.is_empty() { return [titled_plan(sheet.here, plans_area, true)] }
 
   drawn = sheet.here.area()
   is_wide = drawn.width() > drawn.height()
-  var parts: List<(Html, SignedPlan)> = [
+  var parts: List<(Html, FramedPlan)> = [
     titled_plan(sheet.here, band(plans_area, is_wide, 0, 3, 5), true),
   ]
   rest = band(plans_area, is_wide, 3, 5, 5)
@@ -111,7 +120,7 @@ fn band(area: Area, is_row: Bool, from: Int, to: Int, count: Int) -> Area {
   }
 }
 
-fn titled_plan(plan: Plan, frame: Area, has_reader: Bool) -> (Html, SignedPlan) {
+fn titled_plan(plan: Plan, frame: Area, has_reader: Bool) -> (Html, FramedPlan) {
   title = if has_reader { "This floor: {plan.floor.name}" } else { "Then: {plan.floor.name}" }
   margin = min(min(frame.width(), frame.height()) / 5, 120)
   inner = Area {
@@ -122,8 +131,10 @@ fn titled_plan(plan: Plan, frame: Area, has_reader: Bool) -> (Html, SignedPlan) 
   }
 
   heading = bold(line(frame.left + 10, frame.top + margin / 2, title, margin / 3, frame.width()))
-  below_heading = Area { ..frame, top: frame.top + margin * 2 / 3 }
-  (heading, SignedPlan.new(plan, inner, below_heading, has_reader))
+
+  // Frames share their edges, so this stops just short of them.
+  below_heading = Area { ..frame.grown(-1), top: frame.top + margin * 2 / 3 }
+  (heading, FramedPlan.new(plan, inner, below_heading, has_reader))
 }
 
 fn equipment(sentences: [Text], top: Int) -> List<Html> {

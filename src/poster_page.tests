@@ -6,7 +6,7 @@ import ./walking { Router }
 
 fn printed(building: Building) -> Text {
   var router = Router.new(building)
-  document(sheet.all(edit router))
+  document(sheet.all(edit router)).html
 }
 
 fn with_poster(picture: Str, x: Int, y: Int, facing: Direction) -> Building {

@@ -11,7 +11,8 @@ import ./paper {
 import ./poster_page
 import ./reach_model
 import ./samples {
-  block, equipped, equipped_court, linden_court, random_building, sketch, with_equipment,
+  block, crowded_tower, equipped, equipped_court, linden_court, random_building, sketch,
+  with_equipment,
 }
 import ./sheet
 import ./walking { Route, Router }
@@ -357,11 +358,14 @@ fn expect_page(page: Page, building: Building, level: Size, poster: Poster, rout
   expect_mark(page)
   expect_room_for_plans(page)
   expect_signs_hide_nothing(page)
+  expect_no_spills(page)
 }
 
 fn expect_true_posters(building: Building) {
   var router = Router.new(building), done = 0
-  pages = read_pages(poster_page.document(sheet.all(edit router)))
+  document = poster_page.document(sheet.all(edit router))
+  expect document.crowded == 0
+  pages = read_pages(document.html)
   for level, floor in building.floors {
     for poster in floor.posters {
       routes = escape.find(edit router, Spot { level, point: poster.reader }).routes()
@@ -482,7 +486,7 @@ test "so do those of a route that comes back to its floor, or crosses a wide sta
 fn page_of(building: Building, level: Size, poster: Poster) -> Page {
   var router = Router.new(building)
   sheets = sheet.all(edit router).filter(one => one.reader == Spot { level, point: poster.reader })
-  read_pages(poster_page.document(sheets))[0]
+  read_pages(poster_page.document(sheets).html)[0]
 }
 
 // The reader's own plan, on a poster that's added to the example.
@@ -511,7 +515,8 @@ test "a floor has a plan if the directions say to follow the line across its sta
   }))
 
   var router = Router.new(building)
-  [page] = read_pages(poster_page.document(sheet.all(edit router))) else panic("it has one poster")
+  [page] =
+    read_pages(poster_page.document(sheet.all(edit router)).html) else panic("it has one poster")
   expect page.column(0)[3..5]
     == ["3. Go down 1 floor, to Floor 1.", "4. Follow the line 5 m to stair A."]
   expect page.plans.map(plan => plan.title)
@@ -524,7 +529,8 @@ fn directions_in_block(level: Size, x: Int) -> List<Text> {
   poster = Poster { reader: Point { x, y: 2 }, facing: :south }
   building.floors[level].edit_value(floor => floor.hang(poster))
   var router = Router.new(building)
-  [page] = read_pages(poster_page.document(sheet.all(edit router))) else panic("it has one poster")
+  [page] =
+    read_pages(poster_page.document(sheet.all(edit router)).html) else panic("it has one poster")
   page.column(0) + page.column(1)
 }
 
@@ -633,29 +639,61 @@ test "names are left out only once the plan is full" {
   expect 15 <= building.floors[0].labels.count((_, name) => plan.room_name(name) is not none) < 41
 }
 
-// The route crosses each of 30 floors to the next flight, so their plans are tiny. Every other one
-// has more signs than it has room for, and the rest have names that are set aside.
-test "no name is printed under a sign that has spilled over from another plan" {
-  many_stairs = "B#C#D#E#F#G#H#I#J#K#L#M#N#O#P#Q#R#S#T#U#V#W#X#Y#Z"
-  pictures = List.filled_by(31, level => {
-    crossing = "{" ".repeat(2 * level)}{if level == 0 { "*" } else { "A" }}.A"
-    "{crossing}|{"#".repeat(63)}|{if level % 2 == 0 { "........" } else { many_stairs }}"
+// What a plan's signs must keep off, on the page: its routes, its exits and the reader's mark.
+fn printed_vitals(plan: PrintedPlan) -> List<Area> {
+  exits = plan.all("rect").filter(rect => rect.value("fill") == "#35c06f")
+  marks = plan.marks().map(mark => {
+    Area.at(Point { x: mark.number("cx"), y: mark.number("cy") }).grown(mark.number("r"))
   })
 
-  var building = sketch(pictures.map(picture => picture[..]))
-  for level in 0..31 by 2 {
-    building.floors[level].edit_value(
-      floor => for x in 0..8 { floor.label(Point { x, y: 2 }, "{x} Store") }
-    )
-  }
+  (plan.route_areas() + marks + exits.map(exit => Area.at(exit.area().middle()))).map(
+    area => plan.on_page(area)
+  )
+}
 
-  poster = Poster { reader: Point { x: 61, y: 0 }, facing: :south }
-  building.floors[30].edit_value(floor => floor.hang(poster))
+// No sign is on anything of another plan: its frame, its routes, its exits, its mark or its signs.
+fn expect_no_spills(page: Page) {
+  signs = page.plans.map(plan => plan.boxes().map(((box, _)) => plan.on_page(box)))
+  for index, plan in page.plans {
+    needed = printed_vitals(plan) + signs[index] + [plan.frame]
+    for other, boxes in signs {
+      expect other == index or boxes.all(box => needed.all(area => are_apart(box, area)))
+    }
+  }
+}
+
+test "no sign spills onto another plan, and a full plan leaves out unused staircases first" {
+  building = crowded_tower(30)
+  poster = building.floors[30].posters[0]
   page = page_of(building, 30, poster)
   expect page.plans.size == 31
+  expect_no_spills(page)
   for index, plan in page.plans {
     expect_readable_names(page, plan, poster, building.floors[30 - index].value)
+    expect plan.signs().map(((_, words)) => words).sorted() == match index {
+      0 => ["A", "A", "YOU ARE HERE"]
+      30 => ["A", "EXIT"]
+      else => ["A", "A"]
+    }
   }
+}
+
+test "no sign spills however small the plans get" {
+  top = each(2, 9, 20, 64, 130)
+  building = crowded_tower(top)
+  expect_no_spills(page_of(building, top, building.floors[top].posters[0]))
+}
+
+test "a plan with too many exits keeps the signs that its reader needs most" {
+  var building = sketch([List.filled(40, "*#".repeat(40)).join("|#|") + "|A#.#|..*#"])
+  poster = Poster { reader: Point { x: 1, y: 80 }, facing: :north }
+  building.floors[0].edit_value(floor => floor.hang(poster))
+  page = page_of(building, 0, poster)
+  expect_signs_hide_nothing(page)
+  signs = page.plans[0].signs()
+  expect signs.has((Point { x: 0, y: 0 }, "YOU ARE HERE"))
+    and signs.has((Point { x: 1, y: 0 }, "EXIT"))
+  expect 100 < signs.size < 1600
 }
 
 // The page of the example's poster whose reader stands here, once every page has been checked.

@@ -5,7 +5,7 @@ import unicode/wrapping
 import ./floor { Floor, Tile }
 import ./geometry { Area, Direction, Point }
 import ./plan_svg { center, covered_by, side }
-import ./signboard { Signboard }
+import ./signboard { Signboard, still }
 
 // A name that's set aside has a `target` in its room, for a thin line to lead to.
 pub data Name { lines: List<Text>, size: Int, box: Area, target: Point? = none }
@@ -53,7 +53,7 @@ fn Layout.where_typed(self, point: Point) -> Name? {
 fn Layout.moved_in_room(self, point: Point) -> Name? {
   room = board_for_room(@floor, point, @board.taken)
   for name in @wrappings(point, center(point)) {
-    if nearest_free(room, name.box) is some(box) { return Name { ..name, box } }
+    if room.nearest_free(name.box) is some(box) { return Name { ..name, box } }
   }
 
   none
@@ -91,7 +91,7 @@ fn Layout.targets(self, point: Point, taken: [Area]) -> List<Point>? {
   around = Direction.all.map(way => Point { x: middle.x + way.dx * dx, y: middle.y + way.dy * dy })
   var targets = List<Point>()
   for wanted in [center(point), middle] + around {
-    dot = try nearest_free(board, Area.at(wanted).grown(@size / 4))
+    dot = try board.nearest_free(Area.at(wanted).grown(@size / 4))
     targets.push_unique(dot.middle())
   }
 
@@ -157,14 +157,6 @@ pub fn pointer_areas(box: Area, target: Point, size: Int) -> List<Area> {
   })
 
   List.filled_by(count, index => Area.between(ends[index], ends[index + 1]).grown(size / 8))
-}
-
-const still = Point { x: 0, y: 0 }
-
-fn nearest_free(board: Signboard, box: Area) -> Area? {
-  moves = board.free_moves(box).map(area => area.nearest_to(still))
-  move = try moves.min_by(other => distance(still, other))
-  box.moved(move.x, move.y)
 }
 
 fn distance(a: Point, b: Point) -> Int { (a.x - b.x).abs() + (a.y - b.y).abs() }

@@ -1,7 +1,7 @@
 // Buildings for the other tests.
 import random
 import ./building { Building, Length, Spot }
-import ./floor { Equipment, Tile }
+import ./floor { Equipment, Poster, Tile }
 import ./geometry { Area, Direction, Point }
 import ./plan_file
 
@@ -64,6 +64,27 @@ pub fn block() -> Building {
   })
 
   Building { floors }
+}
+
+// The route from the poster at the top crosses each floor to the next flight, so their plans are
+// tiny. Every other one has 25 more staircases, and the rest have names that are set aside.
+pub fn crowded_tower(top: Size) -> Building {
+  many_stairs = "B#C#D#E#F#G#H#I#J#K#L#M#N#O#P#Q#R#S#T#U#V#W#X#Y#Z"
+  pictures = List.filled_by(top + 1, level => {
+    crossing = "{" ".repeat(2 * level)}{if level == 0 { "*" } else { "A" }}.A"
+    "{crossing}|{"#".repeat(2 * top + 3)}|{if level % 2 == 0 { "........" } else { many_stairs }}"
+  })
+
+  var building = sketch(pictures.map(picture => picture[..]))
+  for level in 0..=top by 2 {
+    building.floors[level].edit_value(
+      floor => for x in 0..8 { floor.label(Point { x, y: 2 }, "{x} Store") }
+    )
+  }
+
+  poster = Poster { reader: Point { x: 2 * top + 1, y: 0 }, facing: :south }
+  building.floors[top].edit_value(floor => floor.hang(poster))
+  building
 }
 
 // Up to four small floors, with a staircase in most corners and obstacles scattered between them.

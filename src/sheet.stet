@@ -37,8 +37,9 @@ pub data Sheet {
   building_name: Text,
   reader: Spot,  // on the drawing
   landing: Letter?,
-  here: Plan,          // The reader is at its (0, 0).
-  onward: List<Plan>,  // the other floors that the routes walk across
+  staircases: List<Letter>,  // those that the routes use
+  here: Plan,                // The reader is at its (0, 0).
+  onward: List<Plan>,        // the other floors that the routes walk across
   instructions: List<Instructions>,
   nearest: List<Nearest>,  // for each kind that has one in reach
 }
@@ -69,6 +70,7 @@ fn Sheet.new(edit router: Router, level: Size, poster: Poster) -> Sheet {
     building_name: building.name,
     reader,
     landing: survey.landing_of(building.floors[level].value, poster),
+    staircases: routes.flat_map(route => escape.staircases(building, route)),
     here: Plan.new(building, level, poster, routes),
     onward: onward_plans(building, level, poster, routes),
     instructions: instructions(building, poster, routes),

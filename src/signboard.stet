@@ -5,21 +5,31 @@ import ./geometry { Area, Point }
 pub data Signboard { room: Area, taken: List<Area> }
 
 // Moves a sign from where it's wanted to the nearest place that's free. Of places that are as near,
-// it takes the one with the least `clutter`.
-pub fn Signboard.place(edit self, wanted: Area, gap: Int, clutter: fn(Area) -> (Int, Int)) -> Area {
-  claim every area in old @taken { not share_a_point(result, area) }
-  claim @taken == old @taken + [result]
-
-  // If there's no place left in the room, a sign outside it is better than one that's hidden.
-  var room = @room
-  loop {
-    if @nearest_free(wanted, gap, room).min_by(area => clutter(area)) is some(best) {
-      @taken.push(best)
-      return best
-    }
-
-    room = room.grown(gap)
+// it takes the one with the least `clutter`. It returns none if the room has no place for it.
+pub fn Signboard.place(
+  edit self,
+  wanted: Area,
+  gap: Int,
+  clutter: fn(Area) -> (Int, Int),
+) -> Area? {
+  claim @room == old @room
+  claim if result is some(box) {
+    (old self).is_free(box, still)
+      and (every area in old @taken { not share_a_point(box, area) })
+      and @taken == old @taken + [box]
+  } else {
+    @taken == old @taken and every move: Point { not @is_free(wanted, move) }
   }
+
+  best = try (@free_nearby(wanted, gap).min_by(area => clutter(area)) else @nearest_free(wanted))
+  @taken.push(best)
+  best
+}
+
+pub fn Signboard.has_place_at(self, box: Area) -> Bool {
+  claim result == @is_free(box, still)
+
+  @room.holds(box) and @taken.all(area => not area.overlaps(box))
 }
 
 spec fn share_a_point(a: Area, b: Area) -> Bool {
@@ -27,16 +37,12 @@ spec fn share_a_point(a: Area, b: Area) -> Bool {
 }
 
 // Tries the wanted place, and then rings of places around its middle, each `gap` further out.
-fn Signboard.nearest_free(self, wanted: Area, gap: Int, room: Area) -> List<Area> {
-  claim every place in result {
-    every area in @taken { not share_a_point(place, area) }
-  }
+fn Signboard.free_nearby(self, wanted: Area, gap: Int) -> List<Area> {
+  claim every place in result { @is_free(place, still) }
 
-  for distance in 0..max(room.width(), room.height()) by gap {
+  for distance in 0..max(@room.width(), @room.height()) by gap {
     places: List<Area> = if distance == 0 { [wanted] } else { around(wanted, distance) }
-    free = places
-      .map(place => slid_into(room, place))
-      .filter(place => @taken.all(area => not area.overlaps(place)))
+    free = places.map(place => slid_into(@room, place)).filter(place => @has_place_at(place))
     if not free.is_empty() { return free }
   }
 
@@ -55,6 +61,21 @@ fn slid_into(room: Area, sign: Area) -> Area {
     max(room.left - sign.left, 0) - max(sign.right - room.right, 0),
     max(room.top - sign.top, 0) - max(sign.bottom - room.bottom, 0),
   )
+}
+
+pub const still = Point { x: 0, y: 0 }
+
+// The box after the shortest move that frees it, or none if no move does.
+pub fn Signboard.nearest_free(self, box: Area) -> Area? {
+  claim if result is some(place) {
+    @is_free(place, still)
+  } else {
+    every move: Point { not @is_free(box, move) }
+  }
+
+  moves = @free_moves(box).map(area => area.nearest_to(still))
+  move = try moves.min_by(other => other.x.abs() + other.y.abs())
+  box.moved(move.x, move.y)
 }
 
 // Every way to move a box to a free place in the room, as areas whose points are (dx, dy).

@@ -11,10 +11,27 @@ test "a sign slides along to stay in the room" {
   expect board.place(sign, 3, _ => (0, 0)) == sign.moved(2, 0)
 }
 
-test "signs that can't all fit in the room still get places of their own" {
+test "a sign gets no place if the room is full, or too small" {
   var board = Signboard { room: sign, taken: [] }
-  for _ in 0..20 { _ = board.place(sign, 3, _ => (0, 0)) }
-  expect Set.of(board.taken.flat_map(area => area.points())).size == 20 * 15
+  expect board.place(sign.grown(1), 3, _ => (0, 0)) is none
+  expect board.place(sign, 3, _ => (0, 0)) == sign
+  expect board.place(sign, 3, _ => (0, 0)) is none and board.taken == [sign]
+}
+
+test "a sign finds the last gap, wherever that is" {
+  room = sign.grown(50)
+  gap = sign.moved(31, 7)
+  var board = Signboard {
+    room,
+    taken: [
+      Area { ..room, right: gap.left - 1 },
+      Area { ..room, left: gap.right + 1 },
+      Area { ..room, bottom: gap.top - 1 },
+      Area { ..room, top: gap.bottom + 1 },
+    ],
+  }
+
+  expect board.place(sign, 3, _ => (0, 0)) == gap
 }
 
 test "the free moves include a gap that's only just wide enough, and nothing else" {
