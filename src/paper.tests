@@ -256,11 +256,16 @@ pub fn PrintedPlan.route_areas(self) -> List<Area> {
   areas
 }
 
-// The rounded box behind each sign's words.
+// The rounded box behind each sign, with its words, or the outline of its picture.
 pub fn PrintedPlan.boxes(self) -> List<(Area, Text)> {
   var boxes = List<(Area, Text)>()
   for index, box in @shapes {
     if box.tag.get("rx") is none { continue }
+    if @shapes[index + 1].tag.name == "polygon" {
+      boxes.push((box.area(), outline(box, @shapes[index + 1])))
+      continue
+    }
+
     text = @shapes[index..].first_where(shape => shape.tag.name == "text") else panic("it's blank")
     area = box.area()
     expect area.has(text.corner()) and text.value("fill") == "white"
@@ -268,6 +273,45 @@ pub fn PrintedPlan.boxes(self) -> List<(Area, Text)> {
   }
 
   boxes
+}
+
+// A picture's corners within its box, which are the same at any size, but not if it's turned.
+fn outline(box: Shape, picture: Shape) -> Text {
+  area = box.area()
+  expect picture.value("fill") == "white" and picture.points().all(corner => area.has(corner))
+  corners = picture.points().map(
+    corner => (
+      (48 * (corner.x - area.left) / area.width() + 1) / 2,
+      (48 * (corner.y - area.top) / area.height() + 1) / 2,
+    )
+  )
+
+  "picture {corners}"
+}
+
+// The outline of each picture in the key, with its meaning.
+pub fn Page.equipment_key(self) -> List<(Text, Text)> {
+  List.filled_by(@shapes.size - 2, index => index + 1).filter_map(index => {
+    (box, picture) = (@shapes[index - 1], @shapes[index])
+    if box.tag.get("rx") is none or picture.tag.name != "polygon" { return none }
+    (outline(box, picture), @shapes[index + 1].words)
+  })
+}
+
+// `marks` is the end of its thin line, or its own middle if that doesn't leave it.
+pub data PrintedSymbol { meaning: Text, box: Area, marks: Point }
+
+pub fn Page.symbols(self, plan: PrintedPlan) -> List<PrintedSymbol> {
+  (key, lines) = (Map.of_pairs(@equipment_key()), plan.all("line"))
+  plan.boxes().filter(((_, words)) => words.starts_with("picture")).map(((box, picture)) => {
+    [pointer] = lines.filter(line => box.has(line.end("1"))) else panic("it has no pointer")
+    end = pointer.end("2")
+    PrintedSymbol {
+      meaning: key[picture],
+      box,
+      marks: if box.has(end) { box.middle() } else { end },
+    }
+  })
 }
 
 // Where an area of the plan is on the page. The view is as large as fits, in the frame's middle.

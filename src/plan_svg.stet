@@ -1,6 +1,7 @@
 // Draws one turned floor as SVG, with its routes.
 import markup
 import unicode
+import ./equipment_signs { Symbol }
 import ./floor { Floor, Letter, Tile }
 import ./geometry { Area, Direction, Point, right_of }
 import ./room_names { Name }
@@ -138,21 +139,24 @@ pub fn FramedPlan.draw(self, spills: [Area], used: [Letter]) -> Drawing {
   board = Signboard { room: @board.room, taken: @board.taken + intruding }
   plan = @plan
   wanted = signs(plan, @mark, @has_reader, used)
-  var layout = @lay_out(board, wanted)
-  if layout.signs.size < wanted.size {
+  equipment = if @has_reader { equipment_signs.on_floor(plan.floor, @mark * 6) } else { [] }
+  var layout = @lay_out(board, wanted, equipment)
+  if layout.boxes().size < wanted.size + equipment.size {
     needed = wanted.filter(sign => sign.need is not :unused_staircase)
-    layout = @lay_out(board, needed.sorted_by(sign => Int(sign.need)))
+    layout = @lay_out(board, needed.sorted_by(sign => Int(sign.need)), equipment)
   }
 
-  names = room_names.place(plan.floor, @mark * 3, layout.board, layout.signs.map(sign => sign.box))
+  names = room_names.place(plan.floor, @mark * 3, layout.board, layout.boxes())
 
   var parts =
     [plain_squares(plan.floor, :floor), plain_squares(plan.floor, :wall)] + symbols(plan.floor)
   parts.append(layout.signs.map(sign => pointer(sign.box, sign.target, sign.size)))
+  parts.append(layout.equipment.map(line_to_equipment))
   parts.append(names.filter_map(line_into_room))
   parts.append(names.map(room_name))
   for stretch in plan.stretches { parts.push(draw_stretch(plan.floor, stretch, @mark)) }
   parts.append(layout.signs.map(badge))
+  parts.append(layout.equipment.map(symbol => equipment_signs.picture(symbol.kind, symbol.box)))
   if @has_reader { parts.push(reader_mark(reader, @mark * 3)) }
 
   view = "{@view.left} {@view.top} {@view.width()} {@view.height()}"
@@ -160,31 +164,41 @@ pub fn FramedPlan.draw(self, spills: [Area], used: [Letter]) -> Drawing {
     <svg x='{@frame.left}' y='{@frame.top}' width='{@frame.width()}' height='{@frame.height()}'
       viewBox='{view}' overflow='visible'>{parts}</svg>
     """
-  Drawing { html, lacks_sign: layout.signs.size < wanted.size }
+  Drawing { html, lacks_sign: layout.boxes().size < wanted.size + equipment.size }
 }
 
 // The signs that found a place. `board` has them and their lines.
-data Layout { signs: List<Sign>, board: Signboard }
+data Layout { signs: List<Sign>, equipment: List<Symbol>, board: Signboard }
 
-// Places the signs in turn, all clear of each other and of the routes.
-fn FramedPlan.lay_out(self, take board: Signboard, wanted: [Sign]) -> Layout {
+fn Layout.boxes(self) -> List<Area> {
+  @signs.map(sign => sign.box) + @equipment.map(symbol => symbol.box)
+}
+
+// Places the signs in turn, and then the equipment, all clear of each other and of the routes.
+fn FramedPlan.lay_out(self, take board: Signboard, wanted: [Sign], equipment: [Symbol]) -> Layout {
+  floor = @plan.floor
+  dots = equipment.map(symbol => symbol.dot())
   var placed = List<Sign>(), too_large = List<(Int, Int)>()
   for sign in wanted {
     // A search that fails is slow, and would fail again.
     size = (sign.box.width(), sign.box.height())
     if too_large.has(size) { continue }
-    box = board.place(sign.box, sign.size, area => hidden_by(@plan, area)) else {
-      too_large.push(size)
-      continue
-    }
+
+    // If it has to move anyway, it tries not to hide where equipment is.
+    avoided = if board.has_place_at(sign.box) { dots[..0] } else { dots[..] }
+    box = board.place(sign.box, sign.size, avoided, area => hidden_by(floor, area))
+      else board.place(sign.box, sign.size, [], area => hidden_by(floor, area)) else {
+        too_large.push(size)
+        continue
+      }
 
     placed.push(Sign { ..sign, box })
   }
 
-  board.taken.append(
-    placed.flat_map(sign => room_names.pointer_areas(sign.box, sign.target, sign.size))
-  )
-  Layout { signs: placed, board }
+  lines = placed.flat_map(sign => room_names.pointer_areas(sign.box, sign.target, sign.size))
+  shown = equipment_signs.place(floor, equipment, edit board, placed.map(sign => sign.box), lines)
+  board.taken.append(lines + shown.flat_map(symbol => symbol.line_areas() + [symbol.dot()]))
+  Layout { signs: placed, equipment: shown, board }
 }
 
 // The exact scale, as a length in the plan's units and the same in tenths of a millimetre.
@@ -273,6 +287,17 @@ fn line_into_room(name: Name) -> Html? {
   to = try name.target
   dot: Html = "<circle cx='{to.x}' cy='{to.y}' r='{name.size / 6}' fill='{ink}'/>"
   "{pointer(name.box, to, name.size * 2 / 3)}{dot}"
+}
+
+// The dot is wider than a route's line, so that it shows from under one.
+fn line_to_equipment(symbol: Symbol) -> Html {
+  (to, radius) = (symbol.target, symbol.dot().width() / 2)
+  line = pointer(symbol.box, to, symbol.box.width() / 2)
+  if symbol.is_moved() {
+    "{line}<circle cx='{to.x}' cy='{to.y}' r='{radius}' fill='{ink}'/>"
+  } else {
+    line
+  }
 }
 
 // An arrowhead that would be on a one-way door moves back to where the line is clear of them.
@@ -386,10 +411,10 @@ fn pointer(box: Area, to: Point, size: Int) -> Html {
 }
 
 // How many rooms' names, and then how many squares other than plain floor, an area covers.
-fn hidden_by(plan: Plan, area: Area) -> (Int, Int) {
+pub fn hidden_by(floor: Floor, area: Area) -> (Int, Int) {
   covered = squares_under(area)
   (
-    plan.floor.labels.count((point, _) => covered.has(point)),
-    plan.floor.tiles.count((point, tile) => covered.has(point) and tile != :floor),
+    floor.labels.count((point, _) => covered.has(point)),
+    floor.tiles.count((point, tile) => covered.has(point) and tile != :floor),
   )
 }

@@ -2,7 +2,8 @@
 // of a millimetre.
 import markup
 import unicode
-import ./floor { Tile }
+import ./equipment_signs
+import ./floor { Equipment, Tile }
 import ./geometry { Area, Point }
 import ./plan_svg { Drawing, FramedPlan, green, ink, red }
 import ./room_names { width_of }
@@ -42,7 +43,7 @@ fn page(sheet: Sheet) -> Drawing {
     {header(sheet)}
     {drawn.map(plan => plan.html)}{equipment(sentences, bottom)}
     {routes(sheet)}
-    {legend()}
+    {legend(sheet.equipment_kinds())}
     </svg>
 
     """
@@ -180,10 +181,12 @@ fn route_column(x: Int, route: Instructions) -> List<Html> {
   parts
 }
 
-fn legend() -> List<Html> {
+// Equipment gets a second row, and the first moves up to make room.
+fn legend(kinds: [Equipment]) -> List<Html> {
+  y = if kinds.is_empty() { 2660 } else { 2636 }
   var parts: List<Html> = [
-    plan_svg.reader_mark(Point { x: 135, y: 2685 }, 28),
-    line(180, 2697, "You", 34, column_width),
+    plan_svg.reader_mark(Point { x: 135, y: y + 25 }, 28),
+    line(180, y + 37, "You", 34, column_width),
     "<rect x='100' y='2760' width='1900' height='110' rx='20' fill='{red}'/>",
     bold(line(150, 2835, "In a fire, never use the elevator.", 58, full_width, "white")),
   ]
@@ -195,8 +198,20 @@ fn legend() -> List<Html> {
     (930, :one_way_door(:east), "Door that opens only this way"),
     (1580, :elevator, "Elevator"),
   ] {
-    parts.push(plan_svg.tile_symbol(tile, Point { x, y: 2660 }, 50))
-    parts.push(line(x + 68, 2697, meaning, 34, column_width))
+    parts.push(plan_svg.tile_symbol(tile, Point { x, y }, 50))
+    parts.push(line(x + 68, y + 37, meaning, 34, column_width))
+  }
+
+  for index, kind in kinds {
+    x = 110 + index * 380
+    parts.push(equipment_signs.picture(kind, Area {
+      left: x,
+      top: 2698,
+      right: x + 51,
+      bottom: 2749,
+    }))
+
+    parts.push(line(x + 70, 2736, kind.title, 34, column_width))
   }
 
   parts

@@ -307,15 +307,40 @@ fn reading_order(poster: Poster, point: Point) -> (Int, Int) {
   (-(east * dx + south * dy), south * dx - east * dy)
 }
 
+const titles: List<(Equipment, Text)> = [
+  (:extinguisher, "Extinguisher"),
+  (:fire_alarm, "Fire alarm"),
+  (:first_aid_kit, "First aid kit"),
+]
+
+// The reader's plan alone has symbols. Each marks the middle of a square with that equipment, which
+// no other symbol covers. Returns how many there are.
+fn expect_true_symbols(page: Page, poster: Poster, floor: Floor) -> Size {
+  key = page.equipment_key()
+  expect key.map(((_, meaning)) => meaning)
+    == titles.filter(((kind, _)) => floor.equipment.values().has(kind)).map(((_, title)) => title)
+  expect Set.of(key.map(((picture, _)) => picture)).size == key.size
+  expect page.plans[1..].all(plan => page.symbols(plan).is_empty())
+
+  symbols = page.symbols(page.plans[0])
+  for symbol in symbols {
+    square = square_at(symbol.marks)
+    expect symbol.marks == middle_of(square)
+    expect titles.has((floor.equipment[meant(poster, square)], symbol.meaning))
+    expect symbols.all(other => other == symbol or not other.box.has(symbol.marks))
+    printed = page.plans[0].on_page(symbol.box)
+    expect printed.width() > 52 and printed.height() > 52
+  }
+
+  expect Set.of(symbols.map(symbol => symbol.marks)).size == symbols.size
+  symbols.size
+}
+
 // What the poster has to say about equipment, going by the slow model.
 fn sentences_for(building: Building, floor: Floor, poster: Poster) -> List<Text> {
   if floor.equipment.is_empty() { return [] }
   model = reach_model.Walks.new(floor)
-  [
-    (Equipment.extinguisher, "Extinguisher"),
-    (:fire_alarm, "Fire alarm"),
-    (:first_aid_kit, "First aid kit"),
-  ].filter_map(((wanted, title)) => {
+  titles.filter_map(((wanted, title)) => {
     (steps, point) = try floor.equipment
       .filter_map((at, kind) => {
         if kind == wanted { (try model.in_reach(poster.reader, at), at) } else { none }
@@ -355,6 +380,8 @@ fn expect_page(page: Page, building: Building, level: Size, poster: Poster, rout
   expect page.shapes.any(text => text.words.split_text(" · ").last()?.cut(',').0 == place)
   expect_routes(page, building, levels, poster, routes)
   expect page.equipment_sentences() == sentences_for(building, building.floors[level].value, poster)
+  floor = building.floors[level].value
+  expect expect_true_symbols(page, poster, floor) == floor.equipment.size
   expect_mark(page)
   expect_room_for_plans(page)
   expect_signs_hide_nothing(page)
@@ -753,4 +780,55 @@ test "an arrowhead that would be on a one-way door moves back along its line" {
   building.floors[0].edit_value(floor => floor.hang(poster))
   arrows = checked_page(building, 0, 0, 1).plans[0].all("polygon")
   expect arrows.map(arrow => arrow.square().x).filter(x => x > 52) == [58, 56]
+}
+
+test "each symbol marks its equipment's square on the turned plan" {
+  page = checked_page(equipped_court(), 1, 1, 7)
+  expect page.symbols(page.plans[0])
+      .map(symbol => (symbol.meaning, square_at(symbol.marks)))
+      .sorted_by(((_, at)) => at.y)
+    == [
+      ("First aid kit", Point { x: -7, y: 0 }),
+      ("Extinguisher", Point { x: 1, y: 11 }),
+      ("Extinguisher", Point { x: 6, y: 25 }),
+      ("Fire alarm", Point { x: 0, y: 31 }),
+    ]
+}
+
+test "a symbol stays on its square, unless a route, a sign or the reader's mark is there" {
+  (level, x, y, stays) =
+    each((3, 15, 1, true), (3, 20, 7, false), (1, 1, 7, false), (1, 2, 2, false))
+  page = checked_page(equipped(linden_court(), level, :extinguisher, [(x, y)]), level, 1, 7)
+  [symbol] = page.symbols(page.plans[0]) else panic("there's one")
+  expect symbol.box.has(symbol.marks) == stays
+  expect page.plans[0].route_areas().all(route => are_apart(symbol.box, route))
+  expect page.plans[0].on_page(symbol.box)
+    .grown(90)
+    .has(page.plans[0].on_page(Area.at(symbol.marks)).middle())
+}
+
+test "the words YOU ARE HERE don't hide where equipment is" {
+  x = each(21..28)
+  page = page_of(
+    equipped(linden_court(), 1, :fire_alarm, [(x, 6)]),
+    1,
+    linden_court().floors[1].posters[1],
+  )
+  [symbol] = page.symbols(page.plans[0]) else panic("there's one")
+  expect page.plans[0].boxes().all(((box, _)) => box == symbol.box or not box.has(symbol.marks))
+}
+
+test "a floor with too much equipment loses the letters of unused stairs, and then some symbols" {
+  building = with_equipment(linden_court(), 1, 1)
+  poster = building.floors[1].posters[1]
+  page = page_of(building, 1, poster)
+  expect 100
+    < expect_true_symbols(page, poster, building.floors[1].value)
+    < building.floors[1].equipment.size
+  expect_signs_hide_nothing(page)
+  expect page.plans[0].boxes()
+      .map(((_, words)) => words)
+      .filter(words => not words.starts_with("picture"))
+      .sorted()
+    == ["EXIT", "EXIT", "YOU ARE HERE"]
 }

@@ -136,7 +136,7 @@ fn Layout.place_aside(
   none
 }
 
-fn crosses(box: Area, target: Point, size: Int, areas: [Area]) -> Bool {
+pub fn crosses(box: Area, target: Point, size: Int, areas: [Area]) -> Bool {
   whole = Area.between(box.nearest_to(target), target).grown(size / 8)
   line = pointer_areas(box, target, size)
   areas.any(area => area.overlaps(whole) and line.any(part => part.overlaps(area)))
@@ -206,7 +206,7 @@ fn is_on_floor(floor: Floor, box: Area) -> Bool {
   true
 }
 
-fn areas_of(floor: Floor, is_wanted: fn(Tile) -> Bool) -> List<Area> {
+pub fn areas_of(floor: Floor, is_wanted: fn(Tile) -> Bool) -> List<Area> {
   squares = floor.tiles.filter_map((point, tile) => if is_wanted(tile) { point } else { none })
   rows_of(squares.sorted_by(point => (point.y, point.x)))
 }

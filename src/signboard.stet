@@ -4,24 +4,30 @@ import ./geometry { Area, Point }
 // `taken` is what has to stay in sight, which includes the signs that have been placed.
 pub data Signboard { room: Area, taken: List<Area> }
 
-// Moves a sign from where it's wanted to the nearest place that's free. Of places that are as near,
-// it takes the one with the least `clutter`. It returns none if the room has no place for it.
+// Moves a sign from where it's wanted to the nearest place that's free, and clear of what's
+// `avoided`. Of places that are as near, it takes the one with the least `clutter`. It returns none
+// if the room has no place for it.
 pub fn Signboard.place(
   edit self,
   wanted: Area,
   gap: Int,
+  avoided: [Area],
   clutter: fn(Area) -> (Int, Int),
 ) -> Area? {
   claim @room == old @room
   claim if result is some(box) {
     (old self).is_free(box, still)
-      and (every area in old @taken { not share_a_point(box, area) })
+      and (every area in old @taken + avoided { not share_a_point(box, area) })
       and @taken == old @taken + [box]
   } else {
-    @taken == old @taken and every move: Point { not @is_free(wanted, move) }
+    @taken == old @taken and every move: Point {
+      not @is_free(wanted, move) or any area in avoided { not misses(wanted, move, area) }
+    }
   }
 
-  best = try (@free_nearby(wanted, gap).min_by(area => clutter(area)) else @nearest_free(wanted))
+  board = Signboard { room: @room, taken: @taken + avoided }
+  nearby = board.free_nearby(wanted, gap).min_by(area => clutter(area))
+  best = try (nearby else board.nearest_free(wanted))
   @taken.push(best)
   best
 }
@@ -100,15 +106,18 @@ pub fn Signboard.free_moves(self, box: Area) -> List<Area> {
 
 // After this move, the box is inside the room and wholly to one side of each thing that's taken.
 spec fn Signboard.is_free(self, box: Area, move: Point) -> Bool {
-  (left, right) = (box.left + move.x, box.right + move.x)
-  (top, bottom) = (box.top + move.y, box.bottom + move.y)
-  @room.left <= left
-    and right <= @room.right
-    and @room.top <= top
-    and bottom <= @room.bottom
-    and every area in @taken {
-      right < area.left or area.right < left or bottom < area.top or area.bottom < top
-    }
+  @room.left <= box.left + move.x
+    and box.right + move.x <= @room.right
+    and @room.top <= box.top + move.y
+    and box.bottom + move.y <= @room.bottom
+    and every area in @taken { misses(box, move, area) }
+}
+
+spec fn misses(box: Area, move: Point, area: Area) -> Bool {
+  box.right + move.x < area.left
+    or area.right < box.left + move.x
+    or box.bottom + move.y < area.top
+    or area.bottom < box.top + move.y
 }
 
 // What's left of an area when the holes have been cut out of it.

@@ -2,20 +2,21 @@ const sign = Area { left: -2, top: -1, right: 2, bottom: 1 }
 
 test "a sign stays where it's wanted if that's free, and otherwise goes where it hides least" {
   var board = Signboard { room: sign.grown(50), taken: [] }
-  expect board.place(sign, 3, _ => (0, 0)) == sign
-  expect board.place(sign, 3, area => (0, if area.left > 0 { 0 } else { 1 })) == sign.moved(5, 0)
+  expect board.place(sign, 3, [], _ => (0, 0)) == sign
+  expect board.place(sign, 3, [], area => (0, if area.left > 0 { 0 } else { 1 }))
+    == sign.moved(5, 0)
 }
 
 test "a sign slides along to stay in the room" {
   var board = Signboard { room: Area { left: 0, top: -9, right: 9, bottom: 9 }, taken: [] }
-  expect board.place(sign, 3, _ => (0, 0)) == sign.moved(2, 0)
+  expect board.place(sign, 3, [], _ => (0, 0)) == sign.moved(2, 0)
 }
 
 test "a sign gets no place if the room is full, or too small" {
   var board = Signboard { room: sign, taken: [] }
-  expect board.place(sign.grown(1), 3, _ => (0, 0)) is none
-  expect board.place(sign, 3, _ => (0, 0)) == sign
-  expect board.place(sign, 3, _ => (0, 0)) is none and board.taken == [sign]
+  expect board.place(sign.grown(1), 3, [], _ => (0, 0)) is none
+  expect board.place(sign, 3, [], _ => (0, 0)) == sign
+  expect board.place(sign, 3, [], _ => (0, 0)) is none and board.taken == [sign]
 }
 
 test "a sign finds the last gap, wherever that is" {
@@ -31,7 +32,7 @@ test "a sign finds the last gap, wherever that is" {
     ],
   }
 
-  expect board.place(sign, 3, _ => (0, 0)) == gap
+  expect board.place(sign, 3, [], _ => (0, 0)) == gap
 }
 
 test "the free moves include a gap that's only just wide enough, and nothing else" {
