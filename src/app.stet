@@ -1,6 +1,6 @@
 // The editor's state, and what the user can do to it. It knows nothing of the screen or the disk.
 import unicode
-import ./building { Building, End, Spot, parse_length, show_metres }
+import ./building { Building, End, Notice, Spot, max_notice_characters, parse_length, show_metres }
 import ./escape { Escape }
 import ./floor { Equipment, Floor, Letter, Poster, Tile }
 import ./geometry { Area, Direction, Point, opposite, right_of }
@@ -20,13 +20,15 @@ pub type Mode =
   | previewing(sheets: Frozen<List<Sheet>>, shown: Size)
   | typing(Field, Text)
 
-pub table Field | title: Str {
-  room_name     | "Room name"
-  floor_name    | "Floor name"
-  building_name | "Building name"
-  limit         | "Longest walk to an exit"
-  square        | "Side of one square"
-  flight        | "Walk on the stairs, for each floor"
+pub table Field    | title: Str {
+  room_name        | "Room name"
+  floor_name       | "Floor name"
+  building_name    | "Building name"
+  limit            | "Longest walk to an exit"
+  square           | "Side of one square"
+  flight           | "Walk on the stairs, for each floor"
+  emergency_number | "Emergency number"
+  assembly_point   | "Assembly point"
 }
 
 pub type App {
@@ -239,6 +241,8 @@ pub fn App.value_of(self, field: Field) -> Text {
     :limit => show_metres(@building.limit)
     :square => show_metres(@building.square)
     :flight => show_metres(@building.flight)
+    :emergency_number => @building.emergency_number
+    :assembly_point => @building.assembly_point
   }
 }
 
@@ -264,6 +268,12 @@ pub fn App.set(edit self, field: Field, typed: Str) {
     (:floor_name, _) if text.is_empty() => @notice.add("The posters need a name for each floor.")
     (:floor_name, _) => @change_floor((edit floor) => floor.name = text)
     (:building_name, _) => @change(Building { ..@building, name: text })
+    (:emergency_number, _) if Notice.of(text) is some(emergency_number) =>
+      @change(Building { ..@building, emergency_number })
+    (:assembly_point, _) if Notice.of(text) is some(assembly_point) =>
+      @change(Building { ..@building, assembly_point })
+    (:emergency_number | :assembly_point, _) =>
+      @notice.add("That's too long. Type up to {max_notice_characters} characters.")
     (:limit, some(limit)) => @change(Building { ..@building, limit })
     (:square, some(square)) => @change(Building { ..@building, square })
     (:flight, some(flight)) => @change(Building { ..@building, flight })

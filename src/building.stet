@@ -1,4 +1,5 @@
 // The whole drawing: floors from the lowest up, and the measures that turn squares into metres.
+import unicode
 import ./floor { Floor, Tile }
 import ./geometry { Point }
 
@@ -13,6 +14,11 @@ pub fn parse_length(text: Str) -> Length? {
   Length.of(try Metres.read(text.trim().trim_suffix("m").trim()))
 }
 
+pub const max_notice_characters = 60
+
+// Words for every poster, or empty for none. Characters are counted as a person sees them.
+pub type Notice = Text where unicode.grapheme_count(it) <= max_notice_characters
+
 // A square on one floor. `level` is the floor's position in the building, from 0 for the lowest.
 pub data Spot { level: Int, point: Point }
 
@@ -21,6 +27,8 @@ pub data Building {
   limit: Length = 30,  // the longest walk to an exit that the cooperative accepts
   square: Length = 1,  // the side of one square
   flight: Length = 8,  // the walk on the stairs from one floor to the next
+  emergency_number: Notice = "",
+  assembly_point: Notice = "",
   floors: List<Frozen<Floor>>,
 } where floors.size >= 1
 

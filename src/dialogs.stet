@@ -32,12 +32,14 @@ fn findings(edit app: App, selected: Size) {
   })
 }
 
-const menu: [(Char, Field); 5] = [
+const menu: [(Char, Field); 7] = [
   ('l', :limit),
   ('s', :square),
   ('w', :flight),
   ('f', :floor_name),
   ('b', :building_name),
+  ('n', :emergency_number),
+  ('a', :assembly_point),
 ]
 
 fn field_menu(edit app: App) {
@@ -72,13 +74,14 @@ const help_text = """
   r      room, from corner to corner         top, to the bottom
   w  ██  wall                         X      remove this floor
   f  ·   floor                        n      name this room
-  d  []  door                         m      limit, scale and names
-  o  →→  one-way door (again turns)   c      check: list the problems
-  s  ≡A  stairs, and then a letter    p      hang or take down a poster
-  v  ><  elevator                     Enter  look at the posters
-  e  EX  exit                         P      print them
-  x      erase                        u U    undo, redo
-  i e  FE  extinguisher   i a  AL  fire alarm   i f  ++  first aid kit
+  d  []  door                         m      limits, scale and names,
+  o  →→  one-way door (again turns)          whom to call, where to meet
+  s  ≡A  stairs, and then a letter    c      check: list the problems
+  v  ><  elevator                     p      hang or take down a poster
+  e  EX  exit                         Enter  look at the posters
+  x      erase                        P      print them
+  i      equipment, and then          u U    undo, redo
+         e  FE extinguisher    a  AL fire alarm    f  ++ first aid kit
 
   A one-way door lets people through only along its arrow. Stairs lead
   to stairs with the same letter directly above or below. To hang a

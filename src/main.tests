@@ -105,6 +105,8 @@ test "each kind of change is saved, even if it's the only one" {
     ("b", `"Basement 1"`),
     ("mf!\r", `"Floor 0!"`),
     ("mbQuay\r", `"Quay"`),
+    ("mn112\r", `"emergency_number": "112"`),
+    ("magate\r", `"assembly_point": "gate"`),
     ("ml12\r", `"limit_metres": 12.00`),
     ("ms2\r", `"square_metres": 2.00`),
     ("mw3\r", `"flight_metres": 3.00`),

@@ -294,6 +294,7 @@ pub fn Page.equipment_key(self) -> List<(Text, Text)> {
   List.filled_by(@shapes.size - 2, index => index + 1).filter_map(index => {
     (box, picture) = (@shapes[index - 1], @shapes[index])
     if box.tag.get("rx") is none or picture.tag.name != "polygon" { return none }
+    if picture.value("fill") != "white" { return none }
     (outline(box, picture), @shapes[index + 1].words)
   })
 }
@@ -365,4 +366,15 @@ pub fn Page.equipment_sentences(self) -> List<Text> {
     )
     .sorted_by(text => text.number("y"))
     .map(text => text.words)
+}
+
+// All that some words outside the plans cover, if they're in a wide font, and bold.
+pub fn Shape.letters(self) -> Area {
+  (at, size) = (@corner(), @number("font-size"))
+  Area {
+    left: at.x,
+    top: at.y - size * 4 / 5,
+    right: at.x + width_of(@words) * size * 115 / 10_000,
+    bottom: at.y + size / 4,
+  }
 }

@@ -1,6 +1,6 @@
 // The saved plan. It's JSON in which each floor is a picture, so that people can read it too.
 import json { Json }
-import ./building { Building, Length }
+import ./building { Building, Length, Notice }
 import ./floor { Equipment, Floor, Letter, Poster, Tile }
 import ./geometry { Area, Direction, Point }
 
@@ -9,6 +9,8 @@ data SavedPlan {
   limit_metres: Length,
   square_metres: Length,
   flight_metres: Length,
+  emergency_number: Notice? = none,
+  assembly_point: Notice? = none,
   floors: List<SavedFloor>,
 }
 
@@ -72,10 +74,16 @@ pub fn encode(building: Building) -> Text {
     limit_metres: building.limit,
     square_metres: building.square,
     flight_metres: building.flight,
+    emergency_number: if_set(building.emergency_number),
+    assembly_point: if_set(building.assembly_point),
     floors: building.floors.map(floor => encode_floor(floor.value, origin)),
   }
 
   json.pretty(json.encode(saved)) + "\n"
+}
+
+fn if_set(notice: Notice) -> Notice? {
+  if notice.is_empty() { none } else { notice }
 }
 
 fn encode_floor(floor: Floor, origin: Point) -> SavedFloor {
@@ -120,6 +128,8 @@ pub fn decode(contents: [u8]) -> Building {
     limit: saved.limit_metres,
     square: saved.square_metres,
     flight: saved.flight_metres,
+    emergency_number: saved.emergency_number else "",
+    assembly_point: saved.assembly_point else "",
     floors,
   }
 }

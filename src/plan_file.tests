@@ -79,3 +79,11 @@ test "names, posters, equipment and measures read back, wherever the drawing sta
   expect decode(encode(closet(Point { x, y }, facing, name, kind)))
     == closet(Point { x: 0, y: 0 }, facing, name, kind)
 }
+
+test "whom to call and where to meet read back, and are refused if they're too long" {
+  building = Building { ..Building.new(), emergency_number: "112", assembly_point: "x".repeat(60) }
+  expect decode(encode(building)) == building
+  expect decode(
+    encode(building).replace(each("112", "xxxxxxxxxx"), "9".repeat(61))
+  ) fails InvalidPlan { .. }
+}

@@ -155,6 +155,7 @@ pub fn FramedPlan.draw(self, spills: [Area], used: [Letter]) -> Drawing {
   parts.append(names.filter_map(line_into_room))
   parts.append(names.map(room_name))
   for stretch in plan.stretches { parts.push(draw_stretch(plan.floor, stretch, @mark)) }
+  parts.append(door_arrows(plan.floor))
   parts.append(layout.signs.map(badge))
   parts.append(layout.equipment.map(symbol => equipment_signs.picture(symbol.kind, symbol.box)))
   if @has_reader { parts.push(reader_mark(reader, @mark * 3)) }
@@ -258,7 +259,20 @@ fn plain_squares(floor: Floor, kind: Tile) -> Html {
 fn symbols(floor: Floor) -> List<Html> {
   floor.tiles.filter_map((point, tile) => {
     if tile is :floor | :wall { return none }
-    tile_symbol(tile, Point { x: point.x * side, y: point.y * side }, side)
+    plain = if tile is :one_way_door(_) { Tile.door } else { tile }
+    tile_symbol(plain, Point { x: point.x * side, y: point.y * side }, side)
+  })
+}
+
+// These go over the routes, with a pale rim, since a route's line is nearly as wide as a small one.
+fn door_arrows(floor: Floor) -> List<Html> {
+  floor.tiles.filter_map((point, tile) => {
+    :one_way_door(way) = tile else return none
+    rimmed: Html = """
+      <g stroke='{tile_color(tile)}' stroke-width='{side / 5}' stroke-linejoin='round'
+        paint-order='stroke'>{arrow(center(point), way, side * 2 / 5, ink)}</g>
+      """
+    rimmed
   })
 }
 

@@ -2,6 +2,7 @@
 // of a millimetre.
 import markup
 import unicode
+import unicode/wrapping
 import ./equipment_signs
 import ./floor { Equipment, Tile }
 import ./geometry { Area, Point }
@@ -12,6 +13,7 @@ import ./sheet { Instructions, Plan, Sheet }
 const full_width = 1800
 const column_width = 900
 const sentence_spacing = 58
+const header_bottom = 370
 
 // `crowded` is the number of posters that lack a sign.
 pub data Document { html: Text, crowded: Size }
@@ -32,15 +34,17 @@ pub fn document(sheets: [Sheet]) -> Document {
   Document { html: html.into_text(), crowded: pages.count(one => one.lacks_sign) }
 }
 
-// The plans give up room for the words about equipment, so that the directions keep theirs.
+// The plans give up room for the notices and the words about equipment, so that the directions keep
+// theirs.
 fn page(sheet: Sheet) -> Drawing {
   sentences = sheet.equipment_sentences()
   bottom = 2100 - sentences.size * sentence_spacing
-  drawn = plans(sheet, Area { left: 100, top: 480, right: 2000, bottom })
+  (notice_box, top) = notices(sheet.notices)
+  drawn = plans(sheet, Area { left: 100, top: top + 110, right: 2000, bottom })
   html: Html = """
     <svg viewBox="0 0 2100 2970" font-family="Helvetica, Arial, sans-serif">
     <rect width="2100" height="2970" fill="white"/>
-    {header(sheet)}
+    {header(sheet)}{notice_box}{which_way_is_up(top)}
     {drawn.map(plan => plan.html)}{equipment(sentences, bottom)}
     {routes(sheet)}
     {legend(sheet.equipment_kinds())}
@@ -67,8 +71,49 @@ fn header(sheet: Sheet) -> List<Html> {
     "<rect x='100' y='100' width='1900' height='270' rx='20' fill='{green}'/>",
     bold(line(150, 240, "ESCAPE PLAN", 130, full_width, "white")),
     line(150, 330, place, 62, full_width, "white"),
-    plan_svg.arrow(Point { x: 130, y: 425 }, :north, 20, ink),
-    line(175, 442, "Up on this plan is straight ahead of you.", 46, full_width),
+  ]
+}
+
+// Whom to call and where to meet, in a box below the header. Also returns where that ends.
+fn notices(texts: [Text]) -> (List<Html>, Int) {
+  if texts.is_empty() { return ([], header_bottom) }
+  top = header_bottom + 20
+  var parts = List<Html>(), y = top + 6
+  for text in texts {
+    lines = notice_lines(text)
+    size = lines.map(part => min(64, largest_size(part))).min() else panic("it has a line")
+    for part in lines {
+      y += size * 5 / 4
+      parts.push(bold(line(150, y, part, size, full_width, red)))
+    }
+  }
+
+  bottom = y + 34
+  box: Html = """
+    <rect x='104' y='{top}' width='1892' height='{bottom - top}' rx='20' fill='none' stroke='{red}'
+      stroke-width='8'/>
+    """
+  parts.push(box)
+  (parts, bottom)
+}
+
+// A notice that would be small goes on two lines. It's broken inside a word only if no space
+// divides it well, and it would otherwise be smaller than 3 mm.
+fn notice_lines(text: Str) -> List<Text> {
+  if largest_size(text) >= 36 { return [text] }
+  most = width_of(text) * 2 / 3
+  lines = wrapping.at_spaces(text, F64(most), part => F64(width_of(part)))
+  if lines.size == 2 and lines.all(part => width_of(part) <= most) { return lines }
+  if largest_size(text) >= 30 { return [text] }
+  characters = unicode.graphemes(text).list()
+  half = characters.size / 2
+  [characters[..half].join(""), characters[half..].join("")]
+}
+
+fn which_way_is_up(top: Int) -> List<Html> {
+  [
+    plan_svg.arrow(Point { x: 130, y: top + 55 }, :north, 20, ink),
+    line(175, top + 72, "Up on this plan is straight ahead of you.", 46, full_width),
   ]
 }
 

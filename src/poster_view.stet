@@ -15,6 +15,7 @@ pub fn show(sheets: [Sheet], index: Size) {
     ui.row(height: :fill, gap: 1, () => {
       // These words take their room from the plan, and not from the directions.
       ui.column(width: :fill, height: :fill, () => {
+        for notice in shown.notices { ui.text(notice, style: Style { color: :red, bold: true }) }
         ui.canvas((edit frame) => draw(edit frame, shown.here))
         for sentence in shown.equipment_sentences() { ui.text(sentence) }
       })

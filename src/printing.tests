@@ -1,7 +1,7 @@
 // These tests print a building's posters, read them back from the page, and compare them with the
 // drawing. They call none of the code that turns a poster or puts it into words.
 import random
-import ./building { Building, Length, Spot }
+import ./building { Building, Length, Notice, Spot }
 import ./escape
 import ./floor { Equipment, Floor, Poster, Tile }
 import ./geometry { Area, Direction, Point }
@@ -779,7 +779,7 @@ test "an arrowhead that would be on a one-way door moves back along its line" {
   poster = Poster { reader: Point { x: 0, y: 1 }, facing: :north }
   building.floors[0].edit_value(floor => floor.hang(poster))
   arrows = checked_page(building, 0, 0, 1).plans[0].all("polygon")
-  expect arrows.map(arrow => arrow.square().x).filter(x => x > 52) == [58, 56]
+  expect arrows.map(arrow => arrow.square().x).filter(x => x > 52) == [56, 58]  // 58 is the door
 }
 
 test "each symbol marks its equipment's square on the turned plan" {
@@ -831,4 +831,79 @@ test "a floor with too much equipment loses the letters of unused stairs, and th
       .filter(words => not words.starts_with("picture"))
       .sorted()
     == ["EXIT", "EXIT", "YOU ARE HERE"]
+}
+
+test "a one-way door's arrow isn't hidden by the route through it" {
+  shapes =
+    checked_page(equipped(linden_court(), 3, :extinguisher, [(20, 7)]), 3, 1, 7).plans[0].shapes
+  at = shapes.find_where(shape => shape.tag.name == "polygon" and shape.value("fill") == "#22272b")
+    else panic("the door has an arrow")
+  expect shapes[at].square() == Point { x: 0, y: 18 }
+  expect shapes[at..].all(shape => shape.tag.name != "polyline")
+}
+
+fn pages_of(building: Building) -> List<Page> {
+  var router = Router.new(building)
+  read_pages(poster_page.document(sheet.all(edit router)).html)
+}
+
+// The words between the header and the line that says which way is up.
+fn notices_on(page: Page) -> List<Shape> {
+  up = page.symbol_for("Up on this plan is straight ahead of you.", "polygon").points()[0].y
+  page.shapes.filter(shape => shape.tag.name == "text" and 370 < shape.number("y") < up)
+}
+
+test "every poster says whom to call and where to meet, in large letters, if they're set" {
+  (emergency_number, call): (Notice, List<Text>) = each(("112", ["Call 112"]), ("", []))
+  var building = Building {
+    ..linden_court(),
+    emergency_number,
+    assembly_point: "the linden tree <by the gate>",
+  }
+
+  // The cellar's poster has no route.
+  building.floors[0].edit_value(floor => floor.paint([(Point { x: 2, y: 5 }, :wall)]))
+  expect_true_posters(building)
+  for page in pages_of(building) {
+    notices = notices_on(page)
+    expect notices.map(text => text.words) == call + ["Meet at: the linden tree <by the gate>"]
+    expect notices.all(text => text.number("font-size") >= 60)
+  }
+}
+
+test "with the longest notices, no words overlap and the directions are as they were" {
+  text: Text = each(
+    "the old linden tree, across the yard and behind the bicycles",
+    "W".repeat(60),
+    "MOW THE WHOLE WIDE MEADOW".pad_end(60, 'W'),
+    "WWWW ".repeat(12).trim_end() + "W",
+    "木".repeat(60),
+  )
+  building = Building { ..equipped_court(), emergency_number: text, assembly_point: text }
+  expect_true_posters(building)
+  plain = pages_of(linden_court())
+  for index, page in pages_of(building) {
+    notices = notices_on(page)
+    expect notices.map(line => line.words).join("").replace(" ", "")
+      == "Call{text}Meetat:{text}".replace(" ", "")
+    expect notices.all(line => line.number("font-size") >= 30)
+    expect directions_on(page) == directions_on(plain[index])
+
+    words = page.shapes.filter(shape => shape.tag.name == "text")
+    drawn = page.plans.flat_map(plan => {
+      plan.boxes().map(((box, _)) => plan.on_page(box)) + [plan.frame]
+    })
+
+    for line in words.filter(
+      line => notices.has(line) or page.equipment_sentences().has(line.words)
+    ) {
+      expect is_within(line.letters(), Area { left: 100, top: 380, right: 2000, bottom: 2150 })
+      expect words.all(other => other == line or are_apart(line.letters(), other.letters()))
+      expect drawn.all(area => are_apart(line.letters(), area))
+    }
+  }
+}
+
+fn directions_on(page: Page) -> List<Shape> {
+  page.shapes.filter(shape => shape.tag.name == "text" and 2150 < shape.number("y") < 2650)
 }

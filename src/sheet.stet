@@ -35,7 +35,8 @@ pub data Nearest { kind: Equipment, square: Point, steps: Int, walk: Metres }
 
 pub data Sheet {
   building_name: Text,
-  reader: Spot,  // on the drawing
+  notices: List<Text>,  // whom to call and where to meet
+  reader: Spot,         // on the drawing
   landing: Letter?,
   staircases: List<Letter>,  // those that the routes use
   here: Plan,                // The reader is at its (0, 0).
@@ -68,6 +69,7 @@ fn Sheet.new(edit router: Router, level: Size, poster: Poster) -> Sheet {
   building = router.building
   Sheet {
     building_name: building.name,
+    notices: notices(building),
     reader,
     landing: survey.landing_of(building.floors[level].value, poster),
     staircases: routes.flat_map(route => escape.staircases(building, route)),
@@ -76,6 +78,13 @@ fn Sheet.new(edit router: Router, level: Size, poster: Poster) -> Sheet {
     instructions: instructions(building, poster, routes),
     nearest: nearest_equipment(building, level, poster),
   }
+}
+
+fn notices(building: Building) -> List<Text> {
+  var lines = List<Text>()
+  if not building.emergency_number.is_blank() { lines.push("Call {building.emergency_number}") }
+  if not building.assembly_point.is_blank() { lines.push("Meet at: {building.assembly_point}") }
+  lines
 }
 
 fn onward_plans(building: Building, level: Int, poster: Poster, routes: [Route]) -> List<Plan> {

@@ -1,4 +1,5 @@
 // A Session runs the view with no terminal.
+import ./app { Field }
 import ./building { Building }
 import ./samples { block, equipped_court, linden_court, sketch, spot }
 
@@ -240,6 +241,23 @@ test "a preview shows the equipment, its key and its sentences, beside all the d
   expect not play(">\r", equipped_court()).1.contains("Extinguisher")
 }
 
+test "every preview says whom to call and where to meet" {
+  typed = "mn112\rmathe linden tree <by the gate>\r\r{"l".repeat(each(0..7))}"
+  screen = play(typed, equipped_court()).1
+  expect screen.contains("Call 112") and screen.contains("Meet at: the linden tree <by the gate>")
+  expect screen.contains("m to the exit.")
+  expect screen_after("mn112\rrLjjrkhhpk\r").contains(each("Call 112", "No way out from here"))
+}
+
+test "a number or an assembly point has up to 60 characters, and entering nothing clears it" {
+  (key, field) = each(("n"[..], Field.emergency_number), ("a", Field.assembly_point))
+  longest = each("x", "é", "e\u{301}", "木").repeat(60)
+  expect play("m{key}{longest}\r", Building.new()).0.value_of(field) == longest
+  (app, screen) = play("m{key}112\rm{key}\x15{longest}x\r", Building.new())
+  expect app.value_of(field) == "112" and screen.contains("up to 60 characters")
+  expect drawn("m{key}112\r{each("m{key}\x15\r", "m{key}\x15 \r", "u")}") == Building.new()
+}
+
 test "a preview says so if there's one way out, or none" {
   expect screen_after("{corridor_keys}pk\r").contains("No second route")
   expect screen_after("rLjjrkhhpk\r").contains("No way out from here")
@@ -247,7 +265,7 @@ test "a preview says so if there's one way out, or none" {
 
 test "the help fits on the screen, and keeps a selection" {
   expect screen_after("?")
-    .contains(each("take down a poster", "i f  ++  first aid kit", "saved as you go."))
+    .contains(each("take down a poster", "f  ++ first aid kit", "whom to call", "saved as you go."))
   expect drawn(" l?d{escape_key}w") == drawn(" lw")
 }
 
