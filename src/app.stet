@@ -20,15 +20,16 @@ pub type Mode =
   | previewing(sheets: Frozen<List<Sheet>>, shown: Size)
   | typing(Field, Text)
 
-pub table Field    | title: Str {
-  room_name        | "Room name"
-  floor_name       | "Floor name"
-  building_name    | "Building name"
-  limit            | "Longest walk to an exit"
-  square           | "Side of one square"
-  flight           | "Walk on the stairs, for each floor"
-  emergency_number | "Emergency number"
-  assembly_point   | "Assembly point"
+pub table Field      | title: Str {
+  room_name          | "Room name"
+  floor_name         | "Floor name"
+  building_name      | "Building name"
+  limit              | "Longest walk to an exit"
+  extinguisher_limit | "Longest walk to an extinguisher"
+  square             | "Side of one square"
+  flight             | "Walk on the stairs, for each floor"
+  emergency_number   | "Emergency number"
+  assembly_point     | "Assembly point"
 }
 
 pub type App {
@@ -239,6 +240,7 @@ pub fn App.value_of(self, field: Field) -> Text {
     :floor_name => @floor().name
     :building_name => @building.name
     :limit => show_metres(@building.limit)
+    :extinguisher_limit => @building.extinguisher_limit.map(limit => show_metres(limit)) else ""
     :square => show_metres(@building.square)
     :flight => show_metres(@building.flight)
     :emergency_number => @building.emergency_number
@@ -252,7 +254,8 @@ pub fn App.start_typing(edit self, field: Field) {
     return @notice.add("Move into a room to name it.")
   }
 
-  @mode = :typing(field, if field is :limit | :square | :flight { "" } else { @value_of(field) })
+  is_length = field is :limit | :extinguisher_limit | :square | :flight
+  @mode = :typing(field, if is_length { "" } else { @value_of(field) })
 }
 
 // A value that's refused leaves its field open, with a notice.
@@ -275,9 +278,12 @@ pub fn App.set(edit self, field: Field, typed: Str) {
     (:emergency_number | :assembly_point, _) =>
       @notice.add("That's too long. Type up to {max_notice_characters} characters.")
     (:limit, some(limit)) => @change(Building { ..@building, limit })
+    (:extinguisher_limit, extinguisher_limit)
+      if extinguisher_limit is not none or text.is_empty() =>
+        @change(Building { ..@building, extinguisher_limit })
     (:square, some(square)) => @change(Building { ..@building, square })
     (:flight, some(flight)) => @change(Building { ..@building, flight })
-    (_, none) => @notice.add("Type metres, from 0.01 to 1000000, as in 12.5.")
+    (_, _) => @notice.add("Type metres, from 0.01 to 1000000, as in 12.5.")
   }
 }
 

@@ -24,9 +24,10 @@ pub data Spot { level: Int, point: Point }
 
 pub data Building {
   name: Text = "",
-  limit: Length = 30,  // the longest walk to an exit that the cooperative accepts
-  square: Length = 1,  // the side of one square
-  flight: Length = 8,  // the walk on the stairs from one floor to the next
+  limit: Length = 30,                  // the longest walk to an exit that the cooperative accepts
+  square: Length = 1,                  // the side of one square
+  flight: Length = 8,                  // the walk on the stairs from one floor to the next
+  extinguisher_limit: Length? = none,  // the longest walk to one, if that's checked
   emergency_number: Notice = "",
   assembly_point: Notice = "",
   floors: List<Frozen<Floor>>,

@@ -32,8 +32,9 @@ fn findings(edit app: App, selected: Size) {
   })
 }
 
-const menu: [(Char, Field); 7] = [
+const menu: [(Char, Field); 8] = [
   ('l', :limit),
+  ('e', :extinguisher_limit),
   ('s', :square),
   ('w', :flight),
   ('f', :floor_name),
@@ -57,6 +58,10 @@ fn field_menu(edit app: App) {
 fn field_input(edit app: App, field: Field, take typed: Text) {
   ui.dialog(field.name, field.title, () => {
     is_entered = ui.text_input("value", edit typed, placeholder: app.value_of(field))
+    if field is :extinguisher_limit | :emergency_number | :assembly_point {
+      ui.label("Enter nothing to clear it.")
+    }
+
     app.mode = :typing(field, typed)
     if is_entered { app.set(field, typed) }
     if ui.is_pressed(:escape, help: "cancel") {

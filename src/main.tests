@@ -108,6 +108,7 @@ test "each kind of change is saved, even if it's the only one" {
     ("mn112\r", `"emergency_number": "112"`),
     ("magate\r", `"assembly_point": "gate"`),
     ("ml12\r", `"limit_metres": 12.00`),
+    ("me23\r", `"extinguisher_limit_metres": 23.00`),
     ("ms2\r", `"square_metres": 2.00`),
     ("mw3\r", `"flight_metres": 3.00`),
   )

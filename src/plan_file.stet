@@ -9,6 +9,7 @@ data SavedPlan {
   limit_metres: Length,
   square_metres: Length,
   flight_metres: Length,
+  extinguisher_limit_metres: Length? = none,
   emergency_number: Notice? = none,
   assembly_point: Notice? = none,
   floors: List<SavedFloor>,
@@ -74,6 +75,7 @@ pub fn encode(building: Building) -> Text {
     limit_metres: building.limit,
     square_metres: building.square,
     flight_metres: building.flight,
+    extinguisher_limit_metres: building.extinguisher_limit,
     emergency_number: if_set(building.emergency_number),
     assembly_point: if_set(building.assembly_point),
     floors: building.floors.map(floor => encode_floor(floor.value, origin)),
@@ -128,6 +130,7 @@ pub fn decode(contents: [u8]) -> Building {
     limit: saved.limit_metres,
     square: saved.square_metres,
     flight: saved.flight_metres,
+    extinguisher_limit: saved.extinguisher_limit_metres,
     emergency_number: saved.emergency_number else "",
     assembly_point: saved.assembly_point else "",
     floors,

@@ -7,8 +7,9 @@ test "a drawing reads back the same" (
   squares: List<(Bool, u8, u8, Tile)>,
   name: Text,
   limit: Length,
+  extinguisher_limit: Length?,
 ) {
-  var building = Building { ..sketch(["#", "#"]), name, limit }
+  var building = Building { ..sketch(["#", "#"]), name, limit, extinguisher_limit }
   for (is_upstairs, x, y, tile) in squares {
     point = Point { x: Int(x) + 1, y }
     building.floors[if is_upstairs { 1 } else { 0 }].edit_value(floor => {

@@ -11,6 +11,21 @@ pub fn squares(building: Building, start: Spot) -> Map<Spot, Int> {
   there
 }
 
+// For each square that has one of the goals in reach, the fewest steps to one that is.
+pub fn steps_to_nearest(building: Building, goals: [Spot]) -> Map<Spot, Int> {
+  var nearest = Map<Spot, Int>()
+  for goal in goals {
+    if nearest.has(goal) { continue }
+
+    // These are all in reach of each other, and of no other square.
+    area = squares(building, goal)
+    steps = count_steps(building, goals.filter(other => area.has(other)), :homeward)
+    for spot, _ in area { nearest[spot] = steps[spot] }
+  }
+
+  nearest
+}
+
 // One-way doors make the walk away from a square differ from the walk toward it.
 type Way = outward | homeward
 

@@ -2,10 +2,11 @@
 part proofs/survey
 
 import graph
-import ./building { Building, Metres, Spot, show_metres }
+import ./building { Building, Length, Metres, Spot, show_metres }
 import ./escape
 import ./floor { Floor, Letter, Poster, spreads_from }
 import ./geometry { Point, is_beside }
+import ./reach
 import ./rules { Walk }
 import ./walking { Router }
 
@@ -15,6 +16,8 @@ pub type Problem =
   | no_way_out(room: Text)
   | one_way_out(room: Text)
   | too_far(room: Text, walk: Metres)
+  | no_extinguisher(room: Text)
+  | far_from_extinguisher(room: Text, walk: Metres)
   | stairs_lead_nowhere(Letter)
   | landing_has_no_poster(Letter)
 
@@ -23,17 +26,20 @@ pub fn Problem.describe(self) -> Text {
     :no_way_out(room) => "{room} has no way out"
     :one_way_out(room) => "{room} has only one way out"
     :too_far(room, walk) => "{room} is up to {show_metres(walk)} from an exit"
+    :no_extinguisher(room) => "{room} has no extinguisher in reach"
+    :far_from_extinguisher(room, walk) => "{room} is up to {show_metres(walk)} from an extinguisher"
     :stairs_lead_nowhere(letter) => "Stair {Char(letter)} has no stairs directly above or below"
     :landing_has_no_poster(letter) => "The landing of stair {Char(letter)} has no poster"
   }
 }
 
 table urgency(problem: Problem) -> Int {
-  :no_way_out(_)            => 4
-  :stairs_lead_nowhere(_)   => 3
-  :one_way_out(_)           => 2
-  :too_far(_, _)            => 1
-  :landing_has_no_poster(_) => 0
+  :no_way_out(_)                                      => 5
+  :stairs_lead_nowhere(_)                             => 4
+  :one_way_out(_)                                     => 3
+  :too_far(_, _)                                      => 2
+  :no_extinguisher(_) or :far_from_extinguisher(_, _) => 1
+  :landing_has_no_poster(_)                           => 0
 }
 
 pub data Finding { spot: Spot, problem: Problem }
@@ -94,6 +100,9 @@ pub fn Survey.new(edit router: Router) -> Survey {
     }
 
     survey.add_landings(building, level)
+    if building.extinguisher_limit is some(limit) {
+      survey.findings.append(short_of_extinguishers(building, level, limit))
+    }
   }
 
   survey.findings.sort_by(finding => -urgency(finding.problem))
@@ -132,7 +141,7 @@ fn Survey.add_room(edit self, edit router: Router, start: Spot) {
 
   floor = router.building.floors[start.level]
   points = floor.patch(start.point)
-  name = floor.room_name(points) else "An unnamed room"
+  name = name_of(floor.value, points)
   spots = points.map(point => Spot { ..start, point })
   ways = count_ways(edit router, start)
   proof room_has_same_ways(router.building, start, points.keys(), points.size, ways)
@@ -146,6 +155,40 @@ fn Survey.add_room(edit self, edit router: Router, start: Spot) {
   if is_beyond_limit(router.building, walks[farthest]) {
     @report(spots[farthest], :too_far(name, walks[farthest]))
   }
+}
+
+fn name_of(floor: Floor, room: Set<Point>) -> Text { floor.room_name(room) else "An unnamed room" }
+
+// The rooms of one floor that have no extinguisher in reach, or a square that's too far from one.
+fn short_of_extinguishers(building: Building, level: Size, limit: Length) -> List<Finding> {
+  floor = building.floors[level].value
+  extinguishers = floor.equipment.filter_map((point, kind) => {
+    if kind is :extinguisher { Spot { level, point } } else { none }
+  })
+
+  steps = reach.steps_to_nearest(building, extinguishers)
+  var findings = List<Finding>(), seen = Set<Point>()
+  for start in floor.points_in_reading_order() {
+    if floor.tile(start) is not :floor or seen.has(start) { continue }
+    room = floor.patch(start)
+    seen.add_all(room)
+    name = name_of(floor, room)
+    spots = room.map(point => Spot { level, point })
+
+    // A room's squares are all in reach of each other, so one speaks for the rest.
+    if not steps.has(spots[0]) {
+      findings.push(Finding { spot: spots[0], problem: :no_extinguisher(name) })
+      continue
+    }
+
+    worst = spots.max_by(spot => steps[spot]) else panic("the room holds its start")
+    walk = building.square * steps[worst]
+    if walk > limit {
+      findings.push(Finding { spot: worst, problem: :far_from_extinguisher(name, walk) })
+    }
+  }
+
+  findings
 }
 
 fn count_ways(edit router: Router, start: Spot) -> Ways {

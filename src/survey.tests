@@ -1,5 +1,6 @@
 import ./building { Length }
-import ./samples { linden_court, random_building, sketch, spot }
+import ./reach_model
+import ./samples { equipped, linden_court, random_building, sketch, spot, with_equipment }
 
 fn survey_of(building: Building) -> Survey {
   var router = Router.new(building)
@@ -103,6 +104,73 @@ test "the list has each room's problems, once, with its longest walk" (seed: u64
 
       expect found.filter(finding => room.has(finding.spot)).map(finding => finding.problem)
         == expected
+    }
+  }
+}
+
+test "rooms that are short of an extinguisher are listed last, once there's a limit" {
+  building =
+    equipped(equipped(linden_court(), 2, :extinguisher, [(16, 6)]), 3, :extinguisher, [(18, 6)])
+  expect findings(building) == findings(linden_court())
+
+  limited = Building { ..building, extinguisher_limit: 23 }
+  expect survey_of(limited).shaded == survey_of(building).shaded
+  expect findings(limited)
+    == findings(building) + [
+      "0: Laundry has no extinguisher in reach",
+      "0: Boiler has no extinguisher in reach",
+      "0: Passage has no extinguisher in reach",
+      "0: Workshop has no extinguisher in reach",
+      "1: Dining room has no extinguisher in reach",
+      "1: Kitchen has no extinguisher in reach",
+      "1: Hall has no extinguisher in reach",
+      "1: Playroom has no extinguisher in reach",
+      "1: Lobby has no extinguisher in reach",
+      "1: Bicycles has no extinguisher in reach",
+      "2: Flat 4 is up to 29 m from an extinguisher",
+      "3: Guest room has no extinguisher in reach",
+      "3: East landing has no extinguisher in reach",
+      "3: Flat 6 is up to 25 m from an extinguisher",
+      "3: Library has no extinguisher in reach",
+    ]
+}
+
+test "they come before landings with no poster, and include rooms with no way out" {
+  expect findings(Building { ..sketch(["A.", "A"]), extinguisher_limit: 5 }) == [
+    "0: An unnamed room has no way out",
+    "0: An unnamed room has no extinguisher in reach",
+    "0: The landing of stair A has no poster",
+    "1: The landing of stair A has no poster",
+  ]
+}
+
+test "each room's longest walk to an extinguisher is that of a slow model" (seed: u64, choice: u8) {
+  limit = Length(0.5) * (1 + Int(choice) % 10)
+  building = Building {
+    ..with_equipment(random_building(seed), seed, 2 + Int(choice) % 3),
+    extinguisher_limit: limit,
+  }
+
+  found = survey_of(building).findings
+    .filter(finding => finding.problem is :no_extinguisher(_) | :far_from_extinguisher(_, _))
+  for level, floor in building.floors {
+    model = reach_model.Walks.new(floor.value)
+    extinguishers = floor.equipment.keys().filter(point => floor.equipment[point] is :extinguisher)
+    for point in floor.tiles.keys().filter(point => floor.tile(point) is :floor) {
+      walks = Map.of(floor.patch(point).keys(), from => {
+        steps = extinguishers.filter_map(to => model.in_reach(from, to)).min()
+        (Spot { level, point: from }, steps.map(count => building.square * count))
+      })
+
+      listed = found.filter(finding => walks.has(finding.spot))
+      expected: List<Problem> = match walks.filter_map((_, walk) => walk).max() {
+        none => [:no_extinguisher("An unnamed room")]
+        some(longest) if longest > limit => [:far_from_extinguisher("An unnamed room", longest)]
+        some(_) => []
+      }
+
+      expect listed.map(finding => finding.problem) == expected
+      expect listed.all(finding => walks[finding.spot] == walks.filter_map((_, walk) => walk).max())
     }
   }
 }

@@ -71,6 +71,22 @@ test "the check lists the problems, and Enter goes to one" {
   expect play("c\r", sketch(["*.*"])).0.mode == :drawing
 }
 
+test "the limit for extinguishers is set, checked and cleared, and Enter goes to the worst square" {
+  placed = ">kie>llie"  // (16, 6) on Floor 1, and (18, 6) on Floor 2
+  expect play(each(placed, "{placed}me23\rme\r", "{placed}me23\ru"), linden_court()).1
+    .contains("· 20 problems")
+  to_flat = "{placed}me23\rc{"\x1b[B".repeat(30)}"
+  expect play(to_flat, linden_court()).1
+    .contains(each("· 35 problems", "Floor 1: Flat 4 is up to 29 m from an extinguisher"))
+  expect play("{to_flat}\r", linden_court()).0.cursor == spot(2, 13, 14)
+}
+
+test "that limit has the same range as the other" {
+  expect drawn("me0.01\r").extinguisher_limit == 0.01
+  (app, screen) = play("me1000000\rme{each("0", "1000000.01", "none")}\r", Building.new())
+  expect app.building.extinguisher_limit == 1_000_000 and screen.contains("Type metres")
+}
+
 test "floors are added, visited and removed" {
   house = sketch(["A.*|...|B.."])
   expect play("a", house).1
