@@ -23,7 +23,9 @@ def floor(level):
         for room in range(20)
         if room not in STAIRS
     ]
-    return {"name": f"Floor {level}", "rows": rows, "rooms": rooms, "posters": posters}
+    equipment = [{"x": room * 5 + 2, "y": 38, "kind": "extinguisher"} for room in range(20)]
+    equipment += [{"x": 50, "y": 20, "kind": "fire_alarm"}, {"x": 1, "y": 1, "kind": "first_aid_kit"}]
+    return dict(name=f"Floor {level}", rows=rows, rooms=rooms, posters=posters, equipment=equipment)
 
 
 def screen():
@@ -50,6 +52,7 @@ def press(keys, expected):
 os.mkdir("tower")
 with open("tower/plan.json", "w") as file:
     measures = {"limit_metres": 120, "square_metres": 1, "flight_metres": 8}
+    measures |= {"extinguisher_limit_metres": 30, "emergency_number": "112", "assembly_point": "gate"}
     json.dump({**measures, "floors": [floor(level) for level in range(FLOORS)]}, file)
 
 output = bytearray()
@@ -76,6 +79,11 @@ texts = [" ".join(ElementTree.fromstring(page).itertext()) for page in pages]
 assert len(texts) == FLOORS * 4 and all("YOU ARE HERE" in text for text in texts)
 assert all("No second route" in text for text in texts[:4])
 assert all("Second route" in text for text in texts[4:])
+for words in ["Call 112", "Meet at: gate", "m away, in Flat", "m away, on stair A."]:
+    assert all(words in text for text in texts)
 for page, text in zip(pages, texts):
+    # The floor's 22 symbols, three in the key, and the reader's mark there and on the plan
+    assert len(re.findall(r"<polygon points='[^']*' fill='white'", page)) == 22 + 3 + 2
     plans = page.count("<svg x=")
-    assert text.count("Flat") == 20 * plans and text.count("Storeroom") == 16 * plans
+    names = text.replace("m away, in Flat", "")
+    assert names.count("Flat") == 20 * plans and names.count("Storeroom") == 16 * plans
