@@ -122,6 +122,11 @@ pub fn Floor.paint(edit self, squares: [(Point, Tile)]) {
     }
   }
 
+  claim every point: Point {
+    @equipment.get(point)
+      == if @tile(point) is :floor | :stairs(_) { (old @equipment).get(point) } else { none }
+  }
+
   posters = replace(edit @posters, [])
   equipment = replace(edit @equipment, Map())
   for (point, tile) in squares {

@@ -1,10 +1,10 @@
 // What a poster has to show, for the claims. This shares nothing with the code that turns one.
-import ./building { Building }
+import ./building { Building, Spot }
 import ./escape { Escape }
-import ./floor { Floor, Poster, Tile }
+import ./floor { Equipment, Floor, Poster, Tile }
 import ./geometry { Direction, Point }
 import ./rules
-import ./sheet { Instructions, Plan, Sheet, Stretch }
+import ./sheet { Instructions, Nearest, Plan, Sheet, Stretch }
 import ./walking { Route }
 
 // Going `x` squares right and `y` down on the page is going `east` and `south` on the drawing, for
@@ -43,6 +43,20 @@ pub spec fn shows_floor(poster: Poster, shown: Floor, floor: Floor) -> Bool {
     and every square: Point {
       shown.tile(square) is :outside
         or any point, _ in floor.tiles { stands_for(poster, square, point) }
+    }
+}
+
+// The floor's equipment is all there, each piece in its place for this reader, and no other is.
+pub spec fn shows_equipment(poster: Poster, shown: Floor, floor: Floor) -> Bool {
+  (every point, kind in floor.equipment {
+    any square: Point {
+      stands_for(poster, square, point) and shown.equipment.get(square) == kind
+    }
+  })
+    and every square, kind in shown.equipment {
+      any point: Point {
+        stands_for(poster, square, point) and floor.equipment.get(point) == kind
+      }
     }
 }
 
@@ -100,6 +114,7 @@ pub spec fn is_plan_of(
   opaque
   0 <= level < building.floors.size
     and shows_floor(poster, plan.floor, building.floors[level].value)
+    and shows_equipment(poster, plan.floor, building.floors[level].value)
     and shows_routes(poster, plan.stretches, level, routes)
 }
 
@@ -149,6 +164,55 @@ pub spec fn are_instructions(
   }
 }
 
+// It's equipment of that kind on the reader's floor, which they can walk to and come back from, and
+// its distance is that of the shortest walk there.
+pub spec fn is_true_equipment(
+  named: Nearest,
+  building: Building,
+  level: Int,
+  poster: Poster,
+) -> Bool {
+  reader = Spot { level, point: poster.reader }
+  0 <= level < building.floors.size
+    and named.walk.units == building.square.units * named.steps
+    and any point, kind in building.floors[level].equipment {
+      kind == named.kind
+        and stands_for(poster, named.square, point)
+        and rules.is_in_reach(building, reader, Spot { level, point })
+        and rules.is_fewest_steps(building, reader, Spot { level, point }, named.steps)
+    }
+}
+
+// All that's named is true. For each piece in reach, one of its kind is named that's no further.
+pub spec fn are_nearest(
+  nearest: [Nearest],
+  building: Building,
+  level: Int,
+  poster: Poster,
+) -> Bool {
+  opaque
+  reader = Spot { level, point: poster.reader }
+  0 <= level < building.floors.size
+    and (every named in nearest { is_true_equipment(named, building, level, poster) })
+    and every point, kind in building.floors[level].equipment {
+      has_as_near(nearest, building, reader, Spot { level, point }, kind)
+    }
+}
+
+pub spec fn has_as_near(
+  nearest: [Nearest],
+  building: Building,
+  reader: Spot,
+  spot: Spot,
+  kind: Equipment,
+) -> Bool {
+  if rules.is_in_reach(building, reader, spot) {
+    any named in nearest {
+      named.kind == kind and rules.needs_steps(building, reader, spot, named.steps)
+    }
+  }
+}
+
 // The sheet shows the ways out from where this poster's reader stands, turned for that reader.
 pub spec fn is_sheet_of(sheet: Sheet, building: Building, level: Int, poster: Poster) -> Bool {
   opaque
@@ -157,6 +221,7 @@ pub spec fn is_sheet_of(sheet: Sheet, building: Building, level: Int, poster: Po
       and is_plan_of(sheet.here, building, level, poster, ways.routes())
       and are_onward_plans(sheet.onward, building, level, poster, ways.routes())
       and are_instructions(sheet.instructions, poster, ways.routes())
+      and are_nearest(sheet.nearest, building, level, poster)
   }
 }
 

@@ -238,6 +238,37 @@ pub spec fn two_leave_soonest(
   }
 }
 
+// A step by the routes' rules that's neither a flight nor onto an exit.
+pub spec fn is_floor_step(building: Building, from: Spot, to: Spot) -> Bool {
+  can_step(building, from, to) and to.level == from.level and building.tile(to) is not :exit
+}
+
+pub spec fn is_floor_walk(building: Building, from: Spot, to: Spot, spots: [Spot]) -> Bool {
+  spots.size > 0
+    and spots[0] == from
+    and spots[spots.size - 1] == to
+    and every i in 1..spots.size { is_floor_step(building, spots[i - 1], spots[i]) }
+}
+
+// I can walk there and back, though the way back may differ.
+pub spec fn is_in_reach(building: Building, from: Spot, to: Spot) -> Bool {
+  (any there: Walk { is_floor_walk(building, from, to, there.spots) })
+    and any back: Walk { is_floor_walk(building, to, from, back.spots) }
+}
+
+pub spec fn is_fewest_steps(building: Building, from: Spot, to: Spot, steps: Int) -> Bool {
+  (any walk: Walk {
+    is_floor_walk(building, from, to, walk.spots) and walk.spots.size == steps + 1
+  }) and needs_steps(building, from, to, steps)
+}
+
+// No walk there has fewer steps than this.
+pub spec fn needs_steps(building: Building, from: Spot, to: Spot, steps: Int) -> Bool {
+  every walk: Walk {
+    if is_floor_walk(building, from, to, walk.spots) { steps < walk.spots.size }
+  }
+}
+
 type Side = left | right
 
 // How many squares to the right of someone at `from` another spot is. It's negative on their left.

@@ -109,15 +109,53 @@ fn instructions(building: Building, poster: Poster, routes: [Route]) -> List<Ins
   })
 }
 
-// A tie goes to the square that's highest on the page, and then leftmost.
 fn nearest_equipment(building: Building, level: Size, poster: Poster) -> List<Nearest> {
+  claim poster_rules.are_nearest(result, building, level, poster)
+
+  nearest_of_each_kind(equipment_in_reach(building, level, poster))
+}
+
+fn equipment_in_reach(building: Building, level: Size, poster: Poster) -> List<Nearest> {
+  claim poster_rules.are_nearest(result, building, level, poster)
+
   equipment = building.floors[level].equipment
   if equipment.is_empty() { return [] }
-  in_reach = reach.squares(building, Spot { level, point: poster.reader })
-  choices = equipment.filter_map((point, kind) => {
-    steps = try in_reach.get(Spot { level, point })
-    Nearest { kind, square: page_point(poster, point), steps, walk: building.square * steps }
-  })
+  reader = Spot { level, point: poster.reader }
+  in_reach = reach.squares(building, reader)
+  var choices = List<Nearest>()
+  for point, kind in equipment {
+    invariant every named in choices {
+      poster_rules.is_true_equipment(named, building, level, poster)
+    }
+
+    invariant every done, known in equipment {
+      _rest.has(done)
+        or poster_rules.has_as_near(choices, building, reader, Spot { level, point: done }, known)
+    }
+
+    steps = in_reach.get(Spot { level, point }) else continue
+    choice = Nearest {
+      kind,
+      square: page_point(poster, point),
+      steps,
+      walk: building.square * steps,
+    }
+
+    prove poster_rules.stands_for(poster, choice.square, point)
+    prove poster_rules.is_true_equipment(choice, building, level, poster)
+    choices.push(choice)
+    prove poster_rules.has_as_near(choices, building, reader, Spot { level, point }, kind)
+  }
+
+  choices
+}
+
+// A tie goes to the square that's highest on the page, and then leftmost.
+fn nearest_of_each_kind(choices: [Nearest]) -> List<Nearest> {
+  claim every named in result { choices.has(named) }
+  claim every choice in choices {
+    any named in result { named.kind == choice.kind and named.steps <= choice.steps }
+  }
 
   Equipment.all.filter_map(kind => {
     choices
@@ -203,14 +241,37 @@ fn points_on_floor(route: Route, start: Size) -> List<Point> {
 
 fn page_floor(poster: Poster, floor: Floor) -> Floor {
   claim poster_rules.shows_floor(poster, result, floor)
+  claim poster_rules.shows_equipment(poster, result, floor)
 
   var turned = Floor.new(floor.name)
   turned.paint(
     floor.tiles.map((point, tile) => (page_point(poster, point), page_tile(poster, tile)))
   )
   for point, name in floor.labels { turned.label(page_point(poster, point), name) }
-  for point, kind in floor.equipment { turned.equip(page_point(poster, point), kind) }
+  add_equipment(edit turned, poster, floor)
   turned
+}
+
+fn add_equipment(edit turned: Floor, poster: Poster, floor: Floor) {
+  proved require every square: Point { not turned.equipment.has(square) }
+  claim identical(turned.tiles, old turned.tiles) and turned.name == old turned.name
+  claim poster_rules.shows_equipment(poster, turned, floor)
+
+  for point, kind in floor.equipment {
+    invariant every done, known in floor.equipment {
+      _rest.has(done) or any square: Point {
+        poster_rules.stands_for(poster, square, done) and turned.equipment.get(square) == known
+      }
+    }
+
+    invariant every square, known in turned.equipment {
+      any done: Point {
+        poster_rules.stands_for(poster, square, done) and floor.equipment.get(done) == known
+      }
+    }
+
+    turned.equip(page_point(poster, point), kind)
+  }
 }
 
 fn page_tile(poster: Poster, tile: Tile) -> Tile {
