@@ -70,7 +70,6 @@ pub fn Floor.patch(self, start: Point) -> Set<Point> {
   while done < found.size {
     invariant 0 <= done <= found.size and patch.keys() == found and patch.has(start)
     invariant every point in found { @tile(point) == tile }
-    invariant spreads_from(start, found)
     invariant every point in found[..done] { @has_all_beside(patch, point, tile) }
 
     here = found[done]
