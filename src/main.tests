@@ -3,7 +3,7 @@ import sockets { FakeSignals }
 import system { FakeDisk, FakeEnv, FakeLog, FakeStdin, FakeStdout }
 import unix { FakeTerminal }
 import ./geometry { Point }
-import ./samples { crowded_tower, example_plan, sketch }
+import ./samples { crowded_tower, equipped_court, example_plan, sketch }
 
 with Env = FakeEnv { vars: Map(), arguments: ["house"] },
   Fs, Disk, FileInfo, FileControl = FakeDisk.new(),
@@ -135,6 +135,19 @@ test "a name that's moved on the page is saved where it was typed" {
 fn pieces(document: Str) -> List<List<Text>> {
   document.split_text("<svg viewBox")
     .map(page => page.split_in(ascii_set("<M'")).map(piece => "{piece}").sorted())
+}
+
+test "equipment and its posters are the same after quitting and opening the plan again" {
+  run_as_written()
+  Fs.files["house/plan.json"] = copy example_plan
+  Stdin.after(1s, "hhhhkieLLLhKieLlJjiaHHHHHHhJjjifPq")
+  expect main() == 0 and load("house").app.building == equipped_court()
+  printed = io.read_text("house/posters.html")
+  expect printed.contains("First aid kit: 17 m away, in Playroom.")
+
+  io.remove("house/posters.html")
+  Stdin.after(1s, "Pq")
+  expect main() == 0 and io.read_text("house/posters.html") == printed
 }
 
 // Keys that hang or take down a poster, wall one in, add or remove a floor, undo, redo or print.

@@ -471,6 +471,10 @@ test "so does one with any names, typed anywhere, at any scale" (seed: u64, x: i
 
 test "so does one with any equipment, at any scale" (seed: u64, x: i8, y: i8, is_shrunk: Bool) {
   var building = with_equipment(with_names(random_building(seed), seed, 12), seed, 3)
+  if seed % 2 == 0 {
+    (building.emergency_number, building.assembly_point) = ("112", "the gate")
+  }
+
   for edit frozen in building.floors {
     if is_shrunk {
       frozen.edit_value(floor => floor.paint([(Point { x, y }, :wall)]))

@@ -257,6 +257,24 @@ test "a preview shows the equipment, its key and its sentences, beside all the d
   expect not play(">\r", equipped_court()).1.contains("Extinguisher")
 }
 
+test "a preview's directions give up no room to the other words" {
+  var building = sketch(["A.*|###", "A.B|###", "C.B|###", "C.D|###", "E.D|###", "E..|###"])
+  plain = play(">>>>>pj\r", building).1
+  building = Building {
+    ..building,
+    emergency_number: "1 ".repeat(30),
+    assembly_point: "x ".repeat(30),
+  }
+
+  screen = play(">>>>>iehiallifhpj\r", building).1
+  expect screen.contains("First aid kit: 1 m away.") and plain.contains("No second route")
+  for row, line in plain.lines() {
+    words = line.char_list().last_items(35)
+    expect words.all(char => char is ' ' | '│')
+      or screen.lines()[row].char_list().last_items(35) == words
+  }
+}
+
 test "every preview says whom to call and where to meet" {
   typed = "mn112\rmathe linden tree <by the gate>\r\r{"l".repeat(each(0..7))}"
   screen = play(typed, equipped_court()).1
