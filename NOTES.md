@@ -1,7 +1,7 @@
 # Notes
 
 ## Open questions
-None.
+- Should a sign that isn't on its own square, such as YOU ARE HERE, give way to equipment? The ticket places symbols after those signs, but one of them could then hide the end of a symbol's line, against rule 15. So today it takes the nearest place that hides no equipment's square, if there is one.
 
 ## Rules that must always hold
 1. No route uses an elevator.
@@ -32,20 +32,22 @@ None.
 - A room is floor that can be crossed without a door or stairs. A place with no way out is shaded too. Doors aren't shaded.
 - A copied floor has its exits walled up, and no room names, posters or equipment. It's called Floor N on top, or Basement N below, with the number after the highest that's in use.
 - A poster or a room's name goes when the wall or the floor that it's on is redrawn as something else.
-- A square of floor or stairs holds at most one extinguisher, fire alarm or first aid kit, which goes when the square becomes anything else. A saved plan with equipment elsewhere is refused. Equipment changes no route.
+- A square of floor or stairs holds at most one extinguisher, fire alarm or first aid kit, which goes when the square becomes anything else. A saved plan with equipment elsewhere, or twice on one square, is refused. Equipment changes no route.
 - Equipment is in reach if I can walk there and back by the routes' rules, with no flight and without stepping on an exit. The way back may differ. Its distance is the shortest such walk there.
 - A poster names the nearest of each kind that's in reach, rounded up to whole metres, with its room or staircase. A tie goes to the square that's highest on the page, and then leftmost.
-- The emergency number and the assembly point have up to 60 characters each. Every poster prints those that are set, even one with no route. Plans shrink to make room, and directions don't.
-- While the longest walk to an extinguisher is set, each room with none in reach, or with a square whose nearest is beyond it, is a problem. These come after the rooms that are too far from an exit, and shade nothing. That limit and the two texts start blank.
+- The emergency number and the assembly point have up to 60 characters each, counted as a person sees them. A saved plan with more is refused. Every poster prints those that are set, even one with no route. Plans shrink to make room, and directions don't.
+- While the longest walk to an extinguisher is set, each room with none in reach, or with a square whose nearest is beyond it, is a problem. These come after the rooms that are too far from an exit, and shade nothing. Enter goes to the room's worst square, or to its first if it has none in reach. That limit and the two texts start blank.
 - A staircase has one landing on each floor that it's on. A poster counts for the nearest staircase that opens onto its room, directly or through a door.
 - A poster also shows each other floor where one of its routes takes a step, even if it only crosses the stairs, turned the same way.
 - A sign that would hide something moves aside, and a thin line joins it to what it names. It may still cover a wall, or a door that no route uses.
 - The plan of the reader's floor has a symbol for all its equipment, in reach or not, and the key has just those kinds. Symbols are upright, at least 5 mm across, and differ in black and white. They're signs, placed after the others.
 - No sign spills onto another plan. A plan with no room for all its signs leaves out the letters of staircases that no route uses, and then any sign that still has no place. `P` says how many posters lack a sign.
-- No arrowhead is printed on a one-way door.
+- A symbol that moves aside has a dot at the end of its line, and covers no exit and no other equipment's place. If some have to be left out, it's those that would have to move, the furthest from the reader first.
+- An arrowhead that would be on a one-way door moves back along its line, or is left out. The door's own arrow is printed over the route.
 - On the page, a room's name stays where it was typed if it's clear there, and otherwise moves to the nearest clear place in its room. Clear means off the routes, the exits, the reader's mark, the signs, their lines and the other names. Signs are placed first. The screen and plan.json keep each name where it was typed.
 - A name that doesn't fit in its room goes in a white box, with a thin line to a dot in the room. The box is beside the drawing if there's a place nearby, and may otherwise cover walls and other rooms. Only on a crowded plan do such lines cross or pass behind other names, and only on a full one does a box cover stairs or a door.
 - A name is wrapped only at spaces, and never shrunk. It's left out only if its plan has no clear place for it.
+- On the screen, a room's name is cut short rather than hide equipment.
 - A poster with one route says so. One with none is still printed, and says not to put it up.
 - Only one editor can have a folder open. If the plan can't be saved at the end, it's printed on the terminal instead. Undo lasts until the program ends.
 - The screen names the latest copy of another program's plan.json until the program ends. One change gets one copy, however often the save after it has to be tried again. If the disk fails just as a copy is finished, it's made again, so there may be two.

@@ -20,10 +20,11 @@ The screen shows both routes from the cursor. Rooms with one way out are filled 
 | Space, move, one of those | fill a rectangle |
 | `o` | a door that opens only along its arrow. Again turns it |
 | `s`, a letter | stairs, which lead to the same letter directly above and below |
+| `i`, then `e` `a` `f` | an extinguisher (`FE`), a fire alarm (`AL`) or a first aid kit (`++`), on floor or stairs. The same again removes it |
 | `<` `>` | go to the floor below or above |
 | `a` `b` `X` | copy this floor to the top or the bottom, or remove it |
-| `n`, `m` | name the room; set the limit, the scale and other names |
-| `c` | list the problems, including landings with no poster |
+| `n`, `m` | name the room; set the limits, the scale, other names, the emergency number and the assembly point |
+| `c` | list the problems, including landings with no poster, and rooms that are short of an extinguisher |
 | `p`, an arrow | hang or take down a poster on that wall, for a reader at the cursor |
 | Enter, `P` | look at the posters, print them |
 | `u` `U` `?` `q` | undo, redo, help, quit |
@@ -36,13 +37,21 @@ That draws a hall, an exit, two staircases, a floor above and a poster there, an
 
 [NOTES.md](NOTES.md) says what counts as a second route, and how distances are measured. The program doesn't know your fire code.
 
-## When a poster is hard to read
-Everything shrinks to fit one A4 page, with no warning, so look at each page before you put it up. Watch for these:
+## Equipment, whom to call and where to meet
+A poster's plan of its own floor has a symbol for all the equipment there. Its words name the nearest of each kind that the reader can walk to and come back from on that floor, as in "Extinguisher: 15 m away, in Kitchen." Every poster prints the emergency number and the assembly point, once they're set.
 
-- **A route that changes stairs often.** Its directions are 4 mm high with one or two runs of stairs, 2.5 mm with four and 1.5 mm with seven. Each floor that it crosses also adds a plan, which makes the other floors' plans smaller. With dozens of them, one plan's signs can spill onto the next.
+Set the longest walk to an extinguisher, and `c` lists each room that has none in reach or is further than that from one. To clear any of those three settings, enter nothing. Ctrl-U empties a field.
+
+The preview shows as much of the floor around the reader as fits the terminal, so distant equipment may be out of view. Equipment on the reader's own square is under their mark there.
+
+## When a poster is hard to read
+Everything shrinks to fit one A4 page. `P` says how many posters had no room for a sign, but gives no other warning, so look at each page before you put it up. Watch for these:
+
+- **A route that changes stairs often.** Its directions are 4 mm high with one or two runs of stairs, 2.5 mm with four and 1.5 mm with seven. Each floor that it crosses also adds a plan, which makes the other floors' plans smaller. With dozens of them, some signs are left out, beginning with the letters of staircases that no route uses.
 - **A long floor.** On a plan 100 squares long, a square is under 2 mm wide, and the reader's mark hides an exit that's next to it, though not its sign. Drawing with larger squares helps.
 - **Many small rooms with names.** Names don't shrink, so they're set aside, and can cover much of the plan. Once it's full, the rest are left out. Short names help.
-- **A long name for the building or a floor,** which shrinks its whole line.
+- **Equipment that's close together, or next to the reader.** A symbol is 6 mm across, so it moves aside, with a thin line to a dot on its square. The reader's mark, an arrowhead or a staircase's letter can cover that dot.
+- **A long name for the building or a floor,** which shrinks its whole line. So does a long name for a room with equipment. A long number or assembly point shrinks too, or takes two lines.
 
 ## The turn on a poster
 Each route's directions begin with a turn, on the printed page and in the preview. Follow the route's line from the reader's mark:
@@ -68,14 +77,15 @@ The proofs hold for every drawing. They say what an answer is, and not that the 
 **The editor**
 - Every square of floor is counted as having the ways out that it really has. A place is counted as beyond the limit just when no walk out is within it.
 - Those counts, the routes from the cursor and the posters that `P` lays out are always for the drawing as it is now.
-- Every poster's reader stands on floor, with a wall straight ahead.
+- Every poster's reader stands on floor, with a wall straight ahead. Equipment is only ever on floor or stairs, and redrawing removes it just where its square becomes something else.
 
 **Posters**
 - Each poster gets one sheet, with the routes from where its reader stands.
-- A sheet has a plan of the reader's floor, and of each other floor where a route takes a step. Each plan has all of that floor's squares and no others, with up straight ahead of the reader and right on their right. One-way doors turn with it.
+- A sheet has a plan of the reader's floor, and of each other floor where a route takes a step. Each plan has all of that floor's squares and no others, with up straight ahead of the reader and right on their right. One-way doors and equipment turn with it.
 - A plan's lines are just the parts of the routes on that floor, turned the same way, each marked as first or second like its route's length and directions.
 - A route's directions begin with one of the three turns. They name a side only if the route's first sideways step is to that side, and say "Turn around." only if it starts straight back from the wall.
-- A sign is never placed on an earlier sign of its plan, or on anything in its plan's list of what to keep in sight. Making that list is only tested.
+- The equipment that a sheet names is on the reader's floor, and they can walk there and back with no flight and without stepping on an exit. Its distance is the shortest such walk there. Each kind that has one in reach is named, and none of that kind in reach is nearer. Ties, and putting it into words, are only tested.
+- The search for a sign's place stays inside its plan's bounds, and off the earlier signs and everything in its plan's list of what to keep in sight. It gives up only if there's no such place that's also clear of what it was asked to avoid. Making those bounds and lists is only tested.
 - The search for somewhere to move a room's name finds every place that's inside its bounds and clear of its list, and no other. Making those bounds and lists, measuring a name and choosing among the places are only tested.
 
 **Saving**
@@ -88,14 +98,15 @@ The proofs hold for every drawing. They say what an answer is, and not that the 
 ## What's only tested
 The proofs stop at what a sheet or the screen has to show. Drawing it is only tested.
 
-- **The printed page.** Tests read `posters.html` back and compare it with the drawing: each plan's squares, stair letters and room names, the reader's mark, each route's lines, color, dashes and arrowheads, and every sentence. They check that each sign points to what it names, and hides no route, exit, mark or other sign. They check that each room's name is in its room or has a line into it, is clear of all those and of other names, and is left out only from a full plan. They do that for the example, and for a poster on every wall of random buildings, at many scales.
+- **The printed page.** Tests read `posters.html` back and compare it with the drawing: each plan's squares, stair letters and room names, the reader's mark, each route's lines, color, dashes and arrowheads, and every sentence. They check that each sign points to what it names, and hides no route, exit, mark or other sign on any plan of the page, and that no arrowhead is on a one-way door. They check each symbol's picture, size and place, and the key. They check that each room's name is in its room or has a line into it, is clear of all those and of other names, and is left out only from a full plan. They do that for the example, and for a poster on every wall of random buildings, at many scales.
+- **Crowded pages.** Which signs are left out, and that `P` counts those posters. That the longest number and assembly point overlap nothing, and leave the directions as they were.
 - **The words.** Whether a route that starts back from the wall gets a side or "Turn around.", the sentences after the first, the rounding of lengths, which landing a poster is on, and the numbers of new floors.
-- **The screen.** Its marks, shading, routes and preview are compared with a few fixed pictures. The list of problems is compared with each room's routes in random buildings.
+- **The screen.** Its marks, shading, routes and preview are compared with a few fixed pictures. The list of problems is compared with each room's routes in random buildings, and with a slow model of the walks to extinguishers.
 - **Keeping the drawing.** That a whole plan reads back the same, that each change is saved soon and at the end, that a second editor is kept out, and that a kill, a power cut or a failing disk leaves the old drawing or the new one. That another program's plan survives those too, and that its copies are numbered and named.
 - That after `P`, `posters.html` has the drawing's posters, or is gone if it has none.
 - That a route carries straight on where nothing else decides.
 - The keys, undo, and a tower of 20 floors in the built program.
 
-The routes are also compared with an exhaustive search on random buildings, which checks the definitions that the proofs use.
+The routes, and what's in reach, are also compared with an exhaustive search on random buildings, which checks the definitions that the proofs use.
 
 No test opens a browser. So how it breaks `posters.html` into pages isn't tested, nor whether small print can be read. Names are measured for a wide font, DejaVu Sans, and only roughly outside ASCII.
