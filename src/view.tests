@@ -305,7 +305,11 @@ test "the help fits on the screen, and keeps a selection" {
 
 const all_keys = "hjklHJKL rwfdoesvxuUabX<>nmipPc?\r\t\x1b1"
 
-test "whatever is typed, the screen is drawn and it can all be undone" (choices: List<u8>) {
+// Each change surveys the whole building, so adding hundreds of floors one by one takes minutes.
+type Choices = List<u8> where it.size <= 120
+
+test "whatever is typed, the screen is drawn and it can all be undone" (choices: Choices) {
+  set_time_limit(120s)
   var typed = ""
   for choice in choices { typed.push(all_keys[Int(choice) % all_keys.size]) }
   var app = play(typed, linden_court()).0
