@@ -1,7 +1,7 @@
 # Notes
 
 ## Open questions
-- Should a sign that isn't on its own square, such as YOU ARE HERE, give way to equipment? The ticket places symbols after those signs, but one of them could then hide the end of a symbol's line, against rule 15. So today it takes the nearest place that hides no equipment's square, if there is one.
+- What should a poster say when a route leaves by the door that it hangs on? The ticket doesn't say, and none of the three turns is true there: "Turn around." would break rule 9. So today that route begins "Go through the door ahead."
 
 ## Rules that must always hold
 1. No route uses an elevator.
@@ -12,13 +12,15 @@
 6. A room is marked as having one way out just when it has no two separate routes, and a place is shaded just when its shortest walk out is over the limit.
 7. My drawing isn't lost, and a plan that can't be read isn't overwritten.
 8. A poster never says to turn to one side when its line first goes to the other.
-9. A poster says "Turn around." only when its line starts straight back from the wall.
+9. A poster says "Turn around." only when its line starts straight back from the wall or door that it hangs on.
 10. No sign hides a route, an exit, the reader's mark or another sign, anywhere on its page.
 11. Of routes that are as short, I'm given the one that gets me off my floor soonest.
 12. A plan.json that another program wrote isn't overwritten until a copy of it is kept.
 13. No room's name is printed straight on a wall, or under or over a route or a sign.
 14. A poster's words never send me to equipment that I can't walk to, and come back from, on that floor.
 15. Each symbol marks its equipment's true place on the turned plan.
+16. Whatever I redraw, every poster's reader stands on floor and faces a wall or a door.
+17. Hanging a poster changes no door and no route.
 
 ## Other rules
 - Two routes may share a door, a corridor or an exit. A flat with one door onto a corridor with two staircases has two ways out, even if both lead to one exit.
@@ -31,7 +33,9 @@
 - Exit squares that touch are one exit. An exit may be on any floor, and a route may go up.
 - A room is floor that can be crossed without a door or stairs. A place with no way out is shaded too. Doors aren't shaded.
 - A copied floor has its exits walled up, and no room names, posters or equipment. It's called Floor N on top, or Basement N below, with the number after the highest that's in use.
-- A poster or a room's name goes when the wall or the floor that it's on is redrawn as something else.
+- A poster hangs on a wall, or on any side of a plain or one-way door. It stays up when that square is redrawn as another of those, and goes when it becomes anything else, or when its reader's square stops being floor. A saved plan with a poster that faces anything else is refused.
+- On floor beside an exit, stairs or an elevator, `p` waits for its arrow even if no poster could hang there, so that it can say why. In the open, or off the floor, it refuses at once.
+- A room's name goes when the floor that it's on is redrawn as something else.
 - A square of floor or stairs holds at most one extinguisher, fire alarm or first aid kit, which goes when the square becomes anything else. A saved plan with equipment elsewhere, or twice on one square, is refused. Equipment changes no route.
 - Equipment is in reach if I can walk there and back by the routes' rules, with no flight and without stepping on an exit. The way back may differ. Its distance is the shortest such walk there.
 - A poster names the nearest of each kind that's in reach, rounded up to whole metres, with its room or staircase. A tie goes to the square that's highest on the page, and then leftmost.
@@ -39,7 +43,8 @@
 - While the longest walk to an extinguisher is set, each room with none in reach, or with a square whose nearest is beyond it, is a problem. These come after the rooms that are too far from an exit, and shade nothing. Enter goes to the room's worst square, or to its first if it has none in reach. That limit and the two texts start blank.
 - A staircase has one landing on each floor that it's on. A poster counts for the nearest staircase that opens onto its room, directly or through a door.
 - A poster also shows each other floor where one of its routes takes a step, even if it only crosses the stairs, turned the same way.
-- A sign that would hide something moves aside, and a thin line joins it to what it names. It may still cover a wall, or a door that no route uses.
+- A sign that would hide something moves aside, and a thin line joins it to what it names. It may still cover a wall, or a door that no route uses, but not the door that its poster hangs on.
+- A sign that has to move keeps off equipment's squares if it can.
 - The plan of the reader's floor has a symbol for all its equipment, in reach or not, and the key has just those kinds. Symbols are upright, at least 5 mm across, and differ in black and white. They're signs, placed after the others.
 - No sign spills onto another plan. A plan with no room for all its signs leaves out the letters of staircases that no route uses, and then any sign that still has no place. `P` says how many posters lack a sign.
 - A symbol that moves aside has a dot at the end of its line, and covers no exit and no other equipment's place. If some have to be left out, it's those that would have to move, the furthest from the reader first.
