@@ -12,7 +12,8 @@ const max_steps_back = 2
 pub fn describe(building: Building, route: Route, poster: Poster) -> List<Text> {
   proved require rules.is_escape_from_poster(building, poster, route.spots)
 
-  // The first sentence is a turn, and never sends the reader away from the route's line.
+  // The first sentence says which way to set off, and never sends the reader away from the route's
+  // line.
   claim result.size > 0 and rules.is_true_turn(result[0], route.spots, poster.facing)
 
   var sentences: List<Text> = [first_turn(building, route, poster)], done = 0
@@ -34,12 +35,14 @@ fn describe_leg(building: Building, leg: [Move], end: Spot) -> Text {
   }
 }
 
-// Follows the line from the reader's mark to its first step to one side. Only a short way back
-// from the wall, on plain floor, may come before that.
+// Unless the line leaves by the poster's own door, this follows it from the reader's mark to its
+// first step to one side. Only a short way back from the poster, on plain floor, may come before
+// that.
 fn first_turn(building: Building, route: Route, poster: Poster) -> Text {
   proved require rules.is_escape_from_poster(building, poster, route.spots)
   claim rules.is_true_turn(result, route.spots, poster.facing)
 
+  if route.spots[1].point == poster.ahead() { return "Go through the door ahead." }
   for spot in route.spots[1..].first_items(max_steps_back + 1) {
     to_right = page_point(poster, spot.point).x
     if to_right < 0 { return "Turn left." }

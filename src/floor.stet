@@ -22,10 +22,10 @@ pub table Equipment | title: Str {
   first_aid_kit     | "First aid kit"
 }
 
-// The reader stands on a square of floor, and faces the wall that the poster hangs on.
+// The reader stands on a square of floor, and faces the wall or door that the poster hangs on.
 pub data Poster { reader: Point, facing: Direction }
 
-pub fn Poster.wall(self) -> Point { @reader.step(@facing) }
+pub fn Poster.ahead(self) -> Point { @reader.step(@facing) }
 
 pub type Floor {
   pub name: Text,
@@ -36,15 +36,15 @@ pub type Floor {
   pub readonly posters: List<Poster> = [],
   pub readonly equipment: Map<Point, Equipment> = Map(),
 }
-  // Whatever is redrawn, a poster's reader stands on floor, with a wall straight ahead.
-  claim every poster in @posters { hangs_on_wall(@tiles, poster) }
+  // Whatever is redrawn, a poster's reader stands on floor, with a wall or a door straight ahead.
+  claim every poster in @posters { hangs_on_wall_or_door(@tiles, poster) }
 
   // Equipment is only ever on floor or stairs.
   claim every point, _ in @equipment { @tiles.get(point) is some(:floor | :stairs(_)) }
 
-spec fn hangs_on_wall(tiles: Map<Point, Tile>, poster: Poster) -> Bool {
+spec fn hangs_on_wall_or_door(tiles: Map<Point, Tile>, poster: Poster) -> Bool {
   tiles.get(poster.reader) == :floor and any point, tile in tiles {
-    tile == :wall
+    tile is :wall | :door | :one_way_door(_)
       and point.x == poster.reader.x + poster.facing.dx
       and point.y == poster.reader.y + poster.facing.dy
   }
@@ -110,7 +110,7 @@ pub spec fn spreads_from(start: Point, points: [Point]) -> Bool {
   }
 }
 
-// Names, posters and equipment go when the floor or the wall that they're on does.
+// Names, posters and equipment go when their squares become something that can't hold them.
 pub fn Floor.paint(edit self, squares: [(Point, Tile)]) {
   claim @name == old @name
   claim every point: Point {
@@ -167,7 +167,7 @@ pub fn Floor.draw_room(edit self, area: Area) {
 }
 
 pub fn Floor.can_hang(self, poster: Poster) -> Bool {
-  @tile(poster.reader) is :floor and @tile(poster.wall()) is :wall
+  @tile(poster.reader) is :floor and @tile(poster.ahead()) is :wall | :door | :one_way_door(_)
 }
 
 pub fn Floor.hang(edit self, poster: Poster) {

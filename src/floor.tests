@@ -29,15 +29,30 @@ test "stairs that touch share a letter" {
   expect floor.tile(at(each(1, 2, 3), 1)) == :stairs('C')
 }
 
-test "a poster needs a wall, and floor in front of it" {
+test "a poster needs a wall or a door, and floor in front of it" {
   var floor = one_room()
   poster = Poster { reader: at(2, 1), facing: :north }
   expect not floor.can_hang(Poster { ..poster, facing: :south })
   floor.hang(poster)
   floor.fill(square(3, 0), :door)
   expect floor.posters == [poster]
-  floor.fill(square(2, each(0, 1)), :door)
+  floor.fill(square(2, 1), :door)
   expect floor.posters.is_empty()
+}
+
+fn any_wall_or_door() -> Tile {
+  each([Tile.wall, :door] + Direction.all.map(way => Tile.one_way_door(way)))
+}
+
+test "a poster stays up while its square is a wall or a door, and goes when it's anything else" {
+  var floor = one_room()
+  poster = Poster { reader: at(2, 1), facing: :north }
+  floor.fill(square(2, 0), any_wall_or_door())
+  floor.hang(poster)
+  floor.fill(square(2, 0), any_wall_or_door())
+  expect floor.posters == [poster]
+  floor.fill(square(2, 0), each(Tile.outside, :floor, :stairs('A'), :elevator, :exit))
+  expect floor.posters.is_empty() and not floor.can_hang(poster)
 }
 
 test "a name goes with its square of floor" {

@@ -25,7 +25,7 @@ pub fn draw(edit frame: Frame, app: App) {
 
 fn square(app: App, point: Point) -> Run {
   spot = Spot { ..app.cursor, point }
-  if app.floor().posters.first_where(poster => poster.wall() == point) is some(poster) {
+  if app.floor().posters.first_where(poster => poster.ahead() == point) is some(poster) {
     return glyphs.of_poster(poster.facing)
   }
 

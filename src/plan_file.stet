@@ -148,7 +148,11 @@ fn decode_floor(saved: SavedFloor) -> Floor {
   for entry in saved.posters {
     poster = Poster { reader: Point { x: entry.x, y: entry.y }, facing: entry.facing }
     if not floor.can_hang(poster) {
-      fail invalid(floor, poster.reader, "a poster's reader isn't in a room, facing a wall")
+      fail invalid(
+        floor,
+        poster.reader,
+        "a poster's reader isn't in a room, facing a wall or a door",
+      )
     }
 
     floor.hang(poster)

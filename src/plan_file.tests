@@ -40,7 +40,17 @@ test "a plan that can't be right is refused, with the place" {
   expect refusal(`{"name":"G","rows":["#"],"rooms":[{"x":0,"y":0,"name":"Hall"}]}`)
     == "G, x 0, y 0: a name isn't in a room"
   expect refusal(`{"name":"G","rows":[".#"],"posters":[{"x":0,"y":0,"facing":"west"}]}`)
-    == "G, x 0, y 0: a poster's reader isn't in a room, facing a wall"
+    == "G, x 0, y 0: a poster's reader isn't in a room, facing a wall or a door"
+}
+
+fn refusal_of_poster(row: Str) -> Text {
+  refusal(`{"name":"G","rows":["` + row + `"],"posters":[{"x":0,"y":0,"facing":"east"}]}`)
+}
+
+test "a poster is refused unless its reader is on floor, facing a wall or a door" {
+  expect refusal_of_poster(each(".#", ".+", ".^", ".>", ".v", ".<")) == "accepted"
+  expect refusal_of_poster(each(".*", ".A", ".%", "..", ". ", "++", "A+"))
+    == "G, x 0, y 0: a poster's reader isn't in a room, facing a wall or a door"
 }
 
 test "equipment is refused off floor and stairs, or twice on one square" {

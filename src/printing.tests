@@ -264,6 +264,10 @@ fn words_for(building: Building, title: Str, spots: [Spot]) -> List<Text> {
 
 // The README's rule for the first sentence.
 fn turn_for(building: Building, poster: Poster, spots: [Spot]) -> Text {
+  if spots[1].point == meant(poster, Point { x: 0, y: -1 }) {
+    return "1. Go through the door ahead."
+  }
+
   for back in 0..=2 {
     if spots[back].point != meant(poster, Point { x: 0, y: back }) { break }
     if building.tile(spots[back]) is not :floor { break }
@@ -422,7 +426,7 @@ test "the example's posters show the drawing as their readers see it" {
   expect_true_posters(linden_court())
 }
 
-test "so does a poster on any wall of any building" (seed: u64) {
+test "so does a poster on any wall or door of any building" (seed: u64) {
   expect_true_posters(with_every_poster(random_building(seed)))
 }
 

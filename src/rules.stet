@@ -105,13 +105,15 @@ pub spec fn is_route(building: Building, start: Spot, route: Route) -> Bool {
     and route.steps_before_flight == steps_before_flight(route.spots)
 }
 
-// The escape starts where the poster's reader stands, which is on floor with a wall straight ahead.
+// The escape starts where the poster's reader stands, which is on floor, facing a wall or a door.
 pub spec fn is_escape_from_poster(building: Building, poster: Poster, spots: [Spot]) -> Bool {
   spots.size > 0
     and spots[0].point == poster.reader
     and is_escape(building, spots[0], spots)
     and building.tile(spots[0]) is :floor
-    and building.tile(Spot { level: spots[0].level, point: poster.wall() }) is :wall
+    and building.tile(Spot { level: spots[0].level, point: poster.ahead() }) is :wall
+      | :door
+      | :one_way_door(_)
 }
 
 pub spec fn share_no_staircase(building: Building, first: [Spot], second: [Spot]) -> Bool {
@@ -293,7 +295,14 @@ spec fn starts_straight_back(spots: [Spot], facing: Direction) -> Bool {
   spots.size > 1 and heads(spots[1], spots[0], facing)
 }
 
+spec fn starts_straight_ahead(spots: [Spot], facing: Direction) -> Bool {
+  spots.size > 1 and heads(spots[0], spots[1], facing)
+}
+
+// A reader whose line starts straight ahead isn't told to turn at all, and nobody else is sent
+// ahead.
 pub spec fn is_true_turn(sentence: Str, spots: [Spot], facing: Direction) -> Bool {
+  if starts_straight_ahead(spots, facing) { return sentence == "Go through the door ahead." }
   match sentence {
     "Turn left." => first_goes_to(:left, spots, facing)
     "Turn right." => first_goes_to(:right, spots, facing)

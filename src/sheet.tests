@@ -96,6 +96,17 @@ test "stepping back into a door, stairs or an exit is turning around" {
   expect openings_facing_north("#|.|*", at(0, 1)) == ["1 m: Turn around."]
 }
 
+test "a route that leaves by the poster's own door says so, wherever it goes from there" {
+  expect openings_facing_north(each("*|+|."[..], "*|^|.", " |+*|."), at(0, 2))
+    == ["2 m: Go through the door ahead."]
+  expect openings_facing_north("*|+|.|.|.|*", at(0, 2))
+    == ["2 m: Go through the door ahead.", "3 m: Turn around."]
+}
+
+test "a poster on the locked side of a door sends nobody through it" {
+  expect openings_facing_north("*|{each("v", "<", ">")}|...*", at(0, 2)) == ["3 m: Turn right."]
+}
+
 test "the example's cellar poster sends its reader up" {
   var router = Router.new(linden_court())
   sheets = all(edit router)
@@ -107,6 +118,7 @@ test "the example's cellar poster sends its reader up" {
 // ahead.
 fn turn_on_plan(plan: Plan, rank: Rank) -> Text {
   line = plan.stretches.first_where(stretch => stretch.rank == rank) else panic("it has no line")
+  if line.points[1] == at(0, -1) { return "Go through the door ahead." }
   for steps_back in 0..=2 {
     way_back = List.filled_by(steps_back + 1, y => at(0, y))
     if way_back.any(point => plan.floor.tile(point) != :floor) { continue }
@@ -154,7 +166,9 @@ test "the routes on a poster start at its mark, and keep the rules on its own pl
     poster = Poster { reader, facing }
     if not building.floors[level].can_hang(poster) { continue }
     sheet = Sheet.new(edit router, level, poster)
-    expect sheet.here.floor.tile(at(0, -1)) == :wall
+    expect sheet.here.floor.tile(at(0, -1))
+      == page_tile(poster, building.floors[level].tile(reader.step(facing)))
+    expect sheet.here.floor.tile(at(0, -1)) is :wall | :door | :one_way_door(_)
 
     var stairs_taken_by = Map<Letter, Rank>(), finished = Set<Rank>()
     for plan in [sheet.here] + sheet.onward {

@@ -166,7 +166,7 @@ const corridor_keys = "rLjjrkehh"
 test "a poster is hung on the wall that the reader faces, and taken down the same way" {
   expect screen_after("{corridor_keys}pj").contains("██████P↓████")
   expect screen_after("{corridor_keys}pl").contains("There's no wall there")
-  expect screen_after("{corridor_keys}pjjd").contains("That took down 1 poster")
+  expect screen_after("{corridor_keys}pjjf").contains("That took down 1 poster")
   expect drawn("{corridor_keys}pjpj") == drawn(corridor_keys)
   expect screen_after("p").contains("next to a wall") and screen_after("\r").contains("no posters")
 }
