@@ -26,7 +26,7 @@ pub fn draw(edit frame: Frame, app: App) {
 fn square(app: App, point: Point) -> Run {
   spot = Spot { ..app.cursor, point }
   if app.floor().posters.first_where(poster => poster.ahead() == point) is some(poster) {
-    return glyphs.of_poster(poster.facing)
+    return glyphs.of_poster(app.building.tile(spot), poster.facing)
   }
 
   if app.floor().equipment.get(point) is some(kind) { return glyphs.of_equipment(kind) }

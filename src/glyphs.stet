@@ -52,8 +52,16 @@ pub fn of_equipment(kind: Equipment) -> Run {
 
 pub const reader_style = Style { color: :red, reverse: true, bold: true }
 
-// The arrow is the way that its reader faces.
-pub fn of_poster(facing: Direction) -> Run { Run { text: "P{arrow(facing)}", style: reader_style } }
+// On a wall, the P is followed by the way that its reader faces. A door keeps its own left half and
+// its color, so an arrow before the P is the way that the door opens.
+pub fn of_poster(tile: Tile, facing: Direction) -> Run {
+  on_door = Style { ..reader_style, background: :yellow }
+  match tile {
+    :door => Run { text: "[P", style: on_door }
+    :one_way_door(way) => Run { text: "{arrow(way)}P", style: on_door }
+    else => Run { text: "P{arrow(facing)}", style: reader_style }
+  }
+}
 
 pub fn route_style(rank: Rank) -> Style {
   Style { color: if rank is :first { :green } else { :numbered(33) }, bold: true }

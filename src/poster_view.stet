@@ -34,7 +34,8 @@ fn draw(edit frame: Frame, plan: Plan) {
   window.put_names(edit frame, plan.floor, plan.stretches)
   window.put_routes(edit frame, plan.floor, plan.stretches)
   window.put_equipment(edit frame, plan.floor)
-  window.put(edit frame, reader.step(:north), glyphs.of_poster(:north))
+  ahead = reader.step(:north)
+  window.put(edit frame, ahead, glyphs.of_poster(plan.floor.tile(ahead), :north))
   window.put(edit frame, reader, reader_mark)
 }
 

@@ -1,6 +1,6 @@
 // A Session runs the view with no terminal.
 import ./app { Field }
-import ./building { Building }
+import ./building { Building, Spot }
 import ./samples { block, equipped_court, linden_court, sketch, spot }
 
 const escape_key = "\x1b"
@@ -169,6 +169,62 @@ test "a poster is hung on the wall that the reader faces, and taken down the sam
   expect screen_after("{corridor_keys}pjjf").contains("That took down 1 poster")
   expect drawn("{corridor_keys}pjpj") == drawn(corridor_keys)
   expect screen_after("p").contains("next to a wall") and screen_after("\r").contains("no posters")
+}
+
+test "a door with a poster still shows that it's a door, and which way it opens" {
+  (door, from_south, from_north) = each(
+    ("+"[..], "[P"[..], "[P"[..]),
+    ("^", "↑P", "↓P"),
+    ("v", "↓P", "↑P"),
+    (">", "→P", "←P"),
+    ("<", "←P", "→P"),
+  )
+  building = sketch(["...|#{door}#|..."])
+  expect play(each("jpk", "kpj", "jpkk", "jpkkkpj"), building).1.contains("██{from_south}██")
+
+  // A preview turns the door with the rest of the plan.
+  expect play("jpk\r", building).1.contains("██{from_south}██")
+  expect play("kpj\r", building).1.contains("██{from_north}██")
+}
+
+test "a preview says to go through the poster's door, if its route does" {
+  expect play("jpk\r", sketch(["#*#|#+#|#.#"])).1.contains("Go through the door ahead.")
+}
+
+// The heading of each route on the poster whose reader stands here, in the example.
+fn headings_at(typed: Str, reader: Spot) -> List<Text> {
+  var app = play(typed, linden_court()).0
+  app.sheets()
+    .filter(sheet => sheet.reader == reader)
+    .flat_map(sheet => sheet.instructions.map(route => route.heading()))
+}
+
+test "a poster on the locked side of a one-way door leaves it open from the other" {
+  typed = "{keys_to(30, 6)}pk"
+  expect play(typed, linden_court()).1.contains("██↓P██")
+  expect headings_at(typed, spot(1, 30, 6)) == ["First route, 4 m", "Second route, 21 m"]
+  expect headings_at(typed, spot(2, 32, 7)) == ["First route, 19 m", "Second route, 70 m"]
+}
+
+test "a poster on a door counts for its landing" {
+  bare = ">{keys_to(3, 8)}pj"
+  expect play(bare, linden_court()).1.contains("· 21 problems")
+  expect play("{bare}c{"\x1b[B".repeat(20)}", linden_court()).1
+    .contains("Floor 1: The landing of stair A has no poster")
+  expect play("{bare}lllpj", linden_court()).1.contains("· 20 problems")
+}
+
+test "a poster stays up as its wall is redrawn as doors and back, and goes when it's floor" {
+  to_wall = keys_to(28, 5)
+  typed = "{to_wall}{each("d", "do", "dow", "dfu")}"
+  expect headings_at(typed, spot(1, 28, 6)) == ["First route, 6 m", "Second route, 19 m"]
+  expect not play(typed, linden_court()).1.contains("took down")
+
+  (app, screen) = play("{to_wall}df", linden_court())
+  expect screen.contains("That took down 1 poster. Press u to undo.")
+    and app.floor().posters.size == 1
+  expect play("{to_wall}dfu", linden_court()).0.building
+    == play("{to_wall}d", linden_court()).0.building
 }
 
 test "posters on opposite walls are turned opposite ways" {
