@@ -15,7 +15,7 @@ pub type Mode =
   | choosing_equipment
   | listing_findings(selected: Size)
   | choosing_field
-  | choosing_wall
+  | choosing_facing
   | reading_help
   | previewing(sheets: Frozen<List<Sheet>>, shown: Size)
   | typing(Field, Text)
@@ -302,19 +302,21 @@ pub fn App.toggle_equipment(edit self, kind: Equipment) {
   }
 }
 
+// Even beside just an exit, stairs or an elevator this waits for the arrow, which would otherwise
+// move the cursor and clear the reason why nothing was hung.
 pub fn App.start_poster(edit self) {
-  if not Direction.all.any(facing => @floor().can_hang(Poster { reader: @cursor.point, facing })) {
-    return @notice.add("Move to where the reader stands: on floor, next to a wall.")
+  faces_something =
+    @cursor.point.neighbors().any(next => @floor().tile(next) is not :floor | :outside)
+  if @building.tile(@cursor) is not :floor or not faces_something {
+    return @notice.add(where_to_stand)
   }
 
-  @mode = :choosing_wall
+  @mode = :choosing_facing
 }
 
 pub fn App.toggle_poster(edit self, facing: Direction) {
   poster = Poster { reader: @cursor.point, facing }
-  if not @floor().can_hang(poster) {
-    return @notice.add("There's no wall there. Try another arrow, or Esc.")
-  }
+  if not @floor().can_hang(poster) { return @refuse_poster(poster) }
 
   if @floor().posters.has(poster) {
     @change_floor((edit floor) => floor.take_down(poster))
@@ -324,6 +326,23 @@ pub fn App.toggle_poster(edit self, facing: Direction) {
     @notice.add("The poster is up. Press Enter to see it.")
   }
 }
+
+fn App.refuse_poster(edit self, poster: Poster) {
+  if @floor().tile(poster.ahead()) is :floor | :outside {
+    @notice.add("There's no wall or door there. ")
+  } else {
+    @notice.add("Exits, stairs and elevators can't hold a poster. ")
+  }
+
+  if Direction.all.any(facing => @floor().can_hang(Poster { ..poster, facing })) {
+    @notice.add("Try another arrow, or Esc.")
+  } else {
+    @notice.add(where_to_stand)
+    @mode = :drawing
+  }
+}
+
+const where_to_stand = "Move to where the reader stands: on floor, next to a wall or a door."
 
 // Opens the posters at the one that's nearest the cursor.
 pub fn App.preview(edit self) {
@@ -342,7 +361,7 @@ pub fn App.sheets(edit self) -> List<Sheet> {
   sheet.all(edit @router)
 }
 
-pub const no_posters = "There are no posters yet. Move next to a wall, and press p."
+pub const no_posters = "There are no posters yet. Move next to a wall or a door, and press p."
 
 pub fn describe_copy(name: Str) -> Text {
   "plan.json was changed by another program. Its version is in {name}."

@@ -8,7 +8,7 @@ pub fn show(edit app: App) {
     :choosing_field => field_menu(edit app)
     :typing(field, typed) => field_input(edit app, field, typed)
     :reading_help => help(edit app)
-    :drawing | :choosing_letter | :choosing_equipment | :choosing_wall | :previewing(_, _) => {}
+    :drawing | :choosing_letter | :choosing_equipment | :choosing_facing | :previewing(_, _) => {}
   }
 }
 
@@ -90,8 +90,9 @@ const help_text = """
 
   A one-way door lets people through only along its arrow. Stairs lead
   to stairs with the same letter directly above or below. To hang a
-  poster, stand where its reader will. To remove equipment, place the
-  same kind again. The plan is saved as you go.
+  poster on a wall (P↑) or a door ([P, or →P if it's one-way), stand
+  where its reader will. To remove equipment, place the same kind
+  again. The plan is saved as you go.
   """
 
 fn help(edit app: App) {

@@ -28,7 +28,7 @@ pub fn press(edit app: App, key: Key) {
     :drawing => draw(edit app, key)
     :choosing_letter => choose_letter(edit app, key)
     :choosing_equipment => choose_equipment(edit app, key)
-    :choosing_wall => if movement(key) is some((facing, _)) { app.toggle_poster(facing) }
+    :choosing_facing => if movement(key) is some((facing, _)) { app.toggle_poster(facing) }
     :previewing(sheets, shown) => if movement(key) is some((way, _)) {
       app.mode = :previewing(sheets, (shown + way.dx + way.dy).floor_mod(sheets.value.size))
     } else if key is :enter {

@@ -332,7 +332,7 @@ test "P removes the old posters once the last one has been taken down" with scen
     editor.type_text("P")
     expect becomes_true(1s, () => read_file("house/posters.html") is none)
     expect becomes_true(1s, () => screen(editor).contains("posters.html was removed"))
-    press(editor, "P", "There are no posters yet. Move next to a wall, and press p.")
+    press(editor, "P", "There are no posters yet. Move next to a wall or a door, and press p.")
   })
 }
 

@@ -132,8 +132,8 @@ fn question(app: App) -> Text? {
     return "Press e for an extinguisher, a for an alarm or f for first aid. Esc cancels."
   }
 
-  if app.mode is :choosing_wall {
-    return "Press the arrow toward the wall, to hang a poster or take it down."
+  if app.mode is :choosing_facing {
+    return "Press the arrow toward the wall or door, to hang a poster or take it down."
   }
 
   if app.corner is none { return none }

@@ -165,10 +165,31 @@ const corridor_keys = "rLjjrkehh"
 
 test "a poster is hung on the wall that the reader faces, and taken down the same way" {
   expect screen_after("{corridor_keys}pj").contains("██████P↓████")
-  expect screen_after("{corridor_keys}pl").contains("There's no wall there")
+  expect screen_after("{corridor_keys}pl").contains("There's no wall or door there")
   expect screen_after("{corridor_keys}pjjf").contains("That took down 1 poster")
   expect drawn("{corridor_keys}pjpj") == drawn(corridor_keys)
-  expect screen_after("p").contains("next to a wall") and screen_after("\r").contains("no posters")
+  expect screen_after("{corridor_keys}p").contains("toward the wall or door")
+  expect screen_after(each("p", "\r")).contains("next to a wall or a door")
+  expect screen_after("\r").contains("no posters")
+}
+
+test "an exit, stairs or an elevator holds no poster, and the screen says why" {
+  why = "Exits, stairs and elevators can't hold a poster."
+  (app, screen) = play("{keys_to(32, 7)}p\x1b[C", linden_court())
+  expect app.building == linden_court() and app.cursor == spot(1, 32, 7) and app.mode == :drawing
+  expect screen.contains("{why} Move to where")
+
+  // Where another arrow would do, it waits for that.
+  building = sketch(["###|..{each("*", "A", "%")}|..."])
+  expect play("pl", building).1.contains("{why} Try another arrow, or Esc.")
+  expect play("plk", building).0.floor().posters.map(poster => poster.facing) == [:north]
+}
+
+test "no poster is hung from a door, from stairs or from the middle of a room" {
+  typed = "{each(keys_to(10, 5), keys_to(2, 4), keys_to(10, 7))}p"
+  (app, screen) = play(typed, linden_court())
+  expect app.mode == :drawing and screen.contains("on floor, next to a wall or a door")
+  expect play("{typed}{each("h", "j", "k", "l")}", linden_court()).0.building == linden_court()
 }
 
 test "a door with a poster still shows that it's a door, and which way it opens" {
@@ -356,6 +377,7 @@ test "a preview says so if there's one way out, or none" {
 test "the help fits on the screen, and keeps a selection" {
   expect screen_after("?")
     .contains(each("take down a poster", "f  ++ first aid kit", "whom to call", "saved as you go."))
+  expect screen_after("?").contains(each("or a door ([P, or →P if it's one-way)", "close"))
   expect drawn(" l?d{escape_key}w") == drawn(" lw")
 }
 
