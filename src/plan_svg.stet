@@ -371,7 +371,8 @@ fn signs(plan: Plan, mark: Int, has_reader: Bool, used: [Letter]) -> List<Sign> 
   all
 }
 
-// The reader's mark, the routes with their arrowheads, and the middle of each square of an exit.
+// The reader's mark, the door that the poster hangs on, the routes with their arrowheads, and the
+// middle of each square of an exit.
 fn kept_in_sight(plan: Plan, mark: Int, has_reader: Bool) -> List<Area> {
   var areas = plan.floor.tiles.filter_map((point, tile) => {
     if tile is :exit { Area.between(center(point), center(point)).grown(mark) } else { none }
@@ -385,6 +386,11 @@ fn kept_in_sight(plan: Plan, mark: Int, has_reader: Bool) -> List<Area> {
   }
 
   if has_reader { areas.push(Area.between(reader, reader).grown(mark * 7 / 2)) }
+  ahead = Point { x: 0, y: -1 }
+  if has_reader and plan.floor.tile(ahead) is :door | :one_way_door(_) {
+    areas.push(covered_by(Area.at(ahead)))
+  }
+
   areas
 }
 

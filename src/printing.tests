@@ -83,7 +83,8 @@ fn expect_room_for_plans(page: Page) {
   }
 }
 
-// What a reader needs to see on a plan, apart from its signs: their mark, the routes and the exits.
+// What a reader needs to see on a plan, apart from its signs: their mark, the routes, the exits and
+// the door that the poster hangs on.
 fn vital_areas(page: Page, plan: PrintedPlan) -> List<Area> {
   var areas = plan.marks().map(mark => {
     (x, y, radius) = (mark.number("cx"), mark.number("cy"), mark.number("r"))
@@ -98,6 +99,12 @@ fn vital_areas(page: Page, plan: PrintedPlan) -> List<Area> {
   for square, tile in page.squares(plan) {
     if tile is :exit {
       areas.push(Area.between(middle_of(square), middle_of(square)))
+    }
+
+    if tile is :door | :one_way_door(_)
+        and square == Point { x: 0, y: -1 }
+        and not plan.marks().is_empty() {
+      areas.push(Area.at(middle_of(square)).grown(499))
     }
   }
 
@@ -540,6 +547,21 @@ test "the words YOU ARE HERE don't hide the exit or the staircase that a route l
   [(here, _)] = plan.boxes().filter(((_, words)) => words == "YOU ARE HERE") else panic("it's once")
   expect plan.boxes().any(((_, words)) => words == goal)
   expect plan.boxes().all(((box, words)) => words != goal or are_apart(box, here))
+}
+
+test "nor does any sign hide the door that a poster hangs on" {
+  var building = linden_court()
+  for edit frozen in building.floors {
+    frozen.edit_value(
+      floor => for reader in floor.tiles.keys() {
+        for facing in Direction.all.filter(way => floor.tile(reader.step(way)) is not :wall) {
+          if floor.can_hang(Poster { reader, facing }) { floor.hang(Poster { reader, facing }) }
+        }
+      }
+    )
+  }
+
+  for page in pages_of(building) { expect_signs_hide_nothing(page) }
 }
 
 test "a floor has a plan if the directions say to follow the line across its stairs" {
