@@ -3,7 +3,7 @@ import sockets { FakeSignals }
 import system { FakeDisk, FakeEnv, FakeLog, FakeStdin, FakeStdout }
 import unix { FakeTerminal }
 import ./geometry { Point }
-import ./samples { crowded_tower, equipped_court, example_plan, sketch }
+import ./samples { crowded_tower, equipped_court, example_plan, linden_court, sketch }
 
 with Env = FakeEnv { vars: Map(), arguments: ["house"] },
   Fs, Disk, FileInfo, FileControl = FakeDisk.new(),
@@ -150,8 +150,37 @@ test "equipment and its posters are the same after quitting and opening the plan
   expect main() == 0 and io.read_text("house/posters.html") == printed
 }
 
-// Keys that hang or take down a poster, wall one in, add or remove a floor, undo, redo or print.
-const poster_keys: List<Text> = ["pk", "pj", "l", "h", "w", "a", "X", "u", "U", "P"]
+test "a poster on a door is there after quitting, and the same keys take it down" {
+  run_as_written()
+  Fs.files["house/plan.json"] = copy example_plan
+  on_boiler_door = "<hkp\x1b[A"
+  Stdin.after(1s, "{on_boiler_door}Pq")
+  expect main() == 0
+  printed = io.read_text("house/posters.html")
+  expect printed.count("ESCAPE PLAN") == 8 and printed.contains("First route, 52 m")
+
+  io.remove("house/posters.html")
+  Stdin.after(1s, "Pq")
+  expect main() == 0 and io.read_text("house/posters.html") == printed
+  Stdin.after(1s, "{on_boiler_door}q")
+  expect main() == 0 and Fs.files["house/plan.json"] == example_plan
+}
+
+test "a plan with a poster that faces an exit is refused, and left alone" {
+  // Ground floor's poster at (1, 7) moves to (32, 7), and faces east.
+  saved = plan_file.encode(linden_court())
+  (before, some(after)) = saved.cut_text(`"x": 1,`) else panic("the poster is there")
+  (between, some(rest)) = after.cut_text("west") else panic("it faces west")
+  plan = "{before}\"x\": 32,{between}east{rest}"
+  Fs.files["house/plan.json"] = copy plan.bytes
+  Stdin.after(1s, "wq")
+  expect main() == 1 and Fs.files["house/plan.json"] == plan
+  expect Log.lines.any(line => line.contains("Ground floor, x 32, y 7: a poster's reader"))
+}
+
+// Keys that hang or take down a poster, wall one in, draw a door, add or remove a floor, undo, redo
+// or print.
+const poster_keys: List<Text> = ["pk", "pj", "l", "h", "w", "d", "a", "X", "u", "U", "P"]
 
 type Choices = List<u8> where it.size <= 60
 

@@ -16,7 +16,8 @@ def floor(level):
     corridor = "#" + "." * 99 + "#"
     middle = corridor.replace("#", "*") if level == 0 else corridor
     rows = [wall, *[north] * 17, doors, corridor, middle, corridor, doors, *[south] * 17, wall]
-    posters = [{"x": room * 5 + 3, "y": 19, "facing": "north"} for room in STAIRS]
+    # Stair A's poster is on its door, and the others are on the wall beside theirs.
+    posters = [{"x": room * 5 + 3 if room else 2, "y": 19, "facing": "north"} for room in STAIRS]
     rooms = [{"x": room * 5 + 2, "y": 30, "name": f"Flat {room}"} for room in range(20)]
     rooms += [
         {"x": room * 5 + 1, "y": 1, "name": f"Storeroom {room}"}
@@ -79,6 +80,7 @@ texts = [" ".join(ElementTree.fromstring(page).itertext()) for page in pages]
 assert len(texts) == FLOORS * 4 and all("YOU ARE HERE" in text for text in texts)
 assert all("No second route" in text for text in texts[:4])
 assert all("Second route" in text for text in texts[4:])
+assert all("Go through the door ahead." in text for text in texts[4::4])
 for words in ["Call 112", "Meet at: gate", "m away, in Flat", "m away, on stair A."]:
     assert all(words in text for text in texts)
 for page, text in zip(pages, texts):
