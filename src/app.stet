@@ -315,6 +315,8 @@ pub fn App.start_poster(edit self) {
 }
 
 pub fn App.toggle_poster(edit self, facing: Direction) {
+  claim every spot: Spot { @building.tile(spot) == (old @building).tile(spot) }
+
   poster = Poster { reader: @cursor.point, facing }
   if not @floor().can_hang(poster) { return @refuse_poster(poster) }
 

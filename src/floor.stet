@@ -121,6 +121,11 @@ pub fn Floor.paint(edit self, squares: [(Point, Tile)]) {
     }
   }
 
+  // A poster stays up just if it still has floor to be read from, and a wall or a door to hang on.
+  claim every poster: Poster {
+    @posters.has(poster) == ((old @posters).has(poster) and hangs_on_wall_or_door(@tiles, poster))
+  }
+
   claim every point: Point {
     @equipment.get(point)
       == if @tile(point) is :floor | :stairs(_) { (old @equipment).get(point) } else { none }
@@ -172,6 +177,9 @@ pub fn Floor.can_hang(self, poster: Poster) -> Bool {
 
 pub fn Floor.hang(edit self, poster: Poster) {
   require @can_hang(poster)
+
+  // Routes go by the squares, so a poster can't change one, or the door that it's on.
+  claim identical(@tiles, old @tiles)
 
   @posters.push_unique(poster)
 }
