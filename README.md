@@ -25,7 +25,7 @@ The screen shows both routes from the cursor. Rooms with one way out are filled 
 | `a` `b` `X` | copy this floor to the top or the bottom, or remove it |
 | `n`, `m` | name the room; set the limits, the scale, other names, the emergency number and the assembly point |
 | `c` | list the problems, including landings with no poster, and rooms that are short of an extinguisher |
-| `p`, an arrow | hang or take down a poster on that wall, for a reader at the cursor |
+| `p`, an arrow | hang or take down a poster on that wall or door, for a reader at the cursor |
 | Enter, `P` | look at the posters, print them |
 | `u` `U` `?` `q` | undo, redo, help, quit |
 
@@ -36,6 +36,11 @@ To try it from nothing, run `tmp/main tmp/house` and type these, leaving out the
 That draws a hall, an exit, two staircases, a floor above and a poster there, and prints it.
 
 [NOTES.md](NOTES.md) says what counts as a second route, and how distances are measured. The program doesn't know your fire code.
+
+## Posters on doors
+A poster can hang on a wall, or on either side of a plain or one-way door, but not on an exit, stairs or an elevator. Its reader stands on floor. It stays up if you redraw its wall as a door, or its door as a wall or another door.
+
+On the screen, a poster on a wall is `P↑`, with the way that its reader faces. On a door it's `[P`, and on a one-way door `↓P`, with the way that the door opens. Those two don't show which side it's on, but the preview does.
 
 ## Equipment, whom to call and where to meet
 A poster's plan of its own floor has a symbol for all the equipment there. Its words name the nearest of each kind that the reader can walk to and come back from on that floor, as in "Extinguisher: 15 m away, in Kitchen." Every poster prints the emergency number and the assembly point, once they're set.
@@ -48,16 +53,17 @@ The preview shows as much of the floor around the reader as fits the terminal, s
 Everything shrinks to fit one A4 page. `P` says how many posters had no room for a sign, but gives no other warning, so look at each page before you put it up. Watch for these:
 
 - **A route that changes stairs often.** Its directions are 4 mm high with one or two runs of stairs, 2.5 mm with four and 1.5 mm with seven. Each floor that it crosses also adds a plan, which makes the other floors' plans smaller. With dozens of them, some signs are left out, beginning with the letters of staircases that no route uses.
-- **A long floor.** On a plan 100 squares long, a square is under 2 mm wide, and the reader's mark hides an exit that's next to it, though not its sign. Drawing with larger squares helps.
+- **A long floor.** On a plan 100 squares long, a square is under 2 mm wide, and the reader's mark hides the poster's own door, or an exit that's next to it, though not the exit's sign. Drawing with larger squares helps.
 - **Many small rooms with names.** Names don't shrink, so they're set aside, and can cover much of the plan. Once it's full, the rest are left out. Short names help.
 - **Equipment that's close together, or next to the reader.** A symbol is 6 mm across, so it moves aside, with a thin line to a dot on its square. The reader's mark, an arrowhead or a staircase's letter can cover that dot.
 - **A long name for the building or a floor,** which shrinks its whole line. So does a long name for a room with equipment. A long number or assembly point shrinks too, or takes two lines.
 
 ## The turn on a poster
-Each route's directions begin with a turn, on the printed page and in the preview. Follow the route's line from the reader's mark:
+Each route's directions begin with which way to set off, on the printed page and in the preview. Follow the route's line from the reader's mark:
 
+- If its first step is into the door that the poster hangs on, the sentence is "Go through the door ahead."
 - If its first step is to the left or the right, the sentence is "Turn left." or "Turn right.", wherever the line goes afterwards.
-- If it first takes one or two steps back from the wall, both onto plain floor, and then a step to one side, the sentence names that side.
+- If it first takes one or two steps back from the poster, both onto plain floor, and then a step to one side, the sentence names that side.
 - Otherwise it's "Turn around." That covers three or more steps back, and stepping back into a door, stairs or an exit.
 
 Only the first turn is put into words. After that, the reader follows the line.
@@ -77,13 +83,15 @@ The proofs hold for every drawing. They say what an answer is, and not that the 
 **The editor**
 - Every square of floor is counted as having the ways out that it really has. A place is counted as beyond the limit just when no walk out is within it.
 - Those counts, the routes from the cursor and the posters that `P` lays out are always for the drawing as it is now.
-- Every poster's reader stands on floor, with a wall straight ahead. Equipment is only ever on floor or stairs, and redrawing removes it just where its square becomes something else.
+- Every poster's reader stands on floor, with a wall or a door straight ahead, and painting squares takes down just the posters for which that stops being so.
+- Hanging a poster or taking it down changes no square. That the routes stay the very same is only tested.
+- Equipment is only ever on floor or stairs, and redrawing removes it just where its square becomes something else.
 
 **Posters**
 - Each poster gets one sheet, with the routes from where its reader stands.
 - A sheet has a plan of the reader's floor, and of each other floor where a route takes a step. Each plan has all of that floor's squares and no others, with up straight ahead of the reader and right on their right. One-way doors and equipment turn with it.
 - A plan's lines are just the parts of the routes on that floor, turned the same way, each marked as first or second like its route's length and directions.
-- A route's directions begin with one of the three turns. They name a side only if the route's first sideways step is to that side, and say "Turn around." only if it starts straight back from the wall.
+- A route's directions begin "Go through the door ahead." just when it starts straight ahead, and otherwise with one of the three turns. They name a side only if the route's first sideways step is to that side, and say "Turn around." only if it starts straight back from the poster.
 - The equipment that a sheet names is on the reader's floor, and they can walk there and back with no flight and without stepping on an exit. Its distance is the shortest such walk there. Each kind that has one in reach is named, and none of that kind in reach is nearer. Ties, and putting it into words, are only tested.
 - The search for a sign's place stays inside its plan's bounds, and off the earlier signs and everything in its plan's list of what to keep in sight. It gives up only if there's no such place that's also clear of what it was asked to avoid. Making those bounds and lists is only tested.
 - The search for somewhere to move a room's name finds every place that's inside its bounds and clear of its list, and no other. Making those bounds and lists, measuring a name and choosing among the places are only tested.
@@ -98,9 +106,9 @@ The proofs hold for every drawing. They say what an answer is, and not that the 
 ## What's only tested
 The proofs stop at what a sheet or the screen has to show. Drawing it is only tested.
 
-- **The printed page.** Tests read `posters.html` back and compare it with the drawing: each plan's squares, stair letters and room names, the reader's mark, each route's lines, color, dashes and arrowheads, and every sentence. They check that each sign points to what it names, and hides no route, exit, mark or other sign on any plan of the page, and that no arrowhead is on a one-way door. They check each symbol's picture, size and place, and the key. They check that each room's name is in its room or has a line into it, is clear of all those and of other names, and is left out only from a full plan. They do that for the example, and for a poster on every wall of random buildings, at many scales.
+- **The printed page.** Tests read `posters.html` back and compare it with the drawing: each plan's squares, stair letters and room names, the reader's mark, each route's lines, color, dashes and arrowheads, and every sentence. They check that each sign points to what it names, and hides no route, exit, mark or other sign on any plan of the page, nor the poster's own door, and that no arrowhead is on a one-way door. They check each symbol's picture, size and place, and the key. They check that each room's name is in its room or has a line into it, is clear of all those and of other names, and is left out only from a full plan. They do that for the example, and for a poster on every wall and door of random buildings, at many scales.
 - **Crowded pages.** Which signs are left out, and that `P` counts those posters. That the longest number and assembly point overlap nothing, and leave the directions as they were.
-- **The words.** Whether a route that starts back from the wall gets a side or "Turn around.", the sentences after the first, the rounding of lengths, which landing a poster is on, and the numbers of new floors.
+- **The words.** Whether a route that starts back from the poster gets a side or "Turn around.", the sentences after the first, the rounding of lengths, which landing a poster is on, and the numbers of new floors.
 - **The screen.** Its marks, shading, routes and preview are compared with a few fixed pictures. The list of problems is compared with each room's routes in random buildings, and with a slow model of the walks to extinguishers.
 - **Keeping the drawing.** That a whole plan reads back the same, that each change is saved soon and at the end, that a second editor is kept out, and that a kill, a power cut or a failing disk leaves the old drawing or the new one. That another program's plan survives those too, and that its copies are numbered and named.
 - That after `P`, `posters.html` has the drawing's posters, or is gone if it has none.
