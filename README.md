@@ -69,43 +69,41 @@ Each route's directions begin with which way to set off, on the printed page and
 Only the first turn is put into words. After that, the reader follows the line.
 
 ## What's proved
-The proofs hold for every drawing. They say what an answer is, and not that the program never crashes or hangs before it has one. They use the definitions in `src/rules.stet` and `src/poster_rules.stet`, and trust a few small helpers, such as the one that looks up a square.
+The proofs hold for every drawing. They cover what the program works out for the screen or a poster to show. Drawing that, on the screen or the page, is only tested. Nor do they say that the program never crashes or hangs. Their definitions are in `src/rules.stet` and `src/poster_rules.stet`, and they trust a few small helpers, such as the one that looks up a square.
 
 **Routes**
-- Every route starts where it was asked to, goes one square or one flight at a time, stays out of walls, and ends at the first exit that it steps on.
+- Every route starts at the cursor or the poster's reader, goes one square or one flight at a time, stays out of walls, and ends at the first exit that it steps on.
 - No route enters an elevator, or passes a one-way door except along its arrow.
-- A second route never steps on a staircase that the first one steps on. From a place that needs no stairs, they end at different exits. From any other place they may share an exit, and any two may share a door or a corridor.
-- A place gets no route only if no walk leads out, and just one only if it has no two separate ones.
-- A lone route is the shortest. Of two, the first is the shortest that leaves a second, and the second is the shortest that's left.
-- Of all the choices with those lengths, a lone or first route takes the fewest steps before its first flight, or before its exit if it has no flight. The second takes the fewest that this leaves.
+- A second route never steps on stairs with a letter that the first one steps on. That stairs which touch get the same letter is only tested. Two routes may share a door or a corridor, or any part of a stairwell that you draw as floor.
+- From a place that needs no stairs, the two routes end at different exits. From any other place they may share one.
+- A place gets no route only if no walk leads out. It gets just one only if it has no two that keep those rules.
+- A lone route is the shortest. Of two, the first is the shortest that leaves a second, so it may not be the shortest of all. The second is the shortest that's left.
+- Where routes are as short, you get the one with the fewest steps to its first flight, or to its exit if it has no flight. The first route gets that choice before the second.
 - A route's length is the sum of its steps and its flights.
 
 **The editor**
-- Every square of floor is counted as having the ways out that it really has. A place is counted as beyond the limit just when no walk out is within it.
+- Every square of floor is rightly counted as having no way out, one or two. A place counts as beyond the limit just when no walk out is within it. The list of problems that `c` shows is only tested.
 - Those counts, the routes from the cursor and the posters that `P` lays out are always for the drawing as it is now.
-- Every poster's reader stands on floor, with a wall or a door straight ahead, and painting squares takes down just the posters for which that stops being so.
+- Every poster's reader stands on floor, with a wall or a door straight ahead. Redrawing squares takes a poster down just when that stops being so.
 - Hanging a poster or taking it down changes no square. That the routes stay the very same is only tested.
-- Equipment is only ever on floor or stairs, and redrawing removes it just where its square becomes something else.
+- Equipment is only ever on floor or stairs, and redrawing removes it just when its square becomes something else.
 
 **Posters**
-- Each poster gets one sheet, with the routes from where its reader stands.
-- A sheet has a plan of the reader's floor, and of each other floor where a route takes a step. Each plan has all of that floor's squares and no others, with up straight ahead of the reader and right on their right. One-way doors and equipment turn with it.
-- A plan's lines are just the parts of the routes on that floor, turned the same way, each marked as first or second like its route's length and directions.
-- A route's directions begin "Go through the door ahead." just when it starts straight ahead, and otherwise with one of the three turns. They name a side only if the route's first sideways step is to that side, and say "Turn around." only if it starts straight back from the poster.
-- The equipment that a sheet names is on the reader's floor, and they can walk there and back with no flight and without stepping on an exit. Its distance is the shortest such walk there. Each kind that has one in reach is named, and none of that kind in reach is nearer. Ties, and putting it into words, are only tested.
-- The search for a sign's place stays inside its plan's bounds, and off the earlier signs and everything in its plan's list of what to keep in sight. It gives up only if there's no such place that's also clear of what it was asked to avoid. Making those bounds and lists is only tested.
-- The search for somewhere to move a room's name finds every place that's inside its bounds and clear of its list, and no other. Making those bounds and lists, measuring a name and choosing among the places are only tested.
+- Each poster is laid out once, with the routes from where its reader stands.
+- It has a plan of the reader's floor, and of each other floor where a route takes a step. Each plan has all of that floor's squares and no others. Up is straight ahead of the reader, and right is their right. One-way doors and equipment turn with the plan.
+- A plan's lines are just the parts of the routes on that floor, turned the same way. The first route's line, length and directions are never mixed up with the second's.
+- A route's directions begin "Go through the door ahead." just when it starts straight ahead. Otherwise they begin with a turn: left or right only if its first sideways step is to that side, and "Turn around." only if it starts straight back from the poster. The later sentences, which name the stairs and the floors, are only tested.
+- For each kind of equipment, a poster picks the nearest that its reader can walk to and come back from, if there is one. That walk takes no flight and steps on no exit, and the distance is the shortest such walk there. Ties, and the sentence that's printed, are only tested.
+- That signs and rooms' names hide nothing on the page is only tested. Just the search for a free place is proved: given a plan's edges and a list of things to keep clear of, it stays inside the edges and off those things, and gives up only if there's no such place.
 
 **Saving**
 - No file is written or removed until the folder is locked, and the plan has been read or found to be missing.
-- Each save reads the file first. It writes only if that's missing, holds what the editor last read, wrote or tried to write, or has just been copied to a new file. The files' names are only tested.
+- Each save first reads the file that it's about to replace. If that holds anything but what the editor last read, wrote or tried to write, it isn't replaced until a copy is kept. A change between that read and the write can still be lost. The files' names are only tested.
 - `P` removes a file only if the drawing has no posters.
-- Every change marks the drawing as needing a save, and a save that fails leaves it marked.
-- Each kind of square is saved as a symbol that reads back as the same kind.
+- Every change marks the drawing as needing a save, and a save that fails leaves it marked. That the save is then made is only tested.
+- Each kind of square is saved as a symbol that reads back as the same kind. That a whole plan reads back the same is only tested.
 
 ## What's only tested
-The proofs stop at what a sheet or the screen has to show. Drawing it is only tested.
-
 - **The printed page.** Tests read `posters.html` back and compare it with the drawing: each plan's squares, stair letters and room names, the reader's mark, each route's lines, color, dashes and arrowheads, and every sentence. They check that each sign points to what it names, and hides no route, exit, mark or other sign on any plan of the page, nor the poster's own door, and that no arrowhead is on a one-way door. They check each symbol's picture, size and place, and the key. They check that each room's name is in its room or has a line into it, is clear of all those and of other names, and is left out only from a full plan. They do that for the example, and for a poster on every wall and door of random buildings, at many scales.
 - **Crowded pages.** Which signs are left out, and that `P` counts those posters. That the longest number and assembly point overlap nothing, and leave the directions as they were.
 - **The words.** Whether a route that starts back from the poster gets a side or "Turn around.", the sentences after the first, the rounding of lengths, which landing a poster is on, and the numbers of new floors.
