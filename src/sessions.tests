@@ -140,6 +140,50 @@ test "a plan that another program wrote stays if there's nothing to save" with s
   })
 }
 
+fn remove_plan() {
+  main_host().edit_disk(disk => _ = disk.files.swap_remove("house/plan.json"))
+}
+
+fn has_three_walls() -> Bool { [0, 1, 2].all(east => saved_tile(east) == :wall) }
+
+fn example_with_three_walls() -> HostProcess {
+  editor = open_example()
+  editor.type_text("wlwlw")
+  _ = tasks.sleep(1s)
+  expect has_three_walls()
+  editor
+}
+
+test "quitting saves the drawing again if the old plan was put back" with scenarios {
+  scenarios.run(main.main, autostart: false, () => {
+    editor = example_with_three_walls()
+    write_file("house/plan.json", example_plan)
+    editor.type_text("q")
+    expect editor.wait_for_exit(1s) == 0 and has_three_walls()
+    expect copies().size == 1 and copies()["plan-other-1.json"] == example_plan
+    expect screen(editor).contains("plan-other-1.json")
+  })
+}
+
+test "quitting makes no copy of a plan that was removed, or that nothing touched" with scenarios {
+  scenarios.run(main.main, autostart: false, () => {
+    editor = example_with_three_walls()
+    if each(true, false) { remove_plan() }
+    editor.type_text("q")
+    expect editor.wait_for_exit(1s) == 0 and has_three_walls() and copies().is_empty()
+  })
+}
+
+test "a plan that was removed stays away if nothing was edited" with scenarios {
+  scenarios.run(main.main, autostart: false, () => {
+    editor = open_example()
+    remove_plan()
+    editor.type_text("lq")
+    expect editor.wait_for_exit(1s) == 0
+    expect read_file("house/plan.json") is none and copies().is_empty()
+  })
+}
+
 test "a plan that's replaced by a file that can't be read is left alone" with scenarios {
   scenarios.run(main.main, autostart: false, () => {
     editor = open_example()
@@ -217,7 +261,7 @@ test "whatever happens to the plan and the disk, nobody's work is lost" (events:
           )
           write_file("house/plan.json", theirs[theirs.size - 1])
         }
-        :remove_plan => main_host().edit_disk(disk => _ = disk.files.swap_remove("house/plan.json"))
+        :remove_plan => remove_plan()
         :fill_disk => main_host().edit_disk(disk => disk.free_bytes = 0)
         :free_disk => main_host().edit_disk(disk => disk.free_bytes = 1_000_000)
         :fail_once(after) => main_host().edit_disk(disk => disk.failing_calls = [after])
@@ -275,7 +319,7 @@ test "a copy takes the lowest number that's free, and is made once however long 
 test "a plan that has gone missing is saved again with no copy" with scenarios {
   scenarios.run(main.main, autostart: false, () => {
     editor = open_example()
-    main_host().edit_disk(disk => _ = disk.files.swap_remove("house/plan.json"))
+    remove_plan()
     editor.type_text("dq")
     expect editor.wait_for_exit(1s) == 0 and saved_tile(0) == :door and copies().is_empty()
   })
