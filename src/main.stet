@@ -225,9 +225,24 @@ fn lock(folder: Path) -> io.Lock {
 }
 
 fn run(folder: Path) -> ui.Ending {
+  claim run_on_screen never called or finish called
+
   _lock = lock(folder)
   var state = load(folder)
   ending = run_on_screen(folder, edit state)
+  finish(folder, edit state)
+  ending
+}
+
+fn finish(folder: Path, edit state: State) {
+  // An edited drawing has just been found in the file, or written, or printed.
+  spec drawing = plan_file.encode((old state).app.building)
+  claim if (old state).app.revision > 0 {
+    (io.save never called and any io.read(_, _) returned found { found == drawing.bytes })
+      or any io.save(_, written) returned _ { written == drawing.bytes }
+      or any Console.print(printed) returned _ { printed == drawing }
+  }
+
   if not state.is_saved() {
     state.save(folder) catch e {
       Console.print(plan_file.encode(state.app.building))
@@ -237,7 +252,6 @@ fn run(folder: Path) -> ui.Ending {
   }
 
   name_copies(state.app)
-  ending
 }
 
 fn name_copies(editor: App) {

@@ -154,12 +154,12 @@ fn example_with_three_walls() -> HostProcess {
   editor
 }
 
-test "quitting saves the drawing again if the old plan was put back" with scenarios {
+test "any ending saves the drawing again if the old plan was put back" with scenarios {
   scenarios.run(main.main, autostart: false, () => {
     editor = example_with_three_walls()
     write_file("house/plan.json", example_plan)
-    editor.type_text("q")
-    expect editor.wait_for_exit(1s) == 0 and has_three_walls()
+    ending = each(Ending.all)
+    expect end(editor, ending) == ending.exit_code and has_three_walls()
     expect copies().size == 1 and copies()["plan-other-1.json"] == example_plan
     expect screen(editor).contains("plan-other-1.json")
   })
@@ -231,8 +231,31 @@ fn wait_until_between_saves() {
   }
 }
 
-test "whatever happens to the plan and the disk, nobody's work is lost" (events: List<Event>)
-    with scenarios {
+table Ending | exit_code: Int {
+  quit       | 0
+  ctrl_c     | 130
+  sighup     | 129
+  sigint     | 130
+  sigterm    | 143
+}
+
+fn end(editor: HostProcess, ending: Ending) -> Int? {
+  match ending {
+    :quit => editor.type_text("q")
+    :ctrl_c => editor.type_text("\x03")
+    :sighup => editor.signal(:hup)
+    :sigint => editor.signal(:int)
+    :sigterm => editor.signal(:term)
+  }
+
+  editor.wait_for_exit(5s)
+}
+
+test "whatever happens to the plan and the disk, and however it ends, nobody's work is lost" (
+  events: List<Event>,
+  has_last_edit: Bool,
+  ending: Ending,
+) with scenarios {
   sim.set_max_delay(0ms)  // Otherwise a save may have begun without yet touching the disk.
   scenarios.run(main.main, autostart: false, () => {
     editor = start_command("house", has_terminal: true)
@@ -270,12 +293,20 @@ test "whatever happens to the plan and the disk, nobody's work is lost" (events:
       wait_until_between_saves()
     }
 
-    editor.type_text("lwq")
-    exit_code = editor.wait_for_exit(5s)
-    row = "\"{"#".repeat(walls + 1)}\""
-    expect (exit_code == 0 and saved_row() == row)
-      or (exit_code == 1 and editor.terminal_output().contains(row))
-    expect exit_code == 0 or events.any(event => event is :fill_disk | :fail_once(_))
+    if has_last_edit {
+      editor.type_text("lw")
+      walls += 1
+      _ = tasks.sleep(1ms)  // Otherwise a signal could come before the keys.
+    }
+
+    exit_code = end(editor, ending)
+    row = "\"{"#".repeat(walls)}\""
+    if editor.terminal_output().contains(row) {
+      expect exit_code == if ending is :quit | :ctrl_c { 1 } else { ending.exit_code }
+      expect events.any(event => event is :fill_disk | :fail_once(_))
+    } else {
+      expect exit_code == ending.exit_code and saved_row() == row
+    }
 
     kept = copies().values()
     for text in theirs.filter(text => not withdrawn.has(text)) {
