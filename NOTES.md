@@ -10,7 +10,7 @@
 4. Up on a poster is straight ahead for its reader, and right on it is their right.
 5. A poster's routes start where its reader stands, and can be walked to an exit.
 6. A room is marked as having one way out just when it has no two separate routes, and a place is shaded just when its shortest walk out is over the limit.
-7. My drawing isn't lost, and a plan that can't be read isn't overwritten.
+7. Once I've edited, my drawing is in plan.json when the program ends, or else is printed on the terminal. A plan that can't be read isn't overwritten.
 8. A poster never says to turn to one side when its line first goes to the other.
 9. A poster says "Turn around." only when its line starts straight back from the wall or door that it hangs on.
 10. No sign hides a route, an exit, the reader's mark or another sign, anywhere on its page.
@@ -54,5 +54,5 @@
 - A name is wrapped only at spaces, and never shrunk. It's left out only if its plan has no clear place for it.
 - On the screen, a room's name is cut short rather than hide equipment.
 - A poster with one route says so. One with none is still printed, and says not to put it up.
-- Only one editor can have a folder open. If the plan can't be saved at the end, it's printed on the terminal instead. Undo lasts until the program ends.
+- Only one editor can have a folder open. An edit that's been undone still counts as an edit when the program ends. Undo lasts until the program ends.
 - The screen names the latest copy of another program's plan.json until the program ends. One change gets one copy, however often the save after it has to be tried again. If the disk fails just as a copy is finished, it's made again, so there may be two.

@@ -10,6 +10,8 @@ The argument is a folder for one building, which is made if it's missing. The dr
 
 If another program changes `plan.json` while the editor is open, the next save first keeps that version, byte for byte, as `plan-other-N.json`, with the lowest N from 1 that's free. The screen says so, and each copy is named again when you quit. If the file can't be read or copied, it's left alone, and the screen says NOT SAVED. A change that's made during the save itself, between its look at the file and its write, may be missed and overwritten.
 
+Once you've made an edit, the program looks at `plan.json` again as it ends, by `q`, Ctrl-C or a signal such as SIGTERM or SIGHUP. If that's missing or isn't your drawing, it saves in the same way, and if it can't, it prints the drawing on the terminal. If you've made no edit, it writes nothing.
+
 The screen shows both routes from the cursor. Rooms with one way out are filled with `1`, those with none with `!`, and places beyond your limit are shaded `░`.
 
 | Keys | What they do |
@@ -100,7 +102,8 @@ The proofs hold for every drawing. They cover what the program works out for the
 - No file is written or removed until the folder is locked, and the plan has been read or found to be missing.
 - Each save first reads the file that it's about to replace. If that holds anything but what the editor last read, wrote or tried to write, it isn't replaced until a copy is kept. A change between that read and the write can still be lost. The files' names are only tested.
 - `P` removes a file only if the drawing has no posters.
-- Every change marks the drawing as needing a save, and a save that fails leaves it marked. That the save is then made is only tested.
+- Every change marks the drawing as needing a save, and a save that fails leaves it marked. That the save is made soon is only tested.
+- After any edit, the program's last step finds the drawing in the file that it reads, or saves it, or prints it. That a signal lets it take that step is only tested.
 - Each kind of square is saved as a symbol that reads back as the same kind. That a whole plan reads back the same is only tested.
 
 ## What's only tested

@@ -82,6 +82,13 @@ fn load(folder: Path) -> State {
 
 fn State.is_saved(self) -> Bool { @saved_revision == @app.revision }
 
+// Another program may have replaced or removed plan.json since the last save.
+fn State.is_still_saved(self, folder: Path) -> Bool {
+  if not @is_saved() { return false }
+  found = read_plan(folder) catch _ { return false }  // The save that follows says what's wrong.
+  found is some(contents) and contents == plan_file.encode(@app.building).bytes
+}
+
 // There's nothing in the file, or nothing new, or a copy of it has just been kept.
 spec fn State.can_spare(self, file: List<u8>?) -> Bool {
   file is none
@@ -229,7 +236,11 @@ fn run(folder: Path) -> ui.Ending {
 
   _lock = lock(folder)
   var state = load(folder)
-  ending = run_on_screen(folder, edit state)
+  ending = run_on_screen(folder, edit state) catch failure {
+    finish(folder, edit state)
+    fail failure
+  }
+
   finish(folder, edit state)
   ending
 }
@@ -243,7 +254,7 @@ fn finish(folder: Path, edit state: State) {
       or any Console.print(printed) returned _ { printed == drawing }
   }
 
-  if not state.is_saved() {
+  if state.app.revision > 0 and not state.is_still_saved(folder) {
     state.save(folder) catch e {
       Console.print(plan_file.encode(state.app.building))
       name_copies(state.app)

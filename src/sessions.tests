@@ -174,6 +174,20 @@ test "quitting makes no copy of a plan that was removed, or that nothing touched
   })
 }
 
+test "quitting prints the drawing if what replaced it can't be read" with scenarios {
+  scenarios.run(main.main, autostart: false, () => {
+    editor = example_with_three_walls()
+    write_file("house/plan.json", "private list")
+    main_host().edit_disk(disk => with Fs, Disk, FileInfo, FileControl = edit disk {
+      file_details.chmod("house/plan.json", 0o200)
+    })
+
+    editor.type_text("q")
+    expect editor.wait_for_exit(1s) == 1 and read_file("house/plan.json") == "private list"
+    expect editor.terminal_output().contains(`"#...............###..............*"`)
+  })
+}
+
 test "a plan that was removed stays away if nothing was edited" with scenarios {
   scenarios.run(main.main, autostart: false, () => {
     editor = open_example()
