@@ -3,7 +3,7 @@ import sockets { FakeSignals }
 import system { FakeDisk, FakeEnv, FakeLog, FakeStdin, FakeStdout }
 import unix { FakeTerminal }
 import ./geometry { Point }
-import ./samples { crowded_tower, equipped_court, example_plan, linden_court, sketch }
+import ./samples { crowded_tower, cupboards, equipped_court, example_plan, linden_court, sketch }
 
 with Env = FakeEnv { vars: Map(), arguments: ["house"] },
   Fs, Disk, FileInfo, FileControl = FakeDisk.new(),
@@ -129,6 +129,14 @@ test "a name that's moved on the page is saved where it was typed" {
   Stdin.after(1s, "HJjjn\x15Playroom\rPq")
   expect main() == 0 and io.read_text("house/posters.html").contains("Playroom")
   expect load("house").app.building.floors[1].labels[Point { x: 11, y: 14 }] == "Playroom"
+}
+
+test "a name that's cut short on the screen is saved and printed whole" {
+  run_as_written()
+  Fs.files["house/plan.json"] = copy plan_file.encode(cupboards()).bytes
+  Stdin.after(1s, "jpkPq")
+  expect main() == 0 and io.read_text("house/plan.json").contains(`"Closet"`)
+  expect io.read_text("house/posters.html").contains(">Closet<")
 }
 
 // Each page's shapes and values. A plan that's opened again may list its squares in another order.

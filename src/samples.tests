@@ -66,6 +66,17 @@ pub fn block() -> Building {
   Building { floors }
 }
 
+// Each name fills its room. Closet has no door, and Pantry has two ways out.
+pub fn cupboards() -> Building {
+  var building = sketch(["#########|#...#...#|######+##|*.......*|#########"])
+  building.floors[0].edit_value(floor => {
+    floor.label(Point { x: 2, y: 1 }, "Closet")
+    floor.label(Point { x: 6, y: 1 }, "Pantry")
+  })
+
+  building
+}
+
 // The route from the poster at the top crosses each floor to the next flight, so their plans are
 // tiny. Every other one has 25 more staircases, and the rest have names that are set aside.
 pub fn crowded_tower(top: Size) -> Building {

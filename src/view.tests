@@ -1,7 +1,7 @@
 // A Session runs the view with no terminal.
 import ./app { Field }
 import ./building { Building, Spot }
-import ./samples { block, equipped_court, linden_court, sketch, spot }
+import ./samples { block, cupboards, equipped_court, linden_court, sketch, spot }
 
 const escape_key = "\x1b"
 
@@ -124,6 +124,19 @@ test "a name gives way to a route" {
   corridor = sketch(["*........"])
   expect play("nHall\rhh", corridor).1.contains("EX← 1  Hall 1 ")
   expect play("nHall\rll", corridor).1.contains("EX← ← ← ← ← 1 ")
+}
+
+test "a name is cut short to show that its room has no way out" {
+  (app, screen) = play("j", cupboards())
+  expect screen.contains("██!Clo…░██Pantry██") and app.building == cupboards()
+}
+
+test "a name is cut short to show that its room has one way out, and is beyond the limit" {
+  expect play("hhdjLlwHml8\r", cupboards()).1.contains("██1Clo… ██1Pan…░██")
+}
+
+test "a preview has no marks to show, so its names stay whole" {
+  expect play("jpk\r", cupboards()).1.contains("██Closet██Pantry██")
 }
 
 // The keys that move from where the cursor starts in the example to a square of that floor.
