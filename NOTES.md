@@ -21,6 +21,7 @@
 15. Each symbol marks its equipment's true place on the turned plan.
 16. Whatever I redraw, every poster's reader stands on floor and faces a wall or a door.
 17. Hanging a poster changes no door and no route.
+18. No name on the screen hides that a room has one way out, has none, or goes beyond my limit.
 
 ## Other rules
 - Two routes may share a door, a corridor or an exit. A flat with one door onto a corridor with two staircases has two ways out, even if both lead to one exit.
@@ -52,7 +53,7 @@
 - On the page, a room's name stays where it was typed if it's clear there, and otherwise moves to the nearest clear place in its room. Clear means off the routes, the exits, the reader's mark, the signs, their lines and the other names. Signs are placed first. The screen and plan.json keep each name where it was typed.
 - A name that doesn't fit in its room goes in a white box, with a thin line to a dot in the room. The box is beside the drawing if there's a place nearby, and may otherwise cover walls and other rooms. Only on a crowded plan do such lines cross or pass behind other names, and only on a full one does a box cover stairs or a door.
 - A name is wrapped only at spaces, and never shrunk. It's left out only if its plan has no clear place for it.
-- On the screen, a room's name is cut short rather than hide equipment.
+- On the screen, a room's name is cut short rather than hide equipment. To leave a mark or shading in sight, it gives up as little as it can, beginning with the spaces around it. A mark that's off the screen, or under a route, equipment or another name, isn't in sight, so a name may change as the cursor moves.
 - A poster with one route says so. One with none is still printed, and says not to put it up.
 - Only one editor can have a folder open. An edit that's been undone still counts as an edit when the program ends. Undo lasts until the program ends.
 - The screen names the latest copy of another program's plan.json until the program ends. One change gets one copy, however often the save after it has to be tried again. If the disk fails just as a copy is finished, it's made again, so there may be two.

@@ -3,24 +3,32 @@ import extra/tui { Frame, Run, Style }
 import ./app { App }
 import ./building { Spot }
 import ./glyphs { Window }
-import ./sheet
+import ./marks { Marks }
+import ./sheet { Stretch }
 import ./geometry { Point }
 
 pub fn draw(edit frame: Frame, app: App) {
   window = Window.new(frame, app.home, app.cursor.point)
-  shown = window.area(frame).points()
-  for point in shown { window.put(edit frame, point, square(app, point)) }
+  for point in window.area(frame).points() { window.put(edit frame, point, square(app, point)) }
   stretches = sheet.stretches_on(app.cursor.level, app.escape.routes())
-  window.put_names(edit frame, app.floor(), stretches)
+
+  // These are drawn before the names too, since a mark that's under a route isn't in sight.
+  draw_over_names(edit frame, window, app, stretches)
+  var in_sight = Marks.new(frame, window, app.selection())
+  window.put_names(edit frame, app.floor(), stretches, (first, columns) => {
+    in_sight.try_cover(app.floor(), first, columns)
+  })
+
+  draw_over_names(edit frame, window, app, stretches)
+  frame.cursor = window.cell(app.cursor.point)
+}
+
+fn draw_over_names(edit frame: Frame, window: Window, app: App, stretches: [Stretch]) {
   window.put_routes(edit frame, app.floor(), stretches)
   window.put_equipment(edit frame, app.floor())
-
-  selection = app.selection()
-  for point in shown.filter(point => selection.has(point)) {
+  for point in app.selection().shared_with(window.area(frame)).points() {
     window.put(edit frame, point, highlighted(square(app, point)))
   }
-
-  frame.cursor = window.cell(app.cursor.point)
 }
 
 fn square(app: App, point: Point) -> Run {

@@ -93,10 +93,12 @@ fn with_whole_names(
 ) -> Map<(Int, Int), Char> {
   for row in 0..frame.rows { frame.put(0, row, "_".repeat(frame.columns), Style {}) }
   stretches = sheet.stretches_on(app.cursor.level, app.escape.routes())
-  window.put_names(edit frame, app.floor(), stretches)
+  window.put_names(edit frame, app.floor(), stretches, (_, _) => true)
   window.put_routes(edit frame, app.floor(), stretches)
   window.put_equipment(edit frame, app.floor())
-  for point in app.selection().points() { window.put(edit frame, point, Run { text: "__" }) }
+  for point in app.selection().points().filter(point => window.area(frame).has(point)) {
+    window.put(edit frame, point, Run { text: "__" })
+  }
 
   over = cells(frame)
   shown.retain((cell, _) => over.get(cell) == '_')

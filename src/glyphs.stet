@@ -42,6 +42,9 @@ pub fn of_floor(ways: Ways, is_shaded: Bool) -> Run {
   }
 }
 
+// What `of_floor` warns with.
+pub fn is_mark(char: Char) -> Bool { char is '1' | '!' | '░' }
+
 pub fn of_equipment(kind: Equipment) -> Run {
   match kind {
     :extinguisher => Run { text: "FE", style: Style { color: :red, bold: true } }
@@ -103,6 +106,10 @@ pub fn Window.cell(self, point: Point) -> (Int, Int) {
   ((point.x - @origin.x) * 2, point.y - @origin.y)
 }
 
+pub fn Window.point_at(self, cell: (Int, Int)) -> Point {
+  Point { x: @origin.x + cell.0.floor_div(2), y: @origin.y + cell.1 }
+}
+
 pub fn Window.put(self, edit frame: Frame, point: Point, glyph: Run, shift: Int = 0) {
   (column, row) = @cell(point)
   frame.put(column + shift, row, glyph.text, glyph.style)
@@ -138,8 +145,14 @@ pub fn Window.put_equipment(self, edit frame: Frame, floor: Floor) {
 }
 
 // A name is cut short if it would hide a wall, a door or equipment, and left out if a route runs
-// through it.
-pub fn Window.put_names(self, edit frame: Frame, floor: Floor, stretches: [Stretch]) {
+// through it. Then it's cut until `try_cover` accepts its first cell and its width.
+pub fn Window.put_names(
+  self,
+  edit frame: Frame,
+  floor: Floor,
+  stretches: [Stretch],
+  try_cover: fn((Int, Int), Size) -> Bool,
+) {
   for point, name in floor.labels {
     room = 2 * floor.width_around(point)
     text = if unicode.display_width(name) + 2 <= room {
@@ -152,6 +165,15 @@ pub fn Window.put_names(self, edit frame: Frame, floor: Floor, stretches: [Stret
     reach = (columns + 1) / 4
     covered = Area { left: point.x - reach, top: point.y, right: point.x + reach, bottom: point.y }
     if stretches.any(stretch => stretch.points.any(step => covered.has(step))) { continue }
-    @put(edit frame, point, Run { text }, shift: 1 - (columns + 1) / 2)
+
+    (column, row) = @cell(point)
+    for most in reverse 0..columns + 1 {
+      shown = if most == columns { text } else { unicode.truncate(name, most) }
+      first = column + 1 - (unicode.display_width(shown) + 1) / 2
+      if try_cover((first, row), tui.display_width(shown)) {
+        frame.put(first, row, shown, Style {})
+        break
+      }
+    }
   }
 }

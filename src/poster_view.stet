@@ -31,7 +31,7 @@ pub fn show(sheets: [Sheet], index: Size) {
 fn draw(edit frame: Frame, plan: Plan) {
   window = Window.fitted(frame, plan.area(), reader)
   for point, tile in plan.floor.tiles { window.put(edit frame, point, glyphs.of_tile(tile)) }
-  window.put_names(edit frame, plan.floor, plan.stretches)
+  window.put_names(edit frame, plan.floor, plan.stretches, (_, _) => true)
   window.put_routes(edit frame, plan.floor, plan.stretches)
   window.put_equipment(edit frame, plan.floor)
   ahead = reader.step(:north)

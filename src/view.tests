@@ -135,6 +135,12 @@ test "a name is cut short to show that its room has one way out, and is beyond t
   expect play("hhdjLlwHml8\r", cupboards()).1.contains("██1Clo… ██1Pan…░██")
 }
 
+test "the shading on stairs isn't a room's, so a name doesn't give way to it" {
+  var building = sketch(["..A|...|...|...|..."])
+  building.floors[0].edit_value(floor => floor.label(spot(0, 1, 0).point, "\x01\x01\x01x"))
+  expect play("", building).1.contains("!░???x")
+}
+
 test "a preview has no marks to show, so its names stay whole" {
   expect play("jpk\r", cupboards()).1.contains("██Closet██Pantry██")
 }
