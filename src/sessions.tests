@@ -12,8 +12,8 @@ import ./main
 import ./plan_file
 import ./samples { example_plan, spot }
 
-fn screen(editor: HostProcess) -> Text {
-  var pane = tui.Pane.new(80, 24, 0)
+fn screen(editor: HostProcess, columns: Int = 80) -> Text {
+  var pane = tui.Pane.new(columns, 24, 0)
   _ = pane.push(editor.terminal_output().bytes)
   pane.frame(0).text()
 }
@@ -406,6 +406,19 @@ test "a kill, a power cut or a failing disk never loses another program's plan" 
 
     expect read_file("house/plan.json") == "shopping list"
       or copies().any((_, held) => held == "shopping list")
+  })
+}
+
+test "P shows its warnings on a narrow terminal" with scenarios {
+  scenarios.run(main.main, autostart: false, () => {
+    editor = open_example()
+    columns = each(72, 40, 77, 80)
+    editor.resize(columns, 24)
+    editor.type_text("<HHhhhhkkwP")
+    _ = tasks.sleep(1s)
+    said = screen(editor, columns).words().list().join(" ")
+    expect said.contains("Wrote 7 posters")
+    expect said.ends_with("1 poster has no way out. 1 landing has no poster.")
   })
 }
 
