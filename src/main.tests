@@ -2,6 +2,8 @@
 import sockets { FakeSignals }
 import system { FakeDisk, FakeEnv, FakeLog, FakeStdin, FakeStdout }
 import unix { FakeTerminal }
+import ./building { Spot }
+import ./floor { Poster }
 import ./geometry { Point }
 import ./samples { crowded_tower, cupboards, equipped_court, example_plan, linden_court, sketch }
 
@@ -58,6 +60,58 @@ test "P says how many posters lack a sign" {
   print_posters("house", edit editor)
   expect editor.notice.starts_with("Wrote 1 poster")
   expect editor.notice.contains("1 poster lacks a sign.") == lacks_sign
+}
+
+type Columns = Int where 40 <= it <= 100
+type Rows = Int where 24 <= it <= 30
+
+// How P can go. Only a crowded tower has posters that lack a sign.
+type Printing = no_posters | no_warnings | every_warning | full_disk
+
+fn ready_for(printing: Printing) -> App {
+  io.make_folders("house")
+  if printing is :full_disk { Fs.free_bytes = 0 }
+  App.new(match printing {
+    :no_posters => Building.new()
+    :no_warnings | :full_disk => equipped_court()
+    :every_warning => {
+      var tower = crowded_tower(30)
+      trapped = Poster { reader: Point { x: 0, y: 2 }, facing: :north }
+      tower.floors[0].edit_value(floor => floor.hang(trapped))
+      tower
+    }
+  })
+}
+
+fn without_spaces(text: Str) -> Text { text.words().list().join("") }
+
+test "all that P says is shown on any terminal of at least 40 by 24" (
+  columns: Columns,
+  rows: Rows,
+  printing: Printing,
+  is_previewing: Bool,
+  has_trouble_saving: Bool,
+) {
+  run_as_written()
+  var editor = ready_for(printing), session = ui.Session.new((columns, rows))
+  if has_trouble_saving {
+    (editor.save_problem, editor.kept_copies) = ("the disk is full", ["plan-other-1.json"])
+  }
+
+  // The top floor's poster has the longest directions.
+  editor.go_to(Spot { ..editor.cursor, level: editor.building.floors.size - 1 })
+  if is_previewing { editor.preview() }
+  print_posters("house", edit editor)
+  for warning in ["no way out."[..], "lacks a sign.", "have no poster."] {
+    expect editor.notice.contains(warning) == (printing is :every_warning)
+  }
+
+  frame = session.render((edit provider) => with ui.View = edit provider {
+    view.show(edit editor, _ => {})
+  })
+
+  expect without_spaces(frame.text()).ends_with(without_spaces(editor.notice))
+  expect frame.text().contains("NOT SAVED") == has_trouble_saving
 }
 
 test "it says so if the posters can't be written" {
