@@ -54,6 +54,7 @@
 - A name that doesn't fit in its room goes in a white box, with a thin line to a dot in the room. The box is beside the drawing if there's a place nearby, and may otherwise cover walls and other rooms. Only on a crowded plan do such lines cross or pass behind other names, and only on a full one does a box cover stairs or a door.
 - A name is wrapped only at spaces, and never shrunk. It's left out only if its plan has no clear place for it.
 - On the screen, a room's name is cut short rather than hide equipment. To leave a mark or shading in sight, it gives up as little as it can, beginning with the spaces around it. A mark that's off the screen, or under a route, equipment or another name, isn't in sight, so a name may change as the cursor moves.
+- A message that needs more than two rows takes them from the drawing or the preview, until the next key.
 - A poster with one route says so. One with none is still printed, and says not to put it up.
 - Only one editor can have a folder open. An edit that's been undone still counts as an edit when the program ends. Undo lasts until the program ends.
 - The screen names the latest copy of another program's plan.json until the program ends. One change gets one copy, however often the save after it has to be tried again. If the disk fails just as a copy is finished, it's made again, so there may be two.

@@ -8,6 +8,8 @@ Draw a building's floors and stairs in the terminal, find the rooms with only on
 
 The argument is a folder for one building, which is made if it's missing. The drawing is saved there as `plan.json` as you go. `P` writes `posters.html` beside it, with an A4 page for each poster, to print from a browser. Press `P` again after any change. If no poster is left, it removes that file.
 
+Use a terminal of at least 40 columns by 24 rows, which shows all that `P` has to say. Under 80 columns, the hints, the help and other lines may be cut short.
+
 If another program changes `plan.json` while the editor is open, the next save first keeps that version, byte for byte, as `plan-other-N.json`, with the lowest N from 1 that's free. The screen says so, and each copy is named again when you quit. If the file can't be read or copied, it's left alone, and the screen says NOT SAVED. A change that's made during the save itself, between its look at the file and its write, may be missed and overwritten.
 
 Once you've made an edit, the program looks at `plan.json` again as it ends, by `q`, Ctrl-C or a signal such as SIGTERM or SIGHUP. If that's missing or isn't your drawing, it saves in the same way, and if it can't, it prints the drawing on the terminal. If you've made no edit, it writes nothing.
@@ -110,7 +112,7 @@ The proofs hold for every drawing. They cover what the program works out for the
 - **The printed page.** Tests read `posters.html` back and compare it with the drawing: each plan's squares, stair letters and room names, the reader's mark, each route's lines, color, dashes and arrowheads, and every sentence. They check that each sign points to what it names, and hides no route, exit, mark or other sign on any plan of the page, nor the poster's own door, and that no arrowhead is on a one-way door. They check each symbol's picture, size and place, and the key. They check that each room's name is in its room or has a line into it, is clear of all those and of other names, and is left out only from a full plan. They do that for the example, and for a poster on every wall and door of random buildings, at many scales.
 - **Crowded pages.** Which signs are left out, and that `P` counts those posters. That the longest number and assembly point overlap nothing, and leave the directions as they were.
 - **The words.** Whether a route that starts back from the poster gets a side or "Turn around.", the sentences after the first, the rounding of lengths, which landing a poster is on, and the numbers of new floors.
-- **The screen.** Its marks, shading, routes and preview are compared with a few fixed pictures. That names leave each room's marks and shading in sight is checked on random floors. The list of problems is compared with each room's routes in random buildings, and with a slow model of the walks to extinguishers.
+- **The screen.** Its marks, shading, routes and preview are compared with a few fixed pictures. That names leave each room's marks and shading in sight is checked on random floors, and that all of `P`'s message shows, at random sizes from 40 by 24. The list of problems is compared with each room's routes in random buildings, and with a slow model of the walks to extinguishers.
 - **Keeping the drawing.** That a whole plan reads back the same, that each change is saved soon and at the end, that a second editor is kept out, and that a kill, a power cut or a failing disk leaves the old drawing or the new one. That another program's plan survives those too, and that its copies are numbered and named.
 - That after `P`, `posters.html` has the drawing's posters, or is gone if it has none.
 - That a route carries straight on where nothing else decides.

@@ -81,6 +81,9 @@ fn summary(app: App, route: Route) -> Text {
   "{show_metres(route.length)} {way}"
 }
 
+// A prompt is never shorter, so that the drawing doesn't jump.
+const prompt_rows = 2
+
 fn prompt(app: App) {
   if app.save_problem is some(problem) {
     ui.label("NOT SAVED: {problem}", style: Style { color: :red, reverse: true, bold: true })
@@ -91,11 +94,10 @@ fn prompt(app: App) {
     ui.label(describe_copy(name), style: Style { color: :yellow, reverse: true, bold: true })
   }
 
-  // This is always two rows, so that the drawing doesn't jump.
-  ui.column(height: :fixed(2), () => {
-    if not app.notice.is_empty() {
-      ui.text(app.notice, style: Style { color: :yellow, bold: true })
-    } else if app.mode is :previewing(_, _) {
+  if not app.notice.is_empty() { return notice(app.notice) }
+
+  ui.column(height: :fixed(prompt_rows), () => {
+    if app.mode is :previewing(_, _) {
       hints("←→ other posters, P print them all, Esc back, q quit")
     } else if question(app) is some(text) {
       ui.label(text, style: Style { color: :cyan, bold: true })
@@ -104,6 +106,14 @@ fn prompt(app: App) {
       hints("Space select, <> floors, m measures, c check, p poster, P print, q quit")
       hints(drawing_hints)
     }
+  })
+}
+
+// A long one takes the rows that it needs from the drawing.
+fn notice(text: Str) {
+  ui.row(height: :fit, () => {
+    ui.column(width: :fixed(0), height: :fixed(prompt_rows), () => {})
+    ui.text(text, style: Style { color: :yellow, bold: true }, width: :fill)
   })
 }
 

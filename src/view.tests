@@ -393,6 +393,10 @@ test "a preview says so if there's one way out, or none" {
   expect screen_after("rLjjrkhhpk\r").contains("No way out from here")
 }
 
+test "a notice that fits in two rows doesn't move the drawing" {
+  expect screen_after("u").lines()[..22] == screen_after("").lines()[..22]
+}
+
 test "the help fits on the screen, and keeps a selection" {
   expect screen_after("?")
     .contains(each("take down a poster", "f  ++ first aid kit", "whom to call", "saved as you go."))
