@@ -77,6 +77,16 @@ pub fn cupboards() -> Building {
   building
 }
 
+// Two floors, where the doors of stairs A and B face each other across (5, 2).
+pub fn passage() -> Building {
+  floors = [("F0", "*.........*"), ("F1", "#.........#")].map(((name, corridor)) => {
+    doors = "#####+#####"
+    Frozen.of(plan_file.parse_floor(name, ["####AAA####", doors, corridor, doors, "####BBB####"]))
+  })
+
+  Building { floors }
+}
+
 // The route from the poster at the top crosses each floor to the next flight, so their plans are
 // tiny. Every other one has 25 more staircases, and the rest have names that are set aside.
 pub fn crowded_tower(top: Size) -> Building {

@@ -1,7 +1,8 @@
 // A Session runs the view with no terminal.
 import ./app { Field }
 import ./building { Building, Spot }
-import ./samples { block, cupboards, equipped_court, linden_court, sketch, spot }
+import ./poster_page
+import ./samples { block, cupboards, equipped_court, linden_court, passage, sketch, spot }
 
 const escape_key = "\x1b"
 
@@ -252,6 +253,31 @@ test "a poster on a door counts for its landing" {
   expect play("{bare}c{"\x1b[B".repeat(20)}", linden_court()).1
     .contains("Floor 1: The landing of stair A has no poster")
   expect play("{bare}lllpj", linden_court()).1.contains("· 20 problems")
+}
+
+fn problems(app: App) -> List<Text> {
+  app.survey.findings.map(finding => "F{finding.spot.level}: {finding.problem.describe()}")
+}
+
+test "posters on stair doors that face each other each count for their own staircase" {
+  var app = play(">pjpk", passage()).0
+  expect problems(app)
+    == ["F0: The landing of stair A has no poster", "F0: The landing of stair B has no poster"]
+
+  sheets = app.sheets()
+  expect sheets.map(sheet => sheet.place()) == ["F1, by stair B", "F1, by stair A"]
+  for index, sheet in sheets {
+    expect sheet.instructions.map(route => route.length) == [17, 17]
+    expect sheet.staircases == ['A', 'B']
+    expect play(">pjpk\r{"l".repeat(index)}", passage()).1.contains(sheet.place())
+    expect poster_page.document([sheet]).html.contains(sheet.place())
+  }
+}
+
+test "a poster on the wall beside a stair door goes by the nearest staircase" {
+  (app, screen) = play(">hpj\r", passage())
+  expect screen.contains("F1, by stair A")
+  expect problems(app).has("F1: The landing of stair B has no poster")
 }
 
 test "a poster stays up as its wall is redrawn as doors and back, and goes when it's floor" {
