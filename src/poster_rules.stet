@@ -1,7 +1,7 @@
 // What a poster has to show, for the claims. This shares nothing with the code that turns one.
 import ./building { Building, Spot }
 import ./escape { Escape }
-import ./floor { Equipment, Floor, Poster, Tile }
+import ./floor { Equipment, Floor, Letter, Poster, Tile }
 import ./geometry { Direction, Point }
 import ./rules
 import ./sheet { Instructions, Nearest, Plan, Sheet, Stretch }
@@ -58,6 +58,20 @@ pub spec fn shows_equipment(poster: Poster, shown: Floor, floor: Floor) -> Bool 
         stands_for(poster, square, point) and floor.equipment.get(point) == kind
       }
     }
+}
+
+// A poster on a door, with stairs straight behind it, counts for that staircase.
+pub spec fn counts_for_own_door(floor: Floor, poster: Poster, landing: Letter?) -> Bool {
+  every door, tile in floor.tiles {
+    every behind, beyond in floor.tiles {
+      if tile is :door | :one_way_door(_)
+          and beyond is :stairs(letter)
+          and stands_for(poster, Point { x: 0, y: -1 }, door)
+          and stands_for(poster, Point { x: 0, y: -2 }, behind) {
+        landing == letter
+      }
+    }
+  }
 }
 
 // The route comes onto this floor at its spot number `start`, or begins there.

@@ -6,6 +6,7 @@ import ./building { Building, Length, Metres, Spot, show_metres }
 import ./escape
 import ./floor { Floor, Letter, Poster, spreads_from }
 import ./geometry { Point, is_beside }
+import ./poster_rules
 import ./reach
 import ./rules { Walk }
 import ./walking { Router }
@@ -245,6 +246,8 @@ fn has_flight(building: Building, stairs: Spot) -> Bool {
 // The staircase whose landing a poster is on. That's the nearest one that opens onto the reader's
 // room, directly or through a door.
 pub fn landing_of(floor: Floor, poster: Poster) -> Letter? {
+  claim poster_rules.counts_for_own_door(floor, poster, result)
+
   nearest_first = graph.reachable([poster.reader], point => toward_stairs(floor, point))
   for point in nearest_first {
     if floor.tile(point) is :stairs(letter) { return letter }
