@@ -1,7 +1,7 @@
 # Notes
 
 ## Open questions
-- What should a poster say when a route leaves by the door that it hangs on? The ticket doesn't say, and none of the three turns is true there: "Turn around." would break rule 9. So today that route begins "Go through the door ahead."
+None.
 
 ## Rules that must always hold
 1. No route uses an elevator.
@@ -22,6 +22,7 @@
 16. Whatever I redraw, every poster's reader stands on floor and faces a wall or a door.
 17. Hanging a poster changes no door and no route.
 18. No name on the screen hides that a room has one way out, has none, or goes beyond my limit.
+19. A poster on a staircase's own door counts for that staircase.
 
 ## Other rules
 - Two routes may share a door, a corridor or an exit. A flat with one door onto a corridor with two staircases has two ways out, even if both lead to one exit.
@@ -42,7 +43,7 @@
 - A poster names the nearest of each kind that's in reach, rounded up to whole metres, with its room or staircase. A tie goes to the square that's highest on the page, and then leftmost.
 - The emergency number and the assembly point have up to 60 characters each, counted as a person sees them. A saved plan with more is refused. Every poster prints those that are set, even one with no route. Plans shrink to make room, and directions don't.
 - While the longest walk to an extinguisher is set, each room with none in reach, or with a square whose nearest is beyond it, is a problem. These come after the rooms that are too far from an exit, and shade nothing. Enter goes to the room's worst square, or to its first if it has none in reach. That limit and the two texts start blank.
-- A staircase has one landing on each floor that it's on. A poster counts for the nearest staircase that opens onto its room, directly or through a door.
+- A staircase has one landing on each floor that it's on. A poster on a plain or one-way door, with stairs on the square straight behind it, counts for that staircase. Any other counts for the nearest that opens onto its room, directly or through a door. A poster is headed with the staircase that it counts for.
 - A poster also shows each other floor where one of its routes takes a step, even if it only crosses the stairs, turned the same way.
 - A sign that would hide something moves aside, and a thin line joins it to what it names. It may still cover a wall, or a door that no route uses, but not the door that its poster hangs on.
 - A sign that has to move keeps off equipment's squares if it can.

@@ -42,7 +42,7 @@ That draws a hall, an exit, two staircases, a floor above and a poster there, an
 [NOTES.md](NOTES.md) says what counts as a second route, and how distances are measured. The program doesn't know your fire code.
 
 ## Posters on doors
-A poster can hang on a wall, or on either side of a plain or one-way door, but not on an exit, stairs or an elevator. Its reader stands on floor. It stays up if you redraw its wall as a door, or its door as a wall or another door.
+A poster can hang on a wall, or on either side of a plain or one-way door, but not on an exit, stairs or an elevator. Its reader stands on floor. It stays up if you redraw its wall as a door, or its door as a wall or another door. If there are stairs straight behind its door, it's headed with that staircase and counts for its landing.
 
 On the screen, a poster on a wall is `P↑`, with the way that its reader faces. On a door it's `[P`, and on a one-way door `↓P`, with the way that the door opens. Those two don't show which side it's on, but the preview does.
 
@@ -97,6 +97,7 @@ The proofs hold for every drawing. They cover what the program works out for the
 - It has a plan of the reader's floor, and of each other floor where a route takes a step. Each plan has all of that floor's squares and no others. Up is straight ahead of the reader, and right is their right. One-way doors and equipment turn with the plan.
 - A plan's lines are just the parts of the routes on that floor, turned the same way. The first route's line, length and directions are never mixed up with the second's.
 - A route's directions begin "Go through the door ahead." just when it starts straight ahead. Otherwise they begin with a turn: left or right only if its first sideways step is to that side, and "Turn around." only if it starts straight back from the poster. The later sentences, which name the stairs and the floors, are only tested.
+- The landing that's worked out for a poster on a door, with stairs straight behind it, is that staircase's. That the heading and the list of problems go by it is only tested.
 - For each kind of equipment, a poster picks the nearest that its reader can walk to and come back from, if there is one. That walk takes no flight and steps on no exit, and the distance is the shortest such walk there. Ties, and the sentence that's printed, are only tested.
 - That signs and rooms' names hide nothing on the page is only tested. Just the search for a free place is proved: given a plan's edges and a list of things to keep clear of, it stays inside the edges and off those things, and gives up only if there's no such place.
 
@@ -111,7 +112,7 @@ The proofs hold for every drawing. They cover what the program works out for the
 ## What's only tested
 - **The printed page.** Tests read `posters.html` back and compare it with the drawing: each plan's squares, stair letters and room names, the reader's mark, each route's lines, color, dashes and arrowheads, and every sentence. They check that each sign points to what it names, and hides no route, exit, mark or other sign on any plan of the page, nor the poster's own door, and that no arrowhead is on a one-way door. They check each symbol's picture, size and place, and the key. They check that each room's name is in its room or has a line into it, is clear of all those and of other names, and is left out only from a full plan. They do that for the example, and for a poster on every wall and door of random buildings, at many scales.
 - **Crowded pages.** Which signs are left out, and that `P` counts those posters. That the longest number and assembly point overlap nothing, and leave the directions as they were.
-- **The words.** Whether a route that starts back from the poster gets a side or "Turn around.", the sentences after the first, the rounding of lengths, which landing a poster is on, and the numbers of new floors.
+- **The words.** Whether a route that starts back from the poster gets a side or "Turn around.", the sentences after the first, the rounding of lengths, which landing a poster is on unless it's on a stair door, and the numbers of new floors.
 - **The screen.** Its marks, shading, routes and preview are compared with a few fixed pictures. That names leave each room's marks and shading in sight is checked on random floors, and that all of `P`'s message shows, at random sizes from 40 by 24. The list of problems is compared with each room's routes in random buildings, and with a slow model of the walks to extinguishers.
 - **Keeping the drawing.** That a whole plan reads back the same, that each change is saved soon and at the end, that a second editor is kept out, and that a kill, a power cut or a failing disk leaves the old drawing or the new one. That another program's plan survives those too, and that its copies are numbered and named.
 - That after `P`, `posters.html` has the drawing's posters, or is gone if it has none.

@@ -243,10 +243,15 @@ fn has_flight(building: Building, stairs: Spot) -> Bool {
   )
 }
 
-// The staircase whose landing a poster is on. That's the nearest one that opens onto the reader's
-// room, directly or through a door.
+// The staircase whose landing a poster is on. That's the one straight behind the door that it hangs
+// on, or else the nearest that opens onto the reader's room, directly or through a door.
 pub fn landing_of(floor: Floor, poster: Poster) -> Letter? {
   claim poster_rules.counts_for_own_door(floor, poster, result)
+
+  if floor.tile(poster.ahead()) is :door | :one_way_door(_)
+      and floor.tile(poster.ahead().step(poster.facing)) is :stairs(behind) {
+    return behind
+  }
 
   nearest_first = graph.reachable([poster.reader], point => toward_stairs(floor, point))
   for point in nearest_first {

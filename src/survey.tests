@@ -54,6 +54,19 @@ test "a poster counts for the nearest staircase that opens onto its room" {
   expect landing_of(floor, Poster { reader: Point { x: 2, y: 2 }, facing: :west }) is none
 }
 
+test "only stairs straight behind a poster's own door beat nearer ones" {
+  (picture, letter) = each(
+    ("A.|#+|#B"[..], 'B'),
+    ("A.|#v|#B", 'B'),
+    ("A.|#^|#B", 'B'),
+    ("A.|##|#B", 'A'),
+    ("A.#|#+B|###", 'A'),
+    ("A.|#+|#+|#B", 'A'),
+  )
+  poster = Poster { reader: Point { x: 1, y: 0 }, facing: :south }
+  expect landing_of(sketch([picture]).floors[0].value, poster).map(found => Char(found)) == letter
+}
+
 test "each landing needs a poster" {
   var building = sketch(["A.*|.#*|...", "A.#"])
   expect findings(building).count(line => line.ends_with("has no poster")) == 2
