@@ -1,7 +1,8 @@
 #!/usr/bin/env python3
 """Opens a tower in the built program, walls up an exit, and prints a poster for every landing."""
-import fcntl, json, os, pty, re, select, struct, subprocess, sys, termios, time
+import json, os, re, sys
 from xml.etree import ElementTree
+from editor import Editor
 
 FLOORS = int(sys.argv[1]) if len(sys.argv) > 1 else 20
 STAIRS = {0: "A", 6: "B", 13: "C", 19: "D"}
@@ -29,47 +30,17 @@ def floor(level):
     return dict(name=f"Floor {level}", rows=rows, rooms=rooms, posters=posters, equipment=equipment)
 
 
-def screen():
-    """Only the cells that change are sent, so this replays the cursor's moves."""
-    cells, row, column = {}, 1, 1
-    for code, char in re.findall(r"\x1b\[([0-?]*[ -/]*[@-~])|(.)", output.decode(errors="ignore")):
-        if char:
-            cells[row, column] = char
-            column += 1
-        elif move := re.fullmatch(r"(\d+);(\d+)H", code):
-            row, column = map(int, move.groups())
-    return "\n".join("".join(cells.get((y, x), " ") for x in range(1, 81)) for y in range(1, 25))
-
-
-def press(keys, expected):
-    started = time.monotonic()
-    os.write(terminal, keys.encode())
-    while expected not in screen():
-        assert select.select([terminal], [], [], 50)[0], f"it didn't show {expected}:\n{screen()}"
-        output.extend(os.read(terminal, 65536))
-    print(f"{time.monotonic() - started:.2f} s until {expected!r}")
-
-
 os.mkdir("tower")
 with open("tower/plan.json", "w") as file:
     measures = {"limit_metres": 120, "square_metres": 1, "flight_metres": 8}
     measures |= {"extinguisher_limit_metres": 30, "emergency_number": "112", "assembly_point": "gate"}
     json.dump({**measures, "floors": [floor(level) for level in range(FLOORS)]}, file)
 
-output = bytearray()
-terminal, inner = pty.openpty()
-fcntl.ioctl(inner, termios.TIOCSWINSZ, struct.pack("HHHH", 24, 80, 0, 0))
-editor = subprocess.Popen(
-    [os.environ["PROGRAM"], "tower"], stdin=inner, stdout=inner, env={**os.environ, "TERM": "xterm"}
-)
-try:
-    press("", "Two ways out")
-    press("L" * 10 + "wh", "Only one way out")
-    press("P", f"Wrote {FLOORS * 4} posters")
-    os.write(terminal, b"q")
-    assert editor.wait(50) == 0
-finally:
-    editor.kill()
+with Editor("tower") as editor:
+    editor.press("", "Two ways out")
+    editor.press("L" * 10 + "wh", "Only one way out")
+    editor.press("P", f"Wrote {FLOORS * 4} posters")
+    editor.quit()
 
 with open("tower/plan.json") as file:
     assert file.read().count("*") == 1
