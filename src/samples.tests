@@ -108,6 +108,31 @@ pub fn crowded_tower(top: Size) -> Building {
   building
 }
 
+// Each floor has two or three staircases of its own to the next, 24 in all, off one corridor. They
+// shift along by one place at a time, except that some have changed places. Pillars lengthen the
+// way to some, and the one exit is at either end of the lowest floor.
+pub fn random_terrace(seed: u64) -> Building {
+  var rng = random.new(seed), places = List.filled_by(24, stair => stair)
+  for _ in 0..[0, 2, 24][rng.below(3)] { places.swap(rng.below(24), rng.below(24)) }
+  per_flight = [2, 2, 3][rng.below(3)]
+  pillar_rarity = [10, 100][rng.below(2)]
+  corridor = ".".repeat(75)
+  var building = sketch(List.filled(24 / per_flight + 1, "|{corridor}|{corridor}"[..]))
+  for level in 0..building.floors.size {
+    var squares = List<(Point, Tile)>()
+    if level == 0 { squares.push((Point { x: 74 * rng.below(2), y: 1 }, :exit)) }
+    for stair, place in places {
+      if not (level - 1 <= stair / per_flight <= level) { continue }
+      squares.push((Point { x: 3 * place + 2, y: 0 }, :stairs(u8('A' + stair))))
+      if rng.below(pillar_rarity) == 0 { squares.push((Point { x: 3 * place + 3, y: 1 }, :wall)) }
+    }
+
+    building.floors[level].edit_value(floor => floor.paint(squares))
+  }
+
+  building
+}
+
 // Up to four small floors, with a staircase in most corners and obstacles scattered between them.
 pub fn random_building(seed: u64) -> Building {
   var rng = random.new(seed)

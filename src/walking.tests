@@ -1,4 +1,5 @@
-import ./samples { sketch, spot }
+import ./escape
+import ./samples { random_terrace, sketch, spot }
 
 fn distance(pictures: [Str], from: Spot, closed: [Passage] = []) -> Metres? {
   var router = Router.new(sketch(pictures))
@@ -49,4 +50,12 @@ test "a route turns off for stairs that are as short a way, but only on its firs
   route = router.shortest_route(spot(2, 6, 0)) else panic("there's a way")
   west = Move.walk(:west)
   expect route.moves == [west, :down, west, west, west, west, :down, west]
+}
+
+// Each search goes over the whole building and is kept, so they count for both time and memory.
+test "two ways down a terrace take no more searches than it has pairs of staircases" (seed: u64) {
+  var router = Router.new(random_terrace(seed))
+  top = spot(router.building.floors.size - 1, 37, 2)
+  expect escape.find(edit router, top) is :two_ways(_, _)
+  expect router.walks_by_closed.size <= 24 * 24
 }
