@@ -37,10 +37,17 @@ pub spec fn Escape.is_sound(self, building: Building, start: Spot) -> Bool {
 
 // The shortest route that keeps out of the closed passages.
 data Candidate { closed: List<Passage>, route: Route }
-data Pair { first: Candidate, second: Candidate }
+data Pair { first: Candidate, second: Candidate, shared_count: Size }
+
+fn Pair.new(building: Building, take first: Candidate, take second: Candidate) -> Pair {
+  shared_count = shared_staircases(building, first.route, second.route).size
+  Pair { first, second, shared_count }
+}
+
+type Rank = (Metres, Metres, Int, Int)
 
 // The least is the best. Both lengths come before how soon either route leaves the floor.
-fn Pair.rank(self) -> (Metres, Metres, Int, Int) {
+fn Pair.rank(self) -> Rank {
   (first, second) = (@first.route, @second.route)
   (first.length, second.length, first.steps_before_flight, second.steps_before_flight)
 }
@@ -49,7 +56,8 @@ fn Pair.rank(self) -> (Metres, Metres, Int, Int) {
 //
 // The shortest route of all may use both staircases, so it isn't enough to look for one that avoids
 // it. Both routes start as that one. Whenever they share a passage, one or the other has to give it
-// up, and both choices are tried, the best first.
+// up, and both choices are tried, the best first. Of pairs that are as good, the one that shares
+// least goes first, or else a tie on each floor would double the work.
 pub fn find(edit router: Router, start: Spot) -> Escape {
   claim identical(router.building, old router.building)
   claim result.is_sound(router.building, start)
@@ -57,8 +65,8 @@ pub fn find(edit router: Router, start: Spot) -> Escape {
   shortest = router.shortest_route(start) else return :trapped
   needs_two_exits = has_level_exit(edit router, start)
   unrestricted = Candidate { closed: [], route: shortest }
-  var pairs: List<Pair> = [Pair { first: unrestricted, second: unrestricted }]
-  while pairs.find_min_by(pair => pair.rank()) is some(best) {
+  var pairs: List<Pair> = [Pair.new(router.building, unrestricted, unrestricted)]
+  while pairs.find_min_by(pair => (pair.rank(), pair.shared_count)) is some(best) {
     // Each route is the shortest that its closed passages allow.
     invariant every pair in pairs { pair.is_shortest(router.network.value, start) }
 
@@ -132,6 +140,8 @@ fn shared_staircases(building: Building, first: Route, second: Route) -> List<Pa
 }
 
 // Settling the passage with the fewest choices ends the search at once if there's no way around it.
+// Of those, it settles the one that costs most to give up. Left for later, that cost would have to
+// be found again for each way of settling the others.
 fn fewest_choices(edit router: Router, start: Spot, pair: Pair, shared: [Passage]) -> List<Pair> {
   proved require pair.is_shortest(router.network.value, start)
   claim identical(router.building, old router.building)
@@ -143,11 +153,15 @@ fn fewest_choices(edit router: Router, start: Spot, pair: Pair, shared: [Passage
   var fewest = choices(edit router, start, pair, shared[0])
   for passage in shared[1..] {
     others = choices(edit router, start, pair, passage)
-    if others.size < fewest.size { fewest = others }
+    if others.size < fewest.size or (others.size == fewest.size and ranks(others) > ranks(fewest)) {
+      fewest = others
+    }
   }
 
   fewest
 }
+
+fn ranks(pairs: [Pair]) -> List<Rank> { pairs.map(pair => pair.rank()).sorted() }
 
 // The pairs in which one of the two routes gives up the passage.
 fn choices(edit router: Router, start: Spot, pair: Pair, passage: Passage) -> List<Pair> {
@@ -158,11 +172,11 @@ fn choices(edit router: Router, start: Spot, pair: Pair, passage: Passage) -> Li
 
   var pairs = List<Pair>()
   if detour(edit router, start, pair.second, passage) is some(second) {
-    pairs.push(Pair { ..pair, second })
+    pairs.push(Pair.new(router.building, pair.first, second))
   }
 
   if detour(edit router, start, pair.first, passage) is some(first) {
-    pairs.push(Pair { ..pair, first })
+    pairs.push(Pair.new(router.building, first, pair.second))
   }
 
   pairs
