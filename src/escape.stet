@@ -98,6 +98,28 @@ pub fn find(edit router: Router, start: Spot) -> Escape {
   :one_way(shortest)
 }
 
+// Most places have a second way out beside their shortest, which is quicker to see than which two
+// are best. If this is false, only `find` can tell.
+pub fn shortest_leaves_a_second(edit router: Router, start: Spot) -> Bool {
+  claim identical(router.building, old router.building)
+  claim if result { rules.has_two_ways_out(router.building, start) }
+
+  first = router.shortest_route(start) else return false
+  var taken = staircases(router.building, first).map(letter => Passage.staircase(letter))
+  prove has_stairs_of(router.building, taken, first.spots)
+  if has_level_exit(edit router, start) { taken.push(router.exit_of(first)) }
+  second = router.shortest_route(start, taken) else return false
+
+  proof avoiding_gives_two_ways(
+    router.network.value,
+    start,
+    Walk { spots: first.spots },
+    Walk { spots: second.spots },
+    taken,
+  )
+  true
+}
+
 // Whether the place can be left without stepping on any stairs.
 fn has_level_exit(edit router: Router, start: Spot) -> Bool {
   claim result != rules.needs_stairs(router.building, start)

@@ -195,6 +195,7 @@ fn short_of_extinguishers(building: Building, level: Size, limit: Length) -> Lis
 fn count_ways(edit router: Router, start: Spot) -> Ways {
   claim result.are_those_from(router.building, start)
 
+  if escape.shortest_leaves_a_second(edit router, start) { return :two_ways }
   match escape.find(edit router, start) {
     :trapped => :no_way
     :one_way(only) => {

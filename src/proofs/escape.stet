@@ -65,6 +65,28 @@ proof fn two_ways_differ(map: Network, start: Spot, a: Walk, b: Walk, passage: P
   network.tells_exits_apart(map, a.spots[a.spots.size - 1], b.spots[b.spots.size - 1])
 }
 
+spec fn has_stairs_of(building: Building, passages: [Passage], spots: [Spot]) -> Bool {
+  every spot in spots {
+    if building.tile(spot) is :stairs(letter) { passages.has(:staircase(letter)) }
+  }
+}
+
+// A walk that keeps off another's stairs, and off its exit where that matters, is a second way out.
+proof fn avoiding_gives_two_ways(map: Network, start: Spot, a: Walk, b: Walk, taken: [Passage]) {
+  require rules.is_escape(map.building, start, a.spots) and map.allows(taken, start, b.spots)
+  require has_stairs_of(map.building, taken, a.spots)
+  require rules.needs_stairs(map.building, start)
+    or (map.passage(a.spots[a.spots.size - 1]) is some(exit) and taken.has(exit))
+  claim rules.has_two_ways_out(map.building, start)
+
+  network.tells_exits_apart(map, a.spots[a.spots.size - 1], b.spots[b.spots.size - 1])
+  prove every spot in b.spots {
+    if map.building.tile(spot) is :stairs(letter) { not taken.has(:staircase(letter)) }
+  }
+
+  prove rules.are_two_ways(map.building, start, a.spots, b.spots)
+}
+
 proof fn best_is_shortest(map: Network, start: Spot, pairs: [Pair], best: Int) {
   require 0 <= best < pairs.size
   require every pair in pairs { pair.is_shortest(map, start) }
