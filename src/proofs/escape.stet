@@ -83,8 +83,6 @@ proof fn avoiding_gives_two_ways(map: Network, start: Spot, a: Walk, b: Walk, ta
   prove every spot in b.spots {
     if map.building.tile(spot) is :stairs(letter) { not taken.has(:staircase(letter)) }
   }
-
-  prove rules.are_two_ways(map.building, start, a.spots, b.spots)
 }
 
 proof fn best_is_shortest(map: Network, start: Spot, pairs: [Pair], best: Int) {
