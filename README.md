@@ -62,6 +62,11 @@ Everything shrinks to fit one A4 page. `P` says how many posters had no room for
 - **Equipment that's close together, or next to the reader.** A symbol is 6 mm across, so it moves aside, with a thin line to a dot on its square. The reader's mark, an arrowhead or a staircase's letter can cover that dot.
 - **A long name for the building or a floor,** which shrinks its whole line. So does a long name for a room with equipment. A long number or assembly point shrinks too, or takes two lines.
 
+## Buildings that are slow
+Stairs that change on every floor aren't slow in themselves. A terrace of 13 floors and 24 staircases opens, takes an edit or prints a poster in under a second.
+
+A building can still be slow if routes have a choice of different staircases on many floors, and further on there's a tangle, which keeps two routes from staying apart, or sends them far around, though no one staircase does. An example is three ways to the street that each cross two of the same three staircases. Each floor with such a choice can then double the time and the memory. With ten floors, one took 27 s and 1.3 GB to work out, which it does on opening and after each edit.
+
 ## The turn on a poster
 Each route's directions begin with which way to set off, on the printed page and in the preview. Follow the route's line from the reader's mark:
 
@@ -118,6 +123,7 @@ The proofs hold for every drawing. They cover what the program works out for the
 - That after `P`, `posters.html` has the drawing's posters, or is gone if it has none.
 - That a route carries straight on where nothing else decides.
 - The keys, undo, and a tower of 20 floors in the built program.
+- That the terrace takes under 5 s and 500 MB for each step, and that random terraces need few searches.
 
 The routes, and what's in reach, are also compared with an exhaustive search on random buildings, which checks the definitions that the proofs use.
 
