@@ -193,6 +193,16 @@ test "a name that's cut short on the screen is saved and printed whole" {
   expect io.read_text("house/posters.html").contains(">Closet<")
 }
 
+test "a name for rooms that were joined replaces both of theirs in the saved plan" {
+  run_as_written()
+  Fs.files["house/plan.json"] = copy plan_file.encode(cupboards()).bytes
+  joined = "kflllljjw"  // floor at (4, 1), and a wall at (8, 3)
+  Stdin.after(1s, "{joined}kkhhhn\x15Store\rq")
+  expect main() == 0
+  expect load("house").app.building.floors[0].labels
+    == Map.of_pairs([(Point { x: 5, y: 1 }, "Store")])
+}
+
 // Each page's shapes and values. A plan that's opened again may list its squares in another order.
 fn pieces(document: Str) -> List<List<Text>> {
   document.split_text("<svg viewBox")

@@ -140,6 +140,17 @@ test "a plan that another program wrote stays if there's nothing to save" with s
   })
 }
 
+test "a floor's name can't be just a space, and trying that changes no file" with scenarios {
+  scenarios.run(main.main, autostart: false, () => {
+    editor = open_example()
+    press(editor, "mf\x15 \r", "The posters need a name for each floor.")
+    expect screen(editor).contains("Floor name")
+    press(editor, "\x1b", "q quit")
+    editor.type_text("q")
+    expect editor.wait_for_exit(1s) == 0 and read_file("house/plan.json") == example_plan
+  })
+}
+
 fn remove_plan() {
   main_host().edit_disk(disk => _ = disk.files.swap_remove("house/plan.json"))
 }

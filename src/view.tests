@@ -23,6 +23,9 @@ fn play(typed: Str, building: Building) -> (App, Text) {
 fn drawn(typed: Str) -> Building { play(typed, Building.new()).0.building }
 fn screen_after(typed: Str) -> Text { play(typed, Building.new()).1 }
 
+// It's just above the prompt's two rows.
+fn status_line(screen: Str) -> Text { screen.lines()[21].trim() }
+
 test "a room is drawn from corner to corner, and its doors one by one" {
   expect drawn("rLjjrkehvhhhsahd").floors[0].tiles
     == sketch(["######|+A..%*|######"]).floors[0].tiles
@@ -47,6 +50,23 @@ test "Enter continues the stairs next door, or starts a new staircase" {
   expect drawn("s\rls\rlls\rllsq").floors[0].tiles == sketch(["AA B Q"]).floors[0].tiles
 }
 
+test "Enter is offered for the next free letter, and does nothing once all 26 are in use" {
+  expect play("s", linden_court()).1
+    .contains("Which staircase? Press its letter, or Enter for C. Esc cancels.")
+
+  building = sketch(["A#B#C#D#E#F#G#H#I#J#K#L#M#N#O#P#Q#R#S#T#U#V#W#X#Y#Z||{".".repeat(51)}"])
+  (app, screen) = play(each("js", "js\r"), building)
+  expect app.building == building
+    and screen.contains("Which staircase? Press its letter. Esc cancels.")
+  expect play("js\rz", building).0.building.tile(spot(0, 25, 2)) == :stairs('Z')
+}
+
+test "Delete and Backspace erase, as x does" {
+  (app, screen) = play(each("\x1b[3~", "\x7f"), linden_court())
+  expect app.building.tile(spot(1, 16, 7)) == :outside and status_line(screen) == "Outside"
+  expect app.building == play("x", linden_court()).0.building
+}
+
 test "changes are undone and redone one at a time" {
   expect drawn("wldu") == drawn("w") and drawn("wlduuUU") == drawn("wld")
   expect screen_after("wudU").contains("nothing to redo")
@@ -58,6 +78,12 @@ test "the routes from the cursor follow each move and each change" {
   expect play("l", corridor).1.contains("Two ways out: 2 m on this floor, or 4 m on this floor.")
   expect play("wl", corridor).1.contains("Only one way out: 2 m on this floor.")
   expect play("wul", corridor).1.contains("Two ways out")
+}
+
+test "the status line names each staircase of a route, in the order that they're walked" {
+  (app, screen) = play(">>", sketch(["A.*", "A.B", "#.B"]))
+  expect app.cursor == spot(2, 1, 0)
+  expect status_line(screen) == "Only one way out: 21 m by stair B and A."
 }
 
 test "rooms are marked by their ways out, and shaded beyond the limit" {
@@ -97,6 +123,15 @@ test "floors are added, visited and removed" {
   expect play("aXuU", house).0.building == house
 }
 
+test "Page Up and Page Down go from floor to floor, and stop at the top" {
+  (up, down) = ("\x1b[5~", "\x1b[6~")
+  expect play(up, linden_court()).0.floor().name == "Floor 1"
+  expect play(up.repeat(each(2, 3)), linden_court()).0.floor().name == "Floor 2"
+  expect play(up.repeat(3), linden_court()).1
+    .contains("This is the top floor. Press a to add one above.")
+  expect play(up.repeat(3) + down, linden_court()).0.floor().name == "Floor 1"
+}
+
 test "a new floor isn't numbered lower than the one that it's put on" {
   expect drawn("amf\x15Floor 2\ra").floors.map(floor => floor.name)
     == ["Ground floor", "Floor 2", "Floor 3"]
@@ -119,6 +154,16 @@ test "a room has one name, wherever in it that was typed" {
   expect drawn("rLJrhknHall\rhn\x15\r").floors[0].labels.is_empty()
   expect screen_after("n").contains("Move into a room")
   expect drawn("mf\x15\rStreet\r").floors[0].name == "Street"
+}
+
+test "rooms that are joined go by both their names" {
+  joined = "kf"  // (4, 1)
+  expect play("{joined}c", cupboards()).1.contains("No problems were found.")
+  expect_picture(play("{joined}lllljjwc", cupboards()).1, [
+    "Floor 0: Closet / Pantry has only one way out",
+    "Floor 0: An unnamed room has only one way out",
+  ])
+  expect play("{joined}lllljjwkkhhhn", cupboards()).0.mode == :typing(:room_name, "Closet / Pantry")
 }
 
 test "a name gives way to a route" {
@@ -297,6 +342,15 @@ test "posters on opposite walls are turned opposite ways" {
   both = "{corridor_keys}pkpj\r"
   expect screen_after(both).contains(each("Poster 1 of 2", "██· · /\\→ EX", "Turn right."))
   expect screen_after("{both}l").contains(each("Poster 2 of 2", "EX← /\\· · ██", "Turn left."))
+}
+
+test "the arrows go round the previews, and Enter returns to the drawing" {
+  (left, right) = ("\x1b[D", "\x1b[C")
+  expect play(each("<\r", "<\r{left}{right}"), linden_court()).1
+    .contains("Poster 1 of 7 · Cellar, by stair A")
+  expect play("<\r{left}", linden_court()).1.contains("Poster 7 of 7 · Floor 2, by stair B")
+  (app, screen) = play("<\r{left}{right}\r", linden_court())
+  expect app.mode == :drawing and screen.contains("Linden Court · Cellar (1 of 4)")
 }
 
 test "a poster beside a door is previewed with the turn toward it" {
