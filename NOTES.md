@@ -48,12 +48,12 @@ None.
 - A route's directions begin "Go through the door ahead." if its first step is into the poster's own door. They begin "Turn left." or "Turn right." if it steps to that side at once, or after one or two steps back onto plain floor. Otherwise they begin "Turn around." No later turn is put into words.
 - A poster names the room or staircase of the nearest equipment of each kind. A tie goes to the square that's highest on the page, and then leftmost.
 - A poster with one route says so. One with none is still printed, with the emergency number and the assembly point, and says not to put it up.
-- The plans shrink to make room for the words about equipment, whom to call and where to meet. The directions don't.
+- The plans shrink to make space for the words about equipment, whom to call and where to meet. The directions don't.
 
 **A poster's plans**
 - The plan of the reader's floor has a symbol for all its equipment, in reach or not, and the key has just those kinds. Symbols are upright, and differ in black and white. They're signs, placed after the others.
 - A sign that would hide something moves aside, and a thin line joins it to what it names. It may still cover a wall, or a door that no route uses, but not the poster's own door or another plan. It keeps off equipment's squares if it can. A symbol that moves covers no exit and no other equipment's place.
-- A plan with no room for all its signs leaves out the letters of staircases that no route uses, and then any sign that still has no place. Of the symbols, it leaves out those that would have to move, the furthest from the reader first.
+- A plan with no space for all its signs leaves out the letters of staircases that no route uses, and then any sign that still has no place. Of the symbols, it leaves out those that would have to move, the furthest from the reader first.
 - An arrowhead that would be on a one-way door moves back along its line, or is left out. The door's own arrow is printed over the route.
 - A room's name is placed after the signs. It stays where it was typed if it's clear of the routes, the exits, the reader's mark, the signs, their lines and the other names, and otherwise moves to the nearest clear place in its room. It's wrapped only at spaces.
 - A name that doesn't fit in its room goes in a white box, with a thin line to a dot in the room. The box is beside the drawing if there's a place nearby, and may otherwise cover walls and other rooms. Only on a crowded plan do such lines cross or pass behind other names, and only on a full one does a box cover stairs or a door.

@@ -41,7 +41,7 @@ pub type App {
   pub readonly survey: Frozen<Survey>,
   pub readonly escape: Escape,  // from the cursor
   pub mode: Mode = :drawing,
-  pub notice: Text = "",  // It's shown until the next key.
+  pub message: Text = "",  // It's shown until the next key.
   pub save_problem: Text? = none,
   pub kept_copies: List<Text> = [],  // the files that hold what other programs wrote to plan.json
   router: Router,
@@ -64,7 +64,7 @@ data Version { building: Building, cursor: Spot }
 pub fn App.new(take building: Building) -> App {
   drawn = Area.around(building.floors.flat_map(floor => floor.tiles.keys()))
 
-  // On an empty plan the cursor starts toward the top left, with room to draw.
+  // On an empty plan the cursor starts toward the top left, with space to draw.
   home = drawn?.middle() else Point { x: 15, y: 6 }
   ground = building.floors.find_where(floor => floor.tiles.any((_, tile) => tile is :exit))
   cursor = Spot { level: ground else 0, point: drawn?.middle() else Point { x: 0, y: 0 } }
@@ -133,19 +133,19 @@ fn App.repaint(edit self, paint: fn(edit Floor)) {
   @change_floor(paint)
   lost = posters - @floor().posters.size
   if lost > 0 {
-    @notice.add("That took down {lost.with_noun("poster", "posters")}. Press u to undo.")
+    @message.add("That took down {lost.with_noun("poster", "posters")}. Press u to undo.")
   }
 }
 
 pub fn App.undo(edit self) {
-  version = @past.pop() else return @notice.add("There's nothing to undo.")
+  version = @past.pop() else return @message.add("There's nothing to undo.")
   @undone.push(Frozen.of(Version { building: @building, cursor: version.cursor }))
   @cancel()
   @show(version.value)
 }
 
 pub fn App.redo(edit self) {
-  version = @undone.pop() else return @notice.add("There's nothing to redo.")
+  version = @undone.pop() else return @message.add("There's nothing to redo.")
   @past.push(Frozen.of(Version { building: @building, cursor: version.cursor }))
   @cancel()
   @show(version.value)
@@ -161,7 +161,7 @@ pub fn App.draw_room(edit self) {
   if @corner is none { return @toggle_selection() }
   area = @selection()
   if min(area.width(), area.height()) < 3 {
-    return @notice.add("A room needs 3 by 3 squares, counting its walls.")
+    return @message.add("A room needs 3 by 3 squares, counting its walls.")
   }
 
   @repaint((edit floor) => floor.draw_room(area))
@@ -206,11 +206,11 @@ pub fn App.suggested_letter(self) -> Letter? {
 pub fn App.visit_floor(edit self, toward: End) {
   level = @cursor.level + if toward is :top { 1 } else { -1 }
   if level < 0 {
-    return @notice.add("This is the lowest floor. Press b to add one below.")
+    return @message.add("This is the lowest floor. Press b to add one below.")
   }
 
   if level == @building.floors.size {
-    return @notice.add("This is the top floor. Press a to add one above.")
+    return @message.add("This is the top floor. Press a to add one above.")
   }
 
   @go_to(Spot { ..@cursor, level })
@@ -219,7 +219,7 @@ pub fn App.visit_floor(edit self, toward: End) {
 pub fn App.add_floor(edit self, end: End) {
   var building = @building
   level = building.add_floor(end, @cursor.level)
-  @notice.add(
+  @message.add(
     "{building.floors[level].name} is a copy of {@floor().name}, with its exits walled up."
   )
   @change(building)
@@ -227,11 +227,11 @@ pub fn App.add_floor(edit self, end: End) {
 }
 
 pub fn App.remove_floor(edit self) {
-  if @building.floors.size == 1 { return @notice.add("A building needs at least one floor.") }
+  if @building.floors.size == 1 { return @message.add("A building needs at least one floor.") }
   var building = @building
   removed = building.floors.remove(@cursor.level)
   @change(building)
-  @notice.add("{removed.name} was removed. Press u to bring it back.")
+  @message.add("{removed.name} was removed. Press u to bring it back.")
 }
 
 pub fn App.value_of(self, field: Field) -> Text {
@@ -251,24 +251,24 @@ pub fn App.value_of(self, field: Field) -> Text {
 // A name is there to be edited, but a length is typed afresh.
 pub fn App.start_typing(edit self, field: Field) {
   if field is :room_name and @building.tile(@cursor) is not :floor {
-    return @notice.add("Move into a room to name it.")
+    return @message.add("Move into a room to name it.")
   }
 
   is_length = field is :limit | :extinguisher_limit | :square | :flight
   @mode = :typing(field, if is_length { "" } else { @value_of(field) })
 }
 
-// A value that's refused leaves its field open, with a notice.
+// A value that's refused leaves its field open, with a message.
 pub fn App.set(edit self, field: Field, typed: Str) {
-  @notice.clear()
+  @message.clear()
   text = unicode.trim(typed)
   point = @cursor.point
   match (field, parse_length(text)) {
     (:room_name, _) => @change_floor((edit floor) => {
       floor.clear_room_name(point)
-      if not text.is_empty() { floor.label(point, text) }
+      if not text.is_empty() { floor.add_room_name(point, text) }
     })
-    (:floor_name, _) if text.is_empty() => @notice.add("The posters need a name for each floor.")
+    (:floor_name, _) if text.is_empty() => @message.add("The posters need a name for each floor.")
     (:floor_name, _) => @change_floor((edit floor) => floor.name = text)
     (:building_name, _) => @change(Building { ..@building, name: text })
     (:emergency_number, _) if Notice.of(text) is some(emergency_number) =>
@@ -276,14 +276,14 @@ pub fn App.set(edit self, field: Field, typed: Str) {
     (:assembly_point, _) if Notice.of(text) is some(assembly_point) =>
       @change(Building { ..@building, assembly_point })
     (:emergency_number | :assembly_point, _) =>
-      @notice.add("That's too long. Type up to {max_notice_characters} characters.")
+      @message.add("That's too long. Type up to {max_notice_characters} characters.")
     (:limit, some(limit)) => @change(Building { ..@building, limit })
     (:extinguisher_limit, extinguisher_limit)
       if extinguisher_limit is not none or text.is_empty() =>
         @change(Building { ..@building, extinguisher_limit })
     (:square, some(square)) => @change(Building { ..@building, square })
     (:flight, some(flight)) => @change(Building { ..@building, flight })
-    (_, _) => @notice.add("Type metres, from 0.01 to 1000000, as in 12.5.")
+    (_, _) => @message.add("Type metres, from 0.01 to 1000000, as in 12.5.")
   }
 }
 
@@ -292,7 +292,7 @@ pub fn App.toggle_equipment(edit self, kind: Equipment) {
   point = @cursor.point
   if not @floor().can_equip(point) {
     @cancel()
-    return @notice.add("Equipment needs floor or stairs. Move there, and press i again.")
+    return @message.add("Equipment needs floor or stairs. Move there, and press i again.")
   }
 
   if @floor().equipment.get(point) == kind {
@@ -308,7 +308,7 @@ pub fn App.start_poster(edit self) {
   faces_something =
     @cursor.point.neighbors().any(next => @floor().tile(next) is not :floor | :outside)
   if @building.tile(@cursor) is not :floor or not faces_something {
-    return @notice.add(where_to_stand)
+    return @message.add(where_to_stand)
   }
 
   @mode = :choosing_facing
@@ -322,24 +322,24 @@ pub fn App.toggle_poster(edit self, facing: Direction) {
 
   if @floor().posters.has(poster) {
     @change_floor((edit floor) => floor.take_down(poster))
-    @notice.add("The poster was taken down.")
+    @message.add("The poster was taken down.")
   } else {
     @change_floor((edit floor) => floor.hang(poster))
-    @notice.add("The poster is up. Press Enter to see it.")
+    @message.add("The poster is up. Press Enter to see it.")
   }
 }
 
 fn App.refuse_poster(edit self, poster: Poster) {
   if @floor().tile(poster.ahead()) is :floor | :outside {
-    @notice.add("There's no wall or door there. ")
+    @message.add("There's no wall or door there. ")
   } else {
-    @notice.add("Exits, stairs and elevators can't hold a poster. ")
+    @message.add("Exits, stairs and elevators can't hold a poster. ")
   }
 
   if Direction.all.any(facing => @floor().can_hang(Poster { ..poster, facing })) {
-    @notice.add("Try another arrow, or Esc.")
+    @message.add("Try another arrow, or Esc.")
   } else {
-    @notice.add(where_to_stand)
+    @message.add(where_to_stand)
     @mode = :drawing
   }
 }
@@ -352,7 +352,7 @@ pub fn App.preview(edit self) {
   nearest = sheets.find_min_by(page => {
     between = Area.between(page.reader.point, @cursor.point)
     ((page.reader.level - @cursor.level).abs(), between.width() + between.height())
-  }) else return @notice.add(no_posters)
+  }) else return @message.add(no_posters)
 
   @mode = :previewing(Frozen.of(sheets), nearest)
 }

@@ -65,7 +65,7 @@ fn field_input(edit app: App, field: Field, take typed: Text) {
     app.mode = :typing(field, typed)
     if is_entered { app.set(field, typed) }
     if ui.is_pressed(:escape, help: "cancel") {
-      app.notice.clear()
+      app.message.clear()
       app.cancel()
     }
 

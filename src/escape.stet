@@ -44,10 +44,10 @@ fn Pair.new(building: Building, take first: Candidate, take second: Candidate) -
   Pair { first, second, shared_count }
 }
 
-type Rank = (Metres, Metres, Int, Int)
+type SortKey = (Metres, Metres, Int, Int)
 
 // The least is the best. Both lengths come before how soon either route leaves the floor.
-fn Pair.rank(self) -> Rank {
+fn Pair.sort_key(self) -> SortKey {
   (first, second) = (@first.route, @second.route)
   (first.length, second.length, first.steps_before_flight, second.steps_before_flight)
 }
@@ -66,7 +66,7 @@ pub fn find(edit router: Router, start: Spot) -> Escape {
   needs_two_exits = has_level_exit(edit router, start)
   unrestricted = Candidate { closed: [], route: shortest }
   var pairs: List<Pair> = [Pair.new(router.building, unrestricted, unrestricted)]
-  while pairs.find_min_by(pair => (pair.rank(), pair.shared_count)) is some(best) {
+  while pairs.find_min_by(pair => (pair.sort_key(), pair.shared_count)) is some(best) {
     // Each route is the shortest that its closed passages allow.
     invariant every pair in pairs { pair.is_shortest(router.network.value, start) }
 
@@ -175,7 +175,8 @@ fn fewest_choices(edit router: Router, start: Spot, pair: Pair, shared: [Passage
   var fewest = choices(edit router, start, pair, shared[0])
   for passage in shared[1..] {
     others = choices(edit router, start, pair, passage)
-    if others.size < fewest.size or (others.size == fewest.size and ranks(others) > ranks(fewest)) {
+    if others.size < fewest.size
+        or (others.size == fewest.size and sort_keys(others) > sort_keys(fewest)) {
       fewest = others
     }
   }
@@ -183,7 +184,7 @@ fn fewest_choices(edit router: Router, start: Spot, pair: Pair, shared: [Passage
   fewest
 }
 
-fn ranks(pairs: [Pair]) -> List<Rank> { pairs.map(pair => pair.rank()).sorted() }
+fn sort_keys(pairs: [Pair]) -> List<SortKey> { pairs.map(pair => pair.sort_key()).sorted() }
 
 // The pairs in which one of the two routes gives up the passage.
 fn choices(edit router: Router, start: Spot, pair: Pair, passage: Passage) -> List<Pair> {

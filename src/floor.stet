@@ -32,7 +32,7 @@ pub type Floor {
   // Squares that aren't here are outside, so a drawing can grow in any direction.
   pub readonly tiles: Map<Point, Tile> = Map(),
   // Each room's name is written on one of its squares.
-  pub readonly labels: Map<Point, Text> = Map(),
+  pub readonly room_names: Map<Point, Text> = Map(),
   pub readonly posters: List<Poster> = [],
   pub readonly equipment: Map<Point, Equipment> = Map(),
 }
@@ -145,8 +145,8 @@ pub fn Floor.paint(edit self, squares: [(Point, Tile)]) {
     if @can_equip(point) { @equip(point, kind) }
   }
 
-  for point in @labels.keys() {
-    if @tile(point) is not :floor { _ = @labels.swap_remove(point) }
+  for point in @room_names.keys() {
+    if @tile(point) is not :floor { _ = @room_names.swap_remove(point) }
   }
 }
 
@@ -199,7 +199,7 @@ pub fn Floor.unequip(edit self, point: Point) { @equipment.retain((other, _) => 
 
 // A room that has several names, as when two were joined, goes by them all.
 pub fn Floor.room_name(self, room: Set<Point>) -> Text? {
-  names = @labels.filter_map((point, name) => if room.has(point) { name } else { none })
+  names = @room_names.filter_map((point, name) => if room.has(point) { name } else { none })
   if names.is_empty() { none } else { names.join(" / ") }
 }
 
@@ -214,15 +214,15 @@ fn Floor.is_bare(self, point: Point) -> Bool {
   @tile(point) is :floor and not @equipment.has(point)
 }
 
-pub fn Floor.label(edit self, point: Point, name: Str) {
+pub fn Floor.add_room_name(edit self, point: Point, name: Str) {
   require @tile(point) is :floor
 
-  @labels[point] = name
+  @room_names[point] = name
 }
 
 pub fn Floor.clear_room_name(edit self, point: Point) {
   room = @patch(point)
-  @labels.retain((labeled, _) => not room.has(labeled))
+  @room_names.retain((named, _) => not room.has(named))
 }
 
 // A copy to start another storey from. Its exits are walled up, since they'd open onto thin air.

@@ -57,9 +57,9 @@ test "a poster stays up while its square is a wall or a door, and goes when it's
 
 test "a name goes with its square of floor" {
   var floor = one_room()
-  floor.label(at(1, 1), "Kitchen")
+  floor.add_room_name(at(1, 1), "Kitchen")
   floor.fill(square(1, 1), :outside)
-  expect floor.labels.is_empty() and not floor.tiles.has(at(1, 1))
+  expect floor.room_names.is_empty() and not floor.tiles.has(at(1, 1))
 }
 
 test "a copied storey has the stairs but not the exits" {

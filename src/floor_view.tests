@@ -60,7 +60,7 @@ test "names hide no kind of mark from any room, and give way only if they would"
   named.floors[level].edit_value(
     floor => for point in floor.tiles.keys() {
       if floor.tile(point) is :floor and rng.below(spacing) == 0 {
-        floor.label(point, names[rng.below(names.size)])
+        floor.add_room_name(point, names[rng.below(names.size)])
       }
     }
   )

@@ -153,12 +153,12 @@ pub fn Window.put_names(
   stretches: [Stretch],
   try_cover: fn((Int, Int), Size) -> Bool,
 ) {
-  for point, name in floor.labels {
-    room = 2 * floor.width_around(point)
-    text = if unicode.display_width(name) + 2 <= room {
+  for point, name in floor.room_names {
+    space = 2 * floor.width_around(point)
+    text = if unicode.display_width(name) + 2 <= space {
       " {name} "
     } else {
-      unicode.truncate(name, room)
+      unicode.truncate(name, space)
     }
 
     columns = unicode.display_width(text)

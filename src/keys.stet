@@ -22,7 +22,7 @@ fn movement(key: Key) -> (Direction, Int)? {
 }
 
 pub fn press(edit app: App, key: Key) {
-  app.notice.clear()
+  app.message.clear()
   if key is :escape { return app.cancel() }
   match app.mode {
     :drawing => draw(edit app, key)

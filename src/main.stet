@@ -162,30 +162,30 @@ fn print_posters(folder: Path, edit editor: App) {
 
   sheets = editor.sheets()
   if sheets.is_empty() {
-    editor.notice = remove_old_posters(folder)
+    editor.message = remove_old_posters(folder)
     return
   }
 
   document = poster_page.document(sheets)
   io.save("{folder}/posters.html", document.html) catch e {
-    editor.notice = "The posters weren't written: {e}"
+    editor.message = "The posters weren't written: {e}"
     return
   }
 
   count = sheets.size.with_noun("poster", "posters")
-  editor.notice = "Wrote {count} to posters.html in the plan's folder. Print it from a browser.\n"
+  editor.message = "Wrote {count} to posters.html in the plan's folder. Print it from a browser.\n"
   trapped = sheets.count(sheet => sheet.instructions.is_empty())
   if trapped > 0 {
-    editor.notice.add("{trapped.with_noun("poster has", "posters have")} no way out. ")
+    editor.message.add("{trapped.with_noun("poster has", "posters have")} no way out. ")
   }
 
   if document.crowded > 0 {
-    editor.notice.add("{document.crowded.with_noun("poster lacks", "posters lack")} a sign. ")
+    editor.message.add("{document.crowded.with_noun("poster lacks", "posters lack")} a sign. ")
   }
 
   bare = editor.survey.findings.count(finding => finding.problem is :landing_has_no_poster(_))
   if bare > 0 {
-    editor.notice.add("{bare.with_noun("landing has", "landings have")} no poster.")
+    editor.message.add("{bare.with_noun("landing has", "landings have")} no poster.")
   }
 }
 

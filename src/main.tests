@@ -58,8 +58,8 @@ test "P says how many posters lack a sign" {
   Fs.files["house/plan.json"] = copy plan_file.encode(crowded_tower(top)).bytes
   var editor = load("house").app
   print_posters("house", edit editor)
-  expect editor.notice.starts_with("Wrote 1 poster")
-  expect editor.notice.contains("1 poster lacks a sign.") == lacks_sign
+  expect editor.message.starts_with("Wrote 1 poster")
+  expect editor.message.contains("1 poster lacks a sign.") == lacks_sign
 }
 
 type Columns = Int where 40 <= it <= 100
@@ -103,14 +103,14 @@ test "all that P says is shown on any terminal of at least 40 by 24" (
   if is_previewing { editor.preview() }
   print_posters("house", edit editor)
   for warning in ["no way out."[..], "lacks a sign.", "have no poster."] {
-    expect editor.notice.contains(warning) == (printing is :every_warning)
+    expect editor.message.contains(warning) == (printing is :every_warning)
   }
 
   frame = session.render((edit provider) => with ui.View = edit provider {
     view.show(edit editor, _ => {})
   })
 
-  expect without_spaces(frame.text()).ends_with(without_spaces(editor.notice))
+  expect without_spaces(frame.text()).ends_with(without_spaces(editor.message))
   expect frame.text().contains("NOT SAVED") == has_trouble_saving
 }
 
@@ -182,7 +182,7 @@ test "a name that's moved on the page is saved where it was typed" {
   Fs.files["house/plan.json"] = copy example_plan
   Stdin.after(1s, "HJjjn\x15Playroom\rPq")
   expect main() == 0 and io.read_text("house/posters.html").contains("Playroom")
-  expect load("house").app.building.floors[1].labels[Point { x: 11, y: 14 }] == "Playroom"
+  expect load("house").app.building.floors[1].room_names[Point { x: 11, y: 14 }] == "Playroom"
 }
 
 test "a name that's cut short on the screen is saved and printed whole" {
@@ -199,7 +199,7 @@ test "a name for rooms that were joined replaces both of theirs in the saved pla
   joined = "kflllljjw"  // floor at (4, 1), and a wall at (8, 3)
   Stdin.after(1s, "{joined}kkhhhn\x15Store\rq")
   expect main() == 0
-  expect load("house").app.building.floors[0].labels
+  expect load("house").app.building.floors[0].room_names
     == Map.of_pairs([(Point { x: 5, y: 1 }, "Store")])
 }
 

@@ -106,7 +106,7 @@ fn encode_floor(floor: Floor, origin: Point) -> SavedFloor {
   SavedFloor {
     name: floor.name,
     rows: rows.map(row => row.utf8_lossy()),
-    rooms: floor.labels.map((at, name) => SavedRoom {
+    rooms: floor.room_names.map((at, name) => SavedRoom {
       x: at.x - origin.x,
       y: at.y - origin.y,
       name,
@@ -142,7 +142,7 @@ fn decode_floor(saved: SavedFloor) -> Floor {
   for room in saved.rooms {
     point = Point { x: room.x, y: room.y }
     if floor.tile(point) is not :floor { fail invalid(floor, point, "a name isn't in a room") }
-    floor.label(point, room.name)
+    floor.add_room_name(point, room.name)
   }
 
   for entry in saved.posters {

@@ -74,7 +74,7 @@ fn closet(corner: Point, facing: Direction, name: Str, kind: Equipment) -> Build
   var floor = Floor.new(name)
   middle = Point { x: corner.x + 1, y: corner.y + 1 }
   floor.draw_room(Area.between(corner, Point { x: corner.x + 2, y: corner.y + 2 }))
-  floor.label(middle, name)
+  floor.add_room_name(middle, name)
   floor.equip(middle, kind)
   floor.hang(Poster { reader: middle, facing })
   Building { floors: [Frozen.of(floor)], limit: 12.5, square: 0.35, flight: 7 }

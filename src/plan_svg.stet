@@ -95,8 +95,8 @@ pub type FramedPlan {
   board: Signboard,
 }
 
-// Fits the plan into `frame`, and its signs into `room`. Both are in tenths of a millimetre.
-pub fn FramedPlan.new(plan: Plan, frame: Area, room: Area, has_reader: Bool) -> FramedPlan {
+// Fits the plan into `frame`, and its signs into `bounds`. Both are in tenths of a millimetre.
+pub fn FramedPlan.new(plan: Plan, frame: Area, bounds: Area, has_reader: Bool) -> FramedPlan {
   drawn = plan.area()
 
   // Marks keep their size on paper, whatever the scale. This is a millimetre in the plan's units.
@@ -110,7 +110,7 @@ pub fn FramedPlan.new(plan: Plan, frame: Area, room: Area, has_reader: Bool) -> 
   }
 
   board = Signboard {
-    room: scaled(room, mm, 10).moved(corner.x, corner.y),
+    bounds: scaled(bounds, mm, 10).moved(corner.x, corner.y),
     taken: kept_in_sight(plan, mark, has_reader),
   }
 
@@ -120,7 +120,7 @@ pub fn FramedPlan.new(plan: Plan, frame: Area, room: Area, has_reader: Bool) -> 
 // Where its routes and exits reach out of its own part of the page, as they may on a tiny plan.
 pub fn FramedPlan.spills(self) -> List<Area> {
   ((units, printed), from, to) = (@scale(), @view.middle(), @frame.middle())
-  outside = @board.taken.filter(area => not @board.room.holds(area))
+  outside = @board.taken.filter(area => not @board.bounds.holds(area))
 
   // They're grown to allow for rounding.
   outside.map(
@@ -135,8 +135,8 @@ pub fn FramedPlan.draw(self, spills: [Area], used: [Letter]) -> Drawing {
   ((units, printed), from, to) = (@scale(), @frame.middle(), @view.middle())
   intruding = spills
     .map(area => scaled(area.moved(-from.x, -from.y), units, printed).moved(to.x, to.y))
-    .filter(area => area.overlaps(@board.room))
-  board = Signboard { room: @board.room, taken: @board.taken + intruding }
+    .filter(area => area.overlaps(@board.bounds))
+  board = Signboard { bounds: @board.bounds, taken: @board.taken + intruding }
   plan = @plan
   wanted = signs(plan, @mark, @has_reader, used)
   equipment = if @has_reader { equipment_signs.on_floor(plan.floor, @mark * 6) } else { [] }
@@ -334,7 +334,7 @@ fn draw_stretch(floor: Floor, stretch: Stretch, mark: Int) -> Html {
   drawing
 }
 
-// On a plan with no room for all its signs, they're placed in this order, and the last kind isn't.
+// On a plan with no space for all its signs, they're placed in this order, and the last kind isn't.
 type Need = reader | on_route | off_route | unused_staircase
 
 // Words in a colored box, which name the point `target`.
@@ -434,7 +434,7 @@ fn pointer(box: Area, to: Point, size: Int) -> Html {
 pub fn hidden_by(floor: Floor, area: Area) -> (Int, Int) {
   covered = squares_under(area)
   (
-    floor.labels.count((point, _) => covered.has(point)),
+    floor.room_names.count((point, _) => covered.has(point)),
     floor.tiles.count((point, tile) => covered.has(point) and tile != :floor),
   )
 }

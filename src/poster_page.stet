@@ -34,8 +34,8 @@ pub fn document(sheets: [Sheet]) -> Document {
   Document { html: html.into_text(), crowded: pages.count(one => one.lacks_sign) }
 }
 
-// The plans give up room for the notices and the words about equipment, so that the directions keep
-// theirs.
+// The plans give up space for the notices and the words about equipment, so that the directions
+// keep theirs.
 fn page(sheet: Sheet) -> Drawing {
   sentences = sheet.equipment_sentences()
   bottom = 2100 - sentences.size * sentence_spacing
@@ -126,7 +126,7 @@ fn plans(sheet: Sheet, plans_area: Area) -> List<Drawing> {
   })
 }
 
-// The reader's floor gets most of the room. The others go below a wide plan, or beside a tall one.
+// The reader's floor gets most of the space. The others go below a wide plan, or beside a tall one.
 fn titled_plans(sheet: Sheet, plans_area: Area) -> List<(Html, FramedPlan)> {
   if sheet.onward.is_empty() { return [titled_plan(sheet.here, plans_area, true)] }
 
@@ -226,7 +226,7 @@ fn route_column(x: Int, route: Instructions) -> List<Html> {
   parts
 }
 
-// Equipment gets a second row, and the first moves up to make room.
+// Equipment gets a second row, and the first moves up to make space.
 fn legend(kinds: [Equipment]) -> List<Html> {
   y = if kinds.is_empty() { 2660 } else { 2636 }
   var parts: List<Html> = [

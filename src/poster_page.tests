@@ -47,7 +47,9 @@ test "a name can't add markup" {
 
 test "a name with nothing to see, as a plan edited by hand may have, doesn't stop the printing" {
   var building = with_poster("..*|#", 0, 0, :south)
-  building.floors[0].edit_value(floor => floor.label(Point { x: 1, y: 0 }, each("", " ", "\n")))
+  building.floors[0].edit_value(
+    floor => floor.add_room_name(Point { x: 1, y: 0 }, each("", " ", "\n"))
+  )
   expect printed(building).contains("First route")
 }
 
@@ -58,7 +60,7 @@ test "any poster in any building can be printed" (seed: u64, facing: Direction, 
       floor => for reader in floor.tiles.keys() {
         if not floor.can_hang(Poster { reader, facing }) { continue }
         floor.hang(Poster { reader, facing })
-        floor.label(reader, name)
+        floor.add_room_name(reader, name)
       }
     )
   }

@@ -13,7 +13,7 @@ pub fn show(sheets: [Sheet], index: Size) {
   shown = sheets[index]
   ui.panel("Poster {index + 1} of {sheets.size} · {shown.place()}", height: :fill, () => {
     ui.row(height: :fill, gap: 1, () => {
-      // These words take their room from the plan, and not from the directions.
+      // These words take their space from the plan, and not from the directions.
       ui.column(width: :fill, height: :fill, () => {
         for notice in shown.notices { ui.text(notice, style: Style { color: :red, bold: true }) }
         ui.canvas((edit frame) => draw(edit frame, shown.here))

@@ -73,7 +73,7 @@ fn expect_mark(page: Page) {
 }
 
 // The plans are between the heading and the directions, and none covers another.
-fn expect_room_for_plans(page: Page) {
+fn expect_plans_apart(page: Page) {
   for index, plan in page.plans {
     frame = plan.frame
     expect 0 < frame.left < frame.right < 2100 and 450 < frame.top < frame.bottom < 2150
@@ -140,7 +140,7 @@ fn is_in_room(area: Area, poster: Poster, floor: Floor, point: Point) -> Bool {
 // Each name is in its own room, or on a background with a line into that room. It's clear of all
 // that a reader needs and of the other names, and is left out only if there's no place for it.
 fn expect_readable_names(page: Page, plan: PrintedPlan, poster: Poster, floor: Floor) {
-  if floor.labels.is_empty() { return }
+  if floor.room_names.is_empty() { return }
   var taken = vital_areas(page, plan) + plan.route_areas() + plan.boxes().map(((box, _)) => box)
   for square, tile in page.squares(plan) {
     if tile is :exit {
@@ -149,7 +149,7 @@ fn expect_readable_names(page: Page, plan: PrintedPlan, poster: Poster, floor: F
   }
 
   var left_out = List<Text>()
-  for point, name in floor.labels {
+  for point, name in floor.room_names {
     letters = plan.room_name(name) else {
       left_out.push(name)
       continue
@@ -394,7 +394,7 @@ fn expect_page(page: Page, building: Building, level: Size, poster: Poster, rout
   floor = building.floors[level].value
   expect expect_true_symbols(page, poster, floor) == floor.equipment.size
   expect_mark(page)
-  expect_room_for_plans(page)
+  expect_plans_apart(page)
   expect_signs_hide_nothing(page)
   expect_no_spills(page)
 }
@@ -447,7 +447,7 @@ test "so does one whose plans are printed at any scale" (seed: u64, x: i8, y: i8
   expect_true_posters(with_every_poster(building))
 }
 
-const room_names: List<Text> = [
+const sample_names: List<Text> = [
   "Hall",
   "East landing",
   "WWW MMM",
@@ -463,7 +463,7 @@ fn with_names(take building: Building, seed: u64, spacing: Int) -> Building {
     frozen.edit_value(
       floor => for index, point in floor.tiles.keys() {
         if floor.tile(point) is not :floor or rng.below(spacing) > 0 { continue }
-        floor.label(point, "{index} {room_names[rng.below(room_names.size)]}")
+        floor.add_room_name(point, "{index} {sample_names[rng.below(sample_names.size)]}")
       }
     )
   }
@@ -632,14 +632,14 @@ test "a name that's typed in a corner, or on a route, is printed clear of it in 
   ] {
     building.floors[1].edit_value(floor => {
       floor.clear_room_name(point)
-      floor.label(point, name)
+      floor.add_room_name(point, name)
     })
   }
 
   poster = Poster { reader: Point { x: 28, y: 6 }, facing: :north }
   plan = page_of(building, 1, poster).plans[0]
   ground = building.floors[1].value
-  for point, name in ground.labels {
+  for point, name in ground.room_names {
     area = plan.room_name(name) else panic("{name} is printed")
     expect is_in_room(area, poster, ground, point)
     expect plan.route_areas().all(route => are_apart(area, route))
@@ -670,9 +670,9 @@ fn row_of_cupboards(count: Int, name: Str) -> Building {
   ])
   building.floors[0].edit_value(floor => {
     floor.hang(Poster { reader: Point { x: 2 * count - 1, y: 1 }, facing: :north })
-    floor.label(Point { x: 2 * count - 1, y: 1 }, "Corridor")
+    floor.add_room_name(Point { x: 2 * count - 1, y: 1 }, "Corridor")
     for index in 0..count {
-      floor.label(Point { x: 2 * index + 1, y: 3 }, "{index} {name}")
+      floor.add_room_name(Point { x: 2 * index + 1, y: 3 }, "{index} {name}")
     }
   })
 
@@ -683,7 +683,7 @@ test "names too wide for their rooms are all set aside, with no line through any
   building = row_of_cupboards(12, "Storeroom")
   expect_true_posters(building)
   plan = page_of(building, 0, building.floors[0].posters[0]).plans[0]
-  for _, name in building.floors[0].labels {
+  for _, name in building.floors[0].room_names {
     area = plan.room_name(name) else panic("{name} is printed")
     expect plan.all("line").all(line => not line.crosses(area))
   }
@@ -693,7 +693,9 @@ test "names are left out only once the plan is full" {
   building = row_of_cupboards(40, "W".repeat(40))
   expect_true_posters(building)
   plan = page_of(building, 0, building.floors[0].posters[0]).plans[0]
-  expect 15 <= building.floors[0].labels.count((_, name) => plan.room_name(name) is not none) < 41
+  expect 15
+    <= building.floors[0].room_names.count((_, name) => plan.room_name(name) is not none)
+    < 41
 }
 
 // What a plan's signs must keep off, on the page: its routes, its exits and the reader's mark.

@@ -23,7 +23,8 @@ type Layout {
 pub fn place(floor: Floor, size: Int, take board: Signboard, take signs: List<Area>) -> List<Name> {
   board.taken.append(areas_of(floor, tile => tile is :exit))
   var layout = Layout { floor, size, board, signs }
-  var waiting = floor.labels.filter_map((point, name) => if name.is_blank() { none } else { point })
+  var waiting =
+    floor.room_names.filter_map((point, name) => if name.is_blank() { none } else { point })
   waiting.retain(point => not layout.add(layout.where_typed(point)))
   waiting.retain(point => not layout.add(layout.moved_in_room(point)))
   if waiting.is_empty() { return layout.placed }
@@ -51,9 +52,9 @@ fn Layout.where_typed(self, point: Point) -> Name? {
 }
 
 fn Layout.moved_in_room(self, point: Point) -> Name? {
-  room = board_for_room(@floor, point, @board.taken)
+  board = board_for_room(@floor, point, @board.taken)
   for name in @wrappings(point, center(point)) {
-    if room.nearest_free(name.box) is some(box) { return Name { ..name, box } }
+    if board.nearest_free(name.box) is some(box) { return Name { ..name, box } }
   }
 
   none
@@ -75,7 +76,7 @@ fn Layout.set_aside(self, point: Point, drawing: [Area], details: [Area]) -> Nam
     }
   }
 
-  anywhere = @board.room.width() + @board.room.height()
+  anywhere = @board.bounds.width() + @board.bounds.height()
   last_resort = try @place_aside(point, targets[0], [], [], anywhere)
   @place_aside(point, targets[0], off_details, in_the_way, anywhere)
     else @place_aside(point, targets[0], off_details, words, anywhere)
@@ -87,7 +88,7 @@ fn Layout.set_aside(self, point: Point, drawing: [Area], details: [Area]) -> Nam
 // near the room's middle, or halfway from there to each side. It's none if there's no such place.
 fn Layout.targets(self, point: Point, taken: [Area]) -> List<Point>? {
   board = board_for_room(@floor, point, taken)
-  (middle, dx, dy) = (board.room.middle(), board.room.width() / 4, board.room.height() / 4)
+  (middle, dx, dy) = (board.bounds.middle(), board.bounds.width() / 4, board.bounds.height() / 4)
   around = Direction.all.map(way => Point { x: middle.x + way.dx * dx, y: middle.y + way.dy * dy })
   var targets = List<Point>()
   for wanted in [center(point), middle] + around {
@@ -109,7 +110,7 @@ fn Layout.place_aside(
   reach: Int,
 ) -> Name? {
   gap = Area.at(target).grown(@size / 2)
-  var board = Signboard { room: @board.room, taken: @board.taken + avoided + [gap] }
+  var board = Signboard { bounds: @board.bounds, taken: @board.taken + avoided + [gap] }
 
   // From a place that isn't the nearest, the line may get past what's in its way.
   detours = Area.at(still)
@@ -118,8 +119,8 @@ fn Layout.place_aside(
     .map(step => Point { x: step.x * 2 * @size, y: step.y * 2 * @size })
   for name in @wrappings(point, target) {
     padded = name.box.grown(@size / 5)
-    board.room =
-      @board.room.shared_with(padded.grown(reach + max(padded.width(), padded.height()) / 2))
+    board.bounds =
+      @board.bounds.shared_with(padded.grown(reach + max(padded.width(), padded.height()) / 2))
 
     free = board.free_moves(padded)
     moves = free.map(area => area.nearest_to(still))
@@ -165,7 +166,7 @@ fn distance(a: Point, b: Point) -> Int { (a.x - b.x).abs() + (a.y - b.y).abs() }
 fn Layout.wrappings(self, point: Point, at: Point) -> List<Name> {
   var names = List<Name>(), limit = F64.infinity()
   loop {
-    lines = wrapping.at_spaces(@floor.labels[point], limit, text => F64(width_of(text)))
+    lines = wrapping.at_spaces(@floor.room_names[point], limit, text => F64(width_of(text)))
     width = lines.map(width_of).max() else return names
     if F64(width) > limit { return names }
 
@@ -193,7 +194,7 @@ fn board_for_room(floor: Floor, point: Point, taken: [Area]) -> Signboard {
   room = floor.patch(point)
   bounds = Area.around(room.keys()) else panic("a room holds the square that it was found from")
   others = rows_of(bounds.points().filter(square => not room.has(square)))
-  Signboard { room: covered_by(bounds), taken: others + taken }
+  Signboard { bounds: covered_by(bounds), taken: others + taken }
 }
 
 fn is_on_floor(floor: Floor, box: Area) -> Bool {

@@ -70,8 +70,8 @@ pub fn block() -> Building {
 pub fn cupboards() -> Building {
   var building = sketch(["#########|#...#...#|######+##|*.......*|#########"])
   building.floors[0].edit_value(floor => {
-    floor.label(Point { x: 2, y: 1 }, "Closet")
-    floor.label(Point { x: 6, y: 1 }, "Pantry")
+    floor.add_room_name(Point { x: 2, y: 1 }, "Closet")
+    floor.add_room_name(Point { x: 6, y: 1 }, "Pantry")
   })
 
   building
@@ -99,7 +99,7 @@ pub fn crowded_tower(top: Size) -> Building {
   var building = sketch(pictures.map(picture => picture[..]))
   for level in 0..=top by 2 {
     building.floors[level].edit_value(
-      floor => for x in 0..8 { floor.label(Point { x, y: 2 }, "{x} Store") }
+      floor => for x in 0..8 { floor.add_room_name(Point { x, y: 2 }, "{x} Store") }
     )
   }
 

@@ -45,7 +45,7 @@ fn saved_row() -> Text {
   rows.join("").trim()
 }
 
-test "the drawing is saved while keys keep coming, and again once a full disk has room"
+test "the drawing is saved while keys keep coming, and again once a full disk has space"
     with scenarios {
   scenarios.run(main.main, autostart: false, () => {
     editor = start_command("house", has_terminal: true)
@@ -355,7 +355,7 @@ test "a copy takes the lowest number that's free, and is made once however long 
     write_file("house/plan-other-3.json", "three")
     write_file("house/plan.json", [u8(0xff), 0, '\r'])
 
-    // First there's no room for the copy, and then only for the copy.
+    // First there's no space for the copy, and then only for the copy.
     main_host().edit_disk(disk => disk.free_bytes = 0)
     press(editor, "d", "NOT SAVED")
     expect copies().size == 2 and not screen(editor).contains("another program")

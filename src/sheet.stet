@@ -247,7 +247,7 @@ fn page_floor(poster: Poster, floor: Floor) -> Floor {
   turned.paint(
     floor.tiles.map((point, tile) => (page_point(poster, point), page_tile(poster, tile)))
   )
-  for point, name in floor.labels { turned.label(page_point(poster, point), name) }
+  for point, name in floor.room_names { turned.add_room_name(page_point(poster, point), name) }
   add_equipment(edit turned, poster, floor)
   turned
 }

@@ -1,12 +1,13 @@
 // Finds a place for each sign on a plan, where it hides nothing that has to be seen.
 import ./geometry { Area, Point }
 
-// `taken` is what has to stay in sight, which includes the signs that have been placed.
-pub data Signboard { room: Area, taken: List<Area> }
+// Signs stay within `bounds`. `taken` is what has to stay in sight, which includes the signs that
+// have been placed.
+pub data Signboard { bounds: Area, taken: List<Area> }
 
 // Moves a sign from where it's wanted to the nearest place that's free, and clear of what's
 // `avoided`. Of places that are as near, it takes the one with the least `clutter`. It returns none
-// if the room has no place for it.
+// if there's no place for it within the bounds.
 pub fn Signboard.place(
   edit self,
   wanted: Area,
@@ -14,7 +15,7 @@ pub fn Signboard.place(
   avoided: [Area],
   clutter: fn(Area) -> (Int, Int),
 ) -> Area? {
-  claim @room == old @room
+  claim @bounds == old @bounds
   claim if result is some(box) {
     (old self).is_free(box, still)
       and (every area in old @taken + avoided { not share_a_point(box, area) })
@@ -25,7 +26,7 @@ pub fn Signboard.place(
     }
   }
 
-  board = Signboard { room: @room, taken: @taken + avoided }
+  board = Signboard { bounds: @bounds, taken: @taken + avoided }
   nearby = board.free_nearby(wanted, gap).min_by(area => clutter(area))
   best = try (nearby else board.nearest_free(wanted))
   @taken.push(best)
@@ -35,7 +36,7 @@ pub fn Signboard.place(
 pub fn Signboard.has_place_at(self, box: Area) -> Bool {
   claim result == @is_free(box, still)
 
-  @room.holds(box) and @taken.all(area => not area.overlaps(box))
+  @bounds.holds(box) and @taken.all(area => not area.overlaps(box))
 }
 
 spec fn share_a_point(a: Area, b: Area) -> Bool {
@@ -46,9 +47,9 @@ spec fn share_a_point(a: Area, b: Area) -> Bool {
 fn Signboard.free_nearby(self, wanted: Area, gap: Int) -> List<Area> {
   claim every place in result { @is_free(place, still) }
 
-  for distance in 0..max(@room.width(), @room.height()) by gap {
+  for distance in 0..max(@bounds.width(), @bounds.height()) by gap {
     places: List<Area> = if distance == 0 { [wanted] } else { around(wanted, distance) }
-    free = places.map(place => slid_into(@room, place)).filter(place => @has_place_at(place))
+    free = places.map(place => slid_into(@bounds, place)).filter(place => @has_place_at(place))
     if not free.is_empty() { return free }
   }
 
@@ -62,10 +63,10 @@ fn around(sign: Area, distance: Int) -> List<Area> {
   })
 }
 
-fn slid_into(room: Area, sign: Area) -> Area {
+fn slid_into(bounds: Area, sign: Area) -> Area {
   sign.moved(
-    max(room.left - sign.left, 0) - max(sign.right - room.right, 0),
-    max(room.top - sign.top, 0) - max(sign.bottom - room.bottom, 0),
+    max(bounds.left - sign.left, 0) - max(sign.right - bounds.right, 0),
+    max(bounds.top - sign.top, 0) - max(sign.bottom - bounds.bottom, 0),
   )
 }
 
@@ -84,19 +85,19 @@ pub fn Signboard.nearest_free(self, box: Area) -> Area? {
   box.moved(move.x, move.y)
 }
 
-// Every way to move a box to a free place in the room, as areas whose points are (dx, dy).
+// Every way to move a box to a free place, as areas whose points are (dx, dy).
 pub fn Signboard.free_moves(self, box: Area) -> List<Area> {
   claim every moves in result { not moves.is_empty() }
   claim every move: Point { result.any(moves => moves.has(move)) == @is_free(box, move) }
 
-  in_room = Area {
-    left: @room.left - box.left,
-    top: @room.top - box.top,
-    right: @room.right - box.right,
-    bottom: @room.bottom - box.bottom,
+  in_bounds = Area {
+    left: @bounds.left - box.left,
+    top: @bounds.top - box.top,
+    right: @bounds.right - box.right,
+    bottom: @bounds.bottom - box.bottom,
   }
 
-  without(in_room, @taken.map(area => Area {
+  without(in_bounds, @taken.map(area => Area {
     left: area.left - box.right,
     top: area.top - box.bottom,
     right: area.right - box.left,
@@ -104,12 +105,12 @@ pub fn Signboard.free_moves(self, box: Area) -> List<Area> {
   }))
 }
 
-// After this move, the box is inside the room and wholly to one side of each thing that's taken.
+// After this move, the box is inside the bounds and wholly to one side of all that's taken.
 spec fn Signboard.is_free(self, box: Area, move: Point) -> Bool {
-  @room.left <= box.left + move.x
-    and box.right + move.x <= @room.right
-    and @room.top <= box.top + move.y
-    and box.bottom + move.y <= @room.bottom
+  @bounds.left <= box.left + move.x
+    and box.right + move.x <= @bounds.right
+    and @bounds.top <= box.top + move.y
+    and box.bottom + move.y <= @bounds.bottom
     and every area in @taken { misses(box, move, area) }
 }
 

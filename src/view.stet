@@ -89,12 +89,12 @@ fn prompt(app: App) {
     ui.label("NOT SAVED: {problem}", style: Style { color: :red, reverse: true, bold: true })
   }
 
-  // This isn't a notice, since a save comes between keys and the next one would clear it unread.
+  // This isn't a message, since a save comes between keys and the next one would clear it unread.
   if app.kept_copies.last() is some(name) {
     ui.label(describe_copy(name), style: Style { color: :yellow, reverse: true, bold: true })
   }
 
-  if not app.notice.is_empty() { return notice(app.notice) }
+  if not app.message.is_empty() { return message(app.message) }
 
   ui.column(height: :fixed(prompt_rows), () => {
     if app.mode is :previewing(_, _) {
@@ -110,7 +110,7 @@ fn prompt(app: App) {
 }
 
 // A long one takes the rows that it needs from the drawing.
-fn notice(text: Str) {
+fn message(text: Str) {
   ui.row(height: :fit, () => {
     ui.column(width: :fixed(0), height: :fixed(prompt_rows), () => {})
     ui.text(text, style: Style { color: :yellow, bold: true }, width: :fill)

@@ -150,8 +150,8 @@ test "the measures are set from a menu, which refuses what isn't a length" {
 }
 
 test "a room has one name, wherever in it that was typed" {
-  expect drawn("rLJrhknHall\rhnway\r").floors[0].labels.values() == ["Hallway"]
-  expect drawn("rLJrhknHall\rhn\x15\r").floors[0].labels.is_empty()
+  expect drawn("rLJrhknHall\rhnway\r").floors[0].room_names.values() == ["Hallway"]
+  expect drawn("rLJrhknHall\rhn\x15\r").floors[0].room_names.is_empty()
   expect screen_after("n").contains("Move into a room")
   expect drawn("mf\x15\rStreet\r").floors[0].name == "Street"
 }
@@ -183,7 +183,7 @@ test "a name is cut short to show that its room has one way out, and is beyond t
 
 test "the shading on stairs isn't a room's, so a name doesn't give way to it" {
   var building = sketch(["..A|...|...|...|..."])
-  building.floors[0].edit_value(floor => floor.label(spot(0, 1, 0).point, "\x01\x01\x01x"))
+  building.floors[0].edit_value(floor => floor.add_room_name(spot(0, 1, 0).point, "\x01\x01\x01x"))
   expect play("", building).1.contains("!░???x")
 }
 
@@ -433,7 +433,7 @@ test "a preview shows the equipment, its key and its sentences, beside all the d
   expect not play(">\r", equipped_court()).1.contains("Extinguisher")
 }
 
-test "a preview's directions give up no room to the other words" {
+test "a preview's directions give up no space to the other words" {
   var building = sketch(["A.*|###", "A.B|###", "C.B|###", "C.D|###", "E.D|###", "E..|###"])
   plain = play(">>>>>pj\r", building).1
   building = Building {
@@ -473,7 +473,7 @@ test "a preview says so if there's one way out, or none" {
   expect screen_after("rLjjrkhhpk\r").contains("No way out from here")
 }
 
-test "a notice that fits in two rows doesn't move the drawing" {
+test "a message that fits in two rows doesn't move the drawing" {
   expect screen_after("u").lines()[..22] == screen_after("").lines()[..22]
 }
 

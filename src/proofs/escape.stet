@@ -88,7 +88,7 @@ proof fn avoiding_gives_two_ways(map: Network, start: Spot, a: Walk, b: Walk, ta
 proof fn best_is_shortest(map: Network, start: Spot, pairs: [Pair], best: Int) {
   require 0 <= best < pairs.size
   require every pair in pairs { pair.is_shortest(map, start) }
-  require every pair in pairs { pairs[best].rank() <= pair.rank() }
+  require every pair in pairs { pairs[best].sort_key() <= pair.sort_key() }
   require every a: Walk {
     every b: Walk {
       if rules.are_two_ways(map.building, start, a.spots, b.spots) {
