@@ -10,7 +10,7 @@ import extra/term_ui as ui
 import ./app { App }
 import ./building { Building }
 import ./plan_file
-import ./poster_page
+import ./page/poster_page
 import ./poster_rules
 import ./view
 

@@ -8,7 +8,7 @@ import ./geometry { Area, Direction, Point }
 import ./paper {
   Page, PrintedPlan, Shape, are_apart, is_within, middle_of, read_pages, square_at, width_of,
 }
-import ./poster_page
+import ./page/poster_page
 import ./reach_model
 import ./samples {
   block, crowded_tower, equipped, equipped_court, linden_court, random_building, sketch,

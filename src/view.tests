@@ -1,7 +1,7 @@
 // A Session runs the view with no terminal.
 import ./app { Field }
 import ./building { Building, Spot }
-import ./poster_page
+import ./page/poster_page
 import ./samples { block, cupboards, equipped_court, linden_court, passage, sketch, spot }
 
 const escape_key = "\x1b"

@@ -2,8 +2,8 @@
 // are in the plan's own units.
 import unicode
 import unicode/wrapping
-import ./floor { Floor, Tile }
-import ./geometry { Area, Direction, Point }
+import ../floor { Floor, Tile }
+import ../geometry { Area, Direction, Point }
 import ./plan_svg { center, covered_by, side }
 import ./signboard { Signboard, still }
 

@@ -2,10 +2,10 @@
 import markup
 import unicode
 import ./equipment_signs { Symbol }
-import ./floor { Floor, Letter, Tile }
-import ./geometry { Area, Direction, Point, right_of }
+import ../floor { Floor, Letter, Tile }
+import ../geometry { Area, Direction, Point, right_of }
 import ./room_names { Name }
-import ./sheet { Plan, Rank, Stretch }
+import ../sheet { Plan, Rank, Stretch }
 import ./signboard { Signboard }
 
 pub const green = "#007a3d"

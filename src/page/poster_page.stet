@@ -4,11 +4,11 @@ import markup
 import unicode
 import unicode/wrapping
 import ./equipment_signs
-import ./floor { Equipment, Tile }
-import ./geometry { Area, Point }
+import ../floor { Equipment, Tile }
+import ../geometry { Area, Point }
 import ./plan_svg { Drawing, FramedPlan, green, ink, red }
 import ./room_names { width_of }
-import ./sheet { Instructions, Plan, Sheet }
+import ../sheet { Instructions, Plan, Sheet }
 
 const full_width = 1800
 const column_width = 900

@@ -1,8 +1,8 @@
 // The symbols for equipment on a printed plan, and where they go. Lengths are in the plan's own
 // units.
 import markup
-import ./floor { Equipment, Floor }
-import ./geometry { Area, Point }
+import ../floor { Equipment, Floor }
+import ../geometry { Area, Point }
 import ./plan_svg { center, green, hidden_by, red }
 import ./room_names { areas_of, crosses, pointer_areas }
 import ./signboard { Signboard }

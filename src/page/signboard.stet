@@ -1,5 +1,5 @@
 // Finds a place for each sign on a plan, where it hides nothing that has to be seen.
-import ./geometry { Area, Point }
+import ../geometry { Area, Point }
 
 // Signs stay within `bounds`. `taken` is what has to stay in sight, which includes the signs that
 // have been placed.

@@ -1,8 +1,8 @@
-import ./building { Building }
-import ./floor { Poster }
-import ./geometry { Direction }
-import ./samples { linden_court, random_building, sketch }
-import ./walking { Router }
+import ../building { Building }
+import ../floor { Poster }
+import ../geometry { Direction }
+import ../samples { linden_court, random_building, sketch }
+import ../walking { Router }
 
 fn printed(building: Building) -> Text {
   var router = Router.new(building)
