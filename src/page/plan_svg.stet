@@ -3,86 +3,13 @@ import markup
 import unicode
 import ./equipment_signs { Symbol }
 import ../floor { Floor, Letter, Tile }
-import ../geometry { Area, Direction, Point, right_of }
+import ../geometry { Area, Point }
+import ./pictures { arrow, green, ink, reader_mark, red, route_color, route_line, tile_color }
+import ./pointer
 import ./room_names { Name }
-import ../sheet { Plan, Rank, Stretch }
+import ../sheet { Plan, Stretch }
 import ./signboard { Signboard }
-
-pub const green = "#007a3d"
-const blue = "#0b57c2"
-pub const red = "#d1111c"
-pub const ink = "#22272b"
-
-// The side of a square, in the plan's own units.
-pub const side = 1000
-
-// The dashes tell the routes apart in black and white too.
-pub fn route_color(rank: Rank) -> Str {
-  if rank is :first { green } else { blue }
-}
-
-pub fn route_line(rank: Rank, points: [Point], width: Int) -> Html {
-  path = points.map(point => "{point.x},{point.y}").join(" ")
-  (thickness, dashes) = match rank {
-    :first => (width * 3 / 2, "none")
-    :second => (width, "{width * 2} {width}")
-  }
-
-  """
-    <polyline points='{path}' fill='none' stroke='{route_color(rank)}' stroke-width='{thickness}'
-      stroke-dasharray='{dashes}' stroke-linejoin='round'/>
-    """
-}
-
-pub fn arrow(at: Point, heading: Direction, size: Int, color: Str) -> Html {
-  right = right_of(heading)
-  corners = [(size, 0), (-size, size), (-size, -size)].map(((ahead, across)) => {
-    x = at.x + ahead * heading.dx + across * right.dx
-    y = at.y + ahead * heading.dy + across * right.dy
-    "{x},{y}"
-  })
-
-  "<polygon points='{corners.join(" ")}' fill='{color}'/>"
-}
-
-pub fn reader_mark(at: Point, radius: Int) -> Html {
-  ahead = arrow(Point { ..at, y: at.y - radius / 8 }, :north, radius * 2 / 5, "white")
-  """
-    <circle cx='{at.x}' cy='{at.y}' r='{radius}' fill='{red}'
-      stroke='white' stroke-width='{radius / 4}'/>{ahead}
-    """
-}
-
-table tile_color(tile: Tile) -> Str {
-  :outside                  => "none"
-  :floor                    => "#f7f5ee"
-  :wall                     => "#4a5158"
-  :door or :one_way_door(_) => "#f0d9a8"
-  :stairs(_)                => "#bfe5cc"
-  :elevator                 => "#dcdcdc"
-  :exit                     => "#35c06f"
-}
-
-// A square with its top left corner here.
-pub fn tile_symbol(tile: Tile, at: Point, size: Int) -> Html {
-  detail: Html = match tile {
-    :one_way_door(way) =>
-      arrow(Point { x: at.x + size / 2, y: at.y + size / 2 }, way, size * 2 / 5, ink)
-    :stairs(_) =>
-      stroke("M{at.x} {at.y + size / 4}h{size}m0 {size / 2}h-{size}", "#6aa982", size / 14)
-    :elevator => stroke("M{at.x} {at.y}l{size} {size}m0 -{size}l-{size} {size}", red, size / 16)
-    :outside | :floor | :wall | :door | :exit => ""
-  }
-
-  """
-    <rect x='{at.x}' y='{at.y}' width='{size}' height='{size}' fill='{tile_color(tile)}'
-      shape-rendering='crispEdges'/>{detail}
-    """
-}
-
-fn stroke(path: Str, color: Str, width: Int) -> Html {
-  "<path d='{path}' stroke='{color}' stroke-width='{width}'/>"
-}
+import ./units { center, covered_by, fixtures_under, names_under, reader, side, squares_under }
 
 // A plan that has its place on the page. Its signs and names wait until every plan has, so that
 // they can keep clear of the others' routes.
@@ -148,16 +75,16 @@ pub fn FramedPlan.draw(self, spills: [Area], used: [Letter]) -> Drawing {
 
   names = room_names.place(plan.floor, @mark * 3, layout.board, layout.boxes())
 
-  var parts =
-    [plain_squares(plan.floor, :floor), plain_squares(plan.floor, :wall)] + symbols(plan.floor)
-  parts.append(layout.signs.map(sign => pointer(sign.box, sign.target, sign.size)))
+  var parts = [plain_squares(plan.floor, :floor), plain_squares(plan.floor, :wall)]
+    + other_squares(plan.floor)
+  parts.append(layout.signs.map(sign => thin_line(sign.box, sign.target, sign.size)))
   parts.append(layout.equipment.map(line_to_equipment))
   parts.append(names.filter_map(line_into_room))
   parts.append(names.map(room_name))
   for stretch in plan.stretches { parts.push(draw_stretch(plan.floor, stretch, @mark)) }
   parts.append(door_arrows(plan.floor))
   parts.append(layout.signs.map(badge))
-  parts.append(layout.equipment.map(symbol => equipment_signs.picture(symbol.kind, symbol.box)))
+  parts.append(layout.equipment.map(symbol => pictures.of_equipment(symbol.kind, symbol.box)))
   if @has_reader { parts.push(reader_mark(reader, @mark * 3)) }
 
   view = "{@view.left} {@view.top} {@view.width()} {@view.height()}"
@@ -187,8 +114,8 @@ fn FramedPlan.lay_out(self, take board: Signboard, wanted: [Sign], equipment: [S
 
     // If it has to move anyway, it tries not to hide where equipment is.
     avoided = if board.has_place_at(sign.box) { dots[..0] } else { dots[..] }
-    box = board.place(sign.box, sign.size, avoided, area => hidden_by(floor, area))
-      else board.place(sign.box, sign.size, [], area => hidden_by(floor, area)) else {
+    box = board.place(sign.box, sign.size, avoided, area => clutter(floor, area))
+      else board.place(sign.box, sign.size, [], area => clutter(floor, area)) else {
         too_large.push(size)
         continue
       }
@@ -196,10 +123,15 @@ fn FramedPlan.lay_out(self, take board: Signboard, wanted: [Sign], equipment: [S
     placed.push(Sign { ..sign, box })
   }
 
-  lines = placed.flat_map(sign => room_names.pointer_areas(sign.box, sign.target, sign.size))
+  lines = placed.flat_map(sign => pointer.areas(sign.box, sign.target, sign.size))
   shown = equipment_signs.place(floor, equipment, edit board, placed.map(sign => sign.box), lines)
   board.taken.append(lines + shown.flat_map(symbol => symbol.line_areas() + [symbol.dot()]))
   Layout { signs: placed, equipment: shown, board }
+}
+
+// A sign would rather hide walls and doors than the place where a room's name was typed.
+fn clutter(floor: Floor, area: Area) -> (Int, Int) {
+  (names_under(floor, area), fixtures_under(floor, area))
 }
 
 // The exact scale, as a length in the plan's units and the same in tenths of a millimetre.
@@ -217,31 +149,6 @@ fn scaled(area: Area, times: Int, over: Int) -> Area {
   }
 }
 
-// What some squares cover, in the plan's units.
-pub fn covered_by(squares: Area) -> Area {
-  Area {
-    left: squares.left * side,
-    top: squares.top * side,
-    right: (squares.right + 1) * side - 1,
-    bottom: (squares.bottom + 1) * side - 1,
-  }
-}
-
-fn squares_under(area: Area) -> Area {
-  Area {
-    left: area.left.floor_div(side),
-    top: area.top.floor_div(side),
-    right: area.right.floor_div(side),
-    bottom: area.bottom.floor_div(side),
-  }
-}
-
-const reader = center(Point { x: 0, y: 0 })
-
-pub fn center(square: Point) -> Point {
-  Point { x: square.x * side + side / 2, y: square.y * side + side / 2 }
-}
-
 // Each row of them is one rectangle, and they're all in one path, which leaves no seams.
 fn plain_squares(floor: Floor, kind: Tile) -> Html {
   var path = ""
@@ -256,11 +163,12 @@ fn plain_squares(floor: Floor, kind: Tile) -> Html {
   "<path d='{path}' fill='{tile_color(kind)}'/>"
 }
 
-fn symbols(floor: Floor) -> List<Html> {
+// All but the floor and the walls.
+fn other_squares(floor: Floor) -> List<Html> {
   floor.tiles.filter_map((point, tile) => {
     if tile is :floor | :wall { return none }
     plain = if tile is :one_way_door(_) { Tile.door } else { tile }
-    tile_symbol(plain, Point { x: point.x * side, y: point.y * side }, side)
+    pictures.of_tile(plain, Point { x: point.x * side, y: point.y * side }, side)
   })
 }
 
@@ -300,13 +208,13 @@ fn room_name(name: Name) -> Html {
 fn line_into_room(name: Name) -> Html? {
   to = try name.target
   dot: Html = "<circle cx='{to.x}' cy='{to.y}' r='{name.size / 6}' fill='{ink}'/>"
-  "{pointer(name.box, to, name.size * 2 / 3)}{dot}"
+  "{thin_line(name.box, to, name.size * 2 / 3)}{dot}"
 }
 
 // The dot is wider than a route's line, so that it shows from under one.
 fn line_to_equipment(symbol: Symbol) -> Html {
   (to, radius) = (symbol.target, symbol.dot().width() / 2)
-  line = pointer(symbol.box, to, symbol.box.width() / 2)
+  line = thin_line(symbol.box, to, symbol.box.width() / 2)
   if symbol.is_moved() {
     "{line}<circle cx='{to.x}' cy='{to.y}' r='{radius}' fill='{ink}'/>"
   } else {
@@ -422,19 +330,10 @@ fn badge(sign: Sign) -> Html {
 }
 
 // A thin line from the nearest point of a box to what it names.
-fn pointer(box: Area, to: Point, size: Int) -> Html {
+fn thin_line(box: Area, to: Point, size: Int) -> Html {
   from = box.nearest_to(to)
   """
     <line x1='{from.x}' y1='{from.y}' x2='{to.x}' y2='{to.y}'
       stroke='{ink}' stroke-width='{size / 8}'/>
     """
-}
-
-// How many rooms' names, and then how many squares other than plain floor, an area covers.
-pub fn hidden_by(floor: Floor, area: Area) -> (Int, Int) {
-  covered = squares_under(area)
-  (
-    floor.room_names.count((point, _) => covered.has(point)),
-    floor.tiles.count((point, tile) => covered.has(point) and tile != :floor),
-  )
 }

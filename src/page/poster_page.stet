@@ -3,11 +3,11 @@
 import markup
 import unicode
 import unicode/wrapping
-import ./equipment_signs
 import ../floor { Equipment, Tile }
 import ../geometry { Area, Point }
-import ./plan_svg { Drawing, FramedPlan, green, ink, red }
-import ./room_names { width_of }
+import ./lettering { width_of }
+import ./pictures { green, ink, red }
+import ./plan_svg { Drawing, FramedPlan }
 import ../sheet { Instructions, Plan, Sheet }
 
 const full_width = 1800
@@ -112,7 +112,7 @@ fn notice_lines(text: Str) -> List<Text> {
 
 fn which_way_is_up(top: Int) -> List<Html> {
   [
-    plan_svg.arrow(Point { x: 130, y: top + 55 }, :north, 20, ink),
+    pictures.arrow(Point { x: 130, y: top + 55 }, :north, 20, ink),
     line(175, top + 72, "Up on this plan is straight ahead of you.", 46, full_width),
   ]
 }
@@ -206,8 +206,8 @@ fn warning(x: Int, title: Str, detail: Str) -> List<Html> {
 fn route_column(x: Int, route: Instructions) -> List<Html> {
   title = route.heading()
   var parts: List<Html> = [
-    plan_svg.route_line(route.rank, [Point { x, y: 2180 }, Point { x: x + 110, y: 2180 }], 10),
-    bold(line(x + 140, 2200, title, 58, column_width - 140, plan_svg.route_color(route.rank))),
+    pictures.route_line(route.rank, [Point { x, y: 2180 }, Point { x: x + 110, y: 2180 }], 10),
+    bold(line(x + 140, 2200, title, 58, column_width - 140, pictures.route_color(route.rank))),
   ]
 
   for index, sentence in route.sentences {
@@ -230,7 +230,7 @@ fn route_column(x: Int, route: Instructions) -> List<Html> {
 fn legend(kinds: [Equipment]) -> List<Html> {
   y = if kinds.is_empty() { 2660 } else { 2636 }
   var parts: List<Html> = [
-    plan_svg.reader_mark(Point { x: 135, y: y + 25 }, 28),
+    pictures.reader_mark(Point { x: 135, y: y + 25 }, 28),
     line(180, y + 37, "You", 34, column_width),
     "<rect x='100' y='2760' width='1900' height='110' rx='20' fill='{red}'/>",
     bold(line(150, 2835, "In a fire, never use the elevator.", 58, full_width, "white")),
@@ -243,13 +243,13 @@ fn legend(kinds: [Equipment]) -> List<Html> {
     (930, :one_way_door(:east), "Door that opens only this way"),
     (1580, :elevator, "Elevator"),
   ] {
-    parts.push(plan_svg.tile_symbol(tile, Point { x, y }, 50))
+    parts.push(pictures.of_tile(tile, Point { x, y }, 50))
     parts.push(line(x + 68, y + 37, meaning, 34, column_width))
   }
 
   for index, kind in kinds {
     x = 110 + index * 380
-    parts.push(equipment_signs.picture(kind, Area {
+    parts.push(pictures.of_equipment(kind, Area {
       left: x,
       top: 2698,
       right: x + 51,

@@ -1,11 +1,12 @@
 // Finds a place for each room's name on a printed plan, after its signs have had theirs. Lengths
 // are in the plan's own units.
-import unicode
 import unicode/wrapping
-import ../floor { Floor, Tile }
+import ../floor { Floor }
 import ../geometry { Area, Direction, Point }
-import ./plan_svg { center, covered_by, side }
+import ./lettering { width_of }
+import ./pointer
 import ./signboard { Signboard, still }
+import ./units { areas_of, center, covered_by, rows_of, squares_under }
 
 // A name that's set aside has a `target` in its room, for a thin line to lead to.
 pub data Name { lines: List<Text>, size: Int, box: Area, target: Point? = none }
@@ -129,7 +130,7 @@ fn Layout.place_aside(
       .map(move => padded.moved(move.x, move.y))
       .filter(box => distance(box.nearest_to(target), target) <= reach)
       .sorted_by(box => (distance(box.nearest_to(target), target), distance(box.middle(), target)))
-    if places.first_where(box => not crosses(box, target, @size, in_the_way)) is some(box) {
+    if places.first_where(box => not pointer.crosses(box, target, @size, in_the_way)) is some(box) {
       return Name { ..name, box, target }
     }
   }
@@ -137,27 +138,8 @@ fn Layout.place_aside(
   none
 }
 
-pub fn crosses(box: Area, target: Point, size: Int, areas: [Area]) -> Bool {
-  whole = Area.between(box.nearest_to(target), target).grown(size / 8)
-  line = pointer_areas(box, target, size)
-  areas.any(area => area.overlaps(whole) and line.any(part => part.overlaps(area)))
-}
-
 fn Name.line_areas(self) -> List<Area> {
-  @target.map(target => pointer_areas(@box, target, @size)) else []
-}
-
-// Small areas that together cover the thin line from a box to its target.
-pub fn pointer_areas(box: Area, target: Point, size: Int) -> List<Area> {
-  from = box.nearest_to(target)
-  (dx, dy) = (target.x - from.x, target.y - from.y)
-  count = min(dx.abs(), dy.abs()) * 2 / size + 1
-  ends = List.filled_by(count + 1, index => Point {
-    x: from.x + dx * index / count,
-    y: from.y + dy * index / count,
-  })
-
-  List.filled_by(count, index => Area.between(ends[index], ends[index + 1]).grown(size / 8))
+  @target.map(target => pointer.areas(@box, target, @size)) else []
 }
 
 fn distance(a: Point, b: Point) -> Int { (a.x - b.x).abs() + (a.y - b.y).abs() }
@@ -177,18 +159,6 @@ fn Layout.wrappings(self, point: Point, at: Point) -> List<Name> {
   }
 }
 
-// In hundredths of the font's size. The browser chooses the font, so this errs on the wide side.
-pub fn width_of(text: Str) -> Int {
-  text.char_list().sum(char => match char {
-    ' ' | '\'' | ',' | '.' | 'I' | 'i' | 'j' | 'l' => 32
-    '(' | ')' | '-' | '/' | 'f' | 'r' | 't' => 42
-    '%' | '@' | 'M' | 'W' | 'm' | 'w' => 102
-    '0'..='9' | 'a'..='z' => 64
-    '!'..='~' => 84
-    else => 90 + 20 * unicode.display_width("{char}")
-  })
-}
-
 // A board on which every free place is inside the room that has this square.
 fn board_for_room(floor: Floor, point: Point, taken: [Area]) -> Signboard {
   room = floor.patch(point)
@@ -198,30 +168,12 @@ fn board_for_room(floor: Floor, point: Point, taken: [Area]) -> Signboard {
 }
 
 fn is_on_floor(floor: Floor, box: Area) -> Bool {
-  for y in box.top.floor_div(side)..=box.bottom.floor_div(side) {
-    for x in box.left.floor_div(side)..=box.right.floor_div(side) {
+  squares = squares_under(box)
+  for y in squares.top..=squares.bottom {
+    for x in squares.left..=squares.right {
       if floor.tile(Point { x, y }) is not :floor { return false }
     }
   }
 
   true
-}
-
-pub fn areas_of(floor: Floor, is_wanted: fn(Tile) -> Bool) -> List<Area> {
-  squares = floor.tiles.filter_map((point, tile) => if is_wanted(tile) { point } else { none })
-  rows_of(squares.sorted_by(point => (point.y, point.x)))
-}
-
-// What some squares cover, given in reading order. Those that are side by side make one area.
-fn rows_of(squares: [Point]) -> List<Area> {
-  var rows = List<Area>()
-  for square in squares {
-    if rows.last() is some(row) and row.top == square.y and row.right + 1 == square.x {
-      rows[rows.size - 1].right = square.x
-    } else {
-      rows.push(Area.at(square))
-    }
-  }
-
-  rows.map(covered_by)
 }
