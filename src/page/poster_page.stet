@@ -7,7 +7,8 @@ import ../floor { Equipment, Tile }
 import ../geometry { Area, Point }
 import ./lettering { width_of }
 import ./pictures { green, ink, red }
-import ./plan_svg { Drawing, FramedPlan }
+import ./plan_layout { FramedPlan, Slot }
+import ./plan_svg
 import ../sheet { Instructions, Plan, Sheet }
 
 const full_width = 1800
@@ -33,6 +34,8 @@ pub fn document(sheets: [Sheet]) -> Document {
     """
   Document { html: html.into_text(), crowded: pages.count(one => one.lacks_sign) }
 }
+
+data Drawing { html: Html, lacks_sign: Bool }
 
 // The plans give up space for the notices and the words about equipment, so that the directions
 // keep theirs.
@@ -117,36 +120,48 @@ fn which_way_is_up(top: Int) -> List<Html> {
   ]
 }
 
-fn plans(sheet: Sheet, plans_area: Area) -> List<Drawing> {
-  titled = titled_plans(sheet, plans_area)
-  spills = titled.flat_map(((_, plan)) => plan.spills())
-  titled.map(((heading, plan)) => {
-    drawing = plan.draw(spills, sheet.staircases)
-    Drawing { ..drawing, html: "{heading}{drawing.html}" }
+fn plans(sheet: Sheet, area: Area) -> List<Drawing> {
+  (own, others) = panels(sheet, area)
+  var titled: List<(Html, FramedPlan)> = [
+    (
+      own.heading("This floor: {sheet.here.floor.name}"),
+      FramedPlan.here(sheet.here, own.slot(), sheet.staircases),
+    ),
+  ]
+
+  for index, plan in sheet.onward {
+    heading = others[index].heading("Then: {plan.floor.name}")
+    titled.push((heading, FramedPlan.onward(plan, others[index].slot(), sheet.staircases)))
+  }
+
+  spills = titled.flat_map(((_, framed)) => framed.spills())
+  titled.map(((heading, framed)) => {
+    layout = framed.lay_out(spills)
+    Drawing { html: "{heading}{plan_svg.draw(framed, layout)}", lacks_sign: layout.lacks_sign }
   })
 }
 
+// One plan's share of the page, with its heading.
+data Panel { area: Area }
+
 // The reader's floor gets most of the space. The others go below a wide plan, or beside a tall one.
-fn titled_plans(sheet: Sheet, plans_area: Area) -> List<(Html, FramedPlan)> {
-  if sheet.onward.is_empty() { return [titled_plan(sheet.here, plans_area, true)] }
+fn panels(sheet: Sheet, area: Area) -> (Panel, List<Panel>) {
+  if sheet.onward.is_empty() { return (Panel { area }, []) }
 
   drawn = sheet.here.area()
   is_wide = drawn.width() > drawn.height()
-  var parts: List<(Html, FramedPlan)> = [
-    titled_plan(sheet.here, band(plans_area, is_wide, 0, 3, 5), true),
-  ]
-  rest = band(plans_area, is_wide, 3, 5, 5)
+  (own, rest) = (band(area, is_wide, 0, 3, 5), band(area, is_wide, 3, 5, 5))
 
   // They're in as many rows as keeps them from getting thin.
   rows = (sheet.onward.size / 4).isqrt() + 1
   per_row = sheet.onward.size.ceil_div(rows)
-  for index, plan in sheet.onward {
+  others = List.filled_by(sheet.onward.size, index => {
     (row, column) = (index / per_row, index % per_row)
-    frame = band(band(rest, is_wide, row, row + 1, rows), not is_wide, column, column + 1, per_row)
-    parts.push(titled_plan(plan, frame, false))
-  }
+    strip = band(rest, is_wide, row, row + 1, rows)
+    Panel { area: band(strip, not is_wide, column, column + 1, per_row) }
+  })
 
-  parts
+  (Panel { area: own }, others)
 }
 
 // Cuts an area into `count` equal rows or columns, and returns those in `from..to`.
@@ -166,21 +181,24 @@ fn band(area: Area, is_row: Bool, from: Int, to: Int, count: Int) -> Area {
   }
 }
 
-fn titled_plan(plan: Plan, frame: Area, has_reader: Bool) -> (Html, FramedPlan) {
-  title = if has_reader { "This floor: {plan.floor.name}" } else { "Then: {plan.floor.name}" }
-  margin = min(min(frame.width(), frame.height()) / 5, 120)
-  inner = Area {
-    left: frame.left + margin,
-    top: frame.top + margin * 3 / 2,
-    right: frame.right - margin,
-    bottom: frame.bottom - margin * 3 / 4,
+fn Panel.padding(self) -> Int { min(min(@area.width(), @area.height()) / 5, 120) }
+
+fn Panel.heading(self, title: Str) -> Html {
+  bold(line(@area.left + 10, @area.top + @padding() / 2, title, @padding() / 3, @area.width()))
+}
+
+fn Panel.slot(self) -> Slot {
+  padding = @padding()
+  Slot {
+    frame: Area {
+      left: @area.left + padding,
+      top: @area.top + padding * 3 / 2,
+      right: @area.right - padding,
+      bottom: @area.bottom - padding * 3 / 4,
+    },
+    // Panels share their edges, so this stops just short of them, and of the heading.
+    bounds: Area { ..@area.grown(-1), top: @area.top + padding * 2 / 3 },
   }
-
-  heading = bold(line(frame.left + 10, frame.top + margin / 2, title, margin / 3, frame.width()))
-
-  // Frames share their edges, so this stops just short of them.
-  below_heading = Area { ..frame.grown(-1), top: frame.top + margin * 2 / 3 }
-  (heading, FramedPlan.new(plan, inner, below_heading, has_reader))
 }
 
 fn equipment(sentences: [Text], top: Int) -> List<Html> {

@@ -11,7 +11,8 @@ import ./units { areas_of, center, covered_by, rows_of, squares_under }
 // A name that's set aside has a `target` in its room, for a thin line to lead to.
 pub data Name { lines: List<Text>, size: Int, box: Area, target: Point? = none }
 
-type Layout {
+// The names that have been placed so far, and what the rest have to keep clear of.
+type Placer {
   floor: read Floor,
   size: Int,  // of the letters
   board: Signboard,
@@ -23,22 +24,22 @@ type Layout {
 // were typed go first, and those that have to leave their rooms go last.
 pub fn place(floor: Floor, size: Int, take board: Signboard, take signs: List<Area>) -> List<Name> {
   board.taken.append(areas_of(floor, tile => tile is :exit))
-  var layout = Layout { floor, size, board, signs }
+  var placer = Placer { floor, size, board, signs }
   var waiting =
     floor.room_names.filter_map((point, name) => if name.is_blank() { none } else { point })
-  waiting.retain(point => not layout.add(layout.where_typed(point)))
-  waiting.retain(point => not layout.add(layout.moved_in_room(point)))
-  if waiting.is_empty() { return layout.placed }
+  waiting.retain(point => not placer.add(placer.where_typed(point)))
+  waiting.retain(point => not placer.add(placer.moved_in_room(point)))
+  if waiting.is_empty() { return placer.placed }
 
   drawing = areas_of(floor, _ => true).map(area => area.grown(size / 2))
   details = areas_of(floor, tile => tile is not :floor | :wall)
     + waiting.map(point => Area.at(center(point)).grown(size / 2))
-  for point in waiting { _ = layout.add(layout.set_aside(point, drawing, details)) }
-  layout.placed
+  for point in waiting { _ = placer.add(placer.set_aside(point, drawing, details)) }
+  placer.placed
 }
 
 // Returns whether there was a name to add.
-fn Layout.add(edit self, found: Name?) -> Bool {
+fn Placer.add(edit self, found: Name?) -> Bool {
   name = found else return false
   @board.taken.push(name.box)
   if name.target is some(target) { @board.taken.push(Area.at(target).grown(@size / 4)) }
@@ -46,13 +47,13 @@ fn Layout.add(edit self, found: Name?) -> Bool {
   true
 }
 
-fn Layout.where_typed(self, point: Point) -> Name? {
+fn Placer.where_typed(self, point: Point) -> Name? {
   @wrappings(point, center(point)).first_where(name => {
     is_on_floor(@floor, name.box) and @board.taken.all(area => not area.overlaps(name.box))
   })
 }
 
-fn Layout.moved_in_room(self, point: Point) -> Name? {
+fn Placer.moved_in_room(self, point: Point) -> Name? {
   board = board_for_room(@floor, point, @board.taken)
   for name in @wrappings(point, center(point)) {
     if board.nearest_free(name.box) is some(box) { return Name { ..name, box } }
@@ -64,7 +65,7 @@ fn Layout.moved_in_room(self, point: Point) -> Name? {
 // Best is a place beside the drawing, then one close to the room, and then any other from which the
 // line crosses no words or lines. Failing those, the line may cross other lines, and then pass
 // behind words, and at last the name may hide `details` too.
-fn Layout.set_aside(self, point: Point, drawing: [Area], details: [Area]) -> Name? {
+fn Placer.set_aside(self, point: Point, drawing: [Area], details: [Area]) -> Name? {
   words = @signs + @placed.map(name => name.box)
   lines = @placed.flat_map(name => name.line_areas())
   (in_the_way, off_drawing, off_details) = (words + lines, drawing + lines, details + lines)
@@ -87,7 +88,7 @@ fn Layout.set_aside(self, point: Point, drawing: [Area], details: [Area]) -> Nam
 
 // Where a line into the room could end, clear of what's `taken`: near where the name was typed,
 // near the room's middle, or halfway from there to each side. It's none if there's no such place.
-fn Layout.targets(self, point: Point, taken: [Area]) -> List<Point>? {
+fn Placer.targets(self, point: Point, taken: [Area]) -> List<Point>? {
   board = board_for_room(@floor, point, taken)
   (middle, dx, dy) = (board.bounds.middle(), board.bounds.width() / 4, board.bounds.height() / 4)
   around = Direction.all.map(way => Point { x: middle.x + way.dx * dx, y: middle.y + way.dy * dy })
@@ -102,7 +103,7 @@ fn Layout.targets(self, point: Point, taken: [Area]) -> List<Point>? {
 
 // The nearest free place within `reach` of the target that's also clear of what's `avoided`, and
 // whose line misses what's `in_the_way`.
-fn Layout.place_aside(
+fn Placer.place_aside(
   self,
   point: Point,
   target: Point,
@@ -145,7 +146,7 @@ fn Name.line_areas(self) -> List<Area> {
 fn distance(a: Point, b: Point) -> Int { (a.x - b.x).abs() + (a.y - b.y).abs() }
 
 // The name that was typed at `point`, centered on `at`, on one line and then on more and more.
-fn Layout.wrappings(self, point: Point, at: Point) -> List<Name> {
+fn Placer.wrappings(self, point: Point, at: Point) -> List<Name> {
   var names = List<Name>(), limit = F64.infinity()
   loop {
     lines = wrapping.at_spaces(@floor.room_names[point], limit, text => F64(width_of(text)))
