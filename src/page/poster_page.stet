@@ -11,10 +11,34 @@ import ./plan_layout { FramedPlan, Slot }
 import ./plan_svg
 import ../sheet { Instructions, Plan, Sheet }
 
-const full_width = 1800
+const page_width = 2100
+const page_height = 2970
+const margin = 100
+
+// Across the page.
+const banner_width = page_width - 2 * margin
+const banner_text_left = margin + 50
+const full_width = banner_width - 100  // of a line of words
+const words_left = margin + 10
 const column_width = 900
-const sentence_spacing = 58
-const header_bottom = 370
+const second_column_left = words_left + column_width + 70
+
+// Down from the top: the header, any notices, and the line that says which way is up.
+const header_height = 270
+const header_bottom = margin + header_height
+const way_up_height = 110
+
+// Up from the bottom: the warning about the elevator, the key, the directions, and any sentences
+// about equipment. The plans get what's left in between.
+const elevator_warning_height = 110
+const elevator_warning_top = page_height - margin - elevator_warning_height
+const key_row_height = 62
+const key_top = elevator_warning_top - 2 * key_row_height
+const directions_height = 400
+const directions_top = key_top - 26 - directions_height
+const route_heading_baseline = directions_top - 10
+const equipment_bottom = route_heading_baseline - 100
+const equipment_line_height = 58
 
 // `crowded` is the number of posters that lack a sign.
 pub data Document { html: Text, crowded: Size }
@@ -41,14 +65,20 @@ data Drawing { html: Html, lacks_sign: Bool }
 // keep theirs.
 fn page(sheet: Sheet) -> Drawing {
   sentences = sheet.equipment_sentences()
-  bottom = 2100 - sentences.size * sentence_spacing
-  (notice_box, top) = notices(sheet.notices)
-  drawn = plans(sheet, Area { left: 100, top: top + 110, right: 2000, bottom })
+  equipment_top = equipment_bottom - sentences.size * equipment_line_height
+  (notice_box, notices_bottom) = notices(sheet.notices)
+  drawn = plans(sheet, Area {
+    left: margin,
+    top: notices_bottom + way_up_height,
+    right: page_width - margin,
+    bottom: equipment_top,
+  })
+
   html: Html = """
-    <svg viewBox="0 0 2100 2970" font-family="Helvetica, Arial, sans-serif">
-    <rect width="2100" height="2970" fill="white"/>
-    {header(sheet)}{notice_box}{which_way_is_up(top)}
-    {drawn.map(plan => plan.html)}{equipment(sentences, bottom)}
+    <svg viewBox="0 0 {page_width} {page_height}" font-family="Helvetica, Arial, sans-serif">
+    <rect width="{page_width}" height="{page_height}" fill="white"/>
+    {header(sheet)}{notice_box}{which_way_is_up(notices_bottom)}
+    {drawn.map(plan => plan.html)}{equipment(sentences, equipment_top)}
     {routes(sheet)}
     {legend(sheet.equipment_kinds())}
     </svg>
@@ -68,12 +98,16 @@ fn largest_size(text: Str) -> Int { full_width * 100 / (width_of(text) * 6 / 5) 
 
 fn bold(text: Html) -> Html { "<g font-weight='bold'>{text}</g>" }
 
+fn banner(top: Int, height: Int, color: Str) -> Html {
+  "<rect x='{margin}' y='{top}' width='{banner_width}' height='{height}' rx='20' fill='{color}'/>"
+}
+
 fn header(sheet: Sheet) -> List<Html> {
   place = [sheet.building_name, sheet.place()].filter(part => not part.is_empty()).join(" · ")
   [
-    "<rect x='100' y='100' width='1900' height='270' rx='20' fill='{green}'/>",
-    bold(line(150, 240, "ESCAPE PLAN", 130, full_width, "white")),
-    line(150, 330, place, 62, full_width, "white"),
+    banner(margin, header_height, green),
+    bold(line(banner_text_left, margin + 140, "ESCAPE PLAN", 130, full_width, "white")),
+    line(banner_text_left, header_bottom - 40, place, 62, full_width, "white"),
   ]
 }
 
@@ -87,14 +121,16 @@ fn notices(texts: [Text]) -> (List<Html>, Int) {
     size = lines.map(part => min(64, largest_size(part))).min() else panic("it has a line")
     for part in lines {
       y += size * 5 / 4
-      parts.push(bold(line(150, y, part, size, full_width, red)))
+      parts.push(bold(line(banner_text_left, y, part, size, full_width, red)))
     }
   }
 
-  bottom = y + 34
+  // With its border, the box is as wide as a banner.
+  (bottom, border) = (y + 34, 8)
+  (x, width, height) = (margin + border / 2, banner_width - border, bottom - top)
   box: Html = """
-    <rect x='104' y='{top}' width='1892' height='{bottom - top}' rx='20' fill='none' stroke='{red}'
-      stroke-width='8'/>
+    <rect x='{x}' y='{top}' width='{width}' height='{height}' rx='20' fill='none' stroke='{red}'
+      stroke-width='{border}'/>
     """
   parts.push(box)
   (parts, bottom)
@@ -115,8 +151,8 @@ fn notice_lines(text: Str) -> List<Text> {
 
 fn which_way_is_up(top: Int) -> List<Html> {
   [
-    pictures.arrow(Point { x: 130, y: top + 55 }, :north, 20, ink),
-    line(175, top + 72, "Up on this plan is straight ahead of you.", 46, full_width),
+    pictures.arrow(Point { x: margin + 30, y: top + 55 }, :north, 20, ink),
+    line(margin + 75, top + 72, "Up on this plan is straight ahead of you.", 46, full_width),
   ]
 }
 
@@ -204,56 +240,57 @@ fn Panel.slot(self) -> Slot {
 fn equipment(sentences: [Text], top: Int) -> List<Html> {
   List.filled_by(sentences.size, index => {
     text = sentences[index]
-    line(110, top + (index + 1) * sentence_spacing, text, min(42, largest_size(text)), full_width)
+    y = top + (index + 1) * equipment_line_height
+    line(words_left, y, text, min(42, largest_size(text)), full_width)
   })
 }
 
 fn routes(sheet: Sheet) -> List<Html> {
   match sheet.instructions {
-    [] => warning(110, "No way out from here", "Do not put this poster up. Check the plan.")
-    [only] => route_column(110, only)
-      + warning(1080, "No second route", "There is only one way out from here.")
-    [first, second, ..] => route_column(110, first) + route_column(1080, second)
+    [] => warning(words_left, "No way out from here", "Do not put this poster up. Check the plan.")
+    [only] => route_column(words_left, only)
+      + warning(second_column_left, "No second route", "There is only one way out from here.")
+    [first, second, ..] =>
+      route_column(words_left, first) + route_column(second_column_left, second)
   }
 }
 
 fn warning(x: Int, title: Str, detail: Str) -> List<Html> {
-  [bold(line(x, 2200, title, 58, column_width, red)), line(x, 2280, detail, 46, column_width)]
+  y = route_heading_baseline
+  [bold(line(x, y, title, 58, column_width, red)), line(x, y + 80, detail, 46, column_width)]
 }
 
+// A sample of the route's line, its heading, and its sentences, which shrink if there are many.
 fn route_column(x: Int, route: Instructions) -> List<Html> {
-  title = route.heading()
+  (y, color) = (route_heading_baseline, pictures.route_color(route.rank))
+  sample = [Point { x, y: y - 20 }, Point { x: x + 110, y: y - 20 }]
   var parts: List<Html> = [
-    pictures.route_line(route.rank, [Point { x, y: 2180 }, Point { x: x + 110, y: 2180 }], 10),
-    bold(line(x + 140, 2200, title, 58, column_width - 140, pictures.route_color(route.rank))),
+    pictures.route_line(route.rank, sample, 10),
+    bold(line(x + 140, y, route.heading(), 58, column_width - 140, color)),
   ]
 
   for index, sentence in route.sentences {
-    spacing = min(68, 400 / route.sentences.size)
-    parts.push(
-      line(
-        x,
-        2210 + (index + 1) * spacing,
-        "{index + 1}. {sentence}",
-        spacing * 5 / 8,
-        column_width,
-      )
-    )
+    spacing = min(68, directions_height / route.sentences.size)
+    baseline = directions_top + (index + 1) * spacing
+    parts.push(line(x, baseline, "{index + 1}. {sentence}", spacing * 5 / 8, column_width))
   }
 
   parts
 }
 
-// Equipment gets a second row, and the first moves up to make space.
+// The key, and the warning below it. The key's second row is for equipment, and if there's none the
+// first moves down a little.
 fn legend(kinds: [Equipment]) -> List<Html> {
-  y = if kinds.is_empty() { 2660 } else { 2636 }
+  y = if kinds.is_empty() { key_top + 24 } else { key_top }
+  never_use = "In a fire, never use the elevator."
   var parts: List<Html> = [
-    pictures.reader_mark(Point { x: 135, y: y + 25 }, 28),
-    line(180, y + 37, "You", 34, column_width),
-    "<rect x='100' y='2760' width='1900' height='110' rx='20' fill='{red}'/>",
-    bold(line(150, 2835, "In a fire, never use the elevator.", 58, full_width, "white")),
+    pictures.reader_mark(Point { x: margin + 35, y: y + 25 }, 28),
+    line(margin + 80, y + 37, "You", 34, column_width),
+    banner(elevator_warning_top, elevator_warning_height, red),
+    bold(line(banner_text_left, elevator_warning_top + 75, never_use, 58, full_width, "white")),
   ]
 
+  // Each starts just clear of the words before it.
   for (x, tile, meaning) in [
     (300, Tile.exit, "Exit"),
     (490, :stairs('A'), "Stairs"),
@@ -266,15 +303,9 @@ fn legend(kinds: [Equipment]) -> List<Html> {
   }
 
   for index, kind in kinds {
-    x = 110 + index * 380
-    parts.push(pictures.of_equipment(kind, Area {
-      left: x,
-      top: 2698,
-      right: x + 51,
-      bottom: 2749,
-    }))
-
-    parts.push(line(x + 70, 2736, kind.title, 34, column_width))
+    (left, top) = (words_left + index * 380, key_top + key_row_height)
+    parts.push(pictures.of_equipment(kind, Area { left, top, right: left + 51, bottom: top + 51 }))
+    parts.push(line(left + 70, top + 38, kind.title, 34, column_width))
   }
 
   parts
