@@ -48,7 +48,7 @@ pub type App {
   past: List<Frozen<Version>> = [],
   undone: List<Frozen<Version>> = [],
 }
-  // The marks, the shading and the routes are those of the drawing as it is now.
+  // The flags, the shading and the routes are those of the drawing as it is now.
   claim identical(@router.building, @building)
   claim @survey.is_true_of(@building) and @escape.is_sound(@building, @cursor)
 
@@ -156,7 +156,7 @@ pub fn App.draw(edit self, tile: Tile) {
   @repaint((edit floor) => floor.fill(area, tile))
 }
 
-// The first press marks one corner, and the second draws the room.
+// The first press sets one corner, and the second draws the room.
 pub fn App.draw_room(edit self) {
   if @corner is none { return @toggle_selection() }
   area = @selection()

@@ -2,33 +2,41 @@
 import extra/tui { Frame, Run, Style }
 import ./app { App }
 import ./building { Spot }
-import ./glyphs { Window }
-import ./marks { Marks }
-import ./sheet { Stretch }
+import ./captions { Caption }
+import ./flags { FlagsInSight }
 import ./geometry { Point }
+import ./glyphs { Flag, Window }
+import ./sheet
 
+// Each layer is drawn over those before it: the squares, the names, the routes, the equipment and
+// the selection.
 pub fn draw(edit frame: Frame, app: App) {
   window = Window.new(frame, app.home, app.cursor.point)
-  for point in window.area(frame).points() { window.put(edit frame, point, square(app, point)) }
+  shown = window.area(frame)
+  for point in shown.points() { window.put(edit frame, point, square(app, point)) }
+
   stretches = sheet.stretches_on(app.cursor.level, app.escape.routes())
+  routes = window.route_glyphs(app.floor(), stretches)
+  var in_sight = FlagsInSight.new(app, window, shown)
+  in_sight.cover(routes.map(((cell, _)) => cell))
+  for longest in captions.all(app.floor(), stretches) {
+    caption = cut_to_spare_flags(longest, window, in_sight) else continue
+    in_sight.cover(caption.cells(window))
+    caption.put(edit frame, window)
+  }
 
-  // These are drawn before the names too, since a mark that's under a route isn't in sight.
-  draw_over_names(edit frame, window, app, stretches)
-  var in_sight = Marks.new(frame, window, app.selection())
-  window.put_names(edit frame, app.floor(), stretches, (first, columns) => {
-    in_sight.try_cover(app.floor(), first, columns)
-  })
+  glyphs.put_cells(edit frame, routes)
+  window.put_equipment(edit frame, app.floor())
+  for point in app.selection().shared_with(shown).points() {
+    window.put(edit frame, point, highlighted(square(app, point)))
+  }
 
-  draw_over_names(edit frame, window, app, stretches)
   frame.cursor = window.cell(app.cursor.point)
 }
 
-fn draw_over_names(edit frame: Frame, window: Window, app: App, stretches: [Stretch]) {
-  window.put_routes(edit frame, app.floor(), stretches)
-  window.put_equipment(edit frame, app.floor())
-  for point in app.selection().shared_with(window.area(frame)).points() {
-    window.put(edit frame, point, highlighted(square(app, point)))
-  }
+fn cut_to_spare_flags(take caption: Caption, window: Window, in_sight: FlagsInSight) -> Caption? {
+  while not in_sight.can_spare(caption.cells(window)) { caption = try caption.shortened() }
+  caption
 }
 
 fn square(app: App, point: Point) -> Run {
@@ -43,7 +51,7 @@ fn square(app: App, point: Point) -> Run {
   if app.survey.ways.get(spot) is some(ways) { return glyphs.of_floor(ways, is_shaded) }
 
   var glyph = glyphs.of_tile(app.building.tile(spot))
-  if is_shaded { glyph.text = glyph.text.replace("≡", "░") }
+  if is_shaded { glyph.text = glyph.text.replace("≡", Flag.beyond_limit.text) }
   glyph
 }
 

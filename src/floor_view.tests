@@ -3,7 +3,7 @@ import unicode
 import ./building { Building, Length }
 import ./samples { random_building, with_equipment }
 
-// None has a mark in it. A plan that's edited by hand may have tabs and control characters.
+// None has a flag in it. A plan that's edited by hand may have tabs and control characters.
 const names: List<Text> = [
   "W", "WC", "Den", "Hall", "Closet", "Boiler room", "物置部屋", "a\tb", "\x01\x01\x01x",
 ]
@@ -35,22 +35,22 @@ fn screen(app: App, take frame: Frame) -> Map<(Int, Int), Char> {
   cells(frame)
 }
 
-// Each square of floor, with each kind of mark that shows somewhere in its room.
-fn marks_by_room(app: App, window: Window, shown: Map<(Int, Int), Char>) -> Set<(Point, Char)> {
-  var marks = Set<(Point, Char)>()
+// Each square of floor, with each kind of flag that shows somewhere in its room.
+fn flags_by_room(app: App, window: Window, shown: Map<(Int, Int), Char>) -> Set<(Point, Char)> {
+  var flags = Set<(Point, Char)>()
   for point, tile in app.floor().tiles {
     (column, row) = window.cell(point)
     for char in [column, column + 1].filter_map(half => shown.get((half, row))) {
       if tile is :floor and char is '!' | '1' | '░' {
-        marks.extend(app.floor().patch(point).map(part => (part, char)))
+        flags.extend(app.floor().patch(point).map(part => (part, char)))
       }
     }
   }
 
-  marks
+  flags
 }
 
-test "names hide no kind of mark from any room, and give way only if they would" (seed: u64) {
+test "names hide no kind of flag from any room, and give way only if they would" (seed: u64) {
   var rng = random.new(seed)
   limit = Length(1) * (1 + rng.below(12))
   unnamed = Building { ..with_equipment(random_building(seed), seed, 8), limit }
@@ -75,16 +75,16 @@ test "names hide no kind of mark from any room, and give way only if they would"
     window = Window.new(blank, app.home, app.cursor.point)
     bare = screen(editor_at(unnamed, corner, spots[0]), blank)
     shown = screen(app, blank)
-    expect marks_by_room(app, window, shown) == marks_by_room(app, window, bare)
+    expect flags_by_room(app, window, shown) == flags_by_room(app, window, bare)
 
     whole = with_whole_names(bare, app, window, blank)
-    if marks_by_room(app, window, whole) == marks_by_room(app, window, bare) {
+    if flags_by_room(app, window, whole) == flags_by_room(app, window, bare) {
       expect shown == whole
     }
   }
 }
 
-// The screen as it would be if no name gave way to a mark.
+// The screen as it would be if no name gave way to a flag.
 fn with_whole_names(
   take shown: Map<(Int, Int), Char>,
   app: App,
@@ -93,8 +93,8 @@ fn with_whole_names(
 ) -> Map<(Int, Int), Char> {
   for row in 0..frame.rows { frame.put(0, row, "_".repeat(frame.columns), Style {}) }
   stretches = sheet.stretches_on(app.cursor.level, app.escape.routes())
-  window.put_names(edit frame, app.floor(), stretches, (_, _) => true)
-  window.put_routes(edit frame, app.floor(), stretches)
+  for caption in captions.all(app.floor(), stretches) { caption.put(edit frame, window) }
+  glyphs.put_cells(edit frame, window.route_glyphs(app.floor(), stretches))
   window.put_equipment(edit frame, app.floor())
   for point in app.selection().points().filter(point => window.area(frame).has(point)) {
     window.put(edit frame, point, Run { text: "__" })

@@ -1,5 +1,4 @@
 // How squares look on the terminal. Each is two columns wide, and can be told without its color.
-import unicode
 import extra/tui { Frame, Run, Style }
 import ./floor { Equipment, Floor, Tile }
 import ./geometry { Area, Direction, Point }
@@ -28,22 +27,33 @@ pub fn of_tile(tile: Tile) -> Run {
   Run { text, style }
 }
 
-// A square of floor, marked by its room's ways out and shaded if it's beyond the limit.
-pub fn of_floor(ways: Ways, is_shaded: Bool) -> Run {
-  rest = if is_shaded { "░" } else { " " }
+// What a square of floor warns of.
+pub table Flag | text: Str {
+  one_way      | "1"
+  no_way       | "!"
+  beyond_limit | "░"
+}
+
+// The flags in a square's left and right halves. Shading takes any that its ways out don't.
+pub fn flags(ways: Ways, is_shaded: Bool) -> (Flag?, Flag?) {
+  shading: Flag? = if is_shaded { :beyond_limit } else { none }
   match ways {
-    :two_ways => if is_shaded {
-      Run { text: "░░", style: Style { color: :magenta } }
-    } else {
-      of_tile(:floor)
-    }
-    :one_way => Run { text: "1{rest}", style: Style { color: :yellow, dim: true } }
-    :no_way => Run { text: "!{rest}", style: Style { color: :red } }
+    :two_ways => (shading, shading)
+    :one_way => (Flag.one_way, shading)
+    :no_way => (Flag.no_way, shading)
   }
 }
 
-// What `of_floor` warns with.
-pub fn is_mark(char: Char) -> Bool { char is '1' | '!' | '░' }
+pub fn of_floor(ways: Ways, is_shaded: Bool) -> Run {
+  (some(left), right) = flags(ways, is_shaded) else return of_tile(:floor)
+  style = match left {
+    :beyond_limit => Style { color: :magenta }
+    :one_way => Style { color: :yellow, dim: true }
+    :no_way => Style { color: :red }
+  }
+
+  Run { text: "{left.text}{right?.text else " "}", style }
+}
 
 pub fn of_equipment(kind: Equipment) -> Run {
   match kind {
@@ -69,6 +79,9 @@ pub fn of_poster(tile: Tile, facing: Direction) -> Run {
 pub fn route_style(rank: Rank) -> Style {
   Style { color: if rank is :first { :green } else { :numbered(33) }, bold: true }
 }
+
+// A column and a row of the frame.
+pub type Cell = (Int, Int)
 
 // The part of a floor that a frame shows. `origin` is the square in its top left corner.
 pub data Window { origin: Point }
@@ -101,18 +114,16 @@ fn first_fitted(count: Size, start: Int, length: Int, focus: Int) -> Int {
   (focus - count / 2).clamp(start, start + length - count)
 }
 
-// The column and row at which a square starts.
-pub fn Window.cell(self, point: Point) -> (Int, Int) {
-  ((point.x - @origin.x) * 2, point.y - @origin.y)
-}
+// A square's left half.
+pub fn Window.cell(self, point: Point) -> Cell { ((point.x - @origin.x) * 2, point.y - @origin.y) }
 
-pub fn Window.point_at(self, cell: (Int, Int)) -> Point {
+pub fn Window.point_at(self, cell: Cell) -> Point {
   Point { x: @origin.x + cell.0.floor_div(2), y: @origin.y + cell.1 }
 }
 
-pub fn Window.put(self, edit frame: Frame, point: Point, glyph: Run, shift: Int = 0) {
+pub fn Window.put(self, edit frame: Frame, point: Point, glyph: Run) {
   (column, row) = @cell(point)
-  frame.put(column + shift, row, glyph.text, glyph.style)
+  frame.put(column, row, glyph.text, glyph.style)
 }
 
 pub fn Window.area(self, frame: Frame) -> Area {
@@ -125,55 +136,29 @@ pub fn Window.area(self, frame: Frame) -> Area {
 }
 
 // The first route is arrows, and the second is dots beside them. Doors and stairs stay in sight.
-pub fn Window.put_routes(self, edit frame: Frame, floor: Floor, stretches: [Stretch]) {
+pub fn Window.route_glyphs(self, floor: Floor, stretches: [Stretch]) -> List<(Cell, Run)> {
+  var glyphs = List<(Cell, Run)>()
   for stretch in stretches {
     style = route_style(stretch.rank)
     for index in 1..stretch.points.size {
       point = stretch.points[index - 1]
       if floor.tile(point) is not :floor { continue }
       heading = point.direction_to(stretch.points[index]) else panic("a route has no gaps")
-      match stretch.rank {
-        :first => @put(edit frame, point, Run { text: arrow(heading), style })
-        :second => @put(edit frame, point, Run { text: "•", style }, shift: 1)
-      }
+      (column, row) = @cell(point)
+      glyphs.push(match stretch.rank {
+        :first => ((column, row), Run { text: arrow(heading), style })
+        :second => ((column + 1, row), Run { text: "•", style })
+      })
     }
   }
+
+  glyphs
+}
+
+pub fn put_cells(edit frame: Frame, glyphs: [(Cell, Run)]) {
+  for ((column, row), glyph) in glyphs { frame.put(column, row, glyph.text, glyph.style) }
 }
 
 pub fn Window.put_equipment(self, edit frame: Frame, floor: Floor) {
   for point, kind in floor.equipment { @put(edit frame, point, of_equipment(kind)) }
-}
-
-// A name is cut short if it would hide a wall, a door or equipment, and left out if a route runs
-// through it. Then it's cut until `try_cover` accepts its first cell and its width.
-pub fn Window.put_names(
-  self,
-  edit frame: Frame,
-  floor: Floor,
-  stretches: [Stretch],
-  try_cover: fn((Int, Int), Size) -> Bool,
-) {
-  for point, name in floor.room_names {
-    space = 2 * floor.width_around(point)
-    text = if unicode.display_width(name) + 2 <= space {
-      " {name} "
-    } else {
-      unicode.truncate(name, space)
-    }
-
-    columns = unicode.display_width(text)
-    reach = (columns + 1) / 4
-    covered = Area { left: point.x - reach, top: point.y, right: point.x + reach, bottom: point.y }
-    if stretches.any(stretch => stretch.points.any(step => covered.has(step))) { continue }
-
-    (column, row) = @cell(point)
-    for most in reverse 0..columns + 1 {
-      shown = if most == columns { text } else { unicode.truncate(name, most) }
-      first = column + 1 - (unicode.display_width(shown) + 1) / 2
-      if try_cover((first, row), tui.display_width(shown)) {
-        frame.put(first, row, shown, Style {})
-        break
-      }
-    }
-  }
 }

@@ -1,6 +1,7 @@
 // Shows a poster on the terminal, turned as it will be printed.
 import extra/term_ui as ui
 import extra/tui { Frame, Run, Style }
+import ./captions
 import ./floor { Equipment }
 import ./geometry { Point }
 import ./glyphs { Window }
@@ -31,8 +32,8 @@ pub fn show(sheets: [Sheet], index: Size) {
 fn draw(edit frame: Frame, plan: Plan) {
   window = Window.fitted(frame, plan.area(), reader)
   for point, tile in plan.floor.tiles { window.put(edit frame, point, glyphs.of_tile(tile)) }
-  window.put_names(edit frame, plan.floor, plan.stretches, (_, _) => true)
-  window.put_routes(edit frame, plan.floor, plan.stretches)
+  for caption in captions.all(plan.floor, plan.stretches) { caption.put(edit frame, window) }
+  glyphs.put_cells(edit frame, window.route_glyphs(plan.floor, plan.stretches))
   window.put_equipment(edit frame, plan.floor)
   ahead = reader.step(:north)
   window.put(edit frame, ahead, glyphs.of_poster(plan.floor.tile(ahead), :north))

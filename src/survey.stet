@@ -57,7 +57,7 @@ pub spec fn Ways.are_those_from(self, building: Building, spot: Spot) -> Bool {
     and (self is :two_ways) == rules.has_two_ways_out(building, spot)
 }
 
-// Every square of floor is marked with the ways out that it has, and a place is shaded just when no
+// Every square of floor is listed with the ways out that it has, and a place is shaded just when no
 // walk out from it is within the limit.
 pub spec fn Survey.is_true_of(self, building: Building) -> Bool {
   opaque

@@ -109,7 +109,8 @@ fn prompt(app: App) {
   })
 }
 
-// A long one takes the rows that it needs from the drawing.
+// A long one takes the rows that it needs from the drawing. term_ui has no least height, so an
+// empty column beside it, with no width, keeps a short one as tall as any other prompt.
 fn message(text: Str) {
   ui.row(height: :fit, () => {
     ui.column(width: :fixed(0), height: :fixed(prompt_rows), () => {})

@@ -86,7 +86,7 @@ test "the status line names each staircase of a route, in the order that they're
   expect status_line(screen) == "Only one way out: 21 m by stair B and A."
 }
 
-test "rooms are marked by their ways out, and shaded beyond the limit" {
+test "rooms are flagged by their ways out, and shaded beyond the limit" {
   building = Building { ..sketch(["*....#..||*.....*|||||#"]), limit: 2 }
   expect play("", building).1.contains(each("EX1 1 1░1░██!░!░", "EX· · ░░· · EX", "beyond 2 m"))
 }
@@ -187,7 +187,7 @@ test "the shading on stairs isn't a room's, so a name doesn't give way to it" {
   expect play("", building).1.contains("!░???x")
 }
 
-test "a preview has no marks to show, so its names stay whole" {
+test "a preview has no flags to show, so its names stay whole" {
   expect play("jpk\r", cupboards()).1.contains("██Closet██Pantry██")
 }
 
@@ -216,7 +216,7 @@ test "equipment is placed, replaced, removed and undone, and isn't copied" {
   expect equipment_after(each("ieiaa<<<w", "ieiaa<<<wuia", "i{escape_key}f")).is_empty()
 }
 
-test "the screen marks each kind of equipment, even on a route, and names the one at the cursor" {
+test "the screen shows each kind of equipment, even on a route, and names the one at the cursor" {
   corridor = sketch(["*........"])
   expect play("hhielialifll", corridor).1.contains("EX← FEAL++← ")
   (key, title) = each(("e"[..], "Extinguisher"[..]), ("a", "Fire alarm"), ("f", "First aid kit"))

@@ -21,7 +21,7 @@ pub fn on_floor(floor: Floor, size: Int) -> List<Symbol> {
 
 pub fn Symbol.is_moved(self) -> Bool { @box.middle() != @target }
 
-// What marks its square if it moves aside. No other symbol may cover that.
+// What shows its square if it moves aside. No other symbol may cover that.
 pub fn Symbol.dot(self) -> Area { Area.at(@target).grown(@box.width() / 6) }
 
 pub fn Symbol.line_areas(self) -> List<Area> { pointer.areas(@box, @target, @box.width() / 2) }

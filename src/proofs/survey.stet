@@ -1,4 +1,4 @@
-// The definitions and lemmas that show why a survey's marks and shading are right.
+// The definitions and lemmas that show why a survey's ways out and shading are right.
 part of survey
 
 spec fn Survey.has_no_mistake(self, building: Building) -> Bool {
@@ -6,7 +6,7 @@ spec fn Survey.has_no_mistake(self, building: Building) -> Bool {
     and every spot in @shaded { not rules.is_within_limit(building, spot) }
 }
 
-// The square has its mark and its shading, if it needs them.
+// The square has its ways out and its shading, if it needs them.
 spec fn Survey.covers(self, building: Building, spot: Spot) -> Bool {
   (building.tile(spot) is not :floor or @ways.has(spot))
     and (not rules.can_stand(building, spot)
