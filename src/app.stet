@@ -1,10 +1,10 @@
 // The editor's state, and what the user can do to it. It knows nothing of the screen or the disk.
-import unicode
-import ./building { Building, End, Notice, Spot, max_notice_characters, parse_length, show_metres }
+import ./building { Building, End, Spot }
 import ./escape { Escape }
 import ./floor { Equipment, Floor, Letter, Poster, Tile }
 import ./geometry { Area, Direction, Point, opposite, right_of }
 import ./poster_rules
+import ./settings { Field }
 import ./sheet { Sheet }
 import ./survey { Survey }
 import ./walking { Router }
@@ -19,18 +19,6 @@ pub type Mode =
   | reading_help
   | previewing(sheets: Frozen<List<Sheet>>, shown: Size)
   | typing(Field, Text)
-
-pub table Field      | title: Str {
-  room_name          | "Room name"
-  floor_name         | "Floor name"
-  building_name      | "Building name"
-  limit              | "Longest walk to an exit"
-  extinguisher_limit | "Longest walk to an extinguisher"
-  square             | "Side of one square"
-  flight             | "Walk on the stairs, for each floor"
-  emergency_number   | "Emergency number"
-  assembly_point     | "Assembly point"
-}
 
 pub type App {
   pub readonly building: Building,
@@ -234,19 +222,7 @@ pub fn App.remove_floor(edit self) {
   @message.add("{removed.name} was removed. Press u to bring it back.")
 }
 
-pub fn App.value_of(self, field: Field) -> Text {
-  match field {
-    :room_name => @floor().room_name(@floor().patch(@cursor.point)) else ""
-    :floor_name => @floor().name
-    :building_name => @building.name
-    :limit => show_metres(@building.limit)
-    :extinguisher_limit => @building.extinguisher_limit.map(limit => show_metres(limit)) else ""
-    :square => show_metres(@building.square)
-    :flight => show_metres(@building.flight)
-    :emergency_number => @building.emergency_number
-    :assembly_point => @building.assembly_point
-  }
-}
+pub fn App.value_of(self, field: Field) -> Text { settings.value(@building, @cursor, field) }
 
 // A name is there to be edited, but a length is typed afresh.
 pub fn App.start_typing(edit self, field: Field) {
@@ -254,37 +230,17 @@ pub fn App.start_typing(edit self, field: Field) {
     return @message.add("Move into a room to name it.")
   }
 
-  is_length = field is :limit | :extinguisher_limit | :square | :flight
-  @mode = :typing(field, if is_length { "" } else { @value_of(field) })
+  @mode = :typing(field, if field.kind.is_length { "" } else { @value_of(field) })
 }
 
 // A value that's refused leaves its field open, with a message.
 pub fn App.set(edit self, field: Field, typed: Str) {
   @message.clear()
-  text = unicode.trim(typed)
-  point = @cursor.point
-  match (field, parse_length(text)) {
-    (:room_name, _) => @change_floor((edit floor) => {
-      floor.clear_room_name(point)
-      if not text.is_empty() { floor.add_room_name(point, text) }
-    })
-    (:floor_name, _) if text.is_empty() => @message.add("The posters need a name for each floor.")
-    (:floor_name, _) => @change_floor((edit floor) => floor.name = text)
-    (:building_name, _) => @change(Building { ..@building, name: text })
-    (:emergency_number, _) if Notice.of(text) is some(emergency_number) =>
-      @change(Building { ..@building, emergency_number })
-    (:assembly_point, _) if Notice.of(text) is some(assembly_point) =>
-      @change(Building { ..@building, assembly_point })
-    (:emergency_number | :assembly_point, _) =>
-      @message.add("That's too long. Type up to {max_notice_characters} characters.")
-    (:limit, some(limit)) => @change(Building { ..@building, limit })
-    (:extinguisher_limit, extinguisher_limit)
-      if extinguisher_limit is not none or text.is_empty() =>
-        @change(Building { ..@building, extinguisher_limit })
-    (:square, some(square)) => @change(Building { ..@building, square })
-    (:flight, some(flight)) => @change(Building { ..@building, flight })
-    (_, _) => @message.add("Type metres, from 0.01 to 1000000, as in 12.5.")
+  changed = settings.with_value(@building, @cursor, field, typed) catch refusal {
+    return @message.add(refusal.message)
   }
+
+  @change(changed)
 }
 
 // The same kind again removes it, and another kind replaces it.

@@ -1,6 +1,7 @@
 // The boxes that open over the drawing.
 import extra/term_ui as ui
-import ./app { App, Field }
+import ./app { App }
+import ./settings { Field }
 
 pub fn show(edit app: App) {
   match app.mode {
@@ -58,10 +59,7 @@ fn field_menu(edit app: App) {
 fn field_input(edit app: App, field: Field, take typed: Text) {
   ui.dialog(field.name, field.title, () => {
     is_entered = ui.text_input("value", edit typed, placeholder: app.value_of(field))
-    if field is :extinguisher_limit | :emergency_number | :assembly_point {
-      ui.label("Enter nothing to clear it.")
-    }
-
+    if field.kind.can_be_cleared { ui.label("Enter nothing to clear it.") }
     app.mode = :typing(field, typed)
     if is_entered { app.set(field, typed) }
     if ui.is_pressed(:escape, help: "cancel") {

@@ -1,8 +1,8 @@
 // A Session runs the view with no terminal.
-import ./app { Field }
 import ./building { Building, Spot }
 import ./page/poster_page
 import ./samples { block, cupboards, equipped_court, linden_court, passage, sketch, spot }
+import ./settings { Field }
 
 const escape_key = "\x1b"
 
