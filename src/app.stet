@@ -30,8 +30,6 @@ pub type App {
   pub readonly escape: Escape,  // from the cursor
   pub mode: Mode = :drawing,
   pub message: Text = "",  // It's shown until the next key.
-  pub save_problem: Text? = none,
-  pub kept_copies: List<Text> = [],  // the files that hold what other programs wrote to plan.json
   router: Router,
   past: List<Frozen<Version>> = [],
   undone: List<Frozen<Version>> = [],
@@ -320,7 +318,3 @@ pub fn App.sheets(edit self) -> List<Sheet> {
 }
 
 pub const no_posters = "There are no posters yet. Move next to a wall or a door, and press p."
-
-pub fn describe_copy(name: Str) -> Text {
-  "plan.json was changed by another program. Its version is in {name}."
-}

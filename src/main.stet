@@ -12,6 +12,8 @@ import ./building { Building }
 import ./plan_file
 import ./page/poster_page
 import ./poster_rules
+import ./print_outcome { Counts, Outcome }
+import ./save_status { SaveStatus, describe_copy }
 import ./view
 
 // Draws a building and its escape posters. FOLDER holds plan.json and posters.html, and is made if
@@ -29,6 +31,7 @@ type Failure { message: LogLine }
 
 type State {
   app: App,
+  status: SaveStatus = SaveStatus {},
   saved_revision: Int = 0,
   last_seen: List<u8>?,          // what plan.json held when it was last read or written
   last_tried: List<u8>? = none,  // A save that failed may have written this all the same.
@@ -114,7 +117,7 @@ fn State.save(edit self, folder: Path) {
 
   found = read_plan(folder)
   if found is some(contents) and found != @last_seen and found != @last_tried {
-    keep_copy(folder, contents, edit @app.kept_copies)
+    keep_copy(folder, contents, edit @status.kept_copies)
   }
 
   drawing = plan_file.encode(@app.building).into_bytes()
@@ -122,7 +125,7 @@ fn State.save(edit self, folder: Path) {
   io.save("{folder}/plan.json", drawing)
   @last_seen = @last_tried.take()
   @saved_revision = @app.revision
-  @app.save_problem = none
+  @status.problem = none
 }
 
 // Saves another program's plan.json under the first name that's free, and adds that to `names`.
@@ -147,11 +150,16 @@ fn keep_copy(folder: Path, contents: [u8], edit names: List<Text>) {
 // After a failure, drawing goes on under a warning, and the save is tried again.
 fn autosave(folder: Path, edit state: State) {
   if not state.is_saved() and ui.every("save", save_interval) {
-    state.save(folder) catch e { state.app.save_problem = "{e}" }
+    state.save(folder) catch e { state.status.problem = "{e}" }
   }
 }
 
 fn print_posters(folder: Path, edit editor: App) {
+  outcome = write_posters(folder, edit editor)
+  editor.message = outcome.describe()
+}
+
+fn write_posters(folder: Path, edit editor: App) -> Outcome {
   claim before poster_page.document(printed) {
     poster_rules.are_sheets_of(printed, (old editor).building)
   }
@@ -161,51 +169,29 @@ fn print_posters(folder: Path, edit editor: App) {
   }
 
   sheets = editor.sheets()
-  if sheets.is_empty() {
-    editor.message = remove_old_posters(folder)
-    return
-  }
+  if sheets.is_empty() { return remove_old_posters(folder) }
 
   document = poster_page.document(sheets)
-  io.save("{folder}/posters.html", document.html) catch e {
-    editor.message = "The posters weren't written: {e}"
-    return
-  }
-
-  count = sheets.size.with_noun("poster", "posters")
-  editor.message = "Wrote {count} to posters.html in the plan's folder. Print it from a browser.\n"
-  trapped = sheets.count(sheet => sheet.instructions.is_empty())
-  if trapped > 0 {
-    editor.message.add("{trapped.with_noun("poster has", "posters have")} no way out. ")
-  }
-
-  if document.crowded > 0 {
-    editor.message.add("{document.crowded.with_noun("poster lacks", "posters lack")} a sign. ")
-  }
-
-  bare = editor.survey.findings.count(finding => finding.problem is :landing_has_no_poster(_))
-  if bare > 0 {
-    editor.message.add("{bare.with_noun("landing has", "landings have")} no poster.")
-  }
+  io.save("{folder}/posters.html", document.html) catch e { return :not_written("{e}") }
+  :written(Counts.new(sheets, document.crowded, editor.survey.value))
 }
 
-// Returns what to tell the user.
-fn remove_old_posters(folder: Path) -> Text {
+fn remove_old_posters(folder: Path) -> Outcome {
   {
-    if not io.exists("{folder}/posters.html") { return app.no_posters }
+    if not io.exists("{folder}/posters.html") { return :nothing_to_print }
     io.remove("{folder}/posters.html")
   } catch e {
-    return "There are no posters, but the old posters.html couldn't be removed:\n{e.reason}"
+    return :old_file_not_removed("{e.reason}")
   }
 
-  "There are no posters, so the old posters.html was removed."
+  :old_file_removed
 }
 
 fn run_on_screen(folder: Path, edit state: State) -> ui.Ending {
   options = ui.Options { uses_mouse: false, uses_alt: false }
   (ending, received) = terminal.full_screen(time_to_stop, screen => with ScreenIo = screen.io() {
     ui.run(edit state, options, (edit draft, edit provider) => with ui.View = edit provider {
-      view.show(edit draft.app, (edit editor) => print_posters(folder, edit editor))
+      view.show(edit draft.app, draft.status, (edit editor) => print_posters(folder, edit editor))
       autosave(folder, edit draft)
     })
   }) catch e {
@@ -257,16 +243,16 @@ fn finish(folder: Path, edit state: State) {
   if state.app.revision > 0 and not state.is_still_saved(folder) {
     state.save(folder) catch e {
       Console.print(plan_file.encode(state.app.building))
-      name_copies(state.app)
+      name_copies(state.status)
       fail Failure { message: "can't save the plan, so it's printed above: {e}" }
     }
   }
 
-  name_copies(state.app)
+  name_copies(state.status)
 }
 
-fn name_copies(editor: App) {
-  for name in editor.kept_copies { Console.print(app.describe_copy(name)) }
+fn name_copies(status: SaveStatus) {
+  for name in status.kept_copies { Console.print(describe_copy(name)) }
 }
 
 pub fn main() -> u8 {

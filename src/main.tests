@@ -94,8 +94,10 @@ test "all that P says is shown on any terminal of at least 40 by 24" (
 ) {
   run_as_written()
   var editor = ready_for(printing), session = ui.Session.new((columns, rows))
-  if has_trouble_saving {
-    (editor.save_problem, editor.kept_copies) = ("the disk is full", ["plan-other-1.json"])
+  saving = if has_trouble_saving {
+    SaveStatus { problem: "the disk is full", kept_copies: ["plan-other-1.json"] }
+  } else {
+    SaveStatus {}
   }
 
   // The top floor's poster has the longest directions.
@@ -107,7 +109,7 @@ test "all that P says is shown on any terminal of at least 40 by 24" (
   }
 
   frame = session.render((edit provider) => with ui.View = edit provider {
-    view.show(edit editor, _ => {})
+    view.show(edit editor, saving, _ => {})
   })
 
   expect without_spaces(frame.text()).ends_with(without_spaces(editor.message))

@@ -1,7 +1,7 @@
 // The screen: the floor that's being drawn, and below it what the keys do now.
 import extra/term_ui as ui
 import extra/tui { Style }
-import ./app { App, describe_copy }
+import ./app { App }
 import ./building { show_metres }
 import ./dialogs
 import ./escape
@@ -9,10 +9,11 @@ import ./floor_view
 import ./glyphs
 import ./keys
 import ./poster_view
+import ./save_status { SaveStatus, describe_copy }
 import ./walking { Route }
 
 // This runs again after every key or timer, so it changes the state only inside a handler.
-pub fn show(edit app: App, print: fn(edit App)) {
+pub fn show(edit app: App, saving: SaveStatus, print: fn(edit App)) {
   if app.mode is :previewing(sheets, shown) {
     poster_view.show(sheets.value, shown)
   } else {
@@ -25,6 +26,7 @@ pub fn show(edit app: App, print: fn(edit App)) {
     ui.label("{equipment}{status(app)}")
   }
 
+  save_warnings(saving)
   prompt(app)
   dialogs.show(edit app)
 
@@ -81,19 +83,21 @@ fn summary(app: App, route: Route) -> Text {
   "{show_metres(route.length)} {way}"
 }
 
-// A prompt is never shorter, so that the drawing doesn't jump.
-const prompt_rows = 2
-
-fn prompt(app: App) {
-  if app.save_problem is some(problem) {
+fn save_warnings(saving: SaveStatus) {
+  if saving.problem is some(problem) {
     ui.label("NOT SAVED: {problem}", style: Style { color: :red, reverse: true, bold: true })
   }
 
   // This isn't a message, since a save comes between keys and the next one would clear it unread.
-  if app.kept_copies.last() is some(name) {
+  if saving.kept_copies.last() is some(name) {
     ui.label(describe_copy(name), style: Style { color: :yellow, reverse: true, bold: true })
   }
+}
 
+// A prompt is never shorter, so that the drawing doesn't jump.
+const prompt_rows = 2
+
+fn prompt(app: App) {
   if not app.message.is_empty() { return message(app.message) }
 
   ui.column(height: :fixed(prompt_rows), () => {

@@ -8,7 +8,7 @@ const escape_key = "\x1b"
 
 fn render(edit session: ui.Session, edit app: App) -> tui.Frame {
   session.render((edit provider) => with ui.View = edit provider {
-    show(edit app, _ => {})
+    show(edit app, SaveStatus {}, _ => {})
   })
 }
 
