@@ -1,4 +1,5 @@
-fn at(x: Int, y: Int) -> Point { Point { x, y } }
+import ./samples { at }
+
 fn square(x: Int, y: Int) -> Area { Area.between(at(x, y), at(x, y)) }
 
 fn one_room() -> Floor {

@@ -1,7 +1,7 @@
 import random
 import unicode
 import ./building { Building, Length }
-import ./samples { random_building, with_equipment }
+import ./samples { random_building, with_random_equipment }
 
 // None has a flag in it. A plan that's edited by hand may have tabs and control characters.
 const names: List<Text> = [
@@ -53,7 +53,7 @@ fn flags_by_room(app: App, window: Window, shown: Map<(Int, Int), Char>) -> Set<
 test "names hide no kind of flag from any room, and give way only if they would" (seed: u64) {
   var rng = random.new(seed)
   limit = Length(1) * (1 + rng.below(12))
-  unnamed = Building { ..with_equipment(random_building(seed), seed, 8), limit }
+  unnamed = Building { ..with_random_equipment(random_building(seed), seed, 8), limit }
   level = rng.below(unnamed.floors.size)
   spacing = 1 + rng.below(8)
   var named = copy unnamed

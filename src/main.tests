@@ -3,9 +3,10 @@ import sockets { FakeSignals }
 import system { FakeDisk, FakeEnv, FakeLog, FakeStdin, FakeStdout }
 import unix { FakeTerminal }
 import ./building { Spot }
-import ./floor { Poster }
 import ./geometry { Point }
-import ./samples { crowded_tower, cupboards, equipped_court, example_plan, linden_court, sketch }
+import ./samples {
+  crowded_tower, cupboards, equipped_court, example_plan, linden_court, sketch, with_poster,
+}
 
 with Env = FakeEnv { vars: Map(), arguments: ["house"] },
   Fs, Disk, FileInfo, FileControl = FakeDisk.new(),
@@ -74,12 +75,7 @@ fn ready_for(printing: Printing) -> App {
   App.new(match printing {
     :no_posters => Building.new()
     :no_warnings | :full_disk => equipped_court()
-    :every_warning => {
-      var tower = crowded_tower(30)
-      trapped = Poster { reader: Point { x: 0, y: 2 }, facing: :north }
-      tower.floors[0].edit_value(floor => floor.hang(trapped))
-      tower
-    }
+    :every_warning => with_poster(crowded_tower(30), 0, 0, 2, :north)  // with no way out
   })
 }
 

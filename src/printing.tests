@@ -1,6 +1,5 @@
 // These tests print a building's posters, read them back from the page, and compare them with the
 // drawing. They call none of the code that turns a poster or puts it into words.
-import random
 import ./building { Building, Length, Notice, Spot }
 import ./escape
 import ./floor { Equipment, Floor, Poster, Tile }
@@ -11,8 +10,9 @@ import ./paper {
 import ./page/poster_page
 import ./reach_model
 import ./samples {
-  block, crowded_tower, equipped, equipped_court, linden_court, random_building, sketch,
-  with_equipment,
+  block, crowded_tower, with_equipment_at, equipped_court, linden_court, random_building, sketch,
+  spot, with_every_poster, with_poster, with_posters_where, with_random_equipment,
+  with_random_names,
 }
 import ./sheet
 import ./walking { Route, Router }
@@ -415,20 +415,6 @@ fn expect_true_posters(building: Building) {
   expect pages.size == done
 }
 
-fn with_every_poster(take building: Building) -> Building {
-  for edit frozen in building.floors {
-    frozen.edit_value(
-      floor => for reader in floor.tiles.keys() {
-        for facing in Direction.all {
-          if floor.can_hang(Poster { reader, facing }) { floor.hang(Poster { reader, facing }) }
-        }
-      }
-    )
-  }
-
-  building
-}
-
 test "the example's posters show the drawing as their readers see it" {
   expect_true_posters(linden_court())
 }
@@ -447,32 +433,8 @@ test "so does one whose plans are printed at any scale" (seed: u64, x: i8, y: i8
   expect_true_posters(with_every_poster(building))
 }
 
-const sample_names: List<Text> = [
-  "Hall",
-  "East landing",
-  "WWW MMM",
-  "Fahrradabstellraum",
-  "Store for bins and the garden's tools",
-  "洗濯室 <&>",
-]
-
-// Names about one square of floor in `spacing`, so some rooms get several names.
-fn with_names(take building: Building, seed: u64, spacing: Int) -> Building {
-  var rng = random.new(seed)
-  for edit frozen in building.floors {
-    frozen.edit_value(
-      floor => for index, point in floor.tiles.keys() {
-        if floor.tile(point) is not :floor or rng.below(spacing) > 0 { continue }
-        floor.add_room_name(point, "{index} {sample_names[rng.below(sample_names.size)]}")
-      }
-    )
-  }
-
-  building
-}
-
 test "so does one with any names, typed anywhere, at any scale" (seed: u64, x: i8, y: i8) {
-  var building = with_names(random_building(seed), seed, 3)
+  var building = with_random_names(random_building(seed), seed, 3)
   for edit frozen in building.floors {
     frozen.edit_value(floor => floor.paint([(Point { x, y }, :wall)]))
   }
@@ -481,7 +443,7 @@ test "so does one with any names, typed anywhere, at any scale" (seed: u64, x: i
 }
 
 test "so does one with any equipment, at any scale" (seed: u64, x: i8, y: i8, is_shrunk: Bool) {
-  var building = with_equipment(with_names(random_building(seed), seed, 12), seed, 3)
+  var building = with_random_equipment(with_random_names(random_building(seed), seed, 12), seed, 3)
   if seed % 2 == 0 {
     (building.emergency_number, building.assembly_point) = ("112", "the gate")
   }
@@ -525,18 +487,15 @@ test "so do those of a route that comes back to its floor, or crosses a wide sta
   )
 }
 
-fn page_of(building: Building, level: Size, poster: Poster) -> Page {
+fn page_at(building: Building, level: Size, x: Int, y: Int) -> Page {
   var router = Router.new(building)
-  sheets = sheet.all(edit router).filter(one => one.reader == Spot { level, point: poster.reader })
+  sheets = sheet.all(edit router).filter(one => one.reader == spot(level, x, y))
   read_pages(poster_page.document(sheets).html)[0]
 }
 
 // The reader's own plan, on a poster that's added to the example.
 fn example_plan_from(level: Size, x: Int, y: Int, facing: Direction) -> PrintedPlan {
-  var building = linden_court()
-  poster = Poster { reader: Point { x, y }, facing }
-  building.floors[level].edit_value(floor => floor.hang(poster))
-  page_of(building, level, poster).plans[0]
+  page_at(with_poster(linden_court(), level, x, y, facing), level, x, y).plans[0]
 }
 
 test "the words YOU ARE HERE don't hide the exit or the staircase that a route leads to" {
@@ -550,30 +509,14 @@ test "the words YOU ARE HERE don't hide the exit or the staircase that a route l
 }
 
 test "nor does any sign hide the door that a poster hangs on" {
-  var building = linden_court()
-  for edit frozen in building.floors {
-    frozen.edit_value(
-      floor => for reader in floor.tiles.keys() {
-        for facing in Direction.all.filter(way => floor.tile(reader.step(way)) is not :wall) {
-          if floor.can_hang(Poster { reader, facing }) { floor.hang(Poster { reader, facing }) }
-        }
-      }
-    )
-  }
-
+  building =
+    with_posters_where(linden_court(), (floor, poster) => floor.tile(poster.ahead()) is not :wall)
   for page in pages_of(building) { expect_signs_hide_nothing(page) }
 }
 
 test "a floor has a plan if the directions say to follow the line across its stairs" {
-  var building = sketch(["*.AA", "  AAAAAA", "      AA..|         #"])
-  building.floors[2].edit_value(floor => floor.hang(Poster {
-    reader: Point { x: 9, y: 0 },
-    facing: :south,
-  }))
-
-  var router = Router.new(building)
-  [page] =
-    read_pages(poster_page.document(sheet.all(edit router)).html) else panic("it has one poster")
+  building = sketch(["*.AA", "  AAAAAA", "      AA..|         #"])
+  [page] = pages_of(with_poster(building, 2, 9, 0, :south)) else panic("it has one poster")
   expect page.column(0)[3..5]
     == ["3. Go down 1 floor, to Floor 1.", "4. Follow the line 5 m to stair A."]
   expect page.plans.map(plan => plan.title)
@@ -582,12 +525,7 @@ test "a floor has a plan if the directions say to follow the line across its sta
 
 // Both columns of directions, on a poster on the south wall of the block's corridor.
 fn directions_in_block(level: Size, x: Int) -> List<Text> {
-  var building = block()
-  poster = Poster { reader: Point { x, y: 2 }, facing: :south }
-  building.floors[level].edit_value(floor => floor.hang(poster))
-  var router = Router.new(building)
-  [page] =
-    read_pages(poster_page.document(sheet.all(edit router)).html) else panic("it has one poster")
+  page = page_at(with_poster(block(), level, x, 2, :south), level, x, 2)
   page.column(0) + page.column(1)
 }
 
@@ -637,7 +575,7 @@ test "a name that's typed in a corner, or on a route, is printed clear of it in 
   }
 
   poster = Poster { reader: Point { x: 28, y: 6 }, facing: :north }
-  plan = page_of(building, 1, poster).plans[0]
+  plan = page_at(building, 1, 28, 6).plans[0]
   ground = building.floors[1].value
   for point, name in ground.room_names {
     area = plan.room_name(name) else panic("{name} is printed")
@@ -647,7 +585,7 @@ test "a name that's typed in a corner, or on a route, is printed clear of it in 
 }
 
 test "no route strikes through the name of a narrow corridor" {
-  page = page_of(linden_court(), 3, Poster { reader: Point { x: 1, y: 7 }, facing: :west })
+  page = page_at(linden_court(), 3, 1, 7)
   area = page.plans[0].room_name(each("Corridor", "East landing")) else panic("it's printed")
   expect page.plans[0].route_areas().all(route => are_apart(area, route))
   expect page.plans[0].all("line").all(line => not line.crosses(area))
@@ -657,7 +595,7 @@ test "no route strikes through the name of a narrow corridor" {
 test "a name that's clear where it was typed stays there" {
   poster = Poster { reader: Point { x: 28, y: 6 }, facing: :north }
   (name, x, y) = each(("Playroom"[..], 6, 12), ("Dining room", 10, 2), ("Kitchen", 22, 2))
-  area = page_of(linden_court(), 1, poster).plans[0].room_name(name) else panic("it's printed")
+  area = page_at(linden_court(), 1, 28, 6).plans[0].room_name(name) else panic("it's printed")
   expect area.middle().x == middle_of(Point { x: x - 28, y: y - 6 }).x
   expect meant(poster, square_at(area.middle())) == Point { x, y }
 }
@@ -669,20 +607,19 @@ fn row_of_cupboards(count: Int, name: Str) -> Building {
     "{"##".repeat(count)}|*{"..".repeat(count)}|{"#+".repeat(count)}|{"#.".repeat(count)}#",
   ])
   building.floors[0].edit_value(floor => {
-    floor.hang(Poster { reader: Point { x: 2 * count - 1, y: 1 }, facing: :north })
     floor.add_room_name(Point { x: 2 * count - 1, y: 1 }, "Corridor")
     for index in 0..count {
       floor.add_room_name(Point { x: 2 * index + 1, y: 3 }, "{index} {name}")
     }
   })
 
-  building
+  with_poster(building, 0, 2 * count - 1, 1, :north)
 }
 
 test "names too wide for their rooms are all set aside, with no line through any of them" {
   building = row_of_cupboards(12, "Storeroom")
   expect_true_posters(building)
-  plan = page_of(building, 0, building.floors[0].posters[0]).plans[0]
+  plan = pages_of(building)[0].plans[0]
   for _, name in building.floors[0].room_names {
     area = plan.room_name(name) else panic("{name} is printed")
     expect plan.all("line").all(line => not line.crosses(area))
@@ -692,7 +629,7 @@ test "names too wide for their rooms are all set aside, with no line through any
 test "names are left out only once the plan is full" {
   building = row_of_cupboards(40, "W".repeat(40))
   expect_true_posters(building)
-  plan = page_of(building, 0, building.floors[0].posters[0]).plans[0]
+  plan = pages_of(building)[0].plans[0]
   expect 15
     <= building.floors[0].room_names.count((_, name) => plan.room_name(name) is not none)
     < 41
@@ -724,7 +661,7 @@ fn expect_no_spills(page: Page) {
 test "no sign spills onto another plan, and a full plan leaves out unused staircases first" {
   building = crowded_tower(30)
   poster = building.floors[30].posters[0]
-  page = page_of(building, 30, poster)
+  page = pages_of(building)[0]
   expect page.plans.size == 31
   expect_no_spills(page)
   for index, plan in page.plans {
@@ -738,16 +675,12 @@ test "no sign spills onto another plan, and a full plan leaves out unused stairc
 }
 
 test "no sign spills however small the plans get" {
-  top = each(2, 9, 20, 64, 130)
-  building = crowded_tower(top)
-  expect_no_spills(page_of(building, top, building.floors[top].posters[0]))
+  expect_no_spills(pages_of(crowded_tower(each(2, 9, 20, 64, 130)))[0])
 }
 
 test "a plan with too many exits keeps the signs that its reader needs most" {
-  var building = sketch([List.filled(40, "*#".repeat(40)).join("|#|") + "|A#.#|..*#"])
-  poster = Poster { reader: Point { x: 1, y: 80 }, facing: :north }
-  building.floors[0].edit_value(floor => floor.hang(poster))
-  page = page_of(building, 0, poster)
+  building = sketch([List.filled(40, "*#".repeat(40)).join("|#|") + "|A#.#|..*#"])
+  page = page_at(with_poster(building, 0, 1, 80, :north), 0, 1, 80)
   expect_signs_hide_nothing(page)
   signs = page.plans[0].signs()
   expect signs.has((Point { x: 0, y: 0 }, "YOU ARE HERE"))
@@ -758,8 +691,7 @@ test "a plan with too many exits keeps the signs that its reader needs most" {
 // The page of the example's poster whose reader stands here, once every page has been checked.
 fn checked_page(building: Building, level: Size, x: Int, y: Int) -> Page {
   expect_true_posters(building)
-  poster = building.floors[level].posters.first_where(one => one.reader == Point { x, y })
-  page_of(building, level, poster else panic("there's a poster there"))
+  page_at(building, level, x, y)
 }
 
 test "a poster names the nearest equipment of each kind on its own floor" {
@@ -776,17 +708,6 @@ test "a poster names the nearest equipment of each kind on its own floor" {
   ]
 }
 
-fn with_poster(
-  take building: Building,
-  level: Size,
-  x: Int,
-  y: Int,
-  facing: Direction,
-) -> Building {
-  building.floors[level].edit_value(floor => floor.hang(Poster { reader: Point { x, y }, facing }))
-  building
-}
-
 test "a poster on the boiler room's door has it straight ahead, and leaves the others as they were" {
   building = with_poster(linden_court(), 0, 15, 6, :north)
   page = checked_page(building, 0, 15, 6)
@@ -799,7 +720,8 @@ test "a poster on the boiler room's door has it straight ahead, and leaves the o
 }
 
 test "a poster on a flat's door is turned for its reader, and has their routes and equipment" {
-  building = with_poster(equipped(linden_court(), 2, :extinguisher, [(16, 6)]), 2, 6, 8, :south)
+  building =
+    with_poster(with_equipment_at(linden_court(), 2, :extinguisher, [(16, 6)]), 2, 6, 8, :south)
   page = checked_page(building, 2, 6, 8)
   expect page.column(0)[0] == "First route, 42 m" and page.column(1)[0] == "Second route, 45 m"
   squares = page.squares(page.plans[0])
@@ -827,12 +749,12 @@ test "hanging posters changes no square and no route" (seed: u64) {
 }
 
 test "a poster doesn't send its reader through a door that they can't come back through" {
-  building = equipped(linden_court(), 3, :extinguisher, [(20, 7)])
+  building = with_equipment_at(linden_court(), 3, :extinguisher, [(20, 7)])
   expect checked_page(building, 3, 1, 7).equipment_sentences().is_empty()
   expect checked_page(building, 3, 29, 8).equipment_sentences()
     == ["Extinguisher: 10 m away, in East landing."]
 
-  page = checked_page(equipped(building, 3, :extinguisher, [(15, 1)]), 3, 1, 7)
+  page = checked_page(with_equipment_at(building, 3, :extinguisher, [(15, 1)]), 3, 1, 7)
   expect page.equipment_sentences() == ["Extinguisher: 20 m away, in Flat 5."]
   expect page.column(0)[0] == "First route, 49 m" and page.column(1)[0] == "Second route, 54 m"
 }
@@ -843,7 +765,11 @@ test "the distance to equipment is the walk there, rounded up, whichever way lea
     (Direction.south, Length(1), 39),
     (Direction.south, Length(0.75), 30),
   )
-  var building = Building { ..equipped(linden_court(), 1, :extinguisher, [(26, 1)]), square }
+  var building = Building {
+    ..with_equipment_at(linden_court(), 1, :extinguisher, [(26, 1)]),
+    square,
+  }
+
   building.floors[1].edit_value(floor => floor.paint([(Point { x: 22, y: 5 }, :one_way_door(way))]))
   expect checked_page(building, 1, 28, 6).equipment_sentences()
     == ["Extinguisher: {metres} m away, in Kitchen."]
@@ -852,14 +778,13 @@ test "the distance to equipment is the walk there, rounded up, whichever way lea
 test "a tie goes to what's higher on the page, and equipment may be on stairs or right here" {
   (count, words) =
     each((2, "12 m away, in Playroom"[..]), (3, "5 m away, on stair A"), (4, "right here"))
-  building = equipped(linden_court(), 1, :extinguisher, [(10, 4), (6, 14), (1, 4), (1, 7)][..count])
+  building =
+    with_equipment_at(linden_court(), 1, :extinguisher, [(10, 4), (6, 14), (1, 4), (1, 7)][..count])
   expect checked_page(building, 1, 1, 7).equipment_sentences() == ["Extinguisher: {words}."]
 }
 
 test "an arrowhead that would be on a one-way door moves back along its line" {
-  var building = sketch(["{"#".repeat(60)}|{".".repeat(58)}>*"])
-  poster = Poster { reader: Point { x: 0, y: 1 }, facing: :north }
-  building.floors[0].edit_value(floor => floor.hang(poster))
+  building = with_poster(sketch(["{"#".repeat(60)}|{".".repeat(58)}>*"]), 0, 0, 1, :north)
   arrows = checked_page(building, 0, 0, 1).plans[0].all("polygon")
   expect arrows.map(arrow => arrow.square().x).filter(x => x > 52) == [56, 58]  // 58 is the door
 }
@@ -880,7 +805,8 @@ test "each symbol marks its equipment's square on the turned plan" {
 test "a symbol stays on its square, unless a route, a sign or the reader's mark is there" {
   (level, x, y, stays) =
     each((3, 15, 1, true), (3, 20, 7, false), (1, 1, 7, false), (1, 2, 2, false))
-  page = checked_page(equipped(linden_court(), level, :extinguisher, [(x, y)]), level, 1, 7)
+  page =
+    checked_page(with_equipment_at(linden_court(), level, :extinguisher, [(x, y)]), level, 1, 7)
   [symbol] = page.symbols(page.plans[0]) else panic("there's one")
   expect symbol.box.has(symbol.marks) == stays
   expect page.plans[0].route_areas().all(route => are_apart(symbol.box, route))
@@ -891,19 +817,15 @@ test "a symbol stays on its square, unless a route, a sign or the reader's mark 
 
 test "the words YOU ARE HERE don't hide where equipment is" {
   x = each(21..28)
-  page = page_of(
-    equipped(linden_court(), 1, :fire_alarm, [(x, 6)]),
-    1,
-    linden_court().floors[1].posters[1],
-  )
+  page = page_at(with_equipment_at(linden_court(), 1, :fire_alarm, [(x, 6)]), 1, 28, 6)
   [symbol] = page.symbols(page.plans[0]) else panic("there's one")
   expect page.plans[0].boxes().all(((box, _)) => box == symbol.box or not box.has(symbol.marks))
 }
 
 test "a floor with too much equipment loses the letters of unused stairs, and then some symbols" {
-  building = with_equipment(linden_court(), 1, 1)
+  building = with_random_equipment(linden_court(), 1, 1)
   poster = building.floors[1].posters[1]
-  page = page_of(building, 1, poster)
+  page = page_at(building, 1, poster.reader.x, poster.reader.y)
   expect 100
     < expect_true_symbols(page, poster, building.floors[1].value)
     < building.floors[1].equipment.size
@@ -916,8 +838,12 @@ test "a floor with too much equipment loses the letters of unused stairs, and th
 }
 
 test "a one-way door's arrow isn't hidden by the route through it" {
-  shapes =
-    checked_page(equipped(linden_court(), 3, :extinguisher, [(20, 7)]), 3, 1, 7).plans[0].shapes
+  shapes = checked_page(
+    with_equipment_at(linden_court(), 3, :extinguisher, [(20, 7)]),
+    3,
+    1,
+    7,
+  ).plans[0].shapes
   at = shapes.find_where(shape => shape.tag.name == "polygon" and shape.value("fill") == "#22272b")
     else panic("the door has an arrow")
   expect shapes[at].square() == Point { x: 0, y: 18 }

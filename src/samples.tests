@@ -1,11 +1,15 @@
-// Buildings for the other tests.
+// Buildings for the other tests, and ways to add to them.
 import random
 import ./building { Building, Length, Spot }
-import ./floor { Equipment, Poster, Tile }
+import ./floor { Equipment, Floor, Poster, Tile }
 import ./geometry { Area, Direction, Point }
 import ./plan_file
 
+pub fn at(x: Int, y: Int) -> Point { Point { x, y } }
 pub fn spot(level: Int, x: Int, y: Int) -> Spot { Spot { level, point: Point { x, y } } }
+
+// On an empty plan, these draw a corridor with an exit at its east end, and go to its middle.
+pub const corridor_keys = "rLjjrkehh"
 
 // Each picture is a floor in the saved plan's symbols, from the lowest up, with | between its rows.
 pub fn sketch(pictures: [Str]) -> Building {
@@ -22,7 +26,42 @@ pub const example_plan: [u8] = embed "../examples/linden-court/plan.json"
 
 pub fn linden_court() -> Building { plan_file.decode(example_plan) }
 
-pub fn equipped(
+// Hangs a poster for a reader at (x, y).
+pub fn with_poster(
+  take building: Building,
+  level: Size,
+  x: Int,
+  y: Int,
+  facing: Direction,
+) -> Building {
+  building.floors[level].edit_value(floor => floor.hang(Poster { reader: Point { x, y }, facing }))
+  building
+}
+
+// Of all the posters that could hang, hangs those that are wanted.
+pub fn with_posters_where(
+  take building: Building,
+  is_wanted: fn(Floor, Poster) -> Bool,
+) -> Building {
+  for edit frozen in building.floors {
+    frozen.edit_value(
+      floor => for reader in floor.tiles.keys() {
+        for facing in Direction.all {
+          poster = Poster { reader, facing }
+          if floor.can_hang(poster) and is_wanted(floor, poster) { floor.hang(poster) }
+        }
+      }
+    )
+  }
+
+  building
+}
+
+pub fn with_every_poster(take building: Building) -> Building {
+  with_posters_where(building, (_, _) => true)
+}
+
+pub fn with_equipment_at(
   take building: Building,
   level: Size,
   kind: Equipment,
@@ -37,18 +76,44 @@ pub fn equipped(
 
 // The example, with all three kinds of equipment on Ground floor.
 pub fn equipped_court() -> Building {
-  building = equipped(linden_court(), 1, :extinguisher, [(12, 6), (26, 1)])
-  equipped(equipped(building, 1, :fire_alarm, [(32, 7)]), 1, :first_aid_kit, [(1, 14)])
+  building = with_equipment_at(linden_court(), 1, :extinguisher, [(12, 6), (26, 1)])
+  with_equipment_at(with_equipment_at(building, 1, :fire_alarm, [(32, 7)]), 1, :first_aid_kit, [
+    (1, 14),
+  ])
 }
 
 // Puts equipment on about one square in `spacing` of those that can have it.
-pub fn with_equipment(take building: Building, seed: u64, spacing: Int) -> Building {
+pub fn with_random_equipment(take building: Building, seed: u64, spacing: Int) -> Building {
   var rng = random.new(seed)
   for edit frozen in building.floors {
     frozen.edit_value(
       floor => for point in floor.tiles.keys() {
         if not floor.can_equip(point) or rng.below(spacing) > 0 { continue }
         floor.equip(point, Equipment.all[rng.below(3)])
+      }
+    )
+  }
+
+  building
+}
+
+const sample_names: List<Text> = [
+  "Hall",
+  "East landing",
+  "WWW MMM",
+  "Fahrradabstellraum",
+  "Store for bins and the garden's tools",
+  "洗濯室 <&>",
+]
+
+// Names about one square of floor in `spacing`, so some rooms get several names.
+pub fn with_random_names(take building: Building, seed: u64, spacing: Int) -> Building {
+  var rng = random.new(seed)
+  for edit frozen in building.floors {
+    frozen.edit_value(
+      floor => for index, point in floor.tiles.keys() {
+        if floor.tile(point) is not :floor or rng.below(spacing) > 0 { continue }
+        floor.add_room_name(point, "{index} {sample_names[rng.below(sample_names.size)]}")
       }
     )
   }
@@ -103,9 +168,7 @@ pub fn crowded_tower(top: Size) -> Building {
     )
   }
 
-  poster = Poster { reader: Point { x: 2 * top + 1, y: 0 }, facing: :south }
-  building.floors[top].edit_value(floor => floor.hang(poster))
-  building
+  with_poster(building, top, 2 * top + 1, 0, :south)
 }
 
 // Each floor has two or three staircases of its own to the next, 24 in all, off one corridor. They

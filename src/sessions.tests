@@ -10,7 +10,7 @@ import ./building { Building }
 import ./floor { Tile }
 import ./main
 import ./plan_file
-import ./samples { example_plan, spot }
+import ./samples { corridor_keys, example_plan, spot }
 
 fn screen(editor: HostProcess, columns: Int = 80) -> Text {
   var pane = tui.Pane.new(columns, 24, 0)
@@ -155,6 +155,12 @@ fn remove_plan() {
   main_host().edit_disk(disk => _ = disk.files.swap_remove("house/plan.json"))
 }
 
+fn chmod(path: Path, mode: u32) {
+  main_host().edit_disk(disk => with Fs, Disk, FileInfo, FileControl = edit disk {
+    file_details.chmod(path, mode)
+  })
+}
+
 fn has_three_walls() -> Bool { [0, 1, 2].all(east => saved_tile(east) == :wall) }
 
 fn example_with_three_walls() -> HostProcess {
@@ -189,10 +195,7 @@ test "quitting prints the drawing if what replaced it can't be read" with scenar
   scenarios.run(main.main, autostart: false, () => {
     editor = example_with_three_walls()
     write_file("house/plan.json", "private list")
-    main_host().edit_disk(disk => with Fs, Disk, FileInfo, FileControl = edit disk {
-      file_details.chmod("house/plan.json", 0o200)
-    })
-
+    chmod("house/plan.json", 0o200)
     editor.type_text("q")
     expect editor.wait_for_exit(1s) == 1 and read_file("house/plan.json") == "private list"
     expect editor.terminal_output().contains(`"#...............###..............*"`)
@@ -215,10 +218,7 @@ test "a plan that's replaced by a file that can't be read is left alone" with sc
     write_file("house/plan.json", "private list")
 
     // It may still be written, so only the failure to read it can protect it.
-    main_host().edit_disk(disk => with Fs, Disk, FileInfo, FileControl = edit disk {
-      file_details.chmod("house/plan.json", 0o200)
-    })
-
+    chmod("house/plan.json", 0o200)
     press(editor, "d", "NOT SAVED")
     editor.type_text("q")
     expect editor.wait_for_exit(1s) == 1
@@ -433,9 +433,6 @@ test "P shows its warnings on a narrow terminal" with scenarios {
   })
 }
 
-// Draws a corridor with an exit, and leaves the cursor next to its north wall.
-const corridor_keys = "rLjjrkehh"
-
 test "P removes the old posters once the last one has been taken down" with scenarios {
   scenarios.run(main.main, autostart: false, () => {
     editor = start_command("house", has_terminal: true)
@@ -455,10 +452,7 @@ test "P says why if the old posters can't be removed" with scenarios {
     editor = start_command("house", has_terminal: true)
     press(editor, "w", "Wall")
     _ = tasks.sleep(1s)
-    main_host().edit_disk(disk => with Fs, Disk, FileInfo, FileControl = edit disk {
-      file_details.chmod("house", 0o500)
-    })
-
+    chmod("house", 0o500)
     press(editor, "P", "posters.html couldn't be removed")
     expect screen(editor).contains("denied") and read_file("house/posters.html") == "old routes"
   })

@@ -1,7 +1,5 @@
 import ./geometry { Direction }
-import ./samples { linden_court, random_building, sketch }
-
-fn at(x: Int, y: Int) -> Point { Point { x, y } }
+import ./samples { at, linden_court, random_building, sketch }
 
 fn sheet_in(building: Building, level: Size, poster: Poster) -> Sheet {
   require level < building.floors.size and building.floors[level].can_hang(poster)

@@ -1,6 +1,9 @@
 import ./building { Length }
 import ./reach_model
-import ./samples { equipped, linden_court, random_building, sketch, spot, with_equipment }
+import ./samples {
+  linden_court, random_building, sketch, spot, with_equipment_at, with_poster,
+  with_random_equipment,
+}
 
 fn survey_of(building: Building) -> Survey {
   var router = Router.new(building)
@@ -68,14 +71,10 @@ test "only stairs straight behind a poster's own door beat nearer ones" {
 }
 
 test "each landing needs a poster" {
-  var building = sketch(["A.*|.#*|...", "A.#"])
+  building = sketch(["A.*|.#*|...", "A.#"])
   expect findings(building).count(line => line.ends_with("has no poster")) == 2
-  building.floors[1].edit_value(floor => floor.hang(Poster {
-    reader: Point { x: 1, y: 0 },
-    facing: :east,
-  }))
-
-  expect findings(building).filter(line => line.ends_with("has no poster"))
+  expect findings(with_poster(building, 1, 1, 0, :east))
+      .filter(line => line.ends_with("has no poster"))
     == ["0: The landing of stair A has no poster"]
 }
 
@@ -122,8 +121,12 @@ test "the list has each room's problems, once, with its longest walk" (seed: u64
 }
 
 test "rooms that are short of an extinguisher are listed last, once there's a limit" {
-  building =
-    equipped(equipped(linden_court(), 2, :extinguisher, [(16, 6)]), 3, :extinguisher, [(18, 6)])
+  building = with_equipment_at(
+    with_equipment_at(linden_court(), 2, :extinguisher, [(16, 6)]),
+    3,
+    :extinguisher,
+    [(18, 6)],
+  )
   expect findings(building) == findings(linden_court())
 
   limited = Building { ..building, extinguisher_limit: 23 }
@@ -160,7 +163,7 @@ test "they come before landings with no poster, and include rooms with no way ou
 test "each room's longest walk to an extinguisher is that of a slow model" (seed: u64, choice: u8) {
   limit = Length(0.5) * (1 + Int(choice) % 10)
   building = Building {
-    ..with_equipment(random_building(seed), seed, 2 + Int(choice) % 3),
+    ..with_random_equipment(random_building(seed), seed, 2 + Int(choice) % 3),
     extinguisher_limit: limit,
   }
 

@@ -1,7 +1,9 @@
 // A Session runs the view with no terminal.
 import ./building { Building, Spot }
 import ./page/poster_page
-import ./samples { block, cupboards, equipped_court, linden_court, passage, sketch, spot }
+import ./samples {
+  block, corridor_keys, cupboards, equipped_court, linden_court, passage, sketch, spot,
+}
 import ./settings { Field }
 
 const escape_key = "\x1b"
@@ -224,9 +226,6 @@ test "the screen shows each kind of equipment, even on a route, and names the on
   expect not play("i{key}l", corridor).1.contains(title)
   expect play("nKitchen\rllieHl", corridor).1.contains("Kitch…FE")
 }
-
-// A corridor with an exit at its east end, and the cursor in the middle.
-const corridor_keys = "rLjjrkehh"
 
 test "a poster is hung on the wall that the reader faces, and taken down the same way" {
   expect screen_after("{corridor_keys}pj").contains("██████P↓████")

@@ -1,18 +1,11 @@
 import ../building { Building }
-import ../floor { Poster }
 import ../geometry { Direction }
-import ../samples { linden_court, random_building, sketch }
+import ../samples { linden_court, random_building, sketch, with_poster, with_posters_where }
 import ../walking { Router }
 
 fn printed(building: Building) -> Text {
   var router = Router.new(building)
   document(sheet.all(edit router)).html
-}
-
-fn with_poster(picture: Str, x: Int, y: Int, facing: Direction) -> Building {
-  var building = sketch([picture])
-  building.floors[0].edit_value(floor => floor.hang(Poster { reader: Point { x, y }, facing }))
-  building
 }
 
 test "each poster is a page with its own mark and routes" {
@@ -23,7 +16,7 @@ test "each poster is a page with its own mark and routes" {
 }
 
 test "for a reader who faces south, the wall is above the mark and an exit in the east is left" {
-  html = printed(with_poster(".>*|#", 0, 0, :south))
+  html = printed(with_poster(sketch([".>*|#"]), 0, 0, 0, :south))
   expect html.contains("<circle cx='500' cy='500'")
   expect html.contains("<path d='M0 -1000h1000v1000h-1000z' fill='#4a5158'/>")
   expect html.contains("<polyline points='500,500 -500,500 -1500,500'")
@@ -32,11 +25,12 @@ test "for a reader who faces south, the wall is above the mark and an exit in th
 }
 
 test "a poster beside a door is printed with the turn toward it" {
-  expect printed(with_poster("###..|####+|*....", 3, 0, :south)).contains("1. Turn left.")
+  expect printed(with_poster(sketch(["###..|####+|*...."]), 0, 3, 0, :south))
+    .contains("1. Turn left.")
 }
 
 test "a poster with no way out says so" {
-  html = printed(with_poster(".<*|#", 0, 0, :south))
+  html = printed(with_poster(sketch([".<*|#"]), 0, 0, 0, :south))
   expect html.contains("No way out from here") and not html.contains("<polyline")
 }
 
@@ -46,7 +40,7 @@ test "a name can't add markup" {
 }
 
 test "a name with nothing to see, as a plan edited by hand may have, doesn't stop the printing" {
-  var building = with_poster("..*|#", 0, 0, :south)
+  var building = with_poster(sketch(["..*|#"]), 0, 0, 0, :south)
   building.floors[0].edit_value(
     floor => floor.add_room_name(Point { x: 1, y: 0 }, each("", " ", "\n"))
   )
@@ -54,14 +48,11 @@ test "a name with nothing to see, as a plan edited by hand may have, doesn't sto
 }
 
 test "any poster in any building can be printed" (seed: u64, facing: Direction, name: Text) {
-  var building = Building { ..random_building(seed), name }
+  named = Building { ..random_building(seed), name }
+  var building = with_posters_where(named, (_, poster) => poster.facing == facing)
   for edit frozen in building.floors {
     frozen.edit_value(
-      floor => for reader in floor.tiles.keys() {
-        if not floor.can_hang(Poster { reader, facing }) { continue }
-        floor.hang(Poster { reader, facing })
-        floor.add_room_name(reader, name)
-      }
+      floor => for poster in copy floor.posters { floor.add_room_name(poster.reader, name) }
     )
   }
 
