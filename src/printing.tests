@@ -4,17 +4,15 @@ import ./building { Building, Length, Notice, Spot }
 import ./escape
 import ./floor { Equipment, Floor, Poster, Tile }
 import ./geometry { Area, Direction, Point }
-import ./paper {
+import ./printing/paper {
   Page, PrintedPlan, Shape, are_apart, is_within, middle_of, read_pages, square_at, width_of,
 }
-import ./page/poster_page
+import ./printing/printout { page_at, pages_of, printed }
 import ./reach_model
 import ./samples {
   block, crowded_tower, with_equipment_at, equipped_court, linden_court, random_building, sketch,
-  spot, with_every_poster, with_poster, with_posters_where, with_random_equipment,
-  with_random_names,
+  with_every_poster, with_poster, with_posters_where, with_random_equipment, with_random_names,
 }
-import ./sheet
 import ./walking { Route, Router }
 
 // The square of the drawing that a reader takes a square of the page to mean, if their mark is at
@@ -63,13 +61,13 @@ fn expect_floor(page: Page, plan: PrintedPlan, poster: Poster, floor: Floor) {
 
 // The reader's mark is on their own floor alone, and points up the page.
 fn expect_mark(page: Page) {
-  [mark] = page.plans[0].marks() else panic("there isn't just one mark")
+  [mark] = page.plans[0].reader_marks() else panic("there isn't just one mark")
   expect square_at(Point { x: mark.number("cx"), y: mark.number("cy") }) == Point { x: 0, y: 0 }
-  expect mark.value("fill") == page.symbol_for("You", "circle").value("fill")
+  expect mark.value("fill") == page.sample_for("You", "circle").value("fill")
   expect page.plans[0].signs().has((Point { x: 0, y: 0 }, "YOU ARE HERE"))
   expect page.plans[0].shapes.last()?.heading() == :north
-  expect page.symbol_for("Up on this plan is straight ahead of you.", "polygon").heading() == :north
-  expect page.plans[1..].all(plan => plan.marks().is_empty())
+  expect page.sample_for("Up on this plan is straight ahead of you.", "polygon").heading() == :north
+  expect page.plans[1..].all(plan => plan.reader_marks().is_empty())
 }
 
 // The plans are between the heading and the directions, and none covers another.
@@ -86,24 +84,15 @@ fn expect_plans_apart(page: Page) {
 // What a reader needs to see on a plan, apart from its signs: their mark, the routes, the exits and
 // the door that the poster hangs on.
 fn vital_areas(page: Page, plan: PrintedPlan) -> List<Area> {
-  var areas = plan.marks().map(mark => {
-    (x, y, radius) = (mark.number("cx"), mark.number("cy"), mark.number("r"))
-    Area { left: x - radius, top: y - radius, right: x + radius, bottom: y + radius }
+  var areas = plan.route_areas() + plan.reader_marks().map(mark => {
+    Area.at(Point { x: mark.number("cx"), y: mark.number("cy") }).grown(mark.number("r"))
   })
 
-  for line in plan.all("polyline") {
-    points = line.points()
-    for index in 1..points.size { areas.push(Area.between(points[index - 1], points[index])) }
-  }
-
   for square, tile in page.squares(plan) {
-    if tile is :exit {
-      areas.push(Area.between(middle_of(square), middle_of(square)))
-    }
-
+    if tile is :exit { areas.push(Area.at(middle_of(square)).grown(1)) }
     if tile is :door | :one_way_door(_)
         and square == Point { x: 0, y: -1 }
-        and not plan.marks().is_empty() {
+        and not plan.reader_marks().is_empty() {
       areas.push(Area.at(middle_of(square)).grown(499))
     }
   }
@@ -119,10 +108,10 @@ fn expect_signs_hide_nothing(page: Page) {
       expect needed.all(area => are_apart(box, area))
       needed.push(box)
 
-      printed = plan.on_page(box)
-      expect 50 < printed.left and printed.right < 2050
-      expect 450 < printed.top and printed.bottom < 2150
-      expect page.plans.all(other => other.frame == plan.frame or are_apart(printed, other.frame))
+      on_page = plan.on_page(box)
+      expect 50 < on_page.left and on_page.right < 2050
+      expect 450 < on_page.top and on_page.bottom < 2150
+      expect page.plans.all(other => other.frame == plan.frame or are_apart(on_page, other.frame))
     }
   }
 }
@@ -141,7 +130,7 @@ fn is_in_room(area: Area, poster: Poster, floor: Floor, point: Point) -> Bool {
 // that a reader needs and of the other names, and is left out only if there's no place for it.
 fn expect_readable_names(page: Page, plan: PrintedPlan, poster: Poster, floor: Floor) {
   if floor.room_names.is_empty() { return }
-  var taken = vital_areas(page, plan) + plan.route_areas() + plan.boxes().map(((box, _)) => box)
+  var taken = vital_areas(page, plan) + plan.boxes().map(((box, _)) => box)
   for square, tile in page.squares(plan) {
     if tile is :exit {
       taken.push(Area.between(middle_of(square), middle_of(square)).grown(499))
@@ -174,11 +163,11 @@ fn expect_readable_names(page: Page, plan: PrintedPlan, poster: Poster, floor: F
 }
 
 fn expect_on_own_part_of_page(page: Page, plan: PrintedPlan, name: Area) {
-  printed = plan.on_page(name)
-  expect is_within(printed, Area { left: 50, top: 450, right: 2050, bottom: 2150 })
+  on_page = plan.on_page(name)
+  expect is_within(on_page, Area { left: 50, top: 450, right: 2050, bottom: 2150 })
   for other in page.plans.filter(other => other.frame != plan.frame) {
-    expect are_apart(printed, other.frame)
-    expect other.boxes().all(((box, _)) => are_apart(printed, other.on_page(box)))
+    expect are_apart(on_page, other.frame)
+    expect other.boxes().all(((box, _)) => are_apart(on_page, other.on_page(box)))
   }
 }
 
@@ -292,7 +281,7 @@ fn expect_routes(page: Page, building: Building, levels: [Int], poster: Poster, 
     words.insert(1, turn_for(building, poster, route.spots))
     expect page.column(index) == words
 
-    samples.push(page.symbol_for(words[0], "polyline"))
+    samples.push(page.sample_for(words[0], "polyline"))
     for at, plan in page.plans {
       expect_lines(plan, samples[index], poster, levels[at], route)
     }
@@ -324,8 +313,8 @@ const titles: List<(Equipment, Text)> = [
   (:first_aid_kit, "First aid kit"),
 ]
 
-// The reader's plan alone has symbols. Each marks the middle of a square with that equipment, which
-// no other symbol covers. Returns how many there are.
+// The reader's plan alone has symbols. Each points to the middle of a square with that equipment,
+// which no other symbol covers. Returns how many there are.
 fn expect_true_symbols(page: Page, poster: Poster, floor: Floor) -> Size {
   key = page.equipment_key()
   expect key.map(((_, meaning)) => meaning)
@@ -335,15 +324,15 @@ fn expect_true_symbols(page: Page, poster: Poster, floor: Floor) -> Size {
 
   symbols = page.symbols(page.plans[0])
   for symbol in symbols {
-    square = square_at(symbol.marks)
-    expect symbol.marks == middle_of(square)
+    square = square_at(symbol.points_to)
+    expect symbol.points_to == middle_of(square)
     expect titles.has((floor.equipment[meant(poster, square)], symbol.meaning))
-    expect symbols.all(other => other == symbol or not other.box.has(symbol.marks))
-    printed = page.plans[0].on_page(symbol.box)
-    expect printed.width() > 52 and printed.height() > 52
+    expect symbols.all(other => other == symbol or not other.box.has(symbol.points_to))
+    on_page = page.plans[0].on_page(symbol.box)
+    expect on_page.width() > 52 and on_page.height() > 52
   }
 
-  expect Set.of(symbols.map(symbol => symbol.marks)).size == symbols.size
+  expect Set.of(symbols.map(symbol => symbol.points_to)).size == symbols.size
   symbols.size
 }
 
@@ -401,7 +390,7 @@ fn expect_page(page: Page, building: Building, level: Size, poster: Poster, rout
 
 fn expect_true_posters(building: Building) {
   var router = Router.new(building), done = 0
-  document = poster_page.document(sheet.all(edit router))
+  document = printed(building)
   expect document.crowded == 0
   pages = read_pages(document.html)
   for level, floor in building.floors {
@@ -487,12 +476,6 @@ test "so do those of a route that comes back to its floor, or crosses a wide sta
   )
 }
 
-fn page_at(building: Building, level: Size, x: Int, y: Int) -> Page {
-  var router = Router.new(building)
-  sheets = sheet.all(edit router).filter(one => one.reader == spot(level, x, y))
-  read_pages(poster_page.document(sheets).html)[0]
-}
-
 // The reader's own plan, on a poster that's added to the example.
 fn example_plan_from(level: Size, x: Int, y: Int, facing: Direction) -> PrintedPlan {
   page_at(with_poster(linden_court(), level, x, y, facing), level, x, y).plans[0]
@@ -523,14 +506,9 @@ test "a floor has a plan if the directions say to follow the line across its sta
     == ["This floor: Floor 2", "Then: Floor 1", "Then: Floor 0"]
 }
 
-// Both columns of directions, on a poster on the south wall of the block's corridor.
-fn directions_in_block(level: Size, x: Int) -> List<Text> {
-  page = page_at(with_poster(block(), level, x, 2, :south), level, x, 2)
-  page.column(0) + page.column(1)
-}
-
 test "a poster doesn't send its reader past stairs that are just as short a way" {
-  expect directions_in_block(1, 22) == [
+  building = with_poster(with_poster(block(), 1, 22, 2, :south), 2, 31, 2, :south)
+  expect page_at(building, 1, 22, 2).directions() == [
     "First route, 32 m",
     "1. Turn right.",
     "2. Follow the line 2 m to stair C.",
@@ -542,7 +520,7 @@ test "a poster doesn't send its reader past stairs that are just as short a way"
     "3. Go down 1 floor, to Ground.",
     "4. Follow the line 12 m to the exit.",
   ]
-  expect directions_in_block(2, 31) == [
+  expect page_at(building, 2, 31, 2).directions() == [
     "First route, 49 m",
     "1. Turn around.",
     "2. Follow the line 1 m to stair D.",
@@ -557,7 +535,7 @@ test "a poster doesn't send its reader past stairs that are just as short a way"
 }
 
 test "a shorter route still comes before nearer stairs" {
-  words = directions_in_block(1, 10)
+  words = page_at(with_poster(block(), 1, 10, 2, :south), 1, 10, 2).directions()
   expect words[0] == "First route, 20 m" and words[2] == "2. Follow the line 10 m to stair A."
   expect words[5] == "Second route, 22 m" and words[7] == "2. Follow the line 2 m to stair B."
 }
@@ -635,23 +613,11 @@ test "names are left out only once the plan is full" {
     < 41
 }
 
-// What a plan's signs must keep off, on the page: its routes, its exits and the reader's mark.
-fn printed_vitals(plan: PrintedPlan) -> List<Area> {
-  exits = plan.all("rect").filter(rect => rect.value("fill") == "#35c06f")
-  marks = plan.marks().map(mark => {
-    Area.at(Point { x: mark.number("cx"), y: mark.number("cy") }).grown(mark.number("r"))
-  })
-
-  (plan.route_areas() + marks + exits.map(exit => Area.at(exit.area().middle()))).map(
-    area => plan.on_page(area)
-  )
-}
-
 // No sign is on anything of another plan: its frame, its routes, its exits, its mark or its signs.
 fn expect_no_spills(page: Page) {
   signs = page.plans.map(plan => plan.boxes().map(((box, _)) => plan.on_page(box)))
   for index, plan in page.plans {
-    needed = printed_vitals(plan) + signs[index] + [plan.frame]
+    needed = vital_areas(page, plan).map(area => plan.on_page(area)) + signs[index] + [plan.frame]
     for other, boxes in signs {
       expect other == index or boxes.all(box => needed.all(area => are_apart(box, area)))
     }
@@ -789,10 +755,10 @@ test "an arrowhead that would be on a one-way door moves back along its line" {
   expect arrows.map(arrow => arrow.square().x).filter(x => x > 52) == [56, 58]  // 58 is the door
 }
 
-test "each symbol marks its equipment's square on the turned plan" {
+test "each symbol points to its equipment's square on the turned plan" {
   page = checked_page(equipped_court(), 1, 1, 7)
   expect page.symbols(page.plans[0])
-      .map(symbol => (symbol.meaning, square_at(symbol.marks)))
+      .map(symbol => (symbol.meaning, square_at(symbol.points_to)))
       .sorted_by(((_, at)) => at.y)
     == [
       ("First aid kit", Point { x: -7, y: 0 }),
@@ -808,18 +774,18 @@ test "a symbol stays on its square, unless a route, a sign or the reader's mark 
   page =
     checked_page(with_equipment_at(linden_court(), level, :extinguisher, [(x, y)]), level, 1, 7)
   [symbol] = page.symbols(page.plans[0]) else panic("there's one")
-  expect symbol.box.has(symbol.marks) == stays
+  expect symbol.box.has(symbol.points_to) == stays
   expect page.plans[0].route_areas().all(route => are_apart(symbol.box, route))
   expect page.plans[0].on_page(symbol.box)
     .grown(90)
-    .has(page.plans[0].on_page(Area.at(symbol.marks)).middle())
+    .has(page.plans[0].on_page(Area.at(symbol.points_to)).middle())
 }
 
 test "the words YOU ARE HERE don't hide where equipment is" {
   x = each(21..28)
   page = page_at(with_equipment_at(linden_court(), 1, :fire_alarm, [(x, 6)]), 1, 28, 6)
   [symbol] = page.symbols(page.plans[0]) else panic("there's one")
-  expect page.plans[0].boxes().all(((box, _)) => box == symbol.box or not box.has(symbol.marks))
+  expect page.plans[0].boxes().all(((box, _)) => box == symbol.box or not box.has(symbol.points_to))
 }
 
 test "a floor with too much equipment loses the letters of unused stairs, and then some symbols" {
@@ -850,14 +816,9 @@ test "a one-way door's arrow isn't hidden by the route through it" {
   expect shapes[at..].all(shape => shape.tag.name != "polyline")
 }
 
-fn pages_of(building: Building) -> List<Page> {
-  var router = Router.new(building)
-  read_pages(poster_page.document(sheet.all(edit router)).html)
-}
-
 // The words between the header and the line that says which way is up.
 fn notices_on(page: Page) -> List<Shape> {
-  up = page.symbol_for("Up on this plan is straight ahead of you.", "polygon").points()[0].y
+  up = page.sample_for("Up on this plan is straight ahead of you.", "polygon").points()[0].y
   page.shapes.filter(shape => shape.tag.name == "text" and 370 < shape.number("y") < up)
 }
 
@@ -895,7 +856,7 @@ test "with the longest notices, no words overlap and the directions are as they 
     expect notices.map(line => line.words).join("").replace(" ", "")
       == "Call{text}Meetat:{text}".replace(" ", "")
     expect notices.all(line => line.number("font-size") >= 30)
-    expect directions_on(page) == directions_on(plain[index])
+    expect direction_shapes(page) == direction_shapes(plain[index])
 
     words = page.shapes.filter(shape => shape.tag.name == "text")
     drawn = page.plans.flat_map(plan => {
@@ -912,6 +873,6 @@ test "with the longest notices, no words overlap and the directions are as they 
   }
 }
 
-fn directions_on(page: Page) -> List<Shape> {
+fn direction_shapes(page: Page) -> List<Shape> {
   page.shapes.filter(shape => shape.tag.name == "text" and 2150 < shape.number("y") < 2650)
 }

@@ -1,8 +1,8 @@
 // Reads posters.html back as a person would read the paper: by its shapes, its words and its
 // legend. It calls none of the code that turns or draws a poster.
 import html
-import ./floor { Tile }
-import ./geometry { Area, Direction, Point }
+import ../floor { Tile }
+import ../geometry { Area, Direction, Point }
 
 // An SVG element, with the words in it.
 pub data Shape { tag: html.Tag, words: Text = "" }
@@ -111,10 +111,10 @@ pub fn Shape.square(self) -> Point {
   square_at((Area.around(@points()) else panic("it has corners")).middle())
 }
 
-// The nearest shape of this kind before the one with these words, such as a symbol in the legend.
-pub fn Page.symbol_for(self, words: Str, name: Str) -> Shape {
+// The nearest shape of this kind before the one with these words, such as a sample in the legend.
+pub fn Page.sample_for(self, words: Str, name: Str) -> Shape {
   at = @shapes.find_where(shape => shape.words == words) else panic("it doesn't say {words}")
-  @shapes[..at].last_where(shape => shape.tag.name == name) else panic("{words} has no symbol")
+  @shapes[..at].last_where(shape => shape.tag.name == name) else panic("{words} has no sample")
 }
 
 // The plan's squares, going by the legend's colors. Walls are dark, and floor is pale.
@@ -133,12 +133,12 @@ pub fn Page.squares(self, plan: PrintedPlan) -> Map<Point, Tile> {
   // Stairs have this letter until the signs have been read.
   legend = Map.of(
     [("Exit", Tile.exit), ("Stairs", :stairs('Z')), ("Door", :door), ("Elevator", :elevator)],
-    ((meaning, tile)) => (@symbol_for(meaning, "rect").value("fill"), tile),
+    ((meaning, tile)) => (@sample_for(meaning, "rect").value("fill"), tile),
   )
   expect legend.size == 4
-  for symbol in plan.all("rect").filter(rect => rect.tag.get("shape-rendering") is not none) {
-    expect symbol.number("width") == side and symbol.number("height") == side
-    squares[square_at(symbol.corner())] = legend[symbol.value("fill")]
+  for tile in plan.all("rect").filter(rect => rect.tag.get("shape-rendering") is not none) {
+    expect tile.number("width") == side and tile.number("height") == side
+    squares[square_at(tile.corner())] = legend[tile.value("fill")]
   }
 
   for arrow in plan.all("polygon").filter(arrow => arrow.value("fill") == ink) {
@@ -234,7 +234,7 @@ pub fn Shape.crosses(self, area: Area) -> Bool {
 }
 
 // The reader's mark, if it's on this plan.
-pub fn PrintedPlan.marks(self) -> List<Shape> {
+pub fn PrintedPlan.reader_marks(self) -> List<Shape> {
   @all("circle").filter(circle => circle.value("fill") != ink)
 }
 
@@ -299,8 +299,8 @@ pub fn Page.equipment_key(self) -> List<(Text, Text)> {
   })
 }
 
-// `marks` is the end of its thin line, or its own middle if that doesn't leave it.
-pub data PrintedSymbol { meaning: Text, box: Area, marks: Point }
+// `points_to` is the end of its thin line, or its own middle if that doesn't leave it.
+pub data PrintedSymbol { meaning: Text, box: Area, points_to: Point }
 
 pub fn Page.symbols(self, plan: PrintedPlan) -> List<PrintedSymbol> {
   (key, lines) = (Map.of_pairs(@equipment_key()), plan.all("line"))
@@ -310,7 +310,7 @@ pub fn Page.symbols(self, plan: PrintedPlan) -> List<PrintedSymbol> {
     PrintedSymbol {
       meaning: key[picture],
       box,
-      marks: if box.has(end) { box.middle() } else { end },
+      points_to: if box.has(end) { box.middle() } else { end },
     }
   })
 }
@@ -357,6 +357,8 @@ pub fn Page.column(self, index: Int) -> List<Text> {
     .sorted_by(text => text.number("y"))
     .map(text => text.words)
 }
+
+pub fn Page.directions(self) -> List<Text> { @column(0) + @column(1) }
 
 // The sentences about equipment, from the top down.
 pub fn Page.equipment_sentences(self) -> List<Text> {
