@@ -112,7 +112,7 @@ test "all that P says is shown on any terminal of at least 40 by 24" (
   expect frame.text().contains("NOT SAVED") == has_trouble_saving
 }
 
-test "it says so if the posters can't be written" {
+test "P says so if the posters can't be written" {
   Fs.free_bytes = 0
   Stdin.after(1s, "rLjjrkehhhpkP")
   Stdin.after(2s, "q")
@@ -133,7 +133,7 @@ test "a file that isn't a plan is left alone" {
   expect main() == 1 and Fs.files["house/plan.json"] == "shopping list"
 }
 
-test "it says so if there's no terminal" {
+test "the program says so if there's no terminal" {
   Terminal.attached = false
   expect main() == 1 and Log.lines.any(line => line.contains("can't use the terminal"))
 }

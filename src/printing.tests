@@ -258,7 +258,7 @@ fn words_for(building: Building, title: Str, spots: [Spot]) -> List<Text> {
   ["{title}, {(centimetres + 99) / 100} m"] + legs
 }
 
-// The README's rule for the first sentence.
+// The rule in NOTES.md for the first sentence.
 fn turn_for(building: Building, poster: Poster, spots: [Spot]) -> Text {
   if spots[1].point == meant(poster, Point { x: 0, y: -1 }) {
     return "1. Go through the door ahead."
@@ -408,47 +408,47 @@ test "the example's posters show the drawing as their readers see it" {
   expect_true_posters(linden_court())
 }
 
-test "so does a poster on any wall or door of any building" (seed: u64) {
+test "a poster on any wall or door of any building is true to the drawing" (seed: u64) {
   expect_true_posters(with_every_poster(random_building(seed)))
 }
 
 // Signs keep their size on paper, so a distant wall, which shrinks the plan, crowds them together.
-test "so does one whose plans are printed at any scale" (seed: u64, x: i8, y: i8) {
-  var building = random_building(seed)
+fn with_distant_wall(take building: Building, x: Int, y: Int) -> Building {
   for edit frozen in building.floors {
     frozen.edit_value(floor => floor.paint([(Point { x, y }, :wall)]))
   }
 
+  building
+}
+
+test "a poster is true to the drawing at any scale" (seed: u64, x: i8, y: i8) {
+  building = with_distant_wall(random_building(seed), x, y)
   expect_true_posters(with_every_poster(building))
 }
 
-test "so does one with any names, typed anywhere, at any scale" (seed: u64, x: i8, y: i8) {
-  var building = with_random_names(random_building(seed), seed, 3)
-  for edit frozen in building.floors {
-    frozen.edit_value(floor => floor.paint([(Point { x, y }, :wall)]))
-  }
-
+test "a poster is true with any names, typed anywhere, at any scale" (seed: u64, x: i8, y: i8) {
+  building = with_distant_wall(with_random_names(random_building(seed), seed, 3), x, y)
   expect_true_posters(with_every_poster(building))
 }
 
-test "so does one with any equipment, at any scale" (seed: u64, x: i8, y: i8, is_shrunk: Bool) {
+test "a poster is true with any equipment, at any scale" (
+  seed: u64,
+  x: i8,
+  y: i8,
+  is_shrunk: Bool,
+) {
   var building = with_random_equipment(with_random_names(random_building(seed), seed, 12), seed, 3)
   if seed % 2 == 0 {
     (building.emergency_number, building.assembly_point) = ("112", "the gate")
   }
 
-  for edit frozen in building.floors {
-    if is_shrunk {
-      frozen.edit_value(floor => floor.paint([(Point { x, y }, :wall)]))
-    }
-  }
-
+  if is_shrunk { building = with_distant_wall(building, x, y) }
   expect_true_posters(with_every_poster(building))
 }
 
 // Each staircase shifts between its corner and the square beside it, by way of floors that have
 // both.
-test "so does one in a building whose flights don't line up" (seed: u64, shifts: [u8; 4]) {
+test "a poster is true in a building whose flights don't line up" (seed: u64, shifts: [u8; 4]) {
   var building = random_building(seed)
   for level in 0..building.floors.size {
     for index, (corner, beside, y) in [(0, 1, 0), (4, 3, 0), (0, 1, 3), (4, 3, 3)] {
@@ -464,13 +464,13 @@ test "so does one in a building whose flights don't line up" (seed: u64, shifts:
   expect_true_posters(with_every_poster(building))
 }
 
-test "so do the posters of a route that changes staircases on every floor" {
+test "a poster is true when its route changes staircases on every floor" {
   expect_true_posters(with_every_poster(sketch([
     "A.*|##", "A.B|##", "C.B|##", "C.D|##", "E.D|##", "E.F|##", "G.F|##", "G.#|##",
   ])))
 }
 
-test "so do those of a route that comes back to its floor, or crosses a wide staircase" {
+test "a poster is true when its route comes back to its floor, or crosses a wide staircase" {
   expect_true_posters(
     with_every_poster(sketch(each(["#.A#B.*"[..], "  A.B"], ["*.A#", "  AAA", "   #A.#"])))
   )
@@ -491,7 +491,7 @@ test "the words YOU ARE HERE don't hide the exit or the staircase that a route l
   expect plan.boxes().all(((box, words)) => words != goal or are_apart(box, here))
 }
 
-test "nor does any sign hide the door that a poster hangs on" {
+test "no sign hides the door that a poster hangs on" {
   building =
     with_posters_where(linden_court(), (floor, poster) => floor.tile(poster.ahead()) is not :wall)
   for page in pages_of(building) { expect_signs_hide_nothing(page) }
@@ -534,7 +534,7 @@ test "a poster doesn't send its reader past stairs that are just as short a way"
   ]
 }
 
-test "a shorter route still comes before nearer stairs" {
+test "a poster puts a shorter route before one with nearer stairs" {
   words = page_at(with_poster(block(), 1, 10, 2, :south), 1, 10, 2).directions()
   expect words[0] == "First route, 20 m" and words[2] == "2. Follow the line 10 m to stair A."
   expect words[5] == "Second route, 22 m" and words[7] == "2. Follow the line 2 m to stair B."
@@ -741,7 +741,7 @@ test "the distance to equipment is the walk there, rounded up, whichever way lea
     == ["Extinguisher: {metres} m away, in Kitchen."]
 }
 
-test "a tie goes to what's higher on the page, and equipment may be on stairs or right here" {
+test "of equipment that's as near, a poster names what's higher up, even on stairs or right here" {
   (count, words) =
     each((2, "12 m away, in Playroom"[..]), (3, "5 m away, on stair A"), (4, "right here"))
   building =

@@ -8,13 +8,13 @@ test "a square is in reach through doors and across stairs" {
   expect steps(["."], spot(0, 0, 0), spot(0, 0, 0)) == 0
 }
 
-test "it isn't past an exit, an elevator or a lone one-way door, nor by way of another floor" {
+test "nothing is in reach past an exit, an elevator or a lone one-way door, or by another floor" {
   expect steps([each(".*.", ".%.", ".>.", ".<.", ". .")], spot(0, 0, 0), spot(0, 2, 0)) is none
   expect steps([each(".>.|.*.", ".*.|.<.")], spot(0, 0, 0), spot(0, 2, 0)) is none
   expect steps(["A>B", "A.B"], spot(0, 0, 0), spot(each(0, 1), 2, 0)) is none
 }
 
-test "the way back may differ, and only the way there counts" {
+test "the way back from a square in reach may differ, and only the way there is measured" {
   expect steps([".>.|.#.|..."], spot(0, 0, 0), spot(0, 2, 0)) == 2
   expect steps([".<.|.#.|..."], spot(0, 0, 0), spot(0, 2, 0)) == 6
 }

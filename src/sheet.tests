@@ -112,7 +112,7 @@ test "the example's cellar poster sends its reader up" {
   expect sheets[0].instructions[0].sentences.has("Go up 1 floor, to Ground floor.")
 }
 
-// The README's rule, read off the plan as it's drawn, where the reader is at (0, 0) and up is
+// The rule in NOTES.md, read off the plan as it's drawn, where the reader is at (0, 0) and up is
 // ahead.
 fn turn_on_plan(plan: Plan, rank: Rank) -> Text {
   line = plan.stretches.first_where(stretch => stretch.rank == rank) else panic("it has no line")

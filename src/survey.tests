@@ -95,7 +95,10 @@ test "every square has the ways out and the shading that its own routes give" (
   }
 }
 
-test "the list has each room's problems, once, with its longest walk" (seed: u64, limit: u8) {
+test "the list of problems has each room's problems, once, with its longest walk" (
+  seed: u64,
+  limit: u8,
+) {
   building = Building { ..random_building(seed), limit: Length(1) * (1 + Int(limit) % 20) }
   found = survey_of(building).findings
   var router = Router.new(building)
@@ -151,7 +154,7 @@ test "rooms that are short of an extinguisher are listed last, once there's a li
     ]
 }
 
-test "they come before landings with no poster, and include rooms with no way out" {
+test "a room with no extinguisher is listed before bare landings, even if it has no way out" {
   expect findings(Building { ..sketch(["A.", "A"]), extinguisher_limit: 5 }) == [
     "0: An unnamed room has no way out",
     "0: An unnamed room has no extinguisher in reach",

@@ -110,7 +110,7 @@ test "the limit for extinguishers is set, checked and cleared, and Enter goes to
   expect play("{to_flat}\r", linden_court()).0.cursor == spot(2, 13, 14)
 }
 
-test "that limit has the same range as the other" {
+test "the limit for extinguishers is from 0.01 m to 1,000,000 m, like any length" {
   expect drawn("me0.01\r").extinguisher_limit == 0.01
   (app, screen) = play("me1000000\rme{each("0", "1000000.01", "none")}\r", Building.new())
   expect app.building.extinguisher_limit == 1_000_000 and screen.contains("Type metres")
