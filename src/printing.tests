@@ -1,408 +1,21 @@
 // These tests print a building's posters, read them back from the page, and compare them with the
-// drawing. They call none of the code that turns a poster or puts it into words.
+// drawing.
 import ./building { Building, Length, Notice, Spot }
 import ./escape
-import ./floor { Equipment, Floor, Poster, Tile }
+import ./floor { Floor, Poster, Tile }
 import ./geometry { Area, Direction, Point }
-import ./printing/paper {
-  Page, PrintedPlan, Shape, are_apart, is_within, middle_of, read_pages, square_at, width_of,
-}
-import ./printing/printout { page_at, pages_of, printed }
-import ./reach_model
+import ./printing/checks/equipment { expect_true_symbols }
+import ./printing/checks/names { expect_readable_names, is_in_room }
+import ./printing/checks/plans { meant }
+import ./printing/checks/posters { checked_page, expect_true_posters }
+import ./printing/checks/signs { expect_no_spills, expect_signs_hide_nothing }
+import ./printing/paper { Page, PrintedPlan, Shape, are_apart, is_within, middle_of, square_at }
+import ./printing/printout { page_at, pages_of }
 import ./samples {
-  block, crowded_tower, with_equipment_at, equipped_court, linden_court, random_building, sketch,
+  block, crowded_tower, equipped_court, linden_court, random_building, sketch, with_equipment_at,
   with_every_poster, with_poster, with_posters_where, with_random_equipment, with_random_names,
 }
-import ./walking { Route, Router }
-
-// The square of the drawing that a reader takes a square of the page to mean, if their mark is at
-// (0, 0), up is straight ahead and right is their right.
-fn meant(poster: Poster, square: Point) -> Point {
-  (ahead, right) = (-square.y, square.x)
-  Point {
-    x: poster.reader.x + ahead * poster.facing.dx - right * poster.facing.dy,
-    y: poster.reader.y + ahead * poster.facing.dy + right * poster.facing.dx,
-  }
-}
-
-fn meant_way(poster: Poster, way: Direction) -> Direction {
-  poster.reader.direction_to(meant(poster, Point { x: way.dx, y: way.dy }))
-    else panic("it's a step")
-}
-
-fn expect_floor(page: Page, plan: PrintedPlan, poster: Poster, floor: Floor) {
-  squares = page.squares(plan)
-  expect floor.tiles == Map.of_pairs(
-    squares.map(
-      (square, tile) => (
-        meant(poster, square),
-        if tile is :one_way_door(way) { Tile.one_way_door(meant_way(poster, way)) } else { tile },
-      )
-    )
-  )
-
-  // The frame shows the whole floor.
-  in_view = Area.between(
-    square_at(Point { x: plan.view.left, y: plan.view.top }),
-    square_at(Point { x: plan.view.right, y: plan.view.bottom }),
-  )
-  expect Area.around(squares.keys()) == in_view
-
-  exits = floor.tiles.keys().filter(point => floor.tile(point) is :exit)
-  doorways =
-    Set.of(exits.map(point => floor.patch(point).keys().map(part => (part.x, part.y)).min()))
-  expect plan.signs().count(((_, words)) => words == "EXIT") == doorways.size
-  for exit in exits {
-    expect plan.signs().any(((square, words)) => {
-      words == "EXIT" and floor.patch(exit).has(meant(poster, square))
-    })
-  }
-}
-
-// The reader's mark is on their own floor alone, and points up the page.
-fn expect_mark(page: Page) {
-  [mark] = page.plans[0].reader_marks() else panic("there isn't just one mark")
-  expect square_at(Point { x: mark.number("cx"), y: mark.number("cy") }) == Point { x: 0, y: 0 }
-  expect mark.value("fill") == page.sample_for("You", "circle").value("fill")
-  expect page.plans[0].signs().has((Point { x: 0, y: 0 }, "YOU ARE HERE"))
-  expect page.plans[0].shapes.last()?.heading() == :north
-  expect page.sample_for("Up on this plan is straight ahead of you.", "polygon").heading() == :north
-  expect page.plans[1..].all(plan => plan.reader_marks().is_empty())
-}
-
-// The plans are between the heading and the directions, and none covers another.
-fn expect_plans_apart(page: Page) {
-  for index, plan in page.plans {
-    frame = plan.frame
-    expect 0 < frame.left < frame.right < 2100 and 450 < frame.top < frame.bottom < 2150
-    for other in page.plans[..index].map(earlier => earlier.frame) {
-      expect other.right < frame.left or other.bottom < frame.top or frame.right < other.left
-    }
-  }
-}
-
-// What a reader needs to see on a plan, apart from its signs: their mark, the routes, the exits and
-// the door that the poster hangs on.
-fn vital_areas(page: Page, plan: PrintedPlan) -> List<Area> {
-  var areas = plan.route_areas() + plan.reader_marks().map(mark => {
-    Area.at(Point { x: mark.number("cx"), y: mark.number("cy") }).grown(mark.number("r"))
-  })
-
-  for square, tile in page.squares(plan) {
-    if tile is :exit { areas.push(Area.at(middle_of(square)).grown(1)) }
-    if tile is :door | :one_way_door(_)
-        and square == Point { x: 0, y: -1 }
-        and not plan.reader_marks().is_empty() {
-      areas.push(Area.at(middle_of(square)).grown(499))
-    }
-  }
-
-  areas
-}
-
-// Each sign is on the paper, and hides no other sign, no other plan and nothing vital on its own.
-fn expect_signs_hide_nothing(page: Page) {
-  for plan in page.plans {
-    var needed = vital_areas(page, plan)
-    for (box, _) in plan.boxes() {
-      expect needed.all(area => are_apart(box, area))
-      needed.push(box)
-
-      on_page = plan.on_page(box)
-      expect 50 < on_page.left and on_page.right < 2050
-      expect 450 < on_page.top and on_page.bottom < 2150
-      expect page.plans.all(other => other.frame == plan.frame or are_apart(on_page, other.frame))
-    }
-  }
-}
-
-// Whether an area of a plan lies wholly in the room that has this point of the drawing.
-fn is_in_room(area: Area, poster: Poster, floor: Floor, point: Point) -> Bool {
-  room = floor.patch(point)
-  squares = Area.between(
-    square_at(Point { x: area.left, y: area.top }),
-    square_at(Point { x: area.right, y: area.bottom }),
-  )
-  squares.points().all(square => room.has(meant(poster, square)))
-}
-
-// Each name is in its own room, or on a background with a line into that room. It's clear of all
-// that a reader needs and of the other names, and is left out only if there's no place for it.
-fn expect_readable_names(page: Page, plan: PrintedPlan, poster: Poster, floor: Floor) {
-  if floor.room_names.is_empty() { return }
-  var taken = vital_areas(page, plan) + plan.boxes().map(((box, _)) => box)
-  for square, tile in page.squares(plan) {
-    if tile is :exit {
-      taken.push(Area.between(middle_of(square), middle_of(square)).grown(499))
-    }
-  }
-
-  var left_out = List<Text>()
-  for point, name in floor.room_names {
-    letters = plan.room_name(name) else {
-      left_out.push(name)
-      continue
-    }
-
-    background = plan.background(letters)
-    area = background else letters
-    expect is_within(letters, area) and taken.all(other => are_apart(area, other))
-    taken.push(area)
-    expect_on_own_part_of_page(page, plan, area)
-    expect background is not none or plan.all("line").all(line => not line.crosses(letters))
-    if is_in_room(area, poster, floor, point) { continue }
-
-    expect background is not none and plan.all("line").any(line => {
-      area.has(line.end("1"))
-        and not area.has(line.end("2"))
-        and is_in_room(Area.between(line.end("2"), line.end("2")), poster, floor, point)
-    })
-  }
-
-  for name in left_out { expect not has_place_for(plan, name, taken) }
-}
-
-fn expect_on_own_part_of_page(page: Page, plan: PrintedPlan, name: Area) {
-  on_page = plan.on_page(name)
-  expect is_within(on_page, Area { left: 50, top: 450, right: 2050, bottom: 2150 })
-  for other in page.plans.filter(other => other.frame != plan.frame) {
-    expect are_apart(on_page, other.frame)
-    expect other.boxes().all(((box, _)) => are_apart(on_page, other.on_page(box)))
-  }
-}
-
-// Whether the name would fit somewhere on the plan, with a wide margin around it.
-fn has_place_for(plan: PrintedPlan, name: Str, taken: [Area]) -> Bool {
-  size = plan.all("text").map(text => text.number("font-size")).min() else panic("it has a sign")
-  needed = Area { left: 0, top: 0, right: width_of(name) * size / 80, bottom: size }.grown(size)
-  lines = plan.all("line")
-  for x in plan.view.left..plan.view.right by size {
-    for y in plan.view.top..plan.view.bottom by size {
-      place = needed.moved(x, y)
-      if is_within(place, plan.view)
-          and taken.all(area => are_apart(place, area))
-          and lines.all(line => not line.crosses(place)) {
-        return true
-      }
-    }
-  }
-
-  false
-}
-
-// A route's lines are those that are drawn like the sample beside its heading.
-fn expect_lines(plan: PrintedPlan, sample: Shape, poster: Poster, level: Int, route: Route) {
-  var runs = List<List<Point>>()
-  for index, spot in route.spots {
-    if spot.level != level { continue }
-    if index == 0 or route.spots[index - 1].level != level { runs.push([]) }
-    runs[runs.size - 1].push(spot.point)
-  }
-
-  lines = plan.all("polyline").filter(line => line.stroke() == sample.stroke())
-  expect lines.map(line => line.points().map(point => meant(poster, square_at(point)))) == runs
-
-  // Each arrowhead is on a step of the route and points along it.
-  arrowheads = plan.all("polygon")
-    .filter(arrow => arrow.value("fill") == sample.value("stroke"))
-    .map(arrow => (meant(poster, arrow.square()), meant_way(poster, arrow.heading())))
-  for (point, way) in arrowheads {
-    expect runs.any(run => any i in 1..run.size {
-      run[i] == point and run[i - 1].step(way) == point
-    })
-  }
-
-  // None is on a one-way door. Each line ends with one, unless it would be on such a door there.
-  doors = plan.all("polygon")
-    .filter(arrow => arrow.value("fill") == "#22272b")
-    .map(arrow => Area.at(middle_of(arrow.square())).grown(500))
-  for arrow in plan.all("polygon").filter(arrow => arrow.value("fill") == sample.value("stroke")) {
-    area = Area.around(arrow.points()) else panic("it has corners")
-    expect doors.all(door => are_apart(area, door.grown(-1)))
-  }
-
-  for line in lines.filter(line => line.points().size > 1) {
-    end = line.points()[line.points().size - 1]
-    width = line.number("stroke-width")
-    reach = 2 * if line.stroke().1 { width } else { (2 * width).ceil_div(3) }
-    expect arrowheads.any(((point, _)) => point == meant(poster, square_at(end)))
-      or doors.any(door => not are_apart(Area.at(end).grown(reach), door))
-  }
-}
-
-// What a route's column has to say, going by its squares alone.
-fn words_for(building: Building, title: Str, spots: [Spot]) -> List<Text> {
-  var legs = List<Text>(), steps = 0, centimetres = 0
-  for index in 1..spots.size {
-    here = spots[index]
-    climb = here.level - spots[index - 1].level
-    steps += 1
-    centimetres += if climb == 0 { building.square.units } else { building.flight.units }
-    if spots.get(index + 1) is some(next) and next.level - here.level == climb { continue }
-
-    metres = (steps * building.square.units + 99) / 100
-    floors =
-      "{steps} floor{if steps > 1 { "s" } else { "" }}, to {building.floors[here.level].name}"
-    leg: Text = match (climb, building.tile(here)) {
-      (0, :stairs(letter)) => "Follow the line {metres} m to stair {Char(letter)}."
-      (0, :exit) => "Follow the line {metres} m to the exit."
-      (-1, _) => "Go down {floors}."
-      (1, _) => "Go up {floors}."
-      else => panic("a walk ends at stairs or an exit")
-    }
-
-    legs.push("{legs.size + 2}. {leg}")
-    steps = 0
-  }
-
-  ["{title}, {(centimetres + 99) / 100} m"] + legs
-}
-
-// The rule in NOTES.md for the first sentence.
-fn turn_for(building: Building, poster: Poster, spots: [Spot]) -> Text {
-  if spots[1].point == meant(poster, Point { x: 0, y: -1 }) {
-    return "1. Go through the door ahead."
-  }
-
-  for back in 0..=2 {
-    if spots[back].point != meant(poster, Point { x: 0, y: back }) { break }
-    if building.tile(spots[back]) is not :floor { break }
-    if spots[back + 1].point == meant(poster, Point { x: -1, y: back }) { return "1. Turn left." }
-    if spots[back + 1].point == meant(poster, Point { x: 1, y: back }) { return "1. Turn right." }
-  }
-
-  "1. Turn around."
-}
-
-fn expect_routes(page: Page, building: Building, levels: [Int], poster: Poster, routes: [Route]) {
-  var samples = List<Shape>()
-  for index, route in routes {
-    var words = words_for(building, ["First route", "Second route"][index], route.spots)
-    words.insert(1, turn_for(building, poster, route.spots))
-    expect page.column(index) == words
-
-    samples.push(page.sample_for(words[0], "polyline"))
-    for at, plan in page.plans {
-      expect_lines(plan, samples[index], poster, levels[at], route)
-    }
-  }
-
-  for plan in page.plans {
-    expect plan.all("polyline").all(line => samples.any(sample => sample.stroke() == line.stroke()))
-  }
-
-  match samples {
-    [] => expect page.column(0).first() == "No way out from here" and page.column(1).is_empty()
-    [_] => expect page.column(1).first() == "No second route"
-    // They can be told apart in color, and in black and white.
-    [first, second, ..] =>
-      expect first.stroke().0 != second.stroke().0 and first.stroke().1 != second.stroke().1
-  }
-}
-
-// How far down the page a square of the drawing is, and how far to the right.
-fn reading_order(poster: Poster, point: Point) -> (Int, Int) {
-  (east, south) = (point.x - poster.reader.x, point.y - poster.reader.y)
-  (dx, dy) = (poster.facing.dx, poster.facing.dy)
-  (-(east * dx + south * dy), south * dx - east * dy)
-}
-
-const titles: List<(Equipment, Text)> = [
-  (:extinguisher, "Extinguisher"),
-  (:fire_alarm, "Fire alarm"),
-  (:first_aid_kit, "First aid kit"),
-]
-
-// The reader's plan alone has symbols. Each points to the middle of a square with that equipment,
-// which no other symbol covers. Returns how many there are.
-fn expect_true_symbols(page: Page, poster: Poster, floor: Floor) -> Size {
-  key = page.equipment_key()
-  expect key.map(((_, meaning)) => meaning)
-    == titles.filter(((kind, _)) => floor.equipment.values().has(kind)).map(((_, title)) => title)
-  expect Set.of(key.map(((picture, _)) => picture)).size == key.size
-  expect page.plans[1..].all(plan => page.symbols(plan).is_empty())
-
-  symbols = page.symbols(page.plans[0])
-  for symbol in symbols {
-    square = square_at(symbol.points_to)
-    expect symbol.points_to == middle_of(square)
-    expect titles.has((floor.equipment[meant(poster, square)], symbol.meaning))
-    expect symbols.all(other => other == symbol or not other.box.has(symbol.points_to))
-    on_page = page.plans[0].on_page(symbol.box)
-    expect on_page.width() > 52 and on_page.height() > 52
-  }
-
-  expect Set.of(symbols.map(symbol => symbol.points_to)).size == symbols.size
-  symbols.size
-}
-
-// What the poster has to say about equipment, going by the slow model.
-fn sentences_for(building: Building, floor: Floor, poster: Poster) -> List<Text> {
-  if floor.equipment.is_empty() { return [] }
-  model = reach_model.Walks.new(floor)
-  titles.filter_map(((wanted, title)) => {
-    (steps, point) = try floor.equipment
-      .filter_map((at, kind) => {
-        if kind == wanted { (try model.in_reach(poster.reader, at), at) } else { none }
-      })
-      .min_by(((count, at)) => (count, reading_order(poster, at)))
-    if point == poster.reader { return "{title}: right here." }
-    place: Text = match (floor.tile(point), floor.room_name(floor.patch(point))) {
-      (:stairs(letter), _) => ", on stair {Char(letter)}"
-      (_, some(name)) => ", in {name}"
-      (_, none) => ""
-    }
-
-    "{title}: {(steps * building.square.units + 99) / 100} m away{place}."
-  })
-}
-
-fn expect_page(page: Page, building: Building, level: Size, poster: Poster, routes: [Route]) {
-  var levels: List<Int> = [level]
-  for route in routes {
-    // Every step that isn't a flight has to be on some plan.
-    for index in 1..route.spots.size {
-      (from, to) = (route.spots[index - 1], route.spots[index])
-      if from.point != to.point { levels.push_unique(to.level) }
-    }
-  }
-
-  expect page.plans.map(plan => plan.title) == levels.map(shown => {
-    "{if shown == level { "This floor" } else { "Then" }}: {building.floors[shown].name}"
-  })
-
-  for index, plan in page.plans {
-    expect_floor(page, plan, poster, building.floors[levels[index]].value)
-    expect_readable_names(page, plan, poster, building.floors[levels[index]].value)
-  }
-
-  place = building.floors[level].name
-  expect page.shapes.any(text => text.words.split_text(" · ").last()?.cut(',').0 == place)
-  expect_routes(page, building, levels, poster, routes)
-  expect page.equipment_sentences() == sentences_for(building, building.floors[level].value, poster)
-  floor = building.floors[level].value
-  expect expect_true_symbols(page, poster, floor) == floor.equipment.size
-  expect_mark(page)
-  expect_plans_apart(page)
-  expect_signs_hide_nothing(page)
-  expect_no_spills(page)
-}
-
-fn expect_true_posters(building: Building) {
-  var router = Router.new(building), done = 0
-  document = printed(building)
-  expect document.crowded == 0
-  pages = read_pages(document.html)
-  for level, floor in building.floors {
-    for poster in floor.posters {
-      routes = escape.find(edit router, Spot { level, point: poster.reader }).routes()
-      expect_page(pages[done], building, level, poster, routes)
-      done += 1
-    }
-  }
-
-  expect pages.size == done
-}
+import ./walking { Router }
 
 test "the example's posters show the drawing as their readers see it" {
   expect_true_posters(linden_court())
@@ -613,17 +226,6 @@ test "names are left out only once the plan is full" {
     < 41
 }
 
-// No sign is on anything of another plan: its frame, its routes, its exits, its mark or its signs.
-fn expect_no_spills(page: Page) {
-  signs = page.plans.map(plan => plan.boxes().map(((box, _)) => plan.on_page(box)))
-  for index, plan in page.plans {
-    needed = vital_areas(page, plan).map(area => plan.on_page(area)) + signs[index] + [plan.frame]
-    for other, boxes in signs {
-      expect other == index or boxes.all(box => needed.all(area => are_apart(box, area)))
-    }
-  }
-}
-
 test "no sign spills onto another plan, and a full plan leaves out unused staircases first" {
   building = crowded_tower(30)
   poster = building.floors[30].posters[0]
@@ -652,12 +254,6 @@ test "a plan with too many exits keeps the signs that its reader needs most" {
   expect signs.has((Point { x: 0, y: 0 }, "YOU ARE HERE"))
     and signs.has((Point { x: 1, y: 0 }, "EXIT"))
   expect 100 < signs.size < 1600
-}
-
-// The page of the example's poster whose reader stands here, once every page has been checked.
-fn checked_page(building: Building, level: Size, x: Int, y: Int) -> Page {
-  expect_true_posters(building)
-  page_at(building, level, x, y)
 }
 
 test "a poster names the nearest equipment of each kind on its own floor" {
