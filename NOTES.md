@@ -26,7 +26,7 @@ None.
 - A staircase is all the stairs with one letter, from A to Z. Stairs that touch on a floor take the same letter.
 - Exit squares that touch are one exit. An exit may be on any floor, and a route may go up.
 - A copied floor has its exits walled up, and no room names, posters or equipment. It's called Floor N on top, or Basement N below, with the number after the highest that's in use.
-- A poster stays up when its wall or door is redrawn as a wall or any door. It goes when that square becomes anything else, or when its reader's square stops being floor.
+- A poster hangs on a wall, or on any side of a plain or one-way door, and stays up when that's redrawn as another of those. It goes when that square becomes anything else, or when its reader's square stops being floor.
 - On floor beside an exit, stairs or an elevator, `p` waits for its arrow even if no poster could hang there, so that it can say why. In the open, or off the floor, it refuses at once.
 - A square holds at most one piece of equipment, which goes when the square stops being floor or stairs.
 - Each length can be from 0.01 m to 1,000,000 m, in whole centimetres. The emergency number and the assembly point have up to 60 characters each, counted as a person sees them. Those two and the longest walk to an extinguisher start blank, and entering nothing clears them. A floor's name can't be blank.
@@ -35,7 +35,7 @@ None.
 - Walks go from square to square at right angles, never diagonally. Posters round their lengths up to whole metres.
 - Shading goes by the shortest walk of all, even if that isn't the first route. A place with no way out is shaded too. Doors aren't shaded.
 - Where nothing else decides between routes, a route carries straight on, or stays on its stairs.
-- Equipment is in reach if I can walk there and back by the routes' rules. The way back may differ.
+- Equipment is in reach if I can walk there and back by the routes' rules, with no flight and without stepping on an exit. The way back may differ.
 - While the longest walk to an extinguisher is set, each room with none in reach, or with a square whose nearest is beyond it, is a problem. These come after the rooms that are too far from an exit, and shade nothing. Enter goes to the room's worst square, or to its first if it has none in reach.
 - A staircase has one landing on each floor that it's on. A poster that isn't on a staircase's own door counts for the nearest that opens onto its room, directly or through a door. A poster is headed with the staircase that it counts for.
 
@@ -61,5 +61,5 @@ None.
 **The files**
 - A saved plan is refused if it breaks the drawing's rules: if a poster faces anything but a wall or a door, equipment is off the floor and stairs or twice on one square, or a setting is out of its range.
 - A copy of another program's plan.json is byte for byte, and takes the lowest number from 1 that's free. The screen names the latest until the program ends, and each is named again then. One change gets one copy, however often the save after it has to be tried again. If the disk fails just as a copy is finished, it's made again, so there may be two.
-- After any edit, even one that's been undone, the program looks at plan.json again as it ends, and saves if that's missing or isn't my drawing. With no edit, it writes nothing.
+- After any edit, even one that's been undone, the program looks at plan.json again as it ends, whether by `q`, Ctrl-C or a signal, and saves if that's missing or isn't my drawing. With no edit, it writes nothing.
 - Undo lasts until the program ends.
