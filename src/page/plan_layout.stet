@@ -19,7 +19,7 @@ pub type FramedPlan {
   pub readonly plan: read Plan,
   pub readonly frame: Area,  // on the page
   pub readonly view: Area,   // what the frame shows
-  // That of a route. It's the same on paper at any scale, and all that's added is sized by it.
+  // The width of a route's line. Signs and names are sized by it, so they ignore the plan's scale.
   pub readonly line_width: Int,
   pub readonly mark_radius: Int? = none,  // if the reader's mark is on this plan
   board: Signboard,
