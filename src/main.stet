@@ -155,11 +155,6 @@ fn autosave(folder: Path, edit state: State) {
 }
 
 fn print_posters(folder: Path, edit editor: App) {
-  outcome = write_posters(folder, edit editor)
-  editor.message = outcome.describe()
-}
-
-fn write_posters(folder: Path, edit editor: App) -> Outcome {
   claim before poster_page.document(printed) {
     poster_rules.are_sheets_of(printed, (old editor).building)
   }
@@ -168,6 +163,11 @@ fn write_posters(folder: Path, edit editor: App) -> Outcome {
     (old editor).building.floors.sum(floor => floor.posters.size) == 0
   }
 
+  outcome = write_posters(folder, edit editor)
+  editor.message = outcome.describe()
+}
+
+fn write_posters(folder: Path, edit editor: App) -> Outcome {
   sheets = editor.sheets()
   if sheets.is_empty() { return remove_old_posters(folder) }
 
