@@ -22,6 +22,10 @@ pub fn FlagsInSight.cover(edit self, cells: [Cell]) { @covered.extend(cells) }
 pub fn FlagsInSight.can_spare(self, cells: [Cell]) -> Bool {
   cells.all(cell => {
     flag = @flag_at(cell) else return true
+
+    // The square on its left is in the same room, so one search does for both.
+    on_left = (cell.0 - 2, cell.1)
+    if cells.has(on_left) and @flag_at(on_left) == flag { return true }
     @shows_in_room(@window.point_at(cell), flag, cells)
   })
 }
